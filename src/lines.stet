@@ -1,0 +1,24 @@
+// What recordings, timings and programs share: they're read a line at a time, and may have
+// comments.
+
+// A mistake in a file. Lines count from 1.
+pub data BadLine { number: Int, problem: Text }
+
+// A line without its comment or the space around it.
+pub data Line { number: Int, text: Str }
+
+// Returns the lines that have something on them before any `comment_mark`.
+pub fn content_lines(text: Str, comment_mark: Str) -> List<Line> {
+  var found = List<Line>()
+  for index, line in text.trim_prefix("\u{feff}").lines() {
+    content = line.cut_text(comment_mark).0.trim()
+    if not content.is_empty() { found.push(Line { number: index + 1, text: content }) }
+  }
+
+  found
+}
+
+pub fn Line.mistake(self, take problem: Text) -> BadLine { BadLine { number: @number, problem } }
+
+expect content_lines("\u{feff}a # b\r\n\n # c\n\td", "#")
+  == [Line { number: 1, text: "a" }, Line { number: 4, text: "d" }]
