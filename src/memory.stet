@@ -1,0 +1,71 @@
+// A machine's whole state, as bytes, with a checkpoint. Saving and restoring visit only the bytes
+// that have changed since the last save.
+
+pub const memory_size = 1 << 16
+
+pub type Address = u16
+
+pub type Memory {
+  pub readonly bytes: List<u8>,
+  pub readonly checkpoint: List<u8>,
+  // Each address that has changed since the checkpoint, once, even if it has since changed back.
+  pub readonly touched: List<Address>,
+  is_touched: List<Bool>,
+}
+  where bytes.size == memory_size
+    and checkpoint.size == memory_size
+    and is_touched.size == memory_size
+  // No change goes unnoticed.
+  claim every at in 0..memory_size { @bytes[at] == @checkpoint[at] or @is_touched[at] }
+  claim every at in 0..memory_size {
+    if @is_touched[at] { @touched.has(Address(at)) }
+  }
+
+pub fn Memory.new() -> Memory {
+  Memory {
+    bytes: List.filled(memory_size, u8(0)),
+    checkpoint: List.filled(memory_size, u8(0)),
+    touched: [],
+    is_touched: List.filled(memory_size, false),
+  }
+}
+
+pub inline fn Memory.read(self, address: Address) -> u8 { @bytes[address] }
+
+pub inline fn Memory.write(edit self, address: Address, value: u8) {
+  claim @checkpoint == old @checkpoint
+  claim every at in 0..memory_size {
+    @bytes[at] == if at == address { value } else { (old @bytes)[at] }
+  }
+
+  if @bytes[address] == value { return }
+  @bytes[address] = value
+  if not @is_touched[address] {
+    @is_touched[address] = true
+    @touched.push(address)
+  }
+}
+
+// Makes the present state the checkpoint.
+pub fn Memory.save(edit self) {
+  claim @checkpoint == old @bytes and @bytes == old @bytes and @touched.is_empty()
+
+  for address in @touched {
+    @checkpoint[address] = @bytes[address]
+    @is_touched[address] = false
+  }
+
+  @touched.clear()
+}
+
+// Goes back to the checkpoint.
+pub fn Memory.restore(edit self) {
+  claim @bytes == old @checkpoint and @checkpoint == old @checkpoint and @touched.is_empty()
+
+  for address in @touched {
+    @bytes[address] = @checkpoint[address]
+    @is_touched[address] = false
+  }
+
+  @touched.clear()
+}
