@@ -1,0 +1,58 @@
+// Which bytes are only for show, and the comparison of actual bytes that leaves them out.
+import ./memory { Address, memory_size }
+
+pub data Span { first: Address, last: Address } where first <= last
+
+pub type Cosmetic { is_marked: List<Bool> } where is_marked.size == memory_size
+
+pub fn Cosmetic.new(spans: [Span]) -> Cosmetic {
+  claim every at in 0..memory_size {
+    result.has(Address(at)) == spans.any(span => span.first <= at <= span.last)
+  }
+
+  var is_marked = List.filled(memory_size, false)
+  for span in spans { is_marked[span.first..Int(span.last) + 1].fill(true) }
+  Cosmetic { is_marked }
+}
+
+pub inline fn Cosmetic.has(self, address: Address) -> Bool { @is_marked[address] }
+
+// Every byte below `end` is cosmetic, or is the same in both.
+pub spec fn Cosmetic.match_below(self, a: [u8], b: [u8], end: Int) -> Bool {
+  a.size == memory_size
+    and b.size == memory_size
+    and every at in 0..memory_size { at >= end or @is_marked[at] or a[at] == b[at] }
+}
+
+// Returns the lowest address that isn't cosmetic and holds different bytes.
+pub fn Cosmetic.first_difference(self, a: [u8], b: [u8]) -> Address? {
+  require a.size == memory_size, b.size == memory_size
+  claim match result {
+    some(at) => a[at] != b[at] and not @has(at) and @match_below(a, b, at)
+    none => @match_below(a, b, memory_size)
+  }
+
+  // Most pages are the same, and comparing them whole is much quicker.
+  for page in 0..256 {
+    start = 256 * page
+    if a[start..start + 256] == b[start..start + 256] { continue }
+    for at in start..start + 256 {
+      if a[at] != b[at] and not @is_marked[at] { return Address(at) }
+    }
+  }
+
+  none
+}
+
+test "finds the lowest difference outside the marked spans" {
+  cosmetic = Cosmetic([Span { first: 0, last: 9 }, Span { first: 300, last: 300 }])
+  a = List.filled(memory_size, u8(0))
+  var b = copy a
+  for at in [0, 9, 300] { b[at] = 1 }
+  expect cosmetic.first_difference(a, b) is none
+
+  for at in [0xffff, 301, 299, 10] {
+    b[at] = 1
+    expect cosmetic.first_difference(a, b) == Address(at)
+  }
+}
