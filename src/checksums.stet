@@ -5,7 +5,8 @@
 // 40 bits, so the sums are exact, and one differing byte always shows. Several can cancel out,
 // about once in 10^12 tries, which the search allows for.
 import ./cosmetic { Cosmetic }
-import ./memory { Address, Memory, memory_size }
+import ./layout { Address, memory_size }
+import ./memory { Memory }
 
 const fan_out = 16
 

@@ -1,4 +1,4 @@
-import ./cosmetic { Span }
+import ./layout { Span }
 
 // Neighbors in a leaf, a page and a bank, a cosmetic byte, and the last one.
 const spots: [Address; 7] = [0, 1, 16, 256, 4096, 5000, 0xffff]

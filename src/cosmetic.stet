@@ -1,7 +1,5 @@
 // Which bytes are only for show, and the comparison of actual bytes that leaves them out.
-import ./memory { Address, memory_size }
-
-pub data Span { first: Address, last: Address } where first <= last
+import ./layout { Address, Span, memory_size }
 
 pub type Cosmetic { is_marked: List<Bool> } where is_marked.size == memory_size
 

@@ -1,7 +1,11 @@
 // The memory map. Every register of every part has an address, so that comparing two memories
 // compares two machines whole.
-import ./cosmetic { Span }
-import ./memory { Address }
+
+pub const memory_size = 1 << 16
+
+pub type Address = u16
+
+pub data Span { first: Address, last: Address } where first <= last
 
 pub table Part | first: Address | last: Address {
   processor    | 0x0000         | 0x00ff

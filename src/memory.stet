@@ -1,9 +1,6 @@
 // A machine's whole state, as bytes, with a checkpoint. Saving and restoring visit only the bytes
 // that have changed since the last save.
-
-pub const memory_size = 1 << 16
-
-pub type Address = u16
+import ./layout { Address, Register, memory_size }
 
 pub type Memory {
   pub readonly bytes: List<u8>,
@@ -44,6 +41,12 @@ pub inline fn Memory.write(edit self, address: Address, value: u8) {
     @is_touched[address] = true
     @touched.push(address)
   }
+}
+
+pub inline fn Memory.get(self, register: Register) -> u8 { @read(register.address) }
+
+pub inline fn Memory.set(edit self, register: Register, value: u8) {
+  @write(register.address, value)
 }
 
 // Makes the present state the checkpoint.

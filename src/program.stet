@@ -5,10 +5,8 @@
 //     cosmetic glow      ; the same, marked as cosmetic
 //     again:             ; a label
 //     add stars+1,x      ; an instruction, with #5, an address, an address plus X, or a label
-import ./cosmetic { Span }
-import ./layout { Part, Symbol, parse_number, register_symbols }
+import ./layout { Address, Part, Span, Symbol, memory_size, parse_number, register_symbols }
 import ./lines { Line, content_lines }
-import ./memory { Address, memory_size }
 
 pub const rom_size = 256
 

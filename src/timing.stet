@@ -1,0 +1,69 @@
+// The length of a frame, and the timings on which two builds of the machine may disagree.
+import arrays
+import ./lines { BadLine, content_lines }
+
+pub const cycles_per_line = 32
+pub const lines_per_frame = 64
+pub const cycles_per_frame = cycles_per_line * lines_per_frame
+
+// A frame begins with this many lines on which nothing is drawn.
+pub const blank_lines = 4
+
+pub type ScanLine = Int where 0 <= it < lines_per_frame
+
+// How many of a frame's cycles have run, which is also the number of the next one.
+pub type Cycle = Int where 0 <= it <= cycles_per_frame
+
+// README.md says what each one does.
+pub table Setting     | low: u8 | high: u8 | standard: u8 {
+  multiply_cycles     | 1       | 16       | 4
+  pad_line            | 0       | 63       | 0
+  timer_reload_cycles | 0       | 32       | 4
+  timer_rest_lines    | 0       | 63       | 0
+  video_lock_cycles   | 0       | 32       | 8
+  sound_fade_lines    | 1       | 255      | 64
+  sound_delay_lines   | 0       | 63       | 0
+}
+
+pub type Timing { values: [u8; 7] }
+
+pub inline fn Timing.get(self, setting: Setting) -> u8 { @values[Int(setting)] }
+
+// Reads lines such as `multiply_cycles = 5`. A setting that's left out has its standard value.
+pub fn Timing.parse(text: Str) -> Timing {
+  var values = arrays.map(Setting.all, setting => setting.standard), seen = List<Setting>()
+  for line in content_lines(text, "#") {
+    (name, some(digits)) = line.text.cut('=') else fail line.mistake("expected NAME = NUMBER")
+    setting = Setting.from_name(name.trim()) else {
+      known = Setting.all.map(setting => setting.name).join(", ")
+      fail line.mistake("there's no setting `{name.trim()}`, only {known}")
+    }
+
+    if seen.has(setting) { fail line.mistake("{setting.name} is set twice") }
+    seen.push(setting)
+    if digits.trim().parse_digits(10) is some(value) and setting.low <= value <= setting.high {
+      values[Int(setting)] = u8(value)
+    } else {
+      fail line.mistake("{setting.name} has to be from {setting.low} to {setting.high}")
+    }
+  }
+
+  Timing { values }
+}
+
+test "reads settings, and leaves the others standard" {
+  timing = Timing.parse("# a port\nmultiply_cycles=16\n pad_line = 3 # late\n")
+  expect Setting.all.map(setting => timing.get(setting)) == [16, 3, 4, 0, 8, 64, 0]
+}
+
+test "names the line of a mistake" {
+  line = each(
+    "speed = 1",
+    "multiply_cycles",
+    "multiply_cycles = 0",
+    "multiply_cycles = 17",
+    "multiply_cycles = x",
+    "pad_line = 1",
+  )
+  expect Timing.parse("pad_line = 1\n{line}") fails BadLine { number: 2, .. }
+}
