@@ -1,3 +1,5 @@
+import random
+import ./plain { PlainMachine, random_program, random_timing }
 import ./program { assemble }
 import ./timing { cycles_per_frame }
 
@@ -73,4 +75,22 @@ test "a halt lasts until the next frame" {
   var memory = Memory()
   for _ in 0..3 { machine.run(edit memory, 0, 0, cycles_per_frame) }
   expect memory.read(0x1000) == 3
+}
+
+test "any program, run in pieces of any length, does as it does on the plain machine" (seed: u32) {
+  var rng = random.new(seed)
+  machine = Machine { program: random_program(edit rng), timing: random_timing(edit rng) }
+  var memory = Memory(), model = PlainMachine(machine.program, machine.timing)
+  for _ in 0..6 {
+    buttons = u8(rng.below(16))
+    longest = [1, 50, cycles_per_frame][rng.below(3)]
+    var start = 0
+    while start < cycles_per_frame {
+      end = min(start + 1 + rng.below(longest), cycles_per_frame)
+      machine.run(edit memory, buttons, start, end)
+      for cycle in start..end { model.step(buttons, cycle) }
+      expect memory.bytes == model.bytes
+      start = end
+    }
+  }
 }

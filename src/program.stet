@@ -10,7 +10,7 @@ import ./lines { Line, content_lines }
 
 pub const rom_size = 256
 
-type Takes = nothing | value | place | label
+pub type Takes = nothing | value | place | label
 
 pub table Op    | mnemonic: Str | takes: Takes {
   load          | "load"        | :value

@@ -1,0 +1,161 @@
+// A slow and obvious machine, for the tests to compare the real one with. It takes one cycle at a
+// time, keeps nothing outside its bytes, and has its addresses written out.
+import random
+import ./program { Program }
+import ./recording { Recording, Run }
+import ./timing { Timing }
+
+pub data PlainMachine { program: Program, timing: Timing, bytes: List<u8> }
+
+pub fn PlainMachine.new(program: Program, timing: Timing) -> PlainMachine {
+  PlainMachine { program, timing, bytes: List.filled(65536, u8(0)) }
+}
+
+pub fn PlainMachine.run_frame(edit self, buttons: u8) {
+  for cycle in 0..2048 { @step(buttons, cycle) }
+}
+
+pub fn PlainMachine.step(edit self, buttons: u8, cycle: Int) {
+  if cycle % 32 == 0 {
+    line = cycle / 32
+    if line == @timing.get(:pad_line) { @bytes[0x100] = buttons }
+    @timer(line)
+    @sound(line)
+    @bytes[0x400] = u8(line)
+    if line >= 4 { @draw(line - 4) }
+  }
+
+  if cycle == 0 { @bytes[5] = 0 }
+  if @bytes[5] == 1 { return }
+  if @bytes[4] > 0 { @bytes[4] -= 1 } else { @execute(cycle) }
+}
+
+fn PlainMachine.timer(edit self, line: Int) {
+  @bytes[0x202] = 0
+  if line < @timing.get(:timer_rest_lines) { return }
+  @bytes[0x200] = @bytes[0x200] +% 1
+  if @bytes[0x200] == 0 {
+    @bytes[0x200] = @bytes[0x201]
+    @bytes[0x202] = 1
+  }
+}
+
+fn PlainMachine.sound(edit self, line: Int) {
+  if @bytes[0x301] > 0 { @bytes[0x302] = @bytes[0x302] +% @bytes[0x300] }
+  slot = (line + @timing.get(:sound_delay_lines)) % 64
+  @bytes[0x340 + slot] = if @bytes[0x302] >= 128 { @bytes[0x301] } else { 0 }
+  if @bytes[0x301] == 0 { return }
+  if @bytes[0x303] >= @timing.get(:sound_fade_lines) - 1 {
+    @bytes[0x303] = 0
+    @bytes[0x301] -= 1
+  } else {
+    @bytes[0x303] += 1
+  }
+}
+
+fn PlainMachine.draw(edit self, row: Int) {
+  var first = [false; 64]
+  @bytes[0x500 + 8 * row..0x508 + 8 * row].fill(0)
+  for sprite in 0..4 {
+    if not 0 <= row - Int(@bytes[0x414 + sprite]) <= 1 { continue }
+    for pixel in 0..8 {
+      x = Int(@bytes[0x410 + sprite]) + pixel
+      if x >= 64 or @bytes[0x418 + sprite] & (0x80 >> pixel) == 0 { continue }
+      @bytes[0x500 + 8 * row + x / 8] |= 0x80 >> (x % 8)
+      if sprite == 0 { first[x] = true } else if first[x] { @bytes[0x404 + sprite] = 1 }
+    }
+  }
+}
+
+fn PlainMachine.execute(edit self, cycle: Int) {
+  instruction = @program.rom[@bytes[6]]
+  @bytes[6] = @bytes[6] +% 1
+  at = (Int(instruction.operand) + if instruction.mode is :indexed { @bytes[1] } else { 0 }) % 65536
+  is_locked = 0x410 <= at < 0x41c and cycle >= 128 and cycle % 32 < @timing.get(:video_lock_cycles)
+  is_reloading = @bytes[0x202] != 0 and cycle % 32 < @timing.get(:timer_reload_cycles)
+  target = if at < 0x100 or is_locked { none } else { some(at) }
+  value = if instruction.mode is :immediate {
+    at
+  } else if target is none {
+    255
+  } else if at == 0x200 and is_reloading {
+    0
+  } else {
+    Int(@bytes[at])
+  }
+
+  a = Int(@bytes[0])
+  match instruction.op {
+    :load => @put(0, value)
+    :store => if target is not none { @bytes[at] = u8(a) }
+    :add => @put(0, a + value)
+    :subtract => @put(0, a - value)
+    :compare => @put(none, a - value)
+    :multiply => @put(0, a * value)
+    :bit_and => @put(0, a & value)
+    :bit_or => @put(0, a | value)
+    :bit_xor => @put(0, a ^ value)
+    :increment => @put(target, value + 1)
+    :decrement => @put(target, value - 1)
+    :load_x => @put(1, value)
+    :decrement_x => @put(1, Int(@bytes[1]) - 1)
+    :jump => @bytes[6] = u8(value)
+    :jump_zero => if @bytes[2] == 1 { @bytes[6] = u8(value) }
+    :jump_not_zero => if @bytes[2] == 0 { @bytes[6] = u8(value) }
+    :jump_carry => if @bytes[3] == 1 { @bytes[6] = u8(value) }
+    :jump_no_carry => if @bytes[3] == 0 { @bytes[6] = u8(value) }
+    :halt => @bytes[5] = 1
+  }
+
+  if instruction.op is :add { @bytes[3] = u8(a + value > 255) }
+  if instruction.op is :subtract | :compare { @bytes[3] = u8(a < value) }
+  if instruction.op is :multiply { @bytes[4] = @timing.get(:multiply_cycles) - 1 }
+}
+
+// Sets the zero flag by a result's low byte, and stores that if it has somewhere to go.
+fn PlainMachine.put(edit self, target: Int?, number: Int) {
+  @bytes[2] = u8(number.floor_mod(256) == 0)
+  if target is some(at) { @bytes[at] = u8(number.floor_mod(256)) }
+}
+
+// Any timing at all, with about half of its settings standard.
+pub fn random_timing(edit rng: random.Rng) -> Timing {
+  var text = ""
+  for setting in timing.Setting.all {
+    if rng.below(2) == 0 {
+      text.add("{setting.name} = {rng.between(setting.low, setting.high)}\n")
+    }
+  }
+
+  Timing.parse(text) catch e { panic("{e.problem}") }
+}
+
+pub fn random_play(edit rng: random.Rng, frames: Size) -> Recording {
+  var recording = Recording()
+  while recording.frames < frames {
+    held = min(1 + rng.below(20), frames - recording.frames)
+    recording.add(Run { frames: held, buttons: u8(rng.below(16)) })
+  }
+
+  recording
+}
+
+// A short loop of any instructions, over a few variables and each kind of register.
+pub fn random_program(edit rng: random.Rng) -> Program {
+  places = "v v+1 v,x glow buttons timer_count timer_reload sound_volume sound_pitch samples+1 video_line sprite_x sprite_y+1 sprite_shape,x sprite_shape+1 screen,x cpu_a,x".words()
+    .list()
+  var source = "var v 2\ncosmetic glow\n"
+  for label in 0..24 {
+    op = program.Op.all[rng.below(program.Op.all.size)]
+    operand = match op.takes {
+      :nothing => ""
+      :label => "at{rng.below(24)}"
+      :value if rng.below(2) == 0 => "#{rng.below(256)}"
+      :value | :place => "{places[rng.below(places.size)]}"
+    }
+
+    source.add("at{label}:\n{op.mnemonic} {operand}\n")
+  }
+
+  program.assemble(source + "jump at0") catch e { panic("{e.problem}") }
+}
