@@ -1,6 +1,5 @@
 // The whole machine. Its state is a Memory, and this is what doesn't change as it runs.
 import ./devices { tick_pad, tick_sound, tick_timer, tick_video }
-import ./layout { Part }
 import ./memory { Memory }
 import ./processor { run_processor }
 import ./program { Program }
@@ -9,42 +8,50 @@ import ./timing { Cycle, ScanLine, Timing, cycles_per_line }
 
 pub data Machine { program: Program, timing: Timing }
 
+// The parts that write to memory, in the order of their turns within a cycle.
+pub type Writer = pad | timer | sound | video | processor
+
 // Runs a frame's cycles from `start` up to `end`.
 pub fn Machine.run(self, edit memory: Memory, buttons: Buttons, start: Cycle, end: Cycle) {
-  @run_observed(edit memory, buttons, start, end, (_, _) => {})
+  claim memory.checkpoint == old memory.checkpoint
+
+  var cycle = start
+  while cycle < end {
+    stop = min(end, (cycle / cycles_per_line + 1) * cycles_per_line)
+    @take_turn(:pad, edit memory, buttons, cycle, stop)
+    @take_turn(:timer, edit memory, buttons, cycle, stop)
+    @take_turn(:sound, edit memory, buttons, cycle, stop)
+    @take_turn(:video, edit memory, buttons, cycle, stop)
+    @take_turn(:processor, edit memory, buttons, cycle, stop)
+    cycle = stop
+  }
 }
 
-// The same, calling `observe` each time that a part has had its turn.
-pub inline fn Machine.run_observed(
+// Does one part's work for some cycles of one line.
+pub inline fn Machine.take_turn(
   self,
+  writer: Writer,
   edit memory: Memory,
   buttons: Buttons,
   start: Cycle,
   end: Cycle,
-  observe: fn(Part, Memory),
 ) {
-  var cycle = start
-  while cycle < end {
-    line = ScanLine(cycle / cycles_per_line)
-    if cycle % cycles_per_line == 0 {
-      tick_pad(edit memory, @timing, line, buttons)
-      observe(:pad, memory)
-      tick_timer(edit memory, @timing, line)
-      observe(:timer, memory)
-      tick_sound(edit memory, @timing, line)
-      observe(:sound, memory)
-      tick_video(edit memory, line)
-      observe(:video, memory)
+  line = ScanLine(start / cycles_per_line)
+  begins_line = start % cycles_per_line == 0
+  match writer {
+    :pad => if begins_line { tick_pad(edit memory, @timing, line, buttons) }
+    :timer => if begins_line { tick_timer(edit memory, @timing, line) }
+    :sound => if begins_line { tick_sound(edit memory, @timing, line) }
+    :video => if begins_line { tick_video(edit memory, line) }
+    :processor => if is_awake(memory, start) {
+      run_processor(edit memory, @program, @timing, start, end)
     }
-
-    stop = min(end, (line + 1) * cycles_per_line)
-    if is_awake(memory, cycle) {
-      run_processor(edit memory, @program, @timing, cycle, stop)
-      observe(:processor, memory)
-    }
-
-    cycle = stop
   }
+}
+
+// Returns where in the ROM the instruction is that this cycle will run, if it will run one.
+pub fn next_instruction(memory: Memory, cycle: Cycle) -> u8? {
+  if is_awake(memory, cycle) and memory.get(:cpu_stall) == 0 { memory.get(:cpu_pc) } else { none }
 }
 
 // A new frame wakes a halted processor.
