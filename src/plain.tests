@@ -159,3 +159,53 @@ pub fn random_program(edit rng: random.Rng) -> Program {
 
   program.assemble(source + "jump at0") catch e { panic("{e.problem}") }
 }
+
+// What a search should find. `first` and `lasting` are cycles, with both memories after each.
+pub data PlainDesync { frame: Int, first: Snapshot, lasting: Snapshot, end: Snapshot }
+
+pub data Snapshot { cycle: Int, a: List<u8>, b: List<u8> }
+
+// Zeroes the samples, the screen, and the RAM byte that the program marks as cosmetic.
+fn PlainMachine.essentials(self) -> List<u8> {
+  var bytes = copy @bytes
+  bytes[0x340..0x380].fill(0)
+  bytes[0x500..0x6e0].fill(0)
+  for symbol in @program.symbols {
+    if symbol.name == "glow" or symbol.name == "meter" { bytes[symbol.span.first] = 0 }
+  }
+
+  bytes
+}
+
+// Compares all of memory after every frame, and then after every cycle of the first that differs.
+pub fn plain_search(
+  program: Program,
+  timings: (Timing, Timing),
+  recording: Recording,
+) -> PlainDesync? {
+  var a = PlainMachine(program, timings.0), b = PlainMachine(program, timings.1)
+  for frame, buttons in recording.runs.flat_map(run => List.filled(run.frames, run.buttons)) {
+    var slow_a = copy a, slow_b = copy b
+    a.run_frame(buttons)
+    b.run_frame(buttons)
+    if a.essentials() == b.essentials() { continue }
+
+    var first: Snapshot? = none, lasting: Snapshot? = none
+    for cycle in 0..2048 {
+      slow_a.step(buttons, cycle)
+      slow_b.step(buttons, cycle)
+      now = Snapshot { cycle, a: slow_a.essentials(), b: slow_b.essentials() }
+      if now.a == now.b { lasting = none } else if lasting is none { lasting = now }
+      if first is none { first = lasting }
+    }
+
+    return PlainDesync {
+      frame,
+      first: first else panic("no cycle differed"),
+      lasting: lasting else panic("the last cycle didn't differ"),
+      end: Snapshot { cycle: 2047, a: a.essentials(), b: b.essentials() },
+    }
+  }
+
+  none
+}

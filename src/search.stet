@@ -1,0 +1,149 @@
+// Plays a recording on two machines, and finds the first frame that they end differently.
+import ./checksums { Tree, cosmetic_bytes_raise_no_alarm }
+import ./cosmetic { Cosmetic }
+import ./layout { Address, memory_size }
+import ./machine { Machine }
+import ./memory { Memory }
+import ./recording { Buttons, Recording }
+import ./stepping { Setup, Split, step_through_frame }
+import ./timing { cycles_per_frame }
+
+pub data Desync {
+  frame: Size,
+  // The frame's first split, and the one that lasts to its end. They're often the same.
+  first: Split,
+  lasting: Split,
+  // Each byte that differs when the frame ends, with its values in A and B.
+  damage: List<(Address, u8, u8)>,
+}
+
+pub data Outcome {
+  desync: Desync?,
+  frames_checked: Size,
+  // How many changed bytes the two checksum trees took in.
+  bytes_summed: Int,
+}
+
+// One machine's state. Between frames, its checkpoint is the start of the frame that has just run.
+type Replica { memory: Memory, tree: Tree }
+
+fn Replica.new() -> Replica { Replica { memory: Memory(), tree: Tree() } }
+
+fn Replica.run_frame(edit self, machine: Machine, cosmetic: Cosmetic, buttons: Buttons) {
+  claim @memory.checkpoint == (old @memory).bytes
+  claim if (old self).is_summed(cosmetic) { @is_summed(cosmetic) }
+
+  @memory.save()
+  machine.run(edit @memory, buttons, 0, cycles_per_frame)
+  @tree.catch_up(@memory, cosmetic)
+}
+
+spec fn Replica.is_summed(self, cosmetic: Cosmetic) -> Bool {
+  @tree.covers(@memory.bytes, cosmetic)
+}
+
+spec fn Replica.matches(self, other: Replica, cosmetic: Cosmetic) -> Bool {
+  cosmetic.match_below(@memory.bytes, other.memory.bytes, memory_size)
+}
+
+type Evidence = checksums | bytes
+
+// Two machines that have played from power-on, until an alarm or the end of the recording.
+data Replay {
+  a: Replica,
+  b: Replica,
+  frames: Size,
+  // The buttons of the frame that raised the alarm, if one did.
+  alarm: Buttons?,
+}
+
+fn replay(setup: Setup, recording: Recording, evidence: Evidence) -> Replay {
+  // An alarm is never false, and never for cosmetic bytes alone.
+  claim if result.alarm is not none { not result.a.matches(result.b, setup.cosmetic) }
+  claim if evidence is :bytes { result.is_borne_out(setup.cosmetic) }
+
+  var a = Replica(), b = Replica(), frames: Size = 0
+  for run in recording.runs {
+    invariant a.is_summed(setup.cosmetic) and b.is_summed(setup.cosmetic)
+    invariant evidence is :checksums or a.matches(b, setup.cosmetic)
+
+    for _ in 0..run.frames {
+      invariant a.is_summed(setup.cosmetic) and b.is_summed(setup.cosmetic)
+      invariant evidence is :checksums or a.matches(b, setup.cosmetic)
+
+      a.run_frame(setup.a, setup.cosmetic, run.buttons)
+      b.run_frame(setup.b, setup.cosmetic, run.buttons)
+      frames += 1
+      if differ(a, b, setup.cosmetic, evidence) {
+        return Replay { a, b, frames, alarm: run.buttons }
+      }
+    }
+  }
+
+  Replay { a, b, frames, alarm: none }
+}
+
+fn differ(a: Replica, b: Replica, cosmetic: Cosmetic, evidence: Evidence) -> Bool {
+  proved require a.is_summed(cosmetic) and b.is_summed(cosmetic)
+  claim if result { not a.matches(b, cosmetic) }
+
+  proof if a.matches(b, cosmetic) {
+    cosmetic_bytes_raise_no_alarm(a.tree, b.tree, a.memory.bytes, b.memory.bytes, cosmetic)
+  }
+
+  match evidence {
+    :checksums => a.tree.root != b.tree.root
+    :bytes => cosmetic.first_difference(a.memory.bytes, b.memory.bytes) is not none
+  }
+}
+
+// The last frame that raised no alarm really ended with the same bytes in both machines.
+spec fn Replay.is_borne_out(self, cosmetic: Cosmetic) -> Bool {
+  if @alarm is none {
+    @a.matches(@b, cosmetic)
+  } else {
+    cosmetic.match_below(@a.memory.checkpoint, @b.memory.checkpoint, memory_size)
+  }
+}
+
+// Different memories can have the same checksum. If they did, this starts again the slow way.
+fn verified(setup: Setup, recording: Recording, take played: Replay) -> Replay {
+  claim result.is_borne_out(setup.cosmetic)
+
+  missed = if played.alarm is none {
+    setup.cosmetic.first_difference(played.a.memory.bytes, played.b.memory.bytes)
+  } else {
+    setup.cosmetic.first_difference(played.a.memory.checkpoint, played.b.memory.checkpoint)
+  }
+
+  if missed is none { played } else { replay(setup, recording, :bytes) }
+}
+
+pub fn search(setup: Setup, recording: Recording) -> Outcome {
+  conclude(setup, recording, replay(setup, recording, :checksums))
+}
+
+fn conclude(setup: Setup, recording: Recording, take by_checksums: Replay) -> Outcome {
+  var played = verified(setup, recording, by_checksums)
+  bytes_summed = played.a.tree.updates + played.b.tree.updates
+  buttons = played.alarm
+    else return Outcome { desync: none, frames_checked: played.frames, bytes_summed }
+  damage = played.a.tree.differences(played.b.tree)
+    .map(address => (address, played.a.memory.read(address), played.b.memory.read(address)))
+
+  played.a.memory.restore()
+  played.b.memory.restore()
+  splits = step_through_frame(setup, edit played.a.memory, edit played.b.memory, buttons)
+  if splits.is_empty() or splits[splits.size - 1].heals is not none {
+    panic("stepping a frame didn't repeat it")
+  }
+
+  desync = Desync {
+    frame: played.frames - 1,
+    first: splits[0],
+    lasting: splits[splits.size - 1],
+    damage,
+  }
+
+  Outcome { desync, frames_checked: played.frames, bytes_summed }
+}
