@@ -1,27 +1,58 @@
-// desync RECORDING
+// desync RECORDING TIMING_A TIMING_B [--cosmetic BYTES]...
+//
+// Like cmp, it exits with 0 if the machines agree, 1 if they don't, and 2 if it couldn't tell.
 import cli
 import io
 import system
-import ./lines
+import ./game { game }
+import ./lines { BadLine }
 import ./recording { Recording }
+import ./report
+import ./search { search }
+import ./stepping { Setup }
+import ./timing { Timing }
 
-// Reads an input recording.
-data Options { recording: cli.File }
+// Plays a recording on two copies of a toy machine, and finds the first cycle at which they differ.
+data Options {
+  recording: cli.File,   // lines such as `12 left+a`: a number of frames, and the buttons held
+  timing_a: cli.File,    // lines such as `multiply_cycles = 5`, for machine A
+  timing_b: cli.File,    // the same, for machine B
+  cosmetic: List<Text>,  // ignore these too: a part, a name, an address, or FIRST-LAST
+}
 
-Options is cli.Cli { recording as "RECORDING" }
+Options is cli.Cli {
+  recording as "RECORDING",
+  timing_a as "TIMING_A",
+  timing_b as "TIMING_B",
+  cosmetic as "--cosmetic BYTES"
+}
 
 // Something that stops a run, in words for the user.
 type Trouble { message: Text }
 
-fn read_file<T: Owned>(path: Path, parse: fn(Str) -> T fails lines.BadLine) -> T {
+fn read_file<T: Owned>(path: Path, parse: fn(Str) -> T fails BadLine) -> T {
   text = io.read_text(path) catch e { fail Trouble { message: e.unquoted() } }
   parse(text) catch e { fail Trouble { message: "{path}:{e.number}: {e.problem}" } }
 }
 
 fn run(options: Options) -> u8 {
+  more_cosmetic = options.cosmetic.map(bytes => game.span_of(bytes) else fail Trouble {
+    message: "--cosmetic: `{bytes}` isn't a part, a name, an address or FIRST-LAST",
+  })
+
   recording = read_file(options.recording.path(), text => Recording.parse(text))
-  Console.print("{recording.frames} frames")
-  0
+  timing_a = read_file(options.timing_a.path(), text => Timing.parse(text))
+  timing_b = read_file(options.timing_b.path(), text => Timing.parse(text))
+
+  outcome = search(Setup(game, timing_a, timing_b, more_cosmetic), recording)
+  print(report.describe(game, outcome))
+  if outcome.desync is none { 0 } else { 1 }
+}
+
+fn print(text: Str) {
+  io.write_stdout(text) catch e {
+    fail Trouble { message: "the output is incomplete: {e.unquoted()}" }
+  }
 }
 
 fn main() -> u8 {

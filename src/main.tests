@@ -1,24 +1,80 @@
 // These tests run the real main on a simulated machine.
-import server/scenarios { CommandResult, run_command }
+import server/scenarios { CommandResult, run_command, write_file }
 
 fn with_tool(scene: fn()) {
-  scenarios.run(
-    main,
-    autostart: false,
-    files: [("good.rec", "3 a\n4 -\n"), ("bad.rec", "1 up")],
-    scene,
-  )
+  files: List<(Str, [u8])> = [
+    ("shake.rec", "# Shakes the sky while a chime sounds.\n20 -\n3 left\n3 right\n24 -\n90 b+a\n"),
+    ("quiet.rec", "120 -\n"),
+    ("standard", ""),
+    ("late-sound", "sound_delay_lines = 3\n"),
+    ("late-pad", "pad_line = 9\n"),
+  ]
+  scenarios.run(main, autostart: false, files: files, scene)
 }
 
-test "reads a recording, and says what's wrong with one" with scenarios {
+test "machines that differ only in cosmetic memory agree" with scenarios {
   with_tool(() => {
-    expect run_command("good.rec") == CommandResult { stdout: "7 frames\n" }
-    expect run_command("bad.rec") == CommandResult {
-      exit_code: 2,
-      stderr: "desync: bad.rec:1: there's no button `up`, only left, right, a and b\n",
-    }
+    expect run_command("quiet.rec standard late-sound") == CommandResult {
+      stdout: """
+        # The machines agree after every frame: 120 frames, 0:00:02 of play.
+        #
+        # Checked 120 frames. In each, a machine's checksums took in 5.7 of its 65,536 bytes.
 
-    expect run_command("x")
-      == CommandResult { exit_code: 2, stderr: "desync: x: no such file or folder\n" }
+        """,
+    }
+  })
+}
+
+test "reports a device's write" with scenarios {
+  with_tool(() => {
+    result = run_command("shake.rec standard late-pad")
+    expect result.exit_code == 1
+    expect result.stdout.starts_with("""
+      # The machines disagree in frame 20, 0:00:00 into play.
+      #
+      # First difference: cycle 0, on line 0
+      #   part    pad
+      #   byte    0x0100 buttons
+      #   before  0x00 in both, and every other compared byte matches
+      #   after   0x01 in A, 0x00 in B
+      #   writer  the pad hardware
+      #
+      # When the frame ends:
+      """)
+  })
+}
+
+const shake_report: Str = embed "../test/shake.out"
+
+test "reports a difference that heals, and then the one that lasts" with scenarios {
+  with_tool(() => {
+    expect run_command("shake.rec standard late-sound")
+      == CommandResult { exit_code: 1, stdout: shake_report }
+  })
+}
+
+test "--cosmetic leaves more bytes out" with scenarios {
+  with_tool(() => {
+    report = run_command("shake.rec standard late-sound --cosmetic processor").stdout
+    expect report.contains("byte    0x1003 star_x+1") and report.contains("`store star_x+1`")
+    expect run_command("shake.rec standard late-pad --cosmetic 0-0xfff --cosmetic ram").exit_code
+      == 0
+  })
+}
+
+fn trouble(message: Str) -> CommandResult {
+  CommandResult { exit_code: 2, stderr: "desync: {message}\n" }
+}
+
+test "says what's wrong with its input" with scenarios {
+  with_tool(() => {
+    write_file("bad", "\n1 up")
+    expect run_command("bad standard standard")
+      == trouble("bad:2: there's no button `up`, only left, right, a and b")
+    expect run_command("quiet.rec standard bad") == trouble("bad:2: expected NAME = NUMBER")
+    expect run_command("quiet.rec x standard") == trouble("x: no such file or folder")
+    expect run_command("quiet.rec standard standard --cosmetic sky")
+      == trouble("--cosmetic: `sky` isn't a part, a name, an address or FIRST-LAST")
+    expect run_command("quiet.rec standard").exit_code == 2
   })
 }

@@ -114,3 +114,14 @@ pub fn Program.name_of(self, address: Address) -> Text? {
   if symbol.span.first == symbol.span.last { return symbol.name }
   "{symbol.name}+{address - symbol.span.first}"
 }
+
+// Reads the name of a part, a register or a variable, or an address, or a range such as 0x10-0x1f.
+pub fn Program.span_of(self, text: Str) -> Span? {
+  if Part.from_name(text) is some(part) { return Span { first: part.first, last: part.last } }
+  if @symbols.first_where(symbol => symbol.name == text) is some(symbol) { return symbol.span }
+
+  (from, to) = text.cut('-')
+  first = try Address.of(try parse_number(from))
+  last = try Address.of(try parse_number(to else from))
+  if first <= last { Span { first, last } } else { none }
+}

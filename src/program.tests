@@ -50,3 +50,18 @@ test "names the line of a mistake" {
 }
 
 expect assemble("halt\n".repeat(256)) fails BadLine { number: 256, .. }
+
+fn bounds(text: Str) -> (Address, Address)? {
+  assemble(sample).span_of(text).map(span => (span.first, span.last))
+}
+
+test bounds {
+  "timer"        => (0x200, 0x2ff)
+  "glow"         => (0x1001, 0x1003)
+  "16"           => (16, 16)
+  "0x10-0xffff"  => (16, 0xffff)
+  "0x10-0x10000" => none
+  "9-8"          => none
+  "-1"           => none
+  ""             => none
+}

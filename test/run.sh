@@ -18,11 +18,19 @@ expect_text() {
   grep -qF -- "$2" "$1" || { echo "expected '$2' in $1, but got: $(cat "$1")"; exit 1; }
 }
 
-printf '3 a\n' > in
-expect_exit 0 "$PROGRAM" in
-expect_text out '3 frames'
+examples=$(dirname "$0")/../examples
 
-expect_exit 2 "$PROGRAM" missing
+# An hour of play, in which the sound's delay changes only cosmetic memory.
+sh "$examples/play.sh" 60 2 > hour.rec
+expect_exit 0 "$PROGRAM" hour.rec "$examples/standard.timing" "$examples/late-sound.timing"
+expect_text out 'agree after every frame: 216,000 frames, 1:00:00 of play'
+
+# A timer that's one cycle late goes unnoticed for most of it.
+expect_exit 1 "$PROGRAM" hour.rec "$examples/standard.timing" "$examples/late-timer.timing"
+expect_text out 'disagree in frame 185,140, 0:51:25 into play'
+expect_text out '`load timer_count`'
+
+expect_exit 2 "$PROGRAM" missing hour.rec hour.rec
 expect_text err 'no such file or folder'
 
 expect_exit 0 "$PROGRAM" --help
