@@ -12,6 +12,7 @@ var clock
 var streak
 var score 2
 var seed
+var bar                   ; a bit for each star in the streak, for lights on the case
 cosmetic meter            ; how loud the sound is, for a light on the case
 
 power_on:
@@ -120,8 +121,20 @@ next_star:
   dex
   jnz move_star
 
+  load #0
+  ldx streak
+  jz show_bar
+grow_bar:
+  store bar
+  add bar
+  or #1
+  dex
+  jnz grow_bar
+show_bar:
+  store bar
+
   ldx #3
-draw:                     ; ! After a busy frame, the video may already have begun.
+draw:                     ; ! After a long streak, the video may already have begun.
   load star_x,x
   store sprite_x,x
   load star_y,x

@@ -26,7 +26,9 @@ test "the paddle moves, dashes and stops at the walls" {
 test "catching a star scores and chimes" {
   expect variable(after(40, 0), "score") == 0
   memory = after(50, 0)
-  expect variable(memory, "score") == 5 and memory.get(:sound_volume) > 0
+  expect variable(memory, "score") == 5
+    and variable(memory, "bar") == 1
+    and memory.get(:sound_volume) > 0
 }
 
 test "the game runs as it does on the plain machine" (seed: u32) {

@@ -5,7 +5,7 @@
 #   byte    0x0000 cpu_a
 #   before  0x1c in both, and every other compared byte matches
 #   after   0x0b in A, 0x00 in B
-#   writer  `load samples+32` at game.asm:41, in frame
+#   writer  `load samples+32` at game.asm:42, in frame
 #
 # That one is gone after cycle 3.
 # The difference that lasts: cycle 18, on line 0
@@ -13,10 +13,10 @@
 #   byte    0x0000 cpu_a
 #   before  0x08 in both, and every other compared byte matches
 #   after   0x0b in A, 0x00 in B
-#   writer  `load samples+8` at game.asm:73, in shake
+#   writer  `load samples+8` at game.asm:74, in shake
 #
 # When the frame ends:
 #   0x0411 sprite_x+1         0x3d in A, 0x32 in B
 #   0x1003 star_x+1           0x3d in A, 0x32 in B
 #
-# Checked 52 frames. In each, a machine's checksums took in 6.5 of its 65,536 bytes.
+# Checked 52 frames. In each, a machine's checksums took in 6.6 of its 65,536 bytes.
