@@ -1,4 +1,4 @@
-// desync RECORDING TIMING_A TIMING_B [--cosmetic BYTES]...
+// desync RECORDING TIMING_A TIMING_B [--cosmetic BYTES]... [--effort FRAMES]
 //
 // Like cmp, it exits with 0 if the machines agree, 1 if they don't, and 2 if it couldn't tell.
 import cli
@@ -9,22 +9,25 @@ import ./lines { BadLine }
 import ./recording { Recording }
 import ./report
 import ./search { search }
+import ./shorten { shorten }
 import ./stepping { Setup }
 import ./timing { Timing }
 
 // Plays a recording on two copies of a toy machine, and finds the first cycle at which they differ.
 data Options {
-  recording: cli.File,   // lines such as `12 left+a`: a number of frames, and the buttons held
-  timing_a: cli.File,    // lines such as `multiply_cycles = 5`, for machine A
-  timing_b: cli.File,    // the same, for machine B
-  cosmetic: List<Text>,  // ignore these too: a part, a name, an address, or FIRST-LAST
+  recording: cli.File,       // lines such as `12 left+a`: a number of frames, and the buttons held
+  timing_a: cli.File,        // lines such as `multiply_cycles = 5`, for machine A
+  timing_b: cli.File,        // the same, for machine B
+  cosmetic: List<Text>,      // ignore these too: a part, a name, an address, or FIRST-LAST
+  effort: Size = 5_000_000,  // how many frames to replay while shortening the recording
 }
 
 Options is cli.Cli {
   recording as "RECORDING",
   timing_a as "TIMING_A",
   timing_b as "TIMING_B",
-  cosmetic as "--cosmetic BYTES"
+  cosmetic as "--cosmetic BYTES",
+  effort as "--effort FRAMES"
 }
 
 // Something that stops a run, in words for the user.
@@ -44,9 +47,14 @@ fn run(options: Options) -> u8 {
   timing_a = read_file(options.timing_a.path(), text => Timing.parse(text))
   timing_b = read_file(options.timing_b.path(), text => Timing.parse(text))
 
-  outcome = search(Setup(game, timing_a, timing_b, more_cosmetic), recording)
+  setup = Setup(game, timing_a, timing_b, more_cosmetic)
+  outcome = search(setup, recording)
   print(report.describe(game, outcome))
-  if outcome.desync is none { 0 } else { 1 }
+  desync = outcome.desync else return 0
+
+  // Shortening takes longer, so the finding has been printed first.
+  print(report.describe_shortened(recording, shorten(setup, recording, desync, options.effort)))
+  1
 }
 
 fn print(text: Str) {

@@ -53,6 +53,15 @@ test "reports a difference that heals, and then the one that lasts" with scenari
   })
 }
 
+test "the output is a recording, which parts the machines again" with scenarios {
+  with_tool(() => {
+    write_file("short.rec", run_command("shake.rec standard late-pad").stdout)
+    again = run_command("short.rec standard late-pad --effort 0")
+    expect again.exit_code == 1 and again.stdout.starts_with("# The machines disagree in frame 1,")
+    expect again.stdout.ends_with("# A larger --effort may shorten it further.\n1 -\n1 left\n")
+  })
+}
+
 test "--cosmetic leaves more bytes out" with scenarios {
   with_tool(() => {
     report = run_command("shake.rec standard late-sound --cosmetic processor").stdout

@@ -34,6 +34,39 @@ pub fn Recording.add(edit self, run: Run) {
   }
 }
 
+// Returns the frames from `start` up to `end`.
+pub fn Recording.slice(self, start: Size, end: Size) -> Recording {
+  claim result.frames <= end - start and end <= @frames
+
+  var sliced = Recording()
+  sliced.add_frames(self, start, end)
+  sliced
+}
+
+// Returns this recording with `run` in place of the frames from `start` up to `end`.
+pub fn Recording.spliced(self, start: Size, end: Size, run: Run) -> Recording {
+  claim result.frames <= @frames - (end - start) + run.frames
+
+  var edited = @slice(0, start)
+  edited.add(run)
+  edited.add_frames(self, end, @frames)
+  edited
+}
+
+fn Recording.add_frames(edit self, from: Recording, start: Size, end: Size) {
+  require start <= end <= from.frames
+  claim @frames <= old @frames + end - start
+
+  var at = 0
+  for run in from.runs {
+    invariant at >= 0 and @frames <= old @frames + max(min(at, end) - start, 0)
+
+    overlap = min(at + run.frames, end) - max(at, start)
+    if overlap > 0 { @add(Run { ..run, frames: overlap }) }
+    at += run.frames
+  }
+}
+
 pub fn Recording.parse(text: Str) -> Recording {
   var recording = Recording()
   for line in content_lines(text, "#") {

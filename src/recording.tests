@@ -25,3 +25,24 @@ test "what's written reads back the same" (runs: List<(u8, Held)>) {
   recording = recording_of(runs)
   expect Recording.parse(recording.to_text()) == recording
 }
+
+fn each_frame(recording: Recording) -> List<Buttons> {
+  recording.runs.flat_map(run => List.filled(run.frames, run.buttons))
+}
+
+test "slicing and splicing act as on a list of frames" (
+  runs: List<(u8, Held)>,
+  from: u16,
+  size: u8,
+  insert: (u8, Held),
+) {
+  recording = recording_of(runs)
+  frames = each_frame(recording)
+  start = Int(from) % (frames.size + 1)
+  end = min(start + size, frames.size)
+  expect each_frame(recording.slice(start, end)) == frames[start..end]
+
+  spliced = recording.spliced(start, end, Run { frames: insert.0, buttons: insert.1 })
+  expect each_frame(spliced) == frames[..start] + List.filled(insert.0, insert.1) + frames[end..]
+  expect spliced.frames == each_frame(spliced).size
+}

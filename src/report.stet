@@ -2,8 +2,9 @@
 // report with a recording below it can be given to the command again.
 import ./layout { Address, memory_size, part_at }
 import ./program { Program }
-import ./recording { frames_per_second }
+import ./recording { Recording, frames_per_second }
 import ./search { Desync, Outcome }
+import ./shorten { Shortened }
 import ./stepping { Split }
 import ./timing { cycles_per_line }
 
@@ -21,6 +22,16 @@ pub fn describe(program: Program, outcome: Outcome) -> Text {
   }
 
   as_comments(text)
+}
+
+pub fn describe_shortened(original: Recording, shortened: Shortened) -> Text {
+  desync = shortened.desync
+  var text = "\nShortened from {counted(original.frames, "frame")} to {shortened.recording.frames.with_commas()}.\n"
+  text.add(
+    "The same write parts the machines in frame {desync.frame.with_commas()}, cycle {desync.lasting.cycle}.\n"
+  )
+  if not shortened.is_finished { text.add("A larger --effort may shorten it further.\n") }
+  as_comments(text) + shortened.recording.to_text()
 }
 
 fn describe_desync(program: Program, desync: Desync) -> Text {

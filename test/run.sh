@@ -26,8 +26,15 @@ expect_exit 0 "$PROGRAM" hour.rec "$examples/standard.timing" "$examples/late-so
 expect_text out 'agree after every frame: 216,000 frames, 1:00:00 of play'
 
 # A timer that's one cycle late goes unnoticed for most of it.
-expect_exit 1 "$PROGRAM" hour.rec "$examples/standard.timing" "$examples/late-timer.timing"
+expect_exit 1 "$PROGRAM" hour.rec "$examples/standard.timing" "$examples/late-timer.timing" \
+  --effort 1000000
 expect_text out 'disagree in frame 185,140, 0:51:25 into play'
+expect_text out '`load timer_count`'
+
+# The output is a recording of less than half the length, which parts the machines at the same instruction.
+mv out short.rec
+test "$(awk '!/^#/ { frames += $1 } END { print frames }' short.rec)" -lt 92570
+expect_exit 1 "$PROGRAM" short.rec "$examples/standard.timing" "$examples/late-timer.timing" --effort 0
 expect_text out '`load timer_count`'
 
 expect_exit 2 "$PROGRAM" missing hour.rec hour.rec
