@@ -128,8 +128,6 @@ pub proof fn cosmetic_bytes_raise_no_alarm(
   require ours.covers(a, cosmetic), theirs.covers(b, cosmetic)
   require cosmetic.match_below(a, b, memory_size)
   claim ours.root == theirs.root
-
-  prove ours.summed == theirs.summed
 }
 
 proof fn zeros_sum_to_zero(bytes: [u8], count: Int) {

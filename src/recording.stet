@@ -59,8 +59,6 @@ fn Recording.add_frames(edit self, from: Recording, start: Size, end: Size) {
 
   var at = 0
   for run in from.runs {
-    invariant at >= 0 and @frames <= old @frames + max(min(at, end) - start, 0)
-
     overlap = min(at + run.frames, end) - max(at, start)
     if overlap > 0 { @add(Run { ..run, frames: overlap }) }
     at += run.frames

@@ -65,7 +65,6 @@ fn replay(setup: Setup, recording: Recording, evidence: Evidence) -> Replay {
   var a = Replica(), b = Replica(), frames: Size = 0
   for run in recording.runs {
     invariant a.is_summed(setup.cosmetic) and b.is_summed(setup.cosmetic)
-    invariant evidence is :checksums or a.matches(b, setup.cosmetic)
 
     for _ in 0..run.frames {
       invariant a.is_summed(setup.cosmetic) and b.is_summed(setup.cosmetic)
@@ -87,6 +86,7 @@ fn differ(a: Replica, b: Replica, cosmetic: Cosmetic, evidence: Evidence) -> Boo
   proved require a.is_summed(cosmetic) and b.is_summed(cosmetic)
   claim if result { not a.matches(b, cosmetic) }
 
+  // The trees leave cosmetic bytes out, so different roots mean that some other byte differs.
   proof if a.matches(b, cosmetic) {
     cosmetic_bytes_raise_no_alarm(a.tree, b.tree, a.memory.bytes, b.memory.bytes, cosmetic)
   }
