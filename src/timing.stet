@@ -1,5 +1,4 @@
 // The length of a frame, and the timings on which two builds of the machine may disagree.
-import arrays
 import ./lines { BadLine, content_lines }
 
 pub const cycles_per_line = 32
@@ -31,7 +30,8 @@ pub inline fn Timing.get(self, setting: Setting) -> u8 { @values[Int(setting)] }
 
 // Reads lines such as `multiply_cycles = 5`. A setting that's left out has its standard value.
 pub fn Timing.parse(text: Str) -> Timing {
-  var values = arrays.map(Setting.all, setting => setting.standard), seen = List<Setting>()
+  var values = [u8(0); 7], seen = List<Setting>()
+  for setting in Setting.all { values[Int(setting)] = setting.standard }
   for line in content_lines(text, "#") {
     (name, some(digits)) = line.text.cut('=') else fail line.mistake("expected NAME = NUMBER")
     setting = Setting.from_name(name.trim()) else {
