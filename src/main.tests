@@ -18,7 +18,7 @@ test "machines that differ only in cosmetic memory agree" with scenarios {
       stdout: """
         # The machines agree after every frame: 120 frames, 0:00:02 of play.
         #
-        # Checked 120 frames. In each, a machine's checksums took in 5.7 of its 65,536 bytes.
+        # Checked 120 frames. A checksum tree took in 5.7 of 65,536 bytes a frame, on average.
 
         """,
     }

@@ -17,8 +17,8 @@ pub fn describe(program: Program, outcome: Outcome) -> Text {
 
   if outcome.frames_checked > 0 {
     average = F64(outcome.bytes_summed) / F64(2 * outcome.frames_checked)
-    text.add("\nChecked {frames}. In each, a machine's checksums took in {average.to_fixed(1)}")
-    text.add(" of its {memory_size.with_commas()} bytes.\n")
+    text.add("\nChecked {frames}. A checksum tree took in {average.to_fixed(1)}")
+    text.add(" of {memory_size.with_commas()} bytes a frame, on average.\n")
   }
 
   as_comments(text)
@@ -93,10 +93,4 @@ fn play_time(frames: Size) -> Text {
 
 fn as_comments(text: Str) -> Text {
   text.lines().map(line => if line.is_empty() { "#\n" } else { "# {line}\n" }).join("")
-}
-
-test play_time {
-  59        => "0:00:00"
-  215_999   => "0:59:59"
-  2_163_660 => "10:01:01"
 }

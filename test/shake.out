@@ -19,7 +19,7 @@
 #   0x0411 sprite_x+1         0x3d in A, 0x32 in B
 #   0x1003 star_x+1           0x3d in A, 0x32 in B
 #
-# Checked 52 frames. In each, a machine's checksums took in 6.6 of its 65,536 bytes.
+# Checked 52 frames. A checksum tree took in 6.6 of 65,536 bytes a frame, on average.
 #
 # Shortened from 140 frames to 48.
 # The same write parts the machines in frame 47, cycle 18.

@@ -1,0 +1,36 @@
+import ./game { game }
+import ./recording { Recording }
+import ./search { search }
+import ./stepping { Setup }
+import ./timing { Timing }
+
+test play_time {
+  59        => "0:00:00"
+  215_999   => "0:59:59"
+  2_163_660 => "10:01:01"
+}
+
+test counted {
+  1, "frame"    => "1 frame"
+  1000, "frame" => "1,000 frames"
+}
+
+test "an empty recording has no average" {
+  expect describe(game, Outcome { desync: none, frames_checked: 0, bytes_summed: 0 })
+    == "# The machines agree after every frame: 0 frames, 0:00:00 of play.\n"
+}
+
+// With its registers left out, the processors can be at different instructions when a byte differs.
+test "names each machine's instruction if they aren't the same" {
+  processor = game.span_of("processor") else panic("no such part")
+
+  // The slow multiply heals within its frame, so it takes the sound to make that frame differ.
+  slow = Timing.parse("multiply_cycles = 16\nsound_fade_lines = 10")
+  setup = Setup(game, Timing.parse(""), slow, [processor])
+  report = describe(game, search(setup, Recording.parse("60 -")))
+  expect report.contains(
+    "writer  in A, `store score` at game.asm:101, in caught; in B, no instruction\n"
+  )
+}
+
+expect describe_byte(game, 0xffff) == "0xffff (unnamed)"
