@@ -17,3 +17,15 @@
 5. I'm never told that the machines agree when they end up different.
 6. Restoring a checkpoint brings back every byte, cosmetic or not.
 7. Checking a frame costs in proportion to the bytes that changed, and not to the size of memory.
+
+## Other rules
+- If several bytes come to differ in one cycle, the reported one is from the earliest turn (pad,
+  timer, sound, video, processor), and then has the lowest address.
+- A register that's loaded from cosmetic memory isn't cosmetic. It raises an alarm if it, or what the
+  game made of it, still differs when the frame ends.
+- The shortened recording has the same cause: its lasting difference is in the same byte, by the same
+  writer and instruction. It ends with its differing frame, and may be made from any stretch of the
+  original, with frames cut out and buttons released. It isn't always the shortest possible.
+- The trial that uses up `--effort` is finished, and `--effort 0` only drops the frames after the
+  differing one. The same input always gives the same output.
+- A recording may be empty. One of more than 2^48 frames is refused, as is a setting given twice.

@@ -2,8 +2,8 @@
 //
 // Each node is the sum of byte * key(address) over the addresses below it. So when a byte changes,
 // the same amount is added to each of the four nodes above it, and no other byte is read. Keys have
-// 40 bits, so the sums are exact, and one differing byte always shows. Several can cancel out,
-// about once in 10^12 tries, which the search allows for.
+// 39 bits, so the sums are exact, and one differing byte always shows. Several can cancel out,
+// about once in 2^39 tries, which the search allows for.
 import ./cosmetic { Cosmetic }
 import ./layout { Address, memory_size }
 import ./memory { Memory }
