@@ -1,0 +1,2 @@
+# A multiply takes one cycle longer.
+multiply_cycles = 5
