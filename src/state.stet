@@ -1,0 +1,107 @@
+// The bytes of memory that the built-in game depends on, packed into six words.
+//
+// The rest of memory stays 0 between frames, or is cosmetic and never read: the screen, the meter,
+// and all but two of the samples.
+part sound, translation
+
+import ./cosmetic { Cosmetic }
+import ./layout { Address }
+import ./memory { Memory }
+import ./program { Program }
+import ./recording { Button, Buttons }
+import ./timing { Timing, blank_lines, cycles_per_line, lines_per_frame }
+
+pub const word_count = 6
+
+pub type Word = Int where 0 <= it < word_count
+
+// Cells that change together share a word. `stars` in a name means sprites 1 to 3, a byte each.
+pub table Cell     | address: Address | size: Size | word: Word | offset: Size {
+  paddle_x         | 0x1000           | 1          | 0          | 0
+  paddle_shown_x   | 0x0410           | 1          | 0          | 1
+  cpu_a            | 0x0000           | 1          | 0          | 2
+  cpu_zero         | 0x0002           | 1          | 0          | 3
+  speed            | 0x1001           | 1          | 0          | 4
+  buttons          | 0x0100           | 1          | 0          | 5
+  cpu_carry        | 0x0003           | 1          | 0          | 6
+  clock            | 0x100a           | 1          | 0          | 7
+  stars_y          | 0x1007           | 3          | 1          | 0
+  timer_count      | 0x0200           | 1          | 1          | 3
+  stars_shown_y    | 0x0415           | 3          | 1          | 4
+  timer_overflowed | 0x0202           | 1          | 1          | 7
+  stars_x          | 0x1003           | 3          | 2          | 0
+  seed             | 0x100e           | 1          | 2          | 3
+  stars_shown_x    | 0x0411           | 3          | 2          | 4
+  streak           | 0x100b           | 1          | 2          | 7
+  sound_pitch      | 0x0300           | 1          | 3          | 0
+  sound_volume     | 0x0301           | 1          | 3          | 1
+  sound_phase      | 0x0302           | 1          | 3          | 2
+  sound_fade       | 0x0303           | 1          | 3          | 3
+  shake_sample     | 0x0348           | 1          | 3          | 4
+  meter_sample     | 0x0360           | 1          | 3          | 5
+  stars_hit        | 0x0405           | 3          | 4          | 0
+  score            | 0x100c           | 2          | 4          | 3
+  bar              | 0x100f           | 1          | 4          | 5
+  cpu_halted       | 0x0005           | 1          | 4          | 6
+  cpu_pc           | 0x0006           | 1          | 4          | 7
+  shapes           | 0x0418           | 4          | 5          | 0
+  paddle_shown_y   | 0x0414           | 1          | 5          | 4
+  timer_reload     | 0x0201           | 1          | 5          | 5
+  video_line       | 0x0400           | 1          | 5          | 6
+}
+
+// A new one is the machine at power-on.
+pub data State { words: [u64; word_count] = [0; word_count] }
+
+// The bits of its word that a cell takes.
+pub inline fn Cell.mask(self) -> u64 { ((u64(1) << (8 * @size)) - 1) << (8 * @offset) }
+
+// Moves a value to the cell's place in its word. Like the machine, it drops what doesn't fit.
+pub inline fn Cell.holding(self, value: Int) -> u64 {
+  (u64.wrap(value) <<% (8 * @offset)) & @mask()
+}
+
+// The lowest address is the lowest byte.
+pub inline fn State.get(self, cell: Cell) -> Int {
+  Int((@words[cell.word] & cell.mask()) >> (8 * cell.offset))
+}
+
+pub inline fn State.set(edit self, cell: Cell, value: Int) {
+  @words[cell.word] = (@words[cell.word] & ~cell.mask()) | cell.holding(value)
+}
+
+pub fn State.each_byte(self, visit: fn(Address, u8)) {
+  for cell in Cell.all {
+    value = @get(cell)
+    for at in 0..cell.size {
+      visit(Address(cell.address + at), u8.wrap(value >> (8 * at)))
+    }
+  }
+}
+
+pub fn State.copy_to(self, edit memory: Memory) {
+  @each_byte((address, byte) => memory.write(address, byte))
+}
+
+// Makes each byte from its address.
+pub fn State.of(byte_at: fn(Address) -> u8) -> State {
+  var state = State {}
+  for cell in Cell.all {
+    for at in 0..cell.size {
+      state.words[cell.word] |= u64(byte_at(Address(cell.address + at))) << (8 * (cell.offset + at))
+    }
+  }
+
+  state
+}
+
+test "cells don't overlap, in the words or in memory" {
+  var taken = State {}, addresses = Set<Address>()
+  for cell in Cell.all {
+    expect taken.get(cell) == 0
+    taken.set(cell, -1)
+  }
+
+  taken.each_byte((address, _) => addresses.add(address))
+  expect addresses.size == Cell.all.sum(cell => cell.size)
+}

@@ -1,0 +1,80 @@
+import random
+import ./game { game }
+import ./layout { Span }
+import ./machine { Machine }
+import ./memory { Memory }
+import ./plain { PlainMachine, random_play, random_timing }
+import ./program { assemble }
+import ./timing { cycles_per_frame }
+
+const source: Str = embed "game.asm"
+const meter = Span { first: meter_address, last: meter_address }
+
+test "the built-in game is the one that was translated, and an edited one isn't" {
+  expect fingerprint(game) == rom_fingerprint
+  expect is_translated(game, Cosmetic([meter])) and not is_translated(game, Cosmetic([]))
+
+  expect not is_translated(assemble(source.replace("add #77", "add #78")), Cosmetic([meter]))
+}
+
+// Clears what a State leaves out, and expects all the rest of memory to be in it.
+fn expect_same(state: State, take bytes: List<u8>) {
+  expect state == State.of(address => bytes[address])
+  state.each_byte((address, _) => { bytes[address] = 0 })
+  bytes[0x340..0x380].fill(0)
+  bytes[0x500..0x6e0].fill(0)
+  bytes[meter_address] = 0
+  expect bytes == List.filled(bytes.size, u8(0))
+}
+
+test "the game runs as it does on the plain machine" (seed: u32) {
+  var rng = random.new(seed)
+  timing = random_timing(edit rng)
+  var state = State {}, model = PlainMachine(game, timing)
+  for run in random_play(edit rng, 60).runs {
+    for _ in 0..run.frames {
+      state.run_frame(timing, run.buttons)
+      model.run_frame(run.buttons)
+      expect_same(state, model.bytes)
+    }
+  }
+}
+
+// Play seldom reaches a long streak, or several stars that land together while the timer reloads.
+fn rare_state(edit rng: random.Rng, timing: Timing) -> State {
+  var state = State {}
+  state.run_frame(timing, u8(rng.below(16)))
+  cells: [Cell] = [:clock, :seed, :sound_pitch, :sound_phase, :shake_sample, :meter_sample]
+  for cell in cells { state.set(cell, rng.below(256)) }
+  state.set(:score, rng.below(1 << 16))
+  state.set(:streak, rng.below([3, 14, 256][rng.below(3)]))
+  state.set(:timer_count, 255 - rng.below([5, 256][rng.below(2)]))
+  state.set(:paddle_x, rng.below(rightmost_paddle + 1))
+  state.set(:sound_volume, rng.below(3))
+  if state.get(:sound_volume) > 0 {
+    state.set(:sound_fade, rng.below(timing.get(:sound_fade_lines)))
+  }
+
+  for star in 0..3 {
+    state.set_star(:stars_x, star, (state.get(:paddle_x) + rng.between(-3, 9)) & 63)
+    state.set_star(:stars_y, star, rng.between(54, 59))
+    state.set_star(:stars_hit, star, rng.below(2))
+  }
+
+  state
+}
+
+test "rare states run as they do in the interpreter" (seed: u32) {
+  var rng = random.new(seed), memory = Memory()
+  for _ in 0..20 {
+    machine = Machine { program: game, timing: random_timing(edit rng) }
+    var state = rare_state(edit rng, machine.timing)
+    state.copy_to(edit memory)
+    for _ in 0..4 {
+      buttons = u8(rng.below(16))
+      state.run_frame(machine.timing, buttons)
+      machine.run(edit memory, buttons, 0, cycles_per_frame)
+      expect_same(state, memory.bytes)
+    }
+  }
+}

@@ -1,0 +1,245 @@
+// game.asm and the devices, translated by hand to run a whole frame on a State at once.
+//
+// It counts the processor's cycles, so that each load and store meets the devices where it would in
+// the interpreter. The game halts by cycle 1,500 at any timing, which is before the paddle is
+// drawn.
+part of state
+
+// Of the ROM that was translated. If game.asm is edited, it's interpreted until this file follows.
+const rom_fingerprint: u64 = 0x4f7f_0f38_0376_61cd
+const meter_address = 0x1010
+
+pub fn is_translated(program: Program, cosmetic: Cosmetic) -> Bool {
+  fingerprint(program) == rom_fingerprint and cosmetic.has(meter_address)
+}
+
+fn fingerprint(program: Program) -> u64 {
+  var hash: u64 = 0
+  for instruction in program.rom {
+    code = Int(instruction.op) << 24 | Int(instruction.mode) << 16 | instruction.operand
+    hash = (hash.rotate_left(23) ^ u64(code)) *% 0x9e37_79b9_7f4a_7c15
+  }
+
+  hash
+}
+
+// A 1 in the byte of each star, for working on all three at once.
+pub const each_star = 0x01_01_01
+
+pub const rightmost_paddle = 56
+pub const touching_y = 57  // A star from here down is drawn on one of the paddle's rows.
+pub const missed_y = 60
+
+const timer_reload = 5
+const timer_period = 256 - timer_reload
+const first_drawn_cycle = blank_lines * cycles_per_line
+
+// The cycles that `move_star` takes for a star that only falls.
+const falling_cycles = 10
+
+pub inline fn State.is_on(self) -> Bool { @get(:cpu_halted) != 0 }
+
+// The game reads the buttons on line 0, so a pad that's read any later is a frame behind.
+pub inline fn is_pad_late(timing: Timing) -> Bool { timing.get(:pad_line) > 0 }
+
+pub inline fn State.run_frame(edit self, timing: Timing, buttons: Buttons) {
+  if @is_on() {
+    @play(timing, if is_pad_late(timing) { u8(@get(:buttons)) } else { buttons })
+  } else {
+    @power_on()
+  }
+
+  @set(:buttons, buttons)
+  @run_timer(timing, 1)
+}
+
+inline fn State.power_on(edit self) {
+  @set(:timer_reload, timer_reload)
+  @set(:paddle_x, 28)
+  @set(:paddle_shown_y, 58)
+  @set(:shapes, 0xc0_c0_c0_ff)
+  @set(:seed, 51)
+  @set(:stars_x, 17 << 16 | 34 << 8 | 51)
+  @set(:stars_y, @get(:stars_x))
+  @set(:cpu_a, 0xc0)
+  @set(:cpu_zero, 1)
+  @set(:cpu_halted, 1)
+  @set(:cpu_pc, 19)
+  @set(:video_line, lines_per_frame - 1)
+}
+
+// How far a frame has got. The sound is only played when the game needs it to have been.
+type Progress { cycle: Int, sound_lines: Int = 0 }
+
+inline fn State.play(edit self, timing: Timing, held: Buttons) {
+  @set(:clock, @get(:clock) + 1)
+  steered = steer(@get(:paddle_x), held)
+  @set(:speed, steered.speed)
+  @set(:paddle_x, steered.paddle_x)
+
+  var progress = Progress { cycle: steered.cycles }
+  if held & Button.b.bit != 0 {
+    @catch_sound_up(timing, edit progress, 1)
+    @set_star(:stars_x, 0, (@star(:stars_x, 0) + @get(:shake_sample)) & 63)
+  }
+
+  @move_stars(timing, edit progress)
+  @show_bar(edit progress)
+  @draw(timing, progress.cycle)
+  @catch_sound_up(timing, edit progress, lines_per_frame)
+  @set(:stars_hit, @stars_over_paddle())
+}
+
+// `cycles` is the cycle at which `move_star` begins.
+pub data Steered { paddle_x: u8, speed: u8, cycles: u8 }
+
+pub inline fn steer(paddle_x: Int, held: Buttons) -> Steered { steering[64 * Int(held) + paddle_x] }
+
+const steering: List<Steered> = List.filled_by(16 * 64, at => steer_slowly(at % 64, u8(at / 64)))
+
+fn steer_slowly(from: Int, held: Buttons) -> Steered {
+  speed = if held & Button.a.bit != 0 { 2 } else { 1 }
+  var x = from, cycles = 17 + speed
+  if held & Button.left.bit != 0 {
+    (x, cycles) = if x >= speed { (x - speed, cycles + 4) } else { (x, cycles + 3) }
+  }
+
+  if held & Button.right.bit != 0 {
+    (x, cycles) = if x + speed <= rightmost_paddle {
+      (x + speed, cycles + 5)
+    } else {
+      (x, cycles + 4)
+    }
+  }
+
+  if held & Button.b.bit != 0 { cycles += 4 }
+  Steered { paddle_x: u8(x), speed: u8(speed), cycles: u8(cycles) }
+}
+
+// Stars count from 0 here.
+pub inline fn State.star(self, cell: Cell, star: Int) -> Int { (@get(cell) >> (8 * star)) & 255 }
+
+inline fn State.set_star(edit self, cell: Cell, star: Int, value: Int) {
+  @set(cell, (@get(cell) & ~(255 << (8 * star))) | value << (8 * star))
+}
+
+// A 1 for each star whose byte is at least `least`. Both have to be below 128.
+pub inline fn stars_from(bytes: Int, least: Int) -> Int {
+  ((bytes + (128 - least) * each_star) >> 7) & each_star
+}
+
+// All of the stars fall at once, and then those that were caught or missed are put back, in the
+// game's order.
+inline fn State.move_stars(edit self, timing: Timing, edit progress: Progress) {
+  @set(:stars_y, @get(:stars_y) + (@get(:clock) & 1) * each_star)
+  @set(:cpu_carry, 1)
+  caught = @get(:stars_hit)
+  var landed = caught | stars_from(@get(:stars_y), missed_y)
+  while landed != 0 {
+    star = landed.bit_width() / 8
+    landed ^= 1 << (8 * star)
+
+    before = (2 - star) * falling_cycles
+    progress.cycle += before
+    if (caught >> (8 * star)) & 1 != 0 {
+      @score_catch(timing, edit progress)
+    } else {
+      @set(:streak, 0)
+      progress.cycle += 11
+    }
+
+    @new_star(star, @read_timer(timing, progress.cycle))
+    progress.cycle += 11 - before - falling_cycles
+  }
+
+  progress.cycle += 3 * falling_cycles
+}
+
+inline fn State.score_catch(edit self, timing: Timing, edit progress: Progress) {
+  @set(:streak, @get(:streak) + 1)
+  points = (5 * @get(:streak)) & 255
+  carries = (@get(:score) & 255) + points > 255
+  @set(:score, @get(:score) + points)
+
+  progress.cycle += 11 + timing.get(:multiply_cycles) + Int(carries)
+  @catch_sound_up(timing, edit progress, progress.cycle / cycles_per_line + 1)
+  @set(:sound_pitch, @get(:streak) + 20)
+
+  progress.cycle += 2
+  @catch_sound_up(timing, edit progress, progress.cycle / cycles_per_line + 1)
+  @set(:sound_volume, 15)
+  progress.cycle += 1
+}
+
+inline fn State.catch_sound_up(edit self, timing: Timing, edit progress: Progress, lines: Int) {
+  if not @is_silent() { @play_sound(timing, progress.sound_lines, lines) }
+  progress.sound_lines = lines
+}
+
+inline fn State.new_star(edit self, star: Int, timer: Int) {
+  sum = (timer ^ @get(:seed)) + 77
+  @set(:seed, sum)
+  @set_star(:stars_x, star, sum & 63)
+  @set_star(:stars_y, star, sum & 7)
+
+  // The game moves star 0 last, so only its carry is left.
+  @set(:cpu_carry, Int(star != 0) | sum >> 8)
+}
+
+inline fn State.show_bar(edit self, edit progress: Progress) {
+  streak = @get(:streak)
+  @set(:bar, (1 << min(streak, 8)) - 1)
+  if streak > 0 { @set(:cpu_carry, Int(streak > 8)) }
+  progress.cycle += 5 + 5 * streak
+}
+
+inline fn State.draw(edit self, timing: Timing, start: Int) {
+  paddle_x = @get(:paddle_x)
+  @set(:cpu_a, paddle_x)
+  @set(:cpu_zero, Int(paddle_x == 0))
+
+  last_store = start + 19
+  if last_store < first_drawn_cycle {
+    @set(:stars_shown_x, @get(:stars_x))
+    @set(:stars_shown_y, @get(:stars_y))
+    @set(:paddle_shown_x, paddle_x)
+    return
+  }
+
+  for star in 0..3 {
+    cycle = start + 6 * (2 - star)
+    if not is_locked(timing, cycle + 1) { @set_star(:stars_shown_x, star, @star(:stars_x, star)) }
+    if not is_locked(timing, cycle + 3) { @set_star(:stars_shown_y, star, @star(:stars_y, star)) }
+  }
+
+  if not is_locked(timing, last_store) { @set(:paddle_shown_x, paddle_x) }
+}
+
+inline fn is_locked(timing: Timing, cycle: Int) -> Bool {
+  cycle >= first_drawn_cycle and cycle % cycles_per_line < timing.get(:video_lock_cycles)
+}
+
+// A star is two pixels wide, and the paddle is eight.
+inline fn State.stars_over_paddle(self) -> Int {
+  right_pixels = @get(:stars_shown_x) + each_star
+  left = @get(:paddle_shown_x)
+  stars_from(@get(:stars_shown_y), touching_y)
+    & stars_from(right_pixels, left)
+    & ~stars_from(right_pixels, left + 9)
+}
+
+// What `load timer_count` gives at a cycle of the frame that's running.
+inline fn State.read_timer(self, timing: Timing, cycle: Int) -> Int {
+  count = @get(:timer_count) + max(cycle / cycles_per_line + 1 - timing.get(:timer_rest_lines), 0)
+  if count < 256 { return count }
+  is_reloading = count == 256 and cycle % cycles_per_line < timing.get(:timer_reload_cycles)
+  if is_reloading { 0 } else { count - timer_period }
+}
+
+// Runs the timer for one or more whole frames.
+pub inline fn State.run_timer(edit self, timing: Timing, frames: Int) {
+  total = @get(:timer_count) + frames * (lines_per_frame - timing.get(:timer_rest_lines))
+  count = timer_reload + (total - timer_reload) % timer_period
+  @set(:timer_count, count)
+  @set(:timer_overflowed, Int(count == timer_reload) & Int(total > 255))
+}
