@@ -1,9 +1,11 @@
 // A slow and obvious machine, for the tests to compare the real one with. It takes one cycle at a
 // time, keeps nothing outside its bytes, and has its addresses written out.
 import random
+import ./game { game }
 import ./program { Program }
 import ./recording { Recording, Run }
-import ./timing { Timing }
+import ./stepping { Setup }
+import ./timing { Setting, Timing }
 
 pub data PlainMachine { program: Program, timing: Timing, bytes: List<u8> }
 
@@ -119,15 +121,50 @@ fn PlainMachine.put(edit self, target: Int?, number: Int) {
 }
 
 // Any timing at all, with about half of its settings standard.
-pub fn random_timing(edit rng: random.Rng) -> Timing {
-  var text = ""
-  for setting in timing.Setting.all {
-    if rng.below(2) == 0 {
-      text.add("{setting.name} = {rng.between(setting.low, setting.high)}\n")
-    }
+pub fn random_timing(edit rng: random.Rng) -> Timing { timing_of(random_settings(edit rng)) }
+
+fn random_settings(edit rng: random.Rng) -> Map<Setting, Int> {
+  var settings = Map<Setting, Int>()
+  for setting in Setting.all {
+    if rng.below(2) == 0 { settings[setting] = rng.between(setting.low, setting.high) }
   }
 
+  settings
+}
+
+fn timing_of(settings: Map<Setting, Int>) -> Timing {
+  text = settings.map((setting, value) => "{setting.name} = {value}\n").join("")
   Timing.parse(text) catch e { panic("{e.problem}") }
+}
+
+// The game at two timings that are a setting or two apart, so that the machines often agree for a
+// long while, and with more cosmetic memory, in which they may drift apart unseen.
+pub fn random_setup(edit rng: random.Rng) -> Setup {
+  ours = random_settings(edit rng)
+  var theirs = copy ours
+  for _ in 0..1 + rng.below(2) {
+    setting = Setting.all[rng.below(Setting.all.size)]
+    theirs[setting] = rng.between(setting.low, setting.high)
+  }
+
+  names = "processor pad timer sound video ram seed paddle_x star_x clock".words().list()
+  odds = [2, 8, 1000][rng.below(3)]
+  more_cosmetic = names.filter(_ => rng.below(odds) == 0).filter_map(name => game.span_of(name))
+  Setup(game, timing_of(ours), timing_of(theirs), more_cosmetic)
+}
+
+// Up to this many frames, in short runs or long ones, with or without B.
+pub fn random_session(edit rng: random.Rng, most_frames: Size) -> Recording {
+  frames = rng.below(most_frames + 1)
+  longest = [3, 31, 31, 700][rng.below(4)]
+  choices = [8, 16][rng.below(2)]
+  var recording = Recording()
+  while recording.frames < frames {
+    held = min(1 + rng.below(longest), frames - recording.frames)
+    recording.add(Run { frames: held, buttons: u8(rng.below(choices)) })
+  }
+
+  recording
 }
 
 pub fn random_play(edit rng: random.Rng, frames: Size) -> Recording {

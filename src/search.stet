@@ -1,11 +1,12 @@
 // Plays a recording on two machines, and finds the first frame that they end differently.
+import ./checking { Checked, check }
 import ./checksums { Tree, cosmetic_bytes_raise_no_alarm }
 import ./cosmetic { Cosmetic }
 import ./layout { Address, memory_size }
 import ./machine { Machine }
 import ./memory { Memory }
 import ./recording { Buttons, Recording }
-import ./stepping { Setup, Split, step_through_frame }
+import ./stepping { Setup, Split, first_and_lasting }
 import ./timing { cycles_per_frame }
 
 pub data Desync {
@@ -24,7 +25,31 @@ pub data Outcome {
   bytes_summed: Int,
 }
 
-// One machine's state. Between frames, its checkpoint is the start of the frame that has just run.
+pub fn search(setup: Setup, recording: Recording) -> Outcome {
+  if not setup.is_translated { return interpreted_search(setup, recording) }
+  conclude_translated(setup, recording, check(setup, recording))
+}
+
+fn conclude_translated(setup: Setup, recording: Recording, take checked: Checked) -> Outcome {
+  // Different states can have the same checksum. If they did, this starts again the slow way.
+  if not checked.a.matches(checked.b, setup.compared) {
+    return conclude(setup, recording, replay(setup, recording, :bytes))
+  }
+
+  Checked { a, b, frames, bytes_summed, alarm } = take checked
+  found = alarm else return Outcome { desync: none, frames_checked: frames, bytes_summed }
+
+  // The interpreter takes over from the checkpoint, since only it can stop between cycles.
+  var memory_a = Memory(), memory_b = Memory()
+  a.copy_to(edit memory_a)
+  b.copy_to(edit memory_b)
+  (first, lasting) = first_and_lasting(setup, edit memory_a, edit memory_b, found.buttons)
+  desync = Desync { frame: frames - 1, first, lasting, damage: found.damage }
+  Outcome { desync, frames_checked: frames, bytes_summed }
+}
+
+// One machine's state in the interpreter. Between frames, its checkpoint is the start of the frame
+// that has just run.
 type Replica { memory: Memory, tree: Tree }
 
 fn Replica.new() -> Replica { Replica { memory: Memory(), tree: Tree() } }
@@ -119,7 +144,7 @@ fn verified(setup: Setup, recording: Recording, take played: Replay) -> Replay {
   if missed is none { played } else { replay(setup, recording, :bytes) }
 }
 
-pub fn search(setup: Setup, recording: Recording) -> Outcome {
+fn interpreted_search(setup: Setup, recording: Recording) -> Outcome {
   conclude(setup, recording, replay(setup, recording, :checksums))
 }
 
@@ -133,17 +158,7 @@ fn conclude(setup: Setup, recording: Recording, take by_checksums: Replay) -> Ou
 
   played.a.memory.restore()
   played.b.memory.restore()
-  splits = step_through_frame(setup, edit played.a.memory, edit played.b.memory, buttons)
-  if splits.is_empty() or splits[splits.size - 1].heals is not none {
-    panic("stepping a frame didn't repeat it")
-  }
-
-  desync = Desync {
-    frame: played.frames - 1,
-    first: splits[0],
-    lasting: splits[splits.size - 1],
-    damage,
-  }
-
+  (first, lasting) = first_and_lasting(setup, edit played.a.memory, edit played.b.memory, buttons)
+  desync = Desync { frame: played.frames - 1, first, lasting, damage }
   Outcome { desync, frames_checked: played.frames, bytes_summed }
 }

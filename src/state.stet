@@ -70,12 +70,21 @@ pub inline fn State.set(edit self, cell: Cell, value: Int) {
   @words[cell.word] = (@words[cell.word] & ~cell.mask()) | cell.holding(value)
 }
 
+pub inline fn State.byte(self, cell: Cell, at: Int) -> u8 { u8.wrap(@get(cell) >> (8 * at)) }
+
+// Every bit that's set in `compared` is the same in both.
+pub inline fn State.matches(self, other: State, compared: State) -> Bool {
+  var differing: u64 = 0
+  for word in 0..word_count {
+    differing |= (@words[word] ^ other.words[word]) & compared.words[word]
+  }
+
+  differing == 0
+}
+
 pub fn State.each_byte(self, visit: fn(Address, u8)) {
   for cell in Cell.all {
-    value = @get(cell)
-    for at in 0..cell.size {
-      visit(Address(cell.address + at), u8.wrap(value >> (8 * at)))
-    }
+    for at in 0..cell.size { visit(Address(cell.address + at), @byte(cell, at)) }
   }
 }
 

@@ -5,18 +5,29 @@ import ./machine { Machine, Writer, next_instruction }
 import ./memory { Memory }
 import ./program { Program }
 import ./recording { Buttons }
+import ./state { State, is_translated }
 import ./timing { Cycle, Timing, cycles_per_frame }
 
 // The two machines to compare.
-pub data Setup { a: Machine, b: Machine, cosmetic: Cosmetic }
+pub data Setup {
+  a: Machine,
+  b: Machine,
+  cosmetic: Cosmetic,
+  // Whether a State can stand in for each machine's memory, and which of its bits aren't cosmetic.
+  is_translated: Bool,
+  compared: State,
+}
 
 // Gives two machines the same program, with its cosmetic memory and any more.
 pub fn Setup.new(program: Program, a: Timing, b: Timing, more_cosmetic: [Span] = []) -> Setup {
   own = program.symbols.filter(symbol => symbol.is_cosmetic).map(symbol => symbol.span)
+  cosmetic = Cosmetic(own + more_cosmetic)
   Setup {
+    is_translated: is_translated(program, cosmetic),
+    compared: State.of(address => if cosmetic.has(address) { 0 } else { 255 }),
     a: Machine { program, timing: a },
     b: Machine { program, timing: b },
-    cosmetic: Cosmetic(own + more_cosmetic),
+    cosmetic,
   }
 }
 
@@ -42,8 +53,24 @@ pub data Split {
 // A byte that differs now, and the part in whose turn it began to.
 data Suspect { address: Address, writer: Writer }
 
+// Runs a frame that two matching memories end differently, and returns its first split and the one
+// that lasts.
+pub fn first_and_lasting(
+  setup: Setup,
+  edit a: Memory,
+  edit b: Memory,
+  buttons: Buttons,
+) -> (Split, Split) {
+  splits = step_through_frame(setup, edit a, edit b, buttons)
+  if splits.is_empty() or splits[splits.size - 1].heals is not none {
+    panic("stepping a frame didn't repeat it")
+  }
+
+  (splits[0], splits[splits.size - 1])
+}
+
 // Runs one frame on two memories that match, and returns each cycle at which they part.
-pub fn step_through_frame(
+fn step_through_frame(
   setup: Setup,
   edit a: Memory,
   edit b: Memory,
