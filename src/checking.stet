@@ -20,7 +20,7 @@ pub data Alarm { buttons: Buttons, damage: List<(Address, u8, u8)> }
 pub simd fn check(setup: Setup, recording: Recording) -> Checked {
   var a = State {}, b = State {}, frames: Size = 0
   var tree_a = WordTree(setup.compared), tree_b = WordTree(setup.compared)
-  for run in recording.runs {
+  for run in recording.runs() {
     for _ in 0..run.frames {
       checkpoint = (a, b)
       a.run_frame(setup.a.timing, run.buttons)

@@ -10,12 +10,17 @@ pub data Line { number: Int, text: Str }
 // Returns the lines that have something on them before any `comment_mark`.
 pub fn content_lines(text: Str, comment_mark: Str) -> List<Line> {
   var found = List<Line>()
-  for index, line in text.trim_prefix("\u{feff}").lines() {
-    content = line.cut_text(comment_mark).0.trim()
-    if not content.is_empty() { found.push(Line { number: index + 1, text: content }) }
+  for index, line in text.lines() {
+    if content_of(line, index + 1, comment_mark) is some(content) { found.push(content) }
   }
 
   found
+}
+
+pub fn content_of(line: Str, number: Int, comment_mark: Str) -> Line? {
+  whole = if number == 1 { line.trim_prefix("\u{feff}") } else { line }
+  text = whole.cut_text(comment_mark).0.trim()
+  if text.is_empty() { none } else { Line { number, text } }
 }
 
 pub fn Line.mistake(self, take problem: Text) -> BadLine { BadLine { number: @number, problem } }

@@ -6,7 +6,7 @@ import io
 import system
 import ./game { game }
 import ./lines { BadLine }
-import ./recording { Recording }
+import ./recording { Parser, Recording }
 import ./report
 import ./search { search }
 import ./shorten { shorten }
@@ -33,9 +33,24 @@ Options is cli.Cli {
 // Something that stops a run, in words for the user.
 type Trouble { message: Text }
 
-fn read_file<T: Owned>(path: Path, parse: fn(Str) -> T fails BadLine) -> T {
+fn Trouble.at(path: Path, mistake: BadLine) -> Trouble {
+  Trouble { message: "{path}:{mistake.number}: {mistake.problem}" }
+}
+
+// The text of a long recording is several times its size in memory, so it's never read whole.
+fn read_recording(path: Path) -> Recording {
+  var parser = Parser()
+  io.open(path).read_with(chunk => parser.add(chunk)) catch e {
+    fail Trouble { message: e.unquoted() }
+  }
+
+  recording = parser.finish() catch e { fail Trouble.at(path, e) }
+  recording else fail Trouble { message: io.error(path, :not_utf8).unquoted() }
+}
+
+fn read_timing(path: Path) -> Timing {
   text = io.read_text(path) catch e { fail Trouble { message: e.unquoted() } }
-  parse(text) catch e { fail Trouble { message: "{path}:{e.number}: {e.problem}" } }
+  Timing.parse(text) catch e { fail Trouble.at(path, e) }
 }
 
 fn run(options: Options) -> u8 {
@@ -43,9 +58,9 @@ fn run(options: Options) -> u8 {
     message: "--cosmetic: `{bytes}` isn't a part, a name, an address or FIRST-LAST",
   })
 
-  recording = read_file(options.recording.path(), text => Recording.parse(text))
-  timing_a = read_file(options.timing_a.path(), text => Timing.parse(text))
-  timing_b = read_file(options.timing_b.path(), text => Timing.parse(text))
+  recording = read_recording(options.recording.path())
+  timing_a = read_timing(options.timing_a.path())
+  timing_b = read_timing(options.timing_b.path())
 
   setup = Setup(game, timing_a, timing_b, more_cosmetic)
   outcome = search(setup, recording)

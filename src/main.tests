@@ -81,6 +81,8 @@ test "says what's wrong with its input" with scenarios {
     expect run_command("bad standard standard")
       == trouble("bad:2: there's no button `up`, only left, right, a and b")
     expect run_command("quiet.rec standard bad") == trouble("bad:2: expected NAME = NUMBER")
+    write_file("binary", concat(["1 up\n# ", [0xff]]))
+    expect run_command("binary standard standard") == trouble("binary: it isn't UTF-8 text")
     expect run_command("quiet.rec x standard") == trouble("x: no such file or folder")
     expect run_command("quiet.rec standard standard --cosmetic sky")
       == trouble("--cosmetic: `sky` isn't a part, a name, an address or FIRST-LAST")

@@ -221,7 +221,7 @@ pub fn plain_search(
   recording: Recording,
 ) -> PlainDesync? {
   var a = PlainMachine(program, timings.0), b = PlainMachine(program, timings.1)
-  for frame, buttons in recording.runs.flat_map(run => List.filled(run.frames, run.buttons)) {
+  for frame, buttons in recording.runs().flat_map(run => List.filled(run.frames, run.buttons)) {
     var slow_a = copy a, slow_b = copy b
     a.run_frame(buttons)
     b.run_frame(buttons)

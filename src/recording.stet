@@ -1,14 +1,12 @@
-// An input recording: which buttons were held in each frame. Its text has a line for each run of
-// frames, such as `12 left+a`, or `30 -` for no buttons.
-import ./lines { Line, content_lines }
+// An input recording: which buttons were held in each frame.
+part recording_text
+
+import ./lines { BadLine, Line, content_of }
 
 pub const frames_per_second = 60
 
-// This only keeps sums of frames from overflowing. It's 148,000 years of play.
-const max_frames = 1 << 48
-
 // One bit for each button that's held.
-pub type Buttons = u8
+pub type Buttons = u8 where it < 16
 
 pub table Button | bit: Buttons {
   left           | 1
@@ -19,19 +17,99 @@ pub table Button | bit: Buttons {
 
 pub data Run { frames: Size, buttons: Buttons }
 
+// A run is kept as a piece for each digit of its length in base 512 that isn't 0, highest first. So
+// one of under eight seconds takes two bytes.
+const digit_bits = 9
+const base = 1 << digit_bits
+
+// From the top, a digit, three bits for the digit's place, and the buttons.
+type Piece { bits: u16 }
+
+inline fn Piece.new(digit: Int, place: Int, buttons: Buttons) -> Piece {
+  Piece { bits: u16(digit << 7 | place << 4 | buttons) }
+}
+
+inline fn Piece.frames(self) -> Size { Int(@bits >> 7) << (digit_bits * ((Int(@bits) >> 4) & 7)) }
+
+inline fn Piece.buttons(self) -> Buttons { u8(@bits & 15) }
+
 // No run is empty, and neighbors have different buttons.
-pub type Recording { pub readonly runs: List<Run> = [], pub readonly frames: Size = 0 }
+pub type Recording { pieces: List<Piece> = [], pub readonly frames: Size = 0 }
+
+// A place between two frames of a recording. A new one is at the start.
+pub type Cursor { pub readonly frame: Size = 0, piece: Size = 0, frames_into_piece: Size = 0 }
+
+pub fn Cursor.new() -> Cursor { Cursor {} }
 
 pub fn Recording.new() -> Recording { Recording {} }
 
-pub fn Recording.add(edit self, run: Run) {
-  if run.frames == 0 { return }
+pub inline fn Recording.add(edit self, run: Run) {
+  claim @frames == old @frames + run.frames
+
   @frames += run.frames
-  if edit @runs.last() is some(last) and last.buttons == run.buttons {
-    last.frames += run.frames
-  } else {
-    @runs.push(run)
+
+  // Whether a run joins the last one is hard to predict, so a short one is added without a branch.
+  if @pieces.last() is some(last) {
+    joins = Int(last.buttons() == run.buttons)
+    frames = run.frames + joins * last.frames()
+    if 0 < frames < base {
+      @pieces.truncate(@pieces.size - joins)
+      @pieces.push(Piece(frames, 0, run.buttons))
+      return
+    }
   }
+
+  add_pieces(edit @pieces, run)
+}
+
+fn add_pieces(edit pieces: List<Piece>, run: Run) {
+  var frames = run.frames
+  while pieces.last() is some(last) and last.buttons() == run.buttons {
+    frames += last.frames()
+    pieces.truncate(pieces.size - 1)
+  }
+
+  for place in reverse 0..frames.bit_width().ceil_div(digit_bits) {
+    digit = (frames >> (digit_bits * place)) % base
+    if digit > 0 { pieces.push(Piece(digit, place, run.buttons)) }
+  }
+}
+
+// Moves a cursor on to the frame `end`, and visits what it passes. A long run may come in parts.
+pub inline fn Recording.read(self, edit cursor: Cursor, end: Size, visit: fn(Run)) {
+  require cursor.frame <= end <= @frames
+
+  var left = end - cursor.frame, at = cursor.piece, used = cursor.frames_into_piece
+  while left > 0 {
+    piece = @pieces[at]
+    frames = piece.frames() - used
+    visit(Run { frames: min(frames, left), buttons: piece.buttons() })
+    if frames > left {
+      used += left
+      break
+    }
+
+    (left, at, used) = (left - frames, at + 1, 0)
+  }
+
+  cursor = Cursor { frame: end, piece: at, frames_into_piece: used }
+}
+
+pub fn Recording.skip(self, edit cursor: Cursor, end: Size) {
+  @read(edit cursor, end, _ => {})
+}
+
+pub fn Recording.runs(self) -> List<Run> {
+  var runs = List<Run>()
+  for piece in @pieces {
+    if edit runs.last() is some(last) and last.buttons == piece.buttons() {
+      last.frames += piece.frames()
+    } else {
+      runs.push(Run { frames: piece.frames(), buttons: piece.buttons() })
+    }
+  }
+
+  runs
 }
 
 // Returns the frames from `start` up to `end`.
@@ -57,48 +135,7 @@ fn Recording.add_frames(edit self, from: Recording, start: Size, end: Size) {
   require start <= end <= from.frames
   claim @frames <= old @frames + end - start
 
-  var at = 0
-  for run in from.runs {
-    overlap = min(at + run.frames, end) - max(at, start)
-    if overlap > 0 { @add(Run { ..run, frames: overlap }) }
-    at += run.frames
-  }
-}
-
-pub fn Recording.parse(text: Str) -> Recording {
-  var recording = Recording()
-  for line in content_lines(text, "#") {
-    [count, buttons] = line.text.words().list() else fail line.mistake(
-      "expected a number of frames and the buttons, as in `12 left+a` or `30 -`"
-    )
-
-    frames = count.parse_digits(10) else fail line.mistake("{count} isn't a number of frames")
-    if frames > max_frames - recording.frames { fail line.mistake("too many frames to count") }
-    recording.add(Run { frames, buttons: parse_buttons(buttons, line) })
-  }
-
-  recording
-}
-
-fn parse_buttons(names: Str, line: Line) -> Buttons {
-  if names == "-" { return 0 }
-  var buttons: Buttons = 0
-  for name in names.split('+') {
-    button = Button.from_name(name)
-      else fail line.mistake("there's no button `{name}`, only left, right, a and b")
-
-    buttons |= button.bit
-  }
-
-  buttons
-}
-
-pub fn Recording.to_text(self) -> Text {
-  var text = ""
-  for run in @runs {
-    names = Button.all.filter(button => run.buttons & button.bit != 0).map(button => button.name)
-    text.add("{run.frames} {if names.is_empty() { "-" } else { names.join("+") }}\n")
-  }
-
-  text
+  var cursor = Cursor()
+  from.skip(edit cursor, start)
+  from.read(edit cursor, end, run => @add(run))
 }

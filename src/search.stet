@@ -88,7 +88,7 @@ fn replay(setup: Setup, recording: Recording, evidence: Evidence) -> Replay {
   claim if evidence is :bytes { result.is_borne_out(setup.cosmetic) }
 
   var a = Replica(), b = Replica(), frames: Size = 0
-  for run in recording.runs {
+  for run in recording.runs() {
     invariant a.is_summed(setup.cosmetic) and b.is_summed(setup.cosmetic)
 
     for _ in 0..run.frames {

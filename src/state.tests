@@ -31,7 +31,7 @@ test "the game runs as it does on the plain machine" (seed: u32) {
   var rng = random.new(seed)
   timing = random_timing(edit rng)
   var state = State {}, model = PlainMachine(game, timing)
-  for run in random_play(edit rng, 60).runs {
+  for run in random_play(edit rng, 60).runs() {
     for _ in 0..run.frames {
       state.run_frame(timing, run.buttons)
       model.run_frame(run.buttons)
