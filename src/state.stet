@@ -2,13 +2,13 @@
 //
 // The rest of memory stays 0 between frames, or is cosmetic and never read: the screen, the meter,
 // and all but two of the samples.
-part sound, translation
+part course, quiet, sound, translation
 
 import ./cosmetic { Cosmetic }
 import ./layout { Address }
 import ./memory { Memory }
 import ./program { Program }
-import ./recording { Button, Buttons }
+import ./recording { Button, Buttons, Cursor, Recording }
 import ./timing { Timing, blank_lines, cycles_per_line, lines_per_frame }
 
 pub const word_count = 6

@@ -37,6 +37,8 @@ const first_drawn_cycle = blank_lines * cycles_per_line
 // The cycles that `move_star` takes for a star that only falls.
 const falling_cycles = 10
 
+inline fn State.buttons(self) -> Buttons { u8(@get(:buttons) & 15) }
+
 pub inline fn State.is_on(self) -> Bool { @get(:cpu_halted) != 0 }
 
 // The game reads the buttons on line 0, so a pad that's read any later is a frame behind.
@@ -44,7 +46,7 @@ pub inline fn is_pad_late(timing: Timing) -> Bool { timing.get(:pad_line) > 0 }
 
 pub inline fn State.run_frame(edit self, timing: Timing, buttons: Buttons) {
   if @is_on() {
-    @play(timing, if is_pad_late(timing) { u8(@get(:buttons)) } else { buttons })
+    @play(timing, if is_pad_late(timing) { @buttons() } else { buttons })
   } else {
     @power_on()
   }
@@ -97,8 +99,10 @@ pub inline fn steer(paddle_x: Int, held: Buttons) -> Steered { steering[64 * Int
 
 const steering: List<Steered> = List.filled_by(16 * 64, at => steer_slowly(at % 64, u8(at / 64)))
 
+inline fn speed_of(held: Buttons) -> Int { 1 + Int(held & Button.a.bit != 0) }
+
 fn steer_slowly(from: Int, held: Buttons) -> Steered {
-  speed = if held & Button.a.bit != 0 { 2 } else { 1 }
+  speed = speed_of(held)
   var x = from, cycles = 17 + speed
   if held & Button.left.bit != 0 {
     (x, cycles) = if x >= speed { (x - speed, cycles + 4) } else { (x, cycles + 3) }
