@@ -1,10 +1,13 @@
 // Shortens a recording by trial and error, keeping each edit after which the same write still parts
 // the machines.
-import ./recording { Recording, Run }
+import ./recording { Cursor, Recording, Run }
 import ./search { Desync, search }
-import ./stepping { Setup }
+import ./stepping { Setup, Split }
+import ./trial { Opening, Parting, Workbench, find_parting }
 
-// Besides its frames, a trial costs about this many frames' time to start, and to step a frame.
+// Besides its frames, a trial is charged this much effort to start, and to step a frame. It's
+// charged for all of its frames even if some needn't be played, so that speed has no effect on the
+// answer.
 const start_cost = 20
 const stepping_cost = 400
 
@@ -19,7 +22,7 @@ pub data Shortened {
 // frames.
 pub fn shorten(setup: Setup, recording: Recording, desync: Desync, effort: Size) -> Shortened {
   claim search(setup, result.recording).desync == result.desync
-  claim has_same_cause(result.desync, desync)
+  claim has_same_cause(result.desync.lasting, desync.lasting)
   claim result.recording.frames <= recording.frames
 
   var trials = Trials {
@@ -33,19 +36,22 @@ pub fn shorten(setup: Setup, recording: Recording, desync: Desync, effort: Size)
 
   // The answer is played again from power-on, exactly as it will be printed.
   found = search(setup, trials.best).desync else panic("the shortened recording agrees")
-  if not has_same_cause(found, desync) { panic("the shortened recording has another cause") }
+  if not has_same_cause(found.lasting, desync.lasting) {
+    panic("the shortened recording has another cause")
+  }
+
   Shortened { recording: trials.best, desync: found, is_finished }
 }
 
 // Two timings can part in several ways, and a recording of another one would mislead.
-pub fn has_same_cause(one: Desync, other: Desync) -> Bool {
-  one.lasting.difference.address == other.lasting.difference.address
-    and one.lasting.writer == other.lasting.writer
-    and one.lasting.instructions == other.lasting.instructions
+pub fn has_same_cause(one: Split, other: Split) -> Bool {
+  one.difference.address == other.difference.address
+    and one.writer == other.writer
+    and one.instructions == other.instructions
 }
 
 // `best` ends with its differing frame.
-type Trials { best: Recording, goal: Desync, effort_left: Int }
+type Trials { best: Recording, goal: Desync, effort_left: Int, workbench: Workbench = Workbench() }
   claim @best.frames <= @goal.frame + 1
 
 type OutOfEffort {}
@@ -84,10 +90,17 @@ fn Trials.try_excerpts(edit self, setup: Setup, original: Recording) {
   reserve = @effort_left / 2
   var stride = original.frames / 2, failures = 0
   while stride > 0 {
+    var cursor = Cursor()
     for start in stride..original.frames by 2 * stride {
       if @effort_left <= reserve or failures >= @best.frames { return }
-      excerpt = original.slice(start, min(start + @best.frames - 1, original.frames))
-      failures = if @attempt(setup, excerpt) { 0 } else { failures + 1 }
+      original.skip(edit cursor, start)
+      end = min(start + @best.frames - 1, original.frames)
+      parting = find_parting(setup, original, cursor, end)
+      if @judge(setup, end - start, parting) is some(frames) {
+        (@best, failures) = (original.slice(start, start + frames), 0)
+      } else {
+        failures += 1
+      }
     }
 
     stride /= 2
@@ -96,31 +109,47 @@ fn Trials.try_excerpts(edit self, setup: Setup, original: Recording) {
 
 // Tries cutting out each stretch of this many frames, or else releasing its buttons.
 fn Trials.try_stretches(edit self, setup: Setup, width: Size) {
-  var start = 0, last_failure: Recording? = none
+  var start = 0, last_failure: Recording? = none, opening = Opening()
   while start < @best.frames {
     end = min(start + width, @best.frames)
+    opening.extend(setup, @best, start)
 
     // Within one run, every cut gives the same recording.
     cut = @best.spliced(start, end, Run { frames: 0, buttons: 0 })
-    if cut != last_failure and @attempt(setup, cut) { continue }
+    if cut != last_failure and @attempt(setup, cut, opening) { continue }
     last_failure = cut
 
     released = @best.spliced(start, end, Run { frames: end - start, buttons: 0 })
-    if released != @best { _ = @attempt(setup, released) }
+    if released != @best { _ = @attempt(setup, released, opening) }
     start = end
   }
 }
 
-fn Trials.attempt(edit self, setup: Setup, candidate: Recording) -> Bool {
+fn Trials.attempt(
+  edit self,
+  setup: Setup,
+  candidate: Recording,
+  opening: Opening = Opening(),
+) -> Bool {
   proved require candidate.frames <= @best.frames
 
   if @effort_left <= 0 { fail OutOfEffort {} }
-  outcome = search(setup, candidate)
-  @effort_left -= start_cost + outcome.frames_checked
-  desync = outcome.desync else return false
-  @effort_left -= stepping_cost
-  if not has_same_cause(desync, @goal) { return false }
-
-  @best = candidate.slice(0, desync.frame + 1)
+  parting = find_parting(setup, candidate, Cursor(), candidate.frames, opening)
+  frames = @judge(setup, candidate.frames, parting) else return false
+  @best = candidate.slice(0, frames)
   true
+}
+
+// Charges for a trial of this many frames. If it has the right cause, returns how many to keep.
+fn Trials.judge(edit self, setup: Setup, frames: Size, parting: Parting?) -> Size? {
+  claim if result is some(kept) { kept <= frames }
+
+  if parting is some(found) and found.frame < frames {
+    @effort_left -= start_cost + found.frame + 1 + stepping_cost
+    lasting = @workbench.lasting_split(setup, found)
+    return if has_same_cause(lasting, @goal.lasting) { found.frame + 1 } else { none }
+  }
+
+  @effort_left -= start_cost + frames
+  none
 }

@@ -1,6 +1,6 @@
 import random
 import ./game { game }
-import ./plain { plain_search, random_play, random_timing }
+import ./plain { plain_search, random_play, random_session, random_setup, random_timing }
 import ./program { Program, assemble }
 import ./timing { Timing }
 
@@ -81,4 +81,83 @@ test "the printed recording makes plain machines disagree in its last frame" (
   printed = Recording.parse(result.recording.to_text())
   expect printed.frames <= desync.frame + 1
   expect plain_search(game, timings, printed)?.frame == printed.frames - 1
+}
+
+// The shortener at its plainest: each trial is a whole recording, and a whole search of it.
+type PlainTrials { setup: Setup, best: Recording, goal: Desync, effort_left: Int }
+
+fn PlainTrials.attempt(edit self, candidate: Recording) -> Bool {
+  if @effort_left <= 0 { fail OutOfEffort {} }
+  outcome = search(@setup, candidate)
+  @effort_left -= 20 + outcome.frames_checked
+  desync = outcome.desync else return false
+  @effort_left -= 400
+  if not has_same_cause(desync.lasting, @goal.lasting) { return false }
+
+  @best = candidate.slice(0, desync.frame + 1)
+  true
+}
+
+fn PlainTrials.try_everything(edit self) {
+  original = copy @best
+  var kept = 1
+  while kept < @best.frames and not @attempt(@best.slice(@best.frames - kept, @best.frames)) {
+    kept *= 2
+  }
+
+  @try_excerpts(original)
+  loop {
+    before = copy @best
+    var width = @best.frames
+    while width > 0 {
+      @try_stretches(width)
+      width = min(width, @best.frames) / 2
+    }
+
+    if @best == before { return }
+  }
+}
+
+fn PlainTrials.try_excerpts(edit self, original: Recording) {
+  reserve = @effort_left / 2
+  var stride = original.frames / 2, failures = 0
+  while stride > 0 {
+    for start in stride..original.frames by 2 * stride {
+      if @effort_left <= reserve or failures >= @best.frames { return }
+      excerpt = original.slice(start, min(start + @best.frames - 1, original.frames))
+      failures = if @attempt(excerpt) { 0 } else { failures + 1 }
+    }
+
+    stride /= 2
+  }
+}
+
+fn PlainTrials.try_stretches(edit self, width: Size) {
+  var start = 0, last_failure: Recording? = none
+  while start < @best.frames {
+    end = min(start + width, @best.frames)
+    cut = @best.spliced(start, end, Run { frames: 0, buttons: 0 })
+    if cut != last_failure and @attempt(cut) { continue }
+    last_failure = cut
+
+    released = @best.spliced(start, end, Run { frames: end - start, buttons: 0 })
+    if released != @best { _ = @attempt(released) }
+    start = end
+  }
+}
+
+test "it gives the plain shortener's answer, and runs out of effort at the same trial" (
+  seed: u32,
+  effort: Effort,
+) {
+  var rng = random.new(seed)
+  setup = random_setup(edit rng)
+  recording = random_session(edit rng, 1500)
+  goal = search(setup, recording).desync else return
+  best = recording.slice(0, goal.frame + 1)
+  var plain = PlainTrials { setup, best, goal, effort_left: 3 * effort }, is_finished = true
+  plain.try_everything() catch _ { is_finished = false }
+
+  result = shorten(setup, recording, goal, 3 * effort)
+  expect (result.recording, result.is_finished) == (plain.best, is_finished)
 }

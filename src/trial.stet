@@ -1,0 +1,61 @@
+// Finds out only what the shortener needs to know of a recording: whether the machines part, in
+// which frame, and by which write.
+import ./memory { Memory }
+import ./pair { Pair }
+import ./recording { Buttons, Cursor, Recording }
+import ./search { search }
+import ./stepping { Setup, Split, first_and_lasting }
+
+// The first frame that the machines end differently.
+pub type Parting { pub readonly frame: Size, clue: Clue }
+
+type Clue = lasting(Split) | checkpoint(Pair, Buttons)
+
+// Some frames that recordings begin with, and in which the machines don't part.
+pub type Opening { played: Pair = Pair {} }
+
+pub fn Opening.new() -> Opening { Opening {} }
+
+// The recording has to begin with this opening, and not part the machines before `end`.
+pub fn Opening.extend(edit self, setup: Setup, recording: Recording, end: Size) {
+  if not setup.is_translated { return }
+  var cursor = Cursor()
+  recording.skip(edit cursor, @played.frames)
+  if @played.play(setup, recording, cursor, end) is not none { panic("the opening has a desync") }
+}
+
+// Plays the frames from `start` up to `end` from power-on. They have to begin with the opening.
+pub fn find_parting(
+  setup: Setup,
+  recording: Recording,
+  start: Cursor,
+  end: Size,
+  opening: Opening = Opening(),
+) -> Parting? {
+  if not setup.is_translated {
+    desync = try search(setup, recording.slice(start.frame, end)).desync
+    return Parting { frame: desync.frame, clue: :lasting(desync.lasting) }
+  }
+
+  var pair = opening.played, cursor = start
+  recording.skip(edit cursor, start.frame + pair.frames)
+  buttons = try pair.play(setup, recording, cursor, end)
+  Parting { frame: pair.frames, clue: :checkpoint(pair, buttons) }
+}
+
+// Memories to step in, which would take longer to make than a frame takes to step.
+pub type Workbench { a: Memory = Memory(), b: Memory = Memory() }
+
+pub fn Workbench.new() -> Workbench { Workbench {} }
+
+pub fn Workbench.lasting_split(edit self, setup: Setup, parting: Parting) -> Split {
+  match parting.clue {
+    :lasting(split) => split
+    :checkpoint(pair, buttons) => {
+      // What an earlier frame left outside a State is cosmetic, and is never read.
+      pair.a.copy_to(edit @a)
+      pair.b.copy_to(edit @b)
+      first_and_lasting(setup, edit @a, edit @b, buttons).1
+    }
+  }
+}
