@@ -58,20 +58,33 @@ pub inline fn State.glide(
   start: BlockFrame,
   frames: Int,
 ) {
-  last = start + frames - 1
-  falls = (frames + 1 - (@get(:clock) & 1)) / 2
-  @set(:clock, @get(:clock) + frames)
-  @set(:buttons, course.buttons_in(last))
-  @set(:speed, speed_of(course.seen_in(last)))
-  @set(:paddle_x, course.paddle_after(last))
-  @set(:stars_y, @get(:stars_y) + falls * each_star)
-  @set(:cpu_carry, Int(@get(:streak) == 0))
-  @draw(timing, 0)
-  @run_timer(timing, frames)
+  self = @after_quiet_frames(timing, course, start, frames)
   if not @is_silent() {
     @fade(timing, (frames - 1) * lines_per_frame)
     @play_sound(timing, 0, lines_per_frame)
   }
+}
+
+// The same for all but the sound. It has no branches, so that vectors can do several at once.
+pub inline fn State.after_quiet_frames(
+  self,
+  timing: Timing,
+  course: Course,
+  start: BlockFrame,
+  frames: Int,
+) -> State {
+  last = start + frames - 1
+  falls = (frames + 1 - (@get(:clock) & 1)) >> 1
+  var after = copy self
+  after.set(:clock, @get(:clock) + frames)
+  after.set(:buttons, course.buttons_in(last))
+  after.set(:speed, speed_of(course.seen_in(last)))
+  after.set(:paddle_x, course.paddle_after(last))
+  after.set(:stars_y, @get(:stars_y) + falls * each_star)
+  after.set(:cpu_carry, Int(@get(:streak) == 0))
+  after.draw(timing, 0)
+  after.run_timer(timing, frames)
+  after
 }
 
 // Whether two machines' quiet frames are the same frames, and do the same to all but the samples.

@@ -32,20 +32,20 @@ pub fn search(setup: Setup, recording: Recording) -> Outcome {
 
 fn conclude_translated(setup: Setup, recording: Recording, take checked: Checked) -> Outcome {
   // Different states can have the same checksum. If they did, this starts again the slow way.
-  if not checked.a.matches(checked.b, setup.compared) {
+  if not checked.pair.a.matches(checked.pair.b, setup.compared) {
     return conclude(setup, recording, replay(setup, recording, :bytes))
   }
 
-  Checked { a, b, frames, bytes_summed, alarm } = take checked
-  found = alarm else return Outcome { desync: none, frames_checked: frames, bytes_summed }
+  Checked { pair, bytes_summed, alarm } = take checked
+  found = alarm else return Outcome { desync: none, frames_checked: pair.frames, bytes_summed }
 
   // The interpreter takes over from the checkpoint, since only it can stop between cycles.
-  var memory_a = Memory(), memory_b = Memory()
-  a.copy_to(edit memory_a)
-  b.copy_to(edit memory_b)
-  (first, lasting) = first_and_lasting(setup, edit memory_a, edit memory_b, found.buttons)
-  desync = Desync { frame: frames - 1, first, lasting, damage: found.damage }
-  Outcome { desync, frames_checked: frames, bytes_summed }
+  var a = Memory(), b = Memory()
+  pair.a.copy_to(edit a)
+  pair.b.copy_to(edit b)
+  (first, lasting) = first_and_lasting(setup, edit a, edit b, found.buttons)
+  desync = Desync { frame: pair.frames, first, lasting, damage: found.damage }
+  Outcome { desync, frames_checked: pair.frames + 1, bytes_summed }
 }
 
 // One machine's state in the interpreter. Between frames, its checkpoint is the start of the frame

@@ -2,11 +2,11 @@ import random
 import ./checking { Alarm }
 import ./game { game }
 import ./layout { Span }
+import ./pair { Pair }
 import ./plain {
   Snapshot, plain_search, random_play, random_program, random_session, random_setup, random_timing,
 }
 import ./program { Program, assemble }
-import ./state { State }
 import ./timing { Timing }
 
 fn is_seen_in(split: Split, snapshot: Snapshot) -> Bool {
@@ -105,16 +105,14 @@ test "so are the translated game's" {
   setup = against_standard("sound_fade_lines = 60")
   recording = Recording.parse("52 -")
   var fooled = Checked {
-    a: State {},
-    b: State {},
-    frames: 52,
+    pair: Pair { frames: 52 },
     bytes_summed: 0,
     alarm: each(none, some(Alarm { buttons: 0, damage: [] })),
   }
 
   for _ in 0..52 {
-    fooled.a.run_frame(setup.a.timing, 0)
-    fooled.b.run_frame(setup.b.timing, 0)
+    fooled.pair.a.run_frame(setup.a.timing, 0)
+    fooled.pair.b.run_frame(setup.b.timing, 0)
   }
 
   expect conclude_translated(setup, recording, fooled) == interpreted_search(setup, recording)

@@ -242,8 +242,8 @@ inline fn State.read_timer(self, timing: Timing, cycle: Int) -> Int {
 
 // Runs the timer for one or more whole frames.
 pub inline fn State.run_timer(edit self, timing: Timing, frames: Int) {
-  total = @get(:timer_count) + frames * (lines_per_frame - timing.get(:timer_rest_lines))
-  count = timer_reload + (total - timer_reload) % timer_period
+  total = u16(@get(:timer_count) + frames * (lines_per_frame - timing.get(:timer_rest_lines)))
+  count = if total < 256 { total } else { timer_reload + (total - 256) % timer_period }
   @set(:timer_count, count)
-  @set(:timer_overflowed, Int(count == timer_reload) & Int(total > 255))
+  @set(:timer_overflowed, Int(count == timer_reload) & Int(total >= 256))
 }

@@ -1,14 +1,18 @@
 // A checksum tree over a State's bytes that aren't cosmetic.
 //
-// Each leaf is a hash of one word, and each node above is the sum of those below it. So when a word
-// changes, the same amount is added to its branch and the root, and no other word is hashed. Two
-// words never have the same hash, so one differing word always shows. Several can cancel out, which
-// the search allows for.
+// Each leaf is a hash of one word, and each node above is the sum of those below it. Two words
+// never have the same hash, so one differing word always shows. Several can cancel out, which the
+// search allows for.
+//
+// The root has two branches. The *calm* one takes in a word when it changes, which is seldom. The
+// *busy* one is over the first two words, which have the clock and the timer and so change in every
+// frame. Their values are noted in a History, and taken in a block of frames at a time, by vectors.
 import ./layout { Address }
-import ./state { Cell, State, Word, word_count }
+import ./state { BlockFrame, Cell, State, Word, block_frames, word_count }
 
-// The first branch is over these words, which change in nearly every frame.
 const busy_words = 2
+
+type CalmWord = Int where busy_words <= it < word_count
 
 pub type WordTree {
   // All ones in each byte that isn't cosmetic.
@@ -16,30 +20,21 @@ pub type WordTree {
   // The bytes that the sums are of. Cosmetic ones stay 0.
   summed: State = State {},
   leaves: [u64; word_count] = [0; word_count],
-  branches: [u64; 2] = [0, 0],
-  pub readonly root: u64 = 0,
+  busy: u64 = 0,
+  calm: u64 = 0,
   // How many changed bytes the sums have taken in.
   pub readonly updates: Int = 0,
 }
-  claim @leaves == leaves_of(@summed) and @root == total(@leaves)
+  claim every word in 0..word_count { @leaves[word] == hash(word, @summed.words[word]) }
+  claim @busy == @leaves[0] +% @leaves[1]
+  claim @calm == @leaves[2] +% @leaves[3] +% @leaves[4] +% @leaves[5]
 
-// The tree of the machine at power-on.
-pub fn WordTree.new(compared: State) -> WordTree { WordTree { compared } }
-
-spec fn leaves_of(state: State) -> [u64; word_count] {
-  words = state.words
-  [
-    hash(0, words[0]),
-    hash(1, words[1]),
-    hash(2, words[2]),
-    hash(3, words[3]),
-    hash(4, words[4]),
-    hash(5, words[5]),
-  ]
-}
-
-spec fn total(leaves: [u64; word_count]) -> u64 {
-  leaves[0] +% leaves[1] +% leaves[2] +% leaves[3] +% leaves[4] +% leaves[5]
+pub fn WordTree.new(state: State, compared: State) -> WordTree {
+  var tree = WordTree { compared }
+  tree.set_busy(state.words[0], state.words[1])
+  tree.catch_up_calm(state)
+  tree.updates = 0
+  tree
 }
 
 const keys: [u64; word_count] = [
@@ -54,43 +49,103 @@ const keys: [u64; word_count] = [
 // A product's high bytes depend on all of the word, so they're moved down and multiplied again.
 inline fn hash(word: Word, bytes: u64) -> u64 { (bytes *% keys[word]).swap_bytes() *% keys[word] }
 
-// Takes in the words that have changed.
-pub inline fn WordTree.catch_up(edit self, state: State) {
-  claim every word in 0..word_count {
+// Takes in the calm words that have changed.
+pub inline fn WordTree.catch_up_calm(edit self, state: State) {
+  claim every word in busy_words..word_count {
     @summed.words[word] == state.words[word] & @compared.words[word]
   }
 
-  for word in 0..word_count {
-    if word < busy_words or state.words[word] & @compared.words[word] != @summed.words[word] {
-      @set(word, state.words[word])
+  for word in busy_words..word_count {
+    if state.words[word] & @compared.words[word] != @summed.words[word] {
+      @set_calm(word, state.words[word])
     }
   }
 }
 
-pub inline fn WordTree.set(edit self, word: Word, value: u64) {
+pub inline fn WordTree.set_calm(edit self, word: CalmWord, value: u64) {
   bytes = value & @compared.words[word]
-  @updates += nonzero_bytes(bytes ^ @summed.words[word])
+  @updates += nonzero_bytes(bytes ^ @summed.words[word]).count_ones()
   @summed.words[word] = bytes
 
   leaf = hash(word, bytes)
-  change = leaf -% @leaves[word]
+  @calm = @calm +% leaf -% @leaves[word]
   @leaves[word] = leaf
-  branch = Int(word >= busy_words)
-  @branches[branch] = @branches[branch] +% change
-  @root = @root +% change
 }
 
-inline fn nonzero_bytes(word: u64) -> Int {
+inline fn WordTree.set_busy(edit self, first: u64, second: u64) {
+  @summed.words[0] = first & @compared.words[0]
+  @summed.words[1] = second & @compared.words[1]
+  @leaves[0] = hash(0, @summed.words[0])
+  @leaves[1] = hash(1, @summed.words[1])
+  @busy = @leaves[0] +% @leaves[1]
+}
+
+// Has a 1 in each byte that isn't 0.
+inline fn nonzero_bytes(word: u64) -> u64 {
   low_bits: u64 = 0x7f7f_7f7f_7f7f_7f7f
-  ((((word & low_bits) +% low_bits) | word) & ~low_bits).count_ones()
+  ((((word & low_bits) +% low_bits) | word) & ~low_bits) >> 7
+}
+
+// Frames are noted this many at a time, so the last few may be past the block's end.
+pub const lanes = 8
+
+const history_size = block_frames + 2 * lanes
+
+// What a machine and its tree were like after each frame of a block.
+pub type History {
+  // The block's first frame is at `lanes`, and the one before the block is just below it.
+  busy: [[u64; history_size]; busy_words] = [[0; history_size]; busy_words],
+  // Only the calm branch's sum, until the busy one has caught up.
+  roots: [u64; history_size] = [0; history_size],
+}
+
+pub fn History.new() -> History { History {} }
+
+pub inline fn History.note(edit self, frame: Int, state: State, tree: WordTree) {
+  for word in 0..busy_words { @busy[word][lanes + frame] = state.words[word] }
+  @note_calm(frame, tree)
+}
+
+pub inline fn History.note_calm(edit self, frame: Int, tree: WordTree) { @roots[frame] = tree.calm }
+
+// Takes in the busy words of each frame that was noted, and finishes its root.
+pub inline fn WordTree.catch_up_busy(edit self, edit history: History, frames: BlockFrame) {
+  for word in 0..busy_words { history.busy[word][lanes - 1] = @summed.words[word] }
+
+  // Each byte of `changes` counts those in its own column, and has room for this many frames.
+  at_once = 120
+  for start in 0..frames by at_once {
+    var changes: u64 = 0
+    for frame in start..min(start + at_once, frames) {
+      for word in 0..busy_words {
+        bytes = history.busy[word][lanes + frame] & @compared.words[word]
+        before = history.busy[word][lanes + frame - 1] & @compared.words[word]
+        changes = changes +% nonzero_bytes(bytes ^ before)
+        history.roots[frame] = history.roots[frame] +% hash(word, bytes)
+      }
+    }
+
+    for byte in changes.le_bytes() { @updates += byte }
+  }
+
+  @set_busy(history.busy[0][lanes + frames - 1], history.busy[1][lanes + frames - 1])
+}
+
+pub fn History.first_differing_root(self, other: History, frames: BlockFrame) -> Int? {
+  if @roots[..frames] == other.roots[..frames] { return none }
+  for frame in 0..frames {
+    if @roots[frame] != other.roots[frame] { return frame }
+  }
+
+  none
 }
 
 // Lists each byte that differs, with both of its values, going down only where the sums do.
 pub fn WordTree.differences(self, other: WordTree) -> List<(Address, u8, u8)> {
   var differing = State {}
   for word in 0..word_count {
-    branch = Int(word >= busy_words)
-    if @branches[branch] != other.branches[branch] and @leaves[word] != other.leaves[word] {
+    branch_differs = if word < busy_words { @busy != other.busy } else { @calm != other.calm }
+    if branch_differs and @leaves[word] != other.leaves[word] {
       differing.words[word] = @summed.words[word] ^ other.summed.words[word]
     }
   }

@@ -6,14 +6,33 @@ fn all_but_the_seed() -> State {
   State.of(address => if address == 0x100e { 0 } else { 255 })
 }
 
+// Takes in blocks of three frames.
 fn tree_after(frames: [Frame], edit state: State) -> WordTree {
-  var tree = WordTree(all_but_the_seed())
-  for frame in frames {
-    for (position, value) in frame { state.set(Cell.all[position], value) }
-    tree.catch_up(state)
+  var tree = WordTree(state, all_but_the_seed()), history = History()
+  for block in frames.chunks(3) {
+    var roots = List<u64>()
+    for at, frame in block {
+      for (position, value) in frame { state.set(Cell.all[position], value) }
+      tree.catch_up_calm(state)
+      history.note(at, state, tree)
+      roots.push(checksum(state))
+    }
+
+    tree.catch_up_busy(edit history, block.size)
+    expect history.roots[..block.size] == roots
   }
 
   tree
+}
+
+// The root, worked out from nothing.
+fn checksum(state: State) -> u64 {
+  var sum: u64 = 0
+  for word, compared in all_but_the_seed().words {
+    sum = sum +% hash(word, state.words[word] & compared)
+  }
+
+  sum
 }
 
 fn bytes_of(state: State) -> List<(Address, u8)> {
@@ -32,7 +51,7 @@ test "two trees lead to exactly the bytes that differ" (ours: List<Frame>, their
   }
 
   expect tree_a.differences(tree_b) == differing
-  expect (tree_a.root == tree_b.root) == differing.is_empty()
+  expect (checksum(a) == checksum(b)) == differing.is_empty()
 }
 
 test "only bytes that end a frame changed are summed" {
@@ -55,4 +74,12 @@ test "no two changes to the last bytes of words cancel out" {
   }
 
   expect sums.size == 256 * 256
+}
+
+test "a whole block in which every busy byte changes is counted" {
+  var tree = WordTree(State {}, all_but_the_seed()), history = History()
+  for frame in 0..block_frames { history.note(frame, State.of(_ => u8(1 + frame % 2)), tree) }
+
+  tree.catch_up_busy(edit history, block_frames)
+  expect tree.updates == 16 * block_frames
 }
