@@ -78,6 +78,16 @@ pub inline fn Course.buttons_in(self, frame: Int) -> Buttons { @buttons[front + 
 
 inline fn Course.seen_in(self, frame: Int) -> Buttons { @buttons[front + frame + 1 - @lag] & 15 }
 
+// The first frame from `start` in which the game sees B held, or else `end`.
+inline fn Course.first_shake(self, start: BlockFrame, end: BlockFrame) -> BlockFrame {
+  if not @has_b { return end }
+  for frame in start..end {
+    if @seen_in(frame) & Button.b.bit != 0 { return frame }
+  }
+
+  end
+}
+
 inline fn Course.paddle_after(self, frame: Int) -> Int { @paddle[front + frame + 1] }
 
 // The same for eight frames, from the lowest byte up.

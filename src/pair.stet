@@ -1,8 +1,10 @@
 // Plays the translated game on two machines as quickly as possible, by comparing their actual bytes
 // and skipping the frames in which they can't part.
+import hint
 import ./recording { Buttons, Cursor, Recording }
-import ./state { Course, State, are_in_step }
+import ./state { Course, State, are_in_step, skim }
 import ./stepping { Setup }
+import ./timing { Timing }
 
 // Two machines that match after some frames of play. A new one is at power-on.
 pub data Pair { a: State = State {}, b: State = State {}, frames: Size = 0 }
@@ -16,37 +18,36 @@ pub simd fn Pair.play(
   start: Cursor,
   end: Size,
 ) -> Buttons? {
-  (timing_a, timing_b) = (setup.a.timing, setup.b.timing)
-  var a = @a, b = @b, cursor = start, course = Course()
+  timings = (setup.a.timing, setup.b.timing)
+  var cursor = start, course = Course()
   while cursor.frame < end {
-    course.lay_out(a, timing_a, recording, edit cursor, end)
+    course.lay_out(@a, timings.0, recording, edit cursor, end)
     var at = 0
     while at < course.frames {
-      if are_in_step(a, timing_a, b, timing_b) {
-        var frames = a.quiet_frames(course, at)
-        if a.is_silent() and not b.is_silent() { frames = b.quiet_frames(course, at) }
-        if frames > 0 {
-          a.glide(timing_a, course, at, frames)
-          b.glide(timing_b, course, at, frames)
-          at += frames
-          if at == course.frames { break }
-        }
+      if are_in_step(@a, @b, timings) {
+        at = skim(edit @a, edit @b, timings, course, at)
+        if at == course.frames { break }
       }
 
-      (@a, @b) = (a, b)
-      a.run_frame(timing_a, course.buttons_in(at))
-      b.run_frame(timing_b, course.buttons_in(at))
+      buttons = course.buttons_in(at)
+      a = after_frame(@a, timings.0, buttons)
+      b = after_frame(@b, timings.1, buttons)
       if not a.matches(b, setup.compared) {
         @frames += at
-        return course.buttons_in(at)
+        return buttons
       }
 
-      at += 1
+      (@a, @b, at) = (a, b, at + 1)
     }
 
     @frames += course.frames
   }
 
-  (@a, @b) = (a, b)
   none
+}
+
+fn after_frame(take state: State, timing: Timing, buttons: Buttons) -> State {
+  hint.no_inline()
+  state.run_frame(timing, buttons)
+  state
 }

@@ -137,9 +137,8 @@ fn timing_of(settings: Map<Setting, Int>) -> Timing {
   Timing.parse(text) catch e { panic("{e.problem}") }
 }
 
-// The game at two timings that are a setting or two apart, so that the machines often agree for a
-// long while, and with more cosmetic memory, in which they may drift apart unseen.
-pub fn random_setup(edit rng: random.Rng) -> Setup {
+// Two timings that are a setting or two apart, so that the machines often agree for a long while.
+pub fn close_timings(edit rng: random.Rng) -> (Timing, Timing) {
   ours = random_settings(edit rng)
   var theirs = copy ours
   for _ in 0..1 + rng.below(2) {
@@ -147,10 +146,17 @@ pub fn random_setup(edit rng: random.Rng) -> Setup {
     theirs[setting] = rng.between(setting.low, setting.high)
   }
 
+  (timing_of(ours), timing_of(theirs))
+}
+
+// The game at close timings, with more cosmetic memory, in which the machines may drift apart
+// unseen.
+pub fn random_setup(edit rng: random.Rng) -> Setup {
+  (a, b) = close_timings(edit rng)
   names = "processor pad timer sound video ram seed paddle_x star_x clock".words().list()
   odds = [2, 8, 1000][rng.below(3)]
   more_cosmetic = names.filter(_ => rng.below(odds) == 0).filter_map(name => game.span_of(name))
-  Setup(game, timing_of(ours), timing_of(theirs), more_cosmetic)
+  Setup(game, a, b, more_cosmetic)
 }
 
 // Up to this many frames, in short runs or long ones, with or without B.

@@ -15,39 +15,43 @@ pub inline fn State.quiet_frames(self, course: Course, start: BlockFrame) -> Siz
     and @get(:stars_shown_x) == @get(:stars_x)
   if not is_settled { return 0 }
 
-  var end = min(@next_landing(course, start), course.frames)
-  if course.has_b and not @is_silent() {
-    for frame in start..end {
-      if course.seen_in(frame) & Button.b.bit != 0 { return frame - start }
-    }
-  }
-
-  end - start
+  end = min(@next_landing(course, start), course.frames)
+  (if @is_silent() { end } else { course.first_shake(start, end) }) - start
 }
 
 // The first frame in which a star is missed, or is drawn over the paddle.
 inline fn State.next_landing(self, course: Course, start: BlockFrame) -> Int {
   lowest = max(@star(:stars_y, 0), max(@star(:stars_y, 1), @star(:stars_y, 2)))
-  missed = start + 2 * (missed_y - lowest - 1) + (@get(:clock) & 1)
+  missed = frame_of_miss(lowest, start, @get(:clock))
 
-  // The lowest star is on the paddle's rows for the six frames before that, and any that's a row or
-  // two higher for the last four or two. Each has a byte here.
-  first = missed - 6
-  paddles = course.paddles_after(first)
+  // A star that's a row or two higher reaches the paddle two or four frames later.
   var near = stars_from(@get(:stars_y) + 2 * each_star, lowest), hits: u64 = 0
   while near != 0 {
     star = near.trailing_zeros() / 8
     near &= near - 1
-
-    // The top bit of each byte says whether the star's right pixel is at or past the paddle's left.
-    past = (u64(@star(:stars_x, star) + 129) * each_byte) - paddles
-    is_over = past & ~(past - 9 * each_byte) & (128 * each_byte)
-    hits |= is_over & (u64.max_value() <<% (16 * (lowest - @star(:stars_y, star))))
+    reached = u64.max_value() <<% ((16 * (lowest - @star(:stars_y, star))) & 63)
+    hits |= course.hits_before(missed, @star(:stars_x, star)) & reached
   }
 
-  to_come = u64.max_value() <<% (8 * max(start - first, 0))
-  if hits & to_come == 0 { return missed }
-  min(first + (hits & to_come).trailing_zeros() / 8, missed)
+  missed - 6 + (hits & frames_from(start, missed) | 1 << 48).trailing_zeros() / 8
+}
+
+// When a star is missed, given its height and the clock before the frame `start`.
+inline fn frame_of_miss(y: Int, start: Int, clock: Int) -> Int {
+  start + 2 * (missed_y - 1 - y) + (clock & 1)
+}
+
+// A star is on the paddle's rows for the six frames before it's missed. This has a byte for each,
+// from the lowest up, whose top bit says whether it's over the paddle. The other two mean nothing.
+inline fn Course.hits_before(self, missed: Int, x: Int) -> u64 {
+  // The top bit is set if the star's right pixel is at or past the paddle's left one.
+  past = u64.wrap(x + 129) *% each_byte -% @paddles_after(missed - 6)
+  past & ~(past -% 9 * each_byte) & (128 * each_byte)
+}
+
+// Those of the same bytes that aren't before the frame `start`.
+inline fn frames_from(start: Int, missed: Int) -> u64 {
+  u64.max_value() <<% (8 * max(start - (missed - 6), 0))
 }
 
 // Runs one or more quiet frames, from the one at `start`.
@@ -86,16 +90,3 @@ pub inline fn State.after_quiet_frames(
   after.run_timer(timing, frames)
   after
 }
-
-// Whether two machines' quiet frames are the same frames, and do the same to all but the samples.
-pub inline fn are_in_step(a: State, timing_a: Timing, b: State, timing_b: Timing) -> Bool {
-  a.matches(b, all_but_samples)
-    and is_pad_late(timing_a) == is_pad_late(timing_b)
-    and timing_a.get(:timer_rest_lines) == timing_b.get(:timer_rest_lines)
-    and (a.get(:sound_volume) == 0
-      or timing_a.get(:sound_fade_lines) == timing_b.get(:sound_fade_lines))
-}
-
-const all_but_samples = State.of(address => {
-  if address == Cell.shake_sample.address or address == Cell.meter_sample.address { 0 } else { 255 }
-})

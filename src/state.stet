@@ -2,7 +2,7 @@
 //
 // The rest of memory stays 0 between frames, or is cosmetic and never read: the screen, the meter,
 // and all but two of the samples.
-part course, quiet, sound, translation
+part course, quiet, skimming, sound, translation
 
 import ./cosmetic { Cosmetic }
 import ./layout { Address }

@@ -3,7 +3,7 @@ import ./game { game }
 import ./layout { Span }
 import ./machine { Machine }
 import ./memory { Memory }
-import ./plain { PlainMachine, random_play, random_timing }
+import ./plain { PlainMachine, close_timings, random_play, random_session, random_timing }
 import ./program { assemble }
 import ./timing { cycles_per_frame }
 
@@ -75,6 +75,57 @@ test "rare states run as they do in the interpreter" (seed: u32) {
       state.run_frame(machine.timing, buttons)
       machine.run(edit memory, buttons, 0, cycles_per_frame)
       expect_same(state, memory.bytes)
+    }
+  }
+}
+
+fn State.run_frames(edit self, timing: Timing, course: Course, start: Int, end: Int) {
+  for frame in start..end { @run_frame(timing, course.buttons_in(frame)) }
+}
+
+fn random_course(edit rng: random.Rng, state: State, timing: Timing) -> Course {
+  recording = random_session(edit rng, 300)
+  var course = Course(), cursor = Cursor()
+  course.lay_out(state, timing, recording, edit cursor, recording.frames)
+  course
+}
+
+test "from rare states, gliding ends where running each frame does" (seed: u32) {
+  var rng = random.new(seed)
+  for _ in 0..10 {
+    timing = random_timing(edit rng)
+    var state = rare_state(edit rng, timing), at = 0
+    course = random_course(edit rng, state, timing)
+    while at < course.frames {
+      frames = state.quiet_frames(course, at)
+      var glided = copy state
+      state.run_frames(timing, course, at, at + max(frames, 1))
+      if frames > 0 {
+        glided.glide(timing, course, at, frames)
+        expect glided == state
+      }
+
+      at += max(frames, 1)
+    }
+  }
+}
+
+test "and so does skimming, in both machines" (seed: u32) {
+  var rng = random.new(seed)
+  for _ in 0..10 {
+    timings = close_timings(edit rng)
+    var a = rare_state(edit rng, timings.0), b = copy a, at = 0
+    course = random_course(edit rng, a, timings.0)
+    while at < course.frames and are_in_step(a, b, timings) {
+      var skimmed_a = copy a, skimmed_b = copy b
+      end = skim(edit skimmed_a, edit skimmed_b, timings, course, at)
+      a.run_frames(timings.0, course, at, end)
+      b.run_frames(timings.1, course, at, end)
+      expect (skimmed_a, skimmed_b) == (a, b)
+
+      at = min(end + 1, course.frames)
+      a.run_frames(timings.0, course, end, at)
+      b.run_frames(timings.1, course, end, at)
     }
   }
 }

@@ -86,8 +86,8 @@ inline fn State.play(edit self, timing: Timing, held: Buttons) {
   }
 
   @move_stars(timing, edit progress)
-  @show_bar(edit progress)
-  @draw(timing, progress.cycle)
+  @show_bar()
+  @draw(timing, progress.cycle + 5 + 5 * @get(:streak))
   @catch_sound_up(timing, edit progress, lines_per_frame)
   @set(:stars_hit, @stars_over_paddle())
 }
@@ -152,7 +152,7 @@ inline fn State.move_stars(edit self, timing: Timing, edit progress: Progress) {
       progress.cycle += 11
     }
 
-    @new_star(star, @read_timer(timing, progress.cycle))
+    @new_star(star, read_timer(@get(:timer_count), timing, progress.cycle))
     progress.cycle += 11 - before - falling_cycles
   }
 
@@ -166,11 +166,11 @@ inline fn State.score_catch(edit self, timing: Timing, edit progress: Progress) 
   @set(:score, @get(:score) + points)
 
   progress.cycle += 11 + timing.get(:multiply_cycles) + Int(carries)
-  @catch_sound_up(timing, edit progress, progress.cycle / cycles_per_line + 1)
+  @catch_sound_up(timing, edit progress, line_of(progress.cycle) + 1)
   @set(:sound_pitch, @get(:streak) + 20)
 
   progress.cycle += 2
-  @catch_sound_up(timing, edit progress, progress.cycle / cycles_per_line + 1)
+  @catch_sound_up(timing, edit progress, line_of(progress.cycle) + 1)
   @set(:sound_volume, 15)
   progress.cycle += 1
 }
@@ -190,11 +190,10 @@ inline fn State.new_star(edit self, star: Int, timer: Int) {
   @set(:cpu_carry, Int(star != 0) | sum >> 8)
 }
 
-inline fn State.show_bar(edit self, edit progress: Progress) {
+inline fn State.show_bar(edit self) {
   streak = @get(:streak)
   @set(:bar, (1 << min(streak, 8)) - 1)
   if streak > 0 { @set(:cpu_carry, Int(streak > 8)) }
-  progress.cycle += 5 + 5 * streak
 }
 
 inline fn State.draw(edit self, timing: Timing, start: Int) {
@@ -232,17 +231,25 @@ inline fn State.stars_over_paddle(self) -> Int {
     & ~stars_from(right_pixels, left + 9)
 }
 
-// What `load timer_count` gives at a cycle of the frame that's running.
-inline fn State.read_timer(self, timing: Timing, cycle: Int) -> Int {
-  count = @get(:timer_count) + max(cycle / cycles_per_line + 1 - timing.get(:timer_rest_lines), 0)
+inline fn line_of(cycle: Int) -> Int { cycle.floor_div(cycles_per_line) }
+
+// What `load timer_count` gives at a cycle of a frame that began with this count.
+inline fn read_timer(began: Int, timing: Timing, cycle: Int) -> Int {
+  count = began + max(line_of(cycle) + 1 - timing.get(:timer_rest_lines), 0)
   if count < 256 { return count }
   is_reloading = count == 256 and cycle % cycles_per_line < timing.get(:timer_reload_cycles)
   if is_reloading { 0 } else { count - timer_period }
 }
 
+// Only for a count that's at least `timer_reload`, as it is from the first few frames on.
+inline fn timer_after(count: Int, timing: Timing, frames: Int) -> Int {
+  total = count + frames * (lines_per_frame - timing.get(:timer_rest_lines))
+  timer_reload + u32.wrap(total - timer_reload) % timer_period
+}
+
 // Runs the timer for one or more whole frames.
 pub inline fn State.run_timer(edit self, timing: Timing, frames: Int) {
-  total = u16(@get(:timer_count) + frames * (lines_per_frame - timing.get(:timer_rest_lines)))
+  total = u32.wrap(@get(:timer_count) + frames * (lines_per_frame - timing.get(:timer_rest_lines)))
   count = if total < 256 { total } else { timer_reload + (total - 256) % timer_period }
   @set(:timer_count, count)
   @set(:timer_overflowed, Int(count == timer_reload) & Int(total >= 256))
