@@ -1,12 +1,12 @@
 // Steps two machines through one frame, to find the writes at which they part.
 import ./cosmetic { Cosmetic }
-import ./layout { Address, Span, memory_size }
+import ./layout { Address, Part, Span, memory_size }
 import ./machine { Machine, Writer, next_instruction }
 import ./memory { Memory }
 import ./program { Program }
 import ./recording { Buttons }
 import ./state { State, is_translated }
-import ./timing { Cycle, Timing, cycles_per_frame }
+import ./timing { Cycle, Timing, cycles_per_frame, cycles_per_line }
 
 // The two machines to compare.
 pub data Setup {
@@ -69,7 +69,8 @@ pub fn first_and_lasting(
   (splits[0], splits[splits.size - 1])
 }
 
-// Runs one frame on two memories that match, and returns each cycle at which they part.
+// Steps one frame on two memories that match, and returns each cycle at which they part. It stops
+// early if the rest of the frame can't change that.
 fn step_through_frame(
   setup: Setup,
   edit a: Memory,
@@ -77,18 +78,20 @@ fn step_through_frame(
   buttons: Buttons,
 ) -> List<Split> {
   var splits = List<Split>(), suspects = List<Suspect>()
-  for cycle in 0..cycles_per_frame {
+  var cycle = 0
+  while cycle < cycles_per_frame {
     // Each checkpoint is now the previous cycle, so only this cycle's writes are looked at.
     a.save()
     b.save()
     matched = suspects.is_empty()
     instructions = (next_instruction(a, cycle), next_instruction(b, cycle))
-    for writer in Writer.all {
-      setup.a.take_turn(writer, edit a, buttons, cycle, cycle + 1)
-      setup.b.take_turn(writer, edit b, buttons, cycle, cycle + 1)
-      update_suspects(edit suspects, a, b, setup.cosmetic, writer)
+    if cycle % cycles_per_line == 0 {
+      for device in devices {
+        take_turns(setup, device, edit a, edit b, buttons, cycle, edit suspects)
+      }
     }
 
+    take_turns(setup, :processor, edit a, edit b, buttons, cycle, edit suspects)
     if matched and suspects.first() is some(first) {
       splits.push(Split {
         cycle,
@@ -100,24 +103,53 @@ fn step_through_frame(
     } else if not matched and suspects.is_empty() {
       splits[splits.size - 1].heals = cycle
     }
+
+    cycle += 1
+    if a.get(:cpu_halted) != 0 and b.get(:cpu_halted) != 0 {
+      // Only the devices are left, and they act on the first cycle of a line.
+      if suspects.any(suspect => not is_in_a_device(suspect.address)) { break }
+      cycle = cycle.round_up(cycles_per_line)
+    }
   }
 
   splits
 }
 
-// Keeps the suspects in the order of their turns, so that a device's write comes before what the
-// processor makes of it in the same cycle. Within a turn, the lowest address comes first.
-fn update_suspects(
+const devices: [Writer; 4] = [:pad, :timer, :sound, :video]
+
+fn is_in_a_device(address: Address) -> Bool { Part.pad.first <= address <= Part.video.last }
+
+// Gives one part its turn in both machines. The suspects stay in the order of their turns, so that
+// a device's write comes before what the processor makes of it in the same cycle. Within a turn,
+// the lowest address comes first.
+fn take_turns(
+  setup: Setup,
+  writer: Writer,
+  edit a: Memory,
+  edit b: Memory,
+  buttons: Buttons,
+  cycle: Cycle,
   edit suspects: List<Suspect>,
-  a: Memory,
-  b: Memory,
+) {
+  setup.a.take_turn(writer, edit a, buttons, cycle, cycle + 1)
+  setup.b.take_turn(writer, edit b, buttons, cycle, cycle + 1)
+  suspects.retain(suspect => a.read(suspect.address) != b.read(suspect.address))
+
+  earlier = suspects.size
+  add_suspects(edit suspects, a, b, setup.cosmetic, writer)
+  add_suspects(edit suspects, b, a, setup.cosmetic, writer)
+  if suspects.size > earlier + 1 { suspects[earlier..].sort_by(suspect => suspect.address) }
+}
+
+inline fn add_suspects(
+  edit suspects: List<Suspect>,
+  ours: Memory,
+  theirs: Memory,
   cosmetic: Cosmetic,
   writer: Writer,
 ) {
-  if a.touched.is_empty() and b.touched.is_empty() { return }
-  suspects.retain(suspect => a.read(suspect.address) != b.read(suspect.address))
-  for address in (a.touched + b.touched).sorted() {
-    if a.read(address) == b.read(address) or cosmetic.has(address) { continue }
+  for address in ours.touched {
+    if ours.read(address) == theirs.read(address) or cosmetic.has(address) { continue }
     if suspects.all(suspect => suspect.address != address) {
       suspects.push(Suspect { address, writer })
     }
