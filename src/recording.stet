@@ -137,5 +137,36 @@ fn Recording.add_frames(edit self, from: Recording, start: Size, end: Size) {
 
   var cursor = Cursor()
   from.skip(edit cursor, start)
+  var last = copy cursor
+  from.skip(edit last, end)
+  @pieces.reserve(last.piece - cursor.piece + 1)
+
+  // The first and last runs may be cut short or joined. Those between them stay as they are.
+  first_run_end = from.end_of_run(cursor)
+  if first_run_end < end {
+    from.read(edit cursor, first_run_end, run => @add(run))
+    @pieces.extend(from.pieces[cursor.piece..last.piece])
+    @frames += end - last.frames_into_piece - cursor.frame
+    cursor = Cursor { frame: end - last.frames_into_piece, piece: last.piece }
+  }
+
   from.read(edit cursor, end, run => @add(run))
+}
+
+// Where the run that's after the cursor ends.
+fn Recording.end_of_run(self, cursor: Cursor) -> Size {
+  var end = cursor.frame - cursor.frames_into_piece
+  for piece in @pieces[cursor.piece..] {
+    if piece.buttons() != @pieces[cursor.piece].buttons() { break }
+    end += piece.frames()
+  }
+
+  end
+}
+
+// The first frame from `start` in which a button is held, or else the end.
+pub fn Recording.end_of_idling(self, start: Size) -> Size {
+  var cursor = Cursor()
+  @skip(edit cursor, start)
+  if @pieces.get(cursor.piece)?.buttons() == 0 { @end_of_run(cursor) } else { start }
 }

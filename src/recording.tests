@@ -44,6 +44,11 @@ test "slicing and splicing act as on a list of frames" (
   spliced = recording.spliced(start, end, Run { frames: insert.0, buttons: insert.1 })
   expect each_frame(spliced) == frames[..start] + List.filled(insert.0, insert.1) + frames[end..]
   expect spliced.frames == each_frame(spliced).size
+
+  // Equal recordings have to be kept alike, for the shortener to tell that they're equal.
+  expect spliced == recording_of(each_frame(spliced).map(buttons => (1, buttons)))
+  expect recording.end_of_idling(start)
+    == start + (frames[start..].find_where(buttons => buttons != 0) else frames.size - start)
 }
 
 test "runs of any length join, and are kept in one way however they were added" (
@@ -119,4 +124,17 @@ test "every spelling that's written is read as a plain line" {
   var parser = Parser()
   expect parser.add_plain_lines(line + "#".repeat(window), 0) == line.size
   expect parser.recording == plain_parse(line)
+}
+
+test "a slice may begin and end anywhere in a run of several pieces" {
+  recording = Recording.parse("1030 a\n3 -\n262660 b\n2 a")
+  start = each(0, 1, 1024, 1027, 1030, 1033)
+  end = each(1033, 1034, 263_177, 263_178, 263_689, 263_691, 263_693, 263_695)
+  var expected = Recording(), at = 0
+  for run in recording.runs() {
+    expected.add(Run { ..run, frames: max(min(at + run.frames, end) - max(at, start), 0) })
+    at += run.frames
+  }
+
+  expect recording.slice(start, end) == expected
 }

@@ -51,7 +51,13 @@ pub fn has_same_cause(one: Split, other: Split) -> Bool {
 }
 
 // `best` ends with its differing frame.
-type Trials { best: Recording, goal: Desync, effort_left: Int, workbench: Workbench = Workbench() }
+type Trials {
+  best: Recording,
+  goal: Desync,
+  effort_left: Int,
+  opening: Opening = Opening(),
+  workbench: Workbench = Workbench(),
+}
   claim @best.frames <= @goal.frame + 1
 
 type OutOfEffort {}
@@ -109,32 +115,36 @@ fn Trials.try_excerpts(edit self, setup: Setup, original: Recording) {
 
 // Tries cutting out each stretch of this many frames, or else releasing its buttons.
 fn Trials.try_stretches(edit self, setup: Setup, width: Size) {
-  var start = 0, last_failure: Recording? = none, opening = Opening()
+  var start = 0, last_failure: Recording? = none
   while start < @best.frames {
     end = min(start + width, @best.frames)
-    opening.extend(setup, @best, start)
+    idle_end = @best.end_of_idling(start)
 
     // Within one run, every cut gives the same recording.
     cut = @best.spliced(start, end, Run { frames: 0, buttons: 0 })
-    if cut != last_failure and @attempt(setup, cut, opening) { continue }
+    unchanged = max(start, idle_end - (end - start))
+    if cut != last_failure and @attempt(setup, cut, unchanged) { continue }
     last_failure = cut
 
-    released = @best.spliced(start, end, Run { frames: end - start, buttons: 0 })
-    if released != @best { _ = @attempt(setup, released, opening) }
-    start = end
+    if idle_end >= end {
+      // There's nothing to release here, or in the other stretches of this run.
+      start = end + (idle_end - end) / width * width
+    } else {
+      released = @best.spliced(start, end, Run { frames: end - start, buttons: 0 })
+      _ = @attempt(setup, released, start)
+      start = end
+    }
   }
 }
 
-fn Trials.attempt(
-  edit self,
-  setup: Setup,
-  candidate: Recording,
-  opening: Opening = Opening(),
-) -> Bool {
+// The candidate's first `unchanged` frames are the best recording's, so they needn't be played
+// again.
+fn Trials.attempt(edit self, setup: Setup, candidate: Recording, unchanged: Size = 0) -> Bool {
   proved require candidate.frames <= @best.frames
 
   if @effort_left <= 0 { fail OutOfEffort {} }
-  parting = find_parting(setup, candidate, Cursor(), candidate.frames, opening)
+  @opening.move_to(setup, @best, unchanged)
+  parting = find_parting(setup, candidate, Cursor(), candidate.frames, @opening)
   frames = @judge(setup, candidate.frames, parting) else return false
   @best = candidate.slice(0, frames)
   true

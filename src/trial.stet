@@ -16,9 +16,10 @@ pub type Opening { played: Pair = Pair {} }
 
 pub fn Opening.new() -> Opening { Opening {} }
 
-// The recording has to begin with this opening, and not part the machines before `end`.
-pub fn Opening.extend(edit self, setup: Setup, recording: Recording, end: Size) {
-  if not setup.is_translated { return }
+// Becomes the recording's frames up to `end`. The two have to begin alike, as far as both go.
+pub fn Opening.move_to(edit self, setup: Setup, recording: Recording, end: Size) {
+  if not setup.is_translated or end == @played.frames { return }
+  if end < @played.frames { @played = Pair {} }
   var cursor = Cursor()
   recording.skip(edit cursor, @played.frames)
   if @played.play(setup, recording, cursor, end) is not none { panic("the opening has a desync") }
