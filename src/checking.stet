@@ -1,9 +1,13 @@
 // Plays the translated game on two machines, and compares their checksum trees after each frame.
+//
+// To use every core, a scout skims ahead, and cuts the recording into legs that can be checked
+// side by side. It only proposes where each begins: the leg before has to end at the same bytes.
+import parallel
 import cpu/simd512
 import ./layout { Address }
 import ./pair { Pair }
 import ./recording { Buttons, Cursor, Recording }
-import ./state { Cell, Course, State }
+import ./state { Cell, Course, State, are_in_step }
 import ./stepping { Setup }
 import ./timing { Timing, lines_per_frame }
 import ./word_tree { History, WordTree, lanes }
@@ -18,21 +22,82 @@ pub data Checked {
 
 pub data Alarm { buttons: Buttons, damage: List<(Address, u8, u8)> }
 
-pub fn check(setup: Setup, recording: Recording) -> Checked {
-  check_slice(setup, recording, Pair {}, Cursor(), recording.frames)
+// Checking a round takes long enough to be worth waking the cores, and its legs are small enough
+// to share out evenly.
+pub data Pace { leg_frames: Size where it > 0 = 4096, legs_per_round: Size where it > 0 = 24 }
+
+data Leg { from: Pair, start: Cursor, end: Size }
+
+// Its cursor is where the next leg begins.
+type Scout { pair: Pair = Pair {}, cursor: Cursor = Cursor(), is_done: Bool = false }
+
+type Job = scouted(Scout, List<Leg>) | checked(Checked)
+
+pub fn check(setup: Setup, recording: Recording, pace: Pace = Pace {}) -> Checked {
+  var total = Checked { pair: Pair {}, bytes_summed: 0, alarm: none }
+  var scout = Scout {}, legs = List<Leg>()
+  while not (scout.is_done and legs.is_empty()) {
+    // The next round is scouted while this one is checked.
+    scouts = Int(not scout.is_done)
+    jobs = parallel.filled_by(scouts + legs.size, job => {
+      if job < scouts {
+        scout.next_round(setup, recording, pace)
+      } else {
+        Job.checked(check_leg(setup, recording, legs[job - scouts]))
+      }
+    })
+
+    var next = List<Leg>()
+    for at, job in take jobs {
+      match take job {
+        :scouted(further, found) => (scout, next) = (further, found)
+        :checked(part) => {
+          if legs[at - scouts].from != total.pair { panic("the scout went astray") }
+          total = Checked { ..part, bytes_summed: total.bytes_summed + part.bytes_summed }
+          if total.alarm is not none { return total }
+        }
+      }
+    }
+
+    legs = next
+  }
+
+  total
+}
+
+fn Scout.next_round(take self, setup: Setup, recording: Recording, pace: Pace) -> Job {
+  var legs = List<Leg>()
+  while not @is_done and legs.size < pace.legs_per_round {
+    legs.push(@next_leg(setup, recording, pace.leg_frames))
+  }
+
+  :scouted(self, legs)
+}
+
+fn Scout.next_leg(edit self, setup: Setup, recording: Recording, frames: Size) -> Leg {
+  rest = Leg { from: @pair, start: @cursor, end: recording.frames }
+  end = @cursor.frame + frames
+
+  // Machines that have drifted apart in cosmetic bytes take longer to scout than to check.
+  if end >= recording.frames
+      or not are_in_step(@pair.a, @pair.b, (setup.a.timing, setup.b.timing)) {
+    @is_done = true
+    return rest
+  }
+
+  if @pair.play(setup, recording, edit @cursor, end) is not none {
+    @is_done = true
+    return Leg { ..rest, end: @pair.frames + 1 }
+  }
+
+  Leg { ..rest, end }
 }
 
 // One machine, and its place in the recording.
 type Replica { state: State, tree: WordTree, cursor: Cursor }
 
-// Checks the frames from `start`, where the machines are `from`, up to `end`.
-fn check_slice(
-  setup: Setup,
-  recording: Recording,
-  from: Pair,
-  start: Cursor,
-  end: Size,
-) -> Checked {
+fn check_leg(setup: Setup, recording: Recording, leg: Leg) -> Checked {
+  Leg { from, start, end } = leg
   var a = Replica { state: from.a, tree: WordTree(from.a, setup.compared), cursor: start }
   var b = Replica { state: from.b, tree: WordTree(from.b, setup.compared), cursor: start }
   var course = Course(), in_a = History(), in_b = History()

@@ -10,16 +10,16 @@ import ./timing { Timing }
 pub data Pair { a: State = State {}, b: State = State {}, frames: Size = 0 }
 
 // Plays a recording from the cursor up to `end`. If a frame would part the machines, this stops
-// before it, and returns its buttons.
+// before it, and returns its buttons. The cursor may then be further on.
 pub simd fn Pair.play(
   edit self,
   setup: Setup,
   recording: Recording,
-  start: Cursor,
+  edit cursor: Cursor,
   end: Size,
 ) -> Buttons? {
   timings = (setup.a.timing, setup.b.timing)
-  var cursor = start, course = Course()
+  var course = Course()
   while cursor.frame < end {
     course.lay_out(@a, timings.0, recording, edit cursor, end)
     var at = 0

@@ -24,10 +24,10 @@ test "skipping ends where running every frame does, wherever it pauses" (seed: u
   var pair = Pair {}, model = Pair {}, cursor = Cursor()
   while cursor.frame < recording.frames {
     end = min(cursor.frame + rng.below(longest), recording.frames)
-    parted = pair.play(setup, recording, cursor, end)
-    expect parted == model.plain_play(setup, recording.slice(cursor.frame, end))
+    frames = recording.slice(cursor.frame, end)
+    parted = pair.play(setup, recording, edit cursor, end)
+    expect parted == model.plain_play(setup, frames)
     expect pair == model
     if parted is not none { return }
-    recording.skip(edit cursor, end)
   }
 }

@@ -22,7 +22,9 @@ pub fn Opening.move_to(edit self, setup: Setup, recording: Recording, end: Size)
   if end < @played.frames { @played = Pair {} }
   var cursor = Cursor()
   recording.skip(edit cursor, @played.frames)
-  if @played.play(setup, recording, cursor, end) is not none { panic("the opening has a desync") }
+  if @played.play(setup, recording, edit cursor, end) is not none {
+    panic("the opening has a desync")
+  }
 }
 
 // Plays the frames from `start` up to `end` from power-on. They have to begin with the opening.
@@ -40,7 +42,7 @@ pub fn find_parting(
 
   var pair = opening.played, cursor = start
   recording.skip(edit cursor, start.frame + pair.frames)
-  buttons = try pair.play(setup, recording, cursor, end)
+  buttons = try pair.play(setup, recording, edit cursor, end)
   Parting { frame: pair.frames, clue: :checkpoint(pair, buttons) }
 }
 
