@@ -7,7 +7,7 @@ import cpu/simd512
 import ./layout { Address }
 import ./pair { Pair }
 import ./recording { Buttons, Cursor, Recording }
-import ./state { Cell, Course, State, are_in_step }
+import ./state { Cell, Course, State, are_in_step, block_frames }
 import ./stepping { Setup }
 import ./timing { Timing, lines_per_frame }
 import ./word_tree { History, WordTree, lanes }
@@ -136,20 +136,31 @@ simd fn Replica.play_block(
   simd512.enable()
   course.lay_out(@state, timing, recording, edit @cursor, end)
   var state = @state, at = 0
+  var timers = [u16(0); block_frames]
+  for row in 0..course.frames by 32 {
+    for lane in 0..32 {
+      timers[row + lane] = state.timer_after(timing, row + lane + 1)
+    }
+  }
+
+  for row in 0..course.frames by lanes {
+    for lane in 0..lanes {
+      history.note_busy(0, row + lane, course.paddle_word(row + lane, timers[row + lane]))
+    }
+  }
+
   while at < course.frames {
     frames = state.quiet_frames(course, at)
     if frames > 0 {
+      silence = at + @sum_sound(state, timing, edit history, at, frames)
       for row in 0..frames by lanes {
         for lane in 0..lanes {
-          history.note(
-            at + row + lane,
-            state.after_quiet_frames(timing, course, at, row + lane + 1),
-            @tree,
-          )
+          history.note_busy(1, at + row + lane, state.stars_word_after(row + lane + 1))
         }
+
+        for lane in 0..lanes { history.note_calm(silence + row + lane, @tree) }
       }
 
-      if state.get(:sound_volume) > 0 { @sum_sound(state, timing, edit history, at, frames) }
       state.glide(timing, course, at, frames)
       at += frames
       if at == course.frames { break }
@@ -165,7 +176,7 @@ simd fn Replica.play_block(
   @tree.catch_up_busy(edit history, course.frames)
 }
 
-// The sound's is the only calm word that changes in quiet frames.
+// The sound's is the only calm word that changes in quiet frames. Returns how many it changes in.
 inline fn Replica.sum_sound(
   edit self,
   state: State,
@@ -173,15 +184,16 @@ inline fn Replica.sum_sound(
   edit history: History,
   start: Int,
   frames: Int,
-) {
+) -> Int {
+  if state.get(:sound_volume) == 0 { return 0 }
+  heard = min(frames, state.lines_of_sound(timing).ceil_div(lines_per_frame))
   word = Cell.sound_volume.word
-  var sound = copy state
-  for frame in start..start + frames {
-    if sound.get(:sound_volume) > 0 {
-      sound.fade(timing, lines_per_frame)
-      @tree.set_calm(word, sound.words[word])
-    }
-
-    history.note_calm(frame, @tree)
+  for frame in 0..heard {
+    var later = copy state
+    later.fade(timing, (frame + 1) * lines_per_frame)
+    @tree.set_calm(word, later.words[word])
+    history.note_calm(start + frame, @tree)
   }
+
+  heard
 }

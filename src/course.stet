@@ -2,7 +2,8 @@
 // the buttons, so its course can be laid out a run at a time, ahead of the rest of the game.
 part of state
 
-pub const block_frames = 1024
+// The lines of this many frames can be counted in 16 bits.
+pub const block_frames = 960
 
 pub type BlockFrame = Int where 0 <= it <= block_frames
 
@@ -16,7 +17,7 @@ const back = 128
 pub type Course {
   pub readonly frames: BlockFrame = 0,
   // Both are as they are before each frame, so the machine's own come first.
-  buttons: [u8; front + block_frames + back] = [0; front + block_frames + back],
+  buttons: [Buttons; front + block_frames + back] = [0; front + block_frames + back],
   paddle: [u8; front + block_frames + back] = [0; front + block_frames + back],
   // How many frames late the game sees the buttons.
   lag: Int where 0 <= it <= 1 = 0,
@@ -74,9 +75,9 @@ fn path_from(start: Int, held: Buttons) -> [u8; row] {
   path
 }
 
-pub inline fn Course.buttons_in(self, frame: Int) -> Buttons { @buttons[front + frame + 1] & 15 }
+pub inline fn Course.buttons_in(self, frame: Int) -> Buttons { @buttons[front + frame + 1] }
 
-inline fn Course.seen_in(self, frame: Int) -> Buttons { @buttons[front + frame + 1 - @lag] & 15 }
+inline fn Course.seen_in(self, frame: Int) -> Buttons { @buttons[front + frame + 1 - @lag] }
 
 // The first frame from `start` in which the game sees B held, or else `end`.
 inline fn Course.first_shake(self, start: BlockFrame, end: BlockFrame) -> BlockFrame {

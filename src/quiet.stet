@@ -29,7 +29,7 @@ inline fn State.next_landing(self, course: Course, start: BlockFrame) -> Int {
   while near != 0 {
     star = near.trailing_zeros() / 8
     near &= near - 1
-    reached = u64.max_value() <<% ((16 * (lowest - @star(:stars_y, star))) & 63)
+    reached = u64.max_value() <<% (16 * (lowest - @star(:stars_y, star)))
     hits |= course.hits_before(missed, @star(:stars_x, star)) & reached
   }
 
@@ -45,8 +45,8 @@ inline fn frame_of_miss(y: Int, start: Int, clock: Int) -> Int {
 // from the lowest up, whose top bit says whether it's over the paddle. The other two mean nothing.
 inline fn Course.hits_before(self, missed: Int, x: Int) -> u64 {
   // The top bit is set if the star's right pixel is at or past the paddle's left one.
-  past = u64.wrap(x + 129) *% each_byte -% @paddles_after(missed - 6)
-  past & ~(past -% 9 * each_byte) & (128 * each_byte)
+  past = (u64(x) + 129) * each_byte - @paddles_after(missed - 6)
+  past & ~(past - 9 * each_byte) & (128 * each_byte)
 }
 
 // Those of the same bytes that aren't before the frame `start`.
@@ -62,31 +62,42 @@ pub inline fn State.glide(
   start: BlockFrame,
   frames: Int,
 ) {
-  self = @after_quiet_frames(timing, course, start, frames)
+  @words[0] = course.paddle_word(start + frames - 1, @timer_after(timing, frames))
+  @words[1] = @stars_word_after(frames)
   if not @is_silent() {
     @fade(timing, (frames - 1) * lines_per_frame)
     @play_sound(timing, 0, lines_per_frame)
   }
 }
 
-// The same for all but the sound. It has no branches, so that vectors can do several at once.
-pub inline fn State.after_quiet_frames(
-  self,
-  timing: Timing,
-  course: Course,
-  start: BlockFrame,
-  frames: Int,
-) -> State {
-  last = start + frames - 1
-  falls = (frames + 1 - (@get(:clock) & 1)) >> 1
-  var after = copy self
-  after.set(:clock, @get(:clock) + frames)
-  after.set(:buttons, course.buttons_in(last))
-  after.set(:speed, speed_of(course.seen_in(last)))
-  after.set(:paddle_x, course.paddle_after(last))
-  after.set(:stars_y, @get(:stars_y) + falls * each_star)
-  after.set(:cpu_carry, Int(@get(:streak) == 0))
-  after.draw(timing, 0)
-  after.run_timer(timing, frames)
-  after
+// Word 0 after a frame, whatever the stars do, unless the game is still drawing when the video
+// begins. It has no branches, so that vectors can work out several at once.
+pub inline fn Course.paddle_word(self, frame: Int, timer: u16) -> u64 {
+  x = u64(@paddle_after(frame))
+  (x | x << 8 | x << 16)
+    | (if x == 0 { Cell.cpu_zero.holding(1) } else { 0 })
+    | Cell.speed.holding(speed_of(@seen_in(frame)))
+    | Cell.buttons.holding(@buttons_in(frame))
+    | u64(timer) << (8 * Cell.timer_count.offset)
+}
+
+// Word 1 after one or more quiet frames.
+pub inline fn State.stars_word_after(self, frames: Int) -> u64 {
+  y = @get(:stars_y)
+  began = Cell.stars_y.holding(y) | Cell.stars_shown_y.holding(y) | Cell.clock.holding(@get(:clock))
+  (began | Cell.cpu_carry.holding(Int(@get(:streak) == 0))) +% falls[@get(:clock) & 1][frames]
+}
+
+// What some frames add to word 1, after an even clock and after an odd one. Stars fall on odd ones.
+const falls: List<[u64; 136]> = List.filled_by(2, parity => falls_after(parity))
+
+fn falls_after(parity: Int) -> [u64; 136] {
+  var added = [u64(0); 136]
+  for frames, edit word in added {
+    rows = (frames + 1 - parity) / 2 * each_star
+    word =
+      Cell.stars_y.holding(rows) | Cell.stars_shown_y.holding(rows) | Cell.clock.holding(frames)
+  }
+
+  added
 }

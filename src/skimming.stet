@@ -32,8 +32,7 @@ pub inline fn skim(
   course: Course,
   start: BlockFrame,
 ) -> BlockFrame {
-  is_settled =
-    a.is_on() and a.get(:streak) <= longest_quiet_streak and a.get(:timer_count) >= timer_reload
+  is_settled = a.is_on() and a.get(:streak) <= longest_quiet_streak
   if not is_settled { return start }
 
   var end = course.frames
@@ -63,9 +62,7 @@ pub inline fn skim(
 type Landing { bits: Int }
 
 inline fn Landing.new(frame: Int, star: Int, is_catch: Bool, missed: Int, x: Int) -> Landing {
-  Landing {
-    bits: frame <<% 16 | (2 - star) << 12 | Int(is_catch) << 11 | (missed - frame) << 8 | x,
-  }
+  Landing { bits: frame << 16 | (2 - star) << 12 | Int(is_catch) << 11 | (missed - frame) << 8 | x }
 }
 
 inline fn Landing.frame(self) -> Int { @bits >> 16 }
@@ -139,7 +136,7 @@ inline fn Sky.play(
     frame = BlockFrame(@next.frame())
     begins = steer(course.paddle_after(frame - 1), course.seen_in(frame)).cycles
       + falling_cycles * @next.turn()
-    count = timer_after(@began.get(:timer_count), timings.0, frame - @start)
+    count = Int(@began.timer_after(timings.0, frame - @start) & 255)
 
     var timer = 0
     if not @next.is_catch() and frame != last_frame {
@@ -223,7 +220,9 @@ inline fn Sky.new_star(edit self, course: Course, frame: BlockFrame, timer: Int)
 
 // The state before the frame `end`, but with the sound as it was a frame earlier.
 inline fn Sky.state_at(edit self, timing: Timing, course: Course, end: BlockFrame) -> State {
-  var state = @began.after_quiet_frames(timing, course, @start, end - @start)
+  var state = @began
+  state.words[0] = course.paddle_word(end - 1, state.timer_after(timing, end - @start))
+  state.set(:clock, state.get(:clock) + end - @start)
   for landing in [@next, @second, @third] {
     star = 2 - landing.turn()
     state.set_star(:stars_x, star, landing.x())

@@ -25,11 +25,20 @@ inline fn State.take_sample(edit self, sample: Cell, timing: Timing, start: Int,
 
 // Moves the note on by some lines, and leaves the samples as they are.
 pub inline fn State.fade(edit self, timing: Timing, lines: Int) {
-  period = u32(timing.get(:sound_fade_lines))
-  volume = @get(:sound_volume)
-  played = min(lines, volume * period - @get(:sound_fade))
-  waited = u32(@get(:sound_fade) + played)
+  period = timing.get(:sound_fade_lines)
+  played = min(lines, @lines_of_sound(timing))
+  waited = @get(:sound_fade) + played
+  steps = (waited * reciprocals[period]) >> 20
   @set(:sound_phase, @get(:sound_phase) + @get(:sound_pitch) * played)
-  @set(:sound_volume, volume - waited / period)
-  @set(:sound_fade, waited % period)
+  @set(:sound_volume, @get(:sound_volume) - steps)
+  @set(:sound_fade, waited - steps * period)
 }
+
+// How many more lines the note is heard on.
+pub inline fn State.lines_of_sound(self, timing: Timing) -> Int {
+  @get(:sound_volume) * timing.get(:sound_fade_lines) - @get(:sound_fade)
+}
+
+// These divide exactly, since the game's notes begin at volume 15.
+const reciprocals: List<u32> =
+  List.filled_by(256, period => u32((1 << 20).ceil_div(max(period, 1))))

@@ -9,7 +9,7 @@ import ./layout { Address }
 import ./memory { Memory }
 import ./program { Program }
 import ./recording { Button, Buttons, Cursor, Recording }
-import ./timing { Timing, blank_lines, cycles_per_line, lines_per_frame }
+import ./timing { ScanLine, Timing, blank_lines, cycles_per_line, lines_per_frame }
 
 pub const word_count = 6
 
@@ -23,12 +23,12 @@ pub table Cell     | address: Address | size: Size | word: Word | offset: Size {
   cpu_zero         | 0x0002           | 1          | 0          | 3
   speed            | 0x1001           | 1          | 0          | 4
   buttons          | 0x0100           | 1          | 0          | 5
-  cpu_carry        | 0x0003           | 1          | 0          | 6
-  clock            | 0x100a           | 1          | 0          | 7
+  timer_count      | 0x0200           | 1          | 0          | 6
+  timer_overflowed | 0x0202           | 1          | 0          | 7
   stars_y          | 0x1007           | 3          | 1          | 0
-  timer_count      | 0x0200           | 1          | 1          | 3
-  stars_shown_y    | 0x0415           | 3          | 1          | 4
-  timer_overflowed | 0x0202           | 1          | 1          | 7
+  stars_shown_y    | 0x0415           | 3          | 1          | 3
+  cpu_carry        | 0x0003           | 1          | 1          | 6
+  clock            | 0x100a           | 1          | 1          | 7
   stars_x          | 0x1003           | 3          | 2          | 0
   seed             | 0x100e           | 1          | 2          | 3
   stars_shown_x    | 0x0411           | 3          | 2          | 4

@@ -52,7 +52,9 @@ pub inline fn State.run_frame(edit self, timing: Timing, buttons: Buttons) {
   }
 
   @set(:buttons, buttons)
-  @run_timer(timing, 1)
+  timer = @timer_after(timing, 1)
+  @set(:timer_count, timer)
+  @set(:timer_overflowed, timer >> 8)
 }
 
 inline fn State.power_on(edit self) {
@@ -99,7 +101,7 @@ pub inline fn steer(paddle_x: Int, held: Buttons) -> Steered { steering[64 * Int
 
 const steering: List<Steered> = List.filled_by(16 * 64, at => steer_slowly(at % 64, u8(at / 64)))
 
-inline fn speed_of(held: Buttons) -> Int { 1 + Int(held & Button.a.bit != 0) }
+inline fn speed_of(held: Buttons) -> Int { 1 + (Int(held) & Button.a.bit) / Button.a.bit }
 
 fn steer_slowly(from: Int, held: Buttons) -> Steered {
   speed = speed_of(held)
@@ -241,16 +243,10 @@ inline fn read_timer(began: Int, timing: Timing, cycle: Int) -> Int {
   if is_reloading { 0 } else { count - timer_period }
 }
 
-// Only for a count that's at least `timer_reload`, as it is from the first few frames on.
-inline fn timer_after(count: Int, timing: Timing, frames: Int) -> Int {
-  total = count + frames * (lines_per_frame - timing.get(:timer_rest_lines))
-  timer_reload + u32.wrap(total - timer_reload) % timer_period
-}
-
-// Runs the timer for one or more whole frames.
-pub inline fn State.run_timer(edit self, timing: Timing, frames: Int) {
-  total = u32.wrap(@get(:timer_count) + frames * (lines_per_frame - timing.get(:timer_rest_lines)))
+// The count after one or more whole frames, with the overflow flag in the byte above it.
+pub inline fn State.timer_after(self, timing: Timing, frames: BlockFrame) -> u16 {
+  lines = lines_per_frame - ScanLine(timing.get(:timer_rest_lines))
+  total = u16(@get(:timer_count)) + u16(frames) * u16(lines)
   count = if total < 256 { total } else { timer_reload + (total - 256) % timer_period }
-  @set(:timer_count, count)
-  @set(:timer_overflowed, Int(count == timer_reload) & Int(total >= 256))
+  count | (if (count == timer_reload) & (total >= 256) { 256 } else { 0 })
 }

@@ -83,18 +83,18 @@ inline fn WordTree.set_busy(edit self, first: u64, second: u64) {
 // Has a 1 in each byte that isn't 0.
 inline fn nonzero_bytes(word: u64) -> u64 {
   low_bits: u64 = 0x7f7f_7f7f_7f7f_7f7f
-  ((((word & low_bits) +% low_bits) | word) & ~low_bits) >> 7
+  ((((word & low_bits) + low_bits) | word) & ~low_bits) >> 7
 }
 
 // Frames are noted this many at a time, so the last few may be past the block's end.
 pub const lanes = 8
 
-const history_size = block_frames + 2 * lanes
+const history_size = block_frames + 136
 
 // What a machine and its tree were like after each frame of a block.
 pub type History {
-  // The block's first frame is at `lanes`, and the one before the block is just below it.
-  busy: [[u64; history_size]; busy_words] = [[0; history_size]; busy_words],
+  // Eight bytes for each frame. The block's first is at `lanes`, just after the one before it.
+  busy: [[u8; 8 * history_size]; busy_words] = [[0; 8 * history_size]; busy_words],
   // Only the calm branch's sum, until the busy one has caught up.
   roots: [u64; history_size] = [0; history_size],
 }
@@ -102,33 +102,59 @@ pub type History {
 pub fn History.new() -> History { History {} }
 
 pub inline fn History.note(edit self, frame: Int, state: State, tree: WordTree) {
-  for word in 0..busy_words { @busy[word][lanes + frame] = state.words[word] }
+  for word in 0..busy_words { @note_busy(word, frame, state.words[word]) }
   @note_calm(frame, tree)
+}
+
+pub inline fn History.note_busy(edit self, word: Int, frame: Int, value: u64) {
+  @busy[word].store_le64(8 * (lanes + frame), value)
 }
 
 pub inline fn History.note_calm(edit self, frame: Int, tree: WordTree) { @roots[frame] = tree.calm }
 
+inline fn History.busy_word(self, word: Int, frame: Int) -> u64 {
+  @busy[word].load_le64(8 * (lanes + frame))
+}
+
 // Takes in the busy words of each frame that was noted, and finishes its root.
 pub inline fn WordTree.catch_up_busy(edit self, edit history: History, frames: BlockFrame) {
-  for word in 0..busy_words { history.busy[word][lanes - 1] = @summed.words[word] }
-
-  // Each byte of `changes` counts those in its own column, and has room for this many frames.
-  at_once = 120
-  for start in 0..frames by at_once {
-    var changes: u64 = 0
-    for frame in start..min(start + at_once, frames) {
-      for word in 0..busy_words {
-        bytes = history.busy[word][lanes + frame] & @compared.words[word]
-        before = history.busy[word][lanes + frame - 1] & @compared.words[word]
-        changes = changes +% nonzero_bytes(bytes ^ before)
-        history.roots[frame] = history.roots[frame] +% hash(word, bytes)
-      }
-    }
-
-    for byte in changes.le_bytes() { @updates += byte }
+  // The last frame is repeated to fill its row, so nothing changes past it.
+  for word in 0..busy_words {
+    history.note_busy(word, -1, @summed.words[word])
+    last = history.busy_word(word, frames - 1)
+    for lane in 0..lanes { history.note_busy(word, frames + lane, last) }
   }
 
-  @set_busy(history.busy[0][lanes + frames - 1], history.busy[1][lanes + frames - 1])
+  // A bit for each byte of a row that isn't cosmetic.
+  var counted = [u64(0); busy_words]
+  for word in 0..busy_words {
+    for at, byte in @compared.words[word].le_bytes() {
+      if byte != 0 { counted[word] |= 0x01_01_01_01_01_01_01_01 << at }
+    }
+  }
+
+  var updates = 0
+  for row in 0..frames by lanes {
+    for word in 0..busy_words {
+      bytes = history.busy[word][8 * (lanes + row - 1)..]
+      var changed: u64 = 0
+      for at in 0..8 * lanes {
+        changed |= if bytes[at] != bytes[at + 8] { u64(1) << at } else { 0 }
+      }
+
+      updates += (changed & counted[word]).count_ones()
+    }
+
+    for lane in 0..lanes {
+      frame = row + lane
+      history.roots[frame] = history.roots[frame]
+        +% hash(0, history.busy_word(0, frame) & @compared.words[0])
+        +% hash(1, history.busy_word(1, frame) & @compared.words[1])
+    }
+  }
+
+  @updates += updates
+  @set_busy(history.busy_word(0, frames - 1), history.busy_word(1, frames - 1))
 }
 
 pub fn History.first_differing_root(self, other: History, frames: BlockFrame) -> Int? {
