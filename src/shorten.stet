@@ -1,5 +1,6 @@
 // Shortens a recording by trial and error, keeping each edit after which the same write still parts
 // the machines.
+import parallel
 import ./recording { Cursor, Recording, Run }
 import ./search { Desync, search }
 import ./stepping { Setup, Split }
@@ -10,6 +11,10 @@ import ./trial { Opening, Parting, Workbench, find_parting }
 // answer.
 const start_cost = 20
 const stepping_cost = 400
+
+// A batch of excerpts has about this many frames, but has enough trials to share among the cores.
+const batch_frames = 100_000
+const batch_trials = 4
 
 pub data Shortened {
   recording: Recording,
@@ -96,16 +101,31 @@ fn Trials.try_excerpts(edit self, setup: Setup, original: Recording) {
   reserve = @effort_left / 2
   var stride = original.frames / 2, failures = 0
   while stride > 0 {
-    var cursor = Cursor()
-    for start in stride..original.frames by 2 * stride {
-      if @effort_left <= reserve or failures >= @best.frames { return }
-      original.skip(edit cursor, start)
-      end = min(start + @best.frames - 1, original.frames)
-      parting = find_parting(setup, original, cursor, end)
-      if @judge(setup, end - start, parting) is some(frames) {
-        (@best, failures) = (original.slice(start, start + frames), 0)
-      } else {
-        failures += 1
+    var cursor = Cursor(), next = stride
+    while next < original.frames {
+      var starts = List<Cursor>()
+      while next < original.frames
+          and starts.size < max(batch_frames / @best.frames, batch_trials) {
+        original.skip(edit cursor, next)
+        starts.push(cursor)
+        next += 2 * stride
+      }
+
+      // Excerpts are played side by side, and then judged in order. If one succeeds, the others
+      // have been played for longer than they now need be, and what they met too late is ignored.
+      longest = @best.frames - 1
+      partings = parallel.map(starts, start => {
+        find_parting(setup, original, start, min(start.frame + longest, original.frames))
+      })
+
+      for at, start in starts {
+        if @effort_left <= reserve or failures >= @best.frames { return }
+        frames = min(@best.frames - 1, original.frames - start.frame)
+        if @judge(setup, frames, partings[at]) is some(kept) {
+          (@best, failures) = (original.slice(start.frame, start.frame + kept), 0)
+        } else {
+          failures += 1
+        }
       }
     }
 
