@@ -34,6 +34,15 @@ type Scout { pair: Pair = Pair {}, cursor: Cursor = Cursor(), is_done: Bool = fa
 type Job = scouted(Scout, List<Leg>) | checked(Checked)
 
 pub fn check(setup: Setup, recording: Recording, pace: Pace = Pace {}) -> Checked {
+  // Starting the other cores takes as long as checking about this much.
+  if recording.frames <= pace.legs_per_round * pace.leg_frames / 2 {
+    return check_leg(setup, recording, Leg {
+      from: Pair {},
+      start: Cursor(),
+      end: recording.frames,
+    })
+  }
+
   var total = Checked { pair: Pair {}, bytes_summed: 0, alarm: none }
   var scout = Scout {}, legs = List<Leg>()
   while not (scout.is_done and legs.is_empty()) {

@@ -3,7 +3,7 @@
 part of state
 
 // The lines of this many frames can be counted in 16 bits.
-pub const block_frames = 960
+pub const block_frames = 512
 
 pub type BlockFrame = Int where 0 <= it <= block_frames
 
