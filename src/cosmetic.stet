@@ -1,41 +1,42 @@
 // Which bytes are only for show, and the comparison of actual bytes that leaves them out.
 import ./layout { Address, Span, memory_size }
 
-pub type Cosmetic { is_marked: List<Bool> } where is_marked.size == memory_size
+pub type Cosmetic { spans: List<Span> }
 
 pub fn Cosmetic.new(spans: [Span]) -> Cosmetic {
   claim every at in 0..memory_size {
     result.has(Address(at)) == spans.any(span => span.first <= at <= span.last)
   }
 
-  var is_marked = List.filled(memory_size, false)
-  for span in spans { is_marked[span.first..Int(span.last) + 1].fill(true) }
-  Cosmetic { is_marked }
+  Cosmetic { spans }
 }
 
-pub inline fn Cosmetic.has(self, address: Address) -> Bool { @is_marked[address] }
+pub fn Cosmetic.has(self, address: Address) -> Bool {
+  @spans.any(span => span.first <= address <= span.last)
+}
 
 // Every byte below `end` is cosmetic, or is the same in both.
 pub spec fn Cosmetic.match_below(self, a: [u8], b: [u8], end: Int) -> Bool {
-  a.size == memory_size
-    and b.size == memory_size
-    and every at in 0..memory_size { at >= end or @is_marked[at] or a[at] == b[at] }
+  a.size == b.size
+    and a.size <= memory_size
+    and every at in 0..a.size { at >= end or @has(Address(at)) or a[at] == b[at] }
 }
 
 // Returns the lowest address that isn't cosmetic and holds different bytes.
 pub fn Cosmetic.first_difference(self, a: [u8], b: [u8]) -> Address? {
-  require a.size == memory_size, b.size == memory_size
+  require a.size == b.size, a.size <= memory_size
   claim match result {
-    some(at) => a[at] != b[at] and not @has(at) and @match_below(a, b, at)
+    some(at) => at < a.size and a[at] != b[at] and not @has(at) and @match_below(a, b, at)
     none => @match_below(a, b, memory_size)
   }
 
   // Most pages are the same, and comparing them whole is much quicker.
-  for page in 0..256 {
+  for page in 0..a.size.ceil_div(256) {
     start = 256 * page
-    if a[start..start + 256] == b[start..start + 256] { continue }
-    for at in start..start + 256 {
-      if a[at] != b[at] and not @is_marked[at] { return Address(at) }
+    end = min(start + 256, a.size)
+    if a[start..end] == b[start..end] { continue }
+    for at in start..end {
+      if a[at] != b[at] and not @has(Address(at)) { return Address(at) }
     }
   }
 

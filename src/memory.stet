@@ -9,21 +9,25 @@ pub type Memory {
   pub readonly touched: List<Address>,
   is_touched: List<Bool>,
 }
-  where bytes.size == memory_size
-    and checkpoint.size == memory_size
-    and is_touched.size == memory_size
+  where bytes.size <= memory_size
+    and checkpoint.size == bytes.size
+    and is_touched.size == bytes.size
   // No change goes unnoticed.
-  claim every at in 0..memory_size { @bytes[at] == @checkpoint[at] or @is_touched[at] }
-  claim every at in 0..memory_size {
+  claim every at in 0..@bytes.size { @bytes[at] == @checkpoint[at] or @is_touched[at] }
+  claim every at in 0..@bytes.size {
     if @is_touched[at] { @touched.has(Address(at)) }
   }
 
-pub fn Memory.new() -> Memory {
+// It may be smaller for a program that can't reach the rest, which would only ever hold zeros.
+pub fn Memory.new(size: Size = memory_size) -> Memory {
+  require size <= memory_size
+  claim result.bytes == List.filled(size, u8(0))
+
   Memory {
-    bytes: List.filled(memory_size, u8(0)),
-    checkpoint: List.filled(memory_size, u8(0)),
+    bytes: List.filled(size, u8(0)),
+    checkpoint: List.filled(size, u8(0)),
     touched: [],
-    is_touched: List.filled(memory_size, false),
+    is_touched: List.filled(size, false),
   }
 }
 
@@ -31,7 +35,7 @@ pub inline fn Memory.read(self, address: Address) -> u8 { @bytes[address] }
 
 pub inline fn Memory.write(edit self, address: Address, value: u8) {
   claim @checkpoint == old @checkpoint
-  claim every at in 0..memory_size {
+  claim every at in 0..@bytes.size {
     @bytes[at] == if at == address { value } else { (old @bytes)[at] }
   }
 

@@ -1,9 +1,10 @@
 // Plays the translated game on two machines as quickly as possible, by comparing their actual bytes
 // and skipping the frames in which they can't part.
 import hint
+import ./memory { Memory }
 import ./recording { Buttons, Cursor, Recording }
-import ./state { Course, State, are_in_step, skim }
-import ./stepping { Setup }
+import ./state { Course, State, are_in_step, reachable_size, skim }
+import ./stepping { Setup, Split, first_and_lasting }
 import ./timing { Timing }
 
 // Two machines that match after some frames of play. A new one is at power-on.
@@ -50,4 +51,14 @@ fn after_frame(take state: State, timing: Timing, buttons: Buttons) -> State {
   hint.no_inline()
   state.run_frame(timing, buttons)
   state
+}
+
+// Steps the frame that parts these machines. Returns its first
+// split, and the one that lasts. Only the interpreter can stop between cycles, so it takes over
+// here.
+pub fn Pair.step(self, setup: Setup, buttons: Buttons) -> (Split, Split) {
+  var a = Memory(reachable_size), b = Memory(reachable_size)
+  @a.copy_to(edit a)
+  @b.copy_to(edit b)
+  first_and_lasting(setup, edit a, edit b, buttons)
 }

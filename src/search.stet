@@ -38,12 +38,7 @@ fn conclude_translated(setup: Setup, recording: Recording, take checked: Checked
 
   Checked { pair, bytes_summed, alarm } = take checked
   found = alarm else return Outcome { desync: none, frames_checked: pair.frames, bytes_summed }
-
-  // The interpreter takes over from the checkpoint, since only it can stop between cycles.
-  var a = Memory(), b = Memory()
-  pair.a.copy_to(edit a)
-  pair.b.copy_to(edit b)
-  (first, lasting) = first_and_lasting(setup, edit a, edit b, found.buttons)
+  (first, lasting) = pair.step(setup, found.buttons)
   desync = Desync { frame: pair.frames, first, lasting, damage: found.damage }
   Outcome { desync, frames_checked: pair.frames + 1, bytes_summed }
 }

@@ -4,7 +4,7 @@ import parallel
 import ./recording { Cursor, Recording, Run }
 import ./search { Desync, search }
 import ./stepping { Setup, Split }
-import ./trial { Opening, Parting, Workbench, find_parting }
+import ./trial { Opening, Parting, find_parting }
 
 // Besides its frames, a trial is charged this much effort to start, and to step a frame. It's
 // charged for all of its frames even if some needn't be played, so that speed has no effect on the
@@ -56,13 +56,7 @@ pub fn has_same_cause(one: Split, other: Split) -> Bool {
 }
 
 // `best` ends with its differing frame.
-type Trials {
-  best: Recording,
-  goal: Desync,
-  effort_left: Int,
-  opening: Opening = Opening(),
-  workbench: Workbench = Workbench(),
-}
+type Trials { best: Recording, goal: Desync, effort_left: Int, opening: Opening = Opening() }
   claim @best.frames <= @goal.frame + 1
 
 type OutOfEffort {}
@@ -176,7 +170,7 @@ fn Trials.judge(edit self, setup: Setup, frames: Size, parting: Parting?) -> Siz
 
   if parting is some(found) and found.frame < frames {
     @effort_left -= start_cost + found.frame + 1 + stepping_cost
-    lasting = @workbench.lasting_split(setup, found)
+    lasting = found.lasting_split(setup)
     return if has_same_cause(lasting, @goal.lasting) { found.frame + 1 } else { none }
   }
 

@@ -13,6 +13,9 @@ import ./timing { ScanLine, Timing, blank_lines, cycles_per_line, lines_per_fram
 
 pub const word_count = 6
 
+// The game reaches no further than an index can take it from its last variable.
+pub const reachable_size = meter_address + 256
+
 pub type Word = Int where 0 <= it < word_count
 
 // Cells that change together share a word. `stars` in a name means sprites 1 to 3, a byte each.

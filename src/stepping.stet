@@ -156,7 +156,7 @@ inline fn add_suspects(
   }
 }
 
-// Checks a suspect against the actual bytes, all 64 KB of them. Each memory's checkpoint has to be
+// Checks a suspect against the actual bytes, all of them. Each memory's checkpoint has to be
 // the previous cycle.
 fn confirm(a: Memory, b: Memory, cosmetic: Cosmetic, address: Address) -> Difference? {
   claim (result is not none)

@@ -1,10 +1,9 @@
 // Finds out only what the shortener needs to know of a recording: whether the machines part, in
 // which frame, and by which write.
-import ./memory { Memory }
 import ./pair { Pair }
 import ./recording { Buttons, Cursor, Recording }
 import ./search { search }
-import ./stepping { Setup, Split, first_and_lasting }
+import ./stepping { Setup, Split }
 
 // The first frame that the machines end differently.
 pub type Parting { pub readonly frame: Size, clue: Clue }
@@ -46,19 +45,9 @@ pub fn find_parting(
   Parting { frame: pair.frames, clue: :checkpoint(pair, buttons) }
 }
 
-// Memories to step in, which would take longer to make than a frame takes to step.
-pub type Workbench { a: Memory = Memory(), b: Memory = Memory() }
-
-pub fn Workbench.new() -> Workbench { Workbench {} }
-
-pub fn Workbench.lasting_split(edit self, setup: Setup, parting: Parting) -> Split {
-  match parting.clue {
+pub fn Parting.lasting_split(self, setup: Setup) -> Split {
+  match @clue {
     :lasting(split) => split
-    :checkpoint(pair, buttons) => {
-      // What an earlier frame left outside a State is cosmetic, and is never read.
-      pair.a.copy_to(edit @a)
-      pair.b.copy_to(edit @b)
-      first_and_lasting(setup, edit @a, edit @b, buttons).1
-    }
+    :checkpoint(pair, buttons) => pair.step(setup, buttons).1
   }
 }
