@@ -1,6 +1,7 @@
 // An input recording: which buttons were held in each frame.
 part recording_text
 
+import hint
 import ./lines { BadLine, Line, content_of }
 
 pub const frames_per_second = 60
@@ -29,7 +30,12 @@ inline fn Piece.new(digit: Int, place: Int, buttons: Buttons) -> Piece {
   Piece { bits: u16(digit << 7 | place << 4 | buttons) }
 }
 
-inline fn Piece.frames(self) -> Size { Int(@bits >> 7) << (digit_bits * ((Int(@bits) >> 4) & 7)) }
+inline fn Piece.frames(self) -> Size {
+  (digit, place) = (Int(@bits >> 7), (Int(@bits) >> 4) & 7)
+  if place == 0 { return digit }
+  hint.cold_path()
+  digit << (digit_bits * place)
+}
 
 inline fn Piece.buttons(self) -> Buttons { u8(@bits & 15) }
 

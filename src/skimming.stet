@@ -49,8 +49,11 @@ pub inline fn skim(
 
     after = sky.state_at(timings.0, course, end)
     (a, b) = (after, after)
-    a.play_sound(timings.0, 0, lines_per_frame)
-    b.play_sound(timings.1, 0, lines_per_frame)
+    if not after.is_silent() {
+      a.play_sound(timings.0, 0, lines_per_frame)
+      b.play_sound(timings.1, 0, lines_per_frame)
+    }
+
     return end
   }
 
