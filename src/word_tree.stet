@@ -55,14 +55,35 @@ pub inline fn WordTree.catch_up_calm(edit self, state: State) {
     @summed.words[word] == state.words[word] & @compared.words[word]
   }
 
-  for word in busy_words..word_count {
-    if state.words[word] & @compared.words[word] != @summed.words[word] {
-      @set_calm(word, state.words[word])
-    }
+  @catch_up(2, state)
+  @catch_up(3, state)
+  @catch_up(4, state)
+  @catch_up(5, state)
+}
+
+inline fn WordTree.catch_up(edit self, word: CalmWord, state: State) {
+  claim @compared == old @compared
+  claim every other in 0..word_count {
+    @summed.words[other]
+      == if other == word {
+        state.words[word] & @compared.words[word]
+      } else {
+        (old @summed).words[other]
+      }
+  }
+
+  if state.words[word] & @compared.words[word] != @summed.words[word] {
+    @set_calm(word, state.words[word])
   }
 }
 
 pub inline fn WordTree.set_calm(edit self, word: CalmWord, value: u64) {
+  claim @compared == old @compared
+  claim every other in 0..word_count {
+    @summed.words[other]
+      == if other == word { value & @compared.words[word] } else { (old @summed).words[other] }
+  }
+
   bytes = value & @compared.words[word]
   @updates += nonzero_bytes(bytes ^ @summed.words[word]).count_ones()
   @summed.words[word] = bytes
