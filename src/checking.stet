@@ -144,23 +144,12 @@ simd fn Replica.play_block(
 ) {
   simd512.enable()
   course.lay_out(@state, timing, recording, edit @cursor, end)
+  note_paddle_words(edit history, @state, timing, course)
   var state = @state, at = 0
-  var timers = [u16(0); block_frames]
-  for row in 0..course.frames by 32 {
-    for lane in 0..32 {
-      timers[row + lane] = state.timer_after(timing, row + lane + 1)
-    }
-  }
-
-  for row in 0..course.frames by lanes {
-    for lane in 0..lanes {
-      history.note_busy(0, row + lane, course.paddle_word(row + lane, timers[row + lane]))
-    }
-  }
-
   while at < course.frames {
     frames = state.quiet_frames(course, at)
     if frames > 0 {
+      // A row may run past the quiet frames. Those that follow are noted again in their turn.
       silence = at + @sum_sound(state, timing, edit history, at, frames)
       for row in 0..frames by lanes {
         for lane in 0..lanes {
@@ -183,6 +172,23 @@ simd fn Replica.play_block(
 
   @state = state
   @tree.catch_up_busy(edit history, course.frames)
+}
+
+// Notes word 0 for the whole block, as it is in quiet frames.
+inline fn note_paddle_words(edit history: History, state: State, timing: Timing, course: Course) {
+  // These are 16 bits each, so by themselves they go four times as many to a vector.
+  var timers = [u16(0); block_frames]
+  for row in 0..course.frames by 4 * lanes {
+    for lane in 0..4 * lanes {
+      timers[row + lane] = state.timer_after(timing, row + lane + 1)
+    }
+  }
+
+  for row in 0..course.frames by lanes {
+    for lane in 0..lanes {
+      history.note_busy(0, row + lane, course.paddle_word(row + lane, timers[row + lane]))
+    }
+  }
 }
 
 // The sound's is the only calm word that changes in quiet frames. Returns how many it changes in.

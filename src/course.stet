@@ -12,7 +12,7 @@ const row = 64
 
 // Room for looking a few frames before the block, and as far past it as a star can take to fall.
 const front = 8
-const back = 128
+const back = most_quiet_frames + 8
 
 pub type Course {
   pub readonly frames: BlockFrame = 0,

@@ -1,4 +1,5 @@
-// The built-in game, which is assembled when this program is built.
+// The built-in game, which is assembled when this program is built. It's run by hand-made
+// translations, in state.stet and its parts, which have to follow any edit for it to stay fast.
 import ./program { Program, assemble }
 
 const source: Str = embed "game.asm"

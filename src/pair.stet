@@ -53,9 +53,8 @@ fn after_frame(take state: State, timing: Timing, buttons: Buttons) -> State {
   state
 }
 
-// Steps the frame that parts these machines. Returns its first
-// split, and the one that lasts. Only the interpreter can stop between cycles, so it takes over
-// here.
+// Steps the frame that parts these machines, and returns its first split and the one that lasts.
+// Only the interpreter can stop between cycles, so it takes over here.
 pub fn Pair.step(self, setup: Setup, buttons: Buttons) -> (Split, Split) {
   var a = Memory(reachable_size), b = Memory(reachable_size)
   @a.copy_to(edit a)

@@ -5,6 +5,9 @@ part of state
 // With a longer streak, the game is still drawing when the video begins.
 const longest_quiet_streak = 8
 
+// No star takes longer to fall.
+pub const most_quiet_frames = 2 * missed_y
+
 const each_byte: u64 = 0x01_01_01_01_01_01_01_01
 
 // How many frames in a row are quiet, from the one at `start`, which is the next to run.
@@ -89,10 +92,10 @@ pub inline fn State.stars_word_after(self, frames: Int) -> u64 {
 }
 
 // What some frames add to word 1, after an even clock and after an odd one. Stars fall on odd ones.
-const falls: List<[u64; 136]> = List.filled_by(2, parity => falls_after(parity))
+const falls: List<[u64; most_quiet_frames + 1]> = List.filled_by(2, parity => falls_after(parity))
 
-fn falls_after(parity: Int) -> [u64; 136] {
-  var added = [u64(0); 136]
+fn falls_after(parity: Int) -> [u64; most_quiet_frames + 1] {
+  var added = [u64(0); most_quiet_frames + 1]
   for frames, edit word in added {
     rows = (frames + 1 - parity) / 2 * each_star
     word =

@@ -41,7 +41,7 @@ test "the game runs as it does on the plain machine" (seed: u32) {
 }
 
 // Play seldom reaches a long streak, or several stars that land together while the timer reloads.
-fn rare_state(edit rng: random.Rng, timing: Timing) -> State {
+pub fn rare_state(edit rng: random.Rng, timing: Timing) -> State {
   var state = State {}
   state.run_frame(timing, u8(rng.below(16)))
   cells: [Cell] = [:clock, :seed, :sound_pitch, :sound_phase, :shake_sample, :meter_sample]

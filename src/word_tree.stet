@@ -5,10 +5,10 @@
 // search allows for.
 //
 // The root has two branches. The *calm* one takes in a word when it changes, which is seldom. The
-// *busy* one is over the first two words, which have the clock and the timer and so change in every
+// *busy* one is over the first two words, which have the timer and the clock and so change in every
 // frame. Their values are noted in a History, and taken in a block of frames at a time, by vectors.
 import ./layout { Address }
-import ./state { BlockFrame, Cell, State, Word, block_frames, word_count }
+import ./state { BlockFrame, Cell, State, Word, block_frames, most_quiet_frames, word_count }
 
 const busy_words = 2
 
@@ -107,10 +107,10 @@ inline fn nonzero_bytes(word: u64) -> u64 {
   ((((word & low_bits) + low_bits) | word) & ~low_bits) >> 7
 }
 
-// Frames are noted this many at a time, so the last few may be past the block's end.
+// Frames are noted in rows of this many, which may run past the block's end.
 pub const lanes = 8
 
-const history_size = block_frames + 136
+const history_size = block_frames + most_quiet_frames + 2 * lanes
 
 // What a machine and its tree were like after each frame of a block.
 pub type History {

@@ -2,7 +2,7 @@
 # Runs the built program, $PROGRAM, on a day's batch of reports, and checks every byte of its output
 # against what the first, untuned version printed. It's also the load to time:
 #
-#     stet profile tmp/old tmp/main --command 'sh slow/batch.sh tmp/batch'
+#     stet profile tmp/old tmp/main --command 'sh test/batch.sh tmp/batch'
 #
 # The recordings are kept in the folder that's named, so that only the first run makes them.
 set -eu
