@@ -15,7 +15,8 @@
 3. Cosmetic memory never raises an alarm by itself.
 4. The shortened recording still makes the two machines disagree, and is never longer than mine.
 5. I'm never told that the machines agree when they end up different.
-6. Restoring a checkpoint brings back every byte, cosmetic or not.
+6. Restoring a checkpoint brings back every byte that the game reads or a report shows, cosmetic
+   or not.
 7. Checking a frame costs in proportion to the bytes that changed, and not to the size of memory.
 
 ## Other rules
@@ -27,5 +28,5 @@
   writer and instruction. It ends with its differing frame, and may be made from any stretch of the
   original, with frames cut out and buttons released. It isn't always the shortest possible.
 - The trial that uses up `--effort` is finished, and `--effort 0` only drops the frames after the
-  differing one. The same input always gives the same output.
+  differing one. The same input always gives the same output, on any number of cores.
 - A recording may be empty. One of more than 2^48 frames is refused, as is a setting given twice.

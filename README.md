@@ -31,7 +31,8 @@ recording that causes it again.
 
 The report is made of comments, so the whole output is a recording that you can save and run again.
 Frames, lines and cycles count from 0. The exit code is 0 if the machines agree, 1 if they don't,
-and 2 for trouble. Checking an hour takes about 0.6 s, and shortening it about 13 s more.
+and 2 for trouble. On four cores, checking an hour takes about 2 ms, and shortening it up to 4 ms
+more. Checking 24 hours takes 18 ms, in about 3 MB.
 
 - `--cosmetic BYTES` leaves more memory out of the comparison: a part (`sound`), a register or a
   variable (`score`), an address, or a range (`0x1000-0x100f`). It can be repeated. With
@@ -59,30 +60,50 @@ src/game.asm. A second has 60 frames, of 64 lines, of 32 cycles. All of its stat
 included, is 64 KB of memory, which src/layout.stet maps. The screen, the sound's samples and the
 game's `meter` are cosmetic.
 
-Memory lists the bytes that change. After each frame, just those go into each machine's checksum
-tree, and the two roots are compared. The same list is the checkpoint: when the roots differ, the
-frame is undone, and stepped through a cycle at a time. Whole memories are compared only to confirm
-an answer.
+The game is translated by hand, along with the devices, to run on just the 45 bytes that it depends
+on (src/state.stet and its parts). That leaves out the screen, the meter and most of the samples,
+which are cosmetic and never read. An interpreter runs the real instructions, a cycle at a time.
+
+- **Checking.** Each machine has a checksum tree, which takes in the words that change, and the two
+  roots are compared for every frame. When they differ, the machines go back to a checkpoint, and
+  the interpreter steps through that frame. A long recording is checked on every core, in legs.
+- **Shortening.** A trial skims from one landing of a star to the next, and compares actual bytes.
+  It's charged for every frame all the same, so `--effort` means what it would without skimming.
+- **If you edit the game,** the interpreter does all of the work, with a checksum tree over all 64 KB.
+  It's hundreds of times slower, so a test fails until the translation follows the edit.
 
 ## How sure it is
 **Proved**
-- Restoring a checkpoint brings back every byte.
-- The root that's kept up to date equals the checksum of the present bytes, worked out from nothing.
-- A frame raises an alarm only if a byte that isn't cosmetic really differs.
-- A replay that ends with no alarm is accepted only if the machines end with the same bytes, and one
-  with an alarm only if they matched before that frame. Cosmetic bytes are left out of both.
 - The shortened recording is never longer than the original.
+- In the interpreter, restoring a checkpoint brings back every byte.
+- A translated machine's tree holds the checksums of the bytes that it last took in. That it's given
+  the right bytes for each frame is only tested.
+- If the interpreter does the search, which it does only for an edited game or after a missed
+  difference:
+  - The root that's kept up to date equals the checksum of the present bytes, worked out from
+    nothing.
+  - A frame raises an alarm only if a byte that isn't cosmetic really differs.
+  - A replay that ends with no alarm is accepted only if the machines end with the same bytes, and
+    one with an alarm only if they matched before that frame. Cosmetic bytes are left out of both.
 
 **Checked on every run.** The program stops if one of these fails.
-- A reported byte differs and isn't cosmetic, and the machines matched at the checkpoint before it.
-  That comparison is proved right. That this checkpoint is the previous cycle is only tested.
+- A reported byte differs in the interpreter and isn't cosmetic, and the machines matched at the
+  checkpoint before it. That comparison is proved right. That this checkpoint is the previous cycle
+  is only tested.
 - The shortened recording, played again from power-on, parts the machines at the same write.
+- Each leg begins with the bytes that the one before it ended with.
 
 **Only tested**
+- That the translation does what the instructions do, and that skimming ends where running each
+  frame does. Both are tried at random timings, in play and from states that play seldom reaches.
+- That the translated search gives the interpreter's answer, including that each frame's root is
+  the checksum of its bytes, and that cosmetic bytes raise no alarm.
 - That the frame and cycle are the first, and the list of bytes that differ at the end, against a
   plain machine and a search that compares every byte. They run the game and random programs.
+- That the shortener gives the answer of a plain one, which searches each trial whole.
 - The machine itself, naming the writer, reading the files, and printing the report and recording.
-- That the checksums take in only changed bytes, by counting them.
+- The count of changed bytes that the checksums take in.
 
-Two memories that differ have about one chance in 500 billion of the same checksum. If the difference
-lasts, the bytes show it, and the search starts again without checksums. If it heals, it's missed.
+Two machines that differ could have the same checksum, though that's very unlikely. So their
+actual bytes are compared too, before an alarm's frame or at the end. If those differ, the
+interpreter starts again without checksums. A difference that has healed by then may be missed.
