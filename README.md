@@ -69,7 +69,7 @@ which are cosmetic and never read. An interpreter runs the real instructions, a 
   the interpreter steps through that frame. A long recording is checked on every core, in legs.
 - **Shortening.** A trial skims from one landing of a star to the next, and compares actual bytes.
   It's charged for every frame all the same, so `--effort` means what it would without skimming.
-- **If you edit the game,** the interpreter does all of the work, with a checksum tree over all 64 KB.
+- **If you edit the game,** the interpreter does all of the work, with a tree over all 64 KB.
   It's hundreds of times slower, so a test fails until the translation follows the edit.
 
 ## How sure it is

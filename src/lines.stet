@@ -10,7 +10,7 @@ pub data Line { number: Int, text: Str }
 // Returns the lines that have something on them before any `comment_mark`.
 pub fn content_lines(text: Str, comment_mark: Str) -> List<Line> {
   var found = List<Line>()
-  for index, line in text.lines() {
+  for index, line in text.trim_prefix("\u{feff}").lines() {
     if content_of(line, index + 1, comment_mark) is some(content) { found.push(content) }
   }
 
@@ -18,8 +18,7 @@ pub fn content_lines(text: Str, comment_mark: Str) -> List<Line> {
 }
 
 pub fn content_of(line: Str, number: Int, comment_mark: Str) -> Line? {
-  whole = if number == 1 { line.trim_prefix("\u{feff}") } else { line }
-  text = whole.cut_text(comment_mark).0.trim()
+  text = line.cut_text(comment_mark).0.trim()
   if text.is_empty() { none } else { Line { number, text } }
 }
 

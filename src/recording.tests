@@ -119,6 +119,13 @@ test "text in any chunks reads as it does a line at a time" (seed: u32) {
   }
 }
 
+test "up to two byte order marks are skipped, and only at the start" {
+  mark = "\u{feff}"
+  expect Recording.parse("{mark.repeat(each(1, 2))}5 a").frames == 5
+  expect Recording.parse("{mark.repeat(3)}5 a") fails BadLine { number: 1, .. }
+  expect Recording.parse("\n{mark}5 a") fails BadLine { number: 2, .. }
+}
+
 test "every spelling that's written is read as a plain line" {
   line = "1234 {names_of(u8(each(0..16)))}{each("\n", "\r\n")}"
   var parser = Parser()

@@ -56,7 +56,9 @@ pub fn Parser.finish(take self) -> Recording? {
 fn Parser.finish_line(edit self) {
   @lines += 1
   if @unfinished_line.utf8() is some(text) {
-    if @first_mistake is none and content_of(text, @lines, "#") is some(line) {
+    // As in `content_lines`, a file may have been given a byte order mark twice.
+    whole = if @lines == 1 { text.trim_prefix("\u{feff}").trim_prefix("\u{feff}") } else { text }
+    if @first_mistake is none and content_of(whole, @lines, "#") is some(line) {
       add_line(edit @recording, line) catch e { @first_mistake = e }
     }
   } else {
