@@ -1,6 +1,5 @@
 // Plays the translated game on two machines as quickly as possible, by comparing their actual bytes
 // and skipping the frames in which they can't part.
-import hint
 import ./memory { Memory }
 import ./recording { Buttons, Cursor, Recording }
 import ./state { Course, State, are_in_step, reachable_size, skim }
@@ -48,7 +47,6 @@ pub simd fn Pair.play(
 }
 
 fn after_frame(take state: State, timing: Timing, buttons: Buttons) -> State {
-  hint.no_inline()
   state.run_frame(timing, buttons)
   state
 }

@@ -1,7 +1,6 @@
 // An input recording: which buttons were held in each frame.
 part recording_text
 
-import hint
 import ./lines { BadLine, Line, content_of }
 
 pub const frames_per_second = 60
@@ -33,7 +32,6 @@ inline fn Piece.new(digit: Int, place: Int, buttons: Buttons) -> Piece {
 inline fn Piece.frames(self) -> Size {
   (digit, place) = (Int(@bits >> 7), (Int(@bits) >> 4) & 7)
   if place == 0 { return digit }
-  hint.cold_path()
   digit << (digit_bits * place)
 }
 

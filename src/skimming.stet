@@ -5,8 +5,6 @@
 // they might make a difference.
 part of state
 
-import hint
-
 // Whether the machines do the same, in all but the samples, for as long as no star lands.
 pub inline fn are_in_step(a: State, b: State, timings: (Timing, Timing)) -> Bool {
   a.matches(b, all_but_samples)
@@ -213,7 +211,6 @@ inline fn Sky.new_star(edit self, course: Course, frame: BlockFrame, timer: Int)
 
   // It's nearly always after the second, so with a branch, the next landing needn't wait for it.
   if landing.bits < @second.bits {
-    hint.cold_path()
     @next = landing
   } else {
     @next = @second
