@@ -2,6 +2,8 @@
 // time, keeps nothing outside its bytes, and has its addresses written out.
 import random
 import ./game { game }
+import ./layout { Span }
+import ./machine { Writer }
 import ./program { Program }
 import ./recording { Recording, Run }
 import ./stepping { Setup }
@@ -19,14 +21,30 @@ pub fn PlainMachine.run_frame(edit self, buttons: u8) {
 
 pub fn PlainMachine.step(edit self, buttons: u8, cycle: Int) {
   if cycle % 32 == 0 {
-    line = cycle / 32
-    if line == @timing.get(:pad_line) { @bytes[0x100] = buttons }
-    @timer(line)
-    @sound(line)
-    @bytes[0x400] = u8(line)
-    if line >= 4 { @draw(line - 4) }
+    for writer in turns[..4] { @turn(writer, buttons, cycle) }
   }
 
+  @processor(cycle)
+}
+
+const turns: [Writer; 5] = [:pad, :timer, :sound, :video, :processor]
+
+fn PlainMachine.turn(edit self, writer: Writer, buttons: u8, cycle: Int) {
+  line = cycle / 32
+  match writer {
+    :processor => @processor(cycle)
+    _ if cycle % 32 != 0 => {}
+    :pad => if line == @timing.get(:pad_line) { @bytes[0x100] = buttons }
+    :timer => @timer(line)
+    :sound => @sound(line)
+    :video => {
+      @bytes[0x400] = u8(line)
+      if line >= 4 { @draw(line - 4) }
+    }
+  }
+}
+
+fn PlainMachine.processor(edit self, cycle: Int) {
   if cycle == 0 { @bytes[5] = 0 }
   if @bytes[5] == 1 { return }
   if @bytes[4] > 0 { @bytes[4] -= 1 } else { @execute(cycle) }
@@ -149,14 +167,25 @@ pub fn close_timings(edit rng: random.Rng) -> (Timing, Timing) {
   (timing_of(ours), timing_of(theirs))
 }
 
-// The game at close timings, with more cosmetic memory, in which the machines may drift apart
-// unseen.
-pub fn random_setup(edit rng: random.Rng) -> Setup {
-  (a, b) = close_timings(edit rng)
+// More cosmetic memory, in which the machines may drift apart unseen.
+pub fn random_marks(edit rng: random.Rng) -> List<Span> {
   names = "processor pad timer sound video ram seed paddle_x star_x clock".words().list()
   odds = [2, 8, 1000][rng.below(3)]
-  more_cosmetic = names.filter(_ => rng.below(odds) == 0).filter_map(name => game.span_of(name))
-  Setup(game, a, b, more_cosmetic)
+  var marks = names.filter(_ => rng.below(odds) == 0).filter_map(name => game.span_of(name))
+
+  // A few bytes, which may be only some of a register's or a variable's.
+  for _ in 0..rng.below(3) {
+    first = [0, 0x200, 0x300, 0x410, 0x1000, 0x1008][rng.below(6)] + rng.below(7)
+    marks.push(Span { first: u16(first), last: u16(first + rng.below(3)) })
+  }
+
+  marks
+}
+
+// The game at close timings, with more cosmetic memory.
+pub fn random_setup(edit rng: random.Rng) -> Setup {
+  (a, b) = close_timings(edit rng)
+  Setup(game, a, b, random_marks(edit rng))
 }
 
 // Up to this many frames, in short runs or long ones, with or without B.
@@ -203,13 +232,28 @@ pub fn random_program(edit rng: random.Rng) -> Program {
   program.assemble(source + "jump at0") catch e { panic("{e.problem}") }
 }
 
-// What a search should find. `first` and `lasting` are cycles, with both memories after each.
-pub data PlainDesync { frame: Int, first: Snapshot, lasting: Snapshot, end: Snapshot }
+// What a search should find.
+pub data PlainDesync {
+  frame: Int,
+  first: PlainSplit,
+  lasting: PlainSplit,
+  damage: List<(u16, u8, u8)>,
+}
 
-pub data Snapshot { cycle: Int, a: List<u8>, b: List<u8> }
+pub data PlainSplit {
+  cycle: Int,
+  address: u16,
+  // The byte before the cycle, and then after it in A and in B.
+  values: (u8, u8, u8),
+  writer: Writer,
+  instructions: (u8?, u8?),
+  heals: Int? = none,
+}
 
-// Zeroes the samples, the screen, and the RAM byte that the program marks as cosmetic.
-fn PlainMachine.essentials(self) -> List<u8> {
+type PlainPair { a: PlainMachine, b: PlainMachine, marks: List<Span> }
+
+// Zeroes the samples, the screen, the RAM byte that the program marks as cosmetic, and these marks.
+fn PlainMachine.essentials(self, marks: [Span]) -> List<u8> {
   var bytes = copy @bytes
   bytes[0x340..0x380].fill(0)
   bytes[0x500..0x6e0].fill(0)
@@ -217,7 +261,68 @@ fn PlainMachine.essentials(self) -> List<u8> {
     if symbol.name == "glow" or symbol.name == "meter" { bytes[symbol.span.first] = 0 }
   }
 
+  for mark in marks { bytes[Int(mark.first)..Int(mark.last) + 1].fill(0) }
   bytes
+}
+
+fn PlainPair.agrees(self) -> Bool { @a.essentials(@marks) == @b.essentials(@marks) }
+
+fn PlainPair.damage(self) -> List<(u16, u8, u8)> {
+  var damage = List<(u16, u8, u8)>()
+  (in_a, in_b) = (@a.essentials(@marks), @b.essentials(@marks))
+  if in_a == in_b { return damage }
+  for at, byte in in_a {
+    if byte != in_b[at] { damage.push((u16(at), byte, in_b[at])) }
+  }
+
+  damage
+}
+
+fn PlainMachine.instruction(self, cycle: Int) -> u8? {
+  if (cycle == 0 or @bytes[5] == 0) and @bytes[4] == 0 { @bytes[6] } else { none }
+}
+
+// Runs the cycle in which the machines part, a turn at a time. Of the bytes that it leaves
+// different, the one to blame has differed since the earliest turn, and then has the lowest
+// address.
+fn PlainPair.blame(take self, buttons: u8, cycle: Int) -> PlainSplit {
+  before = copy self
+  var differing = List<(Int, u16)>()
+  for turn, writer in turns {
+    @a.turn(writer, buttons, cycle)
+    @b.turn(writer, buttons, cycle)
+    differing = @damage().map(((at, _, _)) => {
+      differing.first_where(entry => entry.1 == at) else (turn, at)
+    })
+  }
+
+  (turn, address) = differing.min_by(entry => entry) else panic("no byte differs")
+  PlainSplit {
+    cycle,
+    address,
+    values: (before.a.bytes[address], @a.bytes[address], @b.bytes[address]),
+    writer: turns[turn],
+    instructions: if turns[turn] is :processor {
+      (before.a.instruction(cycle), before.b.instruction(cycle))
+    } else {
+      (none, none)
+    },
+  }
+}
+
+fn PlainPair.step_through(take self, frame: Int, buttons: u8) -> PlainDesync {
+  var splits = List<PlainSplit>(), agreed = true
+  for cycle in 0..2048 {
+    before = copy self
+    @a.step(buttons, cycle)
+    @b.step(buttons, cycle)
+    agrees = @agrees()
+    if agreed and not agrees { splits.push(before.blame(buttons, cycle)) }
+    if agrees and not agreed { splits[splits.size - 1].heals = cycle }
+    agreed = agrees
+  }
+
+  PlainDesync { frame, first: splits[0], lasting: splits[splits.size - 1], damage: @damage() }
 }
 
 // Compares all of memory after every frame, and then after every cycle of the first that differs.
@@ -225,29 +330,19 @@ pub fn plain_search(
   program: Program,
   timings: (Timing, Timing),
   recording: Recording,
+  marks: [Span] = [],
 ) -> PlainDesync? {
-  var a = PlainMachine(program, timings.0), b = PlainMachine(program, timings.1)
+  var pair = PlainPair {
+    a: PlainMachine(program, timings.0),
+    b: PlainMachine(program, timings.1),
+    marks,
+  }
+
   for frame, buttons in recording.runs().flat_map(run => List.filled(run.frames, run.buttons)) {
-    var slow_a = copy a, slow_b = copy b
-    a.run_frame(buttons)
-    b.run_frame(buttons)
-    if a.essentials() == b.essentials() { continue }
-
-    var first: Snapshot? = none, lasting: Snapshot? = none
-    for cycle in 0..2048 {
-      slow_a.step(buttons, cycle)
-      slow_b.step(buttons, cycle)
-      now = Snapshot { cycle, a: slow_a.essentials(), b: slow_b.essentials() }
-      if now.a == now.b { lasting = none } else if lasting is none { lasting = now }
-      if first is none { first = lasting }
-    }
-
-    return PlainDesync {
-      frame,
-      first: first else panic("no cycle differed"),
-      lasting: lasting else panic("the last cycle didn't differ"),
-      end: Snapshot { cycle: 2047, a: a.essentials(), b: b.essentials() },
-    }
+    before = copy pair
+    pair.a.run_frame(buttons)
+    pair.b.run_frame(buttons)
+    if not pair.agrees() { return before.step_through(frame, buttons) }
   }
 
   none

@@ -4,53 +4,60 @@ import ./game { game }
 import ./layout { Span }
 import ./pair { Pair }
 import ./plain {
-  Snapshot, plain_search, random_play, random_program, random_session, random_setup, random_timing,
+  PlainDesync, PlainSplit, close_timings, plain_search, random_marks, random_play, random_program,
+  random_session, random_setup, random_timing,
 }
 import ./program { Program, assemble }
 import ./timing { Timing }
 
-fn is_seen_in(split: Split, snapshot: Snapshot) -> Bool {
+fn plain_split(split: Split) -> PlainSplit {
   found = split.difference
-  split.cycle == snapshot.cycle
-    and found.in_a != found.in_b
-    and (found.in_a, found.in_b) == (snapshot.a[found.address], snapshot.b[found.address])
+  PlainSplit {
+    cycle: split.cycle,
+    address: found.address,
+    values: (found.before, found.in_a, found.in_b),
+    writer: split.writer,
+    instructions: split.instructions,
+    heals: split.heals.map(cycle => Int(cycle)),
+  }
 }
 
-fn expect_plain_answer(program: Program, a: Timing, b: Timing, recording: Recording) {
-  found = search(Setup(program, a, b), recording).desync
-  expected = plain_search(program, (a, b), recording)
-  expect found?.frame == expected?.frame
-  if found is some(desync) and expected is some(model) {
-    expect is_seen_in(desync.first, model.first) and is_seen_in(desync.lasting, model.lasting)
-
-    var damage = List<(Address, u8, u8)>()
-    for at, byte in model.end.a {
-      if byte != model.end.b[at] { damage.push((Address(at), byte, model.end.b[at])) }
+fn expect_plain_answer(
+  program: Program,
+  timings: (Timing, Timing),
+  recording: Recording,
+  marks: [Span] = [],
+) {
+  found = search(Setup(program, timings.0, timings.1, marks), recording).desync.map(desync => {
+    PlainDesync {
+      frame: desync.frame,
+      first: plain_split(desync.first),
+      lasting: plain_split(desync.lasting),
+      damage: desync.damage,
     }
+  })
 
-    expect desync.damage == damage
-  }
+  expect found == plain_search(program, timings, recording, marks)
 }
 
 test "in the game, it finds what comparing every byte does" (seed: u32) {
   var rng = random.new(seed)
-  expect_plain_answer(
-    game,
-    random_timing(edit rng),
-    random_timing(edit rng),
-    random_play(edit rng, 80),
-  )
+  timings = (random_timing(edit rng), random_timing(edit rng))
+  expect_plain_answer(game, timings, random_play(edit rng, 80))
+}
+
+test "and so it does with more memory marked as cosmetic" (seed: u32) {
+  var rng = random.new(seed)
+  timings = close_timings(edit rng)
+  expect_plain_answer(game, timings, random_play(edit rng, 120), random_marks(edit rng))
 }
 
 test "in any program, it finds what comparing every byte does" (seed: u32) {
   var rng = random.new(seed)
   program = random_program(edit rng)
-  expect_plain_answer(
-    program,
-    random_timing(edit rng),
-    random_timing(edit rng),
-    random_play(edit rng, 8),
-  )
+  timings = (random_timing(edit rng), random_timing(edit rng))
+  marks = if rng.below(2) == 0 { random_marks(edit rng) } else { [] }
+  expect_plain_answer(program, timings, random_play(edit rng, 8), marks)
 }
 
 fn against_standard(timing: Str, more_cosmetic: [Span] = [], program: Program = game) -> Setup {
@@ -75,6 +82,15 @@ test "marking more memory as cosmetic moves the blame along" {
   expect search(against_standard(fade), recording).desync?.lasting.writer == :sound
   expect search(against_standard(fade, [Span { first: 0x300, last: 0x3ff }]), recording).desync
     is none
+}
+
+// The slower machine writes only its fade, and the faster one its volume too.
+test "of two bytes from one turn, the lower is blamed, whichever machine wrote it" {
+  timings = each(("", "sound_fade_lines = 60"), ("sound_fade_lines = 60", ""))
+  setup = Setup(game, Timing.parse(timings.0), Timing.parse(timings.1))
+  desync = search(setup, Recording.parse("60 -")).desync else panic("the machines agree")
+  expect game.name_of(desync.first.difference.address) == "sound_volume"
+  expect desync.damage.any(((address, _, _)) => game.name_of(address) == "sound_fade")
 }
 
 test "a frame's checking takes in only the bytes that changed" {

@@ -37,6 +37,12 @@ test "a device is blamed, and not the instruction that reads it in the same cycl
   ]
 }
 
+test "of two devices in one cycle, the one with the earlier turn is blamed" {
+  [split] = splits_of("halt", "pad_line = 9\ntimer_rest_lines = 1", buttons: 3)
+    else panic("expected one split")
+  expect (split.cycle, split.writer, split.difference.address) == (0, :pad, 0x0100)
+}
+
 test "cosmetic memory counts only once the processor has read it" {
   note = "load #128 / store sound_pitch / load #9 / store sound_volume"
   expect splits_of(note, "sound_delay_lines = 1").is_empty()
