@@ -15,8 +15,7 @@
 3. Cosmetic memory never raises an alarm by itself.
 4. The shortened recording still makes the two machines disagree, and is never longer than mine.
 5. I'm never told that the machines agree when they end up different.
-6. Restoring a checkpoint brings back every byte that the game reads or a report shows, cosmetic
-   or not.
+6. Restoring a checkpoint brings back every byte, cosmetic or not.
 7. Checking a frame costs in proportion to the bytes that changed, and not to the size of memory.
 
 ## Other rules

@@ -16,6 +16,8 @@ import ./word_tree { History, WordTree, lanes }
 pub data Checked {
   // If there's an alarm, this is the checkpoint before its frame.
   pair: Pair,
+  // The machines a frame before that, unless they haven't played one.
+  previous: Pair?,
   bytes_summed: Int,
   alarm: Alarm?,
 }
@@ -43,7 +45,7 @@ pub fn check(setup: Setup, recording: Recording, pace: Pace = Pace {}) -> Checke
     })
   }
 
-  var total = Checked { pair: Pair {}, bytes_summed: 0, alarm: none }
+  var total = Checked { pair: Pair {}, previous: none, bytes_summed: 0, alarm: none }
   var scout = Scout {}, legs = List<Leg>()
   while not (scout.is_done and legs.is_empty()) {
     // The next round is scouted while this one is checked.
@@ -62,7 +64,12 @@ pub fn check(setup: Setup, recording: Recording, pace: Pace = Pace {}) -> Checke
         :scouted(further, found) => (scout, next) = (further, found)
         :checked(part) => {
           if legs[at - scouts].from != total.pair { panic("the scout went astray") }
-          total = Checked { ..part, bytes_summed: total.bytes_summed + part.bytes_summed }
+          total = Checked {
+            ..part,
+            previous: part.previous else total.previous,
+            bytes_summed: total.bytes_summed + part.bytes_summed,
+          }
+
           if total.alarm is not none { return total }
         }
       }
@@ -103,7 +110,11 @@ fn Scout.next_leg(edit self, setup: Setup, recording: Recording, frames: Size) -
 }
 
 // One machine, and its place in the recording.
-type Replica { state: State, tree: WordTree, cursor: Cursor }
+type Replica { state: State, tree: WordTree, cursor: Cursor, previous: State? = none }
+
+fn previous_pair(a: Replica, b: Replica) -> Pair? {
+  Pair { a: try a.previous, b: try b.previous, frames: a.cursor.frame - 1 }
+}
 
 fn check_leg(setup: Setup, recording: Recording, leg: Leg) -> Checked {
   Leg { from, start, end } = leg
@@ -122,15 +133,17 @@ fn check_leg(setup: Setup, recording: Recording, leg: Leg) -> Checked {
     a.play_block(setup.a.timing, recording, frame, edit course, edit in_a)
     b.play_block(setup.b.timing, recording, frame, edit course, edit in_b)
     pair = Pair { a: a.state, b: b.state, frames: frame }
+    previous = previous_pair(a, b)
 
     a.play_block(setup.a.timing, recording, frame + 1, edit course, edit in_a)
     b.play_block(setup.b.timing, recording, frame + 1, edit course, edit in_b)
     alarm = Alarm { buttons: course.buttons_in(0), damage: a.tree.differences(b.tree) }
-    return Checked { pair, bytes_summed: a.tree.updates + b.tree.updates, alarm }
+    return Checked { pair, previous, bytes_summed: a.tree.updates + b.tree.updates, alarm }
   }
 
   pair = Pair { a: a.state, b: b.state, frames: end }
-  Checked { pair, bytes_summed: a.tree.updates + b.tree.updates, alarm: none }
+  previous = previous_pair(a, b)
+  Checked { pair, previous, bytes_summed: a.tree.updates + b.tree.updates, alarm: none }
 }
 
 // Plays the next block before `end`, and leaves the tree's root after each frame in `history`.
@@ -147,7 +160,8 @@ simd fn Replica.play_block(
   note_paddle_words(edit history, @state, timing, course)
   var state = @state, at = 0
   while at < course.frames {
-    frames = state.quiet_frames(course, at)
+    // The last frame is always run by itself, so that the state before it is known.
+    frames = min(state.quiet_frames(course, at), course.frames - 1 - at)
     if frames > 0 {
       // A row may run past the quiet frames. Those that follow are noted again in their turn.
       silence = at + @sum_sound(state, timing, edit history, at, frames)
@@ -161,9 +175,9 @@ simd fn Replica.play_block(
 
       state.glide(timing, course, at, frames)
       at += frames
-      if at == course.frames { break }
     }
 
+    if at == course.frames - 1 { @previous = state }
     state.run_frame(timing, course.buttons_in(at))
     @tree.catch_up_calm(state)
     history.note(at, state, @tree)

@@ -30,7 +30,7 @@ test "from rare states, a leg finds and counts what comparing each frame's bytes
   // A note's place in its fade has to suit both timings.
   var state = rare_state(edit rng, setup.a.timing)
   state.set(:sound_fade, 0)
-  var pair = Pair { a: state, b: state }, summed = 0, parts = false
+  var pair = Pair { a: state, b: state }, previous: Pair? = none, summed = 0, parts = false
   checked = check_leg(setup, recording, Leg { from: pair, start: Cursor(), end: recording.frames })
   for buttons in recording.runs().flat_map(run => List.filled(run.frames, run.buttons)) {
     var next = Pair { ..pair, frames: pair.frames + 1 }
@@ -40,8 +40,9 @@ test "from rare states, a leg finds and counts what comparing each frame's bytes
       + bytes_changed(pair.b, next.b, setup.compared)
     parts = not next.a.matches(next.b, setup.compared)
     if parts { break }
-    pair = next
+    (previous, pair) = (pair, next)
   }
 
   expect (checked.pair, checked.bytes_summed, checked.alarm is not none) == (pair, summed, parts)
+  expect checked.previous == previous
 }

@@ -52,7 +52,8 @@ fn after_frame(take state: State, timing: Timing, buttons: Buttons) -> State {
 }
 
 // Steps the frame that parts these machines, and returns its first split and the one that lasts.
-// Only the interpreter can stop between cycles, so it takes over here.
+// Only the interpreter can stop between cycles, so it takes over here. This is for the shortener's
+// trials, and leaves out the bytes that a State does. A report is stepped from a whole checkpoint.
 pub fn Pair.step(self, setup: Setup, buttons: Buttons) -> (Split, Split) {
   var a = Memory(reachable_size), b = Memory(reachable_size)
   @a.copy_to(edit a)

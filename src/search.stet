@@ -1,5 +1,6 @@
 // Plays a recording on two machines, and finds the first frame that they end differently.
 import ./checking { Checked, check }
+import ./checkpoint { whole_memories }
 import ./checksums { Tree, cosmetic_bytes_raise_no_alarm }
 import ./cosmetic { Cosmetic }
 import ./layout { Address, memory_size }
@@ -36,9 +37,10 @@ fn conclude_translated(setup: Setup, recording: Recording, take checked: Checked
     return conclude(setup, recording, replay(setup, recording, :bytes))
   }
 
-  Checked { pair, bytes_summed, alarm } = take checked
+  Checked { pair, previous, bytes_summed, alarm } = take checked
   found = alarm else return Outcome { desync: none, frames_checked: pair.frames, bytes_summed }
-  (first, lasting) = pair.step(setup, found.buttons)
+  var (a, b) = whole_memories(setup, previous, pair)
+  (first, lasting) = first_and_lasting(setup, edit a, edit b, found.buttons)
   desync = Desync { frame: pair.frames, first, lasting, damage: found.damage }
   Outcome { desync, frames_checked: pair.frames + 1, bytes_summed }
 }

@@ -122,6 +122,7 @@ test "so are the translated game's" {
   recording = Recording.parse("52 -")
   var fooled = Checked {
     pair: Pair { frames: 52 },
+    previous: none,
     bytes_summed: 0,
     alarm: each(none, some(Alarm { buttons: 0, damage: [] })),
   }

@@ -37,7 +37,8 @@ const first_drawn_cycle = blank_lines * cycles_per_line
 // The cycles that `move_star` takes for a star that only falls.
 const falling_cycles = 10
 
-inline fn State.buttons(self) -> Buttons { u8(@get(:buttons) & 15) }
+// Those that were held in the last frame.
+pub inline fn State.buttons(self) -> Buttons { u8(@get(:buttons) & 15) }
 
 pub inline fn State.is_on(self) -> Bool { @get(:cpu_halted) != 0 }
 
