@@ -43,6 +43,51 @@ pub fn Cosmetic.first_difference(self, a: [u8], b: [u8]) -> Address? {
   none
 }
 
+// Lists each byte that isn't cosmetic and differs, with both of its values.
+pub fn Cosmetic.differences(self, a: [u8], b: [u8]) -> List<(Address, u8, u8)> {
+  require a.size == b.size, a.size <= memory_size
+  claim @lists_differences(result, a, b, a.size)
+
+  var found = List<(Address, u8, u8)>()
+  for page in 0..a.size.ceil_div(256) {
+    invariant @lists_differences(found, a, b, 256 * page)
+
+    start = 256 * page
+    end = min(start + 256, a.size)
+    if a[start..end] == b[start..end] { continue }
+    for at in start..end {
+      invariant @lists_differences(found, a, b, at)
+
+      if a[at] != b[at] and not @has(Address(at)) { found.push((Address(at), a[at], b[at])) }
+    }
+  }
+
+  found
+}
+
+// The list has just the bytes below `end` that differ and aren't cosmetic, in order.
+pub spec fn Cosmetic.lists_differences(
+  self,
+  listed: [(Address, u8, u8)],
+  a: [u8],
+  b: [u8],
+  end: Int,
+) -> Bool {
+  a.size == b.size
+    and a.size <= memory_size
+    and (every byte in listed {
+      byte.0 < min(end, a.size)
+        and not @has(byte.0)
+        and byte.1 == a[byte.0]
+        and byte.2 == b[byte.0]
+        and byte.1 != byte.2
+    })
+    and (every at in 0..a.size {
+      at >= end or @has(Address(at)) or a[at] == b[at] or listed.has((Address(at), a[at], b[at]))
+    })
+    and every i in 1..listed.size { listed[i - 1].0 < listed[i].0 }
+}
+
 test "finds the lowest difference outside the marked spans" {
   cosmetic = Cosmetic([Span { first: 0, last: 9 }, Span { first: 300, last: 300 }])
   a = List.filled(memory_size, u8(0))
@@ -54,4 +99,6 @@ test "finds the lowest difference outside the marked spans" {
     b[at] = 1
     expect cosmetic.first_difference(a, b) == Address(at)
   }
+
+  expect cosmetic.differences(a, b) == [(10, 0, 1), (299, 0, 1), (301, 0, 1), (0xffff, 0, 1)]
 }

@@ -40,9 +40,31 @@ fn conclude_translated(setup: Setup, recording: Recording, take checked: Checked
   Checked { pair, previous, bytes_summed, alarm } = take checked
   found = alarm else return Outcome { desync: none, frames_checked: pair.frames, bytes_summed }
   var (a, b) = whole_memories(setup, previous, pair)
+  damage = damage_in_frame(setup, edit a, edit b, found.buttons)
+
+  // The trees may have missed a byte, if its checksum cancelled another's, but can't have added
+  // one.
+  if not found.damage.all(byte => damage.has(byte)) { panic("the translation went astray") }
   (first, lasting) = first_and_lasting(setup, edit a, edit b, found.buttons)
-  desync = Desync { frame: pair.frames, first, lasting, damage: found.damage }
+  desync = Desync { frame: pair.frames, first, lasting, damage }
   Outcome { desync, frames_checked: pair.frames + 1, bytes_summed }
+}
+
+// Interprets a frame, lists the bytes that differ when it ends, and goes back to the checkpoint.
+fn damage_in_frame(
+  setup: Setup,
+  edit a: Memory,
+  edit b: Memory,
+  buttons: Buttons,
+) -> List<(Address, u8, u8)> {
+  claim a.bytes == old a.checkpoint and b.bytes == old b.checkpoint
+
+  setup.a.run(edit a, buttons, 0, cycles_per_frame)
+  setup.b.run(edit b, buttons, 0, cycles_per_frame)
+  damage = setup.cosmetic.differences(a.bytes, b.bytes)
+  a.restore()
+  b.restore()
+  damage
 }
 
 // One machine's state in the interpreter. Between frames, its checkpoint is the start of the frame

@@ -135,9 +135,23 @@ test "so are the translated game's" {
   expect conclude_translated(setup, recording, fooled) == interpreted_search(setup, recording)
 }
 
+test "the bytes that differ at the end are the interpreter's, even if the trees miss one" {
+  setup = against_standard("sound_fade_lines = 60")
+  recording = Recording.parse("52 -")
+  expected = interpreted_search(setup, recording)
+  var checked = check(setup, recording)
+  edit alarm = checked.alarm else panic("the machines agree")
+  expect alarm.damage == expected.desync?.damage
+
+  alarm.damage.remove(0)
+  expect conclude_translated(setup, recording, checked) == expected
+}
+
 test "the translated game gives the interpreter's outcome" (seed: u32) {
   var rng = random.new(seed)
   setup = random_setup(edit rng)
   recording = random_session(edit rng, 1500)
-  expect search(setup, recording) == interpreted_search(setup, recording)
+  expected = interpreted_search(setup, recording)
+  expect search(setup, recording) == expected
+  expect check(setup, recording).alarm?.damage == expected.desync?.damage
 }
