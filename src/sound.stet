@@ -8,27 +8,56 @@ pub inline fn State.is_silent(self) -> Bool {
 
 // Plays a frame's lines from `start` up to `end`.
 pub fn State.play_sound(edit self, timing: Timing, start: Int, end: Int) {
+  spec note = (old self).note(timing)
+  claim @keeps_all_but(old self, [
+    :sound_volume,
+    :sound_phase,
+    :sound_fade,
+    :shake_sample,
+    :meter_sample,
+  ])
+  claim if (old self).is_in_tune(timing) and start <= end {
+    @is_in_tune(timing) and @note(timing) == note.after(end - start)
+  }
+
+  claim if (old self).is_in_tune(timing) and start == 0 and end == lines_per_frame {
+    @has_samples_of(note, timing)
+  }
+
   @take_sample(:shake_sample, timing, start, end)
   @take_sample(:meter_sample, timing, start, end)
   @fade(timing, end - start)
 }
 
 inline fn State.take_sample(edit self, sample: Cell, timing: Timing, start: Int, end: Int) {
+  proved require sample is :shake_sample | :meter_sample
+  claim @keeps_all_but(old self, [sample])
+  claim if (old self).is_in_tune(timing) and start == 0 and end == lines_per_frame {
+    @get(sample) == (old self).note(timing).sample(sample, timing)
+  }
+
   line = (Int(sample.address) - timing.get(:sound_delay_lines)) % lines_per_frame
   if not start <= line < end { return }
 
   var then = copy self
   then.fade(timing, line - start)
+  proof if then.is_in_tune(timing) { lines_tell_the_volume(then, timing) }
   phase = u8.wrap(then.get(:sound_phase) + then.get(:sound_pitch))
   @set(sample, if phase >= 128 { then.get(:sound_volume) } else { 0 })
 }
 
 // Moves the note on by some lines, and leaves the samples as they are.
 pub inline fn State.fade(edit self, timing: Timing, lines: Int) {
+  claim @keeps_all_but(old self, [:sound_volume, :sound_phase, :sound_fade])
+  claim if (old self).is_in_tune(timing) and lines >= 0 {
+    @is_in_tune(timing) and @note(timing) == (old self).note(timing).after(lines)
+  }
+
   period = timing.get(:sound_fade_lines)
   played = min(lines, @lines_of_sound(timing))
   waited = @get(:sound_fade) + played
   steps = (waited * reciprocals[period]) >> 20
+  proof if @is_in_tune(timing) and lines >= 0 { divides_exactly(waited, period) }
   @set(:sound_phase, @get(:sound_phase) + @get(:sound_pitch) * played)
   @set(:sound_volume, @get(:sound_volume) - steps)
   @set(:sound_fade, waited - steps * period)
@@ -42,3 +71,38 @@ pub inline fn State.lines_of_sound(self, timing: Timing) -> Int {
 // These divide exactly, since the game's notes begin at volume 15.
 const reciprocals: List<u32> =
   List.filled_by(256, period => u32((1 << 20).ceil_div(max(period, 1))))
+
+// The sound is one that the game could have started.
+pub spec fn State.is_in_tune(self, timing: Timing) -> Bool {
+  @get(:sound_volume) <= 15
+    and @get(:sound_fade) < timing.get(:sound_fade_lines)
+    and (@get(:sound_volume) > 0 or @get(:sound_fade) == 0)
+}
+
+// A note, and how many more lines it's heard on.
+pub spec data Note { pitch: Int, phase: Int, lines: Int }
+
+pub spec fn State.note(self, timing: Timing) -> Note {
+  Note {
+    pitch: @get(:sound_pitch),
+    phase: @get(:sound_phase),
+    lines: @get(:sound_volume) * timing.get(:sound_fade_lines) - @get(:sound_fade),
+  }
+}
+
+pub spec fn Note.after(self, lines: Int) -> Note {
+  heard = min(lines, @lines)
+  Note { pitch: @pitch, phase: (@phase + @pitch * heard).floor_mod(256), lines: @lines - heard }
+}
+
+// What a frame that begins with this note leaves in one of the samples.
+pub spec fn Note.sample(self, sample: Cell, timing: Timing) -> Int {
+  then = @after((Int(sample.address) - timing.get(:sound_delay_lines)) % lines_per_frame)
+  if (then.phase + then.pitch) % 256 < 128 { return 0 }
+  then.lines.ceil_div(timing.get(:sound_fade_lines))
+}
+
+pub spec fn State.has_samples_of(self, note: Note, timing: Timing) -> Bool {
+  @get(:shake_sample) == note.sample(:shake_sample, timing)
+    and @get(:meter_sample) == note.sample(:meter_sample, timing)
+}

@@ -3,6 +3,7 @@
 // The rest of memory stays 0 between frames, or is cosmetic and never read: the screen, the meter,
 // and all but two of the samples.
 part course, quiet, skimming, sound, translation
+part proofs/cells, proofs/sound
 
 import ./cosmetic { Cosmetic }
 import ./layout { Address }
@@ -70,8 +71,26 @@ pub inline fn State.get(self, cell: Cell) -> Int {
 }
 
 pub inline fn State.set(edit self, cell: Cell, value: Int) {
+  claim @get(cell) == value.floor_mod(1 << (8 * cell.size))
+  claim @keeps_all_but(old self, [cell])
+
+  spec before = self
   @words[cell.word] = (@words[cell.word] & ~cell.mask()) | cell.holding(value)
+  prove every other: Cell { other == cell or @get(other) == before.get(other) } by {
+    other_cells_stay(before.words[cell.word], cell, other, value)
+  }
+
+  proof spare_bits_stay(before.words[cell.word], cell, value)
 }
+
+// Only these cells may be different from before.
+pub spec fn State.keeps_all_but(self, before: State, cells: [Cell]) -> Bool {
+  @spare_bits() == before.spare_bits()
+    and every cell: Cell { cells.has(cell) or @get(cell) == before.get(cell) }
+}
+
+// Three of the bytes aren't in any cell.
+pub spec fn State.spare_bits(self) -> (u64, u64) { (@words[3] >> 48, @words[5] >> 56) }
 
 pub inline fn State.byte(self, cell: Cell, at: Int) -> u8 { u8.wrap(@get(cell) >> (8 * at)) }
 

@@ -25,6 +25,7 @@ pub table Setting     | low: u8 | high: u8 | standard: u8 {
 }
 
 pub type Timing { values: [u8; 7] }
+  claim every setting: Setting { setting.low <= @values[Int(setting)] <= setting.high }
 
 pub inline fn Timing.get(self, setting: Setting) -> u8 { @values[Int(setting)] }
 
