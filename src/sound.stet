@@ -9,13 +9,7 @@ pub inline fn State.is_silent(self) -> Bool {
 // Plays a frame's lines from `start` up to `end`.
 pub fn State.play_sound(edit self, timing: Timing, start: Int, end: Int) {
   spec note = (old self).note(timing)
-  claim @keeps_all_but(old self, [
-    :sound_volume,
-    :sound_phase,
-    :sound_fade,
-    :shake_sample,
-    :meter_sample,
-  ])
+  claim @keeps_all_but(old self, fading_cells())
   claim if (old self).is_in_tune(timing) and start <= end {
     @is_in_tune(timing) and @note(timing) == note.after(end - start)
   }
@@ -71,6 +65,10 @@ pub inline fn State.lines_of_sound(self, timing: Timing) -> Int {
 // These divide exactly, since the game's notes begin at volume 15.
 const reciprocals: List<u32> =
   List.filled_by(256, period => u32((1 << 20).ceil_div(max(period, 1))))
+
+pub spec fn fading_cells() -> [Cell] {
+  [:sound_volume, :sound_phase, :sound_fade, :shake_sample, :meter_sample]
+}
 
 // The sound is one that the game could have started.
 pub spec fn State.is_in_tune(self, timing: Timing) -> Bool {

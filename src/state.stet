@@ -3,7 +3,7 @@
 // The rest of memory stays 0 between frames, or is cosmetic and never read: the screen, the meter,
 // and all but two of the samples.
 part course, quiet, skimming, sound, translation
-part proofs/cells, proofs/sound
+part proofs/cells, proofs/frame, proofs/sound
 
 import ./cosmetic { Cosmetic }
 import ./layout { Address }
@@ -67,6 +67,8 @@ pub inline fn Cell.holding(self, value: Int) -> u64 {
 
 // The lowest address is the lowest byte.
 pub inline fn State.get(self, cell: Cell) -> Int {
+  claim 0 <= result < 1 << (8 * cell.size)
+
   Int((@words[cell.word] & cell.mask()) >> (8 * cell.offset))
 }
 

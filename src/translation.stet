@@ -45,7 +45,53 @@ pub inline fn State.is_on(self) -> Bool { @get(:cpu_halted) != 0 }
 // The game reads the buttons on line 0, so a pad that's read any later is a frame behind.
 pub inline fn is_pad_late(timing: Timing) -> Bool { timing.get(:pad_line) > 0 }
 
+// Every state that play reaches is like this, and the shortcuts over many frames rely on it.
+pub spec fn State.is_playable(self, timing: Timing) -> Bool {
+  self == State {} or @is_playing(timing)
+}
+
+pub spec fn State.is_playing(self, timing: Timing) -> Bool {
+  @is_on()
+    and @get(:paddle_x) <= rightmost_paddle
+    and @has_stars_in_the_sky()
+    and @get(:bar) == bar_of(@get(:streak))
+    and @is_in_tune(timing)
+}
+
+spec fn State.has_stars_in_the_sky(self) -> Bool {
+  are_below(@get(:stars_x), 64)
+    and are_below(@get(:stars_y), missed_y)
+    and are_below(@get(:stars_hit), 2)
+}
+
+// One star's byte of a cell.
+spec fn byte_of(bytes: Int, star: Int) -> Int {
+  if star == 0 { bytes % 256 } else if star == 1 { bytes / 256 % 256 } else { bytes / 65_536 }
+}
+
+spec fn are_below(bytes: Int, limit: Int) -> Bool {
+  bytes >= 0
+    and byte_of(bytes, 0) < limit
+    and byte_of(bytes, 1) < limit
+    and byte_of(bytes, 2) < limit
+}
+
+spec fn bar_of(streak: Int) -> Int { (1 << streak.clamp(0, 8)) - 1 }
+
+// The buttons that the game sees in the next frame.
+pub spec fn State.sees(self, timing: Timing, buttons: Buttons) -> Buttons {
+  if is_pad_late(timing) { @buttons() } else { buttons }
+}
+
 pub inline fn State.run_frame(edit self, timing: Timing, buttons: Buttons) {
+  spec before = old self
+  claim if before.is_playable(timing) { @is_playing(timing) and @get(:buttons) == buttons }
+  claim if before.is_playing(timing) {
+    @get(:paddle_x) == steer(before.get(:paddle_x), before.sees(timing, buttons)).paddle_x
+  }
+
+  claim @timer() == timer_model(before.get(:timer_count), timing, 1)
+
   if @is_on() {
     @play(timing, if is_pad_late(timing) { @buttons() } else { buttons })
   } else {
@@ -59,6 +105,11 @@ pub inline fn State.run_frame(edit self, timing: Timing, buttons: Buttons) {
 }
 
 inline fn State.power_on(edit self) {
+  claim @get(:timer_count) == (old self).get(:timer_count)
+  claim if old self == State {} {
+    every timing: Timing { @is_playing(timing) }
+  }
+
   @set(:timer_reload, timer_reload)
   @set(:paddle_x, 28)
   @set(:paddle_shown_y, 58)
@@ -77,6 +128,12 @@ inline fn State.power_on(edit self) {
 type Progress { cycle: Int, sound_lines: Int = 0 }
 
 inline fn State.play(edit self, timing: Timing, held: Buttons) {
+  spec before = old self
+  claim @get(:timer_count) == before.get(:timer_count)
+  claim if before.is_playing(timing) {
+    @is_playing(timing) and @get(:paddle_x) == steer(before.get(:paddle_x), held).paddle_x
+  }
+
   @set(:clock, @get(:clock) + 1)
   steered = steer(@get(:paddle_x), held)
   @set(:speed, steered.speed)
@@ -88,17 +145,28 @@ inline fn State.play(edit self, timing: Timing, held: Buttons) {
     @set_star(:stars_x, 0, (@star(:stars_x, 0) + @get(:shake_sample)) & 63)
   }
 
+  prove if before.is_playing(timing) { @has_stars_in_the_sky() and @is_in_tune(timing) }
   @move_stars(timing, edit progress)
+  spec moved = self
   @show_bar()
   @draw(timing, progress.cycle + 5 + 5 * @get(:streak))
   @catch_sound_up(timing, edit progress, lines_per_frame)
   @set(:stars_hit, @stars_over_paddle())
+  prove @get(:stars_x) == moved.get(:stars_x) and @get(:stars_y) == moved.get(:stars_y)
+  prove are_below(@get(:stars_hit), 2)
+  prove @get(:bar) == bar_of(@get(:streak))
 }
 
 // `cycles` is the cycle at which `move_star` begins.
 pub data Steered { paddle_x: u8, speed: u8, cycles: u8 }
 
-pub inline fn steer(paddle_x: Int, held: Buttons) -> Steered { steering[64 * Int(held) + paddle_x] }
+pub inline fn steer(paddle_x: Int, held: Buttons) -> Steered {
+  claim if 0 <= paddle_x <= rightmost_paddle { result.is_in_range(held) } by {
+    prove is_steering_in_range
+  }
+
+  steering[64 * Int(held) + paddle_x]
+}
 
 const steering: List<Steered> = List.filled_by(16 * 64, at => steer_slowly(at % 64, u8(at / 64)))
 
@@ -124,30 +192,83 @@ fn steer_slowly(from: Int, held: Buttons) -> Steered {
 }
 
 // Stars count from 0 here.
-pub inline fn State.star(self, cell: Cell, star: Int) -> Int { (@get(cell) >> (8 * star)) & 255 }
+pub inline fn State.star(self, cell: Cell, star: Int) -> Int {
+  claim if cell.size == 3 and 0 <= star < 3 { result == byte_of(@get(cell), star) }
+
+  (@get(cell) >> (8 * star)) & 255
+}
 
 inline fn State.set_star(edit self, cell: Cell, star: Int, value: Int) {
+  proved require cell.size == 3
+  claim @keeps_all_but(old self, [cell])
+  claim if 0 <= star < 3 and 0 <= value < 256 {
+    every other in 0..3 {
+      byte_of(@get(cell), other)
+        == if other == star { value } else { byte_of((old self).get(cell), other) }
+    }
+  }
+
+  proof if 0 <= star < 3 and 0 <= value < 256 { replaces_a_byte(@get(cell), star, value) }
   @set(cell, (@get(cell) & ~(255 << (8 * star))) | value << (8 * star))
 }
 
 // A 1 for each star whose byte is at least `least`. Both have to be below 128.
 pub inline fn stars_from(bytes: Int, least: Int) -> Int {
+  claim 0 <= result and are_below(result, 2)
+  claim if are_below(bytes, 128) and 0 <= least <= 128 {
+    result == stars_where(
+      byte_of(bytes, 0) >= least,
+      byte_of(bytes, 1) >= least,
+      byte_of(bytes, 2) >= least,
+    )
+  }
+
   ((bytes + (128 - least) * each_star) >> 7) & each_star
 }
 
 // All of the stars fall at once, and then those that were caught or missed are put back, in the
 // game's order.
 inline fn State.move_stars(edit self, timing: Timing, edit progress: Progress) {
+  spec before = old self
+  spec is_sound = before.has_stars_in_the_sky()
+    and before.is_in_tune(timing)
+    and 0 <= (old progress).cycle <= 32
+    and 0 <= (old progress).sound_lines <= 1
+  claim @keeps_all_but_landings(before)
+  claim if is_sound {
+    @has_stars_in_the_sky()
+      and @is_in_tune(timing)
+      and 0 <= progress.cycle <= 256
+      and 0 <= progress.sound_lines <= lines_per_frame
+  }
+
   @set(:stars_y, @get(:stars_y) + (@get(:clock) & 1) * each_star)
   @set(:cpu_carry, 1)
   caught = @get(:stars_hit)
   var landed = caught | stars_from(@get(:stars_y), missed_y)
-  while landed != 0 {
-    star = landed.bit_width() / 8
-    landed ^= 1 << (8 * star)
+  proof if is_sound {
+    finds_the_landed(before.get(:stars_y), @get(:clock) & 1, caught)
+  }
 
-    before = (2 - star) * falling_cycles
-    progress.cycle += before
+  spec var turns = 0
+  while landed != 0 {
+    invariant @keeps_all_but_landings(before)
+    invariant if is_sound {
+      0 <= turns <= 3
+        and @is_in_tune(timing)
+        and 0 <= progress.cycle <= 32 + 64 * turns
+        and 0 <= progress.sound_lines <= line_of(progress.cycle + turns * falling_cycles) + 1
+        and are_below(@get(:stars_x), 64)
+        and is_left_to_land(@get(:stars_y), landed, turns)
+    }
+
+    star = landed.bit_width() / 8
+    proof if is_sound { takes_the_highest_star(@get(:stars_y), landed, turns) }
+    landed ^= 1 << (8 * star)
+    spec turns = 3 - star
+
+    waited = (2 - star) * falling_cycles
+    progress.cycle += waited
     if (caught >> (8 * star)) & 1 != 0 {
       @score_catch(timing, edit progress)
     } else {
@@ -156,13 +277,21 @@ inline fn State.move_stars(edit self, timing: Timing, edit progress: Progress) {
     }
 
     @new_star(star, read_timer(@get(:timer_count), timing, progress.cycle))
-    progress.cycle += 11 - before - falling_cycles
+    progress.cycle += 11 - waited - falling_cycles
   }
 
   progress.cycle += 3 * falling_cycles
 }
 
 inline fn State.score_catch(edit self, timing: Timing, edit progress: Progress) {
+  spec began = old progress
+  claim @keeps_all_but(old self, [:streak, :score, :sound_pitch] + fading_cells())
+  claim began.cycle < progress.cycle <= began.cycle + 31
+  claim 0 <= progress.sound_lines - 1 <= line_of(progress.cycle) or began.cycle < 0
+  claim if (old self).is_in_tune(timing) and began.sound_lines <= line_of(began.cycle) + 1 {
+    @is_in_tune(timing)
+  }
+
   @set(:streak, @get(:streak) + 1)
   points = (5 * @get(:streak)) & 255
   carries = (@get(:score) & 255) + points > 255
@@ -179,11 +308,39 @@ inline fn State.score_catch(edit self, timing: Timing, edit progress: Progress) 
 }
 
 inline fn State.catch_sound_up(edit self, timing: Timing, edit progress: Progress, lines: Int) {
+  spec note = (old self).note(timing)
+  spec start = (old progress).sound_lines
+  claim @keeps_all_but(old self, fading_cells())
+  claim progress.cycle == (old progress).cycle and progress.sound_lines == lines
+  claim if (old self).is_silent() { self == old self }
+  claim if (old self).is_in_tune(timing) and start <= lines {
+    @is_in_tune(timing) and @note(timing) == note.after(lines - start)
+  }
+
+  claim if (old self).is_in_tune(timing) and start == 0 and lines == lines_per_frame {
+    @has_samples_of(note, timing)
+  }
+
   if not @is_silent() { @play_sound(timing, progress.sound_lines, lines) }
   progress.sound_lines = lines
 }
 
 inline fn State.new_star(edit self, star: Int, timer: Int) {
+  claim @keeps_all_but(old self, [:seed, :stars_x, :stars_y, :cpu_carry])
+  claim if 0 <= star < 3 and are_below((old self).get(:stars_x), 64) {
+    are_below(@get(:stars_x), 64)
+  }
+
+  claim if 0 <= star < 3 {
+    every other in 0..3 {
+      if other == star {
+        byte_of(@get(:stars_y), star) < 8
+      } else {
+        byte_of(@get(:stars_y), other) == byte_of((old self).get(:stars_y), other)
+      }
+    }
+  }
+
   sum = (timer ^ @get(:seed)) + 77
   @set(:seed, sum)
   @set_star(:stars_x, star, sum & 63)
@@ -194,12 +351,26 @@ inline fn State.new_star(edit self, star: Int, timer: Int) {
 }
 
 inline fn State.show_bar(edit self) {
+  claim @keeps_all_but(old self, [:bar, :cpu_carry])
+  claim @get(:bar) == bar_of(@get(:streak))
+  claim @get(:cpu_carry)
+    == if @get(:streak) == 0 { (old self).get(:cpu_carry) } else { Int(@get(:streak) > 8) }
+
   streak = @get(:streak)
   @set(:bar, (1 << min(streak, 8)) - 1)
   if streak > 0 { @set(:cpu_carry, Int(streak > 8)) }
 }
 
 inline fn State.draw(edit self, timing: Timing, start: Int) {
+  claim @keeps_all_but(old self, [
+    :cpu_a,
+    :cpu_zero,
+    :stars_shown_x,
+    :stars_shown_y,
+    :paddle_shown_x,
+  ])
+  claim if start + 19 < first_drawn_cycle { @is_drawn() }
+
   paddle_x = @get(:paddle_x)
   @set(:cpu_a, paddle_x)
   @set(:cpu_zero, Int(paddle_x == 0))
@@ -213,6 +384,8 @@ inline fn State.draw(edit self, timing: Timing, start: Int) {
   }
 
   for star in 0..3 {
+    invariant @keeps_all_but(old self, [:cpu_a, :cpu_zero, :stars_shown_x, :stars_shown_y])
+
     cycle = start + 6 * (2 - star)
     if not is_locked(timing, cycle + 1) { @set_star(:stars_shown_x, star, @star(:stars_x, star)) }
     if not is_locked(timing, cycle + 3) { @set_star(:stars_shown_y, star, @star(:stars_y, star)) }
@@ -227,6 +400,8 @@ inline fn is_locked(timing: Timing, cycle: Int) -> Bool {
 
 // A star is two pixels wide, and the paddle is eight.
 inline fn State.stars_over_paddle(self) -> Int {
+  claim are_below(result, 2)
+
   right_pixels = @get(:stars_shown_x) + each_star
   left = @get(:paddle_shown_x)
   stars_from(@get(:stars_shown_y), touching_y)
@@ -246,8 +421,20 @@ inline fn read_timer(began: Int, timing: Timing, cycle: Int) -> Int {
 
 // The count after one or more whole frames, with the overflow flag in the byte above it.
 pub inline fn State.timer_after(self, timing: Timing, frames: BlockFrame) -> u16 {
+  claim result == timer_model(@get(:timer_count), timing, frames)
+
   lines = lines_per_frame - ScanLine(timing.get(:timer_rest_lines))
   total = u16(@get(:timer_count)) + u16(frames) * u16(lines)
   count = if total < 256 { total } else { timer_reload + (total - 256) % timer_period }
   count | (if (count == timer_reload) & (total >= 256) { 256 } else { 0 })
 }
+
+// The same, from a count.
+pub spec fn timer_model(count: Int, timing: Timing, frames: Int) -> Int {
+  total = count + frames * (lines_per_frame - timing.get(:timer_rest_lines))
+  if total < 256 { return total }
+  past_reload = (total - 256) % timer_period
+  timer_reload + past_reload + if past_reload == 0 { 256 } else { 0 }
+}
+
+pub spec fn State.timer(self) -> Int { @get(:timer_count) + 256 * @get(:timer_overflowed) }
