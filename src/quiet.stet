@@ -10,6 +10,86 @@ pub const most_quiet_frames = 2 * missed_y
 
 const each_byte: u64 = 0x01_01_01_01_01_01_01_01
 
+// The next frame is quiet, if the game sees these buttons in it.
+pub spec fn State.is_quiet(self, timing: Timing, seen: Buttons) -> Bool {
+  @is_settled(timing)
+    and (@is_silent() or seen & Button.b.bit == 0)
+    and @stays_clear(1, paddle_step(@get(:paddle_x), seen))
+}
+
+spec fn State.is_settled(self, timing: Timing) -> Bool {
+  @is_playing(timing)
+    and @get(:stars_hit) == 0
+    and @get(:streak) <= longest_quiet_streak
+    and @get(:stars_shown_x) == @get(:stars_x)
+}
+
+// After falling for some frames, no star has been missed, or touches a paddle that's here.
+spec fn State.stays_clear(self, frames: Int, paddle_x: Int) -> Bool {
+  (every star in 0..3 {
+    byte_of(@get(:stars_y), star) + @rows_fallen(frames) < missed_y
+  }) and not any_touch(@get(:stars_x), @heights_after(frames), paddle_x)
+}
+
+spec fn State.rows_fallen(self, frames: Int) -> Int { (frames + 1 - @get(:clock) % 2) / 2 }
+
+spec fn State.heights_after(self, frames: Int) -> Int {
+  @get(:stars_y) + @rows_fallen(frames) * each_star
+}
+
+spec fn any_touch(xs: Int, ys: Int, paddle_x: Int) -> Bool {
+  touches(byte_of(xs, 0), byte_of(ys, 0), paddle_x)
+    or touches(byte_of(xs, 1), byte_of(ys, 1), paddle_x)
+    or touches(byte_of(xs, 2), byte_of(ys, 2), paddle_x)
+}
+
+spec fn touches(x: Int, y: Int, paddle_x: Int) -> Bool {
+  y >= touching_y and paddle_x <= x + 1 <= paddle_x + 8
+}
+
+// What one or more quiet frames do, given the buttons that the game saw in the last of them. It
+// leaves open the paddle's position, the pad and the timer.
+pub spec fn State.follows_quietly(
+  self,
+  before: State,
+  timing: Timing,
+  frames: Int,
+  seen: Buttons,
+) -> Bool {
+  @keeps_all_but(before, quiet_cells())
+    and @is_drawn()
+    and @get(:speed) == speed_of(seen)
+    and @get(:stars_y) == before.heights_after(frames)
+    and @get(:cpu_carry) == Int(before.get(:streak) == 0)
+    and @get(:clock) == (before.get(:clock) + frames) % 256
+    and @is_in_tune(timing)
+    and @note(timing) == before.note(timing).after(frames * lines_per_frame)
+    and @has_samples_of(before.note(timing).after((frames - 1) * lines_per_frame), timing)
+}
+
+// The cells that may change in a quiet frame.
+spec fn quiet_cells() -> [Cell] {
+  [
+    :paddle_x,
+    :paddle_shown_x,
+    :cpu_a,
+    :cpu_zero,
+    :speed,
+    :buttons,
+    :timer_count,
+    :timer_overflowed,
+    :stars_y,
+    :stars_shown_y,
+    :cpu_carry,
+    :clock,
+    :sound_volume,
+    :sound_phase,
+    :sound_fade,
+    :shake_sample,
+    :meter_sample,
+  ]
+}
+
 // How many frames in a row are quiet, from the one at `start`, which is the next to run.
 pub inline fn State.quiet_frames(self, course: Course, start: BlockFrame) -> Size {
   is_settled = @is_on()

@@ -3,6 +3,9 @@ part of state
 
 // Nothing is playing, and neither sample holds anything from before.
 pub inline fn State.is_silent(self) -> Bool {
+  claim result
+    == (@get(:sound_volume) == 0 and @get(:shake_sample) == 0 and @get(:meter_sample) == 0)
+
   @get(:sound_volume) | @get(:shake_sample) | @get(:meter_sample) == 0
 }
 

@@ -87,10 +87,13 @@ pub inline fn State.run_frame(edit self, timing: Timing, buttons: Buttons) {
   spec before = old self
   claim if before.is_playable(timing) { @is_playing(timing) and @get(:buttons) == buttons }
   claim if before.is_playing(timing) {
-    @get(:paddle_x) == steer(before.get(:paddle_x), before.sees(timing, buttons)).paddle_x
+    @get(:paddle_x) == paddle_step(before.get(:paddle_x), before.sees(timing, buttons))
   }
 
   claim @timer() == timer_model(before.get(:timer_count), timing, 1)
+  claim if before.is_quiet(timing, before.sees(timing, buttons)) {
+    @follows_quietly(before, timing, 1, before.sees(timing, buttons)) and @get(:buttons) == buttons
+  }
 
   if @is_on() {
     @play(timing, if is_pad_late(timing) { @buttons() } else { buttons })
@@ -131,8 +134,10 @@ inline fn State.play(edit self, timing: Timing, held: Buttons) {
   spec before = old self
   claim @get(:timer_count) == before.get(:timer_count)
   claim if before.is_playing(timing) {
-    @is_playing(timing) and @get(:paddle_x) == steer(before.get(:paddle_x), held).paddle_x
+    @is_playing(timing) and @get(:paddle_x) == paddle_step(before.get(:paddle_x), held)
   }
+
+  claim if before.is_quiet(timing, held) { @follows_quietly(before, timing, 1, held) }
 
   @set(:clock, @get(:clock) + 1)
   steered = steer(@get(:paddle_x), held)
@@ -146,14 +151,44 @@ inline fn State.play(edit self, timing: Timing, held: Buttons) {
   }
 
   prove if before.is_playing(timing) { @has_stars_in_the_sky() and @is_in_tune(timing) }
+  spec is_quiet = before.is_quiet(timing, held)
+  prove if is_quiet { @get(:stars_x) == before.get(:stars_x) }
+  prove if is_quiet { @keeps_all_but(before, [:clock, :speed, :paddle_x]) }
+  prove if is_quiet { @is_silent() == before.is_silent() }
+  prove if is_quiet {
+    are_below(before.heights_after(1), missed_y) and @get(:clock) % 2 == before.rows_fallen(1)
+  }
+
   @move_stars(timing, edit progress)
   spec moved = self
+  prove if is_quiet {
+    @keeps_all_but(before, [:clock, :speed, :paddle_x, :stars_y, :cpu_carry])
+      and @get(:stars_y) == before.heights_after(1)
+      and @get(:cpu_carry) == 1
+      and progress.cycle <= 62
+      and (@is_silent() or progress.sound_lines == 0)
+  }
+
   @show_bar()
   @draw(timing, progress.cycle + 5 + 5 * @get(:streak))
+  prove if is_quiet { @is_drawn() and @get(:bar) == before.get(:bar) }
+  prove if is_quiet {
+    @note(timing) == before.note(timing) and @is_silent() == before.is_silent()
+  }
+
   @catch_sound_up(timing, edit progress, lines_per_frame)
+  prove if is_quiet { @note(timing) == before.note(timing).after(lines_per_frame) }
+  prove if is_quiet { @has_samples_of(before.note(timing).after(0), timing) } by {
+    prove before.note(timing).after(0) == before.note(timing) by {
+      lines_tell_the_volume(before, timing)
+    }
+  }
+
+  prove if is_quiet { @is_drawn() and @stars_over_paddle() == 0 }
   @set(:stars_hit, @stars_over_paddle())
   prove @get(:stars_x) == moved.get(:stars_x) and @get(:stars_y) == moved.get(:stars_y)
   prove are_below(@get(:stars_hit), 2)
+  prove if is_quiet { @keeps_all_but(before, quiet_cells()) }
   prove @get(:bar) == bar_of(@get(:streak))
 }
 
@@ -161,11 +196,16 @@ inline fn State.play(edit self, timing: Timing, held: Buttons) {
 pub data Steered { paddle_x: u8, speed: u8, cycles: u8 }
 
 pub inline fn steer(paddle_x: Int, held: Buttons) -> Steered {
+  claim result.paddle_x == paddle_step(paddle_x, held)
   claim if 0 <= paddle_x <= rightmost_paddle { result.is_in_range(held) } by {
     prove is_steering_in_range
   }
 
   steering[64 * Int(held) + paddle_x]
+}
+
+spec fn paddle_step(paddle_x: Int, held: Buttons) -> Int {
+  steering.get(64 * Int(held) + paddle_x)?.paddle_x else 0
 }
 
 const steering: List<Steered> = List.filled_by(16 * 64, at => steer_slowly(at % 64, u8(at / 64)))
@@ -234,7 +274,18 @@ inline fn State.move_stars(edit self, timing: Timing, edit progress: Progress) {
     and before.is_in_tune(timing)
     and 0 <= (old progress).cycle <= 32
     and 0 <= (old progress).sound_lines <= 1
+  spec fallen = before.get(:stars_y) + before.get(:clock) % 2 * each_star
+  spec only_fall =
+    before.has_stars_in_the_sky() and before.get(:stars_hit) == 0 and are_below(fallen, missed_y)
   claim @keeps_all_but_landings(before)
+  claim if only_fall {
+    @keeps_all_but(before, [:stars_y, :cpu_carry])
+      and @get(:stars_y) == fallen
+      and @get(:cpu_carry) == 1
+      and progress.cycle == (old progress).cycle + 3 * falling_cycles
+      and progress.sound_lines == (old progress).sound_lines
+  }
+
   claim if is_sound {
     @has_stars_in_the_sky()
       and @is_in_tune(timing)
@@ -250,9 +301,12 @@ inline fn State.move_stars(edit self, timing: Timing, edit progress: Progress) {
     finds_the_landed(before.get(:stars_y), @get(:clock) & 1, caught)
   }
 
+  prove if only_fall { landed == 0 }
   spec var turns = 0
+  spec fell = self
   while landed != 0 {
     invariant @keeps_all_but_landings(before)
+    invariant if only_fall { landed == 0 and self == fell and progress == old progress }
     invariant if is_sound {
       0 <= turns <= 3
         and @is_in_tune(timing)
@@ -401,6 +455,11 @@ inline fn is_locked(timing: Timing, cycle: Int) -> Bool {
 // A star is two pixels wide, and the paddle is eight.
 inline fn State.stars_over_paddle(self) -> Int {
   claim are_below(result, 2)
+  claim if are_below(@get(:stars_shown_x), 64)
+      and are_below(@get(:stars_shown_y), missed_y)
+      and @get(:paddle_shown_x) <= rightmost_paddle {
+    (result != 0) == any_touch(@get(:stars_shown_x), @get(:stars_shown_y), @get(:paddle_shown_x))
+  }
 
   right_pixels = @get(:stars_shown_x) + each_star
   left = @get(:paddle_shown_x)
