@@ -29,7 +29,11 @@ inline fn Piece.new(digit: Int, place: Int, buttons: Buttons) -> Piece {
   Piece { bits: u16(digit << 7 | place << 4 | buttons) }
 }
 
+spec fn Piece.length(self) -> Int { (@bits >> 7) << (digit_bits * ((Int(@bits) >> 4) & 7)) }
+
 inline fn Piece.frames(self) -> Size {
+  claim result == @length()
+
   (digit, place) = (Int(@bits >> 7), (Int(@bits) >> 4) & 7)
   if place == 0 { return digit }
   digit << (digit_bits * place)
@@ -44,6 +48,26 @@ pub type Recording { pieces: List<Piece> = [], pub readonly frames: Size = 0 }
 pub type Cursor { pub readonly frame: Size = 0, piece: Size = 0, frames_into_piece: Size = 0 }
 
 pub fn Cursor.new() -> Cursor { Cursor {} }
+
+// The buttons that are held in a frame.
+pub spec fn Recording.buttons_at(self, frame: Int) -> Buttons { buttons_from(@pieces, 0, frame) }
+
+// The same, if frames are counted from the start of one of the pieces.
+spec fn buttons_from(pieces: [Piece], at: Int, frame: Int) -> Buttons {
+  decreases pieces.size - at
+
+  if not 0 <= at < pieces.size { return 0 }
+  if frame < pieces[at].length() { return pieces[at].buttons() }
+  buttons_from(pieces, at + 1, frame - pieces[at].length())
+}
+
+// What follows the cursor is this recording, from the cursor's frame on.
+pub spec fn Recording.has_cursor(self, cursor: Cursor) -> Bool {
+  every frame in cursor.frame..@frames {
+    @buttons_at(frame)
+      == buttons_from(@pieces, cursor.piece, cursor.frames_into_piece + frame - cursor.frame)
+  }
+}
 
 pub fn Recording.new() -> Recording { Recording {} }
 
@@ -97,6 +121,27 @@ pub inline fn Recording.read(self, edit cursor: Cursor, end: Size, visit: fn(Run
   }
 
   cursor = Cursor { frame: end, piece: at, frames_into_piece: used }
+}
+
+// Moves a cursor past the next of those runs, and returns it.
+pub inline fn Recording.next_run(self, edit cursor: Cursor, end: Size) -> Run {
+  require cursor.frame < end <= @frames
+  claim cursor.frame == (old cursor).frame + result.frames and cursor.frame <= end
+  claim if @has_cursor(old cursor) {
+    @has_cursor(cursor)
+      and every frame in (old cursor).frame..cursor.frame { @buttons_at(frame) == result.buttons }
+  }
+
+  piece = @pieces[cursor.piece]
+  frames = piece.frames() - cursor.frames_into_piece
+  left = end - cursor.frame
+  if frames > left {
+    cursor = Cursor { ..cursor, frame: end, frames_into_piece: cursor.frames_into_piece + left }
+    return Run { frames: left, buttons: piece.buttons() }
+  }
+
+  cursor = Cursor { frame: cursor.frame + frames, piece: cursor.piece + 1 }
+  Run { frames, buttons: piece.buttons() }
 }
 
 pub fn Recording.skip(self, edit cursor: Cursor, end: Size) {

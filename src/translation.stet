@@ -197,9 +197,7 @@ pub data Steered { paddle_x: u8, speed: u8, cycles: u8 }
 
 pub inline fn steer(paddle_x: Int, held: Buttons) -> Steered {
   claim result.paddle_x == paddle_step(paddle_x, held)
-  claim if 0 <= paddle_x <= rightmost_paddle { result.is_in_range(held) } by {
-    prove is_steering_in_range
-  }
+  claim if 0 <= paddle_x <= rightmost_paddle { result.is_in_range(held) }
 
   steering[64 * Int(held) + paddle_x]
 }

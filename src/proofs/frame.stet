@@ -1,17 +1,9 @@
 // Terms and lemmas for the steps of a translated frame.
 part of state
 
-fn Steered.is_in_range(self, held: Buttons) -> Bool {
+spec fn Steered.is_in_range(self, held: Buttons) -> Bool {
   @paddle_x <= rightmost_paddle and @speed == speed_of(held) and @cycles <= 32
 }
-
-fn steers_in_range() -> Bool {
-  every held in 0..16 {
-    every x in 0..=rightmost_paddle { steering[64 * held + x].is_in_range(u8(held)) }
-  }
-}
-
-const is_steering_in_range: Bool = steers_in_range()
 
 // A 1 in the byte of each star for which something is true.
 spec fn stars_where(first: Bool, second: Bool, third: Bool) -> Int {

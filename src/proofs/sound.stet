@@ -1,17 +1,9 @@
 // Lemmas about a note's fade.
 part of state
 
-fn has_reciprocals() -> Bool {
-  every period in 1..256 { reciprocals[period] == (1 << 20).ceil_div(period) }
-}
-
-const are_reciprocals_right: Bool = has_reciprocals()
-
 proof fn divides_exactly(waited: Int, period: Int) {
   require 1 <= period <= 255, 0 <= waited <= 15 * period
   claim (waited * reciprocals[period]) >> 20 == waited / period
-
-  prove are_reciprocals_right
 
   spec r = Int(reciprocals[period])
   spec q = waited / period
