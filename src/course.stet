@@ -27,22 +27,17 @@ pub type Course {
 pub fn Course.new() -> Course { Course {} }
 
 // The course has the recording's buttons from its frame `first`, and the paddle moves by them.
-pub spec fn Course.follows(
-  self,
-  timing: Timing,
-  recording: Recording,
-  first: Int,
-  frames: Int,
-) -> Bool {
-  0 <= frames <= block_frames
-    and @lag == Int(is_pad_late(timing))
+pub spec fn Course.follows(self, timing: Timing, recording: Recording, first: Int) -> Bool {
+  @lag == Int(is_pad_late(timing))
     and @is_in_range()
-    and (every frame in 0..frames {
+    and (every frame in 0..@frames {
       @buttons[front + frame + 1] == recording.buttons_at(first + frame)
     })
-    and is_steered(@paddle, @buttons, @lag, front + 1 + frames)
-    and (@has_b or has_no_b(@buttons, front + 1 + frames))
+    and is_steered(@paddle, @buttons, @lag, front + 1 + @frames)
+    and @knows_of_b()
 }
+
+pub spec fn Course.knows_of_b(self) -> Bool { @has_b or has_no_b(@buttons, front + 1 + @frames) }
 
 pub spec fn Course.is_in_range(self) -> Bool {
   every x in @paddle { x <= rightmost_paddle }
@@ -72,9 +67,7 @@ pub inline fn Course.lay_out(
   claim @frames == min(end - first, if state.is_on() { block_frames } else { 1 })
   claim cursor.frame == first + @frames
   claim if is_sound {
-    recording.has_cursor(cursor)
-      and @follows(timing, recording, first, @frames)
-      and @passes(state, 0)
+    recording.has_cursor(cursor) and @follows(timing, recording, first) and @passes(state, 0)
   }
 
   // The paddle has no position until the game's first frame has run.
@@ -159,8 +152,8 @@ inline fn Course.seen_in(self, frame: Int) -> Buttons { @buttons[front + frame +
 // The first frame from `start` in which the game sees B held, or else `end`.
 inline fn Course.first_shake(self, start: BlockFrame, end: BlockFrame) -> BlockFrame {
   claim if start <= end { start <= result <= end }
-  claim if @has_b {
-    every frame in start..result { @seen_in(frame) & Button.b.bit == 0 }
+  claim if @knows_of_b() and end <= @frames {
+    every frame in start..result { @seen_in(frame) < Button.b.bit }
   }
 
   if not @has_b { return end }

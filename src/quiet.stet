@@ -43,9 +43,9 @@ spec fn any_touch(xs: Int, ys: Int, paddle_x: Int) -> Bool {
     or touches(byte_of(xs, 2), byte_of(ys, 2), paddle_x)
 }
 
-spec fn touches(x: Int, y: Int, paddle_x: Int) -> Bool {
-  y >= touching_y and paddle_x <= x + 1 <= paddle_x + 8
-}
+spec fn touches(x: Int, y: Int, paddle_x: Int) -> Bool { y >= touching_y and is_over(x, paddle_x) }
+
+spec fn is_over(x: Int, paddle_x: Int) -> Bool { paddle_x <= x + 1 <= paddle_x + 8 }
 
 // What one or more quiet frames do, given the buttons that the game saw in the last of them. It
 // leaves open the paddle's position, the pad and the timer.
@@ -92,6 +92,12 @@ spec fn quiet_cells() -> [Cell] {
 
 // How many frames in a row are quiet, from the one at `start`, which is the next to run.
 pub inline fn State.quiet_frames(self, course: Course, start: BlockFrame) -> Size {
+  claim every timing: Timing {
+    if @is_playable(timing) and course.is_in_range() and course.knows_of_b() and result > 0 {
+      @is_quiet_for(timing, course, start, result)
+    }
+  }
+
   is_settled = @is_on()
     and @get(:stars_hit) == 0
     and @get(:streak) <= longest_quiet_streak
@@ -102,21 +108,79 @@ pub inline fn State.quiet_frames(self, course: Course, start: BlockFrame) -> Siz
   (if @is_silent() { end } else { course.first_shake(start, end) }) - start
 }
 
+// So many frames from the one at `start` are quiet, if the paddle follows the course.
+pub spec fn State.is_quiet_for(
+  self,
+  timing: Timing,
+  course: Course,
+  start: Int,
+  frames: Int,
+) -> Bool {
+  0 <= start <= start + frames <= course.frames
+    and frames <= most_quiet_frames
+    and @is_settled(timing)
+    and every frame in start..start + frames {
+      (@is_silent() or course.seen_in(frame) < Button.b.bit)
+        and @stays_clear(frame + 1 - start, course.paddle_after(frame))
+    }
+}
+
 // The first frame in which a star is missed, or is drawn over the paddle.
 inline fn State.next_landing(self, course: Course, start: BlockFrame) -> Int {
+  spec is_sound = @has_stars_in_the_sky() and course.is_in_range()
+  claim if is_sound {
+    start <= result < start + most_quiet_frames and every frame in start..result {
+      @stays_clear(frame + 1 - start, course.paddle_after(frame))
+    }
+  }
+
   lowest = max(@star(:stars_y, 0), max(@star(:stars_y, 1), @star(:stars_y, 2)))
   missed = frame_of_miss(lowest, start, @get(:clock))
 
   // A star that's a row or two higher reaches the paddle two or four frames later.
   var near = stars_from(@get(:stars_y) + 2 * each_star, lowest), hits: u64 = 0
   while near != 0 {
+    invariant if is_sound {
+      are_below(near, 2) and every star in 0..3 {
+        if byte_of(near, star) == 1 {
+          lowest - 2 <= byte_of(@get(:stars_y), star)
+        } else {
+          @is_noted(hits, star, course, lowest, missed)
+        }
+      }
+    }
+
+    spec earlier = hits
     star = near.trailing_zeros() / 8
+    proof if is_sound { takes_the_lowest_star(near) }
     near &= near - 1
     reached = u64.max_value() <<% (16 * (lowest - @star(:stars_y, star)))
     hits |= course.hits_before(missed, @star(:stars_x, star)) & reached
+    proof if is_sound {
+      adds_hits(
+        earlier,
+        course.hits_before(missed, @star(:stars_x, star)),
+        lowest - @star(:stars_y, star),
+      )
+    }
   }
 
-  missed - 6 + (hits & frames_from(start, missed) | 1 << 48).trailing_zeros() / 8
+  proof if is_sound { finds_the_first_hit(hits, max(start - (missed - 6), 0)) }
+  landing = missed - 6 + (hits & frames_from(start, missed) | 1 << 48).trailing_zeros() / 8
+  prove if is_sound { start <= landing <= missed }
+  prove if is_sound {
+    every frame in start..landing { frame < missed - 6 or not is_hit(hits, frame - (missed - 6)) }
+  }
+
+  proof if is_sound {
+    prove every frame in start..landing {
+      @stays_clear(frame + 1 - start, course.paddle_after(frame))
+    } by {
+      is_clear_without_a_hit(self, course, start, frame, hits, lowest, missed)
+    }
+  }
+
+  landing
 }
 
 // When a star is missed, given its height and the clock before the frame `start`.
@@ -127,8 +191,19 @@ inline fn frame_of_miss(y: Int, start: Int, clock: Int) -> Int {
 // A star is on the paddle's rows for the six frames before it's missed. This has a byte for each,
 // from the lowest up, whose top bit says whether it's over the paddle. The other two mean nothing.
 inline fn Course.hits_before(self, missed: Int, x: Int) -> u64 {
+  claim if @is_in_range() and 0 <= x < 64 {
+    every at in 0..6 {
+      is_hit(result, at) == is_over(x, @paddle_after(missed - 6 + at))
+    }
+  }
+
   // The top bit is set if the star's right pixel is at or past the paddle's left one.
   past = (u64(x) + 129) * each_byte - @paddles_after(missed - 6)
+  proof if @is_in_range() and 0 <= x < 64 {
+    loads_each_byte(@paddle, front + missed - 5)
+    compares_each_byte(@paddles_after(missed - 6), x)
+  }
+
   past & ~(past - 9 * each_byte) & (128 * each_byte)
 }
 
