@@ -26,9 +26,13 @@ spec fn State.is_settled(self, timing: Timing) -> Bool {
 
 // After falling for some frames, no star has been missed, or touches a paddle that's here.
 spec fn State.stays_clear(self, frames: Int, paddle_x: Int) -> Bool {
-  (every star in 0..3 {
+  @can_fall_for(frames) and not any_touch(@get(:stars_x), @heights_after(frames), paddle_x)
+}
+
+pub spec fn State.can_fall_for(self, frames: Int) -> Bool {
+  every star in 0..3 {
     byte_of(@get(:stars_y), star) + @rows_fallen(frames) < missed_y
-  }) and not any_touch(@get(:stars_x), @heights_after(frames), paddle_x)
+  }
 }
 
 spec fn State.rows_fallen(self, frames: Int) -> Int { (frames + 1 - @get(:clock) % 2) / 2 }
@@ -62,9 +66,7 @@ pub spec fn State.follows_quietly(
     and @get(:stars_y) == before.heights_after(frames)
     and @get(:cpu_carry) == Int(before.get(:streak) == 0)
     and @get(:clock) == (before.get(:clock) + frames) % 256
-    and @is_in_tune(timing)
-    and @note(timing) == before.note(timing).after(frames * lines_per_frame)
-    and @has_samples_of(before.note(timing).after((frames - 1) * lines_per_frame), timing)
+    and @has_faded(before, timing, frames)
 }
 
 // The cells that may change in a quiet frame.
@@ -220,17 +222,64 @@ pub inline fn State.glide(
   start: BlockFrame,
   frames: Int,
 ) {
+  spec before = old self
+  claim if frames > 0
+      and before.is_quiet_for(timing, course, start, frames)
+      and course.is_in_range() {
+    @has_glided(before, timing, course, start, frames)
+  }
+
   @words[0] = course.paddle_word(start + frames - 1, @timer_after(timing, frames))
   @words[1] = @stars_word_after(frames)
+  spec moved = self
+  prove @has_the_sound_of(before)
   if not @is_silent() {
     @fade(timing, (frames - 1) * lines_per_frame)
     @play_sound(timing, 0, lines_per_frame)
   }
+
+  proof {
+    only_the_sound_differs(self, moved)
+    if frames > 0 and before.is_in_tune(timing) {
+      lines_tell_the_volume(before, timing)
+      fading_adds_up(before.note(timing), (frames - 1) * lines_per_frame, lines_per_frame)
+    }
+  }
+}
+
+// This is the state that gliding works out.
+pub spec fn State.has_glided(
+  self,
+  before: State,
+  timing: Timing,
+  course: Course,
+  start: Int,
+  frames: Int,
+) -> Bool {
+  0 <= start < start + frames <= block_frames
+    and @words[0] == course.paddle_word_of(
+      start + frames - 1,
+      timer_model(before.get(:timer_count), timing, frames),
+    )
+    and @words[1] == before.stars_word_of(frames)
+    and @words[2] == before.words[2]
+    and @words[4] == before.words[4]
+    and @words[5] == before.words[5]
+    and @spare_bits() == before.spare_bits()
+    and @has_faded(before, timing, frames)
+}
+
+spec fn State.has_faded(self, before: State, timing: Timing, frames: Int) -> Bool {
+  @is_in_tune(timing)
+    and @note(timing) == before.note(timing).after(frames * lines_per_frame)
+    and @has_samples_of(before.note(timing).after((frames - 1) * lines_per_frame), timing)
 }
 
 // Word 0 after a frame, whatever the stars do, unless the game is still drawing when the video
 // begins. It has no branches, so that vectors can work out several at once.
 pub inline fn Course.paddle_word(self, frame: Int, timer: u16) -> u64 {
+  claim if 0 <= frame < block_frames { result == @paddle_word_of(frame, timer) }
+
   x = u64(@paddle_after(frame))
   (x | x << 8 | x << 16)
     | (if x == 0 { Cell.cpu_zero.holding(1) } else { 0 })
@@ -241,17 +290,37 @@ pub inline fn Course.paddle_word(self, frame: Int, timer: u16) -> u64 {
 
 // Word 1 after one or more quiet frames.
 pub inline fn State.stars_word_after(self, frames: Int) -> u64 {
+  claim if frames > 0 and @can_fall_for(frames) { result == @stars_word_of(frames) }
+
+  proof if frames > 0 and @can_fall_for(frames) {
+    adds_the_falls(@get(:stars_y), @get(:clock), Int(@get(:streak) == 0), frames)
+  }
+
   y = @get(:stars_y)
   began = Cell.stars_y.holding(y) | Cell.stars_shown_y.holding(y) | Cell.clock.holding(@get(:clock))
-  (began | Cell.cpu_carry.holding(Int(@get(:streak) == 0))) +% falls[@get(:clock) & 1][frames]
+  (began | Cell.cpu_carry.holding(Int(@get(:streak) == 0)))
+    +% falls.by_parity[@get(:clock) & 1][frames]
 }
 
 // What some frames add to word 1, after an even clock and after an odd one. Stars fall on odd ones.
-const falls: List<[u64; most_quiet_frames + 1]> = List.filled_by(2, parity => falls_after(parity))
+type Falls { by_parity: List<[u64; most_quiet_frames + 1]> }
+  claim @by_parity.size == 2
+  claim every parity, added in @by_parity { are_falls(added, parity, added.size) }
+
+fn Falls.new() -> Falls {
+  Falls { by_parity: List.filled_by(2, parity => falls_after(parity)) }
+}
+
+const falls = Falls()
 
 fn falls_after(parity: Int) -> [u64; most_quiet_frames + 1] {
+  require 0 <= parity <= 1
+  claim are_falls(result, parity, result.size)
+
   var added = [u64(0); most_quiet_frames + 1]
   for frames, edit word in added {
+    invariant are_falls(added, parity, frames)
+
     rows = (frames + 1 - parity) / 2 * each_star
     word =
       Cell.stars_y.holding(rows) | Cell.stars_shown_y.holding(rows) | Cell.clock.holding(frames)

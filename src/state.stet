@@ -2,8 +2,8 @@
 //
 // The rest of memory stays 0 between frames, or is cosmetic and never read: the screen, the meter,
 // and all but two of the samples.
-part course, quiet, skimming, sound, translation
-part proofs/cells, proofs/course, proofs/frame, proofs/landing, proofs/sound
+part course, playing, quiet, skimming, sound, translation
+part proofs/cells, proofs/course, proofs/frame, proofs/gliding, proofs/landing, proofs/sound
 
 import ./cosmetic { Cosmetic }
 import ./layout { Address }

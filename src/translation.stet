@@ -83,17 +83,18 @@ pub spec fn State.sees(self, timing: Timing, buttons: Buttons) -> Buttons {
   if is_pad_late(timing) { @buttons() } else { buttons }
 }
 
-pub inline fn State.run_frame(edit self, timing: Timing, buttons: Buttons) {
-  spec before = old self
-  claim if before.is_playable(timing) { @is_playing(timing) and @get(:buttons) == buttons }
-  claim if before.is_playing(timing) {
-    @get(:paddle_x) == paddle_step(before.get(:paddle_x), before.sees(timing, buttons))
-  }
+// What the shortcuts over many frames need to know about one.
+pub spec fn State.is_next(self, before: State, timing: Timing, buttons: Buttons) -> Bool {
+  seen = before.sees(timing, buttons)
+  @is_playing(timing)
+    and @get(:buttons) == buttons
+    and @timer() == timer_model(before.get(:timer_count), timing, 1)
+    and (not before.is_on() or @get(:paddle_x) == paddle_step(before.get(:paddle_x), seen))
+    and (not before.is_quiet(timing, seen) or @follows_quietly(before, timing, 1, seen))
+}
 
-  claim @timer() == timer_model(before.get(:timer_count), timing, 1)
-  claim if before.is_quiet(timing, before.sees(timing, buttons)) {
-    @follows_quietly(before, timing, 1, before.sees(timing, buttons)) and @get(:buttons) == buttons
-  }
+pub inline fn State.run_frame(edit self, timing: Timing, buttons: Buttons) {
+  claim if (old self).is_playable(timing) { @is_next(old self, timing, buttons) }
 
   if @is_on() {
     @play(timing, if is_pad_late(timing) { @buttons() } else { buttons })

@@ -19,3 +19,13 @@ proof fn lines_tell_the_volume(state: State, timing: Timing) {
   claim lines >= 0 and (lines == 0) == (state.get(:sound_volume) == 0)
   claim state.get(:sound_volume) == lines.ceil_div(timing.get(:sound_fade_lines))
 }
+
+proof fn fading_adds_up(note: Note, first: Int, second: Int) {
+  require note.lines >= 0, first >= 0, second >= 0
+  claim note.after(first).after(second) == note.after(first + second)
+}
+
+spec fn State.has_the_sound_of(self, other: State) -> Bool {
+  @get(:sound_pitch) == other.get(:sound_pitch)
+    and every cell in fading_cells() { @get(cell) == other.get(cell) }
+}

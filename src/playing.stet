@@ -1,0 +1,71 @@
+// What it means to play a recording: one frame after another from power-on, with no shortcuts. The
+// claims about checking compare with this.
+part of state
+
+// To a proof, this is none if the frame panics.
+pub fn State.after_frame(self, timing: Timing, buttons: Buttons) -> State? {
+  claim if @is_playable(timing) and result is some(after) { after.is_next(self, timing, buttons) }
+
+  var after = copy self
+  after.run_frame(timing, buttons)
+  after
+}
+
+// The machine after so many of the recording's frames.
+pub spec fn played(timing: Timing, recording: Recording, frames: Int) -> State {
+  opaque
+
+  claim result.is_playable(timing)
+  claim if frames <= 0 { result == State {} }
+
+  if frames <= 0 { return State {} }
+  played(timing, recording, frames - 1).after_frame(timing, recording.buttons_at(frames - 1))
+    else State {}
+}
+
+// Playing each frame in turn wouldn't panic. If it would, there's nothing to compare with.
+pub spec fn can_play(timing: Timing, recording: Recording) -> Bool {
+  opaque
+  every frame in 0..recording.frames {
+    played(timing, recording, frame).after_frame(timing, recording.buttons_at(frame)) is not none
+  }
+}
+
+// Gliding from any frame of play ends where running each frame does.
+pub proof fn gliding_is_playing(
+  glided: State,
+  timing: Timing,
+  recording: Recording,
+  course: Course,
+  first: Int,
+  start: Int,
+  frames: Int,
+) {
+  spec before = played(timing, recording, first + start)
+
+  require course.is_played(timing, recording, first)
+  require frames > 0, before.is_quiet_for(timing, course, start, frames)
+  require glided.has_glided(before, timing, course, start, frames)
+
+  claim glided == played(timing, recording, first + start + frames)
+
+  playing_glides(timing, recording, course, first, start, frames)
+  one_state_has_glided(
+    glided,
+    played(timing, recording, first + start + frames),
+    before,
+    timing,
+    course,
+    start,
+    frames,
+  )
+}
+
+// The course was laid out for a machine that had played up to the frame `first`.
+pub spec fn Course.is_played(self, timing: Timing, recording: Recording, first: Int) -> Bool {
+  can_play(timing, recording)
+    and 0 <= first <= first + @frames <= recording.frames
+    and (first > 0 or @frames <= 1)
+    and @follows(timing, recording, first)
+    and @passes(played(timing, recording, first), 0)
+}
