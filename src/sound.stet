@@ -73,6 +73,8 @@ pub spec fn fading_cells() -> [Cell] {
   [:sound_volume, :sound_phase, :sound_fade, :shake_sample, :meter_sample]
 }
 
+pub spec fn State.has_no_samples(self) -> Bool { @words[Cell.sound_volume.word] < 1 << 32 }
+
 // The sound is one that the game could have started.
 pub spec fn State.is_in_tune(self, timing: Timing) -> Bool {
   @get(:sound_volume) <= 15

@@ -98,12 +98,46 @@ pub inline fn State.byte(self, cell: Cell, at: Int) -> u8 { u8.wrap(@get(cell) >
 
 // Every bit that's set in `compared` is the same in both.
 pub inline fn State.matches(self, other: State, compared: State) -> Bool {
+  claim result == (@masked(compared) == other.masked(compared))
+
   var differing: u64 = 0
   for word in 0..word_count {
     differing |= (@words[word] ^ other.words[word]) & compared.words[word]
   }
 
   differing == 0
+}
+
+// Only the bits that are set in `compared`.
+pub spec fn State.masked(self, compared: State) -> State {
+  State {
+    words: [
+      @words[0] & compared.words[0],
+      @words[1] & compared.words[1],
+      @words[2] & compared.words[2],
+      @words[3] & compared.words[3],
+      @words[4] & compared.words[4],
+      @words[5] & compared.words[5],
+    ],
+  }
+}
+
+// Every byte is cosmetic, or is the same in both.
+pub spec fn State.has_same_bytes(self, other: State, cosmetic: Cosmetic) -> Bool {
+  every cell: Cell {
+    every at in 0..cell.size {
+      cosmetic.has(Address(cell.address + at)) or @byte(cell, at) == other.byte(cell, at)
+    }
+  }
+}
+
+// This has all ones in each byte that isn't cosmetic, and nothing else.
+pub spec fn State.is_mask_of(self, cosmetic: Cosmetic) -> Bool {
+  @spare_bits() == (0, 0) and every cell: Cell {
+    every at in 0..cell.size {
+      @byte(cell, at) == if cosmetic.has(Address(cell.address + at)) { 0 } else { 255 }
+    }
+  }
 }
 
 pub fn State.each_byte(self, visit: fn(Address, u8)) {
@@ -118,11 +152,33 @@ pub fn State.copy_to(self, edit memory: Memory) {
 
 // Makes each byte from its address.
 pub fn State.of(byte_at: fn(Address) -> u8) -> State {
+  claim result.spare_bits() == (0, 0)
+  claim every cell: Cell {
+    every at in 0..cell.size { result.byte(cell, at) == byte_at(Address(cell.address + at)) }
+  }
+
   var state = State {}
-  for cell in Cell.all {
-    for at in 0..cell.size {
-      state.words[cell.word] |= u64(byte_at(Address(cell.address + at))) << (8 * (cell.offset + at))
+  for done, cell in Cell.all {
+    invariant state.spare_bits() == (0, 0)
+    invariant every filled: Cell {
+      Int(filled) >= done or every at in 0..filled.size {
+        state.byte(filled, at) == byte_at(Address(filled.address + at))
+      }
     }
+
+    var value: u32 = 0
+    for at in 0..cell.size {
+      invariant value < 1 << (8 * at)
+      invariant every below in 0..at {
+        u8.wrap(value >> (8 * below)) == byte_at(Address(cell.address + below))
+      }
+
+      byte = byte_at(Address(cell.address + at))
+      proof adds_a_byte(value, byte, at)
+      value |= u32(byte) << (8 * at)
+    }
+
+    state.set(cell, value)
   }
 
   state

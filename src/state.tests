@@ -9,12 +9,14 @@ import ./timing { cycles_per_frame }
 
 const source: Str = embed "game.asm"
 const meter = Span { first: meter_address, last: meter_address }
+const samples = Span { first: 0x340, last: 0x37f }
 
 test "the built-in game is the one that was translated, and an edited one isn't" {
   expect fingerprint(game) == rom_fingerprint
-  expect is_translated(game, Cosmetic([meter])) and not is_translated(game, Cosmetic([]))
-
-  expect not is_translated(assemble(source.replace("add #77", "add #78")), Cosmetic([meter]))
+  cosmetic = Cosmetic([meter, samples])
+  expect is_translated(game, cosmetic)
+  expect not is_translated(game, Cosmetic(each([meter], [samples])))
+  expect not is_translated(assemble(source.replace("add #77", "add #78")), cosmetic)
 }
 
 // Clears what a State leaves out, and expects all the rest of memory to be in it.

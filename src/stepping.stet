@@ -5,26 +5,31 @@ import ./machine { Machine, Writer, next_instruction }
 import ./memory { Memory }
 import ./program { Program }
 import ./recording { Buttons }
-import ./state { State, is_translated }
+import ./state { State, is_translated, masks_the_samples }
 import ./timing { Cycle, Timing, cycles_per_frame, cycles_per_line }
 
 // The two machines to compare.
-pub data Setup {
-  a: Machine,
-  b: Machine,
-  cosmetic: Cosmetic,
+pub type Setup {
+  pub readonly a: Machine,
+  pub readonly b: Machine,
+  pub readonly cosmetic: Cosmetic,
   // Whether a State can stand in for each machine's memory, and which of its bits aren't cosmetic.
-  is_translated: Bool,
-  compared: State,
+  pub readonly is_translated: Bool,
+  pub readonly compared: State,
 }
+  claim @compared.is_mask_of(@cosmetic)
+  claim if @is_translated { @compared.has_no_samples() }
 
 // Gives two machines the same program, with its cosmetic memory and any more.
 pub fn Setup.new(program: Program, a: Timing, b: Timing, more_cosmetic: [Span] = []) -> Setup {
   own = program.symbols.filter(symbol => symbol.is_cosmetic).map(symbol => symbol.span)
   cosmetic = Cosmetic(own + more_cosmetic)
+  compared = State.of(address => if cosmetic.has(address) { 0 } else { 255 })
+  translated = is_translated(program, cosmetic)
+  proof if translated { masks_the_samples(compared, cosmetic) }
   Setup {
-    is_translated: is_translated(program, cosmetic),
-    compared: State.of(address => if cosmetic.has(address) { 0 } else { 255 }),
+    is_translated: translated,
+    compared,
     a: Machine { program, timing: a },
     b: Machine { program, timing: b },
     cosmetic,

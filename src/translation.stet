@@ -10,7 +10,14 @@ const rom_fingerprint: u64 = 0x4f7f_0f38_0376_61cd
 const meter_address = 0x1010
 
 pub fn is_translated(program: Program, cosmetic: Cosmetic) -> Bool {
-  fingerprint(program) == rom_fingerprint and cosmetic.has(meter_address)
+  claim if result {
+    cosmetic.has(Cell.shake_sample.address) and cosmetic.has(Cell.meter_sample.address)
+  }
+
+  fingerprint(program) == rom_fingerprint
+    and cosmetic.has(meter_address)
+    and cosmetic.has(Cell.shake_sample.address)
+    and cosmetic.has(Cell.meter_sample.address)
 }
 
 fn fingerprint(program: Program) -> u64 {

@@ -64,3 +64,80 @@ proof fn only_the_sound_differs(a: State, b: State) {
   cells_make_words(a)
   cells_make_words(b)
 }
+
+proof fn adds_a_byte(value: u32, byte: u8, at: Int) {
+  require 0 <= at < 4, value < 1 << (8 * at)
+
+  spec after = value | u32(byte) <<% (8 * at)
+  claim after < 1 << (8 * (at + 1))
+  claim every other in 0..at + 1 {
+    u8.wrap(after >> (8 * other)) == if other == at { byte } else { u8.wrap(value >> (8 * other)) }
+  } by {
+    cases at, other
+  }
+}
+
+// Comparing whole words through a mask compares just the bytes that aren't cosmetic.
+pub proof fn masks_compare_bytes(a: State, b: State, compared: State, cosmetic: Cosmetic) {
+  require compared.is_mask_of(cosmetic)
+  claim (a.masked(compared) == b.masked(compared)) == a.has_same_bytes(b, cosmetic)
+
+  spec (ours, theirs) = (a.masked(compared), b.masked(compared))
+  if ours == theirs {
+    prove every cell: Cell {
+      every at in 0..cell.size {
+        cosmetic.has(Address(cell.address + at)) or a.byte(cell, at) == b.byte(cell, at)
+      }
+    } by {
+      masks_each_byte(a, compared, cell, cosmetic)
+      masks_each_byte(b, compared, cell, cosmetic)
+    }
+  }
+
+  if a.has_same_bytes(b, cosmetic) {
+    prove every cell: Cell { ours.get(cell) == theirs.get(cell) } by {
+      masks_each_byte(a, compared, cell, cosmetic)
+      masks_each_byte(b, compared, cell, cosmetic)
+      bytes_make_cells(ours, theirs, cell)
+    }
+
+    prove ours.spare_bits() == (0, 0) and theirs.spare_bits() == (0, 0)
+    cells_make_words(ours)
+    cells_make_words(theirs)
+    prove every word in 0..word_count { ours.words[word] == theirs.words[word] }
+  }
+}
+
+proof fn masks_each_byte(state: State, compared: State, cell: Cell, cosmetic: Cosmetic) {
+  require compared.is_mask_of(cosmetic)
+  claim every at in 0..cell.size {
+    state.masked(compared).byte(cell, at)
+      == if cosmetic.has(Address(cell.address + at)) { 0 } else { state.byte(cell, at) }
+  } by {
+    masks_a_byte(state, compared, cell, at)
+  }
+}
+
+proof fn masks_a_byte(state: State, compared: State, cell: Cell, at: Int) {
+  require 0 <= at < cell.size
+  claim state.masked(compared).byte(cell, at) == state.byte(cell, at) & compared.byte(cell, at) by {
+    cases cell, at
+  }
+}
+
+proof fn bytes_make_cells(a: State, b: State, cell: Cell) {
+  require every at in 0..cell.size { a.byte(cell, at) == b.byte(cell, at) }
+  claim a.get(cell) == b.get(cell) by { cases cell.size }
+}
+
+// The samples are the last cells of the sound's word.
+pub proof fn masks_the_samples(compared: State, cosmetic: Cosmetic) {
+  require compared.is_mask_of(cosmetic)
+  require cosmetic.has(Cell.shake_sample.address), cosmetic.has(Cell.meter_sample.address)
+  claim compared.has_no_samples()
+
+  prove compared.byte(:shake_sample, 0) == 0 and compared.byte(:meter_sample, 0) == 0
+  prove compared.get(:shake_sample) == 0 and compared.get(:meter_sample) == 0
+
+  cells_make_words(compared)
+}
