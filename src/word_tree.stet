@@ -16,9 +16,9 @@ type CalmWord = Int where busy_words <= it < word_count
 
 pub type WordTree {
   // All ones in each byte that isn't cosmetic.
-  compared: State,
+  pub readonly compared: State,
   // The bytes that the sums are of. Cosmetic ones stay 0.
-  summed: State = State {},
+  pub readonly summed: State = State {},
   leaves: [u64; word_count] = [0; word_count],
   busy: u64 = 0,
   calm: u64 = 0,
@@ -26,10 +26,34 @@ pub type WordTree {
   pub readonly updates: Int = 0,
 }
   claim every word in 0..word_count { @leaves[word] == hash(word, @summed.words[word]) }
+  claim every word in 0..word_count {
+    @summed.words[word] & @compared.words[word] == @summed.words[word]
+  }
   claim @busy == @leaves[0] +% @leaves[1]
   claim @calm == @leaves[2] +% @leaves[3] +% @leaves[4] +% @leaves[5]
 
+// The root for these bytes, worked out from nothing.
+pub spec fn checksum(bytes: State) -> u64 {
+  calm_sum(bytes) +% hash(0, bytes.words[0]) +% hash(1, bytes.words[1])
+}
+
+pub spec fn calm_sum(bytes: State) -> u64 {
+  hash(2, bytes.words[2])
+    +% hash(3, bytes.words[3])
+    +% hash(4, bytes.words[4])
+    +% hash(5, bytes.words[5])
+}
+
+// The calm branch sums this state's bytes, apart from the cosmetic ones.
+pub spec fn WordTree.covers_calm(self, state: State) -> Bool {
+  every word in busy_words..word_count {
+    @summed.words[word] == state.words[word] & @compared.words[word]
+  }
+}
+
 pub fn WordTree.new(state: State, compared: State) -> WordTree {
+  claim result.compared == compared and result.summed == state.masked(compared)
+
   var tree = WordTree { compared }
   tree.set_busy(state.words[0], state.words[1])
   tree.catch_up_calm(state)
@@ -51,9 +75,8 @@ inline fn hash(word: Word, bytes: u64) -> u64 { (bytes *% keys[word]).swap_bytes
 
 // Takes in the calm words that have changed.
 pub inline fn WordTree.catch_up_calm(edit self, state: State) {
-  claim every word in busy_words..word_count {
-    @summed.words[word] == state.words[word] & @compared.words[word]
-  }
+  claim @compared == old @compared and @covers_calm(state)
+  claim every word in 0..busy_words { @summed.words[word] == (old @summed).words[word] }
 
   @catch_up(2, state)
   @catch_up(3, state)
@@ -94,6 +117,11 @@ pub inline fn WordTree.set_calm(edit self, word: CalmWord, value: u64) {
 }
 
 inline fn WordTree.set_busy(edit self, first: u64, second: u64) {
+  claim @compared == old @compared
+  claim @summed.words[0] == first & @compared.words[0]
+    and @summed.words[1] == second & @compared.words[1]
+  claim every word in busy_words..word_count { @summed.words[word] == (old @summed).words[word] }
+
   @summed.words[0] = first & @compared.words[0]
   @summed.words[1] = second & @compared.words[1]
   @leaves[0] = hash(0, @summed.words[0])
@@ -117,33 +145,100 @@ pub type History {
   // Eight bytes for each frame. The block's first is at `lanes`, just after the one before it.
   busy: [[u8; 8 * history_size]; busy_words] = [[0; 8 * history_size]; busy_words],
   // Only the calm branch's sum, until the busy one has caught up.
-  roots: [u64; history_size] = [0; history_size],
+  pub readonly roots: [u64; history_size] = [0; history_size],
 }
 
 pub fn History.new() -> History { History {} }
 
+// A busy word as it was noted for a frame.
+pub spec fn History.word(self, word: Int, frame: Int) -> u64 {
+  opaque
+  if not (0 <= word < busy_words and -lanes <= frame < history_size - lanes) { return 0 }
+  @busy[word].load_le64(8 * (lanes + frame))
+}
+
+// All that the frame's root needs has been noted.
+pub spec fn History.has_noted(self, frame: Int, state: State, compared: State) -> Bool {
+  0 <= frame < block_frames
+    and @word(0, frame) == state.words[0]
+    and @word(1, frame) == state.words[1]
+    and @roots[frame] == calm_sum(state.masked(compared))
+}
+
 pub inline fn History.note(edit self, frame: Int, state: State, tree: WordTree) {
-  for word in 0..busy_words { @note_busy(word, frame, state.words[word]) }
+  claim if frame < block_frames and tree.covers_calm(state) {
+    @has_noted(frame, state, tree.compared)
+  }
+
+  claim every other in 0..block_frames {
+    other == frame
+      or (@word(0, other) == (old self).word(0, other)
+        and @word(1, other) == (old self).word(1, other)
+        and @roots[other] == (old @roots)[other])
+  }
+
+  @note_busy(0, frame, state.words[0])
+  @note_busy(1, frame, state.words[1])
   @note_calm(frame, tree)
 }
 
 pub inline fn History.note_busy(edit self, word: Int, frame: Int, value: u64) {
+  claim @roots == old @roots
+  claim every which in 0..busy_words {
+    every at in -1..block_frames {
+      @word(which, at)
+        == if which == word and at == frame { value } else { (old self).word(which, at) }
+    }
+  }
+
   @busy[word].store_le64(8 * (lanes + frame), value)
 }
 
-pub inline fn History.note_calm(edit self, frame: Int, tree: WordTree) { @roots[frame] = tree.calm }
+pub inline fn History.note_calm(edit self, frame: Int, tree: WordTree) {
+  claim every at in 0..block_frames {
+    @roots[at] == if at == frame { calm_sum(tree.summed) } else { (old @roots)[at] }
+  }
+
+  claim every word in 0..busy_words {
+    every at in -1..block_frames { @word(word, at) == (old self).word(word, at) }
+  }
+
+  @roots[frame] = tree.calm
+}
 
 inline fn History.busy_word(self, word: Int, frame: Int) -> u64 {
+  claim result == @word(word, frame)
+
   @busy[word].load_le64(8 * (lanes + frame))
 }
 
 // Takes in the busy words of each frame that was noted, and finishes its root.
 pub inline fn WordTree.catch_up_busy(edit self, edit history: History, frames: BlockFrame) {
+  spec noted = old history
+  claim @compared == old @compared
+  claim every frame in 0..frames { history.roots[frame] == noted.root(frame, @compared) }
+  claim every word in 0..word_count {
+    @summed.words[word]
+      == if word < busy_words and frames > 0 {
+        noted.word(word, frames - 1) & @compared.words[word]
+      } else {
+        (old @summed).words[word]
+      }
+  }
+
   // The last frame is repeated to fill its row, so nothing changes past it.
   for word in 0..busy_words {
+    invariant history.keeps(noted, frames)
+    invariant every done in 0..word { history.word(done, -1) == @summed.words[done] }
+
     history.note_busy(word, -1, @summed.words[word])
     last = history.busy_word(word, frames - 1)
-    for lane in 0..lanes { history.note_busy(word, frames + lane, last) }
+    for lane in 0..lanes {
+      invariant history.keeps(noted, frames)
+      invariant every done in 0..word + 1 { history.word(done, -1) == @summed.words[done] }
+
+      history.note_busy(word, frames + lane, last)
+    }
   }
 
   // A bit for each byte of a row that isn't cosmetic.
@@ -154,8 +249,11 @@ pub inline fn WordTree.catch_up_busy(edit self, edit history: History, frames: B
     }
   }
 
+  spec filled = history
   var updates = 0
   for row in 0..frames by lanes {
+    invariant history.has_finished(filled, row, @compared)
+
     for word in 0..busy_words {
       bytes = history.busy[word][8 * (lanes + row - 1)..]
       var changed: u64 = 0
@@ -167,6 +265,8 @@ pub inline fn WordTree.catch_up_busy(edit self, edit history: History, frames: B
     }
 
     for lane in 0..lanes {
+      invariant history.has_finished(filled, row + lane, @compared)
+
       frame = row + lane
       history.roots[frame] = history.roots[frame]
         +% hash(0, history.busy_word(0, frame) & @compared.words[0])
@@ -174,11 +274,36 @@ pub inline fn WordTree.catch_up_busy(edit self, edit history: History, frames: B
     }
   }
 
+  prove history.busy == filled.busy
+  prove every frame in 0..frames { history.roots[frame] == filled.root(frame, @compared) }
   @updates += updates
   @set_busy(history.busy_word(0, frames - 1), history.busy_word(1, frames - 1))
 }
 
+// The root that a frame's notes add up to.
+pub spec fn History.root(self, frame: Int, compared: State) -> u64 {
+  if not 0 <= frame < history_size { return 0 }
+  @roots[frame]
+    +% hash(0, @word(0, frame) & compared.words[0])
+    +% hash(1, @word(1, frame) & compared.words[1])
+}
+
+spec fn History.keeps(self, noted: History, frames: BlockFrame) -> Bool {
+  @roots == noted.roots and every word in 0..busy_words {
+    every frame in 0..frames { @word(word, frame) == noted.word(word, frame) }
+  }
+}
+
+spec fn History.has_finished(self, noted: History, frames: Int, compared: State) -> Bool {
+  @busy == noted.busy and every frame in 0..history_size {
+    @roots[frame] == if frame < frames { noted.root(frame, compared) } else { noted.roots[frame] }
+  }
+}
+
 pub fn History.first_differing_root(self, other: History, frames: BlockFrame) -> Int? {
+  claim if result is some(frame) { 0 <= frame < frames and @roots[frame] != other.roots[frame] }
+  claim every frame in 0..(result else frames) { @roots[frame] == other.roots[frame] }
+
   if @roots[..frames] == other.roots[..frames] { return none }
   for frame in 0..frames {
     if @roots[frame] != other.roots[frame] { return frame }

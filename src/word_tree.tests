@@ -15,7 +15,7 @@ fn tree_after(frames: [Frame], edit state: State) -> WordTree {
       for (position, value) in frame { state.set(Cell.all[position], value) }
       tree.catch_up_calm(state)
       history.note(at, state, tree)
-      roots.push(checksum(state))
+      roots.push(plain_checksum(state))
     }
 
     tree.catch_up_busy(edit history, block.size)
@@ -26,7 +26,7 @@ fn tree_after(frames: [Frame], edit state: State) -> WordTree {
 }
 
 // The root, worked out from nothing.
-fn checksum(state: State) -> u64 {
+fn plain_checksum(state: State) -> u64 {
   var sum: u64 = 0
   for word, compared in all_but_the_seed().words {
     sum = sum +% hash(word, state.words[word] & compared)
@@ -51,7 +51,7 @@ test "two trees lead to exactly the bytes that differ" (ours: List<Frame>, their
   }
 
   expect tree_a.differences(tree_b) == differing
-  expect (checksum(a) == checksum(b)) == differing.is_empty()
+  expect (plain_checksum(a) == plain_checksum(b)) == differing.is_empty()
 }
 
 test "only bytes that end a frame changed are summed" {
