@@ -2,15 +2,21 @@
 //
 // To use every core, a scout skims ahead, and cuts the recording into legs that can be checked
 // side by side. It only proposes where each begins: the leg before has to end at the same bytes.
+part proofs/checking
+
 import parallel
 import cpu/simd512
 import ./layout { Address }
 import ./pair { Pair }
 import ./recording { Buttons, Cursor, Recording }
-import ./state { Cell, Course, State, are_in_step, block_frames }
+import ./state {
+  Cell, Course, State, are_in_step, block_frames, can_play, faded_is_glided, fades_to_its_word,
+  gliding_is_playing, played, plays_a_frame, playing_glides, silence_lasts, timer_counts_on,
+  timer_model,
+}
 import ./stepping { Setup }
 import ./timing { Timing, lines_per_frame }
-import ./word_tree { History, WordTree, lanes }
+import ./word_tree { History, WordTree, calm_sum, checksum, lanes, sums_what_it_covers }
 
 // Two machines that have played until an alarm or the end of the recording.
 pub data Checked {
@@ -112,6 +118,16 @@ fn Scout.next_leg(edit self, setup: Setup, recording: Recording, frames: Size) -
 // One machine, and its place in the recording.
 type Replica { state: State, tree: WordTree, cursor: Cursor, previous: State? = none }
 
+// The machine has played the recording up to its cursor, and its tree sums the bytes that it has.
+spec fn Replica.is_played(self, timing: Timing, recording: Recording) -> Bool {
+  can_play(timing, recording)
+    and @cursor.frame <= recording.frames
+    and recording.has_cursor(@cursor)
+    and @state == played(timing, recording, @cursor.frame)
+    and @tree.summed == @state.masked(@tree.compared)
+    and @tree.compared.has_no_samples()
+}
+
 fn previous_pair(a: Replica, b: Replica) -> Pair? {
   Pair { a: try a.previous, b: try b.previous, frames: a.cursor.frame - 1 }
 }
@@ -155,74 +171,220 @@ simd fn Replica.play_block(
   edit course: Course,
   edit history: History,
 ) {
+  spec first = (old self).cursor.frame
+  spec compared = (old self).tree.compared
+  spec is_sound = (old self).is_played(timing, recording)
+    and end <= recording.frames
+    and (old course).is_in_range()
+  claim @tree.compared == compared and @cursor.frame == first + course.frames
+  claim if course.frames == 0 { @previous == (old self).previous }
+  claim if is_sound {
+    @is_played(timing, recording)
+      and course.is_played(timing, recording, first)
+      and course.frames == min(end - first, if first > 0 { block_frames } else { 1 })
+      and (course.frames == 0 or @previous == played(timing, recording, @cursor.frame - 1))
+  }
+
+  // Each frame's root is the checksum of the bytes that running every frame in turn leads to.
+  claim if is_sound {
+    every frame in 0..course.frames {
+      history.roots[frame]
+        == checksum(played(timing, recording, first + frame + 1).masked(compared))
+    }
+  }
+
   simd512.enable()
+  proof if is_sound and first > 0 { plays_a_frame(timing, recording, first - 1) }
   course.lay_out(@state, timing, recording, edit @cursor, end)
+  prove if is_sound { course.is_played(timing, recording, first) }
   note_paddle_words(edit history, @state, timing, course)
+  proof if is_sound {
+    notes_begin(history, timing, recording, course, first, compared)
+  }
+
   var state = @state, at = 0
   while at < course.frames {
+    invariant 0 <= at <= course.frames and @tree.compared == compared
+    invariant if at == 0 {
+      @previous == (old self).previous and @tree.summed == (old self).tree.summed
+    }
+
+    invariant if is_sound {
+      state == played(timing, recording, first + at)
+        and @tree.covers_calm(state)
+        and has_notes(history, timing, recording, course, first, compared, at)
+        and (at == 0
+          or at < course.frames
+          or @previous == played(timing, recording, first + at - 1))
+    }
+
     // The last frame is always run by itself, so that the state before it is known.
     frames = min(state.quiet_frames(course, at), course.frames - 1 - at)
     if frames > 0 {
-      // A row may run past the quiet frames. Those that follow are noted again in their turn.
-      silence = at + @sum_sound(state, timing, edit history, at, frames)
-      for row in 0..frames by lanes {
-        for lane in 0..lanes {
-          history.note_busy(1, at + row + lane, state.stars_word_after(row + lane + 1))
-        }
-
-        for lane in 0..lanes { history.note_calm(silence + row + lane, @tree) }
+      spec (before, noted) = (state, history)
+      prove if is_sound { before.is_quiet_for(timing, course, at, frames) }
+      note_quiet_frames(edit history, edit @tree, state, timing, at, frames)
+      state.glide(timing, course, at, frames)
+      proof if is_sound {
+        gliding_is_playing(state, timing, recording, course, first, at, frames)
+        quiet_notes_are_right(
+          history, noted, timing, recording, course, first, compared, at, frames,
+        )
       }
 
-      state.glide(timing, course, at, frames)
       at += frames
     }
 
+    spec noted_so_far = history
     if at == course.frames - 1 { @previous = state }
     state.run_frame(timing, course.buttons_in(at))
+    proof if is_sound {
+      plays_a_frame(timing, recording, first + at)
+      prove state == played(timing, recording, first + at + 1)
+    }
+
     @tree.catch_up_calm(state)
     history.note(at, state, @tree)
+    proof if is_sound {
+      one_more_note(history, noted_so_far, timing, recording, course, first, compared, at)
+    }
+
     at += 1
   }
 
   @state = state
+  proof if is_sound {
+    notes_add_up(history, timing, recording, course, first, compared)
+  }
+
   @tree.catch_up_busy(edit history, course.frames)
 }
 
 // Notes word 0 for the whole block, as it is in quiet frames.
 inline fn note_paddle_words(edit history: History, state: State, timing: Timing, course: Course) {
+  claim has_paddle_words(history, state, timing, course, course.frames)
+
   // These are 16 bits each, so by themselves they go four times as many to a vector.
   var timers = [u16(0); block_frames]
   for row in 0..course.frames by 4 * lanes {
+    invariant are_timers(timers, state, timing, row)
+
     for lane in 0..4 * lanes {
+      invariant are_timers(timers, state, timing, row + lane)
+
       timers[row + lane] = state.timer_after(timing, row + lane + 1)
     }
   }
 
+  prove are_timers(timers, state, timing, course.frames)
   for row in 0..course.frames by lanes {
+    invariant has_paddle_words(history, state, timing, course, row)
+
     for lane in 0..lanes {
+      invariant has_paddle_words(history, state, timing, course, row + lane)
+
       history.note_busy(0, row + lane, course.paddle_word(row + lane, timers[row + lane]))
     }
   }
 }
 
-// The sound's is the only calm word that changes in quiet frames. Returns how many it changes in.
-inline fn Replica.sum_sound(
-  edit self,
+// Notes the stars' word and the calm sum for the quiet frames from `start`.
+inline fn note_quiet_frames(
+  edit history: History,
+  edit tree: WordTree,
   state: State,
   timing: Timing,
+  start: Int,
+  frames: Int,
+) {
+  proved require 0 <= start < start + frames <= block_frames
+  spec noted = old history
+  spec compared = (old tree).compared
+  spec is_sound =
+    state.is_in_tune(timing) and (old tree).covers_calm(state) and compared.has_no_samples()
+  claim tree.compared == compared and keeps_notes(history, noted, start)
+  claim has_stars_words(history, state, start, frames)
+  claim if is_sound {
+    has_calm_sums(history, state, timing, compared, start, frames)
+  }
+
+  heard = sum_sound(edit history, edit tree, state, timing, start, frames)
+
+  // A row may run past the quiet frames. Those that follow are noted again in their turn.
+  for row in 0..frames by lanes {
+    invariant keeps_notes(history, noted, start)
+    invariant has_stars_words(history, state, start, min(row, frames))
+    invariant if is_sound {
+      has_calm_sums(history, state, timing, compared, start, min(heard + row, frames))
+    }
+
+    for lane in 0..lanes {
+      invariant keeps_notes(history, noted, start)
+      invariant has_stars_words(history, state, start, min(row + lane, frames))
+      invariant if is_sound {
+        has_calm_sums(history, state, timing, compared, start, min(heard + row, frames))
+      }
+
+      history.note_busy(1, start + row + lane, state.stars_word_after(row + lane + 1))
+    }
+
+    for lane in 0..lanes {
+      invariant keeps_notes(history, noted, start)
+      invariant has_stars_words(history, state, start, min(row + lanes, frames))
+      invariant if is_sound {
+        has_calm_sums(history, state, timing, compared, start, min(heard + row + lane, frames))
+      }
+
+      history.note_calm(start + heard + row + lane, tree)
+    }
+  }
+}
+
+// The sound's is the only calm word that changes in quiet frames. Returns how many it changes in.
+inline fn sum_sound(
   edit history: History,
+  edit tree: WordTree,
+  state: State,
+  timing: Timing,
   start: Int,
   frames: Int,
 ) -> Int {
-  if state.get(:sound_volume) == 0 { return 0 }
-  heard = min(frames, state.lines_of_sound(timing).ceil_div(lines_per_frame))
-  word = Cell.sound_volume.word
-  for frame in 0..heard {
-    var later = copy state
-    later.fade(timing, (frame + 1) * lines_per_frame)
-    @tree.set_calm(word, later.words[word])
-    history.note_calm(start + frame, @tree)
+  proved require 0 <= start < start + frames <= block_frames
+  spec compared = (old tree).compared
+  spec is_sound =
+    state.is_in_tune(timing) and (old tree).covers_calm(state) and compared.has_no_samples()
+  claim tree.compared == compared and keeps_notes(history, old history, start)
+  claim 0 <= result <= frames
+  claim if is_sound {
+    has_calm_sums(history, state, timing, compared, start, result)
+      and every frame in result..frames {
+        calm_sum(tree.summed) == calm_sum_after(state, timing, compared, frame + 1)
+      }
   }
 
+  proof if is_sound { fades_to_its_word(state, state, timing, 0, compared) }
+  if state.get(:sound_volume) == 0 {
+    proof if is_sound { stays_silent(tree, state, timing, 0, frames) }
+    return 0
+  }
+
+  heard = min(frames, Size(state.lines_of_sound(timing)).ceil_div(lines_per_frame))
+  word = Cell.sound_volume.word
+  for frame in 0..heard {
+    invariant tree.compared == compared and keeps_notes(history, old history, start)
+    invariant if is_sound {
+      tree.covers_calm(state.faded(timing, frame))
+        and has_calm_sums(history, state, timing, compared, start, frame)
+    }
+
+    var later = copy state
+    later.fade(timing, (frame + 1) * lines_per_frame)
+    proof if is_sound { fades_to_its_word(later, state, timing, frame + 1, compared) }
+    tree.set_calm(word, later.words[word])
+    proof if is_sound { sums_what_it_covers(tree, state.faded(timing, frame + 1)) }
+    history.note_calm(start + frame, tree)
+  }
+
+  proof if is_sound { stays_silent(tree, state, timing, heard, frames) }
   heard
 }

@@ -109,3 +109,20 @@ pub spec fn State.has_samples_of(self, note: Note, timing: Timing) -> Bool {
   @get(:shake_sample) == note.sample(:shake_sample, timing)
     and @get(:meter_sample) == note.sample(:meter_sample, timing)
 }
+
+// The state with only its note moved on by some frames, and no samples.
+pub spec fn State.faded(self, timing: Timing, frames: Int) -> State {
+  word = @note(timing).after(frames * lines_per_frame).word(timing)
+  State { words: [@words[0], @words[1], @words[2], word, @words[4], @words[5]] }
+}
+
+spec fn Note.word(self, timing: Timing) -> u64 {
+  opaque
+  period = timing.get(:sound_fade_lines)
+  volume = @lines.ceil_div(period)
+  u64(
+    (@pitch + (volume << 8) + (@phase << 16) + ((volume * period - @lines) << 24)).floor_mod(
+      1 << 32
+    )
+  )
+}

@@ -51,6 +51,15 @@ pub spec fn WordTree.covers_calm(self, state: State) -> Bool {
   }
 }
 
+pub proof fn sums_what_it_covers(tree: WordTree, state: State) {
+  require tree.covers_calm(state)
+  claim calm_sum(tree.summed) == calm_sum(state.masked(tree.compared))
+
+  prove every word in busy_words..word_count {
+    tree.summed.words[word] == state.masked(tree.compared).words[word]
+  }
+}
+
 pub fn WordTree.new(state: State, compared: State) -> WordTree {
   claim result.compared == compared and result.summed == state.masked(compared)
 

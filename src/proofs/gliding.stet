@@ -45,7 +45,7 @@ proof fn adds_the_falls(y: Int, clock: Int, carry: Int, frames: Int) {
 }
 
 // What one more frame of play does.
-proof fn plays_a_frame(timing: Timing, recording: Recording, frame: Int) {
+pub proof fn plays_a_frame(timing: Timing, recording: Recording, frame: Int) {
   require can_play(timing, recording), 0 <= frame < recording.frames
 
   spec before = played(timing, recording, frame)
@@ -243,4 +243,24 @@ proof fn one_state_has_glided(
   cells_make_words(a)
   cells_make_words(b)
   prove every word in 0..word_count { a.words[word] == b.words[word] }
+}
+
+// In quiet frames, only the note changes in the last four words.
+pub proof fn faded_is_glided(
+  after: State,
+  before: State,
+  timing: Timing,
+  course: Course,
+  start: Int,
+  frames: Int,
+  compared: State,
+) {
+  require before.is_in_tune(timing),
+    after.has_glided(before, timing, course, start, frames),
+    compared.has_no_samples()
+  claim every word in 2..word_count {
+    after.masked(compared).words[word] == before.faded(timing, frames).masked(compared).words[word]
+  }
+
+  fades_to_its_word(after, before, timing, frames, compared)
 }

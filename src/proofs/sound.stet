@@ -29,3 +29,38 @@ spec fn State.has_the_sound_of(self, other: State) -> Bool {
   @get(:sound_pitch) == other.get(:sound_pitch)
     and every cell in fading_cells() { @get(cell) == other.get(cell) }
 }
+
+// Without the samples, the sound's word depends only on the note.
+pub proof fn fades_to_its_word(
+  later: State,
+  state: State,
+  timing: Timing,
+  frames: Int,
+  compared: State,
+) {
+  require state.is_in_tune(timing), later.is_in_tune(timing), compared.has_no_samples()
+  require later.note(timing) == state.note(timing).after(frames * lines_per_frame)
+    or frames == 0 and later == state
+  claim later.words[3] & compared.words[3]
+    == state.faded(timing, frames).words[3] & compared.words[3]
+
+  lines_tell_the_volume(state, timing)
+  lines_tell_the_volume(later, timing)
+  prove later.note(timing) == state.note(timing).after(frames * lines_per_frame)
+  cells_make_words(later)
+  prove later.note(timing).word(timing) == later.words[3] % (1 << 32) by {
+    unfold later.note(timing).word(timing)
+  }
+
+  masks_the_low_half(later.words[3], compared.words[3])
+}
+
+proof fn masks_the_low_half(word: u64, mask: u64) {
+  require mask < 1 << 32
+  claim word & mask == u64(word % (1 << 32)) & mask
+}
+
+pub proof fn silence_lasts(state: State, timing: Timing, frames: Int, more_frames: Int) {
+  require state.note(timing).lines <= frames * lines_per_frame, frames <= more_frames
+  claim state.faded(timing, more_frames) == state.faded(timing, frames)
+}
