@@ -24,11 +24,44 @@ pub data Checked {
   pair: Pair,
   // The machines a frame before that, unless they haven't played one.
   previous: Pair?,
+  // Where `pair` is in the recording.
+  cursor: Cursor,
   bytes_summed: Int,
   alarm: Alarm?,
 }
 
 pub data Alarm { buttons: Buttons, damage: List<(Address, u8, u8)> }
+
+// The two machines' checksums are the same after so many frames of play.
+pub spec fn sums_agree(setup: Setup, recording: Recording, frames: Int) -> Bool {
+  opaque
+  checksum(played(setup.a.timing, recording, frames).masked(setup.compared))
+    == checksum(played(setup.b.timing, recording, frames).masked(setup.compared))
+}
+
+pub spec fn can_check(setup: Setup, recording: Recording) -> Bool {
+  setup.is_translated
+    and can_play(setup.a.timing, recording)
+    and can_play(setup.b.timing, recording)
+}
+
+// This is what comparing the checksums after each frame from `start` would give.
+pub spec fn Checked.is_right(self, setup: Setup, recording: Recording, start: Int) -> Bool {
+  start <= @pair.frames
+    and @pair.is_at(@cursor, setup, recording)
+    and (every frames in start + 1..@pair.frames + 1 { sums_agree(setup, recording, frames) })
+    and match @previous {
+      some(previous) => previous.frames == @pair.frames - 1
+        and previous.is_played(setup, recording)
+        and @pair.frames > start
+      none => @pair.frames == start
+    }
+    and if @alarm is some(alarm) {
+      @pair.frames < recording.frames
+        and alarm.buttons == recording.buttons_at(@pair.frames)
+        and not sums_agree(setup, recording, @pair.frames + 1)
+    }
+}
 
 // Checking a round takes long enough to be worth waking the cores, and its legs are small enough
 // to share out evenly.
@@ -42,6 +75,8 @@ type Scout { pair: Pair = Pair {}, cursor: Cursor = Cursor(), is_done: Bool = fa
 type Job = scouted(Scout, List<Leg>) | checked(Checked)
 
 pub fn check(setup: Setup, recording: Recording, pace: Pace = Pace {}) -> Checked {
+  claim if can_check(setup, recording) { result.is_right(setup, recording, 0) }
+
   // Starting the other cores takes as long as checking about this much.
   if recording.frames <= pace.legs_per_round * pace.leg_frames / 2 {
     return check_leg(setup, recording, Leg {
@@ -51,9 +86,19 @@ pub fn check(setup: Setup, recording: Recording, pace: Pace = Pace {}) -> Checke
     })
   }
 
-  var total = Checked { pair: Pair {}, previous: none, bytes_summed: 0, alarm: none }
+  var total = Checked {
+    pair: Pair {},
+    previous: none,
+    cursor: Cursor(),
+    bytes_summed: 0,
+    alarm: none,
+  }
+
   var scout = Scout {}, legs = List<Leg>()
   while not (scout.is_done and legs.is_empty()) {
+    invariant total.alarm is none
+    invariant if can_check(setup, recording) { total.is_right(setup, recording, 0) }
+
     // The next round is scouted while this one is checked.
     scouts = Int(not scout.is_done)
     jobs = parallel.filled_by(scouts + legs.size, job => {
@@ -64,18 +109,21 @@ pub fn check(setup: Setup, recording: Recording, pace: Pace = Pace {}) -> Checke
       }
     })
 
+    prove every at, job in jobs {
+      if job is :checked(part) {
+        at >= scouts and part.is_right_for(legs[at - scouts], setup, recording)
+      }
+    }
+
     var next = List<Leg>()
     for at, job in take jobs {
+      invariant total.alarm is none
+      invariant if can_check(setup, recording) { total.is_right(setup, recording, 0) }
+
       match take job {
         :scouted(further, found) => (scout, next) = (further, found)
         :checked(part) => {
-          if legs[at - scouts].from != total.pair { panic("the scout went astray") }
-          total = Checked {
-            ..part,
-            previous: part.previous else total.previous,
-            bytes_summed: total.bytes_summed + part.bytes_summed,
-          }
-
+          total.add(legs[at - scouts], part)
           if total.alarm is not none { return total }
         }
       }
@@ -85,6 +133,21 @@ pub fn check(setup: Setup, recording: Recording, pace: Pace = Pace {}) -> Checke
   }
 
   total
+}
+
+// The scout isn't trusted, so a leg only counts if it began just where the one before it ended.
+fn Checked.add(edit self, leg: Leg, take part: Checked) {
+  spec before = old self
+  claim leg.from == before.pair and leg.start == before.cursor
+  claim @pair == part.pair and @cursor == part.cursor and @alarm == part.alarm
+  claim @previous == (part.previous else before.previous)
+
+  if leg.from != @pair or leg.start != @cursor { panic("the scout went astray") }
+  self = Checked {
+    ..part,
+    previous: part.previous else @previous,
+    bytes_summed: @bytes_summed + part.bytes_summed,
+  }
 }
 
 fn Scout.next_round(take self, setup: Setup, recording: Recording, pace: Pace) -> Job {
@@ -128,38 +191,76 @@ spec fn Replica.is_played(self, timing: Timing, recording: Recording) -> Bool {
     and @tree.compared.has_no_samples()
 }
 
-fn previous_pair(a: Replica, b: Replica) -> Pair? {
-  Pair { a: try a.previous, b: try b.previous, frames: a.cursor.frame - 1 }
+spec fn Checked.is_right_for(self, leg: Leg, setup: Setup, recording: Recording) -> Bool {
+  if can_check(setup, recording) and leg.from.is_at(leg.start, setup, recording) {
+    @is_right(setup, recording, leg.from.frames)
+  }
 }
 
 fn check_leg(setup: Setup, recording: Recording, leg: Leg) -> Checked {
+  require leg.start.frame <= leg.end <= recording.frames
+  claim result.is_right_for(leg, setup, recording)
+
+  spec is_sound = can_check(setup, recording) and leg.from.is_at(leg.start, setup, recording)
   Leg { from, start, end } = leg
   var a = Replica { state: from.a, tree: WordTree(from.a, setup.compared), cursor: start }
   var b = Replica { state: from.b, tree: WordTree(from.b, setup.compared), cursor: start }
   var course = Course(), in_a = History(), in_b = History()
   while a.cursor.frame < end {
+    invariant if is_sound {
+      course.is_in_range() and agree_so_far(a, b, setup, recording, start.frame)
+    }
+
     checkpoint = (a, b)
+    spec first = a.cursor.frame
     a.play_block(setup.a.timing, recording, end, edit course, edit in_a)
     b.play_block(setup.b.timing, recording, end, edit course, edit in_b)
+    prove if is_sound {
+      every frames in first + 1..a.cursor.frame + 1 {
+        sums_agree(setup, recording, frames)
+          == (in_a.roots[frames - first - 1] == in_b.roots[frames - first - 1])
+      }
+    }
+
     agreed = in_a.first_differing_root(in_b, course.frames) else continue
+    prove if is_sound { not sums_agree(setup, recording, first + agreed + 1) }
+    prove if is_sound {
+      every frames in first + 1..first + agreed + 1 { sums_agree(setup, recording, frames) }
+    }
 
     // The machines have run on past the alarm, so they go back, and play up to its frame.
     (a, b) = copy checkpoint
     frame = a.cursor.frame + agreed
     a.play_block(setup.a.timing, recording, frame, edit course, edit in_a)
     b.play_block(setup.b.timing, recording, frame, edit course, edit in_b)
-    pair = Pair { a: a.state, b: b.state, frames: frame }
-    previous = previous_pair(a, b)
+    prove if is_sound {
+      a.cursor.frame == frame and agree_so_far(a, b, setup, recording, start.frame)
+    }
+
+    before = checked_so_far(a, b)
 
     a.play_block(setup.a.timing, recording, frame + 1, edit course, edit in_a)
     b.play_block(setup.b.timing, recording, frame + 1, edit course, edit in_b)
     alarm = Alarm { buttons: course.buttons_in(0), damage: a.tree.differences(b.tree) }
-    return Checked { pair, previous, bytes_summed: a.tree.updates + b.tree.updates, alarm }
+    prove if is_sound { alarm.buttons == recording.buttons_at(frame) }
+    return Checked { ..before, bytes_summed: a.tree.updates + b.tree.updates, alarm }
   }
 
-  pair = Pair { a: a.state, b: b.state, frames: end }
-  previous = previous_pair(a, b)
-  Checked { pair, previous, bytes_summed: a.tree.updates + b.tree.updates, alarm: none }
+  checked_so_far(a, b)
+}
+
+fn checked_so_far(a: Replica, b: Replica) -> Checked {
+  Checked {
+    pair: Pair { a: a.state, b: b.state, frames: a.cursor.frame },
+    previous: previous_pair(a, b),
+    cursor: a.cursor,
+    bytes_summed: a.tree.updates + b.tree.updates,
+    alarm: none,
+  }
+}
+
+fn previous_pair(a: Replica, b: Replica) -> Pair? {
+  Pair { a: try a.previous, b: try b.previous, frames: a.cursor.frame - 1 }
 }
 
 // Plays the next block before `end`, and leaves the tree's root after each frame in `history`.

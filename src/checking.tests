@@ -1,4 +1,7 @@
 import random
+import sim
+import tasks
+import ./game { game }
 import ./plain { random_session, random_setup }
 import ./state { rare_state }
 
@@ -45,4 +48,37 @@ test "from rare states, a leg finds and counts what comparing each frame's bytes
 
   expect (checked.pair, checked.bytes_summed, checked.alarm is not none) == (pair, summed, parts)
   expect checked.previous == previous
+}
+
+test "a leg is refused unless it began with every byte that the last one ended with" {
+  setup = Setup(game, Timing.parse(""), Timing.parse(""))
+  recording = Recording.parse("30 left\n30 right")
+  so_far = check_leg(setup, recording, Leg { from: Pair {}, start: Cursor(), end: 20 })
+  honest = Leg { from: so_far.pair, start: so_far.cursor, end: 60 }
+  part = check_leg(setup, recording, honest)
+  expect accepts(so_far, honest, part)
+
+  sim.allow_panics(2 * Cell.all.size + 1)
+
+  // The samples are cosmetic, but the game reads them.
+  for cell in Cell.all {
+    var in_a = copy honest, in_b = copy honest
+    in_a.from.a.set(cell, honest.from.a.get(cell) ^ 1)
+    in_b.from.b.set(cell, honest.from.b.get(cell) ^ 1)
+    expect not accepts(so_far, in_a, part) and not accepts(so_far, in_b, part)
+  }
+
+  expect not accepts(so_far, Leg { ..honest, start: Cursor() }, part)
+}
+
+fn accepts(total: Checked, leg: Leg, part: Checked) -> Bool {
+  _ = tasks.isolated(() => {
+    var longer = copy total
+    longer.add(leg, part)
+    longer
+  }) catch _ {
+    return false
+  }
+
+  true
 }

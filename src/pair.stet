@@ -2,12 +2,23 @@
 // and skipping the frames in which they can't part.
 import ./memory { Memory }
 import ./recording { Buttons, Cursor, Recording }
-import ./state { Course, State, are_in_step, reachable_size, skim }
+import ./state { Course, State, are_in_step, played, reachable_size, skim }
 import ./stepping { Setup, Split, first_and_lasting }
 import ./timing { Timing }
 
 // Two machines that match after some frames of play. A new one is at power-on.
 pub data Pair { a: State = State {}, b: State = State {}, frames: Size = 0 }
+
+// These are the machines that running each of the recording's frames so far leads to.
+pub spec fn Pair.is_played(self, setup: Setup, recording: Recording) -> Bool {
+  @frames <= recording.frames
+    and @a == played(setup.a.timing, recording, @frames)
+    and @b == played(setup.b.timing, recording, @frames)
+}
+
+pub spec fn Pair.is_at(self, cursor: Cursor, setup: Setup, recording: Recording) -> Bool {
+  @is_played(setup, recording) and cursor.frame == @frames and recording.has_cursor(cursor)
+}
 
 // Plays a recording from the cursor up to `end`. If a frame would part the machines, this stops
 // before it, and returns its buttons. The cursor may then be further on.

@@ -37,7 +37,7 @@ fn conclude_translated(setup: Setup, recording: Recording, take checked: Checked
     return conclude(setup, recording, replay(setup, recording, :bytes))
   }
 
-  Checked { pair, previous, bytes_summed, alarm } = take checked
+  Checked { pair, previous, cursor: _, bytes_summed, alarm } = take checked
   found = alarm else return Outcome { desync: none, frames_checked: pair.frames, bytes_summed }
   var (a, b) = whole_memories(setup, previous, pair)
   damage = damage_in_frame(setup, edit a, edit b, found.buttons)

@@ -8,6 +8,7 @@ import ./plain {
   random_session, random_setup, random_timing,
 }
 import ./program { Program, assemble }
+import ./recording { Cursor }
 import ./timing { Timing }
 
 fn plain_split(split: Split) -> PlainSplit {
@@ -123,6 +124,7 @@ test "so are the translated game's" {
   var fooled = Checked {
     pair: Pair { frames: 52 },
     previous: none,
+    cursor: Cursor(),
     bytes_summed: 0,
     alarm: each(none, some(Alarm { buttons: 0, damage: [] })),
   }

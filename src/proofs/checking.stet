@@ -188,3 +188,27 @@ proof fn notes_add_up(
 
   claim if course.frames > 0 { history.has_noted(course.frames - 1, last, compared) }
 }
+
+// Both machines have played from the frame `start` to the same frame, with no alarm.
+spec fn agree_so_far(
+  a: Replica,
+  b: Replica,
+  setup: Setup,
+  recording: Recording,
+  start: Int,
+) -> Bool {
+  frame = a.cursor.frame
+  start <= frame
+    and b.cursor.frame == frame
+    and a.is_played(setup.a.timing, recording)
+    and b.is_played(setup.b.timing, recording)
+    and a.tree.compared == setup.compared
+    and b.tree.compared == setup.compared
+    and (every frames in start + 1..frame + 1 { sums_agree(setup, recording, frames) })
+    and if frame == start {
+      a.previous is none and b.previous is none
+    } else {
+      a.previous == played(setup.a.timing, recording, frame - 1)
+        and b.previous == played(setup.b.timing, recording, frame - 1)
+    }
+}
