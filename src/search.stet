@@ -1,5 +1,5 @@
 // Plays a recording on two machines, and finds the first frame that they end differently.
-import ./checking { Checked, check }
+import ./checking { Checked, can_check, check, sums_agree }
 import ./checkpoint { whole_memories }
 import ./checksums { Tree, cosmetic_bytes_raise_no_alarm }
 import ./cosmetic { Cosmetic }
@@ -7,6 +7,7 @@ import ./layout { Address, memory_size }
 import ./machine { Machine }
 import ./memory { Memory }
 import ./recording { Buttons, Recording }
+import ./state { masks_compare_bytes, played }
 import ./stepping { Setup, Split, first_and_lasting }
 import ./timing { cycles_per_frame }
 
@@ -27,18 +28,55 @@ pub data Outcome {
 }
 
 pub fn search(setup: Setup, recording: Recording) -> Outcome {
+  // The interpreter, which has its own claims, only takes over after a missed difference.
+  claim if can_check(setup, recording) { result.is_true(setup, recording) or start_again called }
+
   if not setup.is_translated { return interpreted_search(setup, recording) }
   conclude_translated(setup, recording, check(setup, recording))
 }
 
-fn conclude_translated(setup: Setup, recording: Recording, take checked: Checked) -> Outcome {
-  // Different states can have the same checksum. If they did, this starts again the slow way.
-  if not checked.pair.a.matches(checked.pair.b, setup.compared) {
-    return conclude(setup, recording, replay(setup, recording, :bytes))
+// What the translated game's search promises.
+spec fn Outcome.is_true(self, setup: Setup, recording: Recording) -> Bool {
+  agreed = @desync?.frame else recording.frames
+
+  // No frame before the reported one ends with different checksums, and that's the whole recording
+  // if none is reported. After those frames, the machines really have the same bytes.
+  (every frames in 1..agreed + 1 { sums_agree(setup, recording, frames) })
+    and bytes_agree(setup, recording, agreed)
+    and if @desync is some(desync) {
+      // An alarm is never false, and never for cosmetic bytes alone.
+      desync.frame < recording.frames
+        and not bytes_agree(setup, recording, desync.frame + 1)
+        and @frames_checked == desync.frame + 1
+    } else {
+      @frames_checked == recording.frames
+    }
+}
+
+// After so many frames of play, every byte is cosmetic, or is the same in both machines.
+spec fn bytes_agree(setup: Setup, recording: Recording, frames: Int) -> Bool {
+  played(setup.a.timing, recording, frames)
+    .has_same_bytes(played(setup.b.timing, recording, frames), setup.cosmetic)
+}
+
+fn conclude_translated(setup: Setup, recording: Recording, checked: Checked) -> Outcome {
+  spec is_borne_out = checked.pair.a.has_same_bytes(checked.pair.b, setup.cosmetic)
+  claim (start_again called) == not is_borne_out
+  claim if is_borne_out and checked.is_right(setup, recording, 0) {
+    result.is_true(setup, recording)
   }
 
-  Checked { pair, previous, cursor: _, bytes_summed, alarm } = take checked
-  found = alarm else return Outcome { desync: none, frames_checked: pair.frames, bytes_summed }
+  Checked { pair, previous, cursor: _, bytes_summed, alarm } = checked
+  proof masks_compare_bytes(pair.a, pair.b, setup.compared, setup.cosmetic)
+  if not pair.a.matches(pair.b, setup.compared) { return start_again(setup, recording) }
+
+  found = alarm else {
+    // The scout ends the last leg early if it sees the machines part.
+    if pair.frames != recording.frames { panic("the scout went astray") }
+    return Outcome { desync: none, frames_checked: pair.frames, bytes_summed }
+  }
+
+  proof same_bytes_have_the_same_sums(setup, recording, pair.frames + 1)
   var (a, b) = whole_memories(setup, previous, pair)
   damage = damage_in_frame(setup, edit a, edit b, found.buttons)
 
@@ -48,6 +86,22 @@ fn conclude_translated(setup: Setup, recording: Recording, take checked: Checked
   (first, lasting) = first_and_lasting(setup, edit a, edit b, found.buttons)
   desync = Desync { frame: pair.frames, first, lasting, damage }
   Outcome { desync, frames_checked: pair.frames + 1, bytes_summed }
+}
+
+proof fn same_bytes_have_the_same_sums(setup: Setup, recording: Recording, frames: Int) {
+  claim if bytes_agree(setup, recording, frames) { sums_agree(setup, recording, frames) }
+
+  masks_compare_bytes(
+    played(setup.a.timing, recording, frames),
+    played(setup.b.timing, recording, frames),
+    setup.compared,
+    setup.cosmetic,
+  )
+}
+
+// Different bytes can have the same checksum. If they did, this searches again the slow way.
+fn start_again(setup: Setup, recording: Recording) -> Outcome {
+  conclude(setup, recording, replay(setup, recording, :bytes))
 }
 
 // Interprets a frame, lists the bytes that differ when it ends, and goes back to the checkpoint.

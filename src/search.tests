@@ -1,4 +1,6 @@
 import random
+import sim
+import tasks
 import ./checking { Alarm }
 import ./game { game }
 import ./layout { Span }
@@ -9,6 +11,7 @@ import ./plain {
 }
 import ./program { Program, assemble }
 import ./recording { Cursor }
+import ./state { Cell }
 import ./timing { Timing }
 
 fn plain_split(split: Split) -> PlainSplit {
@@ -135,6 +138,51 @@ test "so are the translated game's" {
   }
 
   expect conclude_translated(setup, recording, fooled) == interpreted_search(setup, recording)
+}
+
+test "whichever byte the checksums miss, the search starts again, unless it's cosmetic" {
+  setup = against_standard("")
+  recording = Recording.parse("3 -")
+  honest = interpreted_search(setup, recording)
+  for cell in Cell.all {
+    for at in 0..cell.size {
+      // Only an answer that's taken from this has no bytes summed.
+      var fooled = Checked { ..check(setup, recording), bytes_summed: 0 }
+      fooled.pair.b.set(cell, fooled.pair.b.get(cell) ^ (128 << (8 * at)))
+      is_cosmetic = cell is :shake_sample | :meter_sample
+      expect conclude_translated(setup, recording, fooled)
+        == if is_cosmetic { Outcome { ..honest, bytes_summed: 0 } } else { honest }
+    }
+  }
+}
+
+fn is_refused(setup: Setup, recording: Recording, checked: Checked) -> Bool {
+  _ = tasks.isolated(() => conclude_translated(setup, recording, checked)) catch _ { return true }
+  false
+}
+
+test "machines aren't said to agree if only some of the recording was checked" {
+  setup = against_standard("")
+  checked = check(setup, Recording.parse("3 -"))
+  expect not is_refused(setup, Recording.parse("3 -"), checked)
+  sim.allow_panics(1)
+  expect is_refused(setup, Recording.parse("4 -"), checked)
+}
+
+test "a finding that the interpreter doesn't bear out isn't reported" {
+  setup = against_standard("sound_fade_lines = 60")
+  recording = Recording.parse("52 -")
+  checked = check(setup, recording)
+  expect not is_refused(setup, recording, checked)
+
+  sim.allow_panics(2)
+  var wrong_start = copy checked
+  wrong_start.pair.a.set(:score, 999)
+  wrong_start.pair.b.set(:score, 999)
+  expect is_refused(setup, recording, wrong_start)
+
+  wrong_list = Alarm { buttons: 0, damage: [(0x1000, 1, 2)] }
+  expect is_refused(setup, recording, Checked { ..checked, alarm: wrong_list })
 }
 
 test "the bytes that differ at the end are the interpreter's, even if the trees miss one" {
