@@ -1,6 +1,7 @@
 // A machine's whole state, as bytes, with a checkpoint. Saving and restoring visit only the bytes
 // that have changed since the last save.
 import ./layout { Address, Register, memory_size }
+import ./rules { poke }
 
 pub type Memory {
   pub readonly bytes: List<u8>,
@@ -38,6 +39,8 @@ pub inline fn Memory.write(edit self, address: Address, value: u8) {
   claim every at in 0..@bytes.size {
     @bytes[at] == if at == address { value } else { (old @bytes)[at] }
   }
+
+  claim @bytes == poke(old @bytes, address, value)
 
   if @bytes[address] == value { return }
   @bytes[address] = value
