@@ -4,6 +4,7 @@ import ./memory { Memory }
 import ./processor { run_processor }
 import ./program { Program }
 import ./recording { Buttons }
+import ./rules { after_cycles, after_processor_cycles, after_turn, runs_a_line, stays_halted }
 import ./timing { Cycle, ScanLine, Timing, cycles_per_line }
 
 pub data Machine { program: Program, timing: Timing }
@@ -14,10 +15,19 @@ pub type Writer = pad | timer | sound | video | processor
 // Runs a frame's cycles from `start` up to `end`.
 pub fn Machine.run(self, edit memory: Memory, buttons: Buttons, start: Cycle, end: Cycle) {
   claim memory.checkpoint == old memory.checkpoint
+  claim if start == 0 {
+    memory.bytes == after_cycles(self, old memory.bytes, buttons, end)
+  }
 
   var cycle = start
   while cycle < end {
+    invariant if start == 0 {
+      memory.bytes == after_cycles(self, old memory.bytes, buttons, cycle)
+        and (cycle % cycles_per_line == 0 and cycle < end or cycle == end)
+    }
+
     stop = min(end, (cycle / cycles_per_line + 1) * cycles_per_line)
+    proof if start == 0 { runs_a_line(self, old memory.bytes, buttons, cycle, stop) }
     @take_turn(:pad, edit memory, buttons, cycle, stop)
     @take_turn(:timer, edit memory, buttons, cycle, stop)
     @take_turn(:sound, edit memory, buttons, cycle, stop)
@@ -36,6 +46,16 @@ pub inline fn Machine.take_turn(
   start: Cycle,
   end: Cycle,
 ) {
+  spec began = old memory.bytes
+  claim memory.checkpoint == old memory.checkpoint
+  claim if start < end and writer is :processor {
+    memory.bytes == after_processor_cycles(self, began, start, end)
+  }
+
+  claim if end == start + 1 or writer is not :processor {
+    memory.bytes == after_turn(self, writer, began, buttons, start)
+  }
+
   line = ScanLine(start / cycles_per_line)
   begins_line = start % cycles_per_line == 0
   match writer {
@@ -45,6 +65,8 @@ pub inline fn Machine.take_turn(
     :video => if begins_line { tick_video(edit memory, line) }
     :processor => if is_awake(memory, start) {
       run_processor(edit memory, @program, @timing, start, end)
+    } else {
+      proof if start < end { stays_halted(self, began, start, start, end) }
     }
   }
 }

@@ -1,5 +1,7 @@
 // What one cycle does to a machine's bytes. It never runs: the interpreter is proved to follow it,
 // and the claims about which cycle is first are in its terms.
+part proofs/rules
+
 import ./layout { Part, Register }
 import ./machine { Machine, Writer }
 import ./program { Instruction }
