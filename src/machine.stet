@@ -48,6 +48,7 @@ pub inline fn Machine.take_turn(
 ) {
   spec began = old memory.bytes
   claim memory.checkpoint == old memory.checkpoint
+  claim (old memory.touched).is_prefix_of(memory.touched)
   claim if start < end and writer is :processor {
     memory.bytes == after_processor_cycles(self, began, start, end)
   }

@@ -79,3 +79,10 @@ pub fn Memory.restore(edit self) {
 
   @touched.clear()
 }
+
+pub proof fn only_touched_bytes_change(before: Memory, after: Memory) {
+  require after.checkpoint == before.checkpoint, before.touched.is_prefix_of(after.touched)
+  claim every at in 0..after.bytes.size {
+    after.touched.has(Address(at)) or after.bytes[at] == before.bytes[at]
+  }
+}

@@ -1,10 +1,13 @@
 // Steps two machines through one frame, to find the writes at which they part.
+part proofs/stepping
+
 import ./cosmetic { Cosmetic }
 import ./layout { Address, Part, Span, memory_size }
 import ./machine { Machine, Writer, next_instruction }
-import ./memory { Memory }
+import ./memory { Memory, only_touched_bytes_change }
 import ./program { Program }
 import ./recording { Buttons }
+import ./rules { after_cycle, after_cycles, after_turn, cpu_in, idles, peek }
 import ./state { State, is_translated, masks_the_samples }
 import ./timing { Cycle, Timing, cycles_per_frame, cycles_per_line }
 
@@ -55,6 +58,56 @@ pub data Split {
   heals: Cycle? = none,
 }
 
+// Both machines' bytes as a frame begins, and the buttons that are held in it.
+pub spec data Frame { setup: Setup, a: [u8], b: [u8], buttons: Buttons }
+
+pub spec fn Frame.in_a(self, cycles: Int) -> [u8] { after_cycles(@setup.a, @a, @buttons, cycles) }
+pub spec fn Frame.in_b(self, cycles: Int) -> [u8] { after_cycles(@setup.b, @b, @buttons, cycles) }
+
+// After so many cycles, every byte is cosmetic or is the same in both machines.
+pub spec fn Frame.matches_after(self, cycles: Int) -> Bool {
+  opaque
+  @setup.cosmetic.match_below(@in_a(cycles), @in_b(cycles), memory_size)
+}
+
+// The byte isn't cosmetic, and has these values before the split's cycle and after it. The machines
+// matched before that cycle, and differ after each one from then until the split heals, if it does.
+pub spec fn Frame.has_split(self, split: Split) -> Bool {
+  @parts_at(split.cycle, split.difference)
+    and @differs_between(split.cycle, split.heals else cycles_per_frame)
+    and if split.heals is some(cycle) {
+      split.cycle < cycle < cycles_per_frame and @matches_after(cycle + 1)
+    }
+}
+
+spec fn Frame.parts_at(self, cycle: Int, found: Difference) -> Bool {
+  opaque
+  0 <= cycle < cycles_per_frame
+    and @matches_after(cycle)
+    and not @setup.cosmetic.has(found.address)
+    and peek(@in_a(cycle), found.address) == found.before
+    and peek(@in_b(cycle), found.address) == found.before
+    and peek(@in_a(cycle + 1), found.address) == found.in_a
+    and peek(@in_b(cycle + 1), found.address) == found.in_b
+    and found.in_a != found.in_b
+}
+
+spec fn Frame.differs_between(self, start: Int, end: Int) -> Bool {
+  every cycles in start + 1..end + 1 { not @matches_after(cycles) }
+}
+
+spec fn Frame.matches_until(self, cycle: Int) -> Bool {
+  every cycles in 0..cycle + 1 { @matches_after(cycles) }
+}
+
+// No cycle before the first split leaves a difference, and the lasting one never heals.
+pub spec fn Frame.has_splits(self, first: Split, lasting: Split) -> Bool {
+  @has_split(first)
+    and @matches_until(first.cycle)
+    and @has_split(lasting)
+    and lasting.heals is none
+}
+
 // A byte that differs now, and the part in whose turn it began to.
 data Suspect { address: Address, writer: Writer }
 
@@ -66,6 +119,9 @@ pub fn first_and_lasting(
   edit b: Memory,
   buttons: Buttons,
 ) -> (Split, Split) {
+  spec frame = Frame { setup, a: old a.bytes, b: old b.bytes, buttons }
+  claim if frame.matches_after(0) { frame.has_splits(result.0, result.1) }
+
   splits = step_through_frame(setup, edit a, edit b, buttons)
   if splits.is_empty() or splits[splits.size - 1].heals is not none {
     panic("stepping a frame didn't repeat it")
@@ -82,21 +138,30 @@ fn step_through_frame(
   edit b: Memory,
   buttons: Buttons,
 ) -> List<Split> {
+  spec frame = Frame { setup, a: old a.bytes, b: old b.bytes, buttons }
+  claim if frame.matches_after(0) { frame.is_told_by(result, cycles_per_frame) }
+
   var splits = List<Split>(), suspects = List<Suspect>()
   var cycle = 0
   while cycle < cycles_per_frame {
+    invariant 0 <= cycle <= cycles_per_frame
+      and a.bytes == frame.in_a(cycle)
+      and b.bytes == frame.in_b(cycle)
+    invariant if frame.matches_after(0) {
+      are_suspects(suspects, a.bytes, b.bytes, setup.cosmetic) and frame.is_told_by(splits, cycle)
+    }
+
+    proof if frame.matches_after(0) { suspects_tell(frame, suspects, cycle) }
+
     // Each checkpoint is now the previous cycle, so only this cycle's writes are looked at.
     a.save()
     b.save()
     matched = suspects.is_empty()
     instructions = (next_instruction(a, cycle), next_instruction(b, cycle))
-    if cycle % cycles_per_line == 0 {
-      for device in devices {
-        take_turns(setup, device, edit a, edit b, buttons, cycle, edit suspects)
-      }
-    }
-
-    take_turns(setup, :processor, edit a, edit b, buttons, cycle, edit suspects)
+    step_cycle(setup, edit a, edit b, buttons, cycle, edit suspects)
+    prove a.checkpoint == frame.in_a(cycle) and b.checkpoint == frame.in_b(cycle)
+    prove a.bytes == frame.in_a(cycle + 1) and b.bytes == frame.in_b(cycle + 1)
+    proof if frame.matches_after(0) { suspects_tell(frame, suspects, cycle + 1) }
     if matched and suspects.first() is some(first) {
       splits.push(Split {
         cycle,
@@ -105,14 +170,25 @@ fn step_through_frame(
         writer: first.writer,
         instructions: if first.writer is :processor { instructions } else { (none, none) },
       })
+
+      prove frame.parts_at(cycle, splits[splits.size - 1].difference) by {
+        unfold frame.parts_at(cycle, splits[splits.size - 1].difference)
+        unfold frame.matches_after(cycle)
+      }
     } else if not matched and suspects.is_empty() {
       splits[splits.size - 1].heals = cycle
     }
 
     cycle += 1
+    prove if frame.matches_after(0) { frame.is_told_by(splits, cycle) }
     if a.get(:cpu_halted) != 0 and b.get(:cpu_halted) != 0 {
       // Only the devices are left, and they act on the first cycle of a line.
-      if suspects.any(suspect => not is_in_a_device(suspect.address)) { break }
+      if suspects.first_where(suspect => not is_in_a_device(suspect.address)) is some(suspect) {
+        proof if frame.matches_after(0) { lasts_to_the_end(frame, splits, cycle, suspect.address) }
+        break
+      }
+
+      proof idles_to_the_next_line(frame, splits, cycle)
       cycle = cycle.round_up(cycles_per_line)
     }
   }
@@ -120,7 +196,31 @@ fn step_through_frame(
   splits
 }
 
-const devices: [Writer; 4] = [:pad, :timer, :sound, :video]
+// Gives each part its turn.
+inline fn step_cycle(
+  setup: Setup,
+  edit a: Memory,
+  edit b: Memory,
+  buttons: Buttons,
+  cycle: Cycle,
+  edit suspects: List<Suspect>,
+) {
+  claim a.checkpoint == old a.checkpoint and b.checkpoint == old b.checkpoint
+  claim a.bytes == after_cycle(setup.a, old a.bytes, buttons, cycle)
+  claim b.bytes == after_cycle(setup.b, old b.bytes, buttons, cycle)
+  claim if are_suspects(old suspects, old a.bytes, old b.bytes, setup.cosmetic) {
+    are_suspects(suspects, a.bytes, b.bytes, setup.cosmetic)
+  }
+
+  if cycle % cycles_per_line == 0 {
+    take_turns(setup, :pad, edit a, edit b, buttons, cycle, edit suspects)
+    take_turns(setup, :timer, edit a, edit b, buttons, cycle, edit suspects)
+    take_turns(setup, :sound, edit a, edit b, buttons, cycle, edit suspects)
+    take_turns(setup, :video, edit a, edit b, buttons, cycle, edit suspects)
+  }
+
+  take_turns(setup, :processor, edit a, edit b, buttons, cycle, edit suspects)
+}
 
 fn is_in_a_device(address: Address) -> Bool { Part.pad.first <= address <= Part.video.last }
 
@@ -136,14 +236,36 @@ fn take_turns(
   cycle: Cycle,
   edit suspects: List<Suspect>,
 ) {
+  spec were_suspects = are_suspects(old suspects, old a.bytes, old b.bytes, setup.cosmetic)
+  claim a.checkpoint == old a.checkpoint and b.checkpoint == old b.checkpoint
+  claim a.bytes == after_turn(setup.a, writer, old a.bytes, buttons, cycle)
+  claim b.bytes == after_turn(setup.b, writer, old b.bytes, buttons, cycle)
+  claim if were_suspects { are_suspects(suspects, a.bytes, b.bytes, setup.cosmetic) }
+
   setup.a.take_turn(writer, edit a, buttons, cycle, cycle + 1)
   setup.b.take_turn(writer, edit b, buttons, cycle, cycle + 1)
   suspects.retain(suspect => a.read(suspect.address) != b.read(suspect.address))
 
+  proof {
+    only_touched_bytes_change(old a, a)
+    only_touched_bytes_change(old b, b)
+  }
+
+  prove if were_suspects {
+    all_differ(suspects, a.bytes, b.bytes, setup.cosmetic) and every at in 0..a.bytes.size {
+      a.touched.has(Address(at))
+        or b.touched.has(Address(at))
+        or is_accounted_for(at, suspects, a.bytes, b.bytes, setup.cosmetic)
+    }
+  }
+
   earlier = suspects.size
   add_suspects(edit suspects, a, b, setup.cosmetic, writer)
   add_suspects(edit suspects, b, a, setup.cosmetic, writer)
+  spec unsorted = suspects
+  prove if were_suspects { are_suspects(unsorted, a.bytes, b.bytes, setup.cosmetic) }
   if suspects.size > earlier + 1 { suspects[earlier..].sort_by(suspect => suspect.address) }
+  prove is_permutation(suspects, unsorted)
 }
 
 inline fn add_suspects(
@@ -153,7 +275,25 @@ inline fn add_suspects(
   cosmetic: Cosmetic,
   writer: Writer,
 ) {
-  for address in ours.touched {
+  claim (old suspects).is_prefix_of(suspects)
+  claim if all_differ(old suspects, ours.bytes, theirs.bytes, cosmetic) {
+    all_differ(suspects, ours.bytes, theirs.bytes, cosmetic)
+  }
+
+  claim every address in ours.touched {
+    is_accounted_for(address, suspects, ours.bytes, theirs.bytes, cosmetic)
+  }
+
+  for done, address in ours.touched {
+    invariant (old suspects).is_prefix_of(suspects)
+    invariant if all_differ(old suspects, ours.bytes, theirs.bytes, cosmetic) {
+      all_differ(suspects, ours.bytes, theirs.bytes, cosmetic)
+    }
+
+    invariant every at in ours.touched[..done] {
+      is_accounted_for(at, suspects, ours.bytes, theirs.bytes, cosmetic)
+    }
+
     if ours.read(address) == theirs.read(address) or cosmetic.has(address) { continue }
     if suspects.all(suspect => suspect.address != address) {
       suspects.push(Suspect { address, writer })

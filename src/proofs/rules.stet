@@ -116,3 +116,84 @@ pub proof fn runs_a_line(machine: Machine, began: [u8], buttons: Buttons, start:
   unfold after_cycles(machine, began, buttons, end)
   if end > start + 1 { runs_a_line(machine, began, buttons, start, end - 1) }
 }
+
+pub proof fn devices_keep_to_themselves(
+  machine: Machine,
+  bytes: [u8],
+  buttons: Buttons,
+  cycle: Int,
+  at: Int,
+) {
+  require 0 <= cycle < lines_per_frame * cycles_per_line,
+    at < Part.pad.first or at > Part.video.last
+  claim peek(after_devices(machine, bytes, buttons, cycle), at) == peek(bytes, at)
+
+  spec line = cycle / cycles_per_line
+  spec padded = after_pad(bytes, machine.timing, line, buttons)
+  spec timed = after_timer(padded, machine.timing, line)
+  spec sounded = after_sound(timed, machine.timing, line)
+  prove peek(padded, at) == peek(bytes, at) by {
+    unfold after_pad(bytes, machine.timing, line, buttons)
+  }
+
+  prove peek(timed, at) == peek(padded, at) by { unfold after_timer(padded, machine.timing, line) }
+  prove peek(sounded, at) == peek(timed, at) by { unfold after_sound(timed, machine.timing, line) }
+  video_keeps_to_itself(sounded, line, at)
+}
+
+pub proof fn video_keeps_to_itself(bytes: [u8], line: Int, at: Int) {
+  require 0 <= line < lines_per_frame, at != Register.video_line.address
+  require not Register.sprite_hit.address < at < Register.sprite_hit.address + 4
+  require not Register.screen.address <= at < Register.screen.address + Register.screen.size
+  claim peek(after_video(bytes, line), at) == peek(bytes, at)
+
+  unfold after_video(bytes, line)
+  if line >= blank_lines {
+    spec now = set(bytes, :video_line, line)
+    spec row = line - blank_lines
+    notes_only_hits(now, row, 4, at)
+    draws_only_its_row(with_hits(now, row, 4), row, pixels_of(now, row, 4), 8, at)
+  }
+}
+
+pub proof fn notes_only_hits(bytes: [u8], row: Int, sprites: Int, at: Int) {
+  require not Register.sprite_hit.address < at < Register.sprite_hit.address + sprites
+  claim peek(with_hits(bytes, row, sprites), at) == peek(bytes, at)
+}
+
+pub proof fn draws_only_its_row(bytes: [u8], row: Int, pixels: u64, count: Int, at: Int) {
+  require not 0 <= at - (Register.screen.address + 8 * row) < 8
+  claim peek(with_row(bytes, row, pixels, count), at) == peek(bytes, at)
+}
+
+// Once the processor has halted, only the devices' own bytes change, at the start of a line.
+pub proof fn idles(
+  machine: Machine,
+  began: [u8],
+  buttons: Buttons,
+  halted: Int,
+  end: Int,
+  at: Int,
+) {
+  spec then = after_cycles(machine, began, buttons, halted)
+  spec now = after_cycles(machine, began, buttons, end)
+
+  require 0 < halted <= end <= lines_per_frame * cycles_per_line, cpu_in(then).is_halted
+
+  claim cpu_in(now).is_halted
+  claim if at < Part.pad.first or at > Part.video.last { peek(now, at) == peek(then, at) }
+  claim if end <= halted.ceil_div(cycles_per_line) * cycles_per_line { now == then }
+
+  decreases end - halted
+
+  if end > halted {
+    spec before = after_cycles(machine, began, buttons, end - 1)
+    idles(machine, began, buttons, halted, end - 1, at)
+    unfold after_cycles(machine, began, buttons, end)
+    devices_keep_to_themselves(machine, before, buttons, end - 1, Register.cpu_halted.address)
+    unfold after_processor(machine, after_devices(machine, before, buttons, end - 1), end - 1)
+    if at < Part.pad.first or at > Part.video.last {
+      devices_keep_to_themselves(machine, before, buttons, end - 1, at)
+    }
+  }
+}
