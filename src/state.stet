@@ -5,6 +5,7 @@
 part course, playing, quiet, skimming, sound, translation
 part proofs/cells, proofs/course, proofs/frame, proofs/gliding, proofs/landing, proofs/sound
 
+import cost
 import ./cosmetic { Cosmetic }
 import ./layout { Address }
 import ./memory { Memory }

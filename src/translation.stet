@@ -102,6 +102,7 @@ pub spec fn State.is_next(self, before: State, timing: Timing, buttons: Buttons)
 
 pub inline fn State.run_frame(edit self, timing: Timing, buttons: Buttons) {
   claim if (old self).is_playable(timing) { @is_next(old self, timing, buttons) }
+  claim if succeeds and (old self).is_playable(timing) { cost.steps() <= 8 }
 
   if @is_on() {
     @play(timing, if is_pad_late(timing) { @buttons() } else { buttons })
@@ -141,6 +142,7 @@ type Progress { cycle: Int, sound_lines: Int = 0 }
 inline fn State.play(edit self, timing: Timing, held: Buttons) {
   spec before = old self
   claim @get(:timer_count) == before.get(:timer_count)
+  claim if succeeds and before.is_playing(timing) { cost.steps() <= 8 }
   claim if before.is_playing(timing) {
     @is_playing(timing) and @get(:paddle_x) == paddle_step(before.get(:paddle_x), held)
   }
@@ -284,6 +286,7 @@ inline fn State.move_stars(edit self, timing: Timing, edit progress: Progress) {
   spec only_fall =
     before.has_stars_in_the_sky() and before.get(:stars_hit) == 0 and are_below(fallen, missed_y)
   claim @keeps_all_but_landings(before)
+  claim if succeeds and is_sound { cost.steps() <= 3 }
   claim if only_fall {
     @keeps_all_but(before, [:stars_y, :cpu_carry])
       and @get(:stars_y) == fallen
@@ -312,6 +315,7 @@ inline fn State.move_stars(edit self, timing: Timing, edit progress: Progress) {
   spec fell = self
   while landed != 0 {
     invariant @keeps_all_but_landings(before)
+    invariant if is_sound { cost.steps() <= turns }
     invariant if only_fall { landed == 0 and self == fell and progress == old progress }
     invariant if is_sound {
       0 <= turns <= 3
