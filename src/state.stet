@@ -4,14 +4,19 @@
 // and all but two of the samples.
 part course, playing, quiet, skimming, sound, translation
 part proofs/cells, proofs/course, proofs/frame, proofs/gliding, proofs/landing, proofs/sound
+part proofs/game/instructions, proofs/game/steps, proofs/game/world
 
 import cost
 import ./cosmetic { Cosmetic }
+import ./game { game }
 import ./layout { Address }
 import ./memory { Memory }
-import ./program { Program }
+import ./program { Instruction, Program }
 import ./recording { Button, Buttons, Cursor, Recording }
-import ./timing { ScanLine, Timing, blank_lines, cycles_per_line, lines_per_frame }
+import ./rules { Cpu, is_out_of_reach }
+import ./timing {
+  ScanLine, Timing, blank_lines, cycles_per_frame, cycles_per_line, lines_per_frame,
+}
 
 pub const word_count = 6
 

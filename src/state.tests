@@ -1,5 +1,4 @@
 import random
-import ./game { game }
 import ./layout { Span }
 import ./machine { Machine }
 import ./memory { Memory }
