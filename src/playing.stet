@@ -4,7 +4,9 @@ part of state
 
 // To a proof, this is none if the frame panics.
 pub fn State.after_frame(self, timing: Timing, buttons: Buttons) -> State? {
-  claim if @is_playable(timing) and result is some(after) { after.is_next(self, timing, buttons) }
+  claim if @is_playable(timing) and result is some(after) {
+    after.is_next(self, timing, buttons) and after.is_translated_from(self, timing, buttons)
+  }
 
   var after = copy self
   after.run_frame(timing, buttons)

@@ -21,16 +21,32 @@ pub fn State.play_sound(edit self, timing: Timing, start: Int, end: Int) {
     @has_samples_of(note, timing)
   }
 
+  claim if (old self).is_in_tune(timing) and 0 <= start <= end <= lines_per_frame {
+    @sound() == (old self).sound().played(timing, start, end)
+  }
+
   @take_sample(:shake_sample, timing, start, end)
   @take_sample(:meter_sample, timing, start, end)
   @fade(timing, end - start)
+  proof if (old self).is_in_tune(timing) and 0 <= start <= end <= lines_per_frame {
+    plays_each_line((old self).sound(), timing, start, end)
+    one_sound_has_played(
+      @sound(),
+      (old self).sound().played(timing, start, end),
+      (old self).sound(),
+      timing,
+      start,
+      end,
+    )
+  }
 }
 
 inline fn State.take_sample(edit self, sample: Cell, timing: Timing, start: Int, end: Int) {
   proved require sample is :shake_sample | :meter_sample
   claim @keeps_all_but(old self, [sample])
-  claim if (old self).is_in_tune(timing) and start == 0 and end == lines_per_frame {
-    @get(sample) == (old self).note(timing).sample(sample, timing)
+  claim if (old self).is_in_tune(timing) {
+    @get(sample)
+      == (old self).note(timing).sample_in(sample, timing, start, end, (old self).get(sample))
   }
 
   line = (Int(sample.address) - timing.get(:sound_delay_lines)) % lines_per_frame
@@ -100,7 +116,14 @@ pub spec fn Note.after(self, lines: Int) -> Note {
 
 // What a frame that begins with this note leaves in one of the samples.
 pub spec fn Note.sample(self, sample: Cell, timing: Timing) -> Int {
-  then = @after((Int(sample.address) - timing.get(:sound_delay_lines)) % lines_per_frame)
+  @sample_in(sample, timing, 0, lines_per_frame, 0)
+}
+
+// The same for some of the lines, which leave the sample as it was if none of them is its own.
+spec fn Note.sample_in(self, sample: Cell, timing: Timing, start: Int, end: Int, was: Int) -> Int {
+  line = (Int(sample.address) - timing.get(:sound_delay_lines)) % lines_per_frame
+  if not start <= line < end { return was }
+  then = @after(line - start)
   if (then.phase + then.pitch) % 256 < 128 { return 0 }
   then.lines.ceil_div(timing.get(:sound_fade_lines))
 }

@@ -4,7 +4,7 @@
 // and all but two of the samples.
 part course, playing, quiet, skimming, sound, translation
 part proofs/cells, proofs/course, proofs/frame, proofs/gliding, proofs/landing, proofs/sound
-part proofs/game/instructions, proofs/game/steps, proofs/game/world
+part proofs/game/instructions, proofs/game/steps, proofs/game/translated, proofs/game/world
 
 import cost
 import ./cosmetic { Cosmetic }

@@ -63,6 +63,7 @@ pub spec fn State.is_playing(self, timing: Timing) -> Bool {
     and @has_stars_in_the_sky()
     and @get(:bar) == bar_of(@get(:streak))
     and @is_in_tune(timing)
+    and @is_between_frames()
 }
 
 spec fn State.has_stars_in_the_sky(self) -> Bool {
@@ -101,8 +102,12 @@ pub spec fn State.is_next(self, before: State, timing: Timing, buttons: Buttons)
 }
 
 pub inline fn State.run_frame(edit self, timing: Timing, buttons: Buttons) {
-  claim if (old self).is_playable(timing) { @is_next(old self, timing, buttons) }
-  claim if succeeds and (old self).is_playable(timing) { cost.steps() <= 8 }
+  spec before = old self
+  claim if before.is_playable(timing) {
+    @is_translated_from(before, timing, buttons) and @is_next(before, timing, buttons)
+  }
+
+  claim if succeeds and before.is_playable(timing) { cost.steps() <= 8 }
 
   if @is_on() {
     @play(timing, if is_pad_late(timing) { @buttons() } else { buttons })
@@ -110,17 +115,19 @@ pub inline fn State.run_frame(edit self, timing: Timing, buttons: Buttons) {
     @power_on()
   }
 
+  spec ended = self
   @set(:buttons, buttons)
   timer = @timer_after(timing, 1)
   @set(:timer_count, timer)
   @set(:timer_overflowed, timer >> 8)
+  proof if before.is_playable(timing) {
+    ends_in_its_world(self, ended, before, timing, buttons)
+    translated_is_next(self, before, timing, buttons)
+  }
 }
 
 inline fn State.power_on(edit self) {
-  claim @get(:timer_count) == (old self).get(:timer_count)
-  claim if old self == State {} {
-    every timing: Timing { @is_playing(timing) }
-  }
+  claim if old self == State {} { @is_just_on() }
 
   @set(:timer_reload, timer_reload)
   @set(:paddle_x, 28)
@@ -141,65 +148,81 @@ type Progress { cycle: Int, sound_lines: Int = 0 }
 
 inline fn State.play(edit self, timing: Timing, held: Buttons) {
   spec before = old self
-  claim @get(:timer_count) == before.get(:timer_count)
-  claim if succeeds and before.is_playing(timing) { cost.steps() <= 8 }
-  claim if before.is_playing(timing) {
-    @is_playing(timing) and @get(:paddle_x) == paddle_step(before.get(:paddle_x), held)
+  spec is_sane = before.game(0).is_sane() and before.is_in_tune(timing)
+  spec timer = before.get(:timer_count)
+  spec world = before.game(0).after_play(timing, timer, held)
+  claim @keeps_the_rest(before)
+  claim if is_sane { @is_in_tune(timing) and @has_ended_in(world, timing) }
+  claim if succeeds and is_sane { cost.steps() <= 8 }
+
+  var progress = @steer_paddle(held)
+  if held & Button.b.bit != 0 { @shake(timing, edit progress) }
+
+  spec began = before.game(0).before_stars(timing, held)
+  prove if is_sane {
+    @game(progress.sound_lines) == began.game
+      and progress.cycle == began.cycle
+      and began.game.is_sane()
   }
 
-  claim if before.is_quiet(timing, held) { @follows_quietly(before, timing, 1, held) }
+  @move_stars(timing, edit progress)
+
+  spec point = began.after_stars(timing, timer).with_bar()
+  @show_bar()
+  prove if is_sane {
+    @game(progress.sound_lines) == point.game.with_hits_of(began.game)
+      and @get(:cpu_carry) == Int(point.carry)
+  }
+
+  @draw(timing, progress.cycle + 5 + 5 * @get(:streak))
+
+  prove if is_sane {
+    @game(progress.sound_lines) == world.game.with_hits_of(began.game)
+  }
+
+  proof if is_sane { ends_sane(before.game(0), timing, timer, held) }
+  @finish_frame(timing, edit progress)
+}
+
+inline fn State.steer_paddle(edit self, held: Buttons) -> Progress {
+  spec before = old self
+  claim @keeps_the_rest(before) and @has_the_sound_of(before) and result.sound_lines == 0
+  claim if before.game(0).paddle_x <= rightmost_paddle {
+    @game(0) == before.game(0).steered(held)
+      and result.cycle == steering_cycles(before.game(0).paddle_x, held)
+  }
 
   @set(:clock, @get(:clock) + 1)
   steered = steer(@get(:paddle_x), held)
   @set(:speed, steered.speed)
   @set(:paddle_x, steered.paddle_x)
+  Progress { cycle: steered.cycles }
+}
 
-  var progress = Progress { cycle: steered.cycles }
-  if held & Button.b.bit != 0 {
-    @catch_sound_up(timing, edit progress, 1)
-    @set_star(:stars_x, 0, (@star(:stars_x, 0) + @get(:shake_sample)) & 63)
+inline fn State.shake(edit self, timing: Timing, edit progress: Progress) {
+  spec before = old self
+  claim @keeps_the_rest(before) and progress == Progress { ..old progress, sound_lines: 1 }
+  claim if before.is_in_tune(timing) and (old progress).sound_lines == 0 {
+    @is_in_tune(timing) and @game(1) == before.game(0).shaken(timing, Button.b.bit)
   }
 
-  prove if before.is_playing(timing) { @has_stars_in_the_sky() and @is_in_tune(timing) }
-  spec is_quiet = before.is_quiet(timing, held)
-  prove if is_quiet { @get(:stars_x) == before.get(:stars_x) }
-  prove if is_quiet { @keeps_all_but(before, [:clock, :speed, :paddle_x]) }
-  prove if is_quiet { @is_silent() == before.is_silent() }
-  prove if is_quiet {
-    are_below(before.heights_after(1), missed_y) and @get(:clock) % 2 == before.rows_fallen(1)
-  }
+  @catch_sound_up(timing, edit progress, 1)
+  @set_star(:stars_x, 0, (@star(:stars_x, 0) + @get(:shake_sample)) & 63)
+}
 
-  @move_stars(timing, edit progress)
-  spec moved = self
-  prove if is_quiet {
-    @keeps_all_but(before, [:clock, :speed, :paddle_x, :stars_y, :cpu_carry])
-      and @get(:stars_y) == before.heights_after(1)
-      and @get(:cpu_carry) == 1
-      and progress.cycle <= 62
-      and (@is_silent() or progress.sound_lines == 0)
-  }
-
-  @show_bar()
-  @draw(timing, progress.cycle + 5 + 5 * @get(:streak))
-  prove if is_quiet { @is_drawn() and @get(:bar) == before.get(:bar) }
-  prove if is_quiet {
-    @note(timing) == before.note(timing) and @is_silent() == before.is_silent()
+// What the sound and the video do once the processor has halted.
+inline fn State.finish_frame(edit self, timing: Timing, edit progress: Progress) {
+  spec before = old self
+  spec now = before.game((old progress).sound_lines)
+  claim @keeps_all_but(before, [:stars_hit] + fading_cells())
+  claim if now.is_on_screen()
+      and before.is_in_tune(timing)
+      and 0 <= now.sound_lines <= lines_per_frame {
+    @is_in_tune(timing) and @game(lines_per_frame) == now.at_the_end(timing)
   }
 
   @catch_sound_up(timing, edit progress, lines_per_frame)
-  prove if is_quiet { @note(timing) == before.note(timing).after(lines_per_frame) }
-  prove if is_quiet { @has_samples_of(before.note(timing).after(0), timing) } by {
-    prove before.note(timing).after(0) == before.note(timing) by {
-      lines_tell_the_volume(before, timing)
-    }
-  }
-
-  prove if is_quiet { @is_drawn() and @stars_over_paddle() == 0 }
   @set(:stars_hit, @stars_over_paddle())
-  prove @get(:stars_x) == moved.get(:stars_x) and @get(:stars_y) == moved.get(:stars_y)
-  prove are_below(@get(:stars_hit), 2)
-  prove if is_quiet { @keeps_all_but(before, quiet_cells()) }
-  prove @get(:bar) == bar_of(@get(:streak))
 }
 
 // `cycles` is the cycle at which `move_star` begins.
@@ -208,7 +231,13 @@ pub data Steered { paddle_x: u8, speed: u8, cycles: u8 }
 pub inline fn steer(paddle_x: Int, held: Buttons) -> Steered {
   claim result.paddle_x == paddle_step(paddle_x, held)
   claim if 0 <= paddle_x <= rightmost_paddle { result.is_in_range(held) }
+  claim if 0 <= paddle_x <= rightmost_paddle {
+    result.paddle_x == steered_x(paddle_x, held)
+      and result.speed == speed_for(held)
+      and result.cycles == steering_cycles(paddle_x, held)
+  }
 
+  proof if 0 <= paddle_x <= rightmost_paddle { steers_by_the_steps(paddle_x, held) }
   steering[64 * Int(held) + paddle_x]
 }
 
@@ -278,131 +307,157 @@ pub inline fn stars_from(bytes: Int, least: Int) -> Int {
 // game's order.
 inline fn State.move_stars(edit self, timing: Timing, edit progress: Progress) {
   spec before = old self
-  spec is_sound = before.has_stars_in_the_sky()
+  spec timer = before.get(:timer_count)
+  spec start = Point { ..before.point(old progress), carry: true }
+  spec end = start.after_stars(timing, timer)
+  spec is_sane = start.game.is_sane()
     and before.is_in_tune(timing)
-    and 0 <= (old progress).cycle <= 32
-    and 0 <= (old progress).sound_lines <= 1
-  spec fallen = before.get(:stars_y) + before.get(:clock) % 2 * each_star
-  spec only_fall =
-    before.has_stars_in_the_sky() and before.get(:stars_hit) == 0 and are_below(fallen, missed_y)
-  claim @keeps_all_but_landings(before)
-  claim if succeeds and is_sound { cost.steps() <= 3 }
-  claim if only_fall {
-    @keeps_all_but(before, [:stars_y, :cpu_carry])
-      and @get(:stars_y) == fallen
-      and @get(:cpu_carry) == 1
-      and progress.cycle == (old progress).cycle + 3 * falling_cycles
-      and progress.sound_lines == (old progress).sound_lines
+    and 0 <= start.cycle <= 32
+    and 0 <= start.game.sound_lines <= 1
+  claim @keeps_the_rest(before)
+  claim if is_sane {
+    @is_in_tune(timing)
+      and 0 <= progress.sound_lines <= lines_per_frame
+      and @point(progress) == Point { ..end, game: end.game.with_hits_of(start.game) }
+      and @get(:cpu_carry) <= 1
   }
 
-  claim if is_sound {
-    @has_stars_in_the_sky()
-      and @is_in_tune(timing)
-      and 0 <= progress.cycle <= 256
-      and 0 <= progress.sound_lines <= lines_per_frame
-  }
+  claim if succeeds and is_sane { cost.steps() <= 3 }
 
   @set(:stars_y, @get(:stars_y) + (@get(:clock) & 1) * each_star)
   @set(:cpu_carry, 1)
-  caught = @get(:stars_hit)
-  var landed = caught | stars_from(@get(:stars_y), missed_y)
-  proof if is_sound {
-    finds_the_landed(before.get(:stars_y), @get(:clock) & 1, caught)
+  var landed = @get(:stars_hit) | stars_from(@get(:stars_y), missed_y)
+  proof if is_sane { begins_pending(self, before, progress, timing, landed) }
+  spec var turns = 0
+  while landed != 0 {
+    invariant @keeps_the_rest(before)
+    invariant if is_sane { cost.steps() <= turns }
+    invariant if is_sane {
+      @can_land(timing, progress, turns)
+        and @point(progress).is_pending(start, timing, timer, turns)
+        and are_yet_to_land(landed, start.game, turns)
+    }
+
+    spec pending = @point(progress)
+    star = landed.bit_width() / 8
+    proof if is_sane {
+      takes_the_highest_star(landed, start.game, turns)
+      skips_falling_stars(pending, start, timing, timer, turns, 2 - star)
+      lands_in_turn(pending, start, timing, timer, star)
+    }
+
+    landed ^= 1 << (8 * star)
+    @land_star(timing, edit progress, star)
+    spec turns = 3 - star
   }
 
-  prove if only_fall { landed == 0 }
-  spec var turns = 0
-  spec fell = self
-  while landed != 0 {
-    invariant @keeps_all_but_landings(before)
-    invariant if is_sound { cost.steps() <= turns }
-    invariant if only_fall { landed == 0 and self == fell and progress == old progress }
-    invariant if is_sound {
-      0 <= turns <= 3
-        and @is_in_tune(timing)
-        and 0 <= progress.cycle <= 32 + 64 * turns
-        and 0 <= progress.sound_lines <= line_of(progress.cycle + turns * falling_cycles) + 1
-        and are_below(@get(:stars_x), 64)
-        and is_left_to_land(@get(:stars_y), landed, turns)
-    }
-
-    star = landed.bit_width() / 8
-    proof if is_sound { takes_the_highest_star(@get(:stars_y), landed, turns) }
-    landed ^= 1 << (8 * star)
-    spec turns = 3 - star
-
-    waited = (2 - star) * falling_cycles
-    progress.cycle += waited
-    if (caught >> (8 * star)) & 1 != 0 {
-      @score_catch(timing, edit progress)
-    } else {
-      @set(:streak, 0)
-      progress.cycle += 11
-    }
-
-    @new_star(star, read_timer(@get(:timer_count), timing, progress.cycle))
-    progress.cycle += 11 - waited - falling_cycles
+  proof if is_sane {
+    skips_falling_stars(@point(progress), start, timing, timer, turns, 3)
+    ends_pending(@point(progress), start, timing, timer)
   }
 
   progress.cycle += 3 * falling_cycles
 }
 
-inline fn State.score_catch(edit self, timing: Timing, edit progress: Progress) {
-  spec began = old progress
-  claim @keeps_all_but(old self, [:streak, :score, :sound_pitch] + fading_cells())
-  claim began.cycle < progress.cycle <= began.cycle + 31
-  claim 0 <= progress.sound_lines - 1 <= line_of(progress.cycle) or began.cycle < 0
-  claim if (old self).is_in_tune(timing) and began.sound_lines <= line_of(began.cycle) + 1 {
-    @is_in_tune(timing)
+// Only the cycles that a star takes beyond a falling one's are added to the progress.
+inline fn State.land_star(edit self, timing: Timing, edit progress: Progress, star: Int) {
+  spec before = old self
+  claim @keeps_the_rest(before)
+  claim if 0 <= star < 3 and before.can_land(timing, old progress, 2 - star) {
+    @can_land(timing, progress, 3 - star)
+      and @point(progress)
+        == before.point(old progress).after_landing(timing, before.get(:timer_count), star)
   }
+
+  spec is_sane = 0 <= star < 3 and before.can_land(timing, old progress, 2 - star)
+  waited = (2 - star) * falling_cycles
+  progress.cycle += waited
+  spec began = @point(progress)
+  prove if is_sane { began.game.star(star).hit == byte_of(@get(:stars_hit), star) } by {
+    unfold @named()
+  }
+
+  if @star(:stars_hit, star) != 0 {
+    @score_catch(timing, edit progress)
+  } else {
+    @set(:streak, 0)
+    prove @game(0) == Game { ..before.game(0), streak: 0 } and @has_the_sound_of(before)
+    progress.cycle += 11
+  }
+
+  spec ready = began.up_to_the_timer(timing, began.game.star(star).hit != 0)
+  prove if is_sane {
+    @game(progress.sound_lines) == ready.game and progress.cycle == ready.cycle
+  }
+
+  prove if is_sane {
+    is_byte(timer_reads(before.get(:timer_count), timing, ready.cycle))
+      and ready.game.seed == began.game.seed
+  }
+
+  @new_star(star, read_timer(@get(:timer_count), timing, progress.cycle))
+  progress.cycle += 11 - waited - falling_cycles
+}
+
+inline fn State.score_catch(edit self, timing: Timing, edit progress: Progress) {
+  spec before = old self
+  spec began = old progress
+  claim @keeps_the_rest(before)
+  claim if before.is_in_tune(timing)
+      and 0 <= began.sound_lines <= line_of(began.cycle) + 1
+      and 0 <= began.cycle < 1000 {
+    @is_in_tune(timing) and @point(progress) == before.point(began).caught(timing)
+  }
+
+  carries = @add_to_score()
+  progress.cycle += 11 + timing.get(:multiply_cycles) + Int(carries)
+  @catch_sound_up(timing, edit progress, line_of(progress.cycle) + 1)
+  spec heard = @game(0)
+  @set(:sound_pitch, @get(:streak) + 20)
+  prove @game(0)
+    == Game { ..heard, sound: Sound { ..heard.sound, pitch: (heard.streak + 20) % 256 } }
+
+  progress.cycle += 2
+  @catch_sound_up(timing, edit progress, line_of(progress.cycle) + 1)
+  spec pitched = @game(0)
+  @set(:sound_volume, 15)
+  prove @game(0) == Game { ..pitched, sound: Sound { ..pitched.sound, volume: 15 } }
+  prove @get(:cpu_carry) == before.get(:cpu_carry)
+  progress.cycle += 1
+}
+
+// Returns whether the score's low byte carries.
+inline fn State.add_to_score(edit self) -> Bool {
+  spec counted = Game { ..(old self).game(0), streak: ((old self).game(0).streak + 1) % 256 }
+  claim @keeps_all_but(old self, [:streak, :score])
+  claim @game(0) == counted.scored() and Int(result) == counted.score_carry()
 
   @set(:streak, @get(:streak) + 1)
   points = (5 * @get(:streak)) & 255
   carries = (@get(:score) & 255) + points > 255
   @set(:score, @get(:score) + points)
-
-  progress.cycle += 11 + timing.get(:multiply_cycles) + Int(carries)
-  @catch_sound_up(timing, edit progress, line_of(progress.cycle) + 1)
-  @set(:sound_pitch, @get(:streak) + 20)
-
-  progress.cycle += 2
-  @catch_sound_up(timing, edit progress, line_of(progress.cycle) + 1)
-  @set(:sound_volume, 15)
-  progress.cycle += 1
+  carries
 }
 
 inline fn State.catch_sound_up(edit self, timing: Timing, edit progress: Progress, lines: Int) {
-  spec note = (old self).note(timing)
   spec start = (old progress).sound_lines
   claim @keeps_all_but(old self, fading_cells())
-  claim progress.cycle == (old progress).cycle and progress.sound_lines == lines
-  claim if (old self).is_silent() { self == old self }
-  claim if (old self).is_in_tune(timing) and start <= lines {
-    @is_in_tune(timing) and @note(timing) == note.after(lines - start)
+  claim progress == Progress { ..old progress, sound_lines: lines }
+  claim if (old self).is_in_tune(timing) and 0 <= start <= lines <= lines_per_frame {
+    @is_in_tune(timing) and @game(lines) == (old self).game(start).caught_up(timing, lines)
   }
 
-  claim if (old self).is_in_tune(timing) and start == 0 and lines == lines_per_frame {
-    @has_samples_of(note, timing)
-  }
-
+  proof if @is_silent() { silence_plays_nothing(@sound(), timing, start, lines) }
   if not @is_silent() { @play_sound(timing, progress.sound_lines, lines) }
   progress.sound_lines = lines
 }
 
 inline fn State.new_star(edit self, star: Int, timer: Int) {
   claim @keeps_all_but(old self, [:seed, :stars_x, :stars_y, :cpu_carry])
-  claim if 0 <= star < 3 and are_below((old self).get(:stars_x), 64) {
-    are_below(@get(:stars_x), 64)
-  }
-
-  claim if 0 <= star < 3 {
-    every other in 0..3 {
-      if other == star {
-        byte_of(@get(:stars_y), star) < 8
-      } else {
-        byte_of(@get(:stars_y), other) == byte_of((old self).get(:stars_y), other)
-      }
-    }
+  spec seed = (old self).get(:seed)
+  claim if 0 <= star < 3 and is_byte(timer) {
+    @game(0) == (old self).game(0).with_new_star(star, seed_sum(timer, seed))
+      and @get(:cpu_carry) == Int(star != 0 or seed_sum(timer, seed) > 255)
   }
 
   sum = (timer ^ @get(:seed)) + 77
@@ -416,7 +471,7 @@ inline fn State.new_star(edit self, star: Int, timer: Int) {
 
 inline fn State.show_bar(edit self) {
   claim @keeps_all_but(old self, [:bar, :cpu_carry])
-  claim @get(:bar) == bar_of(@get(:streak))
+  claim @game(0) == Game { ..(old self).game(0), bar: bar_of(@get(:streak)) }
   claim @get(:cpu_carry)
     == if @get(:streak) == 0 { (old self).get(:cpu_carry) } else { Int(@get(:streak) > 8) }
 
@@ -433,7 +488,8 @@ inline fn State.draw(edit self, timing: Timing, start: Int) {
     :stars_shown_y,
     :paddle_shown_x,
   ])
-  claim if start + 19 < first_drawn_cycle { @is_drawn() }
+  claim @game(0) == (old self).game(0).drawn(timing, start)
+  claim @get(:cpu_a) == @get(:paddle_x) and @get(:cpu_zero) == Int(@get(:paddle_x) == 0)
 
   paddle_x = @get(:paddle_x)
   @set(:cpu_a, paddle_x)
@@ -449,6 +505,15 @@ inline fn State.draw(edit self, timing: Timing, start: Int) {
 
   for star in 0..3 {
     invariant @keeps_all_but(old self, [:cpu_a, :cpu_zero, :stars_shown_x, :stars_shown_y])
+    invariant @get(:cpu_a) == paddle_x and @get(:cpu_zero) == Int(paddle_x == 0)
+    invariant every other in 0..3 {
+      @star_of(other)
+        == if other < star {
+          (old self).star_of(other).drawn(timing, start + 6 * (2 - other))
+        } else {
+          (old self).star_of(other)
+        }
+    }
 
     cycle = start + 6 * (2 - star)
     if not is_locked(timing, cycle + 1) { @set_star(:stars_shown_x, star, @star(:stars_x, star)) }
@@ -468,7 +533,15 @@ inline fn State.stars_over_paddle(self) -> Int {
   claim if are_below(@get(:stars_shown_x), 64)
       and are_below(@get(:stars_shown_y), missed_y)
       and @get(:paddle_shown_x) <= rightmost_paddle {
-    (result != 0) == any_touch(@get(:stars_shown_x), @get(:stars_shown_y), @get(:paddle_shown_x))
+    every star in 0..3 {
+      byte_of(result, star) == Int(
+        touches(
+          byte_of(@get(:stars_shown_x), star),
+          byte_of(@get(:stars_shown_y), star),
+          @get(:paddle_shown_x),
+        )
+      )
+    }
   }
 
   right_pixels = @get(:stars_shown_x) + each_star
@@ -482,6 +555,8 @@ inline fn line_of(cycle: Int) -> Int { cycle.floor_div(cycles_per_line) }
 
 // What `load timer_count` gives at a cycle of a frame that began with this count.
 inline fn read_timer(began: Int, timing: Timing, cycle: Int) -> Int {
+  claim if cycle >= 0 { result == timer_reads(began, timing, cycle) }
+
   count = began + max(line_of(cycle) + 1 - timing.get(:timer_rest_lines), 0)
   if count < 256 { return count }
   is_reloading = count == 256 and cycle % cycles_per_line < timing.get(:timer_reload_cycles)

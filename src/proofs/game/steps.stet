@@ -197,12 +197,19 @@ spec fn Point.moved(self, timing: Timing, timer: Int, star: Int) -> Point {
     return Point { game: fallen, cycle: @cycle + falling_cycles, carry: true }
   }
 
-  landed = if @game.star(star).hit == 0 {
-    Point { ..self, game: Game { ..fallen, streak: 0 }, cycle: @cycle + 11 }
-  } else {
-    Point { ..self, game: @game.unhit(star) }.caught(timing)
-  }
+  is_caught = @game.star(star).hit != 0
+  Point { ..self, game: if is_caught { @game.unhit(star) } else { fallen } }.landed(
+    timing, timer, star, is_caught,
+  )
+}
 
+spec fn Point.up_to_the_timer(self, timing: Timing, is_caught: Bool) -> Point {
+  if is_caught { return @caught(timing) }
+  Point { ..self, game: Game { ..@game, streak: 0 }, cycle: @cycle + 11 }
+}
+
+spec fn Point.landed(self, timing: Timing, timer: Int, star: Int, is_caught: Bool) -> Point {
+  landed = @up_to_the_timer(timing, is_caught)
   sum = seed_sum(timer_reads(timer, timing, landed.cycle), @game.seed)
   Point { game: landed.game.with_new_star(star, sum), cycle: landed.cycle + 11, carry: sum > 255 }
 }
