@@ -71,3 +71,26 @@ pub spec fn Course.is_played(self, timing: Timing, recording: Recording, first: 
     and @follows(timing, recording, first)
     and @passes(played(timing, recording, first), 0)
 }
+
+// After each frame of play, the translation has the bytes that the instructions lead to.
+pub proof fn translating_is_running(machine: Machine, recording: Recording, frames: Int) {
+  require machine.program.rom == game.rom,
+    can_play(machine.timing, recording),
+    0 <= frames <= recording.frames
+  claim played(machine.timing, recording, frames).is_in(after_frames(machine, recording, frames))
+
+  unfold after_frames(machine, recording, frames)
+  if frames == 0 {
+    begins_blank(after_frames(machine, recording, 0))
+  } else {
+    translating_is_running(machine, recording, frames - 1)
+    plays_a_frame(machine.timing, recording, frames - 1)
+    runs_as_translated(
+      machine,
+      after_frames(machine, recording, frames - 1),
+      played(machine.timing, recording, frames - 1),
+      played(machine.timing, recording, frames),
+      recording.buttons_at(frames - 1),
+    )
+  }
+}

@@ -2,11 +2,22 @@
 // and the claims about which cycle is first are in its terms.
 part proofs/rules
 
-import ./layout { Part, Register }
+import ./layout { Part, Register, memory_size }
 import ./machine { Machine, Writer }
 import ./program { Instruction }
-import ./recording { Buttons }
-import ./timing { Timing, blank_lines, cycles_per_line, lines_per_frame }
+import ./recording { Buttons, Recording }
+import ./timing { Timing, blank_lines, cycles_per_frame, cycles_per_line, lines_per_frame }
+
+// The memory after so many of a recording's frames, from power-on.
+pub spec fn after_frames(machine: Machine, recording: Recording, frames: Int) -> [u8] {
+  opaque
+
+  claim result.size == memory_size
+
+  if frames <= 0 { return repeated_byte(0, memory_size) }
+  before = after_frames(machine, recording, frames - 1)
+  after_cycles(machine, before, recording.buttons_at(frames - 1), cycles_per_frame)
+}
 
 // The memory after so many of a frame's cycles.
 pub spec fn after_cycles(machine: Machine, bytes: [u8], buttons: Buttons, cycles: Int) -> [u8] {

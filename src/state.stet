@@ -4,16 +4,26 @@
 // and all but two of the samples.
 part course, playing, quiet, skimming, sound, translation
 part proofs/cells, proofs/course, proofs/frame, proofs/gliding, proofs/landing, proofs/sound
-part proofs/game/instructions, proofs/game/steps, proofs/game/translated, proofs/game/world
+part proofs/game/bytes
+part proofs/game/instructions
+part proofs/game/steps
+part proofs/game/translated
+part proofs/game/world
 
 import cost
 import ./cosmetic { Cosmetic }
 import ./game { game }
-import ./layout { Address }
+import ./layout { Address, Register, memory_size }
+import ./machine { Machine }
 import ./memory { Memory }
 import ./program { Instruction, Program }
 import ./recording { Button, Buttons, Cursor, Recording }
-import ./rules { Cpu, is_out_of_reach }
+import ./rules {
+  Cpu, after_cycles, after_devices, after_frames, after_pad, after_processor, after_sound,
+  after_timer, after_video, cpu_in, draws_only_its_row, is_out_of_reach, next_cpu, next_memory,
+  notes_only_hits, operand, peek, pixels_in, pixels_of, poke, shape_at, video_keeps_to_itself,
+  with_cpu, with_hits,
+}
 import ./timing {
   ScanLine, Timing, blank_lines, cycles_per_frame, cycles_per_line, lines_per_frame,
 }
@@ -144,6 +154,36 @@ pub spec fn State.is_mask_of(self, cosmetic: Cosmetic) -> Bool {
       @byte(cell, at) == if cosmetic.has(Address(cell.address + at)) { 0 } else { 255 }
     }
   }
+}
+
+// The memory has this state's bytes, and the rest of it is 0 or is left out.
+pub spec fn State.is_in(self, bytes: [u8]) -> Bool {
+  opaque
+  bytes.size == memory_size and every address in 0..memory_size {
+    is_left_out(address) or peek(bytes, address) == @byte_at(address)
+  }
+}
+
+spec fn State.byte_at(self, address: Int) -> Int {
+  opaque
+  cell = cell_at(address) else return 0
+  @byte(cell, address - cell.address)
+}
+
+spec fn cell_at(address: Int) -> Cell? {
+  opaque
+
+  claim if result is some(cell) { cell.address <= address < cell.address + cell.size }
+  claim every cell: Cell {
+    if cell.address <= address < cell.address + cell.size { result == cell }
+  }
+
+  Cell.all.first_where(cell => cell.address <= address < cell.address + cell.size)
+}
+
+// The samples that the game doesn't read, the screen and the meter.
+pub spec fn is_left_out(address: Int) -> Bool {
+  address is 0x0340..=0x037f | 0x0500..=0x06df | 0x1010 and address is not 0x0348 | 0x0360
 }
 
 pub fn State.each_byte(self, visit: fn(Address, u8)) {

@@ -52,7 +52,7 @@ pub proof fn plays_a_frame(timing: Timing, recording: Recording, frame: Int) {
   spec after = played(timing, recording, frame + 1)
   spec buttons = recording.buttons_at(frame)
   claim before.after_frame(timing, buttons) == after
-  claim after.is_next(before, timing, buttons)
+  claim after.is_next(before, timing, buttons) and after.is_translated_from(before, timing, buttons)
 
   unfold can_play(timing, recording)
   unfold played(timing, recording, frame + 1)

@@ -147,6 +147,7 @@ proof fn stalls(play: Play, cycle: Int, cycles: Int) {
   spec world = play.at(cycle)
 
   require cycle > 0, not world.cpu.is_halted, 0 <= cycles <= world.cpu.stall
+  require cycle + cycles < 1900, world.game.is_set_up()
 
   claim play.at(cycle + cycles)
     == World { ..world, cpu: Cpu { ..world.cpu, stall: world.cpu.stall - cycles } }
@@ -347,7 +348,7 @@ proof fn draws_a_star(play: Play, cycle: Int, now: Game, star: Int) {
 }
 
 proof fn stays_halted(play: Play, cycle: Int, end: Int) {
-  require 0 < cycle <= end, play.at(cycle).cpu.is_halted
+  require 0 < cycle <= end, play.at(cycle).cpu.is_halted, play.at(cycle).game.is_set_up()
   claim play.at(end) == play.at(cycle)
   decreases end - cycle
 
@@ -380,7 +381,7 @@ proof fn draws(play: Play, before: Point) {
 }
 
 // A frame's instructions do what the steps say.
-pub proof fn plays_the_steps(play: Play, now: Game) {
+proof fn plays_the_steps(play: Play, now: Game) {
   spec seen = play.buttons_after(1)
 
   require play.is_at(0, 19, now), now.is_sane(), play.is_sane()
@@ -432,7 +433,7 @@ proof fn places_a_star(play: Play, cycle: Int, now: Game, star: Int) {
   runs(play, cycle + 8, 17)
 }
 
-pub proof fn powers_on(play: Play) {
+proof fn powers_on(play: Play) {
   require play.is_at(0, 0, blank_game()), play.timer == 0
   claim play.at(cycles_per_frame) == halted(new_game(), 0xc0, true, false)
 

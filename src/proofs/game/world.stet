@@ -251,9 +251,11 @@ spec fn Play.at(self, cycles: Int) -> World {
 
   if cycles <= 0 { return @began }
   world = @at(cycles - 1)
-  if world.cpu.is_halted and cycles > 1 { return world }
+  is_lost = world.is_lost or not world.game.is_set_up()
+  if world.cpu.is_halted and cycles > 1 { return World { ..world, is_lost } }
   if world.cpu.stall > 0 {
-    return World { ..world, cpu: Cpu { ..world.cpu, stall: world.cpu.stall - 1, is_halted: false } }
+    cpu = Cpu { ..world.cpu, stall: world.cpu.stall - 1, is_halted: false }
+    return World { ..world, cpu, is_lost: is_lost or cycles > paddle_line * cycles_per_line }
   }
 
   @executed(world, game.rom[world.cpu.pc.floor_mod(256)], cycles - 1)
