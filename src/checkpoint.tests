@@ -1,8 +1,6 @@
 import random
 import ./checking { Pace, check }
-import ./game { game }
 import ./plain { PlainMachine, random_session, random_setup }
-import ./recording { Recording }
 import ./timing { Timing }
 
 fn expect_every_byte(setup: Setup, recording: Recording, pace: Pace) {
@@ -15,7 +13,7 @@ fn expect_every_byte(setup: Setup, recording: Recording, pace: Pace) {
     }
   }
 
-  restored = whole_memories(setup, checked.previous, checked.pair)
+  restored = whole_memories(setup, checked)
   expect restored.0.bytes == a.bytes and restored.0.checkpoint == a.bytes
   expect restored.1.bytes == b.bytes and restored.1.checkpoint == b.bytes
 }

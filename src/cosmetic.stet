@@ -15,6 +15,10 @@ pub fn Cosmetic.has(self, address: Address) -> Bool {
   @spans.any(span => span.first <= address <= span.last)
 }
 
+pub fn Cosmetic.has_all(self, span: Span) -> Bool {
+  every address in Int(span.first)..Int(span.last) + 1 { @has(Address(address)) }
+}
+
 // Every byte below `end` is cosmetic, or is the same in both.
 pub spec fn Cosmetic.match_below(self, a: [u8], b: [u8], end: Int) -> Bool {
   a.size == b.size

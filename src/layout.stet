@@ -41,6 +41,10 @@ pub table Register | address: Address | size: Size | is_cosmetic: Bool {
   screen           | 0x0500           | 480        | true  // 60 rows of 64 pixels
 }
 
+pub fn Register.span(self) -> Span {
+  Span { first: @address, last: Address(@address + @size - 1) }
+}
+
 pub fn part_at(address: Address) -> Part {
   Part.all.first_where(part => address <= part.last) else panic("the parts cover all of memory")
 }
@@ -51,7 +55,7 @@ pub data Symbol { name: Text, span: Span, is_cosmetic: Bool }
 pub fn register_symbols() -> List<Symbol> {
   Register.all.map(register => Symbol {
     name: register.name,
-    span: Span { first: register.address, last: Address(register.address + register.size - 1) },
+    span: register.span(),
     is_cosmetic: register.is_cosmetic,
   })
 }

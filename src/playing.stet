@@ -94,3 +94,48 @@ pub proof fn translating_is_running(machine: Machine, recording: Recording, fram
     )
   }
 }
+
+// A frame that's run from just a State's bytes ends with every byte of the real machine's.
+pub proof fn one_frame_restores_the_rest(
+  machine: Machine,
+  recording: Recording,
+  frame: Int,
+  bytes: [u8],
+) {
+  spec state = played(machine.timing, recording, frame)
+  spec buttons = recording.buttons_at(frame)
+
+  require machine.program.rom == game.rom,
+    can_play(machine.timing, recording),
+    0 <= frame < recording.frames
+  require state.is_all_of(bytes)
+
+  claim after_cycles(machine, bytes, buttons, cycles_per_frame)
+    == after_frames(machine, recording, frame + 1)
+  claim played(machine.timing, recording, frame + 1).buttons() == buttons
+
+  spec real = after_frames(machine, recording, frame)
+  unfold after_frames(machine, recording, frame + 1)
+  plays_a_frame(machine.timing, recording, frame)
+  if frame == 0 {
+    is_blank()
+    unfold after_frames(machine, recording, 0)
+    prove every address in 0..memory_size { peek(bytes, address) == 0 } by {
+      names_each_byte(state, address)
+    }
+
+    prove bytes == real
+  } else {
+    plays_a_frame(machine.timing, recording, frame - 1)
+    translating_is_running(machine, recording, frame)
+    unfold state.is_in(bytes)
+    rewrites_every_byte(
+      machine,
+      bytes,
+      real,
+      state,
+      played(machine.timing, recording, frame + 1),
+      buttons,
+    )
+  }
+}

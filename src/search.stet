@@ -67,7 +67,7 @@ fn conclude_translated(setup: Setup, recording: Recording, checked: Checked) -> 
     result.is_true(setup, recording)
   }
 
-  Checked { pair, previous, cursor: _, bytes_summed, alarm } = checked
+  Checked { pair, previous: _, cursor: _, bytes_summed, alarm } = checked
   proof masks_compare_bytes(pair.a, pair.b, setup.compared, setup.cosmetic)
   if not pair.a.matches(pair.b, setup.compared) { return start_again(setup, recording) }
 
@@ -78,7 +78,7 @@ fn conclude_translated(setup: Setup, recording: Recording, checked: Checked) -> 
   }
 
   proof same_bytes_have_the_same_sums(setup, recording, pair.frames + 1)
-  var (a, b) = whole_memories(setup, previous, pair)
+  var (a, b) = whole_memories(setup, checked)
   damage = damage_in_frame(setup, edit a, edit b, found.buttons)
 
   // The trees may have missed a byte, if its checksum cancelled another's, but can't have added

@@ -4,11 +4,8 @@
 // and all but two of the samples.
 part course, playing, quiet, skimming, sound, translation
 part proofs/cells, proofs/course, proofs/frame, proofs/gliding, proofs/landing, proofs/sound
-part proofs/game/bytes
-part proofs/game/instructions
-part proofs/game/steps
-part proofs/game/translated
-part proofs/game/world
+part proofs/game/bytes, proofs/game/instructions, proofs/game/left_out, proofs/game/steps
+part proofs/game/translated, proofs/game/world
 
 import cost
 import ./cosmetic { Cosmetic }
@@ -22,7 +19,7 @@ import ./rules {
   Cpu, after_cycles, after_devices, after_frames, after_pad, after_processor, after_sound,
   after_timer, after_video, cpu_in, draws_only_its_row, is_out_of_reach, next_cpu, next_memory,
   notes_only_hits, operand, peek, pixels_in, pixels_of, poke, shape_at, video_keeps_to_itself,
-  with_cpu, with_hits,
+  with_cpu, with_hits, with_row,
 }
 import ./timing {
   ScanLine, Timing, blank_lines, cycles_per_frame, cycles_per_line, lines_per_frame,
@@ -186,14 +183,26 @@ pub spec fn is_left_out(address: Int) -> Bool {
   address is 0x0340..=0x037f | 0x0500..=0x06df | 0x1010 and address is not 0x0348 | 0x0360
 }
 
-pub fn State.each_byte(self, visit: fn(Address, u8)) {
-  for cell in Cell.all {
-    for at in 0..cell.size { visit(Address(cell.address + at), @byte(cell, at)) }
+// Fills in a memory that's all zeros.
+pub fn State.copy_to(self, edit memory: Memory) {
+  claim memory.checkpoint == old memory.checkpoint
+  claim if old memory.bytes == repeated_byte(0, memory_size) { @is_all_of(memory.bytes) }
+
+  for done, cell in Cell.all {
+    invariant @has_copied(old memory.bytes, memory.bytes, done, 0)
+
+    for at in 0..cell.size {
+      invariant @has_copied(old memory.bytes, memory.bytes, done, at)
+
+      memory.write(Address(cell.address + at), @byte(cell, at))
+    }
   }
 }
 
-pub fn State.copy_to(self, edit memory: Memory) {
-  @each_byte((address, byte) => memory.write(address, byte))
+// The memory has this state's bytes, and all the rest of it is 0.
+pub spec fn State.is_all_of(self, bytes: [u8]) -> Bool {
+  bytes.size == memory_size
+    and every address in 0..memory_size { peek(bytes, address) == @byte_at(address) }
 }
 
 // Makes each byte from its address.
@@ -228,15 +237,4 @@ pub fn State.of(byte_at: fn(Address) -> u8) -> State {
   }
 
   state
-}
-
-test "cells don't overlap, in the words or in memory" {
-  var taken = State {}, addresses = Set<Address>()
-  for cell in Cell.all {
-    expect taken.get(cell) == 0
-    taken.set(cell, -1)
-  }
-
-  taken.each_byte((address, _) => addresses.add(address))
-  expect addresses.size == Cell.all.sum(cell => cell.size)
 }

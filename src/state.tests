@@ -9,12 +9,33 @@ import ./timing { cycles_per_frame }
 const source: Str = embed "game.asm"
 const meter = Span { first: meter_address, last: meter_address }
 const samples = Span { first: 0x340, last: 0x37f }
+const screen = Span { first: 0x500, last: 0x6df }
+
+fn State.each_byte(self, visit: fn(Address, u8)) {
+  for cell in Cell.all {
+    for at in 0..cell.size { visit(Address(cell.address + at), @byte(cell, at)) }
+  }
+}
+
+test "cells don't overlap, in the words or in memory" {
+  var taken = State {}, addresses = Set<Address>()
+  for cell in Cell.all {
+    expect taken.get(cell) == 0
+    taken.set(cell, -1)
+  }
+
+  taken.each_byte((address, _) => addresses.add(address))
+  expect addresses.size == Cell.all.sum(cell => cell.size)
+}
 
 test "the built-in game is the one that was translated, and an edited one isn't" {
   expect fingerprint(game) == rom_fingerprint
-  cosmetic = Cosmetic([meter, samples])
+  cosmetic = Cosmetic([meter, samples, screen])
   expect is_translated(game, cosmetic)
-  expect not is_translated(game, Cosmetic(each([meter], [samples])))
+  expect not is_translated(
+    game,
+    Cosmetic(each([meter, samples], [meter, screen], [samples, screen])),
+  )
   expect not is_translated(assemble(source.replace("add #77", "add #78")), cosmetic)
 }
 

@@ -2,13 +2,14 @@
 part proofs/stepping
 
 import ./cosmetic { Cosmetic }
+import ./game { game }
 import ./layout { Address, Part, Span, memory_size }
 import ./machine { Machine, Writer, next_instruction }
 import ./memory { Memory, only_touched_bytes_change }
 import ./program { Program }
 import ./recording { Buttons }
 import ./rules { after_cycle, after_cycles, after_turn, cpu_in, idles, peek }
-import ./state { State, is_translated, masks_the_samples }
+import ./state { State, hides_the_rest, is_translated, masks_the_samples }
 import ./timing { Cycle, Timing, cycles_per_frame, cycles_per_line }
 
 // The two machines to compare.
@@ -21,7 +22,12 @@ pub type Setup {
   pub readonly compared: State,
 }
   claim @compared.is_mask_of(@cosmetic)
-  claim if @is_translated { @compared.has_no_samples() }
+  claim if @is_translated {
+    @a.program.rom == game.rom
+      and @b.program.rom == game.rom
+      and hides_the_rest(@cosmetic)
+      and @compared.has_no_samples()
+  }
 
 // Gives two machines the same program, with its cosmetic memory and any more.
 pub fn Setup.new(program: Program, a: Timing, b: Timing, more_cosmetic: [Span] = []) -> Setup {

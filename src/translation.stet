@@ -10,14 +10,22 @@ const rom_fingerprint: u64 = 0x4f7f_0f38_0376_61cd
 const meter_address = 0x1010
 
 pub fn is_translated(program: Program, cosmetic: Cosmetic) -> Bool {
-  claim if result {
-    cosmetic.has(Cell.shake_sample.address) and cosmetic.has(Cell.meter_sample.address)
-  }
+  claim if result { program.rom == game.rom and hides_the_rest(cosmetic) }
 
-  fingerprint(program) == rom_fingerprint
+  program.rom == game.rom
+    and fingerprint(program) == rom_fingerprint
+    and cosmetic.has_all(Register.samples.span())
+    and cosmetic.has_all(Register.screen.span())
     and cosmetic.has(meter_address)
-    and cosmetic.has(Cell.shake_sample.address)
+}
+
+// What a State leaves out is cosmetic, and so are its two samples.
+pub spec fn hides_the_rest(cosmetic: Cosmetic) -> Bool {
+  cosmetic.has(Cell.shake_sample.address)
     and cosmetic.has(Cell.meter_sample.address)
+    and every address in 0..memory_size {
+      not is_left_out(address) or cosmetic.has(Address(address))
+    }
 }
 
 fn fingerprint(program: Program) -> u64 {

@@ -37,7 +37,13 @@ fn plain_checksum(state: State) -> u64 {
 
 fn bytes_of(state: State) -> List<(Address, u8)> {
   var bytes = List<(Address, u8)>()
-  state.each_byte((address, byte) => if address != 0x100e { bytes.push((address, byte)) })
+  for cell in Cell.all {
+    if cell is :seed { continue }
+    for at in 0..cell.size {
+      bytes.push((Address(cell.address + at), state.byte(cell, at)))
+    }
+  }
+
   bytes.sorted()
 }
 

@@ -141,3 +141,15 @@ pub proof fn masks_the_samples(compared: State, cosmetic: Cosmetic) {
 
   cells_make_words(compared)
 }
+
+// So many whole cells have been copied, and so many bytes of the next.
+spec fn State.has_copied(self, before: [u8], bytes: [u8], cells: Int, count: Int) -> Bool {
+  bytes.size == before.size and every address in 0..bytes.size {
+    if cell_at(address) is some(cell)
+        and (Int(cell) < cells or Int(cell) == cells and address < cell.address + count) {
+      bytes[address] == @byte(cell, address - cell.address)
+    } else {
+      bytes[address] == before[address]
+    }
+  }
+}
