@@ -139,3 +139,38 @@ pub proof fn one_frame_restores_the_rest(
     )
   }
 }
+
+// Comparing two States compares the two whole machines.
+pub proof fn states_stand_for_memories(
+  a: State,
+  b: State,
+  in_a: [u8],
+  in_b: [u8],
+  cosmetic: Cosmetic,
+) {
+  require a.is_in(in_a), b.is_in(in_b), hides_the_rest(cosmetic)
+  claim a.has_same_bytes(b, cosmetic) == cosmetic.match_below(in_a, in_b, memory_size)
+
+  unfold a.is_in(in_a)
+  unfold b.is_in(in_b)
+  if a.has_same_bytes(b, cosmetic) {
+    prove every at in 0..memory_size {
+      cosmetic.has(Address(at)) or peek(in_a, at) == peek(in_b, at)
+    } by {
+      unfold a.byte_at(at)
+      unfold b.byte_at(at)
+    }
+  }
+
+  if cosmetic.match_below(in_a, in_b, memory_size) {
+    prove every cell: Cell {
+      every at in 0..cell.size {
+        cosmetic.has(Address(cell.address + at)) or a.byte(cell, at) == b.byte(cell, at)
+      }
+    } by {
+      names_a_byte(a, cell, at)
+      unfold a.byte_at(cell.address + at)
+      unfold b.byte_at(cell.address + at)
+    }
+  }
+}

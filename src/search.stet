@@ -1,15 +1,18 @@
 // Plays a recording on two machines, and finds the first frame that they end differently.
+part proofs/search
+
 import cost
-import ./checking { Checked, can_check, check, sums_agree }
+import ./checking { Alarm, Checked, can_check, check, sums_agree }
 import ./checkpoint { whole_memories }
 import ./checksums { Tree, cosmetic_bytes_raise_no_alarm }
 import ./cosmetic { Cosmetic }
 import ./layout { Address, memory_size }
 import ./machine { Machine }
 import ./memory { Memory }
-import ./recording { Buttons, Recording }
-import ./state { masks_compare_bytes, played }
-import ./stepping { Setup, Split, first_and_lasting }
+import ./recording { Buttons, Cursor, Recording }
+import ./rules { after_cycles, after_frames }
+import ./state { masks_compare_bytes, states_stand_for_memories, translating_is_running }
+import ./stepping { Frame, Setup, Split, first_and_lasting }
 import ./timing { cycles_per_frame }
 
 pub data Desync {
@@ -29,97 +32,139 @@ pub data Outcome {
 }
 
 pub fn search(setup: Setup, recording: Recording) -> Outcome {
-  // The interpreter, which has its own claims, only takes over after a missed difference.
-  claim if can_check(setup, recording) { result.is_true(setup, recording) or start_again called }
+  claim if not setup.is_translated { result.is_true(setup, recording) }
+  claim if can_check(setup, recording) {
+    result.is_true(setup, recording) and sums_agree_until(setup, recording, result.frames_agreed())
+  }
 
   if not setup.is_translated { return interpreted_search(setup, recording) }
   conclude_translated(setup, recording, check(setup, recording))
 }
 
-// What the translated game's search promises.
-spec fn Outcome.is_true(self, setup: Setup, recording: Recording) -> Bool {
-  agreed = @desync?.frame else recording.frames
+// The frames before the reported one, or all of them if none is reported.
+spec fn Outcome.frames_agreed(self) -> Int { @desync?.frame else @frames_checked }
 
-  // No frame before the reported one ends with different checksums, and that's the whole recording
-  // if none is reported. After those frames, the machines really have the same bytes.
-  (every frames in 1..agreed + 1 { sums_agree(setup, recording, frames) })
-    and bytes_agree(setup, recording, agreed)
-    and if @desync is some(desync) {
-      // An alarm is never false, and never for cosmetic bytes alone.
-      desync.frame < recording.frames
-        and not bytes_agree(setup, recording, desync.frame + 1)
-        and @frames_checked == desync.frame + 1
-    } else {
-      @frames_checked == recording.frames
-    }
+// What's reported is true of two machines that run each cycle from power-on.
+spec fn Outcome.is_true(self, setup: Setup, recording: Recording) -> Bool {
+  bytes_agree(setup, recording, @frames_agreed()) and match @desync {
+    some(desync) => desync.is_true(setup, recording) and @frames_checked == desync.frame + 1
+    none => @frames_checked == recording.frames
+  }
 }
 
-// After so many frames of play, every byte is cosmetic, or is the same in both machines.
+spec fn Desync.is_true(self, setup: Setup, recording: Recording) -> Bool {
+  @frame < recording.frames
+    and not bytes_agree(setup, recording, @frame + 1)
+    and @describes(frame_of(setup, recording, @frame))
+}
+
+spec fn Desync.describes(self, frame: Frame) -> Bool {
+  frame.has_splits(@first, @lasting)
+    and frame.setup.cosmetic.lists_differences(
+      @damage,
+      frame.in_a(cycles_per_frame),
+      frame.in_b(cycles_per_frame),
+      frame.a.size,
+    )
+}
+
+spec fn frame_of(setup: Setup, recording: Recording, frame: Int) -> Frame {
+  Frame {
+    setup,
+    a: after_frames(setup.a, recording, frame),
+    b: after_frames(setup.b, recording, frame),
+    buttons: recording.buttons_at(frame),
+  }
+}
+
+// After so many frames, every byte is cosmetic or is the same in both machines.
 spec fn bytes_agree(setup: Setup, recording: Recording, frames: Int) -> Bool {
-  played(setup.a.timing, recording, frames)
-    .has_same_bytes(played(setup.b.timing, recording, frames), setup.cosmetic)
+  opaque
+  setup.cosmetic.match_below(
+    after_frames(setup.a, recording, frames),
+    after_frames(setup.b, recording, frames),
+    memory_size,
+  )
+}
+
+// None of these frames ends with different checksums.
+spec fn sums_agree_until(setup: Setup, recording: Recording, end: Int) -> Bool {
+  every frames in 1..end + 1 { sums_agree(setup, recording, frames) }
+}
+
+// The translation's alarm is never false, and never for cosmetic bytes alone. So it's not just that
+// a false one would stop the program when its frame is stepped.
+pub proof fn alarms_are_real(setup: Setup, recording: Recording, checked: Checked) {
+  require can_check(setup, recording), checked.is_right(setup, recording, 0)
+  claim if checked.alarm is not none { not bytes_agree(setup, recording, checked.pair.frames + 1) }
+
+  if checked.alarm is not none { states_tell(setup, recording, checked.pair.frames + 1) }
 }
 
 fn conclude_translated(setup: Setup, recording: Recording, checked: Checked) -> Outcome {
-  spec is_borne_out = checked.pair.a.has_same_bytes(checked.pair.b, setup.cosmetic)
-  claim (start_again called) == not is_borne_out
-  claim if is_borne_out and checked.is_right(setup, recording, 0) {
-    result.is_true(setup, recording)
+  claim (start_again called) == not checked.pair.a.has_same_bytes(checked.pair.b, setup.cosmetic)
+  claim if can_check(setup, recording) and checked.is_right(setup, recording, 0) {
+    result.is_true(setup, recording) and sums_agree_until(setup, recording, result.frames_agreed())
   }
 
+  spec is_sound = can_check(setup, recording) and checked.is_right(setup, recording, 0)
   Checked { pair, previous: _, cursor: _, bytes_summed, alarm } = checked
   proof masks_compare_bytes(pair.a, pair.b, setup.compared, setup.cosmetic)
   if not pair.a.matches(pair.b, setup.compared) { return start_again(setup, recording) }
 
+  proof if is_sound { states_tell(setup, recording, pair.frames) }
   found = alarm else {
     // The scout ends the last leg early if it sees the machines part.
     if pair.frames != recording.frames { panic("the scout went astray") }
     return Outcome { desync: none, frames_checked: pair.frames, bytes_summed }
   }
 
-  proof same_bytes_have_the_same_sums(setup, recording, pair.frames + 1)
   var (a, b) = whole_memories(setup, checked)
-  damage = damage_in_frame(setup, edit a, edit b, found.buttons)
-
-  // The trees may have missed a byte, if its checksum cancelled another's, but can't have added
-  // one.
-  if not found.damage.all(byte => damage.has(byte)) { panic("the translation went astray") }
-  (first, lasting) = first_and_lasting(setup, edit a, edit b, found.buttons)
-  desync = Desync { frame: pair.frames, first, lasting, damage }
+  proof if is_sound { frames_join(setup, recording, pair.frames) }
+  desync = examine(setup, edit a, edit b, pair.frames, found)
   Outcome { desync, frames_checked: pair.frames + 1, bytes_summed }
-}
-
-proof fn same_bytes_have_the_same_sums(setup: Setup, recording: Recording, frames: Int) {
-  claim if bytes_agree(setup, recording, frames) { sums_agree(setup, recording, frames) }
-
-  masks_compare_bytes(
-    played(setup.a.timing, recording, frames),
-    played(setup.b.timing, recording, frames),
-    setup.compared,
-    setup.cosmetic,
-  )
 }
 
 // Different bytes can have the same checksum. If they did, this searches again the slow way.
 fn start_again(setup: Setup, recording: Recording) -> Outcome {
-  conclude(setup, recording, replay(setup, recording, :bytes))
+  claim result.is_true(setup, recording)
+  claim if can_check(setup, recording) {
+    sums_agree_until(setup, recording, result.frames_agreed())
+  }
+
+  played = replay(setup, recording, :bytes)
+  proof if can_check(setup, recording) {
+    prove every frames in 1..played.frames_agreed() + 1 {
+      sums_agree(setup, recording, frames)
+    } by {
+      states_tell(setup, recording, frames)
+    }
+  }
+
+  conclude(setup, recording, played)
 }
 
-// Interprets a frame, lists the bytes that differ when it ends, and goes back to the checkpoint.
-fn damage_in_frame(
-  setup: Setup,
-  edit a: Memory,
-  edit b: Memory,
-  buttons: Buttons,
-) -> List<(Address, u8, u8)> {
-  claim a.bytes == old a.checkpoint and b.bytes == old b.checkpoint
+// Runs the frame that raised an alarm, and then restores the checkpoint before it and steps it.
+fn examine(setup: Setup, edit a: Memory, edit b: Memory, frame: Size, alarm: Alarm) -> Desync {
+  proved require a.checkpoint == a.bytes and b.checkpoint == b.bytes
+  spec examined = Frame { setup, a: old a.bytes, b: old b.bytes, buttons: alarm.buttons }
+  claim result.frame == frame
+  claim if examined.matches_after(0) {
+    result.describes(examined) and not examined.matches_after(cycles_per_frame)
+  }
 
-  setup.a.run(edit a, buttons, 0, cycles_per_frame)
-  setup.b.run(edit b, buttons, 0, cycles_per_frame)
+  setup.a.run(edit a, alarm.buttons, 0, cycles_per_frame)
+  setup.b.run(edit b, alarm.buttons, 0, cycles_per_frame)
   damage = setup.cosmetic.differences(a.bytes, b.bytes)
+
+  // The trees may have missed a byte, if its checksum cancelled another's, but can't have added
+  // one.
+  if not alarm.damage.all(byte => damage.has(byte)) { panic("the checksums went astray") }
+
   a.restore()
   b.restore()
-  damage
+  (first, lasting) = first_and_lasting(setup, edit a, edit b, alarm.buttons)
+  Desync { frame, first, lasting, damage }
 }
 
 // One machine's state in the interpreter. Between frames, its checkpoint is the start of the frame
@@ -130,6 +175,7 @@ fn Replica.new() -> Replica { Replica { memory: Memory(), tree: Tree() } }
 
 fn Replica.run_frame(edit self, machine: Machine, cosmetic: Cosmetic, buttons: Buttons) {
   claim @memory.checkpoint == (old @memory).bytes
+  claim @memory.bytes == after_cycles(machine, (old @memory).bytes, buttons, cycles_per_frame)
   claim if (old self).is_summed(cosmetic) { @is_summed(cosmetic) }
 
   // Besides running the cycles, it only visits the bytes that changed in this frame or the last.
@@ -163,21 +209,44 @@ data Replay {
   alarm: Buttons?,
 }
 
+spec fn Replay.frames_agreed(self) -> Int {
+  if @alarm is none { @frames } else { @frames - 1 }
+}
+
+spec fn Replay.is_played(self, setup: Setup, recording: Recording) -> Bool {
+  @a.memory.bytes == after_frames(setup.a, recording, @frames)
+    and @b.memory.bytes == after_frames(setup.b, recording, @frames)
+    and match @alarm {
+      some(buttons) => 0 < @frames <= recording.frames
+        and buttons == recording.buttons_at(@frames - 1)
+        and @a.memory.checkpoint == after_frames(setup.a, recording, @frames - 1)
+        and @b.memory.checkpoint == after_frames(setup.b, recording, @frames - 1)
+      none => @frames == recording.frames
+    }
+}
+
 fn replay(setup: Setup, recording: Recording, evidence: Evidence) -> Replay {
+  claim result.is_played(setup, recording)
+
   // An alarm is never false, and never for cosmetic bytes alone.
   claim if result.alarm is not none { not result.a.matches(result.b, setup.cosmetic) }
   claim if evidence is :bytes { result.is_borne_out(setup.cosmetic) }
+  claim if evidence is :bytes { bytes_agree_until(setup, recording, result.frames_agreed()) }
 
-  var a = Replica(), b = Replica(), frames: Size = 0
-  for run in recording.runs() {
-    invariant a.is_summed(setup.cosmetic) and b.is_summed(setup.cosmetic)
+  var a = Replica(), b = Replica(), frames: Size = 0, cursor = Cursor()
+  proof begin_alike(setup, recording)
+  while cursor.frame < recording.frames {
+    invariant cursor.frame == frames and recording.has_cursor(cursor)
+    invariant have_played(a, b, setup, recording, frames, evidence)
 
-    for _ in 0..run.frames {
-      invariant a.is_summed(setup.cosmetic) and b.is_summed(setup.cosmetic)
-      invariant evidence is :checksums or a.matches(b, setup.cosmetic)
+    run = recording.next_run(edit cursor, recording.frames)
+    while frames < cursor.frame {
+      invariant cursor.frame - run.frames <= frames <= cursor.frame
+      invariant have_played(a, b, setup, recording, frames, evidence)
 
       a.run_frame(setup.a, setup.cosmetic, run.buttons)
       b.run_frame(setup.b, setup.cosmetic, run.buttons)
+      proof frames_join(setup, recording, frames)
       frames += 1
       if differ(a, b, setup.cosmetic, evidence) {
         return Replay { a, b, frames, alarm: run.buttons }
@@ -216,6 +285,10 @@ spec fn Replay.is_borne_out(self, cosmetic: Cosmetic) -> Bool {
 // Different memories can have the same checksum. If they did, this starts again the slow way.
 fn verified(setup: Setup, recording: Recording, take played: Replay) -> Replay {
   claim result.is_borne_out(setup.cosmetic)
+  claim if played.is_played(setup, recording) { result.is_played(setup, recording) }
+  claim if played.is_borne_out(setup.cosmetic) {
+    result.frames == played.frames and result.alarm == played.alarm
+  }
 
   missed = if played.alarm is none {
     setup.cosmetic.first_difference(played.a.memory.bytes, played.b.memory.bytes)
@@ -227,12 +300,23 @@ fn verified(setup: Setup, recording: Recording, take played: Replay) -> Replay {
 }
 
 fn interpreted_search(setup: Setup, recording: Recording) -> Outcome {
+  claim result.is_true(setup, recording)
+
   conclude(setup, recording, replay(setup, recording, :checksums))
 }
 
 fn conclude(setup: Setup, recording: Recording, take by_checksums: Replay) -> Outcome {
+  claim if by_checksums.is_played(setup, recording) { result.is_true(setup, recording) }
+  claim if by_checksums.is_borne_out(setup.cosmetic) {
+    result.frames_agreed() == by_checksums.frames_agreed()
+  }
+
   var played = verified(setup, recording, by_checksums)
   bytes_summed = played.a.tree.updates + played.b.tree.updates
+  proof if played.is_played(setup, recording) {
+    frames_join(setup, recording, played.frames_agreed())
+  }
+
   buttons = played.alarm
     else return Outcome { desync: none, frames_checked: played.frames, bytes_summed }
   damage = played.a.tree.differences(played.b.tree)
@@ -240,7 +324,7 @@ fn conclude(setup: Setup, recording: Recording, take by_checksums: Replay) -> Ou
 
   played.a.memory.restore()
   played.b.memory.restore()
-  (first, lasting) = first_and_lasting(setup, edit played.a.memory, edit played.b.memory, buttons)
-  desync = Desync { frame: played.frames - 1, first, lasting, damage }
+  alarm = Alarm { buttons, damage }
+  desync = examine(setup, edit played.a.memory, edit played.b.memory, played.frames - 1, alarm)
   Outcome { desync, frames_checked: played.frames, bytes_summed }
 }

@@ -1,7 +1,6 @@
 import random
 import sim
 import tasks
-import ./checking { Alarm }
 import ./game { game }
 import ./layout { Span }
 import ./pair { Pair }
@@ -10,7 +9,6 @@ import ./plain {
   random_session, random_setup, random_timing,
 }
 import ./program { Program, assemble }
-import ./recording { Cursor }
 import ./state { Cell }
 import ./timing { Timing }
 
