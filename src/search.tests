@@ -66,6 +66,10 @@ fn against_standard(timing: Str, more_cosmetic: [Span] = [], program: Program = 
   Setup(program, Timing.parse(""), Timing.parse(timing), more_cosmetic)
 }
 
+test "the built-in game is searched by its translation" {
+  expect against_standard("").is_translated
+}
+
 test "an empty recording agrees" {
   expect search(against_standard("pad_line = 9"), Recording())
     == Outcome { desync: none, frames_checked: 0, bytes_summed: 0 }

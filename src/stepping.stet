@@ -31,6 +31,15 @@ pub type Setup {
 
 // Gives two machines the same program, with its cosmetic memory and any more.
 pub fn Setup.new(program: Program, a: Timing, b: Timing, more_cosmetic: [Span] = []) -> Setup {
+  claim result.a == Machine { program, timing: a } and result.b == Machine { program, timing: b }
+  claim every at in 0..memory_size {
+    result.cosmetic.has(Address(at))
+      == (more_cosmetic.any(span => span.first <= at <= span.last)
+        or program.symbols.any(
+          symbol => symbol.is_cosmetic and symbol.span.first <= at <= symbol.span.last
+        ))
+  }
+
   own = program.symbols.filter(symbol => symbol.is_cosmetic).map(symbol => symbol.span)
   cosmetic = Cosmetic(own + more_cosmetic)
   compared = State.of(address => if cosmetic.has(address) { 0 } else { 255 })
