@@ -97,9 +97,6 @@ pub fn check(setup: Setup, recording: Recording, pace: Pace = Pace {}) -> Checke
 
   var scout = Scout {}, legs = List<Leg>()
   while not (scout.is_done and legs.is_empty()) {
-    invariant total.alarm is none
-    invariant if can_check(setup, recording) { total.is_right(setup, recording, 0) }
-
     // The next round is scouted while this one is checked.
     scouts = Int(not scout.is_done)
     jobs = parallel.filled_by(scouts + legs.size, job => {
@@ -118,7 +115,6 @@ pub fn check(setup: Setup, recording: Recording, pace: Pace = Pace {}) -> Checke
 
     var next = List<Leg>()
     for at, job in take jobs {
-      invariant total.alarm is none
       invariant if can_check(setup, recording) { total.is_right(setup, recording, 0) }
 
       match take job {
@@ -373,8 +369,6 @@ inline fn note_paddle_words(edit history: History, state: State, timing: Timing,
   // These are 16 bits each, so by themselves they go four times as many to a vector.
   var timers = [u16(0); block_frames]
   for row in 0..course.frames by 4 * lanes {
-    invariant are_timers(timers, state, timing, row)
-
     for lane in 0..4 * lanes {
       invariant are_timers(timers, state, timing, row + lane)
 
@@ -382,10 +376,7 @@ inline fn note_paddle_words(edit history: History, state: State, timing: Timing,
     }
   }
 
-  prove are_timers(timers, state, timing, course.frames)
   for row in 0..course.frames by lanes {
-    invariant has_paddle_words(history, state, timing, course, row)
-
     for lane in 0..lanes {
       invariant has_paddle_words(history, state, timing, course, row + lane)
 
@@ -419,25 +410,17 @@ inline fn note_quiet_frames(
 
   // A row may run past the quiet frames. Those that follow are noted again in their turn.
   for row in 0..frames by lanes {
-    invariant keeps_notes(history, noted, start)
-    invariant has_stars_words(history, state, start, min(row, frames))
     invariant if is_sound {
       has_calm_sums(history, state, timing, compared, start, min(heard + row, frames))
     }
 
     for lane in 0..lanes {
-      invariant keeps_notes(history, noted, start)
       invariant has_stars_words(history, state, start, min(row + lane, frames))
-      invariant if is_sound {
-        has_calm_sums(history, state, timing, compared, start, min(heard + row, frames))
-      }
 
       history.note_busy(1, start + row + lane, state.stars_word_after(row + lane + 1))
     }
 
     for lane in 0..lanes {
-      invariant keeps_notes(history, noted, start)
-      invariant has_stars_words(history, state, start, min(row + lanes, frames))
       invariant if is_sound {
         has_calm_sums(history, state, timing, compared, start, min(heard + row + lane, frames))
       }
@@ -470,15 +453,11 @@ inline fn sum_sound(
   }
 
   proof if is_sound { fades_to_its_word(state, state, timing, 0, compared) }
-  if state.get(:sound_volume) == 0 {
-    proof if is_sound { stays_silent(tree, state, timing, 0, frames) }
-    return 0
-  }
+  if state.get(:sound_volume) == 0 { return 0 }
 
   heard = min(frames, Size(state.lines_of_sound(timing)).ceil_div(lines_per_frame))
   word = Cell.sound_volume.word
   for frame in 0..heard {
-    invariant tree.compared == compared and keeps_notes(history, old history, start)
     invariant if is_sound {
       tree.covers_calm(state.faded(timing, frame))
         and has_calm_sums(history, state, timing, compared, start, frame)

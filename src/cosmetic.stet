@@ -54,14 +54,10 @@ pub fn Cosmetic.differences(self, a: [u8], b: [u8]) -> List<(Address, u8, u8)> {
 
   var found = List<(Address, u8, u8)>()
   for page in 0..a.size.ceil_div(256) {
-    invariant @lists_differences(found, a, b, 256 * page)
-
     start = 256 * page
     end = min(start + 256, a.size)
     if a[start..end] == b[start..end] { continue }
     for at in start..end {
-      invariant @lists_differences(found, a, b, at)
-
       if a[at] != b[at] and not @has(Address(at)) { found.push((Address(at), a[at], b[at])) }
     }
   }

@@ -96,10 +96,7 @@ proof fn is_drawn_already(bytes: [u8], row: Int, pixels: u64, count: Int) {
 
   claim with_row(bytes, row, pixels, count) == bytes
 
-  if count > 0 {
-    is_drawn_already(bytes, row, pixels, count - 1)
-    prove pixels.be_bytes()[count - 1] == bytes[start + count - 1] by { cases count }
-  }
+  if count > 0 { is_drawn_already(bytes, row, pixels, count - 1) }
 }
 
 // The leftmost pixel is the highest bit.

@@ -23,11 +23,6 @@ pub fn Machine.run(self, edit memory: Memory, buttons: Buttons, start: Cycle, en
 
   var cycle = start
   while cycle < end {
-    invariant if start == 0 {
-      memory.bytes == after_cycles(self, old memory.bytes, buttons, cycle)
-        and (cycle % cycles_per_line == 0 and cycle < end or cycle == end)
-    }
-
     stop = min(end, (cycle / cycles_per_line + 1) * cycles_per_line)
     proof if start == 0 { runs_a_line(self, old memory.bytes, buttons, cycle, stop) }
     @take_turn(:pad, edit memory, buttons, cycle, stop)
@@ -70,8 +65,6 @@ pub inline fn Machine.take_turn(
     :video => if begins_line { tick_video(edit memory, line) }
     :processor => if is_awake(memory, start) {
       run_processor(edit memory, @program, @timing, start, end)
-    } else {
-      proof if start < end { stays_halted(self, began, start, start, end) }
     }
   }
 }

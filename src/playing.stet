@@ -79,12 +79,8 @@ pub proof fn translating_is_running(machine: Machine, recording: Recording, fram
     0 <= frames <= recording.frames
   claim played(machine.timing, recording, frames).is_in(after_frames(machine, recording, frames))
 
-  unfold after_frames(machine, recording, frames)
-  if frames == 0 {
-    begins_blank(after_frames(machine, recording, 0))
-  } else {
+  if frames > 0 {
     translating_is_running(machine, recording, frames - 1)
-    plays_a_frame(machine.timing, recording, frames - 1)
     runs_as_translated(
       machine,
       after_frames(machine, recording, frames - 1),
@@ -115,20 +111,12 @@ pub proof fn one_frame_restores_the_rest(
   claim played(machine.timing, recording, frame + 1).buttons() == buttons
 
   spec real = after_frames(machine, recording, frame)
-  unfold after_frames(machine, recording, frame + 1)
-  plays_a_frame(machine.timing, recording, frame)
   if frame == 0 {
-    is_blank()
-    unfold after_frames(machine, recording, 0)
     prove every address in 0..memory_size { peek(bytes, address) == 0 } by {
       names_each_byte(state, address)
     }
-
-    prove bytes == real
   } else {
-    plays_a_frame(machine.timing, recording, frame - 1)
     translating_is_running(machine, recording, frame)
-    unfold state.is_in(bytes)
     rewrites_every_byte(
       machine,
       bytes,
@@ -150,27 +138,4 @@ pub proof fn states_stand_for_memories(
 ) {
   require a.is_in(in_a), b.is_in(in_b), hides_the_rest(cosmetic)
   claim a.has_same_bytes(b, cosmetic) == cosmetic.match_below(in_a, in_b, memory_size)
-
-  unfold a.is_in(in_a)
-  unfold b.is_in(in_b)
-  if a.has_same_bytes(b, cosmetic) {
-    prove every at in 0..memory_size {
-      cosmetic.has(Address(at)) or peek(in_a, at) == peek(in_b, at)
-    } by {
-      unfold a.byte_at(at)
-      unfold b.byte_at(at)
-    }
-  }
-
-  if cosmetic.match_below(in_a, in_b, memory_size) {
-    prove every cell: Cell {
-      every at in 0..cell.size {
-        cosmetic.has(Address(cell.address + at)) or a.byte(cell, at) == b.byte(cell, at)
-      }
-    } by {
-      names_a_byte(a, cell, at)
-      unfold a.byte_at(cell.address + at)
-      unfold b.byte_at(cell.address + at)
-    }
-  }
 }

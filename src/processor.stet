@@ -61,7 +61,6 @@ pub fn run_processor(
       load(memory, timing, cycle, address)
     }
 
-    prove address == before.address_of(instruction)
     prove value == operand(timing, instruction, before, bytes, cycle)
     match instruction.op {
       :load => (a, zero) = with_zero_flag(value)
@@ -101,7 +100,6 @@ pub fn run_processor(
     }
 
     prove Cpu { a, x, pc, zero, carry, stall, is_halted } == next_cpu(machine, before, bytes, cycle)
-    prove memory.bytes == next_memory(machine, before, bytes, cycle)
     if is_halted {
       proof if is_awake { stays_halted(machine, began, start, cycle + 1, end) }
       break
@@ -117,7 +115,6 @@ pub fn run_processor(
   memory.set(:cpu_stall, stall)
   memory.set(:cpu_halted, u8(is_halted))
   memory.set(:cpu_pc, pc)
-  prove memory.bytes == ended
 }
 
 inline fn with_zero_flag(value: u8) -> (u8, Bool) { (value, value == 0) }

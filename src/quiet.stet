@@ -178,10 +178,6 @@ inline fn State.next_landing(self, course: Course, start: BlockFrame) -> Int {
 
   proof if is_sound { finds_the_first_hit(hits, max(start - (missed - 6), 0)) }
   landing = missed - 6 + (hits & frames_from(start, missed) | 1 << 48).trailing_zeros() / 8
-  prove if is_sound { start <= landing <= missed }
-  prove if is_sound {
-    every frame in start..landing { frame < missed - 6 or not is_hit(hits, frame - (missed - 6)) }
-  }
 
   proof if is_sound {
     prove every frame in start..landing {
@@ -328,8 +324,6 @@ fn falls_after(parity: Int) -> [u64; most_quiet_frames + 1] {
 
   var added = [u64(0); most_quiet_frames + 1]
   for frames, edit word in added {
-    invariant are_falls(added, parity, frames)
-
     rows = (frames + 1 - parity) / 2 * each_star
     word =
       Cell.stars_y.holding(rows) | Cell.stars_shown_y.holding(rows) | Cell.clock.holding(frames)

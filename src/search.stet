@@ -234,14 +234,11 @@ fn replay(setup: Setup, recording: Recording, evidence: Evidence) -> Replay {
   claim if evidence is :bytes { bytes_agree_until(setup, recording, result.frames_agreed()) }
 
   var a = Replica(), b = Replica(), frames: Size = 0, cursor = Cursor()
-  proof begin_alike(setup, recording)
   while cursor.frame < recording.frames {
     invariant cursor.frame == frames and recording.has_cursor(cursor)
-    invariant have_played(a, b, setup, recording, frames, evidence)
 
     run = recording.next_run(edit cursor, recording.frames)
     while frames < cursor.frame {
-      invariant cursor.frame - run.frames <= frames <= cursor.frame
       invariant have_played(a, b, setup, recording, frames, evidence)
 
       a.run_frame(setup.a, setup.cosmetic, run.buttons)

@@ -44,7 +44,6 @@ pub fn Setup.new(program: Program, a: Timing, b: Timing, more_cosmetic: [Span] =
   cosmetic = Cosmetic(own + more_cosmetic)
   compared = State.of(address => if cosmetic.has(address) { 0 } else { 255 })
   translated = is_translated(program, cosmetic)
-  proof if translated { masks_the_samples(compared, cosmetic) }
   Setup {
     is_translated: translated,
     compared,
@@ -185,11 +184,6 @@ fn step_through_frame(
         writer: first.writer,
         instructions: if first.writer is :processor { instructions } else { (none, none) },
       })
-
-      prove frame.parts_at(cycle, splits[splits.size - 1].difference) by {
-        unfold frame.parts_at(cycle, splits[splits.size - 1].difference)
-        unfold frame.matches_after(cycle)
-      }
     } else if not matched and suspects.is_empty() {
       splits[splits.size - 1].heals = cycle
     }
@@ -266,14 +260,6 @@ fn take_turns(
     only_touched_bytes_change(old b, b)
   }
 
-  prove if were_suspects {
-    all_differ(suspects, a.bytes, b.bytes, setup.cosmetic) and every at in 0..a.bytes.size {
-      a.touched.has(Address(at))
-        or b.touched.has(Address(at))
-        or is_accounted_for(at, suspects, a.bytes, b.bytes, setup.cosmetic)
-    }
-  }
-
   earlier = suspects.size
   add_suspects(edit suspects, a, b, setup.cosmetic, writer)
   add_suspects(edit suspects, b, a, setup.cosmetic, writer)
@@ -299,16 +285,7 @@ inline fn add_suspects(
     is_accounted_for(address, suspects, ours.bytes, theirs.bytes, cosmetic)
   }
 
-  for done, address in ours.touched {
-    invariant (old suspects).is_prefix_of(suspects)
-    invariant if all_differ(old suspects, ours.bytes, theirs.bytes, cosmetic) {
-      all_differ(suspects, ours.bytes, theirs.bytes, cosmetic)
-    }
-
-    invariant every at in ours.touched[..done] {
-      is_accounted_for(at, suspects, ours.bytes, theirs.bytes, cosmetic)
-    }
-
+  for address in ours.touched {
     if ours.read(address) == theirs.read(address) or cosmetic.has(address) { continue }
     if suspects.all(suspect => suspect.address != address) {
       suspects.push(Suspect { address, writer })

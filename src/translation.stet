@@ -430,7 +430,6 @@ inline fn State.score_catch(edit self, timing: Timing, edit progress: Progress) 
   spec pitched = @game(0)
   @set(:sound_volume, 15)
   prove @game(0) == Game { ..pitched, sound: Sound { ..pitched.sound, volume: 15 } }
-  prove @get(:cpu_carry) == before.get(:cpu_carry)
   progress.cycle += 1
 }
 

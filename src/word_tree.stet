@@ -242,12 +242,7 @@ pub inline fn WordTree.catch_up_busy(edit self, edit history: History, frames: B
 
     history.note_busy(word, -1, @summed.words[word])
     last = history.busy_word(word, frames - 1)
-    for lane in 0..lanes {
-      invariant history.keeps(noted, frames)
-      invariant every done in 0..word + 1 { history.word(done, -1) == @summed.words[done] }
-
-      history.note_busy(word, frames + lane, last)
-    }
+    for lane in 0..lanes { history.note_busy(word, frames + lane, last) }
   }
 
   // A bit for each byte of a row that isn't cosmetic.
@@ -261,8 +256,6 @@ pub inline fn WordTree.catch_up_busy(edit self, edit history: History, frames: B
   spec filled = history
   var updates = 0
   for row in 0..frames by lanes {
-    invariant history.has_finished(filled, row, @compared)
-
     for word in 0..busy_words {
       bytes = history.busy[word][8 * (lanes + row - 1)..]
       var changed: u64 = 0
@@ -283,8 +276,6 @@ pub inline fn WordTree.catch_up_busy(edit self, edit history: History, frames: B
     }
   }
 
-  prove history.busy == filled.busy
-  prove every frame in 0..frames { history.roots[frame] == filled.root(frame, @compared) }
   @updates += updates
   @set_busy(history.busy_word(0, frames - 1), history.busy_word(1, frames - 1))
 }

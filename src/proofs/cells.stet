@@ -4,15 +4,13 @@ part of state
 proof fn other_cells_stay(word: u64, cell: Cell, other: Cell, value: Int) {
   claim if other != cell and other.word == cell.word {
     ((word & ~cell.mask()) | cell.holding(value)) & other.mask() == word & other.mask()
-  } by {
-    cases cell, other
   }
 }
 
 proof fn spare_bits_stay(word: u64, cell: Cell, value: Int) {
   spec after = (word & ~cell.mask()) | cell.holding(value)
-  claim if cell.word == 3 { after >> 48 == word >> 48 } by { cases cell }
-  claim if cell.word == 5 { after >> 56 == word >> 56 } by { cases cell }
+  claim if cell.word == 3 { after >> 48 == word >> 48 }
+  claim if cell.word == 5 { after >> 56 == word >> 56 }
 }
 
 // A word is the sum of its cells, each in its place.
@@ -72,8 +70,6 @@ proof fn adds_a_byte(value: u32, byte: u8, at: Int) {
   claim after < 1 << (8 * (at + 1))
   claim every other in 0..at + 1 {
     u8.wrap(after >> (8 * other)) == if other == at { byte } else { u8.wrap(value >> (8 * other)) }
-  } by {
-    cases at, other
   }
 }
 
@@ -97,14 +93,12 @@ pub proof fn masks_compare_bytes(a: State, b: State, compared: State, cosmetic: 
   if a.has_same_bytes(b, cosmetic) {
     prove every cell: Cell { ours.get(cell) == theirs.get(cell) } by {
       masks_each_byte(a, compared, cell, cosmetic)
-      masks_each_byte(b, compared, cell, cosmetic)
       bytes_make_cells(ours, theirs, cell)
     }
 
     prove ours.spare_bits() == (0, 0) and theirs.spare_bits() == (0, 0)
     cells_make_words(ours)
     cells_make_words(theirs)
-    prove every word in 0..word_count { ours.words[word] == theirs.words[word] }
   }
 }
 
@@ -120,14 +114,12 @@ proof fn masks_each_byte(state: State, compared: State, cell: Cell, cosmetic: Co
 
 proof fn masks_a_byte(state: State, compared: State, cell: Cell, at: Int) {
   require 0 <= at < cell.size
-  claim state.masked(compared).byte(cell, at) == state.byte(cell, at) & compared.byte(cell, at) by {
-    cases cell, at
-  }
+  claim state.masked(compared).byte(cell, at) == state.byte(cell, at) & compared.byte(cell, at)
 }
 
 proof fn bytes_make_cells(a: State, b: State, cell: Cell) {
   require every at in 0..cell.size { a.byte(cell, at) == b.byte(cell, at) }
-  claim a.get(cell) == b.get(cell) by { cases cell.size }
+  claim a.get(cell) == b.get(cell)
 }
 
 // The samples are the last cells of the sound's word.
@@ -135,11 +127,6 @@ pub proof fn masks_the_samples(compared: State, cosmetic: Cosmetic) {
   require compared.is_mask_of(cosmetic)
   require cosmetic.has(Cell.shake_sample.address), cosmetic.has(Cell.meter_sample.address)
   claim compared.has_no_samples()
-
-  prove compared.byte(:shake_sample, 0) == 0 and compared.byte(:meter_sample, 0) == 0
-  prove compared.get(:shake_sample) == 0 and compared.get(:meter_sample) == 0
-
-  cells_make_words(compared)
 }
 
 // So many whole cells have been copied, and so many bytes of the next.

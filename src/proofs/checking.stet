@@ -131,12 +131,10 @@ proof fn quiet_notes_are_right(
 
   claim has_notes(history, timing, recording, course, first, compared, start + frames)
 
-  unfold has_notes(noted, timing, recording, course, first, compared, start)
   prove every frame in start..start + frames {
     history.has_noted(frame, played(timing, recording, first + frame + 1), compared)
   } by {
     spec after = played(timing, recording, first + frame + 1)
-    prove state.is_quiet_for(timing, course, start, frame + 1 - start)
     playing_glides(timing, recording, course, first, start, frame + 1 - start)
     timer_counts_on(timing, recording, first + start, frame + 1 - start)
     faded_is_glided(after, state, timing, course, start, frame + 1 - start, compared)

@@ -46,7 +46,6 @@ proof fn path_steers(start: u8, held: Buttons) {
   require start <= rightmost_paddle
   claim is_path(paths.all[64 * Int(held & 7) + start], start, held)
 
-  prove is_path(paths.all[64 * Int(held & 7) + start], start, held & 7)
   prove every x in 0..=rightmost_paddle { paddle_step(x, held) == paddle_step(x, held & 7) } by {
     b_does_not_steer(x, held)
   }

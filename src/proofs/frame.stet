@@ -17,8 +17,6 @@ proof fn replaces_a_byte(bytes: Int, star: Int, value: Int) {
   claim 0 <= after < 1 << 24
   claim every other in 0..3 {
     byte_of(after, other) == if other == star { value } else { byte_of(bytes, other) }
-  } by {
-    cases star
   }
 }
 

@@ -53,9 +53,6 @@ pub proof fn plays_a_frame(timing: Timing, recording: Recording, frame: Int) {
   spec buttons = recording.buttons_at(frame)
   claim before.after_frame(timing, buttons) == after
   claim after.is_next(before, timing, buttons) and after.is_translated_from(before, timing, buttons)
-
-  unfold can_play(timing, recording)
-  unfold played(timing, recording, frame + 1)
 }
 
 // The paddle keeps to the course.
@@ -71,16 +68,8 @@ proof fn keeps_to_the_course(
 
   if frame > 0 {
     keeps_to_the_course(timing, recording, course, first, frame - 1)
-    plays_a_frame(timing, recording, first + frame - 2)
     plays_a_frame(timing, recording, first + frame - 1)
   }
-}
-
-proof fn timer_adds_up(count: Int, timing: Timing, first: Int, second: Int) {
-  require 0 <= count < 256, first >= 0, second > 0
-  claim 0 <= timer_model(count, timing, first) < 512
-  claim timer_model(timer_model(count, timing, first) % 256, timing, second)
-    == timer_model(count, timing, first + second)
 }
 
 // The timer counts on, whatever the game does.
@@ -91,10 +80,7 @@ pub proof fn timer_counts_on(timing: Timing, recording: Recording, first: Int, f
   claim played(timing, recording, first + frames).timer() == timer_model(count, timing, frames)
 
   plays_a_frame(timing, recording, first + frames - 1)
-  if frames > 1 {
-    timer_counts_on(timing, recording, first, frames - 1)
-    timer_adds_up(count, timing, frames - 1, 1)
-  }
+  if frames > 1 { timer_counts_on(timing, recording, first, frames - 1) }
 }
 
 proof fn rows_add_to_each_star(heights: Int, rows: Int) {
@@ -123,10 +109,6 @@ proof fn stays_quiet(
   prove before.rows_fallen(frames) + state.rows_fallen(1) == before.rows_fallen(frames + 1)
   rows_add_to_each_star(before.get(:stars_y), before.rows_fallen(frames))
   prove state.heights_after(1) == before.heights_after(frames + 1)
-  prove every star in 0..3 {
-    byte_of(state.get(:stars_y), star)
-      == byte_of(before.get(:stars_y), star) + before.rows_fallen(frames)
-  }
 
   prove if before.is_silent() { state.is_silent() }
 }
@@ -145,10 +127,7 @@ proof fn quiet_frames_add_up(
   require after.follows_quietly(state, timing, 1, seen)
   claim after.follows_quietly(before, timing, frames + 1, seen)
 
-  lines_tell_the_volume(before, timing)
   fading_adds_up(before.note(timing), frames * lines_per_frame, lines_per_frame)
-  fading_adds_up(before.note(timing), frames * lines_per_frame, 0)
-  prove before.rows_fallen(frames) + state.rows_fallen(1) == before.rows_fallen(frames + 1)
 }
 
 proof fn plays_quietly(
@@ -177,11 +156,8 @@ proof fn plays_quietly(
   keeps_to_the_course(timing, recording, course, first, last)
   plays_a_frame(timing, recording, first + last)
   prove state.sees(timing, recording.buttons_at(first + last)) == course.seen_in(last)
-  prove course.paddle_after(last) == paddle_step(state.get(:paddle_x), course.seen_in(last))
-  prove before.stays_clear(frames, course.paddle_after(last))
   if frames > 1 {
     plays_quietly(timing, recording, course, first, start, frames - 1)
-    plays_a_frame(timing, recording, first + last - 1)
     stays_quiet(state, before, timing, frames - 1, course.seen_in(last - 1), course.seen_in(last))
     quiet_frames_add_up(
       after,
@@ -218,14 +194,6 @@ pub proof fn playing_glides(
   cells_make_words(after)
 }
 
-proof fn one_note_has_one_volume(a: State, b: State, timing: Timing) {
-  require a.is_in_tune(timing), b.is_in_tune(timing), a.note(timing) == b.note(timing)
-  claim a.get(:sound_volume) == b.get(:sound_volume) and a.get(:sound_fade) == b.get(:sound_fade)
-
-  lines_tell_the_volume(a, timing)
-  lines_tell_the_volume(b, timing)
-}
-
 proof fn one_state_has_glided(
   a: State,
   b: State,
@@ -239,10 +207,8 @@ proof fn one_state_has_glided(
   require b.has_glided(before, timing, course, start, frames)
   claim a == b
 
-  one_note_has_one_volume(a, b, timing)
   cells_make_words(a)
   cells_make_words(b)
-  prove every word in 0..word_count { a.words[word] == b.words[word] }
 }
 
 // In quiet frames, only the note changes in the last four words.

@@ -24,9 +24,7 @@ spec fn State.is_noted(
 
 proof fn loads_each_byte(bytes: [u8], start: Int) {
   require 0 <= start, start + 8 <= bytes.size
-  claim every at in 0..8 { byte_in(bytes.load_le64(start), at) == bytes[start + at] } by {
-    cases at
-  }
+  claim every at in 0..8 { byte_in(bytes.load_le64(start), at) == bytes[start + at] }
 }
 
 proof fn compares_each_byte(paddles: u64, x: Int) {
@@ -34,7 +32,7 @@ proof fn compares_each_byte(paddles: u64, x: Int) {
 
   spec past = u64((x + 129) * each_byte - paddles)
   spec hits = past & ~u64(past - 9 * each_byte) & u64(128 * each_byte)
-  claim every at in 0..6 { is_hit(hits, at) == is_over(x, byte_in(paddles, at)) } by { cases at }
+  claim every at in 0..6 { is_hit(hits, at) == is_over(x, byte_in(paddles, at)) }
 }
 
 proof fn takes_the_lowest_star(near: Int) {
@@ -53,8 +51,6 @@ proof fn adds_hits(hits: u64, more: u64, rows: Int) {
   claim every at in 0..6 {
     is_hit(hits | more & (u64.max_value() <<% (16 * rows)), at)
       == (is_hit(hits, at) or at >= 2 * rows and is_hit(more, at))
-  } by {
-    cases at, rows
   }
 }
 
@@ -86,16 +82,7 @@ proof fn is_clear_without_a_hit(
 
   spec rows = state.rows_fallen(frame + 1 - start)
   spec heights = state.heights_after(frame + 1 - start)
-  prove 0 <= rows and lowest + rows < missed_y
   prove every star in 0..3 {
     byte_of(heights, star) == byte_of(state.get(:stars_y), star) + rows
-  }
-
-  prove every star in 0..3 {
-    not touches(
-      byte_of(state.get(:stars_x), star),
-      byte_of(heights, star),
-      course.paddle_after(frame),
-    )
   }
 }

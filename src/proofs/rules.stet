@@ -38,16 +38,11 @@ pub proof fn stores_the_registers(bytes: [u8], cpu: Cpu) {
   claim every at in Register.cpu_pc.address + 1..bytes.size {
     with_cpu(bytes, cpu)[at] == bytes[at]
   }
-
-  unfold with_cpu(bytes, cpu)
 }
 
 proof fn registers_hide_the_rest(a: [u8], b: [u8], cpu: Cpu) {
   require a.size == b.size, every at in Register.cpu_pc.address + 1..a.size { a[at] == b[at] }
   claim with_cpu(a, cpu) == with_cpu(b, cpu)
-
-  unfold with_cpu(a, cpu)
-  unfold with_cpu(b, cpu)
 }
 
 pub proof fn runs_in_locals(
@@ -75,16 +70,11 @@ pub proof fn runs_in_locals(
     spec instruction = machine.program.rom[cpu.pc]
     prove operand(machine.timing, instruction, cpu, now, cycle)
       == operand(machine.timing, instruction, cpu, bytes, cycle)
-    prove next_cpu(machine, cpu, now, cycle) == next
     registers_hide_the_rest(
       next_memory(machine, cpu, now, cycle),
       next_memory(machine, cpu, bytes, cycle),
       next,
     )
-  }
-
-  if next.is_in_range() {
-    stores_the_registers(next_memory(machine, cpu, bytes, cycle), next)
   }
 }
 
@@ -97,10 +87,7 @@ pub proof fn stays_halted(machine: Machine, began: [u8], start: Int, halted: Int
 
   decreases end - halted
 
-  if end > halted {
-    stays_halted(machine, began, start, halted, end - 1)
-    unfold after_processor(machine, bytes, end - 1)
-  }
+  if end > halted { stays_halted(machine, began, start, halted, end - 1) }
 }
 
 // The devices act only on a line's first cycle.
@@ -113,7 +100,6 @@ pub proof fn runs_a_line(machine: Machine, began: [u8], buttons: Buttons, start:
 
   decreases end - start
 
-  unfold after_cycles(machine, began, buttons, end)
   if end > start + 1 { runs_a_line(machine, began, buttons, start, end - 1) }
 }
 
@@ -132,12 +118,8 @@ pub proof fn devices_keep_to_themselves(
   spec padded = after_pad(bytes, machine.timing, line, buttons)
   spec timed = after_timer(padded, machine.timing, line)
   spec sounded = after_sound(timed, machine.timing, line)
-  prove peek(padded, at) == peek(bytes, at) by {
-    unfold after_pad(bytes, machine.timing, line, buttons)
-  }
 
-  prove peek(timed, at) == peek(padded, at) by { unfold after_timer(padded, machine.timing, line) }
-  prove peek(sounded, at) == peek(timed, at) by { unfold after_sound(timed, machine.timing, line) }
+  prove peek(timed, at) == peek(padded, at)
   video_keeps_to_itself(sounded, line, at)
 }
 
@@ -146,14 +128,6 @@ pub proof fn video_keeps_to_itself(bytes: [u8], line: Int, at: Int) {
   require not Register.sprite_hit.address < at < Register.sprite_hit.address + 4
   require not Register.screen.address <= at < Register.screen.address + Register.screen.size
   claim peek(after_video(bytes, line), at) == peek(bytes, at)
-
-  unfold after_video(bytes, line)
-  if line >= blank_lines {
-    spec now = set(bytes, :video_line, line)
-    spec row = line - blank_lines
-    notes_only_hits(now, row, 4, at)
-    draws_only_its_row(with_hits(now, row, 4), row, pixels_of(now, row, 4), 8, at)
-  }
 }
 
 pub proof fn notes_only_hits(bytes: [u8], row: Int, sprites: Int, at: Int) {
@@ -190,8 +164,6 @@ pub proof fn idles(
     spec before = after_cycles(machine, began, buttons, end - 1)
     idles(machine, began, buttons, halted, end - 1, at)
     unfold after_cycles(machine, began, buttons, end)
-    devices_keep_to_themselves(machine, before, buttons, end - 1, Register.cpu_halted.address)
-    unfold after_processor(machine, after_devices(machine, before, buttons, end - 1), end - 1)
     if at < Part.pad.first or at > Part.video.last {
       devices_keep_to_themselves(machine, before, buttons, end - 1, at)
     }

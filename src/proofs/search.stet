@@ -21,16 +21,6 @@ spec fn have_played(
     and (evidence is :checksums or bytes_agree_until(setup, recording, frames))
 }
 
-proof fn begin_alike(setup: Setup, recording: Recording) {
-  claim after_frames(setup.a, recording, 0) == repeated_byte(0, memory_size)
-  claim after_frames(setup.b, recording, 0) == repeated_byte(0, memory_size)
-  claim bytes_agree(setup, recording, 0)
-
-  unfold after_frames(setup.a, recording, 0)
-  unfold after_frames(setup.b, recording, 0)
-  unfold bytes_agree(setup, recording, 0)
-}
-
 // Each frame ends where the next begins.
 proof fn frames_join(setup: Setup, recording: Recording, frames: Int) {
   spec frame = frame_of(setup, recording, frames)
@@ -41,15 +31,6 @@ proof fn frames_join(setup: Setup, recording: Recording, frames: Int) {
   claim frame.in_b(cycles_per_frame) == after_frames(setup.b, recording, frames + 1)
   claim frame.matches_after(0) == bytes_agree(setup, recording, frames)
   claim frame.matches_after(cycles_per_frame) == bytes_agree(setup, recording, frames + 1)
-
-  unfold after_frames(setup.a, recording, frames + 1)
-  unfold after_frames(setup.b, recording, frames + 1)
-  unfold after_cycles(setup.a, frame.a, frame.buttons, 0)
-  unfold after_cycles(setup.b, frame.b, frame.buttons, 0)
-  unfold frame.matches_after(0)
-  unfold frame.matches_after(cycles_per_frame)
-  unfold bytes_agree(setup, recording, frames)
-  unfold bytes_agree(setup, recording, frames + 1)
 }
 
 // The translated machines match just if the real ones do, and then their checksums are the same.
@@ -63,7 +44,6 @@ proof fn states_tell(setup: Setup, recording: Recording, frames: Int) {
   claim if bytes_agree(setup, recording, frames) { sums_agree(setup, recording, frames) }
 
   translating_is_running(setup.a, recording, frames)
-  translating_is_running(setup.b, recording, frames)
   states_stand_for_memories(
     a,
     b,
@@ -72,6 +52,4 @@ proof fn states_tell(setup: Setup, recording: Recording, frames: Int) {
     setup.cosmetic,
   )
   masks_compare_bytes(a, b, setup.compared, setup.cosmetic)
-  unfold bytes_agree(setup, recording, frames)
-  unfold sums_agree(setup, recording, frames)
 }

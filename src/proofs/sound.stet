@@ -8,8 +8,7 @@ proof fn divides_exactly(waited: Int, period: Int) {
   spec r = Int(reciprocals[period])
   spec q = waited / period
   prove 1 << 20 <= r * period < (1 << 20) + period
-  prove q * period <= waited <= q * period + period - 1
-  prove q * (1 << 20) <= waited * r < (q + 1) * (1 << 20) by { cases q }
+  prove q * (1 << 20) <= waited * r < (q + 1) * (1 << 20)
 }
 
 proof fn lines_tell_the_volume(state: State, timing: Timing) {
@@ -44,20 +43,8 @@ pub proof fn fades_to_its_word(
   claim later.words[3] & compared.words[3]
     == state.faded(timing, frames).words[3] & compared.words[3]
 
-  lines_tell_the_volume(state, timing)
   lines_tell_the_volume(later, timing)
-  prove later.note(timing) == state.note(timing).after(frames * lines_per_frame)
-  cells_make_words(later)
-  prove later.note(timing).word(timing) == later.words[3] % (1 << 32) by {
-    unfold later.note(timing).word(timing)
-  }
-
-  masks_the_low_half(later.words[3], compared.words[3])
-}
-
-proof fn masks_the_low_half(word: u64, mask: u64) {
-  require mask < 1 << 32
-  claim word & mask == u64(word % (1 << 32)) & mask
+  prove later.note(timing).word(timing) == later.words[3] % (1 << 32)
 }
 
 pub proof fn silence_lasts(state: State, timing: Timing, frames: Int, more_frames: Int) {

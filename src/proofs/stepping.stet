@@ -31,20 +31,9 @@ proof fn suspects_tell(frame: Frame, suspects: [Suspect], cycles: Int) {
   require are_suspects(suspects, frame.in_a(cycles), frame.in_b(cycles), frame.setup.cosmetic)
   claim frame.matches_after(cycles) == (suspects.size == 0)
 
-  unfold frame.matches_after(cycles)
   if suspects.size > 0 {
     prove peek(frame.in_a(cycles), suspects[0].address)
       != peek(frame.in_b(cycles), suspects[0].address)
-  }
-
-  if frame.a.size > 0 {
-    prove is_accounted_for(
-      frame.a.size - 1,
-      suspects,
-      frame.in_a(cycles),
-      frame.in_b(cycles),
-      frame.setup.cosmetic,
-    )
   }
 }
 
@@ -80,7 +69,6 @@ proof fn lasts_to_the_end(frame: Frame, splits: [Split], cycles: Int, address: A
   prove every later in cycles..cycles_per_frame + 1 { not frame.matches_after(later) } by {
     idles(frame.setup.a, frame.a, frame.buttons, cycles, later, address)
     idles(frame.setup.b, frame.b, frame.buttons, cycles, later, address)
-    unfold frame.matches_after(later)
   }
 }
 
@@ -99,7 +87,5 @@ proof fn idles_to_the_next_line(frame: Frame, splits: [Split], cycles: Int) {
   } by {
     idles(frame.setup.a, frame.a, frame.buttons, cycles, later, 0)
     idles(frame.setup.b, frame.b, frame.buttons, cycles, later, 0)
-    unfold frame.matches_after(later)
-    unfold frame.matches_after(cycles)
   }
 }

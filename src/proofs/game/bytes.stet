@@ -65,20 +65,6 @@ spec fn Play.is_in(self, bytes: [u8], now: Game, lines: Int) -> Bool {
 proof fn has_a_variable(bytes: [u8], now: Game, address: Int) {
   require has_variables(bytes, now), is_plain(address)
   claim peek(bytes, address) == now.variable(address)
-
-  unfold has_variables(bytes, now)
-}
-
-proof fn keeps_the_variables(before: [u8], after: [u8], now: Game) {
-  require has_variables(before, now)
-  require every address in 0..memory_size {
-    not is_plain(address) or peek(after, address) == peek(before, address)
-  }
-
-  claim has_variables(after, now)
-
-  unfold has_variables(before, now)
-  unfold has_variables(after, now)
 }
 
 proof fn ticks_the_sound(bytes: [u8], timing: Timing, line: Int) {
@@ -90,8 +76,6 @@ proof fn ticks_the_sound(bytes: [u8], timing: Timing, line: Int) {
   claim every at in 0..memory_size {
     0x0300 <= at <= 0x0303 or 0x0340 <= at < 0x0380 or peek(after, at) == peek(bytes, at)
   }
-
-  unfold after_sound(bytes, timing, line)
 }
 
 proof fn notes_a_hit(bytes: [u8], line: Int, sprite: Int) {
@@ -109,10 +93,7 @@ proof fn notes_a_hit(bytes: [u8], line: Int, sprite: Int) {
         }
 
   spec now = poke(bytes, 0x0400, line)
-  unfold after_video(bytes, line)
   if drawn_row >= 0 {
-    prove pixels_in(now, sprite, drawn_row) == pixels_in(bytes, sprite, drawn_row)
-      and pixels_in(now, 0, drawn_row) == pixels_in(bytes, 0, drawn_row)
     draws_only_its_row(with_hits(now, drawn_row, 4), drawn_row, pixels_of(now, drawn_row, 4), 8, at)
     unfold with_hits(now, drawn_row, 4) 4
   }
@@ -121,20 +102,6 @@ proof fn notes_a_hit(bytes: [u8], line: Int, sprite: Int) {
 proof fn notes_the_line(bytes: [u8], line: Int) {
   require bytes.size == memory_size, 0 <= line < lines_per_frame
   claim peek(after_video(bytes, line), 0x0400) == line
-
-  spec now = poke(bytes, 0x0400, line)
-  spec drawn_row = line - blank_lines
-  unfold after_video(bytes, line)
-  if drawn_row >= 0 {
-    notes_only_hits(now, drawn_row, 4, 0x0400)
-    draws_only_its_row(
-      with_hits(now, drawn_row, 4),
-      drawn_row,
-      pixels_of(now, drawn_row, 4),
-      8,
-      0x0400,
-    )
-  }
 }
 
 proof fn ticks_a_variable(bytes: [u8], now: Game, line: Int, address: Int) {
@@ -158,8 +125,6 @@ proof fn ticks_a_variable(bytes: [u8], now: Game, line: Int, address: Int) {
     prove if line >= blank_lines {
       (pixels_in(bytes, sprite, line - blank_lines) & pixels_in(bytes, 0, line - blank_lines) != 0)
         == now.star(sprite - 1).is_hit_in(line - blank_lines, now.paddle_shown_x)
-    } by {
-      cases sprite
     }
   } else {
     video_keeps_to_itself(bytes, line, address)
@@ -185,8 +150,6 @@ proof fn ticks_the_video(bytes: [u8], now: Game, line: Int) {
   } by {
     ticks_a_variable(bytes, now, line, address)
   }
-
-  unfold has_variables(after, now.after_lines(line + 1))
 }
 
 proof fn ticks_a_line(
@@ -216,18 +179,14 @@ proof fn ticks_a_line(
   }
 
   prove peek(timed, 0x0200) == count_after(play.timer, play.timing, line + 1)
-      and peek(timed, 0x0202) == Int(overflows_in(play.timer, play.timing, line + 1))
-      and every at in 0..memory_size {
-        at == 0x0200 or at == 0x0202 or peek(timed, at) == peek(padded, at)
-      } by {
-    unfold after_timer(padded, play.timing, line)
-  }
+    and peek(timed, 0x0202) == Int(overflows_in(play.timer, play.timing, line + 1))
+    and every at in 0..memory_size {
+      at == 0x0200 or at == 0x0202 or peek(timed, at) == peek(padded, at)
+    }
 
   ticks_the_sound(timed, play.timing, line)
-  keeps_the_variables(bytes, sounded, now.after_lines(line))
   ticks_the_video(sounded, now, line)
   prove sound_in(timed) == sound_in(bytes) and sound_in(after) == sound_in(sounded)
-  unfold now.sound.played(play.timing, now.sound_lines, line + 1)
 }
 
 spec fn Play.is_of(self, machine: Machine, buttons: Buttons) -> Bool {
@@ -252,16 +211,12 @@ proof fn stores_a_byte(play: Play, bytes: [u8], now: Game, cycle: Int, address: 
 
   claim play.is_in(after, next, lines)
 
-  unfold has_variables(bytes, now.after_lines(lines))
   prove now.after_lines(lines) == now and next.after_lines(lines) == next
   prove every other in 0..memory_size {
     not is_plain(other) or peek(after, other) == next.variable(other)
   } by {
     stores_a_variable(now, address, value, other)
   }
-
-  unfold has_variables(after, next.after_lines(lines))
-  if address is 0x0300 | 0x0301 { unfold next.sound.played(play.timing, lines, lines) }
 }
 
 proof fn catches_up(play: Play, bytes: [u8], now: Game, lines: Int) {
@@ -272,8 +227,6 @@ proof fn catches_up(play: Play, bytes: [u8], now: Game, lines: Int) {
   claim play.is_in(bytes, next, lines)
 
   unfold has_variables(bytes, now.after_lines(lines))
-  unfold has_variables(bytes, next.after_lines(lines))
-  unfold next.sound.played(play.timing, lines, lines)
 }
 
 proof fn keeps_in_range(cpu: Cpu, instruction: Instruction, value: Int, timing: Timing) {
@@ -289,9 +242,7 @@ proof fn stores_the_cpu(play: Play, bytes: [u8], now: Game, lines: Int, cpu: Cpu
 
   claim play.is_in(after, now, lines) and has_registers(after, cpu)
 
-  unfold with_cpu(bytes, cpu)
   prove every at in 7..memory_size { peek(after, at) == peek(bytes, at) }
-  keeps_the_variables(bytes, after, now.after_lines(lines))
 }
 
 proof fn runs_an_instruction(
@@ -316,7 +267,6 @@ proof fn runs_an_instruction(
   spec address = cpu.address_of(instruction)
   spec value = operand(play.timing, instruction, cpu, bytes, cycle)
   spec is_reached = not is_out_of_reach(play.timing, cycle, address)
-  prove world.game.after_lines(lines) == world.game
   if is_variable(address) { has_a_variable(bytes, world.game, address) }
   prove if instruction.op is not :store and instruction.mode is not :immediate and is_reached {
     value == play.load(world.game, cycle, address)
@@ -334,10 +284,7 @@ proof fn stays_lost(play: Play, cycle: Int, end: Int) {
   claim not play.at(cycle).is_lost
   decreases end - cycle
 
-  if end > cycle {
-    unfold play.at(end)
-    stays_lost(play, cycle, end - 1)
-  }
+  if end > cycle { stays_lost(play, cycle, end - 1) }
 }
 
 spec fn Play.follows(self, machine: Machine, began: [u8], buttons: Buttons, cycles: Int) -> Bool {
@@ -356,24 +303,18 @@ proof fn follows_a_cycle(play: Play, machine: Machine, began: [u8], buttons: But
   spec bytes = after_cycles(machine, began, buttons, cycle)
   spec ticked = after_devices(machine, bytes, buttons, cycle)
   spec cpu = Cpu { ..world.cpu, is_halted: false }
-  unfold play.at(cycle + 1)
-  prove after_cycles(machine, began, buttons, cycle + 1)
-      == after_processor(machine, ticked, cycle) by {
-    unfold after_cycles(machine, began, buttons, cycle + 1)
-  }
+  prove after_cycles(machine, began, buttons, cycle + 1) == after_processor(machine, ticked, cycle)
 
   if cycle % cycles_per_line == 0 {
     ticks_a_line(play, machine, bytes, buttons, world.game, lines - 1)
   }
 
   prove play.is_in(ticked, world.game, lines) and has_registers(ticked, world.cpu)
-  unfold after_processor(machine, ticked, cycle)
   if cycle == 0 or not world.cpu.is_halted {
     if cpu.stall == 0 {
       runs_an_instruction(play, machine, ticked, buttons, world, cycle)
     }
 
-    prove next_cpu(machine, cpu, ticked, cycle) == play.at(cycle + 1).cpu
     stores_the_cpu(
       play,
       next_memory(machine, cpu, ticked, cycle),
@@ -426,28 +367,14 @@ spec fn State.named_byte(self, address: Int) -> Int {
 
 proof fn names_a_byte(state: State, cell: Cell, at: Int) {
   require 0 <= at < cell.size
-  claim state.byte(cell, at) == state.named_byte(cell.address + at) by { cases cell, at }
-  claim not is_left_out(cell.address + at) by { cases cell }
-
-  unfold state.named()
-}
-
-proof fn names_no_other_byte(state: State, address: Int) {
-  require every cell: Cell { not cell.address <= address < cell.address + cell.size }
-  claim state.named_byte(address) == 0
-
-  prove every cell in Cell.all { not cell.address <= address < cell.address + cell.size }
+  claim state.byte(cell, at) == state.named_byte(cell.address + at)
+  claim not is_left_out(cell.address + at)
 }
 
 proof fn names_each_byte(state: State, address: Int) {
   claim state.byte_at(address) == state.named_byte(address)
 
-  unfold state.byte_at(address)
-  if cell_at(address) is some(cell) {
-    names_a_byte(state, cell, address - cell.address)
-  } else {
-    names_no_other_byte(state, address)
-  }
+  if cell_at(address) is some(cell) { names_a_byte(state, cell, address - cell.address) }
 }
 
 spec fn State.is_named_in(self, bytes: [u8]) -> Bool {
@@ -459,25 +386,12 @@ spec fn State.is_named_in(self, bytes: [u8]) -> Bool {
 proof fn is_in_by_name(state: State, bytes: [u8]) {
   claim state.is_in(bytes) == state.is_named_in(bytes)
 
-  unfold state.is_in(bytes)
   prove every address in 0..memory_size { state.byte_at(address) == state.named_byte(address) } by {
     names_each_byte(state, address)
   }
 }
 
-proof fn is_blank() {
-  claim State {}.game(0) == blank_game()
-
-  unfold State {}.named()
-}
-
-proof fn begins_blank(bytes: [u8]) {
-  require bytes == repeated_byte(0, memory_size)
-  claim State {}.is_in(bytes)
-
-  is_in_by_name(State {}, bytes)
-  is_blank()
-}
+proof fn is_blank() { claim State {}.game(0) == blank_game() }
 
 spec fn State.next_play(self, timing: Timing, buttons: Buttons) -> Play {
   cpu = Cpu {
@@ -515,11 +429,9 @@ proof fn begins_a_frame(machine: Machine, bytes: [u8], state: State, buttons: Bu
   is_in_by_name(state, bytes)
   is_blank()
   unfold play.at(0)
-  unfold after_cycles(machine, bytes, buttons, 0)
-  unfold state.is_between_frames()
   unfold state.sound().played(machine.timing, 0, 0)
   prove state.game(0).after_lines(0) == state.game(0)
-  prove has_variables(bytes, state.game(0)) by { unfold has_variables(bytes, state.game(0)) }
+  prove has_variables(bytes, state.game(0))
   prove sound_in(bytes) == state.sound()
   if state.is_on() {
     prove play.buttons_after(1) == state.sees(machine.timing, buttons)

@@ -18,8 +18,6 @@ proof fn runs(play: Play, cycle: Int, pc: Int) {
   require 0 <= pc < 256, play.is_at(cycle, pc, world.game)
 
   claim play.at(cycle + 1) == play.executed(world, game.rom[pc], cycle)
-
-  unfold play.at(cycle + 1)
 }
 
 proof fn picks_a_speed(play: Play, now: Game) {
@@ -152,10 +150,7 @@ proof fn stalls(play: Play, cycle: Int, cycles: Int) {
   claim play.at(cycle + cycles)
     == World { ..world, cpu: Cpu { ..world.cpu, stall: world.cpu.stall - cycles } }
 
-  if cycles > 0 {
-    stalls(play, cycle, cycles - 1)
-    unfold play.at(cycle + cycles)
-  }
+  if cycles > 0 { stalls(play, cycle, cycles - 1) }
 }
 
 proof fn catches(play: Play, cycle: Int, now: Game, star: Int) {
@@ -219,7 +214,6 @@ proof fn makes_a_star(play: Play, cycle: Int, now: Game, star: Int) {
   runs(play, cycle + 2, 78)
   runs(play, cycle + 3, 79)
   prove play.is_on_star(cycle + 4, 80, Game { ..now, seed: sum % 256 }, star)
-  prove play.at(cycle + 4).cpu.a == sum % 256 and play.at(cycle + 4).cpu.carry == (sum > 255)
   runs(play, cycle + 4, 80)
   runs(play, cycle + 5, 81)
   runs(play, cycle + 6, 82)
@@ -301,10 +295,7 @@ proof fn grows_the_bar(play: Play, cycle: Int, now: Game, passes: Int) {
 
 proof fn bar_doubles(lit: Int) {
   require lit >= 0
-  claim (2 * bar_of(lit) % 256) | 1 == bar_of(lit + 1)
-      and (2 * bar_of(lit) > 255) == (lit >= 8) by {
-    cases min(lit, 8)
-  }
+  claim (2 * bar_of(lit) % 256) | 1 == bar_of(lit + 1) and (2 * bar_of(lit) > 255) == (lit >= 8)
 }
 
 proof fn shows_the_bar(play: Play, before: Point) {
@@ -352,10 +343,7 @@ proof fn stays_halted(play: Play, cycle: Int, end: Int) {
   claim play.at(end) == play.at(cycle)
   decreases end - cycle
 
-  if end > cycle {
-    stays_halted(play, cycle, end - 1)
-    unfold play.at(end)
-  }
+  if end > cycle { stays_halted(play, cycle, end - 1) }
 }
 
 proof fn draws(play: Play, before: Point) {
@@ -400,7 +388,6 @@ proof fn plays_the_steps(play: Play, now: Game) {
   spec one = began.moved(play.timing, play.timer, 2)
   spec two = one.moved(play.timing, play.timer, 1)
   spec three = two.moved(play.timing, play.timer, 0)
-  prove began.game.is_sane()
   moves_a_star(play, began, 2)
   moves_a_star(play, one, 1)
   moves_a_star(play, two, 0)

@@ -44,36 +44,17 @@ proof fn draws_alike(ours: [u8], theirs: [u8], line: Int, at: Int) {
       pixels_in(a, sprite, drawn_row) == pixels_in(b, sprite, drawn_row)
     }
 
-    prove pixels_of(b, drawn_row, 4) == pixels by {
-      unfold pixels_of(a, drawn_row, 4) 5
-      unfold pixels_of(b, drawn_row, 4) 5
-    }
+    prove pixels_of(b, drawn_row, 4) == pixels by { unfold pixels_of(b, drawn_row, 4) 5 }
 
     if 0 <= offset < 8 {
       draws_a_byte(with_hits(a, drawn_row, 4), drawn_row, pixels, 8, offset)
       draws_a_byte(with_hits(b, drawn_row, 4), drawn_row, pixels, 8, offset)
     } else {
       notes_only_hits(a, drawn_row, 4, at)
-      notes_only_hits(b, drawn_row, 4, at)
       draws_only_its_row(with_hits(a, drawn_row, 4), drawn_row, pixels, 8, at)
       draws_only_its_row(with_hits(b, drawn_row, 4), drawn_row, pixels, 8, at)
     }
   }
-}
-
-proof fn sounds_alike(ours: [u8], theirs: [u8], timing: Timing, line: Int, at: Int) {
-  require ours.size == memory_size,
-    theirs.size == memory_size,
-    0 <= line < lines_per_frame,
-    is_left_out(at)
-  require sound_in(ours) == sound_in(theirs)
-  claim if peek(ours, at) == peek(theirs, at)
-      or at == 0x0340 + (line + timing.get(:sound_delay_lines)) % lines_per_frame {
-    peek(after_sound(ours, timing, line), at) == peek(after_sound(theirs, timing, line), at)
-  }
-
-  unfold after_sound(ours, timing, line)
-  unfold after_sound(theirs, timing, line)
 }
 
 proof fn pad_and_timer_come_first(bytes: [u8], timing: Timing, line: Int, buttons: Buttons) {
@@ -81,9 +62,6 @@ proof fn pad_and_timer_come_first(bytes: [u8], timing: Timing, line: Int, button
   claim every at in 0x0300..memory_size {
     peek(after_timer(padded, timing, line), at) == peek(bytes, at)
   }
-
-  unfold after_pad(bytes, timing, line, buttons)
-  unfold after_timer(padded, timing, line)
 }
 
 proof fn ticks_alike(
@@ -111,9 +89,6 @@ proof fn ticks_alike(
   spec b = after_timer(after_pad(theirs, timing, line, buttons), timing, line)
   pad_and_timer_come_first(ours, timing, line, buttons)
   pad_and_timer_come_first(theirs, timing, line, buttons)
-  sounds_alike(a, b, timing, line, at)
-  ticks_the_sound(a, timing, line)
-  ticks_the_sound(b, timing, line)
   draws_alike(after_sound(a, timing, line), after_sound(b, timing, line), line, at)
 }
 
@@ -143,23 +118,13 @@ proof fn stores_only_a(
   claim peek(after_cycles(machine, began, buttons, cycle + 1), at)
     == if stores { cpu.a } else { peek(ticked, at) }
 
-  spec awake = Cpu { ..cpu, is_halted: false }
-  unfold play.at(cycle + 1)
-  prove after_cycles(machine, began, buttons, cycle + 1)
-      == after_processor(machine, ticked, cycle) by {
-    unfold after_cycles(machine, began, buttons, cycle + 1)
-  }
+  prove after_cycles(machine, began, buttons, cycle + 1) == after_processor(machine, ticked, cycle)
 
   if cycle % cycles_per_line == 0 {
     ticks_a_line(play, machine, bytes, buttons, play.at(cycle).game, cycle / cycles_per_line)
   }
 
   prove cpu_in(ticked) == cpu
-  unfold after_processor(machine, ticked, cycle)
-  unfold with_cpu(
-    next_memory(machine, awake, ticked, cycle),
-    next_cpu(machine, awake, ticked, cycle),
-  )
 }
 
 proof fn rewrites_a_byte(
@@ -186,7 +151,6 @@ proof fn rewrites_a_byte(
   begins_a_frame(machine, ours, state, buttons)
   begins_a_frame(machine, theirs, state, buttons)
   follows_the_rules(play, machine, ours, buttons, cycle)
-  follows_the_rules(play, machine, theirs, buttons, cycle)
   stays_lost(play, cycles, cycles_per_frame)
   stores_only_a(play, machine, ours, buttons, cycle, at)
   stores_only_a(play, machine, theirs, buttons, cycle, at)
@@ -198,7 +162,6 @@ proof fn rewrites_a_byte(
     spec now = play.at(cycle).game.after_lines(cycle / cycles_per_line)
     prove every address in 0x0410..0x041c { peek(a, address) == peek(b, address) } by {
       has_a_variable(a, now, address)
-      has_a_variable(b, now, address)
     }
 
     ticks_alike(machine, a, b, buttons, cycle / cycles_per_line, at)
@@ -229,8 +192,6 @@ proof fn rewrites_every_byte(
 
   runs_as_translated(machine, ours, before, after, buttons)
   runs_as_translated(machine, theirs, before, after, buttons)
-  unfold after.is_in(a)
-  unfold after.is_in(b)
   prove every at in 0..memory_size { peek(a, at) == peek(b, at) } by {
     if is_left_out(at) {
       rewrites_a_byte(machine, ours, theirs, before, buttons, cycles_per_frame, at)

@@ -192,7 +192,6 @@ proof fn plays_a_line(sound: Sound, timing: Timing, line: Int) {
   claim sound.ticked(timing, line).has_played(sound, timing, line, line + 1)
 
   note_tells_the_volume(sound, timing)
-  prove sound.note(timing).after(0) == sound.note(timing)
 }
 
 proof fn plays_each_line(sound: Sound, timing: Timing, start: Int, end: Int) {
@@ -200,13 +199,9 @@ proof fn plays_each_line(sound: Sound, timing: Timing, start: Int, end: Int) {
   claim sound.played(timing, start, end).has_played(sound, timing, start, end)
   decreases end - start
 
-  unfold sound.played(timing, start, end)
-  note_tells_the_volume(sound, timing)
   if end > start {
     plays_each_line(sound, timing, start, end - 1)
     plays_a_line(sound.played(timing, start, end - 1), timing, end - 1)
-    fading_adds_up(sound.note(timing), end - 1 - start, 1)
-    fading_adds_up(sound.note(timing), end - 1 - start, 0)
   }
 }
 
@@ -220,9 +215,6 @@ proof fn one_sound_has_played(
 ) {
   require a.has_played(before, timing, start, end), b.has_played(before, timing, start, end)
   claim a == b
-
-  note_tells_the_volume(a, timing)
-  note_tells_the_volume(b, timing)
 }
 
 proof fn silence_plays_nothing(sound: Sound, timing: Timing, start: Int, end: Int) {
@@ -230,7 +222,6 @@ proof fn silence_plays_nothing(sound: Sound, timing: Timing, start: Int, end: In
   claim sound.played(timing, start, end) == sound
   decreases end - start
 
-  unfold sound.played(timing, start, end)
   if end > start { silence_plays_nothing(sound, timing, start, end - 1) }
 }
 
@@ -307,10 +298,7 @@ proof fn turns_leave_the_rest(start: Point, timing: Timing, timer: Int, turns: I
     if star < 3 - turns { now.star(star) == start.game.star(star) } else { now.star(star).hit == 0 }
   }
 
-  if turns > 0 {
-    turns_leave_the_rest(start, timing, timer, turns - 1)
-    unfold start.after_turns(timing, timer, turns - 1).moved(timing, timer, 3 - turns)
-  }
+  if turns > 0 { turns_leave_the_rest(start, timing, timer, turns - 1) }
 }
 
 proof fn begins_pending(
@@ -373,9 +361,6 @@ proof fn ends_pending(point: Point, start: Point, timing: Timing, timer: Int) {
     game: end.game.with_hits_of(start.game),
     cycle: end.cycle - 3 * falling_cycles,
   }
-
-  unfold point.is_pending(start, timing, timer, 3)
-  unfold start.after_turns(timing, timer, 3) 4
 }
 
 proof fn joins_each_star(ours: Int, theirs: Int) {
@@ -401,10 +386,6 @@ proof fn skips_falling_stars(
   if end > turns {
     skips_falling_stars(point, start, timing, timer, turns, end - 1)
     turns_leave_the_rest(start, timing, timer, end - 1)
-    prove not start.game.lands(3 - end)
-    unfold point.is_pending(start, timing, timer, end - 1)
-    unfold point.is_pending(start, timing, timer, end)
-    unfold start.after_turns(timing, timer, end - 1).moved(timing, timer, 3 - end)
   }
 }
 
@@ -413,8 +394,6 @@ proof fn lands_in_turn(point: Point, start: Point, timing: Timing, timer: Int, s
   claim point.after_landing(timing, timer, star).is_pending(start, timing, timer, 3 - star)
 
   turns_leave_the_rest(start, timing, timer, 2 - star)
-  unfold point.is_pending(start, timing, timer, 2 - star)
-  unfold point.after_landing(timing, timer, star).is_pending(start, timing, timer, 3 - star)
   unfold start.after_turns(timing, timer, 2 - star).moved(timing, timer, star)
 }
 
@@ -451,13 +430,9 @@ proof fn ends_in_its_world(
 
   claim after.is_translated_from(before, timing, buttons)
 
-  prove after.named() == ended.named() by {
-    unfold after.named()
-    unfold ended.named()
-  }
+  prove after.named() == ended.named()
 
   if before.is_on() {
-    unfold before.is_between_frames()
     ends_sane(before.game(0), timing, before.get(:timer_count), before.sees(timing, buttons))
   } else {
     silence_plays_nothing(new_game().sound, timing, 0, lines_per_frame)
@@ -465,9 +440,7 @@ proof fn ends_in_its_world(
 
   prove after.has_ended_in(world, timing) and after.has_cpu(world.cpu)
   prove after.game(0).is_sane() and after.game(0).bar == bar_of(after.game(0).streak)
-  prove after.is_between_frames() by { unfold after.is_between_frames() }
-  prove after.is_playing(timing) by { unfold after.named() }
-  unfold after.is_translated_from(before, timing, buttons)
+  prove after.is_between_frames()
 }
 
 // The steps of a frame in which no star lands.
@@ -483,18 +456,12 @@ proof fn steps_quietly(now: Game, timing: Timing, timer: Int, seen: Int) {
 
   spec began = now.before_stars(timing, seen)
   spec point = Point { ..began, game: began.game.ahead(0) }
-  prove not began.game.lands(0) and not began.game.lands(1) and not began.game.lands(2)
-  prove point.is_pending(began, timing, timer, 0) by {
-    unfold point.is_pending(began, timing, timer, 0)
-  }
 
   skips_falling_stars(point, began, timing, timer, 0, 3)
   ends_pending(point, began, timing, timer)
   turns_leave_the_rest(began, timing, timer, 3)
   prove began.after_stars(timing, timer)
-      == Point { ..point, cycle: began.cycle + 3 * falling_cycles } by {
-    unfold began.after_turns(timing, timer, 3) 4
-  }
+    == Point { ..point, cycle: began.cycle + 3 * falling_cycles }
 }
 
 proof fn bytes_make_stars(ours: Int, theirs: Int) {
@@ -557,7 +524,6 @@ proof fn translated_is_next(after: State, before: State, timing: Timing, buttons
   claim after.is_next(before, timing, buttons)
 
   spec seen = before.sees(timing, buttons)
-  unfold after.is_translated_from(before, timing, buttons)
   if before.is_on() {
     unfold before.is_between_frames()
     steers_by_the_steps(before.get(:paddle_x), seen)
