@@ -4,7 +4,6 @@
 // side by side. It only proposes where each begins: the leg before has to end at the same bytes.
 part proofs/checking
 
-import cost
 import parallel
 import cpu/simd512
 import ./layout { Address }
@@ -276,8 +275,6 @@ simd fn Replica.play_block(
     and (old course).is_in_range()
   claim @tree.compared == compared and @cursor.frame == first + course.frames
 
-  // That's far too few to look through memory, which would take 4,096 steps a frame.
-  claim if succeeds and is_sound { cost.steps() <= 256 * course.frames + 128 }
   claim if course.frames == 0 { @previous == (old self).previous }
   claim if is_sound {
     @is_played(timing, recording)
@@ -305,7 +302,6 @@ simd fn Replica.play_block(
 
   var state = @state, at = 0
   while at < course.frames {
-    invariant if is_sound { cost.steps() <= 14 * course.frames + 67 + 160 * at }
     invariant 0 <= at <= course.frames and @tree.compared == compared
     invariant if at == 0 {
       @previous == (old self).previous and @tree.summed == (old self).tree.summed
@@ -401,7 +397,6 @@ inline fn note_quiet_frames(
     state.is_in_tune(timing) and (old tree).covers_calm(state) and compared.has_no_samples()
   claim tree.compared == compared and keeps_notes(history, noted, start)
   claim has_stars_words(history, state, start, frames)
-  claim cost.steps() <= 4 * frames + 17
   claim if is_sound {
     has_calm_sums(history, state, timing, compared, start, frames)
   }

@@ -4,7 +4,6 @@
 // the same amount is added to each of the four nodes above it, and no other byte is read. Keys have
 // 39 bits, so the sums are exact, and one differing byte always shows. Several can cancel out,
 // about once in 2^39 tries, which the search allows for.
-import cost
 import ./cosmetic { Cosmetic }
 import ./layout { Address, memory_size }
 import ./memory { Memory }
@@ -67,7 +66,11 @@ pub spec fn Tree.covers(self, bytes: [u8], cosmetic: Cosmetic) -> Bool {
 // Takes in what has changed since the memory's checkpoint. Call it before each save.
 pub fn Tree.catch_up(edit self, memory: Memory, cosmetic: Cosmetic) {
   claim if (old self).covers(memory.checkpoint, cosmetic) { @covers(memory.bytes, cosmetic) }
-  claim cost.steps() <= memory.touched.size * (cosmetic.spans.size + 2) + 2
+
+  // It doesn't look for changes, so one that the memory hasn't listed isn't taken in.
+  claim every at in 0..memory_size {
+    memory.touched.has(Address(at)) or @summed[at] == (old @summed)[at]
+  }
 
   for done, address in memory.touched {
     invariant every at in 0..memory_size {

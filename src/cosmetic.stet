@@ -1,7 +1,7 @@
 // Which bytes are only for show, and the comparison of actual bytes that leaves them out.
 import ./layout { Address, Span, memory_size }
 
-pub type Cosmetic { pub readonly spans: List<Span> }
+pub type Cosmetic { spans: List<Span> }
 
 pub fn Cosmetic.new(spans: [Span]) -> Cosmetic {
   claim every at in 0..memory_size {

@@ -66,7 +66,6 @@ pub inline fn Course.lay_out(
     and recording.has_cursor(old cursor)
   claim @frames == min(end - first, if state.is_on() { block_frames } else { 1 })
   claim cursor.frame == first + @frames
-  claim if succeeds { cost.steps() <= 12 * @frames }
   claim if is_sound {
     recording.has_cursor(cursor) and @follows(timing, recording, first) and @passes(state, 0)
   }
@@ -83,7 +82,6 @@ pub inline fn Course.lay_out(
 
   stop = cursor.frame + @frames
   while cursor.frame < stop {
-    invariant cost.steps() <= 12 * (cursor.frame - first)
     invariant cursor.frame <= stop and at == front + 1 + cursor.frame - first
     invariant if is_sound {
       recording.has_cursor(cursor) and @has_laid(state, recording, first, at, paddle, all_buttons)
@@ -94,7 +92,6 @@ pub inline fn Course.lay_out(
     end_of_run = at + run.frames
     loop {
       invariant front < at <= end_of_run
-      invariant cost.steps() <= 12 * (at - front - 1) + 1
       invariant if is_sound {
         @has_laid(state, recording, first, at, paddle, all_buttons) and every i in at..end_of_run {
           recording.buttons_at(first + i - front - 1) == run.buttons

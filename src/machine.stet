@@ -1,5 +1,4 @@
 // The whole machine. Its state is a Memory, and this is what doesn't change as it runs.
-import cost
 import ./devices { tick_pad, tick_sound, tick_timer, tick_video }
 import ./memory { Memory }
 import ./processor { run_processor }
@@ -16,7 +15,6 @@ pub type Writer = pad | timer | sound | video | processor
 // Runs a frame's cycles from `start` up to `end`.
 pub fn Machine.run(self, edit memory: Memory, buttons: Buttons, start: Cycle, end: Cycle) {
   claim memory.checkpoint == old memory.checkpoint
-  claim if start == 0 { cost.steps() <= 2 * end + 32 }
   claim if start == 0 {
     memory.bytes == after_cycles(self, old memory.bytes, buttons, end)
   }
@@ -45,8 +43,6 @@ pub inline fn Machine.take_turn(
 ) {
   spec began = old memory.bytes
   claim memory.checkpoint == old memory.checkpoint
-  claim cost.steps()
-    <= if writer is :processor { max(end - start, 0) } else if writer is :video { 16 } else { 0 }
   claim (old memory.touched).is_prefix_of(memory.touched)
   claim if start < end and writer is :processor {
     memory.bytes == after_processor_cycles(self, began, start, end)

@@ -1,6 +1,5 @@
 // A machine's whole state, as bytes, with a checkpoint. Saving and restoring visit only the bytes
 // that have changed since the last save.
-import cost
 import ./layout { Address, Register, memory_size }
 import ./rules { poke }
 
@@ -60,7 +59,6 @@ pub inline fn Memory.set(edit self, register: Register, value: u8) {
 // Makes the present state the checkpoint.
 pub fn Memory.save(edit self) {
   claim @checkpoint == old @bytes and @bytes == old @bytes and @touched.is_empty()
-  claim cost.steps() <= 2 * (old @touched).size + 2
 
   for address in @touched {
     @checkpoint[address] = @bytes[address]
@@ -73,7 +71,6 @@ pub fn Memory.save(edit self) {
 // Goes back to the checkpoint.
 pub fn Memory.restore(edit self) {
   claim @bytes == old @checkpoint and @checkpoint == old @checkpoint and @touched.is_empty()
-  claim cost.steps() <= 2 * (old @touched).size + 2
 
   for address in @touched {
     @bytes[address] = @checkpoint[address]

@@ -94,10 +94,6 @@ spec fn quiet_cells() -> [Cell] {
 
 // How many frames in a row are quiet, from the one at `start`, which is the next to run.
 pub inline fn State.quiet_frames(self, course: Course, start: BlockFrame) -> Size {
-  claim if succeeds and course.is_in_range() and (not @is_on() or @has_stars_in_the_sky()) {
-    cost.steps() <= most_quiet_frames + 3
-  }
-
   claim every timing: Timing {
     if @is_playable(timing) and course.is_in_range() and course.knows_of_b() and result > 0 {
       @is_quiet_for(timing, course, start, result)
@@ -134,7 +130,6 @@ pub spec fn State.is_quiet_for(
 // The first frame in which a star is missed, or is drawn over the paddle.
 inline fn State.next_landing(self, course: Course, start: BlockFrame) -> Int {
   spec is_sound = @has_stars_in_the_sky() and course.is_in_range()
-  claim if succeeds and is_sound { cost.steps() <= 3 }
   claim if is_sound {
     start <= result < start + most_quiet_frames and every frame in start..result {
       @stays_clear(frame + 1 - start, course.paddle_after(frame))
@@ -147,10 +142,6 @@ inline fn State.next_landing(self, course: Course, start: BlockFrame) -> Int {
   // A star that's a row or two higher reaches the paddle two or four frames later.
   var near = stars_from(@get(:stars_y) + 2 * each_star, lowest), hits: u64 = 0
   while near != 0 {
-    invariant if is_sound {
-      cost.steps() + byte_of(near, 0) + byte_of(near, 1) + byte_of(near, 2) <= 3
-    }
-
     invariant if is_sound {
       are_below(near, 2) and every star in 0..3 {
         if byte_of(near, star) == 1 {

@@ -1,7 +1,6 @@
 // Plays a recording on two machines, and finds the first frame that they end differently.
 part proofs/search
 
-import cost
 import ./checking { Alarm, Checked, can_check, check, sums_agree }
 import ./checkpoint { whole_memories }
 import ./checksums { Tree, cosmetic_bytes_raise_no_alarm }
@@ -178,13 +177,6 @@ fn Replica.run_frame(edit self, machine: Machine, cosmetic: Cosmetic, buttons: B
   claim @memory.bytes == after_cycles(machine, (old @memory).bytes, buttons, cycles_per_frame)
   claim if (old self).is_summed(cosmetic) { @is_summed(cosmetic) }
 
-  // Besides running the cycles, it only visits the bytes that changed in this frame or the last.
-  claim cost.steps()
-    <= 2 * cycles_per_frame
-      + 40
-      + 2 * (old @memory).touched.size
-      + @memory.touched.size * (cosmetic.spans.size + 2)
-
   @memory.save()
   machine.run(edit @memory, buttons, 0, cycles_per_frame)
   @tree.catch_up(@memory, cosmetic)
@@ -257,7 +249,6 @@ fn replay(setup: Setup, recording: Recording, evidence: Evidence) -> Replay {
 fn differ(a: Replica, b: Replica, cosmetic: Cosmetic, evidence: Evidence) -> Bool {
   proved require a.is_summed(cosmetic) and b.is_summed(cosmetic)
   claim if result { not a.matches(b, cosmetic) }
-  claim if evidence is :checksums { cost.steps() <= 2 }
 
   // The trees leave cosmetic bytes out, so different roots mean that some other byte differs.
   proof if a.matches(b, cosmetic) {

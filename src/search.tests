@@ -107,6 +107,23 @@ test "a frame's checking takes in only the bytes that changed" {
   expect search(setup, Recording.parse("100 -")).bytes_summed == 2 * (5 + 99 * 2 + 25 + 24)
 }
 
+// In a test, this limit counts calls and passes of loops, so it's the same on any machine.
+fn is_searched_within(limit: Duration, setup: Setup, recording: Recording) -> Bool {
+  limits = tasks.Limits { cpu: :total(limit) }
+  outcome = tasks.isolated(limits: limits, () => search(setup, recording))
+  outcome.frames_checked == recording.frames
+}
+
+// These take about two thirds of their limits, nearly all of it to run the machines.
+test "the interpreter's search has no time to look through memory in each frame" {
+  counter = assemble("var v\nagain:\ninc v\nhalt\njump again")
+  expect is_searched_within(42ms, against_standard("", program: counter), Recording.parse("2000 -"))
+}
+
+test "and nor has the translation's" {
+  expect is_searched_within(28ms, against_standard(""), Recording.parse("40000 -"))
+}
+
 test "checksums that miss a difference are caught out by the bytes" {
   setup = against_standard("sound_fade_lines = 60")
   recording = Recording.parse("52 -")

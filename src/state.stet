@@ -7,7 +7,6 @@ part proofs/cells, proofs/course, proofs/frame, proofs/gliding, proofs/landing, 
 part proofs/game/bytes, proofs/game/instructions, proofs/game/left_out, proofs/game/steps
 part proofs/game/translated, proofs/game/world
 
-import cost
 import ./cosmetic { Cosmetic }
 import ./game { game }
 import ./layout { Address, Register, memory_size }

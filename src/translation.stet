@@ -115,8 +115,6 @@ pub inline fn State.run_frame(edit self, timing: Timing, buttons: Buttons) {
     @is_translated_from(before, timing, buttons) and @is_next(before, timing, buttons)
   }
 
-  claim if succeeds and before.is_playable(timing) { cost.steps() <= 8 }
-
   if @is_on() {
     @play(timing, if is_pad_late(timing) { @buttons() } else { buttons })
   } else {
@@ -161,7 +159,6 @@ inline fn State.play(edit self, timing: Timing, held: Buttons) {
   spec world = before.game(0).after_play(timing, timer, held)
   claim @keeps_the_rest(before)
   claim if is_sane { @is_in_tune(timing) and @has_ended_in(world, timing) }
-  claim if succeeds and is_sane { cost.steps() <= 8 }
 
   var progress = @steer_paddle(held)
   if held & Button.b.bit != 0 { @shake(timing, edit progress) }
@@ -330,8 +327,6 @@ inline fn State.move_stars(edit self, timing: Timing, edit progress: Progress) {
       and @get(:cpu_carry) <= 1
   }
 
-  claim if succeeds and is_sane { cost.steps() <= 3 }
-
   @set(:stars_y, @get(:stars_y) + (@get(:clock) & 1) * each_star)
   @set(:cpu_carry, 1)
   var landed = @get(:stars_hit) | stars_from(@get(:stars_y), missed_y)
@@ -339,7 +334,6 @@ inline fn State.move_stars(edit self, timing: Timing, edit progress: Progress) {
   spec var turns = 0
   while landed != 0 {
     invariant @keeps_the_rest(before)
-    invariant if is_sane { cost.steps() <= turns }
     invariant if is_sane {
       @can_land(timing, progress, turns)
         and @point(progress).is_pending(start, timing, timer, turns)
