@@ -220,6 +220,11 @@ spec fn Replay.is_played(self, setup: Setup, recording: Recording) -> Bool {
 fn replay(setup: Setup, recording: Recording, evidence: Evidence) -> Replay {
   claim result.is_played(setup, recording)
 
+  // With checksums, no frame's memories are compared.
+  claim if evidence is :checksums {
+    Cosmetic.first_difference never called and Cosmetic.differences never called
+  }
+
   // An alarm is never false, and never for cosmetic bytes alone.
   claim if result.alarm is not none { not result.a.matches(result.b, setup.cosmetic) }
   claim if evidence is :bytes { result.is_borne_out(setup.cosmetic) }
@@ -249,6 +254,7 @@ fn replay(setup: Setup, recording: Recording, evidence: Evidence) -> Replay {
 fn differ(a: Replica, b: Replica, cosmetic: Cosmetic, evidence: Evidence) -> Bool {
   proved require a.is_summed(cosmetic) and b.is_summed(cosmetic)
   claim if result { not a.matches(b, cosmetic) }
+  claim if evidence is :checksums { result == (a.tree.root != b.tree.root) }
 
   // The trees leave cosmetic bytes out, so different roots mean that some other byte differs.
   proof if a.matches(b, cosmetic) {

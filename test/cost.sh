@@ -1,6 +1,6 @@
 #!/bin/sh
 # Checks a day of play with the built program, $PROGRAM, under a limit on CPU time. It takes about
-# 0.1 s. Just comparing the two 64 KB memories in each frame would take over 5 s.
+# 0.1 s. Just comparing the two 64 KB memories in each frame would take several seconds.
 set -eu
 examples=$(dirname "$0")/../examples
 
