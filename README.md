@@ -65,45 +65,65 @@ on (src/state.stet and its parts). That leaves out the screen, the meter and mos
 which are cosmetic and never read. An interpreter runs the real instructions, a cycle at a time.
 
 - **Checking.** Each machine has a checksum tree, which takes in the words that change, and the two
-  roots are compared for every frame. When they differ, the machines go back to a checkpoint, and
-  the interpreter steps through that frame. A long recording is checked on every core, in legs.
+  roots are compared for every frame. When they differ, the interpreter runs the frame before that
+  one, which gives a checkpoint with all 64 KB, and steps through the differing frame from there.
+  A long recording is checked on every core, in legs.
 - **Shortening.** A trial skims from one landing of a star to the next, and compares actual bytes.
   It's charged for every frame all the same, so `--effort` means what it would without skimming.
 - **If you edit the game,** the interpreter does all of the work, with a tree over all 64 KB.
-  It's hundreds of times slower, so a test fails until the translation follows the edit.
+  It's hundreds of times slower, so a test fails until the translation follows the edit. The proofs
+  in src/proofs/game have to follow it too.
 
 ## How sure it is
-**Proved**
+The proofs speak of two machines that run every cycle from power-on, by the rules in src/rules.stet.
+"Match" means that every byte is the same in both, or is cosmetic. The main claim is on `search`.
+
+**Proved,** for every recording, pair of timings and choice of cosmetic memory
+- The machines are said to agree only if they match when the whole recording has been played.
+- An alarm is never false, and never for cosmetic bytes alone. The machines match before the
+  reported frame, and don't after it.
+- The reported byte isn't cosmetic, and has the reported values before its cycle and after it. The
+  machines match one cycle earlier, and after every earlier cycle of that frame. A difference that's
+  said to heal does so in that cycle, and the one that's said to last does so to the frame's end.
+- "When the frame ends" lists just the bytes that differ then and aren't cosmetic.
+- Restoring a checkpoint brings back every byte. The reported frame is stepped from one that has
+  all 64 KB of each machine, cosmetic or not.
+- The interpreter follows the rules, whether it runs a frame or steps it.
+- For the built-in game:
+  - After every frame, the translation has the bytes that the instructions lead to, and the rest of
+    memory is 0 or cosmetic. Gliding over quiet frames ends where running each one does.
+  - Each frame's root is the checksum of its bytes, worked out from nothing.
+  - No frame before the reported one ends with different checksums, and nor does any frame of
+    machines that are said to agree.
+- For an edited game, the root is the checksum of the bytes too. Its tree takes in only the bytes
+  that the memory lists as changed, and each frame is judged by the roots alone.
 - The shortened recording is never longer than the original.
-- In the interpreter, restoring a checkpoint brings back every byte.
-- A translated machine's tree holds the checksums of the bytes that it last took in. That it's given
-  the right bytes for each frame is only tested.
-- If the interpreter does the search, which it does only for an edited game or after a missed
-  difference:
-  - The root that's kept up to date equals the checksum of the present bytes, worked out from
-    nothing.
-  - A frame raises an alarm only if a byte that isn't cosmetic really differs.
-  - A replay that ends with no alarm is accepted only if the machines end with the same bytes, and
-    one with an alarm only if they matched before that frame. Cosmetic bytes are left out of both.
+
+**Where the proofs stop**
+- Two machines that differ could have the same checksum, though that's very unlikely. So their
+  actual bytes are compared too, before an alarm's frame or at the end. If those differ, the
+  interpreter starts again without checksums. A difference that has healed by then may be missed.
+- They're about runs that finish. That the program doesn't panic is only tested, and the proofs
+  about the built-in game suppose that none of its translated frames would, even one that's glided.
+- They begin with the recording and timings as they were read, and end before anything is printed.
 
 **Checked on every run.** The program stops if one of these fails.
-- A reported byte differs in the interpreter and isn't cosmetic, and the machines matched at the
-  checkpoint before it. That comparison is proved right. That this checkpoint is the previous cycle
-  is only tested.
-- The shortened recording, played again from power-on, parts the machines at the same write.
-- Each leg begins with the bytes that the one before it ended with.
+- The shortened recording, searched again from power-on, parts the machines at the same write.
+- Each leg begins with the bytes and at the place where the one before it ended, and machines are
+  only said to agree once the last frame has been checked.
+
+So skimming, which only proposes where legs begin and which cuts to keep, needs no proof. A mistake
+in it could stop the program, or leave a recording longer than it need be. It can't make a report
+false.
 
 **Only tested**
-- That the translation does what the instructions do, and that skimming ends where running each
-  frame does. Both are tried at random timings, in play and from states that play seldom reaches.
-- That the translated search gives the interpreter's answer, including that each frame's root is
-  the checksum of its bytes, and that cosmetic bytes raise no alarm.
-- That the frame and cycle are the first, and the list of bytes that differ at the end, against a
-  plain machine and a search that compares every byte. They run the game and random programs.
-- That the shortener gives the answer of a plain one, which searches each trial whole.
-- The machine itself, naming the writer, reading the files, and printing the report and recording.
-- The count of changed bytes that the checksums take in.
-
-Two machines that differ could have the same checksum, though that's very unlikely. So their
-actual bytes are compared too, before an alarm's frame or at the end. If those differ, the
-interpreter starts again without checksums. A difference that has healed by then may be missed.
+- That the rules are the machine that's meant, against a plain machine that's written separately.
+- Which of several bytes that part in one cycle is reported, and its writer and instruction, against
+  a plain search that compares every byte. It runs the game and random programs, with random
+  cosmetic memory.
+- That the checksums tell different bytes apart, and for an edited game, that its frame is first.
+- That skimming ends where running each frame does, at random timings, in play and from states that
+  play seldom reaches. That the shortener gives the answer of a plain one.
+- Assembling the game, reading the files, and printing the report and the recording.
+- What checking costs. Tests limit the work of a search, and the CPU time for a day of play, to less
+  than looking through memory in each frame would take. They also check the count of changed bytes.
