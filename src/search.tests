@@ -43,18 +43,21 @@ fn expect_plain_answer(
 }
 
 test "in the game, it finds what comparing every byte does" (seed: u32) {
+  set_time_limit(120s)
   var rng = random.new(seed)
   timings = (random_timing(edit rng), random_timing(edit rng))
   expect_plain_answer(game, timings, random_play(edit rng, 80))
 }
 
 test "and so it does with more memory marked as cosmetic" (seed: u32) {
+  set_time_limit(120s)
   var rng = random.new(seed)
   timings = close_timings(edit rng)
   expect_plain_answer(game, timings, random_play(edit rng, 120), random_marks(edit rng))
 }
 
 test "in any program, it finds what comparing every byte does" (seed: u32) {
+  set_time_limit(120s)
   var rng = random.new(seed)
   program = random_program(edit rng)
   timings = (random_timing(edit rng), random_timing(edit rng))

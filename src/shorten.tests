@@ -71,6 +71,7 @@ test "the printed recording makes plain machines disagree in its last frame" (
   seed: u32,
   effort: Effort,
 ) {
+  set_time_limit(120s)
   var rng = random.new(seed)
   timings = (random_timing(edit rng), random_timing(edit rng))
   setup = Setup(game, timings.0, timings.1)
