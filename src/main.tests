@@ -89,3 +89,13 @@ test "says what's wrong with its input" with scenarios {
     expect run_command("quiet.rec standard").exit_code == 2
   })
 }
+
+test "a comment doesn't swallow lines that end with CR alone" with scenarios {
+  with_tool(() => {
+    problem = "a line has to end with LF or CR LF, and not CR alone"
+    write_file("cr.rec", "# From an old editor.\r20 -\r3 left\r")
+    expect run_command("cr.rec standard late-pad") == trouble("cr.rec:1: {problem}")
+    write_file("cr.timing", "# The pad is late.\rpad_line = 9\r")
+    expect run_command("shake.rec standard cr.timing") == trouble("cr.timing:1: {problem}")
+  })
+}
