@@ -29,3 +29,4 @@
 - The trial that uses up `--effort` is finished, and `--effort 0` only drops the frames after the
   differing one. The same input always gives the same output, on any number of cores.
 - A recording may be empty. One of more than 2^48 frames is refused, as is a setting given twice.
+- A CR in the middle of a line is refused, even in a comment.

@@ -40,9 +40,10 @@ more. Checking 24 hours takes 18 ms, in about 3 MB.
 - `--effort FRAMES` is how many frames the shortening may replay. The default is 5,000,000.
 
 ## The input
-In both kinds of file, `#` begins a comment. A **recording** has a line for each run of frames, such
-as `12 left+a`, or `30 -` for no buttons. The buttons are `left`, `right`, `a` and `b`. A **timing**
-has lines such as `multiply_cycles = 5`, and a setting that's left out is standard.
+In both kinds of file, lines end with LF or CR LF, and `#` begins a comment. A **recording** has a
+line for each run of frames, such as `12 left+a`, or `30 -` for no buttons. The buttons are `left`,
+`right`, `a` and `b`. A **timing** has lines such as `multiply_cycles = 5`, and a setting that's
+left out is standard.
 
 | Setting | Range | Standard | What it is |
 |-|-|-|-|

@@ -18,6 +18,11 @@ pub fn content_lines(text: Str, comment_mark: Str) -> List<Line> {
 }
 
 pub fn content_of(line: Str, number: Int, comment_mark: Str) -> Line? {
+  // Several lines that end with CR would count as one, and a comment in it would hide the rest.
+  if line.trim().has('\r') {
+    fail BadLine { number, problem: "a line has to end with LF or CR LF, and not CR alone" }
+  }
+
   text = line.cut_text(comment_mark).0.trim()
   if text.is_empty() { none } else { Line { number, text } }
 }

@@ -1,5 +1,4 @@
 import random
-import ./lines { content_lines }
 
 fn recording_of(runs: [(u8, Buttons)]) -> Recording {
   var recording = Recording()
@@ -72,7 +71,10 @@ test "runs of any length join, and are kept in one way however they were added" 
 
 fn plain_parse(text: Str) -> Recording {
   var recording = Recording()
-  for line in content_lines(text, "#") { add_line(edit recording, line) }
+  for index, line in text.trim_prefix("\u{feff}").lines() {
+    add_content(edit recording, line, index + 1)
+  }
+
   recording
 }
 

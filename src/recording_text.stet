@@ -58,14 +58,18 @@ fn Parser.finish_line(edit self) {
   if @unfinished_line.utf8() is some(text) {
     // As in `content_lines`, a file may have been given a byte order mark twice.
     whole = if @lines == 1 { text.trim_prefix("\u{feff}").trim_prefix("\u{feff}") } else { text }
-    if @first_mistake is none and content_of(whole, @lines, "#") is some(line) {
-      add_line(edit @recording, line) catch e { @first_mistake = e }
+    if @first_mistake is none {
+      add_content(edit @recording, whole, @lines) catch e { @first_mistake = e }
     }
   } else {
     @is_utf8 = false
   }
 
   @unfinished_line.clear()
+}
+
+fn add_content(edit recording: Recording, text: Str, number: Int) {
+  if content_of(text, number, "#") is some(line) { add_line(edit recording, line) }
 }
 
 fn add_line(edit recording: Recording, line: Line) {
