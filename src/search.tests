@@ -127,6 +127,50 @@ test "and nor has the translation's" {
   expect is_searched_within(28ms, against_standard(""), Recording.parse("40000 -"))
 }
 
+// Stores one set of bytes if it sees a button held, and another if not. The two have the same
+// checksum.
+fn colliding_program() -> Program {
+  stores = (stores_of([0, 14, 0, 0, 0, 36, 15]), stores_of([39, 0, 37, 48, 18, 0, 0]))
+  assemble("""
+    var v 7
+    frame:
+      halt
+      load buttons
+      jz released
+      {stores.0}
+      jump done
+    released:
+      {stores.1}
+    done:
+      load #0
+      jump frame
+    """) catch e {
+    panic("{e.problem}")
+  }
+}
+
+fn stores_of(bytes: [Int]) -> Text {
+  var source = ""
+  for at, byte in bytes { source.add("load #{byte}\nstore v+{at}\n") }
+  source
+}
+
+test "a frame whose different bytes have the same checksum is found, even if they then heal" {
+  setup = against_standard("pad_line = 9", program: colliding_program())
+
+  // The late pad hides the button from B for one frame.
+  var a = Replica(), b = Replica()
+  for buttons in [u8(0), 4] {
+    a.run_frame(setup.a, setup.cosmetic, buttons)
+    b.run_frame(setup.b, setup.cosmetic, buttons)
+  }
+
+  expect a.tree.root == b.tree.root and a.memory.bytes != b.memory.bytes
+
+  recording = Recording.parse(each("1 -\n1 a", "1 -\n2 a"))
+  expect search(setup, recording).desync?.frame == 1
+}
+
 test "checksums that miss a difference are caught out by the bytes" {
   setup = against_standard("sound_fade_lines = 60")
   recording = Recording.parse("52 -")
