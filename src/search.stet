@@ -31,7 +31,10 @@ pub data Outcome {
 }
 
 pub fn search(setup: Setup, recording: Recording) -> Outcome {
-  claim if not setup.is_translated { result.is_true(setup, recording) }
+  claim if not setup.is_translated {
+    result.is_true(setup, recording) and bytes_agree_until(setup, recording, result.frames_agreed())
+  }
+
   claim if can_check(setup, recording) {
     result.is_true(setup, recording) and sums_agree_until(setup, recording, result.frames_agreed())
   }
@@ -295,6 +298,7 @@ fn verified(setup: Setup, recording: Recording, take played: Replay) -> Replay {
 
 fn interpreted_search(setup: Setup, recording: Recording) -> Outcome {
   claim result.is_true(setup, recording)
+  claim bytes_agree_until(setup, recording, result.frames_agreed())
 
   conclude(setup, recording, replay(setup, recording, :checksums))
 }
