@@ -72,8 +72,9 @@ which are cosmetic and never read. An interpreter runs the real instructions, a 
 - **Shortening.** A trial skims from one landing of a star to the next, and compares actual bytes.
   It's charged for every frame all the same, so `--effort` means what it would without skimming.
 - **If you edit the game,** the interpreter does all of the work, with a tree over all 64 KB.
-  It's hundreds of times slower, so a test fails until the translation follows the edit. The proofs
-  in src/proofs/game have to follow it too.
+  If the roots are the same, it also compares the bytes that the frame changed. It's hundreds of
+  times slower, so a test fails until the translation follows the edit. The proofs in
+  src/proofs/game have to follow it too.
 
 ## How sure it is
 The proofs speak of two machines that run every cycle from power-on, by the rules in src/rules.stet.
@@ -96,14 +97,15 @@ The proofs speak of two machines that run every cycle from power-on, by the rule
   - Each frame's root is the checksum of its bytes, worked out from nothing.
   - No frame before the reported one ends with different checksums, and nor does any frame of
     machines that are said to agree.
-- For an edited game, the root is the checksum of the bytes too. Its tree takes in only the bytes
-  that the memory lists as changed, and each frame is judged by the roots alone.
+- For an edited game, the machines match after every frame before the reported one, or after every
+  frame if they're said to agree. The root is the checksum of the bytes here too, and the tree takes
+  in only the bytes that the memory lists as changed.
 - The shortened recording is never longer than the original.
 
 **Where the proofs stop**
-- Two machines that differ could have the same checksum, though that's very unlikely. So their
-  actual bytes are compared too, before an alarm's frame or at the end. If those differ, the
-  interpreter starts again without checksums. A difference that has healed by then may be missed.
+- In the built-in game, two machines that differ could have the same 64-bit checksum, though that's
+  very unlikely. So their actual bytes are compared too, before an alarm's frame or at the end. If
+  those differ, the interpreter starts again. A difference that has healed by then may be missed.
 - They're about runs that finish. That the program doesn't panic is only tested, and the proofs
   about the built-in game suppose that none of its translated frames would, even one that's glided.
 - They begin with the recording and timings as they were read, and end before anything is printed.
@@ -122,7 +124,7 @@ false.
 - Which of several bytes that part in one cycle is reported, and its writer and instruction, against
   a plain search that compares every byte. It runs the game and random programs, with random
   cosmetic memory.
-- That the checksums tell different bytes apart, and for an edited game, that its frame is first.
+- That the checksums tell different bytes apart.
 - That skimming ends where running each frame does, at random timings, in play and from states that
   play seldom reaches. That the shortener gives the answer of a plain one.
 - Assembling the game, reading the files, and printing the report and the recording.

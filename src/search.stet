@@ -134,16 +134,16 @@ fn start_again(setup: Setup, recording: Recording) -> Outcome {
     sums_agree_until(setup, recording, result.frames_agreed())
   }
 
-  played = replay(setup, recording, :bytes)
+  outcome = interpreted_search(setup, recording)
   proof if can_check(setup, recording) {
-    prove every frames in 1..played.frames_agreed() + 1 {
+    prove every frames in 1..outcome.frames_agreed() + 1 {
       sums_agree(setup, recording, frames)
     } by {
       states_tell(setup, recording, frames)
     }
   }
 
-  conclude(setup, recording, played)
+  outcome
 }
 
 // Runs the frame that raised an alarm, and then restores the checkpoint before it and steps it.
@@ -193,8 +193,6 @@ spec fn Replica.matches(self, other: Replica, cosmetic: Cosmetic) -> Bool {
   cosmetic.match_below(@memory.bytes, other.memory.bytes, memory_size)
 }
 
-type Evidence = checksums | bytes
-
 // Two machines that have played from power-on, until an alarm or the end of the recording.
 data Replay {
   a: Replica,
@@ -220,18 +218,15 @@ spec fn Replay.is_played(self, setup: Setup, recording: Recording) -> Bool {
     }
 }
 
-fn replay(setup: Setup, recording: Recording, evidence: Evidence) -> Replay {
+fn replay(setup: Setup, recording: Recording) -> Replay {
   claim result.is_played(setup, recording)
 
-  // With checksums, no frame's memories are compared.
-  claim if evidence is :checksums {
-    Cosmetic.first_difference never called and Cosmetic.differences never called
-  }
+  // No frame's memories are compared whole.
+  claim Cosmetic.first_difference never called and Cosmetic.differences never called
 
-  // An alarm is never false, and never for cosmetic bytes alone.
+  // An alarm is never false, and never for cosmetic bytes alone. Nor is one ever missed.
   claim if result.alarm is not none { not result.a.matches(result.b, setup.cosmetic) }
-  claim if evidence is :bytes { result.is_borne_out(setup.cosmetic) }
-  claim if evidence is :bytes { bytes_agree_until(setup, recording, result.frames_agreed()) }
+  claim bytes_agree_until(setup, recording, result.frames_agreed())
 
   var a = Replica(), b = Replica(), frames: Size = 0, cursor = Cursor()
   while cursor.frame < recording.frames {
@@ -239,82 +234,49 @@ fn replay(setup: Setup, recording: Recording, evidence: Evidence) -> Replay {
 
     run = recording.next_run(edit cursor, recording.frames)
     while frames < cursor.frame {
-      invariant have_played(a, b, setup, recording, frames, evidence)
+      invariant have_played(a, b, setup, recording, frames)
 
       a.run_frame(setup.a, setup.cosmetic, run.buttons)
       b.run_frame(setup.b, setup.cosmetic, run.buttons)
       proof frames_join(setup, recording, frames)
       frames += 1
-      if differ(a, b, setup.cosmetic, evidence) {
-        return Replay { a, b, frames, alarm: run.buttons }
-      }
+      if differ(a, b, setup.cosmetic) { return Replay { a, b, frames, alarm: run.buttons } }
     }
   }
 
   Replay { a, b, frames, alarm: none }
 }
 
-fn differ(a: Replica, b: Replica, cosmetic: Cosmetic, evidence: Evidence) -> Bool {
+// Whether the frame that has just run parted two machines that matched before it.
+fn differ(a: Replica, b: Replica, cosmetic: Cosmetic) -> Bool {
   proved require a.is_summed(cosmetic) and b.is_summed(cosmetic)
-  claim if result { not a.matches(b, cosmetic) }
-  claim if evidence is :checksums { result == (a.tree.root != b.tree.root) }
+  proved require cosmetic.match_below(a.memory.checkpoint, b.memory.checkpoint, memory_size)
+  claim result == not a.matches(b, cosmetic)
 
   // The trees leave cosmetic bytes out, so different roots mean that some other byte differs.
   proof if a.matches(b, cosmetic) {
     cosmetic_bytes_raise_no_alarm(a.tree, b.tree, a.memory.bytes, b.memory.bytes, cosmetic)
   }
 
-  match evidence {
-    :checksums => a.tree.root != b.tree.root
-    :bytes => cosmetic.first_difference(a.memory.bytes, b.memory.bytes) is not none
-  }
+  // Different bytes can have the same root, but they'd be among those that the frame changed.
+  a.tree.root != b.tree.root
+    or has_changed_apart(a.memory, b.memory, cosmetic)
+    or has_changed_apart(b.memory, a.memory, cosmetic)
 }
 
-// The last frame that raised no alarm really ended with the same bytes in both machines.
-spec fn Replay.is_borne_out(self, cosmetic: Cosmetic) -> Bool {
-  if @alarm is none {
-    @a.matches(@b, cosmetic)
-  } else {
-    cosmetic.match_below(@a.memory.checkpoint, @b.memory.checkpoint, memory_size)
-  }
-}
-
-// Different memories can have the same checksum. If they did, this starts again the slow way.
-fn verified(setup: Setup, recording: Recording, take played: Replay) -> Replay {
-  claim result.is_borne_out(setup.cosmetic)
-  claim if played.is_played(setup, recording) { result.is_played(setup, recording) }
-  claim if played.is_borne_out(setup.cosmetic) {
-    result.frames == played.frames and result.alarm == played.alarm
-  }
-
-  missed = if played.alarm is none {
-    setup.cosmetic.first_difference(played.a.memory.bytes, played.b.memory.bytes)
-  } else {
-    setup.cosmetic.first_difference(played.a.memory.checkpoint, played.b.memory.checkpoint)
-  }
-
-  if missed is none { played } else { replay(setup, recording, :bytes) }
+fn has_changed_apart(ours: Memory, theirs: Memory, cosmetic: Cosmetic) -> Bool {
+  ours.touched.any(
+    address => ours.read(address) != theirs.read(address) and not cosmetic.has(address)
+  )
 }
 
 fn interpreted_search(setup: Setup, recording: Recording) -> Outcome {
   claim result.is_true(setup, recording)
   claim bytes_agree_until(setup, recording, result.frames_agreed())
 
-  conclude(setup, recording, replay(setup, recording, :checksums))
-}
-
-fn conclude(setup: Setup, recording: Recording, take by_checksums: Replay) -> Outcome {
-  claim if by_checksums.is_played(setup, recording) { result.is_true(setup, recording) }
-  claim if by_checksums.is_borne_out(setup.cosmetic) {
-    result.frames_agreed() == by_checksums.frames_agreed()
-  }
-
-  var played = verified(setup, recording, by_checksums)
+  var played = replay(setup, recording)
   bytes_summed = played.a.tree.updates + played.b.tree.updates
-  proof if played.is_played(setup, recording) {
-    frames_join(setup, recording, played.frames_agreed())
-  }
-
+  proof frames_join(setup, recording, played.frames_agreed())
   buttons = played.alarm
     else return Outcome { desync: none, frames_checked: played.frames, bytes_summed }
   damage = played.a.tree.differences(played.b.tree)

@@ -80,7 +80,7 @@ test "an empty recording agrees" {
 
 test "delayed sound raises no alarm until the game acts on it" {
   setup = against_standard("sound_delay_lines = 3")
-  quiet = replay(setup, Recording.parse("50 -"), :checksums)
+  quiet = replay(setup, Recording.parse("50 -"))
   expect quiet.alarm is none and quiet.a.memory.bytes != quiet.b.memory.bytes
   expect search(setup, Recording.parse("50 -\n9 b")).desync is not none
 }
@@ -171,23 +171,7 @@ test "a frame whose different bytes have the same checksum is found, even if the
   expect search(setup, recording).desync?.frame == 1
 }
 
-test "checksums that miss a difference are caught out by the bytes" {
-  setup = against_standard("sound_fade_lines = 60")
-  recording = Recording.parse("52 -")
-  expected = search(setup, recording)
-  expect expected.frames_checked < 51
-
-  // This is what `replay` would return if the roots had collided until the last frame, or for good.
-  var fooled = Replay { a: Replica(), b: Replica(), frames: 52, alarm: each(none, some(0)) }
-  for _ in 0..52 {
-    fooled.a.run_frame(setup.a, setup.cosmetic, 0)
-    fooled.b.run_frame(setup.b, setup.cosmetic, 0)
-  }
-
-  expect conclude(setup, recording, fooled) == expected
-}
-
-test "so are the translated game's" {
+test "the translated game's checksums are caught out by the bytes if they miss a difference" {
   setup = against_standard("sound_fade_lines = 60")
   recording = Recording.parse("52 -")
   var fooled = Checked {

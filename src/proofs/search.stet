@@ -11,14 +11,13 @@ spec fn have_played(
   setup: Setup,
   recording: Recording,
   frames: Int,
-  evidence: Evidence,
 ) -> Bool {
   frames <= recording.frames
     and a.is_summed(setup.cosmetic)
     and b.is_summed(setup.cosmetic)
     and a.memory.bytes == after_frames(setup.a, recording, frames)
     and b.memory.bytes == after_frames(setup.b, recording, frames)
-    and (evidence is :checksums or bytes_agree_until(setup, recording, frames))
+    and bytes_agree_until(setup, recording, frames)
 }
 
 // Each frame ends where the next begins.
