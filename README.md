@@ -106,8 +106,8 @@ The proofs speak of two machines that run every cycle from power-on, by the rule
 - In the built-in game, two machines that differ could have the same 64-bit checksum, though that's
   very unlikely. So their actual bytes are compared too, before an alarm's frame or at the end. If
   those differ, the interpreter starts again. A difference that has healed by then may be missed.
-- They're about runs that finish. That the program doesn't panic is only tested, and the proofs
-  about the built-in game suppose that none of its translated frames would, even one that's glided.
+- They're about runs that finish. No translated frame panics when it's run by itself, but that the
+  rest of the program doesn't is only tested.
 - They begin with the recording and timings as they were read, and end before anything is printed.
 
 **Checked on every run.** The program stops if one of these fails.

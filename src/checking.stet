@@ -10,7 +10,7 @@ import ./layout { Address }
 import ./pair { Pair }
 import ./recording { Buttons, Cursor, Recording }
 import ./state {
-  Cell, Course, State, are_in_step, block_frames, can_play, faded_is_glided, fades_to_its_word,
+  Cell, Course, State, are_in_step, block_frames, faded_is_glided, fades_to_its_word,
   gliding_is_playing, played, plays_a_frame, playing_glides, silence_lasts, timer_counts_on,
   timer_model,
 }
@@ -37,12 +37,6 @@ pub spec fn sums_agree(setup: Setup, recording: Recording, frames: Int) -> Bool 
   opaque
   checksum(played(setup.a.timing, recording, frames).masked(setup.compared))
     == checksum(played(setup.b.timing, recording, frames).masked(setup.compared))
-}
-
-pub spec fn can_check(setup: Setup, recording: Recording) -> Bool {
-  setup.is_translated
-    and can_play(setup.a.timing, recording)
-    and can_play(setup.b.timing, recording)
 }
 
 // This is what comparing the checksums after each frame from `start` would give.
@@ -75,7 +69,7 @@ type Scout { pair: Pair = Pair {}, cursor: Cursor = Cursor(), is_done: Bool = fa
 type Job = scouted(Scout, List<Leg>) | checked(Checked)
 
 pub fn check(setup: Setup, recording: Recording, pace: Pace = Pace {}) -> Checked {
-  claim if can_check(setup, recording) { result.is_right(setup, recording, 0) }
+  claim if setup.is_translated { result.is_right(setup, recording, 0) }
 
   // Starting the other cores takes as long as checking about this much.
   if recording.frames <= pace.legs_per_round * pace.leg_frames / 2 {
@@ -114,7 +108,7 @@ pub fn check(setup: Setup, recording: Recording, pace: Pace = Pace {}) -> Checke
 
     var next = List<Leg>()
     for at, job in take jobs {
-      invariant if can_check(setup, recording) { total.is_right(setup, recording, 0) }
+      invariant if setup.is_translated { total.is_right(setup, recording, 0) }
 
       match take job {
         :scouted(further, found) => (scout, next) = (further, found)
@@ -179,8 +173,7 @@ type Replica { state: State, tree: WordTree, cursor: Cursor, previous: State? = 
 
 // The machine has played the recording up to its cursor, and its tree sums the bytes that it has.
 spec fn Replica.is_played(self, timing: Timing, recording: Recording) -> Bool {
-  can_play(timing, recording)
-    and @cursor.frame <= recording.frames
+  @cursor.frame <= recording.frames
     and recording.has_cursor(@cursor)
     and @state == played(timing, recording, @cursor.frame)
     and @tree.summed == @state.masked(@tree.compared)
@@ -188,7 +181,7 @@ spec fn Replica.is_played(self, timing: Timing, recording: Recording) -> Bool {
 }
 
 spec fn Checked.is_right_for(self, leg: Leg, setup: Setup, recording: Recording) -> Bool {
-  if can_check(setup, recording) and leg.from.is_at(leg.start, setup, recording) {
+  if setup.is_translated and leg.from.is_at(leg.start, setup, recording) {
     @is_right(setup, recording, leg.from.frames)
   }
 }
@@ -197,7 +190,7 @@ fn check_leg(setup: Setup, recording: Recording, leg: Leg) -> Checked {
   require leg.start.frame <= leg.end <= recording.frames
   claim result.is_right_for(leg, setup, recording)
 
-  spec is_sound = can_check(setup, recording) and leg.from.is_at(leg.start, setup, recording)
+  spec is_sound = setup.is_translated and leg.from.is_at(leg.start, setup, recording)
   Leg { from, start, end } = leg
   var a = Replica { state: from.a, tree: WordTree(from.a, setup.compared), cursor: start }
   var b = Replica { state: from.b, tree: WordTree(from.b, setup.compared), cursor: start }
@@ -333,11 +326,14 @@ simd fn Replica.play_block(
       at += frames
     }
 
-    spec noted_so_far = history
+    spec (noted_so_far, ready) = (history, state)
+    prove if is_sound { ready == played(timing, recording, first + at) }
     if at == course.frames - 1 { @previous = state }
     state.run_frame(timing, course.buttons_in(at))
     proof if is_sound {
       plays_a_frame(timing, recording, first + at)
+      prove course.buttons_in(at) == recording.buttons_at(first + at)
+      prove state == ready.after_frame(timing, course.buttons_in(at))
       prove state == played(timing, recording, first + at + 1)
     }
 

@@ -2,13 +2,13 @@
 //
 // A State leaves out the screen, the meter and most of the samples. But every frame writes all of
 // those afresh, so interpreting the frame before the checkpoint brings them back.
-import ./checking { Checked, can_check }
+import ./checking { Checked }
 import ./game { game }
 import ./machine { Machine }
 import ./memory { Memory }
 import ./recording { Recording }
 import ./rules { after_frames }
-import ./state { State, can_play, one_frame_restores_the_rest, played }
+import ./state { State, one_frame_restores_the_rest, played }
 import ./stepping { Setup }
 import ./timing { cycles_per_frame }
 
@@ -18,7 +18,7 @@ pub fn whole_memories(setup: Setup, checked: Checked) -> (Memory, Memory) {
 
   // All 64 KB are those of a machine that ran from power-on, cosmetic or not.
   claim every recording: Recording {
-    if can_check(setup, recording) and checked.is_right(setup, recording, 0) {
+    if setup.is_translated and checked.is_right(setup, recording, 0) {
       result.0.bytes == after_frames(setup.a, recording, checked.pair.frames)
         and result.1.bytes == after_frames(setup.b, recording, checked.pair.frames)
     }
@@ -48,7 +48,6 @@ spec fn is_played(
   frames: Int,
 ) -> Bool {
   machine.program.rom == game.rom
-    and can_play(machine.timing, recording)
     and state == played(machine.timing, recording, frames)
     and previous
       == if frames == 0 { none } else { some(played(machine.timing, recording, frames - 1)) }

@@ -2,10 +2,11 @@
 // claims about checking compare with this.
 part of state
 
-// To a proof, this is none if the frame panics.
-pub fn State.after_frame(self, timing: Timing, buttons: Buttons) -> State? {
-  claim if @is_playable(timing) and result is some(after) {
-    after.is_next(self, timing, buttons) and after.is_translated_from(self, timing, buttons)
+pub fn State.after_frame(self, timing: Timing, buttons: Buttons) -> State {
+  require @can_run()
+  claim never panics
+  claim if @is_playable(timing) {
+    result.is_next(self, timing, buttons) and result.is_translated_from(self, timing, buttons)
   }
 
   var after = copy self
@@ -22,15 +23,6 @@ pub spec fn played(timing: Timing, recording: Recording, frames: Int) -> State {
 
   if frames <= 0 { return State {} }
   played(timing, recording, frames - 1).after_frame(timing, recording.buttons_at(frames - 1))
-    else State {}
-}
-
-// Playing each frame in turn wouldn't panic. If it would, there's nothing to compare with.
-pub spec fn can_play(timing: Timing, recording: Recording) -> Bool {
-  opaque
-  every frame in 0..recording.frames {
-    played(timing, recording, frame).after_frame(timing, recording.buttons_at(frame)) is not none
-  }
 }
 
 // Gliding from any frame of play ends where running each frame does.
@@ -65,8 +57,7 @@ pub proof fn gliding_is_playing(
 
 // The course was laid out for a machine that had played up to the frame `first`.
 pub spec fn Course.is_played(self, timing: Timing, recording: Recording, first: Int) -> Bool {
-  can_play(timing, recording)
-    and 0 <= first <= first + @frames <= recording.frames
+  0 <= first <= first + @frames <= recording.frames
     and (first > 0 or @frames <= 1)
     and @follows(timing, recording, first)
     and @passes(played(timing, recording, first), 0)
@@ -74,9 +65,7 @@ pub spec fn Course.is_played(self, timing: Timing, recording: Recording, first: 
 
 // After each frame of play, the translation has the bytes that the instructions lead to.
 pub proof fn translating_is_running(machine: Machine, recording: Recording, frames: Int) {
-  require machine.program.rom == game.rom,
-    can_play(machine.timing, recording),
-    0 <= frames <= recording.frames
+  require machine.program.rom == game.rom, 0 <= frames <= recording.frames
   claim played(machine.timing, recording, frames).is_in(after_frames(machine, recording, frames))
 
   if frames > 0 {
@@ -101,9 +90,7 @@ pub proof fn one_frame_restores_the_rest(
   spec state = played(machine.timing, recording, frame)
   spec buttons = recording.buttons_at(frame)
 
-  require machine.program.rom == game.rom,
-    can_play(machine.timing, recording),
-    0 <= frame < recording.frames
+  require machine.program.rom == game.rom, 0 <= frame < recording.frames
   require state.is_all_of(bytes)
 
   claim after_cycles(machine, bytes, buttons, cycles_per_frame)

@@ -1,7 +1,7 @@
 // Plays a recording on two machines, and finds the first frame that they end differently.
 part proofs/search
 
-import ./checking { Alarm, Checked, can_check, check, sums_agree }
+import ./checking { Alarm, Checked, check, sums_agree }
 import ./checkpoint { whole_memories }
 import ./checksums { Tree, cosmetic_bytes_raise_no_alarm }
 import ./cosmetic { Cosmetic }
@@ -31,13 +31,9 @@ pub data Outcome {
 }
 
 pub fn search(setup: Setup, recording: Recording) -> Outcome {
-  claim if not setup.is_translated {
-    result.is_true(setup, recording) and bytes_agree_until(setup, recording, result.frames_agreed())
-  }
-
-  claim if can_check(setup, recording) {
-    result.is_true(setup, recording) and sums_agree_until(setup, recording, result.frames_agreed())
-  }
+  claim result.is_true(setup, recording)
+  claim if setup.is_translated { sums_agree_until(setup, recording, result.frames_agreed()) }
+  claim if not setup.is_translated { bytes_agree_until(setup, recording, result.frames_agreed()) }
 
   if not setup.is_translated { return interpreted_search(setup, recording) }
   conclude_translated(setup, recording, check(setup, recording))
@@ -97,7 +93,7 @@ spec fn sums_agree_until(setup: Setup, recording: Recording, end: Int) -> Bool {
 // The translation's alarm is never false, and never for cosmetic bytes alone. So it's not just that
 // a false one would stop the program when its frame is stepped.
 pub proof fn alarms_are_real(setup: Setup, recording: Recording, checked: Checked) {
-  require can_check(setup, recording), checked.is_right(setup, recording, 0)
+  require setup.is_translated, checked.is_right(setup, recording, 0)
   claim if checked.alarm is not none { not bytes_agree(setup, recording, checked.pair.frames + 1) }
 
   if checked.alarm is not none { states_tell(setup, recording, checked.pair.frames + 1) }
@@ -105,11 +101,11 @@ pub proof fn alarms_are_real(setup: Setup, recording: Recording, checked: Checke
 
 fn conclude_translated(setup: Setup, recording: Recording, checked: Checked) -> Outcome {
   claim (start_again called) == not checked.pair.a.has_same_bytes(checked.pair.b, setup.cosmetic)
-  claim if can_check(setup, recording) and checked.is_right(setup, recording, 0) {
+  claim if setup.is_translated and checked.is_right(setup, recording, 0) {
     result.is_true(setup, recording) and sums_agree_until(setup, recording, result.frames_agreed())
   }
 
-  spec is_sound = can_check(setup, recording) and checked.is_right(setup, recording, 0)
+  spec is_sound = setup.is_translated and checked.is_right(setup, recording, 0)
   Checked { pair, previous: _, cursor: _, bytes_summed, alarm } = checked
   proof masks_compare_bytes(pair.a, pair.b, setup.compared, setup.cosmetic)
   if not pair.a.matches(pair.b, setup.compared) { return start_again(setup, recording) }
@@ -130,12 +126,10 @@ fn conclude_translated(setup: Setup, recording: Recording, checked: Checked) -> 
 // Different bytes can have the same checksum. If they did, this searches again the slow way.
 fn start_again(setup: Setup, recording: Recording) -> Outcome {
   claim result.is_true(setup, recording)
-  claim if can_check(setup, recording) {
-    sums_agree_until(setup, recording, result.frames_agreed())
-  }
+  claim if setup.is_translated { sums_agree_until(setup, recording, result.frames_agreed()) }
 
   outcome = interpreted_search(setup, recording)
-  proof if can_check(setup, recording) {
+  proof if setup.is_translated {
     prove every frames in 1..outcome.frames_agreed() + 1 {
       sums_agree(setup, recording, frames)
     } by {

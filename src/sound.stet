@@ -9,9 +9,13 @@ pub inline fn State.is_silent(self) -> Bool {
   @get(:sound_volume) | @get(:shake_sample) | @get(:meter_sample) == 0
 }
 
+// How many of a frame's lines have been played.
+type Lines = Int where 0 <= it <= lines_per_frame
+
 // Plays a frame's lines from `start` up to `end`.
-pub fn State.play_sound(edit self, timing: Timing, start: Int, end: Int) {
+pub fn State.play_sound(edit self, timing: Timing, start: Lines, end: Lines) {
   spec note = (old self).note(timing)
+  claim never panics
   claim @keeps_all_but(old self, fading_cells())
   claim if (old self).is_in_tune(timing) and start <= end {
     @is_in_tune(timing) and @note(timing) == note.after(end - start)

@@ -21,7 +21,7 @@ import ./rules {
   with_cpu, with_hits, with_row,
 }
 import ./timing {
-  ScanLine, Timing, blank_lines, cycles_per_frame, cycles_per_line, lines_per_frame,
+  Cycle, ScanLine, Timing, blank_lines, cycles_per_frame, cycles_per_line, lines_per_frame,
 }
 
 pub const word_count = 6

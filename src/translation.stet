@@ -109,6 +109,11 @@ pub spec fn State.is_next(self, before: State, timing: Timing, buttons: Buttons)
     and (not before.is_quiet(timing, seen) or @follows_quietly(before, timing, 1, seen))
 }
 
+// All that a frame needs in order not to panic.
+inline fn State.can_run(self) -> Bool {
+  @get(:paddle_x) <= rightmost_paddle and @get(:stars_hit) <= each_star
+}
+
 pub inline fn State.run_frame(edit self, timing: Timing, buttons: Buttons) {
   spec before = old self
   claim if before.is_playable(timing) {
@@ -150,13 +155,16 @@ inline fn State.power_on(edit self) {
 }
 
 // How far a frame has got. The sound is only played when the game needs it to have been.
-type Progress { cycle: Int, sound_lines: Int = 0 }
+type Progress { cycle: Int, sound_lines: Lines = 0 }
 
 inline fn State.play(edit self, timing: Timing, held: Buttons) {
+  require @can_run()
+
   spec before = old self
   spec is_sane = before.game(0).is_sane() and before.is_in_tune(timing)
   spec timer = before.get(:timer_count)
   spec world = before.game(0).after_play(timing, timer, held)
+  claim never panics
   claim @keeps_the_rest(before)
   claim if is_sane { @is_in_tune(timing) and @has_ended_in(world, timing) }
 
@@ -190,7 +198,10 @@ inline fn State.play(edit self, timing: Timing, held: Buttons) {
 }
 
 inline fn State.steer_paddle(edit self, held: Buttons) -> Progress {
+  require @get(:paddle_x) <= rightmost_paddle
+
   spec before = old self
+  claim never panics
   claim @keeps_the_rest(before) and @has_the_sound_of(before) and result.sound_lines == 0
   claim if before.game(0).paddle_x <= rightmost_paddle {
     @game(0) == before.game(0).steered(held)
@@ -311,6 +322,8 @@ pub inline fn stars_from(bytes: Int, least: Int) -> Int {
 // All of the stars fall at once, and then those that were caught or missed are put back, in the
 // game's order.
 inline fn State.move_stars(edit self, timing: Timing, edit progress: Progress) {
+  require 0 <= progress.cycle < 256, @get(:stars_hit) <= each_star
+
   spec before = old self
   spec timer = before.get(:timer_count)
   spec start = Point { ..before.point(old progress), carry: true }
@@ -319,6 +332,8 @@ inline fn State.move_stars(edit self, timing: Timing, edit progress: Progress) {
     and before.is_in_tune(timing)
     and 0 <= start.cycle <= 32
     and 0 <= start.game.sound_lines <= 1
+  claim never panics
+  claim 0 <= progress.cycle < 512
   claim @keeps_the_rest(before)
   claim if is_sane {
     @is_in_tune(timing)
@@ -332,14 +347,17 @@ inline fn State.move_stars(edit self, timing: Timing, edit progress: Progress) {
   var landed = @get(:stars_hit) | stars_from(@get(:stars_y), missed_y)
   proof if is_sane { begins_pending(self, before, progress, timing, landed) }
   spec var turns = 0
-  while landed != 0 {
+  for landings in 0..3 {
     invariant @keeps_the_rest(before)
+    invariant 0 <= landed < 1 << 17 and 0 <= progress.cycle < 256 + 64 * landings
     invariant if is_sane {
-      @can_land(timing, progress, turns)
+      turns >= landings
+        and @can_land(timing, progress, turns)
         and @point(progress).is_pending(start, timing, timer, turns)
         and are_yet_to_land(landed, start.game, turns)
     }
 
+    if landed == 0 { break }
     spec pending = @point(progress)
     star = landed.bit_width() / 8
     proof if is_sane {
@@ -363,7 +381,11 @@ inline fn State.move_stars(edit self, timing: Timing, edit progress: Progress) {
 
 // Only the cycles that a star takes beyond a falling one's are added to the progress.
 inline fn State.land_star(edit self, timing: Timing, edit progress: Progress, star: Int) {
+  require 0 <= star < 3, 0 <= progress.cycle < 512
+
   spec before = old self
+  claim never panics
+  claim (old progress).cycle <= progress.cycle <= (old progress).cycle + 64
   claim @keeps_the_rest(before)
   claim if 0 <= star < 3 and before.can_land(timing, old progress, 2 - star) {
     @can_land(timing, progress, 3 - star)
@@ -402,8 +424,12 @@ inline fn State.land_star(edit self, timing: Timing, edit progress: Progress, st
 }
 
 inline fn State.score_catch(edit self, timing: Timing, edit progress: Progress) {
+  require 0 <= progress.cycle < 1000
+
   spec before = old self
   spec began = old progress
+  claim never panics
+  claim (old progress).cycle <= progress.cycle <= (old progress).cycle + 32
   claim @keeps_the_rest(before)
   claim if before.is_in_tune(timing)
       and 0 <= began.sound_lines <= line_of(began.cycle) + 1
@@ -440,7 +466,7 @@ inline fn State.add_to_score(edit self) -> Bool {
   carries
 }
 
-inline fn State.catch_sound_up(edit self, timing: Timing, edit progress: Progress, lines: Int) {
+inline fn State.catch_sound_up(edit self, timing: Timing, edit progress: Progress, lines: Lines) {
   spec start = (old progress).sound_lines
   claim @keeps_all_but(old self, fading_cells())
   claim progress == Progress { ..old progress, sound_lines: lines }
@@ -481,7 +507,7 @@ inline fn State.show_bar(edit self) {
   if streak > 0 { @set(:cpu_carry, Int(streak > 8)) }
 }
 
-inline fn State.draw(edit self, timing: Timing, start: Int) {
+inline fn State.draw(edit self, timing: Timing, start: Cycle) {
   claim @keeps_all_but(old self, [
     :cpu_a,
     :cpu_zero,

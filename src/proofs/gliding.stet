@@ -46,12 +46,12 @@ proof fn adds_the_falls(y: Int, clock: Int, carry: Int, frames: Int) {
 
 // What one more frame of play does.
 pub proof fn plays_a_frame(timing: Timing, recording: Recording, frame: Int) {
-  require can_play(timing, recording), 0 <= frame < recording.frames
+  require 0 <= frame < recording.frames
 
   spec before = played(timing, recording, frame)
   spec after = played(timing, recording, frame + 1)
   spec buttons = recording.buttons_at(frame)
-  claim before.after_frame(timing, buttons) == after
+  claim before.can_run() and before.after_frame(timing, buttons) == after
   claim after.is_next(before, timing, buttons) and after.is_translated_from(before, timing, buttons)
 }
 
@@ -74,7 +74,7 @@ proof fn keeps_to_the_course(
 
 // The timer counts on, whatever the game does.
 pub proof fn timer_counts_on(timing: Timing, recording: Recording, first: Int, frames: Int) {
-  require can_play(timing, recording), 0 <= first, 0 < frames, first + frames <= recording.frames
+  require 0 <= first, 0 < frames, first + frames <= recording.frames
 
   spec count = played(timing, recording, first).get(:timer_count)
   claim played(timing, recording, first + frames).timer() == timer_model(count, timing, frames)

@@ -37,7 +37,7 @@ proof fn states_tell(setup: Setup, recording: Recording, frames: Int) {
   spec a = state.played(setup.a.timing, recording, frames)
   spec b = state.played(setup.b.timing, recording, frames)
 
-  require can_check(setup, recording), 0 <= frames <= recording.frames
+  require setup.is_translated, 0 <= frames <= recording.frames
 
   claim a.has_same_bytes(b, setup.cosmetic) == bytes_agree(setup, recording, frames)
   claim if bytes_agree(setup, recording, frames) { sums_agree(setup, recording, frames) }
