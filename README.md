@@ -94,7 +94,8 @@ The proofs speak of two machines that run every cycle from power-on, by the rule
 - For the built-in game:
   - After every frame, the translation has the bytes that the instructions lead to, and the rest of
     memory is 0 or cosmetic. Gliding over quiet frames ends where running each one does.
-  - Each frame's root is the checksum of its bytes, worked out from nothing.
+  - Each frame's root is the checksum of its bytes, worked out from nothing. Machines that differ in
+    just one of its six words, such as in a single byte, never have the same checksum.
   - No frame before the reported one ends with different checksums, and nor does any frame of
     machines that are said to agree.
 - For an edited game, the machines match after every frame before the reported one, or after every
@@ -124,7 +125,7 @@ false.
 - Which of several bytes that part in one cycle is reported, and its writer and instruction, against
   a plain search that compares every byte. It runs the game and random programs, with random
   cosmetic memory.
-- That the checksums tell different bytes apart.
+- That the checksums tell machines apart when several words differ.
 - That skimming ends where running each frame does, at random timings, in play and from states that
   play seldom reaches. That the shortener gives the answer of a plain one.
 - Assembling the game, reading the files, and printing the report and the recording.

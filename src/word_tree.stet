@@ -7,6 +7,8 @@
 // The root has two branches. The *calm* one takes in a word when it changes, which is seldom. The
 // *busy* one is over the first two words, which have the timer and the clock and so change in every
 // frame. Their values are noted in a History, and taken in a block of frames at a time, by vectors.
+part proofs/word_tree
+
 import ./layout { Address }
 import ./state { BlockFrame, Cell, State, Word, block_frames, most_quiet_frames, word_count }
 
@@ -42,6 +44,23 @@ pub spec fn calm_sum(bytes: State) -> u64 {
     +% hash(3, bytes.words[3])
     +% hash(4, bytes.words[4])
     +% hash(5, bytes.words[5])
+}
+
+// Machines that differ in one word, such as in a single byte, never have the same checksum.
+pub proof fn one_differing_word_shows(ours: State, theirs: State, word: Word) {
+  require every other in 0..word_count {
+    (ours.words[other] != theirs.words[other]) == (other == word)
+  }
+
+  claim checksum(ours) != checksum(theirs)
+
+  hashes_differ(0, ours.words[0], theirs.words[0])
+  hashes_differ(1, ours.words[1], theirs.words[1])
+  hashes_differ(2, ours.words[2], theirs.words[2])
+  hashes_differ(3, ours.words[3], theirs.words[3])
+  hashes_differ(4, ours.words[4], theirs.words[4])
+  hashes_differ(5, ours.words[5], theirs.words[5])
+  sums_differ(leaves_of(ours), leaves_of(theirs), word)
 }
 
 // The calm branch sums this state's bytes, apart from the cosmetic ones.
