@@ -27,8 +27,12 @@ pub data Shortened {
 // frames.
 pub fn shorten(setup: Setup, recording: Recording, desync: Desync, effort: Size) -> Shortened {
   claim search(setup, result.recording).desync == result.desync
-  claim has_same_cause(result.desync.lasting, desync.lasting)
   claim result.recording.frames <= recording.frames
+
+  // The same write parts the machines.
+  claim result.desync.lasting.difference.address == desync.lasting.difference.address
+    and result.desync.lasting.writer == desync.lasting.writer
+    and result.desync.lasting.instructions == desync.lasting.instructions
 
   var trials = Trials {
     best: recording.slice(0, desync.frame + 1),
@@ -49,7 +53,7 @@ pub fn shorten(setup: Setup, recording: Recording, desync: Desync, effort: Size)
 }
 
 // Two timings can part in several ways, and a recording of another one would mislead.
-pub fn has_same_cause(one: Split, other: Split) -> Bool {
+fn has_same_cause(one: Split, other: Split) -> Bool {
   one.difference.address == other.difference.address
     and one.writer == other.writer
     and one.instructions == other.instructions

@@ -1,5 +1,6 @@
 import random
 import ./game { game }
+import ./machine { Writer }
 import ./plain { plain_search, random_play, random_session, random_setup, random_timing }
 import ./program { Program, assemble }
 import ./timing { Timing }
@@ -87,13 +88,17 @@ test "the printed recording makes plain machines disagree in its last frame" (
 // The shortener at its plainest: each trial is a whole recording, and a whole search of it.
 type PlainTrials { setup: Setup, best: Recording, goal: Desync, effort_left: Int }
 
+fn cause_of(split: Split) -> (u16, Writer, (u8?, u8?)) {
+  (split.difference.address, split.writer, split.instructions)
+}
+
 fn PlainTrials.attempt(edit self, candidate: Recording) -> Bool {
   if @effort_left <= 0 { fail OutOfEffort {} }
   outcome = search(@setup, candidate)
   @effort_left -= 20 + outcome.frames_checked
   desync = outcome.desync else return false
   @effort_left -= 400
-  if not has_same_cause(desync.lasting, @goal.lasting) { return false }
+  if cause_of(desync.lasting) != cause_of(@goal.lasting) { return false }
 
   @best = candidate.slice(0, desync.frame + 1)
   true
