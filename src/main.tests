@@ -71,6 +71,32 @@ test "--cosmetic leaves more bytes out" with scenarios {
   })
 }
 
+test "each difference has its own part and writer, and each machine its instruction"
+    with scenarios {
+  with_tool(() => {
+    write_file("slow", "multiply_cycles = 5\nsound_fade_lines = 10\n")
+    expect run_command("quiet.rec standard slow --cosmetic processor").stdout.starts_with("""
+      # The machines disagree in frame 46, 0:00:00 into play.
+      #
+      # First difference: cycle 39, on line 1
+      #   part    ram
+      #   byte    0x100c score+0
+      #   before  0x00 in both, and every other compared byte matches
+      #   after   0x05 in A, 0x00 in B
+      #   writer  in A, `store score` at game.asm:101, in caught; in B, `add score` at game.asm:100, in caught
+      #
+      # That one is gone after cycle 40.
+      # The difference that lasts: cycle 352, on line 11
+      #   part    sound
+      #   byte    0x0301 sound_volume
+      #   before  0x0f in both, and every other compared byte matches
+      #   after   0x0f in A, 0x0e in B
+      #   writer  the sound hardware
+      #
+      """)
+  })
+}
+
 fn trouble(message: Str) -> CommandResult {
   CommandResult { exit_code: 2, stderr: "desync: {message}\n" }
 }

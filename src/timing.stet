@@ -57,6 +57,24 @@ test "reads settings, and leaves the others standard" {
   expect Setting.all.map(setting => timing.get(setting)) == [16, 3, 4, 0, 8, 64, 0]
 }
 
+test "each setting has the range that README.md gives" {
+  (name, low, high) = each(
+    ("multiply_cycles", 1, 16),
+    ("pad_line", 0, 63),
+    ("timer_reload_cycles", 0, 32),
+    ("timer_rest_lines", 0, 63),
+    ("video_lock_cycles", 0, 32),
+    ("sound_fade_lines", 1, 255),
+    ("sound_delay_lines", 0, 63),
+  )
+  setting = Setting.from_name(name) else panic("no such setting")
+  for value in low..=high {
+    expect Timing.parse("{name} = {value}").get(setting) == value
+  }
+
+  expect Timing.parse("{name} = {each(low - 1, high + 1)}") fails BadLine { number: 1, .. }
+}
+
 test "names the line of a mistake" {
   line = each(
     "speed = 1",
