@@ -1,6 +1,16 @@
 # Notes
 
 ## Open questions
+- **Which write is responsible if a harmless difference overlaps the real one?** The spec wants the
+  previous cycle to match, so the report names the write that last parted matching machines, even if
+  what it wrote does no harm. Play `46 -` and `1 left`, with `pad_line = 1` in A, and
+  `pad_line = 63` and `sound_fade_lines = 10` in B. The pad is blamed, and the shortening keeps that
+  write, though the sound alone causes the desync. "When the frame ends" does list the sound's bytes.
+  The alternative is to trace those bytes back to a write whose previous cycle may not match.
+- **Is a 64-bit checksum enough for "first"?** The spec compares checksums, so the built-in game's
+  check would pass over a frame in which several words differ, their hashes cancel, and the machines
+  later match again. No such case is known. Ruling it out means comparing the words themselves in
+  every frame, which would leave the trees nothing to do.
 - **Is a difference that heals within its frame a desync?** The spec compares the machines once a
   frame, so here it isn't: a frame differs if the machines differ when it ends. Two timings often
   part for a few cycles and meet again, and an alarm for each would hide the real disagreement.
@@ -12,6 +22,7 @@
 1. A reported difference is real: that byte holds different values in the two machines after that
    cycle, and one cycle earlier the machines matched.
 2. It's the first: no earlier frame ended in a difference, and no earlier cycle of its frame had one.
+   The question above about checksums is the one exception.
 3. Cosmetic memory never raises an alarm by itself.
 4. The shortened recording still makes the two machines disagree, and is never longer than mine.
 5. I'm never told that the machines agree when they end up different.

@@ -93,6 +93,20 @@ test "marking more memory as cosmetic moves the blame along" {
     is none
 }
 
+// Both pads are late, so the game never sees that they differ. This is an open question in
+// NOTES.md.
+test "a harmless difference is blamed if the machines never match between it and the real one" {
+  pads = ("pad_line = 1", "pad_line = 63")
+  recording = Recording.parse("46 -\n1 left")
+  harmless = Setup(game, Timing.parse(pads.0), Timing.parse(pads.1))
+  expect search(harmless, recording).desync is none
+
+  setup = Setup(game, Timing.parse(pads.0), Timing.parse("{pads.1}\nsound_fade_lines = 10"))
+  desync = search(setup, recording).desync else panic("the machines agree")
+  expect desync.lasting.writer == :pad
+  expect desync.damage.map(((address, _, _)) => address) == [0x0301, 0x0303]
+}
+
 // The slower machine writes only its fade, and the faster one its volume too.
 test "of two bytes from one turn, the lower is blamed, whichever machine wrote it" {
   timings = each(("", "sound_fade_lines = 60"), ("sound_fade_lines = 60", ""))
