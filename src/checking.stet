@@ -212,7 +212,6 @@ fn check_leg(setup: Setup, recording: Recording, leg: Leg) -> Checked {
     }
 
     agreed = in_a.first_differing_root(in_b, course.frames) else continue
-    prove if is_sound { not sums_agree(setup, recording, first + agreed + 1) }
     prove if is_sound {
       every frames in first + 1..first + agreed + 1 { sums_agree(setup, recording, frames) }
     }
@@ -313,7 +312,6 @@ simd fn Replica.play_block(
     frames = min(state.quiet_frames(course, at), course.frames - 1 - at)
     if frames > 0 {
       spec (before, noted) = (state, history)
-      prove if is_sound { before.is_quiet_for(timing, course, at, frames) }
       note_quiet_frames(edit history, edit @tree, state, timing, at, frames)
       state.glide(timing, course, at, frames)
       proof if is_sound {
@@ -327,14 +325,12 @@ simd fn Replica.play_block(
     }
 
     spec (noted_so_far, ready) = (history, state)
-    prove if is_sound { ready == played(timing, recording, first + at) }
     if at == course.frames - 1 { @previous = state }
     state.run_frame(timing, course.buttons_in(at))
     proof if is_sound {
       plays_a_frame(timing, recording, first + at)
       prove course.buttons_in(at) == recording.buttons_at(first + at)
       prove state == ready.after_frame(timing, course.buttons_in(at))
-      prove state == played(timing, recording, first + at + 1)
     }
 
     @tree.catch_up_calm(state)

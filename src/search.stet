@@ -232,6 +232,8 @@ fn replay(setup: Setup, recording: Recording) -> Replay {
 
       a.run_frame(setup.a, setup.cosmetic, run.buttons)
       b.run_frame(setup.b, setup.cosmetic, run.buttons)
+
+      // The machines are now where the next frame begins.
       proof frames_join(setup, recording, frames)
       frames += 1
       if differ(a, b, setup.cosmetic) { return Replay { a, b, frames, alarm: run.buttons } }

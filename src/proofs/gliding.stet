@@ -152,7 +152,6 @@ proof fn plays_quietly(
 
   spec last = start + frames - 1
   spec state = played(timing, recording, first + last)
-  prove first > 0
   keeps_to_the_course(timing, recording, course, first, last)
   plays_a_frame(timing, recording, first + last)
   prove state.sees(timing, recording.buttons_at(first + last)) == course.seen_in(last)
@@ -208,7 +207,6 @@ proof fn one_state_has_glided(
   claim a == b
 
   cells_make_words(a)
-  cells_make_words(b)
 }
 
 // In quiet frames, only the note changes in the last four words.

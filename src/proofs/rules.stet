@@ -163,7 +163,6 @@ pub proof fn idles(
   if end > halted {
     spec before = after_cycles(machine, began, buttons, end - 1)
     idles(machine, began, buttons, halted, end - 1, at)
-    unfold after_cycles(machine, began, buttons, end)
     if at < Part.pad.first or at > Part.video.last {
       devices_keep_to_themselves(machine, before, buttons, end - 1, at)
     }

@@ -25,9 +25,7 @@ spec fn leaves_of(bytes: State) -> [u64; word_count] {
 proof fn sums_differ(ours: [u64; word_count], theirs: [u64; word_count], word: Word) {
   require every other in 0..word_count { (ours[other] != theirs[other]) == (other == word) }
   claim ours[2] +% ours[3] +% ours[4] +% ours[5] +% ours[0] +% ours[1]
-      != theirs[2] +% theirs[3] +% theirs[4] +% theirs[5] +% theirs[0] +% theirs[1] by {
-    cases word
-  }
+    != theirs[2] +% theirs[3] +% theirs[4] +% theirs[5] +% theirs[0] +% theirs[1]
 }
 
 proof fn hashes_differ(word: Word, ours: u64, theirs: u64) {
@@ -46,8 +44,6 @@ proof fn swaps_differ(ours: u64, theirs: u64) {
 proof fn products_differ(word: Word, ours: u64, theirs: u64) {
   claim if ours != theirs { ours *% keys[word] != theirs *% keys[word] }
 
-  prove keys[word] *% inverses[word] == 1 by { cases word }
-
   multiplies_back(ours, keys[word], inverses[word])
   multiplies_back(theirs, keys[word], inverses[word])
 }
@@ -59,9 +55,8 @@ proof fn multiplies_back(bytes: u64, key: u64, inverse: u64) {
   spec size = Int(u64.max_value()) + 1
   spec lost = bytes * key / size
   spec excess = key * inverse / size
-  prove bytes *% key == bytes * key - lost * size
-  prove key * inverse == 1 + excess * size
   multiply_both_sides(bytes *% key, bytes * key - lost * size, inverse)
-  multiply_both_sides(key * inverse, 1 + excess * size, bytes)
+
+  // So the product is the bytes plus a multiple of 2^64, which wrapping drops.
   prove (bytes *% key) * inverse == bytes + (bytes * excess - lost * inverse) * size
 }

@@ -91,12 +91,6 @@ proof fn notes_a_hit(bytes: [u8], line: Int, sprite: Int) {
         } else {
           peek(bytes, at)
         }
-
-  spec now = poke(bytes, 0x0400, line)
-  if drawn_row >= 0 {
-    draws_only_its_row(with_hits(now, drawn_row, 4), drawn_row, pixels_of(now, drawn_row, 4), 8, at)
-    unfold with_hits(now, drawn_row, 4) 4
-  }
 }
 
 proof fn notes_the_line(bytes: [u8], line: Int) {
@@ -116,7 +110,6 @@ proof fn ticks_a_variable(bytes: [u8], now: Game, line: Int, address: Int) {
   if 0x0405 <= address <= 0x0407 {
     spec sprite = address - 0x0404
     notes_a_hit(bytes, line, sprite)
-    has_a_variable(bytes, before, 0x0410)
     has_a_variable(bytes, before, 0x0414)
     has_a_variable(bytes, before, 0x0418)
     has_a_variable(bytes, before, 0x0410 + sprite)
@@ -174,9 +167,7 @@ proof fn ticks_a_line(
   prove after == after_video(sounded, line)
   has_a_variable(bytes, now.after_lines(line), 0x0201)
   prove peek(padded, 0x0100) == play.buttons_after(line + 1)
-      and every at in 0..memory_size { at == 0x0100 or peek(padded, at) == peek(bytes, at) } by {
-    unfold after_pad(bytes, play.timing, line, buttons)
-  }
+    and every at in 0..memory_size { at == 0x0100 or peek(padded, at) == peek(bytes, at) }
 
   prove peek(timed, 0x0200) == count_after(play.timer, play.timing, line + 1)
     and peek(timed, 0x0202) == Int(overflows_in(play.timer, play.timing, line + 1))
@@ -225,8 +216,6 @@ proof fn catches_up(play: Play, bytes: [u8], now: Game, lines: Int) {
   require play.is_in(bytes, now, lines)
 
   claim play.is_in(bytes, next, lines)
-
-  unfold has_variables(bytes, now.after_lines(lines))
 }
 
 proof fn keeps_in_range(cpu: Cpu, instruction: Instruction, value: Int, timing: Timing) {
@@ -267,7 +256,6 @@ proof fn runs_an_instruction(
   spec address = cpu.address_of(instruction)
   spec value = operand(play.timing, instruction, cpu, bytes, cycle)
   spec is_reached = not is_out_of_reach(play.timing, cycle, address)
-  if is_variable(address) { has_a_variable(bytes, world.game, address) }
   prove if instruction.op is not :store and instruction.mode is not :immediate and is_reached {
     value == play.load(world.game, cycle, address)
   }

@@ -36,15 +36,13 @@ proof fn draws_alike(ours: [u8], theirs: [u8], line: Int, at: Int) {
   spec drawn_row = line - blank_lines
   spec offset = at - 0x0500 - 8 * drawn_row
   spec (a, b) = (poke(ours, 0x0400, line), poke(theirs, 0x0400, line))
-  unfold after_video(ours, line)
-  unfold after_video(theirs, line)
   if drawn_row >= 0 {
     spec pixels = pixels_of(a, drawn_row, 4)
     prove every sprite in 0..4 {
       pixels_in(a, sprite, drawn_row) == pixels_in(b, sprite, drawn_row)
     }
 
-    prove pixels_of(b, drawn_row, 4) == pixels by { unfold pixels_of(b, drawn_row, 4) 5 }
+    prove pixels_of(b, drawn_row, 4) == pixels
 
     if 0 <= offset < 8 {
       draws_a_byte(with_hits(a, drawn_row, 4), drawn_row, pixels, 8, offset)

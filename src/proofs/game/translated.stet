@@ -459,7 +459,6 @@ proof fn steps_quietly(now: Game, timing: Timing, timer: Int, seen: Int) {
 
   skips_falling_stars(point, began, timing, timer, 0, 3)
   ends_pending(point, began, timing, timer)
-  turns_leave_the_rest(began, timing, timer, 3)
   prove began.after_stars(timing, timer)
     == Point { ..point, cycle: began.cycle + 3 * falling_cycles }
 }
