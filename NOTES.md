@@ -5,8 +5,8 @@
   previous cycle to match, so the report names the write that last parted matching machines, even if
   what it wrote does no harm. Play `46 -` and `1 left`, with `pad_line = 1` in A, and
   `pad_line = 63` and `sound_fade_lines = 10` in B. The pad is blamed, and the shortening keeps that
-  write, though the sound alone causes the desync. "When the frame ends" does list the sound's bytes.
-  The alternative is to trace those bytes back to a write whose previous cycle may not match.
+  write, though the sound alone causes the desync. "When the frame ends" does list the sound's
+  bytes. The alternative is to trace those back to a write whose previous cycle may not match.
 - **Is a 64-bit checksum enough for "first"?** The spec compares checksums, so the built-in game's
   check would pass over a frame in which several words differ, their hashes cancel, and the machines
   later match again. No such case is known. Ruling it out means comparing the words themselves in
@@ -22,7 +22,6 @@
 1. A reported difference is real: that byte holds different values in the two machines after that
    cycle, and one cycle earlier the machines matched.
 2. It's the first: no earlier frame ended in a difference, and no earlier cycle of its frame had one.
-   The question above about checksums is the one exception.
 3. Cosmetic memory never raises an alarm by itself.
 4. The shortened recording still makes the two machines disagree, and is never longer than mine.
 5. I'm never told that the machines agree when they end up different.

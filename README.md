@@ -85,9 +85,9 @@ The proofs speak of two machines that run every cycle from power-on, by the rule
 - An alarm is never false, and never for cosmetic bytes alone. The machines match before the
   reported frame, and don't after it.
 - The reported byte isn't cosmetic, and has the reported values before its cycle and after it. The
-  machines match one cycle earlier, and after every earlier cycle of that frame. If a difference is said
-  to be gone after a cycle, that's when the machines next match. After the one that's said to last,
-  they don't match again in that frame, though it may be other bytes that keep them apart.
+  machines match one cycle earlier, and after every earlier cycle of that frame. If a difference is
+  said to be gone after a cycle, that's when the machines next match. After the one that's said to
+  last, they don't match again in that frame, though it may be other bytes that keep them apart.
 - "When the frame ends" lists just the bytes that differ then and aren't cosmetic.
 - Restoring a checkpoint brings back every byte. The reported frame is stepped from one that has
   all 64 KB of each machine, cosmetic or not.
@@ -110,8 +110,8 @@ The proofs speak of two machines that run every cycle from power-on, by the rule
   those differ, the interpreter starts again. A difference that has healed by then may be missed.
 - The reported write is the one that parted the machines. If a second difference begins before a
   harmless one has healed, the harmless one is blamed. NOTES.md has an example.
-- They're about runs that finish. No translated frame panics when it's run by itself, but that the
-  rest of the program doesn't is only tested.
+- They're about runs that finish. Running a translated frame of play is proved not to panic. That
+  the rest of the program doesn't, gliding included, is only tested.
 - They begin with the recording and timings as they were read, and end before anything is printed.
 
 **Checked on every run.** The program stops if one of these fails.
