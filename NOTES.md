@@ -1,22 +1,9 @@
 # Notes
 
 ## Open questions
-- **Which write is responsible if a harmless difference overlaps the real one?** The spec wants the
-  previous cycle to match, so the report names the write that last parted matching machines, even if
-  what it wrote does no harm. Play `46 -` and `1 left`, with `pad_line = 1` in A, and
-  `pad_line = 63` and `sound_fade_lines = 10` in B. The pad is blamed, and the shortening keeps that
-  write, though the sound alone causes the desync. "When the frame ends" does list the sound's
-  bytes. The alternative is to trace those back to a write whose previous cycle may not match.
-- **Is a 64-bit checksum enough for "first"?** The spec compares checksums, so the built-in game's
-  check would pass over a frame in which several words differ, their hashes cancel, and the machines
-  later match again. No such case is known. Ruling it out means comparing the words themselves in
-  every frame, which would leave the trees nothing to do.
-- **Is a difference that heals within its frame a desync?** The spec compares the machines once a
-  frame, so here it isn't: a frame differs if the machines differ when it ends. Two timings often
-  part for a few cycles and meet again, and an alarm for each would hide the real disagreement.
-- **Which cycle is "first" if the differing frame has such a difference too?** The report gives the
-  frame's first differing cycle. If that one heals, it also gives the one that lasts to the end of
-  the frame, and counts that write as the responsible one.
+- **Does a cause's cycle get a comma?** The ticket wants a cause's lines "as that mix's own report
+  would" give them, "with commas in large numbers". A report has commas in frames, but not in cycles.
+  Here the explicit words win, so a cause says `cycle 1,312` where its report says `cycle 1312`.
 
 ## Rules that must always hold
 1. A reported difference is real: that byte holds different values in the two machines after that
@@ -27,8 +14,15 @@
 5. I'm never told that the machines agree when they end up different.
 6. Restoring a checkpoint brings back every byte, cosmetic or not.
 7. Checking a frame costs in proportion to the bytes that changed, and not to the size of memory.
+8. Every cause that I'm given really parts the machines on my recording, no smaller set within it
+   does, and no cause is left out.
+9. With the repair made, the machines agree on my whole recording, and no smaller repair would do.
+10. Saving never changes a file that I already had.
 
 ## Other rules
+- A difference that heals within its frame is no desync.
+- The report gives the frame's first difference. If that one heals, it also gives the one that lasts
+  to the end of the frame, and counts that write as the responsible one.
 - If several bytes come to differ in one cycle, the reported one is from the earliest turn (pad,
   timer, sound, video, processor), and then has the lowest address.
 - A register that's loaded from cosmetic memory isn't cosmetic. It raises an alarm if it, or what the
@@ -40,3 +34,10 @@
   differing one. The same input always gives the same output, on any number of cores.
 - A recording may be empty. One of more than 2^48 frames is refused, as is a setting given twice.
 - A CR in the middle of a line is refused, even in a comment.
+- Causes are listed by their differing frame, and not by its cycle. Ties between causes, or between
+  repairs, go to the list that comes first, setting by setting, in the order of README.md's table.
+- `--causes` prints its section even if A and B agree. It changes neither the rest of the output nor
+  the exit code.
+- `--save` looks at FOLDER only once the input has been read, and a broken link there counts as
+  something. It saves before it prints, so a run that can't save prints nothing on standard output.
+  The files that it had saved by then stay.

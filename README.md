@@ -109,7 +109,9 @@ The proofs speak of two machines that run every cycle from power-on, by the rule
   very unlikely. So their actual bytes are compared too, before an alarm's frame or at the end. If
   those differ, the interpreter starts again. A difference that has healed by then may be missed.
 - The reported write is the one that parted the machines. If a second difference begins before a
-  harmless one has healed, the harmless one is blamed. NOTES.md has an example.
+  harmless one has healed, the harmless one is blamed. Play `46 -` and `1 left`, with `pad_line = 1`
+  in A, and `pad_line = 63` and `sound_fade_lines = 10` in B. The pad is blamed, and the shortening
+  keeps that write, though the sound alone causes the desync.
 - They're about runs that finish. Running a translated frame of play is proved not to panic. That
   the rest of the program doesn't, gliding included, is only tested.
 - They begin with the recording and timings as they were read, and end before anything is printed.

@@ -93,8 +93,7 @@ test "marking more memory as cosmetic moves the blame along" {
     is none
 }
 
-// Both pads are late, so the game never sees that they differ. This is an open question in
-// NOTES.md.
+// Both pads are late, so the game never sees that they differ. README.md gives this limit.
 test "a harmless difference is blamed if the machines never match between it and the real one" {
   pads = ("pad_line = 1", "pad_line = 63")
   recording = Recording.parse("46 -\n1 left")
