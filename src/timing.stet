@@ -24,10 +24,58 @@ pub table Setting     | low: u8 | high: u8 | standard: u8 {
   sound_delay_lines   | 0       | 63       | 0
 }
 
+// A set of settings. The table's first is the lowest bit.
+pub data Settings { bits: u8 where it < 128 }
+
+pub fn Settings.of(is_wanted: fn(Setting) -> Bool) -> Settings {
+  var bits: u8 = 0
+  for setting in Setting.all {
+    if is_wanted(setting) { bits |= 1 << Int(setting) }
+  }
+
+  Settings { bits }
+}
+
+pub fn Settings.has(self, setting: Setting) -> Bool { (@bits >> Int(setting)) & 1 != 0 }
+
+pub fn Settings.is_within(self, other: Settings) -> Bool { @bits & ~other.bits == 0 }
+
+pub fn Settings.without(self, other: Settings) -> Settings {
+  Settings { bits: @bits & ~other.bits }
+}
+
+// They're in the table's order.
+pub fn Settings.list(self) -> List<Setting> { Setting.all.filter(setting => @has(setting)) }
+
+// Every set within this one, from the empty set to this one itself.
+pub fn Settings.subsets(self) -> List<Settings> {
+  var subsets = List<Settings>()
+  for bits in 0..128 {
+    subset = Settings { bits: u8(bits) }
+    if subset.is_within(self) { subsets.push(subset) }
+  }
+
+  subsets
+}
+
 pub type Timing { values: [u8; 7] }
   claim every setting: Setting { setting.low <= @values[Int(setting)] <= setting.high }
 
 pub inline fn Timing.get(self, setting: Setting) -> u8 { @values[Int(setting)] }
+
+pub fn Timing.differences(self, other: Timing) -> Settings {
+  Settings.of(setting => @get(setting) != other.get(setting))
+}
+
+// This timing, with some settings taken from another.
+pub fn Timing.mixed(self, other: Timing, taken: Settings) -> Timing {
+  var values = @values
+  for setting in Setting.all {
+    if taken.has(setting) { values[Int(setting)] = other.get(setting) }
+  }
+
+  Timing { values }
+}
 
 // Reads lines such as `multiply_cycles = 5`. A setting that's left out has its standard value.
 pub fn Timing.parse(text: Str) -> Timing {
@@ -85,4 +133,21 @@ test "names the line of a mistake" {
     "pad_line = 1",
   )
   expect Timing.parse("pad_line = 1\n{line}") fails BadLine { number: 2, .. }
+}
+
+test "a mix takes just the chosen settings from the other timing" {
+  ours = Timing.parse("multiply_cycles = 5\npad_line = 1")
+  theirs = Timing.parse("pad_line = 1\ntimer_rest_lines = 2\nsound_delay_lines = 3")
+  differing = ours.differences(theirs)
+  expect differing.list() == [:multiply_cycles, :timer_rest_lines, :sound_delay_lines]
+  expect ours.mixed(theirs, differing) == theirs
+
+  taken = differing.without(Settings.of(setting => setting is :timer_rest_lines | :pad_line))
+  expect ours.mixed(theirs, taken) == Timing.parse("pad_line = 1\nsound_delay_lines = 3")
+}
+
+test "a set's subsets are each choice of its settings, once" (settings: Settings) {
+  lists = settings.subsets().map(subset => subset.list())
+  expect lists.size == 1 << settings.list().size and Set.of(lists).size == lists.size
+  expect lists.all(list => list.all(setting => settings.has(setting)))
 }
