@@ -10,7 +10,7 @@ import ./program { Program }
 import ./recording { Buttons }
 import ./rules { after_cycle, after_cycles, after_turn, cpu_in, idles, peek }
 import ./state { State, hides_the_rest, is_translated, masks_the_samples }
-import ./timing { Cycle, Timing, cycles_per_frame, cycles_per_line }
+import ./timing { Cycle, Settings, Timing, cycles_per_frame, cycles_per_line }
 
 // The two machines to compare.
 pub type Setup {
@@ -51,6 +51,11 @@ pub fn Setup.new(program: Program, a: Timing, b: Timing, more_cosmetic: [Span] =
     b: Machine { program, timing: b },
     cosmetic,
   }
+}
+
+// The same comparison, but with B taking only these of its settings, and the rest from A.
+pub fn Setup.mixed(self, taken: Settings) -> Setup {
+  Setup { ..self, b: Machine { ..@b, timing: @a.timing.mixed(@b.timing, taken) } }
 }
 
 // A byte that differs after a cycle, when the machines matched before it. Only `confirm` makes one.
