@@ -38,6 +38,27 @@ more. Checking 24 hours takes 18 ms, in about 3 MB.
   variable (`score`), an address, or a range (`0x1000-0x100f`). It can be repeated. With
   `--cosmetic processor`, the report names the first store that differs, and not the load behind it.
 - `--effort FRAMES` is how many frames the shortening may replay. The default is 5,000,000.
+- `--causes` says which settings matter, after the report and before the shortening.
+
+## Which settings matter
+A *mix* is timing A with some of the differing settings taken from B. `--causes` plays every mix as
+machine B against A, on the whole recording and with the same cosmetic memory.
+
+```
+# Settings that differ: multiply_cycles, timer_reload_cycles, sound_delay_lines
+# Cause 1: multiply_cycles (4 in A, 3 in B), timer_reload_cycles (4 in A, 24 in B)
+#   when    frame 906, cycle 44
+#   byte    0x0004 cpu_stall
+#   writer  `mul #5` at game.asm:99, in caught
+# Harmless on this recording: sound_delay_lines
+# Put back in B to agree: multiply_cycles
+```
+
+- A *cause* is a set of settings whose mix disagrees with A, while the mix of every smaller set
+  within it agrees. Its three lines give the difference that lasts. The earliest frame comes first.
+- A differing setting that's in no cause is *harmless*.
+- The *repair* is the fewest settings to put back to A's values in B, so that the machines agree
+  after every frame. Settings can cancel out, so it may leave a cause in place.
 
 ## The input
 In both kinds of file, lines end with LF or CR LF, and `#` begins a comment. A **recording** has a
@@ -111,7 +132,8 @@ The proofs speak of two machines that run every cycle from power-on, by the rule
 - The reported write is the one that parted the machines. If a second difference begins before a
   harmless one has healed, the harmless one is blamed. Play `46 -` and `1 left`, with `pad_line = 1`
   in A, and `pad_line = 63` and `sound_fade_lines = 10` in B. The pad is blamed, and the shortening
-  keeps that write, though the sound alone causes the desync.
+  keeps that write, though the sound alone causes the desync. `--causes` names the sound, and calls
+  the pad harmless.
 - They're about runs that finish. Running a translated frame of play is proved not to panic. That
   the rest of the program doesn't, gliding included, is only tested.
 - They begin with the recording and timings as they were read, and end before anything is printed.

@@ -1,6 +1,5 @@
 import random
 import ./game { game }
-import ./layout { Span }
 import ./plain { plain_search, random_marks, random_play, random_session, random_timing }
 import ./timing { Setting, Timing }
 

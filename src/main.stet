@@ -1,9 +1,10 @@
-// desync RECORDING TIMING_A TIMING_B [--cosmetic BYTES]... [--effort FRAMES]
+// desync RECORDING TIMING_A TIMING_B [--cosmetic BYTES]... [--effort FRAMES] [--causes]
 //
 // Like cmp, it exits with 0 if the machines agree, 1 if they don't, and 2 if it couldn't tell.
 import cli
 import io
 import system
+import ./causes { diagnose }
 import ./game { game }
 import ./lines { BadLine }
 import ./recording { Parser, Recording }
@@ -20,6 +21,7 @@ data Options {
   timing_b: cli.File,        // the same, for machine B
   cosmetic: List<Text>,      // ignore these too: a part, a name, an address, or FIRST-LAST
   effort: Size = 5_000_000,  // how many frames to replay while shortening the recording
+  causes: Bool,              // say which settings cause a desync, and which to put back in B
 }
 
 Options is cli.Cli {
@@ -27,7 +29,8 @@ Options is cli.Cli {
   timing_a as "TIMING_A",
   timing_b as "TIMING_B",
   cosmetic as "--cosmetic BYTES",
-  effort as "--effort FRAMES"
+  effort as "--effort FRAMES",
+  causes as "--causes"
 }
 
 // Something that stops a run, in words for the user.
@@ -65,6 +68,10 @@ fn run(options: Options) -> u8 {
   setup = Setup(game, timing_a, timing_b, more_cosmetic)
   outcome = search(setup, recording)
   print(report.describe(game, outcome))
+  if options.causes {
+    print(report.describe_causes(setup, diagnose(setup, recording)))
+  }
+
   desync = outcome.desync else return 0
 
   // Shortening takes longer, so the finding has been printed first.

@@ -125,3 +125,217 @@ test "a comment doesn't swallow lines that end with CR alone" with scenarios {
     expect run_command("shake.rec standard cr.timing") == trouble("cr.timing:1: {problem}")
   })
 }
+
+fn with_input(recording: Str, timing_a: Str, timing_b: Str, scene: fn()) {
+  files: List<(Str, [u8])> = [
+    ("play.rec", recording),
+    ("a.timing", timing_a),
+    ("b.timing", timing_b),
+  ]
+  scenarios.run(main, autostart: false, files: files, scene)
+}
+
+const long_play = "15 left\n30 -\n10 left\n852 -\n60 -\n"
+
+test "--causes lists each cause that isn't cosmetic, earliest first" with scenarios {
+  with_input(
+    long_play,
+    "",
+    "timer_reload_cycles = 32\nsound_fade_lines = 63\nsound_delay_lines = 3\n",
+    () => {
+      expect run_command("play.rec a.timing b.timing --causes") == CommandResult {
+        exit_code: 1,
+        stdout: """
+          # The machines disagree in frame 469, 0:00:07 into play.
+          #
+          # First difference: cycle 0, on line 0
+          #   part    sound
+          #   byte    0x0301 sound_volume
+          #   before  0x0f in both, and every other compared byte matches
+          #   after   0x0f in A, 0x0e in B
+          #   writer  the sound hardware
+          #
+          # When the frame ends:
+          #   0x0301 sound_volume       0x0e in A, 0x0d in B
+          #   0x0303 sound_fade         0x3e in A, 0x00 in B
+          #
+          # Checked 470 frames. A checksum tree took in 5.4 of 65,536 bytes a frame, on average.
+          #
+          # Settings that differ: timer_reload_cycles, sound_fade_lines, sound_delay_lines
+          # Cause 1: sound_fade_lines (64 in A, 63 in B)
+          #   when    frame 469, cycle 0
+          #   byte    0x0301 sound_volume
+          #   writer  the sound hardware
+          # Cause 2: timer_reload_cycles (4 in A, 32 in B)
+          #   when    frame 906, cycle 56
+          #   byte    0x0000 cpu_a
+          #   writer  `load timer_count` at game.asm:111, in new_star
+          # Harmless on this recording: sound_delay_lines
+          # Put back in B to agree: timer_reload_cycles, sound_fade_lines
+          #
+          # Shortened from 967 frames to 48.
+          # The same write parts the machines in frame 47, cycle 0.
+          48 -
+
+          """,
+      }
+
+      expect run_command("play.rec a.timing b.timing --causes --cosmetic sound --effort 0")
+        == CommandResult {
+          exit_code: 1,
+          stdout: """
+            # The machines disagree in frame 906, 0:00:15 into play.
+            #
+            # First difference: cycle 56, on line 1
+            #   part    processor
+            #   byte    0x0000 cpu_a
+            #   before  0x0f in both, and every other compared byte matches
+            #   after   0x05 in A, 0x00 in B
+            #   writer  `load timer_count` at game.asm:111, in new_star
+            #
+            # When the frame ends:
+            #   0x0411 sprite_x+1         0x36 in A, 0x39 in B
+            #   0x0415 sprite_y+1         0x06 in A, 0x01 in B
+            #   0x1003 star_x+1           0x36 in A, 0x39 in B
+            #   0x1007 star_y+1           0x06 in A, 0x01 in B
+            #   0x100e seed               0xb6 in A, 0xb9 in B
+            #
+            # Checked 907 frames. A checksum tree took in 5.2 of 65,536 bytes a frame, on average.
+            #
+            # Settings that differ: timer_reload_cycles, sound_fade_lines, sound_delay_lines
+            # Cause 1: timer_reload_cycles (4 in A, 32 in B)
+            #   when    frame 906, cycle 56
+            #   byte    0x0000 cpu_a
+            #   writer  `load timer_count` at game.asm:111, in new_star
+            # Harmless on this recording: sound_fade_lines, sound_delay_lines
+            # Put back in B to agree: timer_reload_cycles
+            #
+            # Shortened from 967 frames to 907.
+            # The same write parts the machines in frame 906, cycle 56.
+            # A larger --effort may shorten it further.
+            15 left
+            30 -
+            10 left
+            852 -
+
+            """,
+        }
+    },
+  )
+}
+
+test "--causes clears a harmless write that the report blames" with scenarios {
+  with_input("46 -\n1 left\n", "pad_line = 1\n", "pad_line = 63\nsound_fade_lines = 10\n", () => {
+    expect run_command("play.rec a.timing b.timing --causes") == CommandResult {
+      exit_code: 1,
+      stdout: """
+        # The machines disagree in frame 46, 0:00:00 into play.
+        #
+        # First difference: cycle 32, on line 1
+        #   part    pad
+        #   byte    0x0100 buttons
+        #   before  0x00 in both, and every other compared byte matches
+        #   after   0x01 in A, 0x00 in B
+        #   writer  the pad hardware
+        #
+        # When the frame ends:
+        #   0x0301 sound_volume       0x0f in A, 0x09 in B
+        #   0x0303 sound_fade         0x3e in A, 0x02 in B
+        #
+        # Checked 47 frames. A checksum tree took in 6.0 of 65,536 bytes a frame, on average.
+        #
+        # Settings that differ: pad_line, sound_fade_lines
+        # Cause 1: sound_fade_lines (64 in A, 10 in B)
+        #   when    frame 46, cycle 352
+        #   byte    0x0301 sound_volume
+        #   writer  the sound hardware
+        # Harmless on this recording: pad_line
+        # Put back in B to agree: sound_fade_lines
+        #
+        # Shortened from 47 frames to 47.
+        # The same write parts the machines in frame 46, cycle 32.
+        46 -
+        1 left
+
+        """,
+    }
+  })
+}
+
+test "two settings may be a cause only together" with scenarios {
+  with_input(long_play, "", "multiply_cycles = 3\ntimer_reload_cycles = 24\n", () => {
+    expect run_command("play.rec a.timing b.timing --causes --effort 0") == CommandResult {
+      exit_code: 1,
+      stdout: """
+        # The machines disagree in frame 906, 0:00:15 into play.
+        #
+        # First difference: cycle 44, on line 1
+        #   part    processor
+        #   byte    0x0004 cpu_stall
+        #   before  0x00 in both, and every other compared byte matches
+        #   after   0x03 in A, 0x02 in B
+        #   writer  `mul #5` at game.asm:99, in caught
+        #
+        # When the frame ends:
+        #   0x0411 sprite_x+1         0x36 in A, 0x39 in B
+        #   0x0415 sprite_y+1         0x06 in A, 0x01 in B
+        #   0x1003 star_x+1           0x36 in A, 0x39 in B
+        #   0x1007 star_y+1           0x06 in A, 0x01 in B
+        #   0x100e seed               0xb6 in A, 0xb9 in B
+        #
+        # Checked 907 frames. A checksum tree took in 5.3 of 65,536 bytes a frame, on average.
+        #
+        # Settings that differ: multiply_cycles, timer_reload_cycles
+        # Cause 1: multiply_cycles (4 in A, 3 in B), timer_reload_cycles (4 in A, 24 in B)
+        #   when    frame 906, cycle 44
+        #   byte    0x0004 cpu_stall
+        #   writer  `mul #5` at game.asm:99, in caught
+        # Harmless on this recording: none
+        # Put back in B to agree: multiply_cycles
+        #
+        # Shortened from 967 frames to 907.
+        # The same write parts the machines in frame 906, cycle 44.
+        # A larger --effort may shorten it further.
+        15 left
+        30 -
+        10 left
+        852 -
+
+        """,
+    }
+  })
+}
+
+test "--causes prints its section even if the timings are the same" with scenarios {
+  with_tool(() => {
+    expect run_command("quiet.rec late-pad late-pad --causes") == CommandResult {
+      stdout: run_command("quiet.rec late-pad late-pad").stdout + """
+        #
+        # Settings that differ: none
+        # Harmless on this recording: none
+        # Put back in B to agree: none
+
+        """,
+    }
+  })
+}
+
+test "a cause gives the difference that lasts, and not one that heals" with scenarios {
+  with_tool(() => {
+    section = """
+      #
+      # Settings that differ: sound_delay_lines
+      # Cause 1: sound_delay_lines (0 in A, 3 in B)
+      #   when    frame 51, cycle 18
+      #   byte    0x0000 cpu_a
+      #   writer  `load samples+8` at game.asm:74, in shake
+      # Harmless on this recording: none
+      # Put back in B to agree: sound_delay_lines
+
+      """
+    expect run_command("shake.rec standard late-sound --causes") == CommandResult {
+      exit_code: 1,
+      stdout: shake_report.replace("#\n# Shortened", section + "#\n# Shortened"),
+    }
+  })
+}

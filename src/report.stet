@@ -1,12 +1,13 @@
 // Puts a search's outcome into words. Every line is a comment in a recording's format, so that a
 // report with a recording below it can be given to the command again.
+import ./causes { Cause, Diagnosis }
 import ./layout { Address, memory_size, part_at }
 import ./program { Program }
 import ./recording { Recording, frames_per_second }
 import ./search { Desync, Outcome }
 import ./shorten { Shortened }
-import ./stepping { Split }
-import ./timing { cycles_per_line }
+import ./stepping { Setup, Split }
+import ./timing { Settings, cycles_per_line }
 
 pub fn describe(program: Program, outcome: Outcome) -> Text {
   frames = counted(outcome.frames_checked, "frame")
@@ -32,6 +33,34 @@ pub fn describe_shortened(original: Recording, shortened: Shortened) -> Text {
   )
   if not shortened.is_finished { text.add("A larger --effort may shorten it further.\n") }
   as_comments(text) + shortened.recording.to_text()
+}
+
+pub fn describe_causes(setup: Setup, diagnosis: Diagnosis) -> Text {
+  var text = "\nSettings that differ: {names_of(diagnosis.differing)}\n"
+  for at, cause in diagnosis.causes { text.add("Cause {at + 1}: {describe_cause(setup, cause)}") }
+  text.add("Harmless on this recording: {names_of(diagnosis.harmless)}\n")
+  text.add("Put back in B to agree: {names_of(diagnosis.repair)}\n")
+  as_comments(text)
+}
+
+fn describe_cause(setup: Setup, cause: Cause) -> Text {
+  values = cause.settings.list().map(setting => {
+    "{setting.name} ({setup.a.timing.get(setting)} in A, {setup.b.timing.get(setting)} in B)"
+  })
+
+  split = cause.desync.lasting
+  """
+    {values.join(", ")}
+      when    frame {cause.desync.frame.with_commas()}, cycle {split.cycle.with_commas()}
+      byte    {describe_byte(setup.a.program, split.difference.address)}
+      writer  {describe_writer(setup.a.program, split)}
+
+    """
+}
+
+fn names_of(settings: Settings) -> Text {
+  names = settings.list().map(setting => setting.name)
+  if names.is_empty() { "none" } else { names.join(", ") }
 }
 
 fn describe_desync(program: Program, desync: Desync) -> Text {
