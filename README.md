@@ -39,6 +39,7 @@ more. Checking 24 hours takes 18 ms, in about 3 MB.
   `--cosmetic processor`, the report names the first store that differs, and not the load behind it.
 - `--effort FRAMES` is how many frames the shortening may replay. The default is 5,000,000.
 - `--causes` says which settings matter, after the report and before the shortening.
+- `--save FOLDER` does that too, and writes each cause and the repair to a new folder.
 
 ## Which settings matter
 A *mix* is timing A with some of the differing settings taken from B. `--causes` plays every mix as
@@ -59,6 +60,15 @@ machine B against A, on the whole recording and with the same cosmetic memory.
 - A differing setting that's in no cause is *harmless*.
 - The *repair* is the fewest settings to put back to A's values in B, so that the machines agree
   after every frame. Settings can cancel out, so it may leave a cause in place.
+
+`--save` creates its folder and any above it. It exits with 2 if anything is there already, or if a
+file can't be written.
+
+| File | What it holds |
+|-|-|
+| `cause-N.timing` | That cause's mix, with all seven settings |
+| `cause-N.rec` | What the command prints for your recording, A and that mix, with your `--cosmetic` and the whole `--effort` |
+| `repaired.timing` | B with the repair made, even if that changes nothing |
 
 ## The input
 In both kinds of file, lines end with LF or CR LF, and `#` begins a comment. A **recording** has a

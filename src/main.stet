@@ -1,4 +1,5 @@
 // desync RECORDING TIMING_A TIMING_B [--cosmetic BYTES]... [--effort FRAMES] [--causes]
+// [--save FOLDER]
 //
 // Like cmp, it exits with 0 if the machines agree, 1 if they don't, and 2 if it couldn't tell.
 import cli
@@ -9,8 +10,7 @@ import ./game { game }
 import ./lines { BadLine }
 import ./recording { Parser, Recording }
 import ./report
-import ./search { search }
-import ./shorten { shorten }
+import ./saving
 import ./stepping { Setup }
 import ./timing { Timing }
 
@@ -22,6 +22,7 @@ data Options {
   cosmetic: List<Text>,      // ignore these too: a part, a name, an address, or FIRST-LAST
   effort: Size = 5_000_000,  // how many frames to replay while shortening the recording
   causes: Bool,              // say which settings cause a desync, and which to put back in B
+  save: cli.File?,           // do that too, and write each cause and the repair to this new folder
 }
 
 Options is cli.Cli {
@@ -30,7 +31,8 @@ Options is cli.Cli {
   timing_b as "TIMING_B",
   cosmetic as "--cosmetic BYTES",
   effort as "--effort FRAMES",
-  causes as "--causes"
+  causes as "--causes",
+  save as "--save FOLDER"
 }
 
 // Something that stops a run, in words for the user.
@@ -66,17 +68,26 @@ fn run(options: Options) -> u8 {
   timing_b = read_timing(options.timing_b.path())
 
   setup = Setup(game, timing_a, timing_b, more_cosmetic)
-  outcome = search(setup, recording)
-  print(report.describe(game, outcome))
-  if options.causes {
-    print(report.describe_causes(setup, diagnose(setup, recording)))
+  causes = if options.causes or options.save is not none {
+    find_causes(setup, recording, options) catch e { fail Trouble { message: e.unquoted() } }
+  } else {
+    ""
   }
 
-  desync = outcome.desync else return 0
+  disagree = report.investigate(setup, recording, options.effort, causes, text => print(text))
+  if disagree { 1 } else { 0 }
+}
 
-  // Shortening takes longer, so the finding has been printed first.
-  print(report.describe_shortened(recording, shorten(setup, recording, desync, options.effort)))
-  1
+// Returns the section on causes. Any files are saved before the printing begins, so that they don't
+// depend on anyone reading all of it.
+fn find_causes(setup: Setup, recording: Recording, options: Options) -> Text {
+  if options.save is some(folder) { saving.create_folder(folder.path()) }
+  diagnosis = diagnose(setup, recording)
+  if options.save is some(folder) {
+    saving.save(folder.path(), setup, recording, diagnosis, options.effort)
+  }
+
+  report.describe_causes(setup, diagnosis)
 }
 
 fn print(text: Str) {

@@ -1,5 +1,7 @@
 // These tests run the real main on a simulated machine.
-import server/scenarios { CommandResult, run_command, write_file }
+import server/scenarios {
+  CommandResult, check_concurrent, main_host, read_file, run_command, write_file,
+}
 
 fn with_tool(scene: fn()) {
   files: List<(Str, [u8])> = [
@@ -337,5 +339,212 @@ test "a cause gives the difference that lasts, and not one that heals" with scen
       exit_code: 1,
       stdout: shake_report.replace("#\n# Shortened", section + "#\n# Shortened"),
     }
+  })
+}
+
+test "--save writes files that repeat a cause and make the repair" with scenarios {
+  with_input(
+    long_play,
+    "multiply_cycles = 3\ntimer_reload_cycles = 24\n",
+    "timer_reload_cycles = 25\nsound_fade_lines = 63\n",
+    () => {
+      expect run_command("play.rec a.timing b.timing --save out --effort 0") == CommandResult {
+        exit_code: 1,
+        stdout: """
+          # The machines disagree in frame 469, 0:00:07 into play.
+          #
+          # First difference: cycle 0, on line 0
+          #   part    sound
+          #   byte    0x0301 sound_volume
+          #   before  0x0f in both, and every other compared byte matches
+          #   after   0x0f in A, 0x0e in B
+          #   writer  the sound hardware
+          #
+          # When the frame ends:
+          #   0x0301 sound_volume       0x0e in A, 0x0d in B
+          #   0x0303 sound_fade         0x3e in A, 0x00 in B
+          #
+          # Checked 470 frames. A checksum tree took in 5.4 of 65,536 bytes a frame, on average.
+          #
+          # Settings that differ: multiply_cycles, timer_reload_cycles, sound_fade_lines
+          # Cause 1: sound_fade_lines (64 in A, 63 in B)
+          #   when    frame 469, cycle 0
+          #   byte    0x0301 sound_volume
+          #   writer  the sound hardware
+          # Cause 2: multiply_cycles (3 in A, 4 in B)
+          #   when    frame 906, cycle 44
+          #   byte    0x0004 cpu_stall
+          #   writer  `mul #5` at game.asm:99, in caught
+          # Harmless on this recording: timer_reload_cycles
+          # Put back in B to agree: sound_fade_lines
+          #
+          # Shortened from 967 frames to 470.
+          # The same write parts the machines in frame 469, cycle 0.
+          # A larger --effort may shorten it further.
+          15 left
+          30 -
+          10 left
+          415 -
+
+          """,
+      }
+
+      expect run_command("out/cause-2.rec a.timing out/cause-2.timing --effort 0")
+        == CommandResult {
+          exit_code: 1,
+          stdout: """
+            # The machines disagree in frame 906, 0:00:15 into play.
+            #
+            # First difference: cycle 44, on line 1
+            #   part    processor
+            #   byte    0x0004 cpu_stall
+            #   before  0x00 in both, and every other compared byte matches
+            #   after   0x02 in A, 0x03 in B
+            #   writer  `mul #5` at game.asm:99, in caught
+            #
+            # When the frame ends:
+            #   0x0411 sprite_x+1         0x39 in A, 0x36 in B
+            #   0x0415 sprite_y+1         0x01 in A, 0x06 in B
+            #   0x1003 star_x+1           0x39 in A, 0x36 in B
+            #   0x1007 star_y+1           0x01 in A, 0x06 in B
+            #   0x100e seed               0xb9 in A, 0xb6 in B
+            #
+            # Checked 907 frames. A checksum tree took in 5.3 of 65,536 bytes a frame, on average.
+            #
+            # Shortened from 907 frames to 907.
+            # The same write parts the machines in frame 906, cycle 44.
+            # A larger --effort may shorten it further.
+            15 left
+            30 -
+            10 left
+            852 -
+
+            """,
+        }
+
+      expect run_command("play.rec a.timing out/repaired.timing --causes") == CommandResult {
+        stdout: """
+          # The machines agree after every frame: 967 frames, 0:00:16 of play.
+          #
+          # Checked 967 frames. A checksum tree took in 5.3 of 65,536 bytes a frame, on average.
+          #
+          # Settings that differ: multiply_cycles, timer_reload_cycles
+          # Cause 1: multiply_cycles (3 in A, 4 in B)
+          #   when    frame 906, cycle 44
+          #   byte    0x0004 cpu_stall
+          #   writer  `mul #5` at game.asm:99, in caught
+          # Harmless on this recording: timer_reload_cycles
+          # Put back in B to agree: none
+
+          """,
+      }
+
+      expect run_command("play.rec a.timing b.timing --save out")
+        == trouble("out: it already exists")
+    },
+  )
+}
+
+fn files_on_disk() -> Map<Text, List<u8>> { main_host().edit_disk(disk => disk.files) }
+
+fn names_in(folder: Str) -> List<Text> {
+  files_on_disk()
+    .keys()
+    .filter_map(path => path.strip_prefix(folder).map(name => "{name}"))
+    .sorted()
+}
+
+const three_settings = "timer_reload_cycles = 32\nsound_fade_lines = 63\nsound_delay_lines = 3\n"
+
+fn timing_text(reload: Int, fade: Int, delay: Int) -> Text {
+  """
+    multiply_cycles = 4
+    pad_line = 0
+    timer_reload_cycles = {reload}
+    timer_rest_lines = 0
+    video_lock_cycles = 8
+    sound_fade_lines = {fade}
+    sound_delay_lines = {delay}
+
+    """
+}
+
+test "--save writes each mix and the repair in full, and nothing else" with scenarios {
+  with_input(long_play, "", three_settings, () => {
+    expect run_command("play.rec a.timing b.timing --save bugs/new/out")
+      == run_command("play.rec a.timing b.timing --causes")
+    expect names_in("bugs/new/out/")
+      == ["cause-1.rec", "cause-1.timing", "cause-2.rec", "cause-2.timing", "repaired.timing"]
+    expect read_file("bugs/new/out/cause-1.timing") == timing_text(4, 63, 0)
+    expect read_file("bugs/new/out/cause-2.timing") == timing_text(32, 64, 0)
+    expect read_file("bugs/new/out/repaired.timing") == timing_text(4, 64, 3)
+  })
+}
+
+test "a saved recording is what the command prints for its mix" with scenarios {
+  options = each("", "--effort 0", "--effort 3000", "--cosmetic processor --cosmetic 0x301")
+  with_input(long_play, "", three_settings, () => {
+    expect run_command("play.rec a.timing b.timing --causes --save out {options}").exit_code == 1
+    for cause in ["out/cause-1", "out/cause-2"] {
+      expect read_file("{cause}.rec")
+        == run_command("play.rec a.timing {cause}.timing {options}").stdout
+    }
+  })
+}
+
+test "the repaired timing is saved even if there's nothing to repair" with scenarios {
+  with_tool(() => {
+    expect run_command("quiet.rec standard late-sound --save out").exit_code == 0
+    expect names_in("out/") == ["repaired.timing"]
+    expect read_file("out/repaired.timing") == timing_text(4, 64, 3)
+  })
+}
+
+test "--save refuses a file or a folder that's there, and changes nothing" with scenarios {
+  with_tool(() => {
+    write_file("mine/repaired.timing", "pad_line = 1\n")
+    before = files_on_disk()
+    for place in ["mine", "mine/", "mine/repaired.timing", "shake.rec", "."] {
+      expect run_command("shake.rec standard late-pad --save {place}")
+        == trouble("{place}: it already exists")
+    }
+
+    expect files_on_disk() == before
+  })
+}
+
+test "bad input creates nothing" with scenarios {
+  with_tool(() => {
+    write_file("bad", "1 up")
+    folders = main_host().edit_disk(disk => disk.folders)
+    for input in [
+      "bad standard late-pad",
+      "shake.rec bad late-pad",
+      "shake.rec standard missing",
+      "shake.rec standard late-pad --cosmetic sky",
+      "shake.rec standard late-pad --effort x",
+    ] {
+      expect run_command("{input} --save new/out").exit_code == 2
+    }
+
+    expect main_host().edit_disk(disk => disk.folders) == folders and names_in("new/").is_empty()
+  })
+}
+
+test "names a file that can't be written" with scenarios {
+  name = each("out/repaired.timing", "out/cause-1.timing", "out/cause-1.rec")
+  with_tool(() => {
+    main_host().edit_disk(disk => { disk.denied = [name] })
+    expect run_command("shake.rec standard late-pad --save out")
+      == trouble("{name}: access is denied")
+  })
+}
+
+test "of two runs that save to one folder at once, only one does" with scenarios {
+  with_tool(() => {
+    check_concurrent(
+      "shake.rec standard late-pad --save new/out",
+      "quiet.rec standard late-sound --save new/out",
+    )
   })
 }

@@ -4,12 +4,30 @@ import ./causes { Cause, Diagnosis }
 import ./layout { Address, memory_size, part_at }
 import ./program { Program }
 import ./recording { Recording, frames_per_second }
-import ./search { Desync, Outcome }
-import ./shorten { Shortened }
+import ./search { Desync, Outcome, search }
+import ./shorten { Shortened, shorten }
 import ./stepping { Setup, Split }
 import ./timing { Settings, cycles_per_line }
 
-pub fn describe(program: Program, outcome: Outcome) -> Text {
+// Searches a recording and shortens it, and writes all that the command prints. `causes` goes
+// between the two parts. Returns whether the machines disagree.
+pub fn investigate<E>(
+  setup: Setup,
+  recording: Recording,
+  effort: Size,
+  causes: Str,
+  write: fn(Str) fails E,
+) -> Bool {
+  outcome = search(setup, recording)
+  write(describe(setup.a.program, outcome) + causes)
+  desync = outcome.desync else return false
+
+  // Shortening takes longer, so the finding has been written first.
+  write(describe_shortened(recording, shorten(setup, recording, desync, effort)))
+  true
+}
+
+fn describe(program: Program, outcome: Outcome) -> Text {
   frames = counted(outcome.frames_checked, "frame")
   var text = match outcome.desync {
     some(desync) => describe_desync(program, desync)
@@ -25,7 +43,7 @@ pub fn describe(program: Program, outcome: Outcome) -> Text {
   as_comments(text)
 }
 
-pub fn describe_shortened(original: Recording, shortened: Shortened) -> Text {
+fn describe_shortened(original: Recording, shortened: Shortened) -> Text {
   desync = shortened.desync
   var text = "\nShortened from {counted(original.frames, "frame")} to {shortened.recording.frames.with_commas()}.\n"
   text.add(

@@ -100,6 +100,11 @@ pub fn Timing.parse(text: Str) -> Timing {
   Timing { values }
 }
 
+// Gives every setting, even a standard one.
+pub fn Timing.to_text(self) -> Text {
+  Setting.all.map(setting => "{setting.name} = {@get(setting)}\n").join("")
+}
+
 test "reads settings, and leaves the others standard" {
   timing = Timing.parse("# a port\nmultiply_cycles=16\n pad_line = 3 # late\n")
   expect Setting.all.map(setting => timing.get(setting)) == [16, 3, 4, 0, 8, 64, 0]
