@@ -1,5 +1,6 @@
 #!/bin/sh
 # Runs the built program, $PROGRAM, on 100 hours of play, and shortens an hour at the full effort.
+# It also times the slowest kind of hour for --causes, which needs an optimized build.
 set -eu
 examples=$(dirname "$0")/../examples
 work=$(mktemp -d)
@@ -15,3 +16,10 @@ code=0
   > "$work/out" || code=$?
 test "$code" = 1
 grep -qF 'Shortened from 216,000 frames to 2,413.' "$work/out"
+
+# All 128 mixes agree, so each is played to the end. That takes about 0.3 s of CPU time, and the limit
+# is what four cores have in a second.
+ulimit -t 4
+"$PROGRAM" "$work/hour.rec" "$examples/standard.timing" "$examples/all-different.timing" \
+  --causes --cosmetic 0-0xffff > "$work/out"
+grep -qF 'Put back in B to agree: none' "$work/out"

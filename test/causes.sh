@@ -1,0 +1,43 @@
+#!/bin/sh
+# Runs the built program, $PROGRAM, on an hour of play with all seven settings different, and saves
+# to a real disk. It runs in an empty folder.
+set -eu
+examples=$(dirname "$0")/../examples
+
+run() {
+  expected_code=$1
+  shift
+  code=0
+  "$PROGRAM" "$@" > out 2> err || code=$?
+  [ "$code" = "$expected_code" ] || { echo "$*: exit code $code: $(cat err)"; exit 1; }
+}
+
+sh "$examples/play.sh" 60 2 > hour.rec
+: > a.timing
+cp "$examples/all-different.timing" b.timing
+
+# The limit on CPU time is what four cores have in a second.
+(ulimit -t 4 && run 1 hour.rec a.timing b.timing --causes)
+
+# At worst, all 128 mixes agree, and each is played to the end. Only an optimized build does that
+# within the limit, so slow/long-play.sh is what times it.
+run 0 hour.rec a.timing b.timing --causes --cosmetic 0-0xffff
+grep -qF 'Put back in B to agree: none' out
+
+run 1 hour.rec a.timing b.timing --save bugs/today
+test "$(grep -c '^# Cause' out)" = 5
+test "$(ls -A bugs/today | wc -l)" -eq 11
+for cause in 1 2 3 4 5; do
+  run 1 hour.rec a.timing "bugs/today/cause-$cause.timing"
+  cmp out "bugs/today/cause-$cause.rec"
+done
+run 0 hour.rec a.timing bugs/today/repaired.timing
+
+mkdir empty
+ln -s nowhere broken
+for place in bugs/today empty broken hour.rec; do
+  run 2 hour.rec a.timing b.timing --save "$place"
+  test ! -s out
+  grep -qF exists err
+done
+test ! -e nowhere
