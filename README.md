@@ -134,11 +134,16 @@ The proofs speak of two machines that run every cycle from power-on, by the rule
   frame if they're said to agree. The root is the checksum of the bytes here too, and the tree takes
   in only the bytes that the memory lists as changed.
 - The shortened recording is never longer than the original.
+- Each cause's mix really parts the machines, in the frame, cycle and byte that it gives, and the mix
+  of every smaller set within it agrees. No cause is left out. The harmless settings are just the
+  differing ones that are in no cause.
+- With the repair made, the machines agree. With any fewer settings put back, they really part.
 
 **Where the proofs stop**
 - In the built-in game, two machines that differ could have the same 64-bit checksum, though that's
   very unlikely. So their actual bytes are compared too, before an alarm's frame or at the end. If
   those differ, the interpreter starts again. A difference that has healed by then may be missed.
+  So it may be in a mix or a repair that's said to agree.
 - The reported write is the one that parted the machines. If a second difference begins before a
   harmless one has healed, the harmless one is blamed. Play `46 -` and `1 left`, with `pad_line = 1`
   in A, and `pad_line = 63` and `sound_fade_lines = 10` in B. The pad is blamed, and the shortening
@@ -165,6 +170,8 @@ false.
 - That the checksums tell machines apart when several words differ.
 - That skimming ends where running each frame does, at random timings, in play and from states that
   play seldom reaches. That the shortener gives the answer of a plain one.
+- The order of the causes, and which of several equally small repairs is given, against a plain
+  version of the rules. It's tried on real mixes, and on made-up ones that tie and cancel out.
 - Assembling the game, reading the files, and printing the report and the recording.
 - What checking costs. Tests limit the work of a search, and the CPU time for a day of play, to less
   than looking through memory in each frame would take. They also check the count of changed bytes.

@@ -14,7 +14,7 @@ pub fn create_folder(folder: Path) {
 pub fn save(folder: Path, setup: Setup, recording: Recording, diagnosis: Diagnosis, effort: Size) {
   // Every run saves this file. So if two have created the folder at once, one of them stops here,
   // before their files can be mixed up.
-  repaired = setup.b.timing.mixed(setup.a.timing, diagnosis.repair)
+  repaired = setup.repaired(diagnosis.repair).b.timing
   io.save_new("{folder}/repaired.timing", repaired.to_text())
 
   for at, cause in diagnosis.causes {

@@ -34,9 +34,36 @@ pub fn search(setup: Setup, recording: Recording) -> Outcome {
   claim result.is_true(setup, recording)
   claim if setup.is_translated { sums_agree_until(setup, recording, result.frames_agreed()) }
   claim if not setup.is_translated { bytes_agree_until(setup, recording, result.frames_agreed()) }
+  claim match result.desync {
+    some(desync) => desync.parts(setup, recording)
+    none => machines_agree(setup, recording)
+  }
 
   if not setup.is_translated { return interpreted_search(setup, recording) }
   conclude_translated(setup, recording, check(setup, recording))
+}
+
+// Some frame of the recording ends with different bytes that aren't cosmetic.
+pub spec fn machines_part(setup: Setup, recording: Recording) -> Bool {
+  opaque
+  any frames in 1..recording.frames + 1 { not bytes_agree(setup, recording, frames) }
+}
+
+// The machines match when the recording ends, and after every frame. In the built-in game, it's
+// their checksums that are the same after every frame.
+pub spec fn machines_agree(setup: Setup, recording: Recording) -> Bool {
+  opaque
+  bytes_agree(setup, recording, recording.frames)
+    and if setup.is_translated {
+      sums_agree_until(setup, recording, recording.frames)
+    } else {
+      bytes_agree_until(setup, recording, recording.frames)
+    }
+}
+
+// The machines part, and this is a true report of it.
+pub spec fn Desync.parts(self, setup: Setup, recording: Recording) -> Bool {
+  machines_part(setup, recording) and @is_true(setup, recording)
 }
 
 // The frames before the reported one, or all of them if none is reported.

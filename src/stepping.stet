@@ -55,7 +55,22 @@ pub fn Setup.new(program: Program, a: Timing, b: Timing, more_cosmetic: [Span] =
 
 // The same comparison, but with B taking only these of its settings, and the rest from A.
 pub fn Setup.mixed(self, taken: Settings) -> Setup {
+  claim result.has_all_but_b_timing(self)
+  claim result.b.timing == @a.timing.mixed(@b.timing, taken)
+
   Setup { ..self, b: Machine { ..@b, timing: @a.timing.mixed(@b.timing, taken) } }
+}
+
+// The same comparison, but with these of B's settings put back to A's values.
+pub fn Setup.repaired(self, put_back: Settings) -> Setup {
+  claim result.has_all_but_b_timing(self)
+  claim result.b.timing == @b.timing.mixed(@a.timing, put_back)
+
+  Setup { ..self, b: Machine { ..@b, timing: @b.timing.mixed(@a.timing, put_back) } }
+}
+
+spec fn Setup.has_all_but_b_timing(self, other: Setup) -> Bool {
+  @a == other.a and @b.program == other.b.program and @cosmetic == other.cosmetic
 }
 
 // A byte that differs after a cycle, when the machines matched before it. Only `confirm` makes one.

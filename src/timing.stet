@@ -28,6 +28,8 @@ pub table Setting     | low: u8 | high: u8 | standard: u8 {
 pub data Settings { bits: u8 where it < 128 }
 
 pub fn Settings.of(is_wanted: fn(Setting) -> Bool) -> Settings {
+  claim every setting: Setting { result.has(setting) == is_wanted(setting) }
+
   var bits: u8 = 0
   for setting in Setting.all {
     if is_wanted(setting) { bits |= 1 << Int(setting) }
@@ -38,9 +40,23 @@ pub fn Settings.of(is_wanted: fn(Setting) -> Bool) -> Settings {
 
 pub fn Settings.has(self, setting: Setting) -> Bool { (@bits >> Int(setting)) & 1 != 0 }
 
-pub fn Settings.is_within(self, other: Settings) -> Bool { @bits & ~other.bits == 0 }
+pub fn Settings.size(self) -> Size {
+  claim result == Setting.all.count(setting => @has(setting))
+
+  @bits.count_ones()
+}
+
+pub fn Settings.is_within(self, other: Settings) -> Bool {
+  claim result == every setting: Setting { other.has(setting) or not @has(setting) }
+
+  @bits & ~other.bits == 0
+}
 
 pub fn Settings.without(self, other: Settings) -> Settings {
+  claim every setting: Setting {
+    result.has(setting) == (@has(setting) and not other.has(setting))
+  }
+
   Settings { bits: @bits & ~other.bits }
 }
 
@@ -49,8 +65,14 @@ pub fn Settings.list(self) -> List<Setting> { Setting.all.filter(setting => @has
 
 // Every set within this one, from the empty set to this one itself.
 pub fn Settings.subsets(self) -> List<Settings> {
+  claim every settings: Settings { result.has(settings) == settings.is_within(self) }
+
   var subsets = List<Settings>()
   for bits in 0..128 {
+    invariant every settings: Settings {
+      subsets.has(settings) == (settings.bits < bits and settings.is_within(self))
+    }
+
     subset = Settings { bits: u8(bits) }
     if subset.is_within(self) { subsets.push(subset) }
   }
@@ -64,11 +86,17 @@ pub type Timing { values: [u8; 7] }
 pub inline fn Timing.get(self, setting: Setting) -> u8 { @values[Int(setting)] }
 
 pub fn Timing.differences(self, other: Timing) -> Settings {
+  claim every setting: Setting { result.has(setting) == (@get(setting) != other.get(setting)) }
+
   Settings.of(setting => @get(setting) != other.get(setting))
 }
 
 // This timing, with some settings taken from another.
 pub fn Timing.mixed(self, other: Timing, taken: Settings) -> Timing {
+  claim every setting: Setting {
+    result.get(setting) == if taken.has(setting) { other.get(setting) } else { @get(setting) }
+  }
+
   var values = @values
   for setting in Setting.all {
     if taken.has(setting) { values[Int(setting)] = other.get(setting) }
