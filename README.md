@@ -32,7 +32,8 @@ recording that causes it again.
 The report is made of comments, so the whole output is a recording that you can save and run again.
 Frames, lines and cycles count from 0. The exit code is 0 if the machines agree, 1 if they don't,
 and 2 for trouble. On four cores, checking an hour takes about 2 ms, and shortening it up to 4 ms
-more. Checking 24 hours takes 18 ms, in about 3 MB.
+more. Checking 24 hours takes 18 ms, in about 3 MB. With all seven settings different, `--causes`
+takes from 10 ms to 0.2 s for an hour.
 
 - `--cosmetic BYTES` leaves more memory out of the comparison: a part (`sound`), a register or a
   variable (`score`), an address, or a range (`0x1000-0x100f`). It can be repeated. With
@@ -138,6 +139,9 @@ The proofs speak of two machines that run every cycle from power-on, by the rule
   of every smaller set within it agrees. No cause is left out. The harmless settings are just the
   differing ones that are in no cause.
 - With the repair made, the machines agree. With any fewer settings put back, they really part.
+- No file that you had is changed: the program's only ways to write are `io.make_folders` and
+  `io.save_new`, which refuses a name that's taken. It uses them only after it has found nothing at
+  the folder's name.
 
 **Where the proofs stop**
 - In the built-in game, two machines that differ could have the same 64-bit checksum, though that's
@@ -173,5 +177,6 @@ false.
 - The order of the causes, and which of several equally small repairs is given, against a plain
   version of the rules. It's tried on real mixes, and on made-up ones that tie and cancel out.
 - Assembling the game, reading the files, and printing the report and the recording.
+- Which files are saved, and what's in them. That of two runs that save to one folder, only one does.
 - What checking costs. Tests limit the work of a search, and the CPU time for a day of play, to less
   than looking through memory in each frame would take. They also check the count of changed bytes.

@@ -14,6 +14,12 @@ import ./saving
 import ./stepping { Setup }
 import ./timing { Timing }
 
+// No file that the user had is ever changed. The program only adds folders and new files, and only
+// once it has seen that there's nothing at the folder's name.
+claim never uses files except [files.read, io.make_folders, io.save_new]
+claim before io.make_folders(folder, _) { io.exists(folder) returned false }
+claim before io.save_new(_, _, _) { io.make_folders returned _ }
+
 // Plays a recording on two copies of a toy machine, and finds the first cycle at which they differ.
 data Options {
   recording: cli.File,       // lines such as `12 left+a`: a number of frames, and the buttons held
