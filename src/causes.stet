@@ -40,6 +40,8 @@ pub fn diagnose(setup: Setup, recording: Recording) -> Diagnosis {
 
   differing = setup.a.timing.differences(setup.b.timing)
   mixes = parallel.map(differing.subsets(), settings => play(setup, recording, settings))
+
+  // The lemmas below need only this of the searches.
   prove are_played(mixes, setup, recording)
   diagnosis = judge(differing, mixes)
   proof {
@@ -99,7 +101,7 @@ fn play(setup: Setup, recording: Recording, settings: Settings) -> Mix {
 // There has to be a mix for each set of the differing settings.
 fn judge(differing: Settings, mixes: [Mix]) -> Diagnosis {
   claim result.differing == differing and result.has_its_harmless_settings()
-  claim are_among(result.causes, mixes) and are_all_before(mixes.size, result.causes, mixes)
+  claim are_among(result.causes, mixes) and have_every_cause(result.causes, mixes)
   claim is_smallest_repair(result.repair, differing, mixes)
 
   causes = causes_among(mixes).sorted_by(cause => (cause.desync.frame, order_of(cause.settings)))
@@ -113,12 +115,10 @@ fn judge(differing: Settings, mixes: [Mix]) -> Diagnosis {
 }
 
 fn causes_among(mixes: [Mix]) -> List<Cause> {
-  claim are_among(result, mixes) and are_all_before(mixes.size, result, mixes)
+  claim are_among(result, mixes) and have_every_cause(result, mixes)
 
   var causes = List<Cause>()
-  for at, mix in mixes {
-    invariant are_among(causes, mixes) and are_all_before(at, causes, mixes)
-
+  for mix in mixes {
     desync = mix.desync else continue
     smaller_ones_agree = mixes.all(other => {
       other.desync is none

@@ -34,10 +34,10 @@ spec fn are_among(causes: [Cause], mixes: [Mix]) -> Bool {
   }
 }
 
-// None of the mixes before `end` is a cause that's missing from the list.
-spec fn are_all_before(end: Int, causes: [Cause], mixes: [Mix]) -> Bool {
-  every at, mix in mixes {
-    if at < end and mix.desync is not none and smaller_mixes_agree(mix.settings, mixes) {
+// None of the mixes is a cause that's missing from the list.
+spec fn have_every_cause(causes: [Cause], mixes: [Mix]) -> Bool {
+  every mix in mixes {
+    if mix.desync is not none and smaller_mixes_agree(mix.settings, mixes) {
       any cause in causes { cause.settings == mix.settings }
     }
   }
@@ -58,7 +58,7 @@ proof fn causes_are_real(causes: [Cause], mixes: [Mix], setup: Setup, recording:
 }
 
 proof fn no_cause_is_missed(causes: [Cause], mixes: [Mix], setup: Setup, recording: Recording) {
-  require are_played(mixes, setup, recording), are_all_before(mixes.size, causes, mixes)
+  require are_played(mixes, setup, recording), have_every_cause(causes, mixes)
   claim leave_none_out(causes, setup, recording)
 }
 
@@ -70,8 +70,6 @@ proof fn repair_works(repair: Settings, mixes: [Mix], setup: Setup, recording: R
   spec differing = differing_in(setup)
   prove every mix in mixes {
     setup.repaired(differing.without(mix.settings)) == setup.mixed(mix.settings)
-  } by {
-    repairs_are_mixes(setup, differing.without(mix.settings), mix.settings)
   }
 }
 
@@ -90,8 +88,6 @@ proof fn smaller_repair_fails(
   spec left = differing.without(other)
   repairs_are_mixes(setup, other, left)
   prove differing.without(left).size() <= other.size()
-  prove left.is_within(differing)
-  prove any mix in mixes { mix.settings == left }
 }
 
 // Putting some settings back in B leaves the mix of all the others.
