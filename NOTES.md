@@ -38,6 +38,6 @@
   repairs, go to the list that comes first, setting by setting, in the order of README.md's table.
 - `--causes` prints its section even if A and B agree. It changes neither the rest of the output nor
   the exit code.
-- `--save` looks at FOLDER only once the input has been read, and a broken link there counts as
-  something. It saves before it prints, so a run that can't save prints nothing on standard output.
+- `--save` refuses a FOLDER that exists, even as a broken link, before it looks at the input.
+  It saves before it prints, so a run that can't save prints nothing on standard output.
   The files that it had saved by then stay.

@@ -147,7 +147,7 @@ The proofs speak of two machines that run every cycle from power-on, by the rule
 - In the built-in game, two machines that differ could have the same 64-bit checksum, though that's
   very unlikely. So their actual bytes are compared too, before an alarm's frame or at the end. If
   those differ, the interpreter starts again. A difference that has healed by then may be missed.
-  So it may be in a mix or a repair that's said to agree.
+  That goes for a mix or a repair that's said to agree, too.
 - The reported write is the one that parted the machines. If a second difference begins before a
   harmless one has healed, the harmless one is blamed. Play `46 -` and `1 left`, with `pad_line = 1`
   in A, and `pad_line = 63` and `sound_fade_lines = 10` in B. The pad is blamed, and the shortening

@@ -65,6 +65,11 @@ fn read_timing(path: Path) -> Timing {
 }
 
 fn run(options: Options) -> u8 {
+  // This comes first, since the limits won't follow a link to an input from inside the folder.
+  if options.save is some(folder) {
+    saving.check_is_free(folder.path()) catch e { fail Trouble { message: e.unquoted() } }
+  }
+
   more_cosmetic = options.cosmetic.map(bytes => game.span_of(bytes) else fail Trouble {
     message: "--cosmetic: `{bytes}` isn't a part, a name, an address or FIRST-LAST",
   })

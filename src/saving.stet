@@ -5,9 +5,13 @@ import ./recording { Recording }
 import ./report
 import ./stepping { Setup }
 
+pub fn check_is_free(folder: Path) {
+  if io.exists(folder) { fail io.error(folder, :exists) }
+}
+
 // Creates a folder and any above it, and fails if anything is there already.
 pub fn create_folder(folder: Path) {
-  if io.exists(folder) { fail io.error(folder, :exists) }
+  check_is_free(folder)
   io.make_folders(folder)
 }
 

@@ -41,3 +41,8 @@ for place in bugs/today empty broken hour.rec; do
   grep -qF exists err
 done
 test ! -e nowhere
+
+# It says so even if an input is a link that leads out of that folder.
+ln -s ../../hour.rec bugs/today/linked.rec
+run 2 bugs/today/linked.rec a.timing b.timing --save bugs/today
+grep -qF exists err
