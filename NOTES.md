@@ -1,9 +1,11 @@
 # Notes
 
 ## Open questions
-- **Does a cause's cycle get a comma?** The ticket wants a cause's lines "as that mix's own report
-  would" give them, "with commas in large numbers". A report has commas in frames, but not in cycles.
-  Here the explicit words win, so a cause says `cycle 1,312` where its report says `cycle 1312`.
+- **What should happen when a lead-in would spoil the shortened recording?** The stars fall during
+  idle frames, so with them the machines may agree, or part at another write. The lead-in may also
+  make the recording longer than mine. The ticket mentions none of these, so rule 4 and the same
+  cause win: no frames are added, and a comment says why. Should a lead-in be let off "never
+  longer"? Should the shortener look for another recording, which works with the lead-in?
 
 ## Rules that must always hold
 1. A reported difference is real: that byte holds different values in the two machines after that
@@ -28,14 +30,21 @@
 - A register that's loaded from cosmetic memory isn't cosmetic. It raises an alarm if it, or what the
   game made of it, still differs when the frame ends.
 - The shortened recording has the same cause: its lasting difference is in the same byte, by the same
-  writer and instruction. It ends with its differing frame, and may be made from any stretch of the
-  original, with frames cut out and buttons released. It isn't always the shortest possible.
+  writer and instruction. It may be made from any stretch of the original, with frames cut out and
+  buttons released. It isn't always the shortest possible. Unless it's given a lead-in, it ends with
+  its differing frame.
+- `--lead-in` adds all of the missing idle frames, or none. It adds none if the recording would then
+  be longer than mine, or the machines would agree, or another write would part them first.
+- The "same write" line gives the frame and cycle in which the printed recording really parts the
+  machines. That may be within the lead-in, and the frames after it are kept.
+- `--lead-in` takes the same numbers as `--effort`, so one above 2^56 is refused as too large.
 - The trial that uses up `--effort` is finished, and `--effort 0` only drops the frames after the
   differing one. The same input always gives the same output, on any number of cores.
 - A recording may be empty. One of more than 2^48 frames is refused, as is a setting given twice.
 - A CR in the middle of a line is refused, even in a comment.
 - Causes are listed by their differing frame, and not by its cycle. Ties between causes, or between
   repairs, go to the list that comes first, setting by setting, in the order of README.md's table.
+- A frame's number has commas, and a cycle's never does, in a cause as in the report.
 - `--causes` prints its section even if A and B agree. It changes neither the rest of the output nor
   the exit code.
 - `--save` refuses a FOLDER that exists, even as a broken link, before it looks at the input.
