@@ -69,7 +69,7 @@ fn describe_cause(setup: Setup, cause: Cause) -> Text {
   split = cause.desync.lasting
   """
     {values.join(", ")}
-      when    frame {cause.desync.frame.with_commas()}, cycle {split.cycle.with_commas()}
+      when    frame {cause.desync.frame.with_commas()}, cycle {split.cycle}
       byte    {describe_byte(setup.a.program, split.difference.address)}
       writer  {describe_writer(setup.a.program, split)}
 

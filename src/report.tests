@@ -36,10 +36,9 @@ test "names each machine's instruction if they aren't the same" {
 
 expect describe_byte(game, 0xffff) == "0xffff (unnamed)"
 
-// The comma in the cycle is an open question in NOTES.md.
-test "a cause has commas in its large numbers" {
+test "a cause has commas in its frame, but not in its cycle" {
   setup = Setup(game, Timing.parse(""), Timing.parse("sound_fade_lines = 40"))
   var diagnosis = diagnose(setup, Recording.parse("1 -\n500 left"))
   diagnosis.causes[0].desync.frame = 185_140
-  expect describe_causes(setup, diagnosis).contains("#   when    frame 185,140, cycle 1,312\n")
+  expect describe_causes(setup, diagnosis).contains("#   when    frame 185,140, cycle 1312\n")
 }
