@@ -21,11 +21,22 @@ pub data Shortened {
   desync: Desync,
   // False if the effort ran out before every cut and release had been tried.
   is_finished: Bool,
+  // Why the recording wasn't given the lead-in that it lacks.
+  obstacle: Obstacle? = none,
 }
 
+// What would be wrong with a shortened recording, if idle frames were added at its start.
+pub type Obstacle = longer_than_original | machines_agree | another_cause
+
 // `desync` is what a search of `recording` found. Trials stop once they've replayed `effort`
-// frames.
-pub fn shorten(setup: Setup, recording: Recording, desync: Desync, effort: Size) -> Shortened {
+// frames. The answer begins with at least `lead_in` idle frames, unless it has an obstacle.
+pub fn shorten(
+  setup: Setup,
+  recording: Recording,
+  desync: Desync,
+  effort: Size,
+  lead_in: Size = 0,
+) -> Shortened {
   claim search(setup, result.recording).desync == result.desync
   claim result.recording.frames <= recording.frames
 
@@ -43,13 +54,28 @@ pub fn shorten(setup: Setup, recording: Recording, desync: Desync, effort: Size)
   var is_finished = true
   trials.try_everything(setup) catch _ { is_finished = false }
 
-  // The answer is played again from power-on, exactly as it will be printed.
+  // The answer is played again from power-on, since the trials only skim.
   found = search(setup, trials.best).desync else panic("the shortened recording agrees")
   if not has_same_cause(found.lasting, desync.lasting) {
     panic("the shortened recording has another cause")
   }
 
-  Shortened { recording: trials.best, desync: found, is_finished }
+  var shortened = Shortened { recording: trials.best, desync: found, is_finished }
+  shortened.add_lead_in(setup, lead_in, recording.frames) catch e { shortened.obstacle = e }
+  shortened
+}
+
+// Adds the idle frames that are missing from the start, or else fails and adds none.
+fn Shortened.add_lead_in(edit self, setup: Setup, lead_in: Size, original_frames: Size) {
+  missing = lead_in - @recording.end_of_idling(0)
+  if missing <= 0 { return }
+  if missing > original_frames - @recording.frames { fail Obstacle.longer_than_original }
+
+  // The game goes on during idle frames, so they can move the desync anywhere, or take it away.
+  padded = @recording.spliced(0, 0, Run { frames: missing, buttons: 0 })
+  found = search(setup, padded).desync else fail Obstacle.machines_agree
+  if not has_same_cause(found.lasting, @desync.lasting) { fail Obstacle.another_cause }
+  (@recording, @desync) = (padded, found)
 }
 
 // Two timings can part in several ways, and a recording of another one would mislead.

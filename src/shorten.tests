@@ -1,7 +1,9 @@
 import random
 import ./game { game }
 import ./machine { Writer }
-import ./plain { plain_search, random_play, random_session, random_setup, random_timing }
+import ./plain {
+  close_timings, plain_search, random_play, random_session, random_setup, random_timing,
+}
 import ./program { Program, assemble }
 import ./timing { Timing }
 
@@ -166,4 +168,84 @@ test "it gives the plain shortener's answer, and runs out of effort at the same 
 
   result = shorten(setup, recording, goal, 3 * effort)
   expect (result.recording, result.is_finished) == (plain.best, is_finished)
+}
+
+// Shortens a recording of the built-in game, where machine A has the standard timing.
+fn led_in(text: Str, timing_b: Str, lead_in: Size) -> (Text, Size, Obstacle?) {
+  setup = Setup(game, Timing.parse(""), Timing.parse(timing_b))
+  recording = Recording.parse(text)
+  desync = search(setup, recording).desync else panic("the machines agree")
+  result = shorten(setup, recording, desync, 1_000_000, lead_in)
+  (result.recording.to_text(), result.desync.frame, result.obstacle)
+}
+
+test "a lead-in joins the idle frames that are there, and never takes any away" {
+  expect led_in("200 -\n9 right", "pad_line = 9", 120) == ("120 -\n1 right\n", 120, none)
+  expect led_in("200 -\n9 right", "pad_line = 9", 2) == ("2 -\n1 right\n", 2, none)
+  expect led_in("200 -", "sound_fade_lines = 63", each(0, 47, 48)) == ("48 -\n", 47, none)
+}
+
+test "the machines may part within the lead-in" {
+  expect led_in("200 -", "sound_fade_lines = 63", 120) == ("120 -\n", 47, none)
+}
+
+test "a lead-in may make the recording as long as the original, but no longer" {
+  expect led_in("3 -\n2 left", "pad_line = 9", 4) == ("4 -\n1 left\n", 4, none)
+  expect led_in("3 -\n2 left", "pad_line = 9", each(5, 120, 1 << 56))
+    == ("1 -\n1 left\n", 1, :longer_than_original)
+}
+
+test "a lead-in is left out if the machines would agree" {
+  expect led_in("20 right+a\n200 -", "sound_fade_lines = 63", 20)
+    == ("4 -\n8 right+a\n2 -\n", 13, :machines_agree)
+}
+
+test "a lead-in is left out if another write would part the machines first" {
+  timing = "pad_line = 9\nsound_fade_lines = 63"
+  expect led_in("3 -\n200 left", timing, 30) == ("30 -\n1 left\n", 30, none)
+  expect led_in("3 -\n200 left", timing, 120) == ("1 -\n1 left\n", 1, :another_cause)
+}
+
+fn frames_of(recording: Recording) -> List<u8> {
+  recording.runs().flat_map(run => List.filled(run.frames, u8(run.buttons)))
+}
+
+type LeadIn = Size where it <= 70
+
+test "a lead-in is added just when plain machines still part at the same write" (
+  seed: u32,
+  effort: Effort,
+  lead_in: LeadIn,
+) {
+  set_time_limit(120s)
+  var rng = random.new(seed)
+  timings = close_timings(edit rng)
+  setup = Setup(game, timings.0, timings.1)
+  recording = random_play(edit rng, 80)
+  desync = search(setup, recording).desync else return
+  without = shorten(setup, recording, desync, effort)
+  result = shorten(setup, recording, desync, effort, lead_in)
+
+  var frames = frames_of(without.recording)
+  while frames.size < lead_in or frames[..lead_in].any(held => held != 0) { frames.insert(0, 0) }
+  if frames.size > recording.frames {
+    expect result == Shortened { ..without, obstacle: :longer_than_original }
+    return
+  }
+
+  var padded = Recording()
+  for held in frames { padded.add(Run { frames: 1, buttons: held }) }
+  plain = plain_search(game, timings, padded) else {
+    expect result == Shortened { ..without, obstacle: :machines_agree }
+    return
+  }
+
+  split = plain.lasting
+  if (u16(split.address), split.writer, split.instructions) != cause_of(desync.lasting) {
+    expect result == Shortened { ..without, obstacle: :another_cause }
+    return
+  }
+
+  expect result == Shortened { ..without, recording: padded, desync: result.desync }
+  expect (result.desync.frame, result.desync.lasting.cycle) == (plain.frame, split.cycle)
 }
