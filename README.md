@@ -39,6 +39,12 @@ takes from 10 ms to 0.2 s for an hour.
   variable (`score`), an address, or a range (`0x1000-0x100f`). It can be repeated. With
   `--cosmetic processor`, the report names the first store that differs, and not the load behind it.
 - `--effort FRAMES` is how many frames the shortening may replay. The default is 5,000,000.
+- `--lead-in FRAMES` begins the shortened recording with at least that many frames of no buttons, for
+  a console whose playback is slow to start. The default is 0. The missing frames are added after
+  shortening, and use none of the effort. The "Shortened from" and "same write" lines count them.
+  The game goes on during them, so they can spoil the desync. If the machines would then agree, or
+  another write would part them first, or the recording would be longer than yours, none are added,
+  and a line that begins "No lead-in was added" says why.
 - `--causes` says which settings matter, after the report and before the shortening.
 - `--save FOLDER` does that too, and writes each cause and the repair to a new folder.
 
@@ -68,7 +74,7 @@ file can't be written.
 | File | What it holds |
 |-|-|
 | `cause-N.timing` | That cause's mix, with all seven settings |
-| `cause-N.rec` | What the command prints for your recording, A and that mix, with your `--cosmetic` and the whole `--effort` |
+| `cause-N.rec` | What the command prints for your recording, A and that mix, with your `--cosmetic` and `--lead-in`, and the whole `--effort` |
 | `repaired.timing` | B with the repair made, even if that changes nothing |
 
 ## The input

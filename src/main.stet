@@ -1,5 +1,5 @@
-// desync RECORDING TIMING_A TIMING_B [--cosmetic BYTES]... [--effort FRAMES] [--causes]
-// [--save FOLDER]
+// desync RECORDING TIMING_A TIMING_B [--cosmetic BYTES]... [--effort FRAMES] [--lead-in FRAMES]
+// [--causes] [--save FOLDER]
 //
 // Like cmp, it exits with 0 if the machines agree, 1 if they don't, and 2 if it couldn't tell.
 import cli
@@ -27,6 +27,7 @@ data Options {
   timing_b: cli.File,        // the same, for machine B
   cosmetic: List<Text>,      // ignore these too: a part, a name, an address, or FIRST-LAST
   effort: Size = 5_000_000,  // how many frames to replay while shortening the recording
+  lead_in: Size = 0,         // begin the shortened recording with at least this many idle frames
   causes: Bool,              // say which settings cause a desync, and which to put back in B
   save: cli.File?,           // do that too, and write each cause and the repair to this new folder
 }
@@ -37,6 +38,7 @@ Options is cli.Cli {
   timing_b as "TIMING_B",
   cosmetic as "--cosmetic BYTES",
   effort as "--effort FRAMES",
+  lead_in as "--lead-in FRAMES",
   causes as "--causes",
   save as "--save FOLDER"
 }
@@ -85,7 +87,14 @@ fn run(options: Options) -> u8 {
     ""
   }
 
-  disagree = report.investigate(setup, recording, options.effort, causes, text => print(text))
+  disagree = report.investigate(
+    setup,
+    recording,
+    options.effort,
+    options.lead_in,
+    causes,
+    text => print(text),
+  )
   if disagree { 1 } else { 0 }
 }
 
@@ -95,7 +104,7 @@ fn find_causes(setup: Setup, recording: Recording, options: Options) -> Text {
   if options.save is some(folder) { saving.create_folder(folder.path()) }
   diagnosis = diagnose(setup, recording)
   if options.save is some(folder) {
-    saving.save(folder.path(), setup, recording, diagnosis, options.effort)
+    saving.save(folder.path(), setup, recording, diagnosis, options.effort, options.lead_in)
   }
 
   report.describe_causes(setup, diagnosis)

@@ -482,7 +482,14 @@ test "--save writes each mix and the repair in full, and nothing else" with scen
 }
 
 test "a saved recording is what the command prints for its mix" with scenarios {
-  options = each("", "--effort 0", "--effort 3000", "--cosmetic processor --cosmetic 0x301")
+  options = each(
+    "",
+    "--effort 0",
+    "--effort 3000",
+    "--cosmetic processor --cosmetic 0x301",
+    "--lead-in 60",
+    "--effort 0 --lead-in 100",
+  )
   with_input(long_play, "", three_settings, () => {
     expect run_command("play.rec a.timing b.timing --causes --save out {options}").exit_code == 1
     for cause in ["out/cause-1", "out/cause-2"] {
@@ -523,6 +530,7 @@ test "bad input creates nothing" with scenarios {
       "shake.rec standard missing",
       "shake.rec standard late-pad --cosmetic sky",
       "shake.rec standard late-pad --effort x",
+      "shake.rec standard late-pad --lead-in x",
     ] {
       expect run_command("{input} --save new/out").exit_code == 2
     }
@@ -546,5 +554,258 @@ test "of two runs that save to one folder at once, only one does" with scenarios
       "shake.rec standard late-pad --save new/out",
       "quiet.rec standard late-sound --save new/out",
     )
+  })
+}
+
+test "--lead-in joins an idle first line, and its frames are counted" with scenarios {
+  with_input("1500 -\n20 right\n40 -\n", "", "pad_line = 9\n", () => {
+    expect run_command("play.rec a.timing b.timing --lead-in 1200") == CommandResult {
+      exit_code: 1,
+      stdout: """
+        # The machines disagree in frame 1,500, 0:00:25 into play.
+        #
+        # First difference: cycle 0, on line 0
+        #   part    pad
+        #   byte    0x0100 buttons
+        #   before  0x00 in both, and every other compared byte matches
+        #   after   0x02 in A, 0x00 in B
+        #   writer  the pad hardware
+        #
+        # When the frame ends:
+        #   0x0000 cpu_a              0x1d in A, 0x1c in B
+        #   0x0410 sprite_x+0         0x1d in A, 0x1c in B
+        #   0x1000 paddle_x           0x1d in A, 0x1c in B
+        #
+        # Checked 1,501 frames. A checksum tree took in 5.3 of 65,536 bytes a frame, on average.
+        #
+        # Shortened from 1,560 frames to 1,201.
+        # The same write parts the machines in frame 1,200, cycle 0.
+        1200 -
+        1 right
+
+        """,
+    }
+  })
+}
+
+test "--lead-in goes before a first press, and needs no effort" with scenarios {
+  with_input("3 a\n1 left\n200 -\n", "", "pad_line = 9\n", () => {
+    expect run_command("play.rec a.timing b.timing --effort 0 --cosmetic speed --lead-in 10")
+      == CommandResult {
+        exit_code: 1,
+        stdout: """
+          # The machines disagree in frame 3, 0:00:00 into play.
+          #
+          # First difference: cycle 0, on line 0
+          #   part    pad
+          #   byte    0x0100 buttons
+          #   before  0x04 in both, and every other compared byte matches
+          #   after   0x01 in A, 0x04 in B
+          #   writer  the pad hardware
+          #
+          # When the frame ends:
+          #   0x0000 cpu_a              0x1b in A, 0x1c in B
+          #   0x0410 sprite_x+0         0x1b in A, 0x1c in B
+          #   0x1000 paddle_x           0x1b in A, 0x1c in B
+          #
+          # Checked 4 frames. A checksum tree took in 12.4 of 65,536 bytes a frame, on average.
+          #
+          # Shortened from 204 frames to 14.
+          # The same write parts the machines in frame 13, cycle 0.
+          # A larger --effort may shorten it further.
+          10 -
+          3 a
+          1 left
+
+          """,
+      }
+  })
+}
+
+test "--lead-in leaves a recording that has enough idle frames" with scenarios {
+  with_input("20 right+a\n200 -\n", "", "sound_fade_lines = 63\n", () => {
+    expect run_command("play.rec a.timing b.timing --lead-in 3") == CommandResult {
+      exit_code: 1,
+      stdout: """
+        # The machines disagree in frame 13, 0:00:00 into play.
+        #
+        # First difference: cycle 0, on line 0
+        #   part    sound
+        #   byte    0x0301 sound_volume
+        #   before  0x0f in both, and every other compared byte matches
+        #   after   0x0f in A, 0x0e in B
+        #   writer  the sound hardware
+        #
+        # When the frame ends:
+        #   0x0301 sound_volume       0x0e in A, 0x0d in B
+        #   0x0303 sound_fade         0x3e in A, 0x00 in B
+        #
+        # Checked 14 frames. A checksum tree took in 11.0 of 65,536 bytes a frame, on average.
+        #
+        # Shortened from 220 frames to 14.
+        # The same write parts the machines in frame 13, cycle 0.
+        4 -
+        8 right+a
+        2 -
+
+        """,
+    }
+  })
+}
+
+test "--lead-in does nothing if the machines agree" with scenarios {
+  with_input("20 right+a\n200 -\n", "", "sound_delay_lines = 3\n", () => {
+    expect run_command("play.rec a.timing b.timing --lead-in 60") == CommandResult {
+      stdout: """
+        # The machines agree after every frame: 220 frames, 0:00:03 of play.
+        #
+        # Checked 220 frames. A checksum tree took in 5.6 of 65,536 bytes a frame, on average.
+
+        """,
+    }
+  })
+}
+
+test "--save gives each cause's recording the lead-in" with scenarios {
+  with_input("20 right+a\n200 -\n", "", "sound_fade_lines = 63\nsound_delay_lines = 3\n", () => {
+    expect run_command("play.rec a.timing b.timing --lead-in 6 --save out") == CommandResult {
+      exit_code: 1,
+      stdout: """
+        # The machines disagree in frame 13, 0:00:00 into play.
+        #
+        # First difference: cycle 0, on line 0
+        #   part    sound
+        #   byte    0x0301 sound_volume
+        #   before  0x0f in both, and every other compared byte matches
+        #   after   0x0f in A, 0x0e in B
+        #   writer  the sound hardware
+        #
+        # When the frame ends:
+        #   0x0301 sound_volume       0x0e in A, 0x0d in B
+        #   0x0303 sound_fade         0x3e in A, 0x00 in B
+        #
+        # Checked 14 frames. A checksum tree took in 11.0 of 65,536 bytes a frame, on average.
+        #
+        # Settings that differ: sound_fade_lines, sound_delay_lines
+        # Cause 1: sound_fade_lines (64 in A, 63 in B)
+        #   when    frame 13, cycle 0
+        #   byte    0x0301 sound_volume
+        #   writer  the sound hardware
+        # Harmless on this recording: sound_delay_lines
+        # Put back in B to agree: sound_fade_lines
+        #
+        # Shortened from 220 frames to 16.
+        # The same write parts the machines in frame 15, cycle 0.
+        6 -
+        8 right+a
+        2 -
+
+        """,
+    }
+
+    expect run_command("out/cause-1.rec a.timing out/cause-1.timing --effort 0") == CommandResult {
+      exit_code: 1,
+      stdout: """
+        # The machines disagree in frame 15, 0:00:00 into play.
+        #
+        # First difference: cycle 0, on line 0
+        #   part    sound
+        #   byte    0x0301 sound_volume
+        #   before  0x0f in both, and every other compared byte matches
+        #   after   0x0f in A, 0x0e in B
+        #   writer  the sound hardware
+        #
+        # When the frame ends:
+        #   0x0301 sound_volume       0x0e in A, 0x0d in B
+        #   0x0303 sound_fade         0x3e in A, 0x00 in B
+        #
+        # Checked 16 frames. A checksum tree took in 9.6 of 65,536 bytes a frame, on average.
+        #
+        # Shortened from 16 frames to 16.
+        # The same write parts the machines in frame 15, cycle 0.
+        # A larger --effort may shorten it further.
+        6 -
+        8 right+a
+        2 -
+
+        """,
+    }
+  })
+}
+
+test "a cause's cycle is written as the report's is" with scenarios {
+  with_input("10 -\n", "timer_rest_lines = 40\n", "timer_rest_lines = 62\n", () => {
+    expect run_command("play.rec a.timing b.timing --lead-in 0 --causes") == CommandResult {
+      exit_code: 1,
+      stdout: """
+        # The machines disagree in frame 0, 0:00:00 into play.
+        #
+        # First difference: cycle 1280, on line 40
+        #   part    timer
+        #   byte    0x0200 timer_count
+        #   before  0x00 in both, and every other compared byte matches
+        #   after   0x01 in A, 0x00 in B
+        #   writer  the timer hardware
+        #
+        # When the frame ends:
+        #   0x0200 timer_count        0x18 in A, 0x02 in B
+        #
+        # Checked 1 frame. A checksum tree took in 20.0 of 65,536 bytes a frame, on average.
+        #
+        # Settings that differ: timer_rest_lines
+        # Cause 1: timer_rest_lines (40 in A, 62 in B)
+        #   when    frame 0, cycle 1280
+        #   byte    0x0200 timer_count
+        #   writer  the timer hardware
+        # Harmless on this recording: none
+        # Put back in B to agree: timer_rest_lines
+        #
+        # Shortened from 10 frames to 1.
+        # The same write parts the machines in frame 0, cycle 1280.
+        1 -
+
+        """,
+    }
+  })
+}
+
+test "a bad --lead-in is refused as a bad --effort is" with scenarios {
+  value = each("soon", "-1", "1.5", "1,200", "9".repeat(17), "9".repeat(20))
+  with_input("3 -\n1 left\n", "", "pad_line = 9\n", () => {
+    refusal = run_command("play.rec a.timing b.timing --effort {value}").stderr
+    expect refusal.contains("--effort")
+    expect run_command("play.rec a.timing b.timing --lead-in {value}")
+      == CommandResult { exit_code: 2, stderr: refusal.replace("--effort", "--lead-in") }
+  })
+}
+
+test "says why a lead-in is left out, and changes nothing else" with scenarios {
+  (recording, lead_in, reason) = each(
+    ("3 -\n1 left\n", 4, "the recording would be longer than the original"),
+    ("3 -\n200 left\n", 120, "another write would part the machines first"),
+  )
+  with_input(recording, "", "pad_line = 9\nsound_fade_lines = 63\n", () => {
+    without = run_command("play.rec a.timing b.timing").stdout
+    expect run_command("play.rec a.timing b.timing --lead-in {lead_in}") == CommandResult {
+      exit_code: 1,
+      stdout: without.replace("\n1 -\n", "\n# No lead-in was added, since {reason}.\n1 -\n"),
+    }
+  })
+}
+
+test "the output still parts the machines if they'd agree with the lead-in" with scenarios {
+  with_input("20 right+a\n200 -\n", "", "sound_fade_lines = 63\n", () => {
+    output = run_command("play.rec a.timing b.timing --lead-in 20").stdout
+    expect output.ends_with("""
+      # Shortened from 220 frames to 14.
+      # The same write parts the machines in frame 13, cycle 0.
+      # No lead-in was added, since the machines would agree.
+      4 -
+      8 right+a
+      2 -
+
+      """)
+    write_file("short.rec", output)
+    expect run_command("short.rec a.timing b.timing").exit_code == 1
   })
 }

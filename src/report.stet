@@ -5,7 +5,7 @@ import ./layout { Address, memory_size, part_at }
 import ./program { Program }
 import ./recording { Recording, frames_per_second }
 import ./search { Desync, Outcome, search }
-import ./shorten { Shortened, shorten }
+import ./shorten { Obstacle, Shortened, shorten }
 import ./stepping { Setup, Split }
 import ./timing { Settings, cycles_per_line }
 
@@ -15,6 +15,7 @@ pub fn investigate<E>(
   setup: Setup,
   recording: Recording,
   effort: Size,
+  lead_in: Size,
   causes: Str,
   write: fn(Str) fails E,
 ) -> Bool {
@@ -23,7 +24,7 @@ pub fn investigate<E>(
   desync = outcome.desync else return false
 
   // Shortening takes longer, so the finding has been written first.
-  write(describe_shortened(recording, shorten(setup, recording, desync, effort)))
+  write(describe_shortened(recording, shorten(setup, recording, desync, effort, lead_in)))
   true
 }
 
@@ -50,7 +51,17 @@ fn describe_shortened(original: Recording, shortened: Shortened) -> Text {
     "The same write parts the machines in frame {desync.frame.with_commas()}, cycle {desync.lasting.cycle}.\n"
   )
   if not shortened.is_finished { text.add("A larger --effort may shorten it further.\n") }
+  if shortened.obstacle is some(obstacle) {
+    text.add("No lead-in was added, since {describe_obstacle(obstacle)}.\n")
+  }
+
   as_comments(text) + shortened.recording.to_text()
+}
+
+table describe_obstacle(obstacle: Obstacle) -> Str {
+  :longer_than_original => "the recording would be longer than the original"
+  :machines_agree       => "the machines would agree"
+  :another_cause        => "another write would part the machines first"
 }
 
 pub fn describe_causes(setup: Setup, diagnosis: Diagnosis) -> Text {

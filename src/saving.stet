@@ -15,7 +15,14 @@ pub fn create_folder(folder: Path) {
   io.make_folders(folder)
 }
 
-pub fn save(folder: Path, setup: Setup, recording: Recording, diagnosis: Diagnosis, effort: Size) {
+pub fn save(
+  folder: Path,
+  setup: Setup,
+  recording: Recording,
+  diagnosis: Diagnosis,
+  effort: Size,
+  lead_in: Size,
+) {
   // Every run saves this file. So if two have created the folder at once, one of them stops here,
   // before their files can be mixed up.
   repaired = setup.repaired(diagnosis.repair).b.timing
@@ -24,7 +31,7 @@ pub fn save(folder: Path, setup: Setup, recording: Recording, diagnosis: Diagnos
   for at, cause in diagnosis.causes {
     mix = setup.mixed(cause.settings)
     var output = ""
-    _ = report.investigate(mix, recording, effort, "", text => output.add(text))
+    _ = report.investigate(mix, recording, effort, lead_in, "", text => output.add(text))
     io.save_new("{folder}/cause-{at + 1}.timing", mix.b.timing.to_text())
     io.save_new("{folder}/cause-{at + 1}.rec", output)
   }

@@ -37,8 +37,18 @@ test "$(awk '!/^#/ { frames += $1 } END { print frames }' short.rec)" -lt 92570
 expect_exit 1 "$PROGRAM" short.rec "$examples/standard.timing" "$examples/late-timer.timing" --effort 0
 expect_text out '`load timer_count`'
 
+# Nearly an hour of idle frames fits in front of a press, and the output parts the machines after them.
+echo 'pad_line = 9' > late-pad.timing
+expect_exit 1 "$PROGRAM" hour.rec "$examples/standard.timing" late-pad.timing --lead-in 215999
+expect_text out 'Shortened from 216,000 frames to 216,000.'
+expect_text out 'The same write parts the machines in frame 215,999,'
+mv out led-in.rec
+expect_exit 1 "$PROGRAM" led-in.rec "$examples/standard.timing" late-pad.timing --effort 0
+expect_text out 'disagree in frame 215,999,'
+
 expect_exit 2 "$PROGRAM" missing hour.rec hour.rec
 expect_text err 'no such file or folder'
 
 expect_exit 0 "$PROGRAM" --help
 expect_text out usage
+expect_text out '--lead-in FRAMES'
