@@ -140,7 +140,7 @@ The proofs speak of two machines that run every cycle from power-on, by the rule
 - For an edited game, the machines match after every frame before the reported one, or after every
   frame if they're said to agree. The root is the checksum of the bytes here too, and the tree takes
   in only the bytes that the memory lists as changed.
-- The shortened recording is never longer than the original.
+- The shortened recording is never longer than the original, even with a lead-in.
 - Each cause's mix really parts the machines, in the frame, cycle and byte that it gives, and the mix
   of every smaller set within it agrees. No cause is left out. The harmless settings are just the
   differing ones that are in no cause.
@@ -165,6 +165,8 @@ The proofs speak of two machines that run every cycle from power-on, by the rule
 
 **Checked on every run.** The program stops if one of these fails.
 - The shortened recording, searched again from power-on, parts the machines at the same write.
+  It's proved that this search is a true one, and is of the recording that's given to be printed.
+  So a recording with a lead-in is searched too. If that one fails, the lead-in is just left out.
 - Each leg begins with the bytes and at the place where the one before it ended, and machines are
   only said to agree once the last frame has been checked.
 
@@ -180,6 +182,8 @@ false.
 - That the checksums tell machines apart when several words differ.
 - That skimming ends where running each frame does, at random timings, in play and from states that
   play seldom reaches. That the shortener gives the answer of a plain one.
+- That a lead-in adds just the missing idle frames, and is left out only for the reason that's given,
+  against a list of frames and a plain search.
 - The order of the causes, and which of several equally small repairs is given, against a plain
   version of the rules. It's tried on real mixes, and on made-up ones that tie and cancel out.
 - Assembling the game, reading the files, and printing the report and the recording.

@@ -40,6 +40,9 @@ pub fn shorten(
   claim search(setup, result.recording).desync == result.desync
   claim result.recording.frames <= recording.frames
 
+  // Whatever the lead-in, the answer really parts the machines, where it says that it does.
+  claim result.desync.parts(setup, result.recording)
+
   // The same write parts the machines.
   claim result.desync.lasting.difference.address == desync.lasting.difference.address
     and result.desync.lasting.writer == desync.lasting.writer
@@ -67,6 +70,9 @@ pub fn shorten(
 
 // Adds the idle frames that are missing from the start, or else fails and adds none.
 fn Shortened.add_lead_in(edit self, setup: Setup, lead_in: Size, original_frames: Size) {
+  claim if lead_in == 0 { succeeds }
+  claim if lead_in == 0 or fails { identical(self, old self) }
+
   missing = lead_in - @recording.end_of_idling(0)
   if missing <= 0 { return }
   if missing > original_frames - @recording.frames { fail Obstacle.longer_than_original }
