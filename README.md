@@ -116,59 +116,63 @@ which are cosmetic and never read. An interpreter runs the real instructions, a 
 
 ## How sure it is
 The proofs speak of two machines that run every cycle from power-on, by the rules in src/rules.stet.
-"Match" means that every byte is the same in both, or is cosmetic. The main claim is on `search`.
+"Match" means that every byte is the same in both, or is cosmetic. The main claim is on `search`,
+in src/search.stet.
 
 **Proved,** for every recording, pair of timings and choice of cosmetic memory
 - The machines are said to agree only if they match when the whole recording has been played.
-- An alarm is never false, and never for cosmetic bytes alone. The machines match before the
-  reported frame, and don't after it.
+- An alarm is never false, and never for cosmetic bytes alone. The machines match when the
+  reported frame begins, and don't when it ends.
+- No earlier frame ends with different checksums, and nor does any frame of machines that are said
+  to agree. If you've edited the game, the bytes themselves match after each of those frames.
 - The reported byte isn't cosmetic, and has the reported values before its cycle and after it. The
-  machines match one cycle earlier, and after every earlier cycle of that frame. If a difference is
-  said to be gone after a cycle, that's when the machines next match. After the one that's said to
-  last, they don't match again in that frame, though it may be other bytes that keep them apart.
+  machines match just before that cycle. For the "First difference", they also match after every
+  earlier cycle of the frame.
+- If a difference is said to be gone after a cycle, that's when the machines next match. After the
+  difference that lasts, they don't match again in that frame, though it may be other bytes that
+  keep them apart.
 - "When the frame ends" lists just the bytes that differ then and aren't cosmetic.
 - Restoring a checkpoint brings back every byte. The reported frame is stepped from one that has
   all 64 KB of each machine, cosmetic or not.
 - The interpreter follows the rules, whether it runs a frame or steps it.
-- For the built-in game:
-  - After every frame, the translation has the bytes that the instructions lead to, and the rest of
-    memory is 0 or cosmetic. Gliding over quiet frames ends where running each one does.
-  - Each frame's root is the checksum of its bytes, worked out from nothing. Machines that differ in
-    just one of its six words, such as in a single byte, never have the same checksum.
-  - No frame before the reported one ends with different checksums, and nor does any frame of
-    machines that are said to agree.
-- For an edited game, the machines match after every frame before the reported one, or after every
-  frame if they're said to agree. The root is the checksum of the bytes here too, and the tree takes
-  in only the bytes that the memory lists as changed.
+- After every frame, the translated game has the bytes that the real instructions lead to, and the
+  rest of memory is 0 or cosmetic. That holds even where the check works out many frames at once,
+  as it does while no star lands.
+- Each frame's checksum is the one that you'd get by summing its bytes afresh. In the built-in game,
+  machines that differ in a single byte never have the same checksum. Nor do ones that differ in
+  just one of the six 8-byte words that hold the translation's bytes.
+- In an edited game, the checksum tree takes in only the bytes that the memory lists as changed.
 - The shortened recording is never longer than the original, even with a lead-in.
 - Each cause's mix really parts the machines, in the frame, cycle and byte that it gives, and the mix
   of every smaller set within it agrees. No cause is left out. The harmless settings are just the
   differing ones that are in no cause.
 - With the repair made, the machines agree. With any fewer settings put back, they really part.
-- No file that you had is changed: the program's only ways to write are `io.make_folders` and
-  `io.save_new`, which refuses a name that's taken. It uses them only after it has found nothing at
-  the folder's name.
+- The program writes only by making folders and saving new files, and only after it has found
+  nothing at the `--save` folder's name. So no file that you had is changed, given that Stet's
+  `io.save_new` refuses a name that's taken.
 
 **Where the proofs stop**
 - In the built-in game, two machines that differ could have the same 64-bit checksum, though that's
   very unlikely. So their actual bytes are compared too, before an alarm's frame or at the end. If
   those differ, the interpreter starts again. A difference that has healed by then may be missed.
   That goes for a mix or a repair that's said to agree, too.
-- The reported write is the one that parted the machines. If a second difference begins before a
-  harmless one has healed, the harmless one is blamed. Play `46 -` and `1 left`, with `pad_line = 1`
-  in A, and `pad_line = 63` and `sound_fade_lines = 10` in B. The pad is blamed, and the shortening
-  keeps that write, though the sound alone causes the desync. `--causes` names the sound, and calls
-  the pad harmless.
-- They're about runs that finish. Running a translated frame of play is proved not to panic. That
-  the rest of the program doesn't, gliding included, is only tested.
-- They begin with the recording and timings as they were read, and end before anything is printed.
+- The write that's blamed is the one that last parted matching machines, even if it's harmless. That
+  happens if a second difference begins before a harmless one has healed. Play `46 -` and `1 left`,
+  with `pad_line = 1` in A, and `pad_line = 63` and `sound_fade_lines = 10` in B. The pad is blamed,
+  and the shortening keeps that write, though the sound alone causes the desync. `--causes` names
+  the sound, and calls the pad harmless.
+- The proofs are about runs that finish. A single frame of the translated game is proved not to
+  crash. That the rest of the program doesn't is only tested.
+- They begin once the files and the options have been read, and end before anything is printed or
+  saved.
 
 **Checked on every run.** The program stops if one of these fails.
-- The shortened recording, searched again from power-on, parts the machines at the same write.
-  It's proved that this search is a true one, and is of the recording that's given to be printed.
-  So a recording with a lead-in is searched too. If that one fails, the lead-in is just left out.
-- Each leg begins with the bytes and at the place where the one before it ended, and machines are
-  only said to agree once the last frame has been checked.
+- The shortened recording still parts the machines at the same write, which means the same byte,
+  writer and instruction. It's searched again from power-on, so what's proved of a report holds for
+  the frame and cycle in the "same write" line. If it's only the lead-in that fails this check, the
+  program leaves the lead-in out, and goes on.
+- Each leg of a long recording begins just where the one before it ended, with the same bytes.
+  Machines are only said to agree once the last frame has been checked.
 
 So skimming, which only proposes where legs begin and which cuts to keep, needs no proof. A mistake
 in it could stop the program, or leave a recording longer than it need be. It can't make a report
@@ -176,9 +180,9 @@ false.
 
 **Only tested**
 - That the rules are the machine that's meant, against a plain machine that's written separately.
-- Which of several bytes that part in one cycle is reported, and its writer and instruction, against
-  a plain search that compares every byte. It runs the game and random programs, with random
-  cosmetic memory.
+- Every "writer" line, in the report or in a cause, and which byte is reported when several part in
+  one cycle. They're compared with a plain search that looks at every byte. It runs the game and
+  random programs, with random cosmetic memory.
 - That the checksums tell machines apart when several words differ.
 - That skimming ends where running each frame does, at random timings, in play and from states that
   play seldom reaches. That the shortener gives the answer of a plain one.
@@ -186,7 +190,8 @@ false.
   against a list of frames and a plain search.
 - The order of the causes, and which of several equally small repairs is given, against a plain
   version of the rules. It's tried on real mixes, and on made-up ones that tie and cancel out.
-- Assembling the game, reading the files, and printing the report and the recording.
+- Assembling the game, reading the files and the options, and which bytes a `--cosmetic` name stands
+  for. Printing the report and the recording, and the exit code.
 - Which files are saved, and what's in them. That of two runs that save to one folder, only one does.
 - What checking costs. Tests limit the work of a search, and the CPU time for a day of play, to less
   than looking through memory in each frame would take. They also check the count of changed bytes.
