@@ -809,3 +809,83 @@ test "the output still parts the machines if they'd agree with the lead-in" with
     expect run_command("short.rec a.timing b.timing").exit_code == 1
   })
 }
+
+const late_pad_and_sound = "pad_line = 9\nsound_delay_lines = 3\n"
+
+test "shortening doesn't let a harmless setting part the machines" with scenarios {
+  with_input("48 -\n1 b\n2 -\n", "", late_pad_and_sound, () => {
+    output = """
+      # The machines disagree in frame 48, 0:00:00 into play.
+      #
+      # First difference: cycle 0, on line 0
+      #   part    pad
+      #   byte    0x0100 buttons
+      #   before  0x00 in both, and every other compared byte matches
+      #   after   0x08 in A, 0x00 in B
+      #   writer  the pad hardware
+      #
+      # When the frame ends:
+      #   0x0411 sprite_x+1         0x00 in A, 0x32 in B
+      #   0x1003 star_x+1           0x00 in A, 0x32 in B
+      #
+      # Checked 49 frames. A checksum tree took in 6.0 of 65,536 bytes a frame, on average.
+      #
+      # Shortened from 51 frames to 49.
+      # The same write parts the machines in frame 48, cycle 0.
+      48 -
+      1 b
+
+      """
+    expect run_command("play.rec a.timing b.timing")
+      == CommandResult { exit_code: 1, stdout: output }
+
+    section = """
+      #
+      # Settings that differ: pad_line, sound_delay_lines
+      # Cause 1: pad_line (0 in A, 9 in B)
+      #   when    frame 48, cycle 0
+      #   byte    0x0100 buttons
+      #   writer  the pad hardware
+      # Harmless on this recording: sound_delay_lines
+      # Put back in B to agree: pad_line
+
+      """
+    expect run_command("play.rec a.timing b.timing --save out") == CommandResult {
+      exit_code: 1,
+      stdout: output.replace("#\n# Shortened", section + "#\n# Shortened"),
+    }
+  })
+}
+
+test "a lead-in is left out if a harmless setting would part the machines" with scenarios {
+  with_input("1 b\n47 -\n1 b\n10 -\n", "", late_pad_and_sound, () => {
+    expect run_command("play.rec a.timing b.timing --effort 0 --lead-in 3") == CommandResult {
+      exit_code: 1,
+      stdout: """
+        # The machines disagree in frame 48, 0:00:00 into play.
+        #
+        # First difference: cycle 0, on line 0
+        #   part    pad
+        #   byte    0x0100 buttons
+        #   before  0x00 in both, and every other compared byte matches
+        #   after   0x08 in A, 0x00 in B
+        #   writer  the pad hardware
+        #
+        # When the frame ends:
+        #   0x0411 sprite_x+1         0x00 in A, 0x32 in B
+        #   0x1003 star_x+1           0x00 in A, 0x32 in B
+        #
+        # Checked 49 frames. A checksum tree took in 6.1 of 65,536 bytes a frame, on average.
+        #
+        # Shortened from 59 frames to 49.
+        # The same write parts the machines in frame 48, cycle 0.
+        # A larger --effort may shorten it further.
+        # No lead-in was added, since other settings would part the machines.
+        1 b
+        47 -
+        1 b
+
+        """,
+    }
+  })
+}

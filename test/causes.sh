@@ -33,6 +33,21 @@ for cause in 1 2 3 4 5; do
 done
 run 0 hour.rec a.timing bugs/today/repaired.timing
 
+# The timer is the cause, and the repair works on the shortened recording too.
+sh "$examples/play.sh" 1 12 > minute.rec
+printf 'multiply_cycles = 5\ntimer_reload_cycles = 8\n' > two.timing
+run 1 minute.rec a.timing two.timing --save timer
+grep -qF 'Put back in B to agree: timer_reload_cycles' out
+mv out short.rec
+run 0 short.rec a.timing timer/repaired.timing
+
+# It takes both settings to part the machines, on the cause's own recording too.
+sh "$examples/play.sh" 1 4006 > minute.rec
+printf 'multiply_cycles = 3\ntimer_reload_cycles = 24\n' > two.timing
+run 1 minute.rec a.timing two.timing --save both
+run 1 both/cause-1.rec a.timing both/cause-1.timing --causes
+grep -q '^# Cause 1: multiply_cycles .*, timer_reload_cycles' out
+
 mkdir empty
 ln -s nowhere broken
 for place in bugs/today empty broken hour.rec; do
