@@ -2,8 +2,9 @@
 // the machines.
 import parallel
 import ./recording { Cursor, Recording, Run }
-import ./search { Desync, search }
+import ./search { Desync, machines_agree, machines_part, search }
 import ./stepping { Setup, Split }
+import ./timing { Settings }
 import ./trial { Opening, Parting, find_parting }
 
 // Besides its frames, a trial is charged this much effort to start, and to step a frame. It's
@@ -48,6 +49,8 @@ pub fn shorten(
     and result.desync.lasting.writer == desync.lasting.writer
     and result.desync.lasting.instructions == desync.lasting.instructions
 
+  claim keeps_mixes_agreeing(setup, recording, result.recording)
+
   var trials = Trials {
     best: recording.slice(0, desync.frame + 1),
     goal: desync,
@@ -66,6 +69,17 @@ pub fn shorten(
   var shortened = Shortened { recording: trials.best, desync: found, is_finished }
   shortened.add_lead_in(setup, lead_in, recording.frames) catch e { shortened.obstacle = e }
   shortened
+}
+
+// Every mix that doesn't part from A on the original agrees with it on the shortened recording.
+// That leaves out the mixes that are A and B themselves.
+spec fn keeps_mixes_agreeing(setup: Setup, original: Recording, shortened: Recording) -> Bool {
+  differing = setup.a.timing.differences(setup.b.timing)
+  every taken: Settings {
+    if taken.is_within(differing) and taken.size() > 0 and taken != differing {
+      machines_part(setup.mixed(taken), original) or machines_agree(setup.mixed(taken), shortened)
+    }
+  }
 }
 
 // Adds the idle frames that are missing from the start, or else fails and adds none.

@@ -249,3 +249,46 @@ test "a lead-in is added just when plain machines still part at the same write" 
   expect result == Shortened { ..without, recording: padded, desync: result.desync }
   expect (result.desync.frame, result.desync.lasting.cycle) == (plain.frame, split.cycle)
 }
+
+// The mixes that agree with A on a whole recording.
+fn agreeing_mixes(setup: Setup, recording: Recording) -> List<Settings> {
+  setup.a.timing.differences(setup.b.timing)
+    .subsets()
+    .filter(taken => search(setup.mixed(taken), recording).desync is none)
+}
+
+// Timings and play in which a setting is often harmless, but only just. There are a few short
+// presses, mostly of B, which lets the sound's samples into the game, and mostly as a note begins.
+fn random_near_miss(edit rng: random.Rng) -> (Setup, Recording) {
+  var timing = "pad_line = {rng.between(1, 63)}\nsound_delay_lines = {rng.between(1, 12)}\n"
+  if rng.below(4) == 0 { timing.add("multiply_cycles = {rng.between(1, 16)}\n") }
+  if rng.below(4) == 0 { timing.add("sound_fade_lines = {rng.between(60, 70)}\n") }
+  marks = [game.span_of("sound") else panic("no such part")].filter(_ => rng.below(2) == 0)
+
+  var recording = Recording()
+  gaps: List<List<Int>> = [
+    [rng.between(47, 53)],
+    [rng.between(47, 53), rng.below(4)],
+    [0, rng.between(40, 53)],
+  ]
+  for idle in gaps[rng.below(3)] {
+    recording.add(Run { frames: idle, buttons: 0 })
+    recording.add(Run { frames: 1, buttons: [8, 8, u8(rng.below(16))][rng.below(3)] })
+  }
+
+  (Setup(game, Timing.parse(""), Timing.parse(timing), marks), recording)
+}
+
+test "every mix that agrees on a recording agrees on the shortened one" (seed: u32) {
+  set_time_limit(120s)
+  var rng = random.new(seed)
+  for _ in 0..50 {
+    (setup, recording) = random_near_miss(edit rng)
+    desync = search(setup, recording).desync else continue
+    effort = [0, rng.below(5000), 1_000_000][rng.below(3)]
+    result = shorten(setup, recording, desync, effort, [0, rng.below(50)][rng.below(2)])
+
+    still_agreeing = agreeing_mixes(setup, result.recording)
+    expect agreeing_mixes(setup, recording).all(taken => still_agreeing.has(taken))
+  }
+}
