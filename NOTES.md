@@ -12,7 +12,8 @@
    cycle, and one cycle earlier the machines matched.
 2. It's the first: no earlier frame ended in a difference, and no earlier cycle of its frame had one.
 3. Cosmetic memory never raises an alarm by itself.
-4. The shortened recording still makes the two machines disagree, and is never longer than mine.
+4. The shortened recording still parts A and B by the same write, and is never longer than mine.
+   Any mix that agrees on my recording agrees on it.
 5. I'm never told that the machines agree when they end up different.
 6. Restoring a checkpoint brings back every byte, cosmetic or not.
 7. Checking a frame costs in proportion to the bytes that changed, and not to the size of memory.
@@ -33,8 +34,10 @@
   writer and instruction. It may be made from any stretch of the original, with frames cut out and
   buttons released. It isn't always the shortest possible. Unless it's given a lead-in, it ends with
   its differing frame.
+- A mix that parts the machines on my recording may agree on the shortened one, unless it's B.
 - `--lead-in` adds all of the missing idle frames, or none. It adds none if the recording would then
-  be longer than mine, or the machines would agree, or another write would part them first.
+  be longer than mine, or the machines would agree, or another write would part them first, or a mix
+  that agrees on mine would part them. The reason that's given is the first of those that holds.
 - The "same write" line gives the frame and cycle in which the printed recording really parts the
   machines. That may be within the lead-in, and the frames after it are kept.
 - `--lead-in` takes the same numbers as `--effort`, so one above 2^56 is refused as too large.

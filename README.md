@@ -2,7 +2,8 @@
 
 Plays an input recording on two copies of a toy machine with different timings, and narrows their
 disagreement to a cycle, a part and a byte. It prints the write that caused it, and a shorter
-recording that causes it again.
+recording that causes it again. Any mix of the two timings that agrees on your recording agrees on
+the shorter one too, so a repair that works on yours works there.
 
     stet build
     examples/play.sh 60 2 > tmp/hour.rec    # an hour of made-up play
@@ -38,13 +39,16 @@ takes from 10 ms to 0.2 s for an hour.
 - `--cosmetic BYTES` leaves more memory out of the comparison: a part (`sound`), a register or a
   variable (`score`), an address, or a range (`0x1000-0x100f`). It can be repeated. With
   `--cosmetic processor`, the report names the first store that differs, and not the load behind it.
-- `--effort FRAMES` is how many frames the shortening may replay. The default is 5,000,000.
+- `--effort FRAMES` is how many frames the shortening may replay. The default is 5,000,000. Playing
+  the other mixes uses none of it. If one of them makes the shortening begin again, that has the
+  whole effort again.
 - `--lead-in FRAMES` begins the shortened recording with at least that many frames of no buttons, for
   a console whose playback is slow to start. The default is 0. The missing frames are added after
   shortening, and use none of the effort. The "Shortened from" and "same write" lines count them.
   The game goes on during them, so they can spoil the desync. If the machines would then agree, or
-  another write would part them first, or the recording would be longer than yours, none are added,
-  and a line that begins "No lead-in was added" says why.
+  another write would part them first, or the recording would be longer than yours, or a mix that
+  agrees on yours would part them, none are added, and a line that begins "No lead-in was added"
+  says why.
 - `--causes` says which settings matter, after the report and before the shortening.
 - `--save FOLDER` does that too, and writes each cause and the repair to a new folder.
 
@@ -109,6 +113,8 @@ which are cosmetic and never read. An interpreter runs the real instructions, a 
   A long recording is checked on every core, in legs.
 - **Shortening.** A trial skims from one landing of a star to the next, and compares actual bytes.
   It's charged for every frame all the same, so `--effort` means what it would without skimming.
+  The answer is then played with each mix. If one parts the machines there, but not on your
+  recording, the trials begin again, and keep only the edits on which that mix agrees.
 - **If you edit the game,** the interpreter does all of the work, with a tree over all 64 KB.
   If the roots are the same, it also compares the bytes that the frame changed. It's hundreds of
   times slower, so a test fails until the translation follows the edit. The proofs in
@@ -171,6 +177,9 @@ in src/search.stet.
   writer and instruction. It's searched again from power-on, so what's proved of a report holds for
   the frame and cycle in the "same write" line. If it's only the lead-in that fails this check, the
   program leaves the lead-in out, and goes on.
+- Every mix that agrees on your recording agrees on the shortened one, with its lead-in. Each is
+  searched from power-on, and it's proved that no recording is returned without passing this check.
+  If one fails it, the program first shortens again, or leaves the lead-in out.
 - Each leg of a long recording begins just where the one before it ended, with the same bytes.
   Machines are only said to agree once the last frame has been checked.
 

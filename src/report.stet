@@ -62,6 +62,7 @@ table describe_obstacle(obstacle: Obstacle) -> Str {
   :longer_than_original => "the recording would be longer than the original"
   :machines_agree       => "the machines would agree"
   :another_cause        => "another write would part the machines first"
+  :other_settings       => "other settings would part the machines"
 }
 
 pub fn describe_causes(setup: Setup, diagnosis: Diagnosis) -> Text {

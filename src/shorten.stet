@@ -1,5 +1,5 @@
 // Shortens a recording by trial and error, keeping each edit after which the same write still parts
-// the machines.
+// the machines, and the settings that were harmless still are.
 import parallel
 import ./recording { Cursor, Recording, Run }
 import ./search { Desync, machines_agree, machines_part, search }
@@ -27,10 +27,11 @@ pub data Shortened {
 }
 
 // What would be wrong with a shortened recording, if idle frames were added at its start.
-pub type Obstacle = longer_than_original | machines_agree | another_cause
+pub type Obstacle = longer_than_original | machines_agree | another_cause | other_settings
 
-// `desync` is what a search of `recording` found. Trials stop once they've replayed `effort`
-// frames. The answer begins with at least `lead_in` idle frames, unless it has an obstacle.
+// `desync` is what a search of `recording` found. A round of trials stops once it has replayed
+// `effort` frames. The answer begins with at least `lead_in` idle frames, unless it has an
+// obstacle.
 pub fn shorten(
   setup: Setup,
   recording: Recording,
@@ -51,9 +52,41 @@ pub fn shorten(
 
   claim keeps_mixes_agreeing(setup, recording, result.recording)
 
+  // Playing every mix in every trial would be slow, and an edit seldom spoils one. So a mix is only
+  // watched once an answer has spoiled it, and then the trials begin again.
+  var watched = List<Setup>()
+  loop {
+    var shortened = run_trials(setup, recording, desync, effort, watched)
+    mix = spoiled_mix(setup, recording, shortened.recording) else {
+      shortened.add_lead_in(setup, lead_in, recording) catch e { shortened.obstacle = e }
+      return shortened
+    }
+
+    if watched.has(mix) {
+      panic("the shortened recording spoils a mix that was watched")
+    }
+
+    watched.push(mix)
+  }
+}
+
+// Keeps the edits that have the desync's cause, and on which each watched mix agrees with A.
+fn run_trials(
+  setup: Setup,
+  recording: Recording,
+  desync: Desync,
+  effort: Size,
+  watched: [Setup],
+) -> Shortened {
+  claim search(setup, result.recording).desync == result.desync
+  claim result.desync.parts(setup, result.recording)
+  claim has_same_cause(result.desync.lasting, desync.lasting)
+  claim result.recording.frames <= recording.frames
+
   var trials = Trials {
     best: recording.slice(0, desync.frame + 1),
     goal: desync,
+    watched,
     effort_left: effort,
   }
 
@@ -66,9 +99,24 @@ pub fn shorten(
     panic("the shortened recording has another cause")
   }
 
-  var shortened = Shortened { recording: trials.best, desync: found, is_finished }
-  shortened.add_lead_in(setup, lead_in, recording.frames) catch e { shortened.obstacle = e }
-  shortened
+  Shortened { recording: trials.best, desync: found, is_finished }
+}
+
+// A mix that agrees with A on the original, but not on the shortened recording.
+fn spoiled_mix(setup: Setup, original: Recording, shortened: Recording) -> Setup? {
+  claim if result is none { keeps_mixes_agreeing(setup, original, shortened) }
+
+  differing = setup.a.timing.differences(setup.b.timing)
+  choices = differing.subsets().filter(taken => taken.size() > 0 and taken != differing)
+  are_spoiled = parallel.map(choices, taken => is_spoiled(setup.mixed(taken), original, shortened))
+  setup.mixed(choices[try are_spoiled.find(true)])
+}
+
+fn is_spoiled(mix: Setup, original: Recording, shortened: Recording) -> Bool {
+  claim result or machines_part(mix, original) or machines_agree(mix, shortened)
+
+  // The original may be very long, so it's only played if it has to be.
+  search(mix, shortened).desync is not none and search(mix, original).desync is none
 }
 
 // Every mix that doesn't part from A on the original agrees with it on the shortened recording.
@@ -83,18 +131,19 @@ spec fn keeps_mixes_agreeing(setup: Setup, original: Recording, shortened: Recor
 }
 
 // Adds the idle frames that are missing from the start, or else fails and adds none.
-fn Shortened.add_lead_in(edit self, setup: Setup, lead_in: Size, original_frames: Size) {
+fn Shortened.add_lead_in(edit self, setup: Setup, lead_in: Size, original: Recording) {
   claim if lead_in == 0 { succeeds }
   claim if lead_in == 0 or fails { identical(self, old self) }
 
   missing = lead_in - @recording.end_of_idling(0)
   if missing <= 0 { return }
-  if missing > original_frames - @recording.frames { fail Obstacle.longer_than_original }
+  if missing > original.frames - @recording.frames { fail Obstacle.longer_than_original }
 
   // The game goes on during idle frames, so they can move the desync anywhere, or take it away.
   padded = @recording.spliced(0, 0, Run { frames: missing, buttons: 0 })
   found = search(setup, padded).desync else fail Obstacle.machines_agree
   if not has_same_cause(found.lasting, @desync.lasting) { fail Obstacle.another_cause }
+  if spoiled_mix(setup, original, padded) is not none { fail Obstacle.other_settings }
   (@recording, @desync) = (padded, found)
 }
 
@@ -106,7 +155,13 @@ fn has_same_cause(one: Split, other: Split) -> Bool {
 }
 
 // `best` ends with its differing frame.
-type Trials { best: Recording, goal: Desync, effort_left: Int, opening: Opening = Opening() }
+type Trials {
+  best: Recording,
+  goal: Desync,
+  watched: List<Setup>,
+  effort_left: Int,
+  opening: Opening = Opening(),
+}
   claim @best.frames <= @goal.frame + 1
 
 type OutOfEffort {}
@@ -165,8 +220,9 @@ fn Trials.try_excerpts(edit self, setup: Setup, original: Recording) {
       for at, start in starts {
         if @effort_left <= reserve or failures >= @best.frames { return }
         frames = min(@best.frames - 1, original.frames - start.frame)
-        if @judge(setup, frames, partings[at]) is some(kept) {
-          (@best, failures) = (original.slice(start.frame, start.frame + kept), 0)
+        if @judge(setup, frames, partings[at]) is some(kept)
+            and @adopt(original.slice(start.frame, start.frame + kept)) {
+          failures = 0
         } else {
           failures += 1
         }
@@ -210,7 +266,18 @@ fn Trials.attempt(edit self, setup: Setup, candidate: Recording, unchanged: Size
   @opening.move_to(setup, @best, unchanged)
   parting = find_parting(setup, candidate, Cursor(), candidate.frames, @opening)
   frames = @judge(setup, candidate.frames, parting) else return false
-  @best = candidate.slice(0, frames)
+  @adopt(candidate.slice(0, frames))
+}
+
+// Makes a recording the best one, unless a watched mix parts from A on it. That takes no effort.
+fn Trials.adopt(edit self, take candidate: Recording) -> Bool {
+  proved require candidate.frames <= @best.frames
+
+  if @watched.any(mix => find_parting(mix, candidate, Cursor(), candidate.frames) is not none) {
+    return false
+  }
+
+  @best = candidate
   true
 }
 

@@ -88,7 +88,13 @@ test "the printed recording makes plain machines disagree in its last frame" (
 }
 
 // The shortener at its plainest: each trial is a whole recording, and a whole search of it.
-type PlainTrials { setup: Setup, best: Recording, goal: Desync, effort_left: Int }
+type PlainTrials {
+  setup: Setup,
+  best: Recording,
+  goal: Desync,
+  watched: List<Settings>,
+  effort_left: Int,
+}
 
 fn cause_of(split: Split) -> (u16, Writer, (u8?, u8?)) {
   (split.difference.address, split.writer, split.instructions)
@@ -102,7 +108,10 @@ fn PlainTrials.attempt(edit self, candidate: Recording) -> Bool {
   @effort_left -= 400
   if cause_of(desync.lasting) != cause_of(@goal.lasting) { return false }
 
-  @best = candidate.slice(0, desync.frame + 1)
+  kept = candidate.slice(0, desync.frame + 1)
+  if @watched.any(taken => search(@setup.mixed(taken), kept).desync is not none) { return false }
+
+  @best = kept
   true
 }
 
@@ -154,6 +163,26 @@ fn PlainTrials.try_stretches(edit self, width: Size) {
   }
 }
 
+// Returns the answer, and whether the effort was enough.
+fn plain_shorten(
+  setup: Setup,
+  recording: Recording,
+  goal: Desync,
+  effort: Size,
+) -> (Recording, Bool) {
+  agreeing = agreeing_mixes(setup, recording)
+  var watched = List<Settings>()
+  loop {
+    best = recording.slice(0, goal.frame + 1)
+    var plain = PlainTrials { setup, best, goal, watched, effort_left: effort }, is_finished = true
+    plain.try_everything() catch _ { is_finished = false }
+    spoiled = agreeing.first_where(
+      taken => search(setup.mixed(taken), plain.best).desync is not none
+    ) else return (plain.best, is_finished)
+    watched.push(spoiled)
+  }
+}
+
 test "it gives the plain shortener's answer, and runs out of effort at the same trial" (
   seed: u32,
   effort: Effort,
@@ -162,12 +191,8 @@ test "it gives the plain shortener's answer, and runs out of effort at the same 
   setup = random_setup(edit rng)
   recording = random_session(edit rng, 1500)
   goal = search(setup, recording).desync else return
-  best = recording.slice(0, goal.frame + 1)
-  var plain = PlainTrials { setup, best, goal, effort_left: 3 * effort }, is_finished = true
-  plain.try_everything() catch _ { is_finished = false }
-
   result = shorten(setup, recording, goal, 3 * effort)
-  expect (result.recording, result.is_finished) == (plain.best, is_finished)
+  expect (result.recording, result.is_finished) == plain_shorten(setup, recording, goal, 3 * effort)
 }
 
 // Shortens a recording of the built-in game, where machine A has the standard timing.
@@ -212,7 +237,7 @@ fn frames_of(recording: Recording) -> List<u8> {
 
 type LeadIn = Size where it <= 70
 
-test "a lead-in is added just when plain machines still part at the same write" (
+test "a lead-in is added just when plain machines still part at the same write, and no mix is spoiled" (
   seed: u32,
   effort: Effort,
   lead_in: LeadIn,
@@ -243,6 +268,15 @@ test "a lead-in is added just when plain machines still part at the same write" 
   split = plain.lasting
   if (u16(split.address), split.writer, split.instructions) != cause_of(desync.lasting) {
     expect result == Shortened { ..without, obstacle: :another_cause }
+    return
+  }
+
+  spoils_a_mix = agreeing_mixes(setup, recording).any(taken => {
+    plain_search(game, (timings.0, timings.0.mixed(timings.1, taken)), padded) is not none
+  })
+
+  if spoils_a_mix {
+    expect result == Shortened { ..without, obstacle: :other_settings }
     return
   }
 
@@ -291,4 +325,34 @@ test "every mix that agrees on a recording agrees on the shortened one" (seed: u
     still_agreeing = agreeing_mixes(setup, result.recording)
     expect agreeing_mixes(setup, recording).all(taken => still_agreeing.has(taken))
   }
+}
+
+test "near misses are shortened as the plain shortener does" (seed: u32) {
+  set_time_limit(120s)
+  var rng = random.new(seed)
+  for _ in 0..10 {
+    (setup, recording) = random_near_miss(edit rng)
+    goal = search(setup, recording).desync else continue
+    effort = [rng.below(5000), 1_000_000][rng.below(2)]
+    result = shorten(setup, recording, goal, effort)
+    expect (result.recording, result.is_finished) == plain_shorten(setup, recording, goal, effort)
+  }
+}
+
+test "with enough effort, any frame that's left is needed for the write or for a mix" (seed: u32) {
+  set_time_limit(120s)
+  var rng = random.new(seed)
+  (setup, recording) = random_near_miss(edit rng)
+  goal = search(setup, recording).desync else return
+  best = shorten(setup, recording, goal, 1_000_000).recording
+  watched = agreeing_mixes(setup, recording)
+  var plain = PlainTrials { setup, best, goal, watched, effort_left: 1_000_000 }
+  for frame in 0..best.frames {
+    expect not plain.attempt(best.spliced(frame, frame + 1, Run { frames: 0, buttons: 0 }))
+  }
+}
+
+test "a mix that agrees on the shortened recording isn't played on the original" {
+  expect led_in("281474976710656 -", "pad_line = 9\nsound_fade_lines = 63", 0)
+    == ("48 -\n", 47, none)
 }

@@ -38,6 +38,7 @@ sh "$examples/play.sh" 1 12 > minute.rec
 printf 'multiply_cycles = 5\ntimer_reload_cycles = 8\n' > two.timing
 run 1 minute.rec a.timing two.timing --save timer
 grep -qF 'Put back in B to agree: timer_reload_cycles' out
+grep -qF 'Shortened from 3,600 frames to 1,409.' out
 mv out short.rec
 run 0 short.rec a.timing timer/repaired.timing
 
