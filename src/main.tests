@@ -118,6 +118,18 @@ test "says what's wrong with its input" with scenarios {
   })
 }
 
+test "refuses a recording that has no frames, and saves nothing" with scenarios {
+  recording =
+    each("", "# The machines agree after every frame: 220 frames, 0:00:03 of play.\n\n0 left\n")
+  options = each("", "--causes", "--save new/out")
+  with_input(recording, "", "pad_line = 9\n", () => {
+    before = main_host().edit_disk(disk => (disk.files, disk.folders))
+    expect run_command("play.rec a.timing b.timing {options}")
+      == trouble("play.rec: the recording has no frames")
+    expect main_host().edit_disk(disk => (disk.files, disk.folders)) == before
+  })
+}
+
 test "a comment doesn't swallow lines that end with CR alone" with scenarios {
   with_tool(() => {
     problem = "a line has to end with LF or CR LF, and not CR alone"

@@ -49,6 +49,10 @@ expect_text out 'disagree in frame 215,999,'
 expect_exit 2 "$PROGRAM" missing hour.rec hour.rec
 expect_text err 'no such file or folder'
 
+# A command that fails pipes in nothing.
+false | expect_exit 2 "$PROGRAM" /dev/stdin "$examples/standard.timing" late-pad.timing
+expect_text err 'desync: /dev/stdin: the recording has no frames'
+
 expect_exit 0 "$PROGRAM" --help
 expect_text out usage
 expect_text out '--lead-in FRAMES'
