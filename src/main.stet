@@ -20,6 +20,10 @@ claim never uses files except [files.read, io.make_folders, io.save_new]
 claim before io.make_folders(folder, _) { io.exists(folder) returned false }
 claim before io.save_new(_, _, _) { io.make_folders returned _ }
 
+// No verdict is printed or saved for a recording that has no frames, since it would be a pass.
+claim before report.investigate(_, played, _, _, _, _) { played.frames > 0 }
+claim before find_causes(_, played, _) { played.frames > 0 }
+
 // Plays a recording on two copies of a toy machine, and finds the first cycle at which they differ.
 data Options {
   recording: cli.File,       // lines such as `12 left+a`: a number of frames, and the buttons held
