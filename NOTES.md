@@ -43,7 +43,7 @@
 - `--lead-in` takes the same numbers as `--effort`, so one above 2^56 is refused as too large.
 - The trial that uses up `--effort` is finished, and `--effort 0` only drops the frames after the
   differing one. The same input always gives the same output, on any number of cores.
-- A recording may be empty. One of more than 2^48 frames is refused, as is a setting given twice.
+- A recording of more than 2^48 frames is refused, as is a setting given twice.
 - A CR in the middle of a line is refused, even in a comment.
 - Causes are listed by their differing frame, and not by its cycle. Ties between causes, or between
   repairs, go to the list that comes first, setting by setting, in the order of README.md's table.

@@ -84,8 +84,8 @@ file can't be written.
 ## The input
 In both kinds of file, lines end with LF or CR LF, and `#` begins a comment. A **recording** has a
 line for each run of frames, such as `12 left+a`, or `30 -` for no buttons. The buttons are `left`,
-`right`, `a` and `b`. A **timing** has lines such as `multiply_cycles = 5`, and a setting that's
-left out is standard.
+`right`, `a` and `b`. One with no frames is refused. A **timing** has lines such as
+`multiply_cycles = 5`, and a setting that's left out is standard.
 
 | Setting | Range | Standard | What it is |
 |-|-|-|-|
@@ -127,6 +127,7 @@ in src/search.stet.
 
 **Proved,** for every recording, pair of timings and choice of cosmetic memory
 - The machines are said to agree only if they match when the whole recording has been played.
+- No report is made, and no causes are found or saved, for a recording that has no frames.
 - An alarm is never false, and never for cosmetic bytes alone. The machines match when the
   reported frame begins, and don't when it ends.
 - No earlier frame ends with different checksums, and nor does any frame of machines that are said

@@ -61,8 +61,13 @@ fn read_recording(path: Path) -> Recording {
     fail Trouble { message: e.unquoted() }
   }
 
-  recording = parser.finish() catch e { fail Trouble.at(path, e) }
-  recording else fail Trouble { message: io.error(path, :not_utf8).unquoted() }
+  parsed = parser.finish() catch e { fail Trouble.at(path, e) }
+  recording = parsed else fail Trouble { message: io.error(path, :not_utf8).unquoted() }
+  if recording.frames == 0 {
+    fail Trouble { message: "{path}: the recording has no frames" }
+  }
+
+  recording
 }
 
 fn read_timing(path: Path) -> Timing {

@@ -35,12 +35,9 @@ fn describe(program: Program, outcome: Outcome) -> Text {
     none => "The machines agree after every frame: {frames}, {play_time(outcome.frames_checked)} of play.\n"
   }
 
-  if outcome.frames_checked > 0 {
-    average = F64(outcome.bytes_summed) / F64(2 * outcome.frames_checked)
-    text.add("\nChecked {frames}. A checksum tree took in {average.to_fixed(1)}")
-    text.add(" of {memory_size.with_commas()} bytes a frame, on average.\n")
-  }
-
+  average = F64(outcome.bytes_summed) / F64(2 * outcome.frames_checked)
+  text.add("\nChecked {frames}. A checksum tree took in {average.to_fixed(1)}")
+  text.add(" of {memory_size.with_commas()} bytes a frame, on average.\n")
   as_comments(text)
 }
 

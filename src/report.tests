@@ -16,11 +16,6 @@ test counted {
   1000, "frame" => "1,000 frames"
 }
 
-test "an empty recording has no average" {
-  expect describe(game, Outcome { desync: none, frames_checked: 0, bytes_summed: 0 })
-    == "# The machines agree after every frame: 0 frames, 0:00:00 of play.\n"
-}
-
 // With its registers left out, the processors can be at different instructions when a byte differs.
 test "names each machine's instruction if they aren't the same" {
   processor = game.span_of("processor") else panic("no such part")
