@@ -901,3 +901,66 @@ test "a lead-in is left out if a harmless setting would part the machines" with 
     }
   })
 }
+
+test "--lead-in keeps the idle frames that my recording begins with" with scenarios {
+  with_input("50 -\n1 b\n2 -\n", "", "pad_line = 9\n", () => {
+    expect run_command("play.rec a.timing b.timing --lead-in 50") == CommandResult {
+      exit_code: 1,
+      stdout: """
+        # The machines disagree in frame 51, 0:00:00 into play.
+        #
+        # First difference: cycle 0, on line 0
+        #   part    pad
+        #   byte    0x0100 buttons
+        #   before  0x08 in both, and every other compared byte matches
+        #   after   0x00 in A, 0x08 in B
+        #   writer  the pad hardware
+        #
+        # When the frame ends:
+        #   0x0411 sprite_x+1         0x32 in A, 0x3d in B
+        #   0x1003 star_x+1           0x32 in A, 0x3d in B
+        #
+        # Checked 52 frames. A checksum tree took in 6.2 of 65,536 bytes a frame, on average.
+        #
+        # Shortened from 53 frames to 52.
+        # The same write parts the machines in frame 51, cycle 0.
+        50 -
+        1 b
+        1 -
+
+        """,
+    }
+  })
+}
+
+test "a lead-in that I didn't have still never makes the recording longer" with scenarios {
+  with_input("1 -\n1 right\n", "", "pad_line = 9\n", () => {
+    expect run_command("play.rec a.timing b.timing --lead-in 120") == CommandResult {
+      exit_code: 1,
+      stdout: """
+        # The machines disagree in frame 1, 0:00:00 into play.
+        #
+        # First difference: cycle 0, on line 0
+        #   part    pad
+        #   byte    0x0100 buttons
+        #   before  0x00 in both, and every other compared byte matches
+        #   after   0x02 in A, 0x00 in B
+        #   writer  the pad hardware
+        #
+        # When the frame ends:
+        #   0x0000 cpu_a              0x1d in A, 0x1c in B
+        #   0x0410 sprite_x+0         0x1d in A, 0x1c in B
+        #   0x1000 paddle_x           0x1d in A, 0x1c in B
+        #
+        # Checked 2 frames. A checksum tree took in 18.8 of 65,536 bytes a frame, on average.
+        #
+        # Shortened from 2 frames to 2.
+        # The same write parts the machines in frame 1, cycle 0.
+        # No lead-in was added, since the recording would be longer than the original.
+        1 -
+        1 right
+
+        """,
+    }
+  })
+}

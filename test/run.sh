@@ -46,6 +46,13 @@ mv out led-in.rec
 expect_exit 1 "$PROGRAM" led-in.rec "$examples/standard.timing" late-pad.timing --effort 0
 expect_text out 'disagree in frame 215,999,'
 
+# A lead-in that the recording has is kept, and the play after it is still shortened.
+{ echo '120 -'; cat hour.rec; } > led-in.rec
+expect_exit 1 "$PROGRAM" led-in.rec "$examples/standard.timing" "$examples/slow-multiply.timing" \
+  --lead-in 120
+test "$(awk '!/^#/ { print ($2 == "-" && $1 >= 120); exit }' out)" = 1
+test "$(awk '!/^#/ { frames += $1 } END { print frames }' out)" -lt 3600
+
 expect_exit 2 "$PROGRAM" missing hour.rec hour.rec
 expect_text err 'no such file or folder'
 
