@@ -52,6 +52,11 @@ pub fn shorten(
 
   claim keeps_mixes_agreeing(setup, recording, result.recording)
 
+  // A lead-in that the original has is never lost.
+  claim if recording.end_of_idling(0) >= lead_in {
+    result.recording.end_of_idling(0) >= lead_in and result.obstacle is none
+  }
+
   // Playing every mix in every trial would be slow, and an edit seldom spoils one. So a mix is only
   // watched once an answer has spoiled it, and then the trials begin again.
   var watched = List<Setup>()

@@ -356,3 +356,22 @@ test "a mix that agrees on the shortened recording isn't played on the original"
   expect led_in("281474976710656 -", "pad_line = 9\nsound_fade_lines = 63", 0)
     == ("48 -\n", 47, none)
 }
+
+fn with_idle_start(recording: Recording, idle: Size) -> Recording {
+  recording.spliced(0, 0, Run { frames: idle, buttons: 0 })
+}
+
+test "a lead-in that the recording has is never lost" (seed: u32) {
+  set_time_limit(120s)
+  var rng = random.new(seed)
+  for _ in 0..50 {
+    setup = if rng.below(2) == 0 { random_near_miss(edit rng).0 } else { random_setup(edit rng) }
+    play = with_idle_start(random_session(edit rng, 500), rng.below(70))
+    desync = search(setup, play).desync else continue
+    idle = frames_of(play).find_where(held => held != 0) else play.frames
+    lead_in = [idle, rng.below(idle + 1)][rng.below(2)]
+    result = shorten(setup, play, desync, [0, 20_000, rng.below(20_000)][rng.below(3)], lead_in)
+    expect frames_of(result.recording).starts_with(List.filled(lead_in, u8(0)))
+    expect result.obstacle is none and result.recording.frames <= max(desync.frame + 1, lead_in)
+  }
+}
