@@ -1,11 +1,7 @@
 # Notes
 
 ## Open questions
-- **What should happen when a lead-in would spoil the shortened recording?** The stars fall during
-  idle frames, so with them the machines may agree, or part at another write. The lead-in may also
-  make the recording longer than mine. The ticket mentions none of these, so rule 4 and the same
-  cause win: no frames are added, and a comment says why. Should a lead-in be let off "never
-  longer"? Should the shortener look for another recording, which works with the lead-in?
+None.
 
 ## Rules that must always hold
 1. A reported difference is real: that byte holds different values in the two machines after that
@@ -21,6 +17,7 @@
    does, and no cause is left out.
 9. With the repair made, the machines agree on my whole recording, and no smaller repair would do.
 10. Saving never changes a file that I already had.
+11. A lead-in that I ask for, and that my recording has, is never lost.
 
 ## Other rules
 - A difference that heals within its frame is no desync.
@@ -32,17 +29,20 @@
   game made of it, still differs when the frame ends.
 - The shortened recording has the same cause: its lasting difference is in the same byte, by the same
   writer and instruction. It may be made from any stretch of the original, with frames cut out and
-  buttons released. It isn't always the shortest possible. Unless it's given a lead-in, it ends with
+  buttons released. It isn't always the shortest possible. Unless it has a lead-in, it ends with
   its differing frame.
 - A mix that parts the machines on my recording may agree on the shortened one, unless it's B.
-- `--lead-in` adds all of the missing idle frames, or none. It adds none if the recording would then
-  be longer than mine, or the machines would agree, or another write would part them first, or a mix
-  that agrees on mine would part them. The reason that's given is the first of those that holds.
+- If my recording lacks the lead-in, `--lead-in` adds all of the missing idle frames, or none. It
+  adds none if the recording would then be longer than mine, or the machines would agree, or another
+  write would part them first, or a mix that agrees on mine would part them. The reason that's given
+  is the first of those that holds.
+- If the machines part within a lead-in that my recording has, the shortened recording is just that
+  lead-in, and a larger `--effort` isn't suggested.
 - The "same write" line gives the frame and cycle in which the printed recording really parts the
   machines. That may be within the lead-in, and the frames after it are kept.
 - `--lead-in` takes the same numbers as `--effort`, so one above 2^56 is refused as too large.
 - The trial that uses up `--effort` is finished, and `--effort 0` only drops the frames after the
-  differing one. The same input always gives the same output, on any number of cores.
+  differing one and the lead-in. The same input always gives the same output, on any number of cores.
 - A recording of more than 2^48 frames is refused, as is a setting given twice.
 - A CR in the middle of a line is refused, even in a comment.
 - Causes are listed by their differing frame, and not by its cycle. Ties between causes, or between

@@ -43,12 +43,13 @@ takes from 10 ms to 0.2 s for an hour.
   the other mixes uses none of it. If one of them makes the shortening begin again, that has the
   whole effort again.
 - `--lead-in FRAMES` begins the shortened recording with at least that many frames of no buttons, for
-  a console whose playback is slow to start. The default is 0. The missing frames are added after
-  shortening, and use none of the effort. The "Shortened from" and "same write" lines count them.
-  The game goes on during them, so they can spoil the desync. If the machines would then agree, or
-  another write would part them first, or the recording would be longer than yours, or a mix that
-  agrees on yours would part them, none are added, and a line that begins "No lead-in was added"
-  says why.
+  a console whose playback is slow to start. The default is 0. Those frames use none of the effort,
+  and the "Shortened from" and "same write" lines count them.
+  - If your recording begins with that many, they're always kept, and what follows is shortened.
+  - If it doesn't, the missing frames are added after shortening. The game goes on during them, so
+    they can spoil the desync. If the machines would then agree, or another write would part them
+    first, or the recording would be longer than yours, or a mix that agrees on yours would part
+    them, none are added, and a line that begins "No lead-in was added" says why.
 - `--causes` says which settings matter, after the report and before the shortening.
 - `--save FOLDER` does that too, and writes each cause and the repair to a new folder.
 
@@ -176,11 +177,12 @@ in src/search.stet.
 **Checked on every run.** The program stops if one of these fails.
 - The shortened recording still parts the machines at the same write, which means the same byte,
   writer and instruction. It's searched again from power-on, so what's proved of a report holds for
-  the frame and cycle in the "same write" line. If it's only the lead-in that fails this check, the
-  program leaves the lead-in out, and goes on.
+  the frame and cycle in the "same write" line. If it's only an added lead-in that fails this check,
+  the program leaves that out, and goes on.
 - Every mix that agrees on your recording agrees on the shortened one, with its lead-in. Each is
   searched from power-on, and it's proved that no recording is returned without passing this check.
-  If one fails it, the program first shortens again, or leaves the lead-in out.
+  If one fails it, the program first shortens again, or leaves an added lead-in out.
+- A lead-in that you ask for, and that your recording has, is still there.
 - Each leg of a long recording begins just where the one before it ended, with the same bytes.
   Machines are only said to agree once the last frame has been checked.
 

@@ -180,6 +180,11 @@ pub fn Recording.spliced(self, start: Size, end: Size, run: Run) -> Recording {
   edited
 }
 
+// Returns this recording with so many frames of no buttons before it.
+pub fn Recording.after_idling(self, frames: Size) -> Recording {
+  @spliced(0, 0, Run { frames, buttons: 0 })
+}
+
 fn Recording.add_frames(edit self, from: Recording, start: Size, end: Size) {
   require start <= end <= from.frames
   claim @frames <= old @frames + end - start

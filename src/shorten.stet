@@ -57,11 +57,13 @@ pub fn shorten(
     result.recording.end_of_idling(0) >= lead_in and result.obstacle is none
   }
 
+  kept_lead_in = if recording.end_of_idling(0) >= lead_in { lead_in } else { 0 }
+
   // Playing every mix in every trial would be slow, and an edit seldom spoils one. So a mix is only
   // watched once an answer has spoiled it, and then the trials begin again.
   var watched = List<Setup>()
   loop {
-    var shortened = run_trials(setup, recording, desync, effort, watched)
+    var shortened = run_trials(setup, recording, desync, effort, kept_lead_in, watched)
     mix = spoiled_mix(setup, recording, shortened.recording) else {
       shortened.add_lead_in(setup, lead_in, recording) catch e { shortened.obstacle = e }
       return shortened
@@ -75,36 +77,47 @@ pub fn shorten(
   }
 }
 
-// Keeps the edits that have the desync's cause, and on which each watched mix agrees with A.
+// Keeps the edits that have the desync's cause, and on which each watched mix agrees with A. The
+// recording's first `lead_in` frames have to be idle, and only those after them are edited.
 fn run_trials(
   setup: Setup,
   recording: Recording,
   desync: Desync,
   effort: Size,
+  lead_in: Size,
   watched: [Setup],
 ) -> Shortened {
   claim search(setup, result.recording).desync == result.desync
   claim result.desync.parts(setup, result.recording)
   claim has_same_cause(result.desync.lasting, desync.lasting)
   claim result.recording.frames <= recording.frames
+  claim result.recording.end_of_idling(0) >= lead_in and result.obstacle is none
 
-  var trials = Trials {
-    best: recording.slice(0, desync.frame + 1),
-    goal: desync,
-    watched,
-    effort_left: effort,
+  // If the machines part within the lead-in, nothing after it is needed.
+  var rest = recording.slice(lead_in, max(desync.frame + 1, lead_in)), is_finished = true
+  if desync.frame >= lead_in {
+    var trials = Trials {
+      best: rest,
+      goal: desync,
+      watched: watched.map(mix => (mix, Opening(mix, lead_in))),
+      effort_left: effort,
+      opening: Opening(setup, lead_in),
+    }
+
+    trials.try_everything(setup) catch _ { is_finished = false }
+    rest = trials.best
   }
 
-  var is_finished = true
-  trials.try_everything(setup) catch _ { is_finished = false }
+  best = rest.after_idling(lead_in)
+  if best.end_of_idling(0) < lead_in { panic("the shortened recording has lost its lead-in") }
 
   // The answer is played again from power-on, since the trials only skim.
-  found = search(setup, trials.best).desync else panic("the shortened recording agrees")
+  found = search(setup, best).desync else panic("the shortened recording agrees")
   if not has_same_cause(found.lasting, desync.lasting) {
     panic("the shortened recording has another cause")
   }
 
-  Shortened { recording: trials.best, desync: found, is_finished }
+  Shortened { recording: best, desync: found, is_finished }
 }
 
 // A mix that agrees with A on the original, but not on the shortened recording.
@@ -145,7 +158,7 @@ fn Shortened.add_lead_in(edit self, setup: Setup, lead_in: Size, original: Recor
   if missing > original.frames - @recording.frames { fail Obstacle.longer_than_original }
 
   // The game goes on during idle frames, so they can move the desync anywhere, or take it away.
-  padded = @recording.spliced(0, 0, Run { frames: missing, buttons: 0 })
+  padded = @recording.after_idling(missing)
   found = search(setup, padded).desync else fail Obstacle.machines_agree
   if not has_same_cause(found.lasting, @desync.lasting) { fail Obstacle.another_cause }
   if spoiled_mix(setup, original, padded) is not none { fail Obstacle.other_settings }
@@ -159,15 +172,15 @@ fn has_same_cause(one: Split, other: Split) -> Bool {
     and one.instructions == other.instructions
 }
 
-// `best` ends with its differing frame.
+// `best` is what follows the lead-in, and ends with its differing frame.
 type Trials {
   best: Recording,
   goal: Desync,
-  watched: List<Setup>,
+  watched: List<(Setup, Opening)>,
   effort_left: Int,
-  opening: Opening = Opening(),
+  opening: Opening,
 }
-  claim @best.frames <= @goal.frame + 1
+  claim @opening.lead_in + @best.frames <= @goal.frame + 1
 
 type OutOfEffort {}
 
@@ -197,11 +210,12 @@ fn Trials.try_endings(edit self, setup: Setup) {
   }
 }
 
-// A late desync is often a coincidence, which any cut spoils. But other play, from power-on, may
+// A late desync is often a coincidence, which any cut spoils. But other play, from the start, may
 // meet it sooner. So this tries excerpts that start at 1/2, 1/4, 3/4, 1/8 and so on of the
 // original, for up to half of the effort, or until more have failed than there are frames left to
 // save.
 fn Trials.try_excerpts(edit self, setup: Setup, original: Recording) {
+  @opening.move_to(setup, @best, 0)
   reserve = @effort_left / 2
   var stride = original.frames / 2, failures = 0
   while stride > 0 {
@@ -219,7 +233,7 @@ fn Trials.try_excerpts(edit self, setup: Setup, original: Recording) {
       // have been played for longer than they now need be, and what they met too late is ignored.
       longest = @best.frames - 1
       partings = parallel.map(starts, start => {
-        find_parting(setup, original, start, min(start.frame + longest, original.frames))
+        find_parting(setup, original, start, min(start.frame + longest, original.frames), @opening)
       })
 
       for at, start in starts {
@@ -278,8 +292,10 @@ fn Trials.attempt(edit self, setup: Setup, candidate: Recording, unchanged: Size
 fn Trials.adopt(edit self, take candidate: Recording) -> Bool {
   proved require candidate.frames <= @best.frames
 
-  if @watched.any(mix => find_parting(mix, candidate, Cursor(), candidate.frames) is not none) {
-    return false
+  for (mix, opening) in @watched {
+    if find_parting(mix, candidate, Cursor(), candidate.frames, opening) is not none {
+      return false
+    }
   }
 
   @best = candidate

@@ -45,11 +45,11 @@ const two_bugs = """
     jump frame
   """
 
-fn shortened(text: Str, effort: Size = 1_000_000) -> (Text, Bool) {
+fn shortened(text: Str, effort: Size = 1_000_000, lead_in: Size = 0) -> (Text, Bool) {
   setup = Setup(assemble(two_bugs), Timing.parse("video_lock_cycles = 0"), Timing.parse(""))
   recording = Recording.parse(text)
   desync = search(setup, recording).desync else panic("the machines agree")
-  result = shorten(setup, recording, desync, effort)
+  result = shorten(setup, recording, desync, effort, lead_in)
   (result.recording.to_text(), result.is_finished)
 }
 
@@ -66,6 +66,10 @@ test "doesn't slip to another cause that takes fewer frames" {
 
 test "with no effort, it only drops what follows the differing frame" {
   expect shortened("9 right\n5 a\n70 left", effort: 0) == ("9 right\n3 a\n", false)
+}
+
+test "an edited game keeps a lead-in too, and shortens the rest" {
+  expect shortened("9 -\n1 a\n40 right\n1 a\n30 -\n5 a", lead_in: 6) == ("6 -\n3 a\n", true)
 }
 
 type Effort = Size where it <= 20_000
@@ -88,12 +92,14 @@ test "the printed recording makes plain machines disagree in its last frame" (
 }
 
 // The shortener at its plainest: each trial is a whole recording, and a whole search of it.
+// `best` is played after a lead-in of idle frames, which takes no effort.
 type PlainTrials {
   setup: Setup,
   best: Recording,
   goal: Desync,
   watched: List<Settings>,
   effort_left: Int,
+  lead_in: Size = 0,
 }
 
 fn cause_of(split: Split) -> (u16, Writer, (u8?, u8?)) {
@@ -102,16 +108,17 @@ fn cause_of(split: Split) -> (u16, Writer, (u8?, u8?)) {
 
 fn PlainTrials.attempt(edit self, candidate: Recording) -> Bool {
   if @effort_left <= 0 { fail OutOfEffort {} }
-  outcome = search(@setup, candidate)
-  @effort_left -= 20 + outcome.frames_checked
+  whole = Recording.parse("{@lead_in} -\n{candidate.to_text()}")
+  outcome = search(@setup, whole)
+  @effort_left -= 20 + outcome.frames_checked - @lead_in
   desync = outcome.desync else return false
   @effort_left -= 400
   if cause_of(desync.lasting) != cause_of(@goal.lasting) { return false }
 
-  kept = candidate.slice(0, desync.frame + 1)
+  kept = whole.slice(0, desync.frame + 1)
   if @watched.any(taken => search(@setup.mixed(taken), kept).desync is not none) { return false }
 
-  @best = kept
+  @best = kept.slice(@lead_in, kept.frames)
   true
 }
 
@@ -163,22 +170,26 @@ fn PlainTrials.try_stretches(edit self, width: Size) {
   }
 }
 
-// Returns the answer, and whether the effort was enough.
+// Returns the answer, and whether the effort was enough. The recording has to have the lead-in.
 fn plain_shorten(
   setup: Setup,
   recording: Recording,
   goal: Desync,
   effort: Size,
+  lead_in: Size = 0,
 ) -> (Recording, Bool) {
+  if goal.frame < lead_in { return (recording.slice(0, lead_in), true) }
   agreeing = agreeing_mixes(setup, recording)
   var watched = List<Settings>()
   loop {
-    best = recording.slice(0, goal.frame + 1)
-    var plain = PlainTrials { setup, best, goal, watched, effort_left: effort }, is_finished = true
+    best = recording.slice(lead_in, goal.frame + 1)
+    var plain = PlainTrials { setup, best, goal, watched, effort_left: effort, lead_in }
+    var is_finished = true
     plain.try_everything() catch _ { is_finished = false }
-    spoiled = agreeing.first_where(
-      taken => search(setup.mixed(taken), plain.best).desync is not none
-    ) else return (plain.best, is_finished)
+
+    answer = Recording.parse("{lead_in} -\n{plain.best.to_text()}")
+    spoiled = agreeing.first_where(taken => search(setup.mixed(taken), answer).desync is not none)
+      else return (answer, is_finished)
     watched.push(spoiled)
   }
 }
@@ -250,6 +261,12 @@ test "a lead-in is added just when plain machines still part at the same write, 
   desync = search(setup, recording).desync else return
   without = shorten(setup, recording, desync, effort)
   result = shorten(setup, recording, desync, effort, lead_in)
+
+  // One that the recording has is kept, and not added.
+  if 0 < lead_in <= recording.end_of_idling(0) {
+    expect plain_search(game, timings, result.recording)?.frame == Int(result.desync.frame)
+    return
+  }
 
   var frames = frames_of(without.recording)
   while frames.size < lead_in or frames[..lead_in].any(held => held != 0) { frames.insert(0, 0) }
@@ -334,8 +351,10 @@ test "near misses are shortened as the plain shortener does" (seed: u32) {
     (setup, recording) = random_near_miss(edit rng)
     goal = search(setup, recording).desync else continue
     effort = [rng.below(5000), 1_000_000][rng.below(2)]
-    result = shorten(setup, recording, goal, effort)
-    expect (result.recording, result.is_finished) == plain_shorten(setup, recording, goal, effort)
+    lead_in = [0, rng.below(recording.end_of_idling(0) + 1)][rng.below(2)]
+    result = shorten(setup, recording, goal, effort, lead_in)
+    expect (result.recording, result.is_finished)
+      == plain_shorten(setup, recording, goal, effort, lead_in)
   }
 }
 
@@ -357,16 +376,12 @@ test "a mix that agrees on the shortened recording isn't played on the original"
     == ("48 -\n", 47, none)
 }
 
-fn with_idle_start(recording: Recording, idle: Size) -> Recording {
-  recording.spliced(0, 0, Run { frames: idle, buttons: 0 })
-}
-
 test "a lead-in that the recording has is never lost" (seed: u32) {
   set_time_limit(120s)
   var rng = random.new(seed)
   for _ in 0..50 {
     setup = if rng.below(2) == 0 { random_near_miss(edit rng).0 } else { random_setup(edit rng) }
-    play = with_idle_start(random_session(edit rng, 500), rng.below(70))
+    play = random_session(edit rng, 500).after_idling(rng.below(70))
     desync = search(setup, play).desync else continue
     idle = frames_of(play).find_where(held => held != 0) else play.frames
     lead_in = [idle, rng.below(idle + 1)][rng.below(2)]
@@ -374,4 +389,17 @@ test "a lead-in that the recording has is never lost" (seed: u32) {
     expect frames_of(result.recording).starts_with(List.filled(lead_in, u8(0)))
     expect result.obstacle is none and result.recording.frames <= max(desync.frame + 1, lead_in)
   }
+}
+
+test "what follows a kept lead-in is shortened as the plain shortener does" (seed: u32) {
+  set_time_limit(120s)
+  var rng = random.new(seed)
+  setup = random_setup(edit rng)
+  lead_in = rng.below(100)
+  recording = random_session(edit rng, 1500).after_idling(lead_in)
+  goal = search(setup, recording).desync else return
+  effort = rng.below(60_000)
+  result = shorten(setup, recording, goal, effort, lead_in)
+  expect (result.recording, result.is_finished)
+    == plain_shorten(setup, recording, goal, effort, lead_in)
 }
