@@ -532,6 +532,13 @@ test "--save refuses a file or a folder that's there, and changes nothing" with 
   })
 }
 
+test "--save says that a folder before `..` is missing" with scenarios {
+  with_input("1 -\n1 right\n", "", "pad_line = 9\n", () => {
+    expect run_command("play.rec a.timing b.timing --save new/../x")
+      == trouble("new/../x: no such file or folder")
+  })
+}
+
 test "bad input creates nothing" with scenarios {
   with_tool(() => {
     write_file("bad", "1 up")
