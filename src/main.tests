@@ -539,6 +539,36 @@ test "--save says that a folder before `..` is missing" with scenarios {
   })
 }
 
+// `old/old/old` is there, and no folder that's named `new` is.
+test "--save follows any path as the system does" with scenarios {
+  set_time_limit(120s)
+  var names = List<Str>(), depth = 3, is_missing = false, is_lost = false
+  for _ in 0..each(1..4) { names.push(each("new", "..", ".")) }
+  if each(false, true) { names.extend(["x", "y"]) }
+  for name in names {
+    if name == ".." and is_missing { is_lost = true }
+    if name == ".." { depth -= 1 }
+    if name != ".." and name != "." { is_missing = true }
+  }
+
+  path = "old/old/old/{names.join("/")}"
+  with_input("1 -\n1 right\n", "", "pad_line = 9\n", () => {
+    write_file("old/old/old/file", "")
+    before = main_host().edit_disk(disk => (disk.files, disk.folders))
+    result = run_command("play.rec a.timing b.timing --save {path}")
+    if is_missing and not is_lost {
+      expect result == run_command("play.rec a.timing b.timing --causes")
+      saved = "old/".repeat(depth) + names.filter(name => not name.starts_with(".")).join("/")
+      expect names_in("{saved}/") == ["cause-1.rec", "cause-1.timing", "repaired.timing"]
+    } else {
+      problem = if is_lost { "no such file or folder" } else { "it already exists" }
+      shown = path.replace("/./", "/").replace("/./", "/")  // As in every message about a path.
+      expect result == trouble("{shown}: {problem}")
+      expect main_host().edit_disk(disk => (disk.files, disk.folders)) == before
+    }
+  })
+}
+
 test "bad input creates nothing" with scenarios {
   with_tool(() => {
     write_file("bad", "1 up")

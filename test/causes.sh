@@ -62,3 +62,17 @@ test ! -e nowhere
 ln -s ../../hour.rec bugs/today/linked.rec
 run 2 bugs/today/linked.rec a.timing b.timing --save bugs/today
 grep -qF exists err
+
+# Wherever `..` follows a folder that's missing, it says only that, and creates nothing.
+mkdir -p top/work
+cd top/work
+for place in new/../x new/../x/y new/in/../../x ../new/../x "$PWD/new/../x" ../../broken/../x; do
+  run 2 ../../hour.rec ../../a.timing ../../b.timing --save "$place"
+  test ! -s out
+  test "$(cat err)" = "desync: $place: no such file or folder"
+  test "$(ls -A ..) $(ls -A | tr '\n' ' ')" = "work err out "
+done
+
+mkdir new
+run 1 ../../hour.rec ../../a.timing ../../b.timing --save new/../x/y
+test -f x/y/repaired.timing
