@@ -1,7 +1,10 @@
 # Notes
 
 ## Open questions
-None.
+- **Is it all right that package.stet says `may read anything`, and not `may read args`?** To tell
+  that `new` is missing in `--save new/../x/y`, Stet has to look at a place that no argument names,
+  and under any narrower limit it prints "Limits: denied" for some such paths. The program still
+  reads only its three inputs, and may only write in the `--save` folder.
 
 ## Rules that must always hold
 1. A reported difference is real: that byte holds different values in the two machines after that

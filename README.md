@@ -73,8 +73,8 @@ machine B against A, on the whole recording and with the same cosmetic memory.
 - The *repair* is the fewest settings to put back to A's values in B, so that the machines agree
   after every frame. Settings can cancel out, so it may leave a cause in place.
 
-`--save` creates its folder and any above it. It exits with 2 if anything is there already, or if a
-file can't be written.
+`--save` creates its folder and any above it. It exits with 2 if anything is there already, if `..`
+follows a folder that's missing, or if a file can't be written.
 
 | File | What it holds |
 |-|-|
@@ -158,6 +158,7 @@ in src/search.stet.
 - The program writes only by making folders and saving new files, and only after it has found
   nothing at the `--save` folder's name. So no file that you had is changed, given that Stet's
   `io.save_new` refuses a name that's taken.
+- The only files that it reads are the recording and the two timings.
 
 **Where the proofs stop**
 - In the built-in game, two machines that differ could have the same 64-bit checksum, though that's

@@ -16,9 +16,28 @@ import ./timing { Timing }
 
 // No file that the user had is ever changed. The program only adds folders and new files, and only
 // once it has seen that there's nothing at the folder's name.
-claim never uses files except [files.read, io.make_folders, io.save_new]
+claim never uses files except [
+  io.open,
+  io.File.read_with,
+  io.read_text,
+  io.exists,
+  io.make_folders,
+  io.save_new,
+]
+
 claim before io.make_folders(folder, _) { io.exists(folder) returned false }
 claim before io.save_new(_, _, _) { io.make_folders returned _ }
+
+// The only files that are read are the three inputs.
+claim before io.open(path) {
+  any cli.read<Options>(_, _, _, _, _) returned options { path == options.recording.path() }
+}
+
+claim before io.read_text(path, _) {
+  any cli.read<Options>(_, _, _, _, _) returned options {
+    path == options.timing_a.path() or path == options.timing_b.path()
+  }
+}
 
 // No verdict is printed or saved for a recording that has no frames, since it would be a pass.
 claim before report.investigate(_, played, _, _, _, _) { played.frames > 0 }
@@ -76,7 +95,7 @@ fn read_timing(path: Path) -> Timing {
 }
 
 fn run(options: Options) -> u8 {
-  // This comes first, since the limits won't follow a link to an input from inside the folder.
+  // A folder that exists is refused whatever is wrong with the input.
   if options.save is some(folder) {
     saving.check_is_free(folder.path()) catch e { fail Trouble { message: e.unquoted() } }
   }
