@@ -63,3 +63,11 @@ expect_text err 'desync: /dev/stdin: the recording has no frames'
 expect_exit 0 "$PROGRAM" --help
 expect_text out usage
 expect_text out '--lead-in FRAMES'
+
+# Runs the program with its output on a full disk.
+to_full_disk() { "$PROGRAM" "$@" > /dev/full; }
+
+for words in --help -h "hour.rec late-pad.timing late-pad.timing"; do
+  expect_exit 2 to_full_disk $words
+  test "$(cat err)" = 'desync: the output is incomplete: standard output: the disk is full'
+done
