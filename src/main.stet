@@ -39,6 +39,12 @@ claim before io.read_text(path, _) {
   }
 }
 
+// All of the output goes through `print`, which handles a failure to write it. std/cli would print
+// the help by itself, and so it's never left to.
+claim never uses Stdout except [print, cli.read, cli.report]
+claim before cli.read<Options>(_, _, _, _, prints_help) { not prints_help }
+claim before cli.report(stop) { stop.reason is not :help }
+
 // No verdict is printed or saved for a recording that has no frames, since it would be a pass.
 claim before report.investigate(_, played, _, _, _, _) { played.frames > 0 }
 claim before find_causes(_, played, _) { played.frames > 0 }
