@@ -53,6 +53,7 @@
 - A frame's number has commas, and a cycle's never does, in a cause as in the report.
 - `--causes` prints its section even if A and B agree. It changes neither the rest of the output nor
   the exit code.
+- Output that can't be written, to a full disk or a closed pipe, exits with 2. That goes for `--help`.
 - `--save` refuses a FOLDER that exists, even as a broken link, before it looks at the input.
   It saves before it prints, so a run that can't save prints nothing on standard output.
   The files that it had saved by then stay.

@@ -150,7 +150,16 @@ fn print(text: Str) {
   }
 }
 
+fn follow_command_line() -> u8 {
+  options = cli.read<Options>("desync", prints_help: false) catch e {
+    if e.reason is not :help { return cli.report(e) }
+    print(e.help.map(line => "{line}\n").join(""))
+    return 0
+  }
+
+  run(options)
+}
+
 fn main() -> u8 {
-  options = cli.read<Options>("desync") catch e { return cli.report(e) }
-  run(options) catch e { io.report(2, "desync: {system.unquoted_line(e.message)}") }
+  follow_command_line() catch e { io.report(2, "desync: {system.unquoted_line(e.message)}") }
 }
