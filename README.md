@@ -34,14 +34,16 @@ The report is made of comments, so the whole output is a recording that you can 
 Frames, lines and cycles count from 0. The exit code is 0 if the machines agree, 1 if they don't,
 and 2 for trouble. On four cores, checking an hour takes about 2 ms, and shortening it up to 4 ms
 more. Checking 24 hours takes 18 ms, in about 3 MB. With all seven settings different, `--causes`
-takes from 10 ms to 0.2 s for an hour.
+takes from 10 ms to 0.2 s for an hour. When several settings differ, shortening plays their mixes
+too, and the slowest hour that was tried took 0.6 s in all.
 
 - `--cosmetic BYTES` leaves more memory out of the comparison: a part (`sound`), a register or a
   variable (`score`), an address, or a range (`0x1000-0x100f`). It can be repeated. With
   `--cosmetic processor`, the report names the first store that differs, and not the load behind it.
-- `--effort FRAMES` is how many frames the shortening may replay. The default is 5,000,000. Playing
-  the other mixes uses none of it. If one of them makes the shortening begin again, that has the
-  whole effort again.
+- `--effort FRAMES` is how many frames the shortening may replay. The default is 5,000,000. A larger
+  effort can give a longer recording: the hour above comes to 2,413 frames, but to 3,919 with
+  `--effort 10000000`. Playing the other mixes uses none of it, and if one of them makes the
+  shortening begin again, that has the whole effort again.
 - `--lead-in FRAMES` begins the shortened recording with at least that many frames of no buttons, for
   a console whose playback is slow to start. The default is 0. Those frames use none of the effort,
   and the "Shortened from" and "same write" lines count them.
@@ -198,7 +200,8 @@ false.
   random programs, with random cosmetic memory.
 - That the checksums tell machines apart when several words differ.
 - That skimming ends where running each frame does, at random timings, in play and from states that
-  play seldom reaches. That the shortener gives the answer of a plain one.
+  play seldom reaches. That the shortener gives the answer of a plain one, with or without a kept
+  lead-in, and that with enough effort no single frame can be cut.
 - That a lead-in adds just the missing idle frames, and is left out only for the reason that's given,
   against a list of frames and a plain search.
 - The order of the causes, and which of several equally small repairs is given, against a plain

@@ -23,3 +23,11 @@ ulimit -t 4
 "$PROGRAM" "$work/hour.rec" "$examples/standard.timing" "$examples/all-different.timing" \
   --causes --cosmetic 0-0xffff > "$work/out"
 grep -qF 'Put back in B to agree: none' "$work/out"
+
+# The same limit holds for a lead-in of nearly an hour, which is kept, and played with every mix.
+printf '215990 -\n10 left\n' > "$work/idle.rec"
+code=0
+"$PROGRAM" "$work/idle.rec" "$examples/standard.timing" "$examples/all-different.timing" \
+  --lead-in 215990 --cosmetic timer --cosmetic sound > "$work/out" || code=$?
+test "$code" = 1
+test "$(tail -n 1 "$work/out")" = '215990 -'
