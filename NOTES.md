@@ -45,7 +45,8 @@
   machines. That may be within the lead-in, and the frames after it are kept.
 - `--lead-in` takes the same numbers as `--effort`, so one above 2^56 is refused as too large.
 - The trial that uses up `--effort` is finished, and `--effort 0` only drops the frames after the
-  differing one and the lead-in. The same input always gives the same output, on any number of cores.
+  differing one, apart from any in a lead-in that's kept. The same input always gives the same
+  output, on any number of cores.
 - A recording of more than 2^48 frames is refused, as is a setting given twice.
 - A CR in the middle of a line is refused, even in a comment.
 - Causes are listed by their differing frame, and not by its cycle. Ties between causes, or between
