@@ -58,7 +58,7 @@ fn describe_shortened(original: Recording, shortened: Shortened) -> Text {
 table describe_obstacle(obstacle: Obstacle) -> Str {
   :longer_than_original => "the recording would be longer than the original"
   :machines_agree       => "the machines would agree"
-  :another_cause        => "another write would part the machines first"
+  :another_write        => "another write would part the machines first"
   :other_settings       => "other settings would part the machines"
 }
 

@@ -27,7 +27,7 @@ pub data Shortened {
 }
 
 // What would be wrong with a shortened recording, if idle frames were added at its start.
-pub type Obstacle = longer_than_original | machines_agree | another_cause | other_settings
+pub type Obstacle = longer_than_original | machines_agree | another_write | other_settings
 
 // `desync` is what a search of `recording` found. A round of trials stops once it has replayed
 // `effort` frames. The answer begins with at least `lead_in` idle frames, unless it has an
@@ -77,8 +77,8 @@ pub fn shorten(
   }
 }
 
-// Keeps the edits that have the desync's cause, and on which each watched mix agrees with A. The
-// recording's first `lead_in` frames have to be idle, and only those after them are edited.
+// Keeps the edits after which the same write parts the machines, and each watched mix agrees with
+// A. The recording's first `lead_in` frames have to be idle, and only those after them are edited.
 fn run_trials(
   setup: Setup,
   recording: Recording,
@@ -89,7 +89,7 @@ fn run_trials(
 ) -> Shortened {
   claim search(setup, result.recording).desync == result.desync
   claim result.desync.parts(setup, result.recording)
-  claim has_same_cause(result.desync.lasting, desync.lasting)
+  claim is_same_write(result.desync.lasting, desync.lasting)
   claim result.recording.frames <= recording.frames
   claim result.recording.end_of_idling(0) >= lead_in and result.obstacle is none
 
@@ -113,8 +113,8 @@ fn run_trials(
 
   // The answer is played again from power-on, since the trials only skim.
   found = search(setup, best).desync else panic("the shortened recording agrees")
-  if not has_same_cause(found.lasting, desync.lasting) {
-    panic("the shortened recording has another cause")
+  if not is_same_write(found.lasting, desync.lasting) {
+    panic("another write parts the machines on the shortened recording")
   }
 
   Shortened { recording: best, desync: found, is_finished }
@@ -160,13 +160,13 @@ fn Shortened.add_lead_in(edit self, setup: Setup, lead_in: Size, original: Recor
   // The game goes on during idle frames, so they can move the desync anywhere, or take it away.
   padded = @recording.after_idling(missing)
   found = search(setup, padded).desync else fail Obstacle.machines_agree
-  if not has_same_cause(found.lasting, @desync.lasting) { fail Obstacle.another_cause }
+  if not is_same_write(found.lasting, @desync.lasting) { fail Obstacle.another_write }
   if spoiled_mix(setup, original, padded) is not none { fail Obstacle.other_settings }
   (@recording, @desync) = (padded, found)
 }
 
 // Two timings can part in several ways, and a recording of another one would mislead.
-fn has_same_cause(one: Split, other: Split) -> Bool {
+fn is_same_write(one: Split, other: Split) -> Bool {
   one.difference.address == other.difference.address
     and one.writer == other.writer
     and one.instructions == other.instructions
@@ -302,14 +302,15 @@ fn Trials.adopt(edit self, take candidate: Recording) -> Bool {
   true
 }
 
-// Charges for a trial of this many frames. If it has the right cause, returns how many to keep.
+// Charges for a trial of this many frames. If the same write parts the machines in it, returns how
+// many of them to keep.
 fn Trials.judge(edit self, setup: Setup, frames: Size, parting: Parting?) -> Size? {
   claim if result is some(kept) { kept <= frames }
 
   if parting is some(found) and found.frame < frames {
     @effort_left -= start_cost + found.frame + 1 + stepping_cost
     lasting = found.lasting_split(setup)
-    return if has_same_cause(lasting, @goal.lasting) { found.frame + 1 } else { none }
+    return if is_same_write(lasting, @goal.lasting) { found.frame + 1 } else { none }
   }
 
   @effort_left -= start_cost + frames

@@ -57,7 +57,7 @@ test "keeps only the frames that matter, however far apart" {
   expect shortened("9 right\n1 a\n40 right\n1 a\n30 -\n5 a\n70 left") == ("1 -\n3 a\n", true)
 }
 
-test "doesn't slip to another cause that takes fewer frames" {
+test "doesn't slip to another write that takes fewer frames" {
   // Two frames with B would do. Here B is in the frame that left skips, until a cut takes left
   // away.
   expect shortened("1 -\n1 left\n1 b\n1 -\n3 a") == ("1 -\n3 a\n", true)
@@ -102,7 +102,7 @@ type PlainTrials {
   lead_in: Size = 0,
 }
 
-fn cause_of(split: Split) -> (u16, Writer, (u8?, u8?)) {
+fn write_of(split: Split) -> (u16, Writer, (u8?, u8?)) {
   (split.difference.address, split.writer, split.instructions)
 }
 
@@ -113,7 +113,7 @@ fn PlainTrials.attempt(edit self, candidate: Recording) -> Bool {
   @effort_left -= 20 + outcome.frames_checked - @lead_in
   desync = outcome.desync else return false
   @effort_left -= 400
-  if cause_of(desync.lasting) != cause_of(@goal.lasting) { return false }
+  if write_of(desync.lasting) != write_of(@goal.lasting) { return false }
 
   kept = whole.slice(0, desync.frame + 1)
   if @watched.any(taken => search(@setup.mixed(taken), kept).desync is not none) { return false }
@@ -239,7 +239,7 @@ test "a lead-in is left out if the machines would agree" {
 test "a lead-in is left out if another write would part the machines first" {
   timing = "pad_line = 9\nsound_fade_lines = 63"
   expect led_in("3 -\n200 left", timing, 30) == ("30 -\n1 left\n", 30, none)
-  expect led_in("3 -\n200 left", timing, 120) == ("1 -\n1 left\n", 1, :another_cause)
+  expect led_in("3 -\n200 left", timing, 120) == ("1 -\n1 left\n", 1, :another_write)
 }
 
 fn frames_of(recording: Recording) -> List<u8> {
@@ -283,8 +283,8 @@ test "a lead-in is added just when plain machines still part at the same write, 
   }
 
   split = plain.lasting
-  if (u16(split.address), split.writer, split.instructions) != cause_of(desync.lasting) {
-    expect result == Shortened { ..without, obstacle: :another_cause }
+  if (u16(split.address), split.writer, split.instructions) != write_of(desync.lasting) {
+    expect result == Shortened { ..without, obstacle: :another_write }
     return
   }
 
