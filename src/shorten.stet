@@ -1,15 +1,15 @@
 // Shortens a recording by trial and error, keeping each edit after which the same write still parts
-// the machines, and the settings that were harmless still are.
+// the machines, and the settings that were harmless still are. Frames count from power-on.
 import parallel
 import ./recording { Cursor, Recording, Run }
 import ./search { Desync, machines_agree, machines_part, search }
 import ./stepping { Setup, Split }
 import ./timing { Settings }
-import ./trial { Opening, Parting, find_parting }
+import ./trial { Opening, Parting, find_parting, find_parting_in_excerpt }
 
 // Besides its frames, a trial is charged this much effort to start, and to step a frame. It's
-// charged for all of its frames even if some needn't be played, so that speed has no effect on the
-// answer.
+// charged for all of its frames after the kept lead-in, even if some needn't be played, so that
+// speed has no effect on the answer.
 const start_cost = 20
 const stepping_cost = 400
 
@@ -57,11 +57,12 @@ pub fn shorten(
     result.recording.end_of_idling(0) >= lead_in and result.obstacle is none
   }
 
+  // A lead-in that the recording lacks is added at the end, if it can be.
   kept_lead_in = if recording.end_of_idling(0) >= lead_in { lead_in } else { 0 }
 
   // Playing every mix in every trial would be slow, and an edit seldom spoils one. So a mix is only
   // watched once an answer has spoiled it, and then the trials begin again.
-  var watched = List<Setup>()
+  var watched = List<WatchedMix>()
   loop {
     var shortened = run_trials(setup, recording, desync, effort, kept_lead_in, watched)
     mix = spoiled_mix(setup, recording, shortened.recording) else {
@@ -69,47 +70,43 @@ pub fn shorten(
       return shortened
     }
 
-    if watched.has(mix) {
+    if watched.any(known => known.setup == mix) {
       panic("the shortened recording spoils a mix that was watched")
     }
 
-    watched.push(mix)
+    watched.push(WatchedMix { setup: mix, opening: Opening(mix, kept_lead_in) })
   }
 }
 
+// A mix that has to go on agreeing with A. Its opening is just the kept lead-in.
+type WatchedMix { setup: Setup, opening: Opening }
+
 // Keeps the edits after which the same write parts the machines, and each watched mix agrees with
-// A. The recording's first `lead_in` frames have to be idle, and only those after them are edited.
+// A. The recording has to have the kept lead-in, and only the frames after that are edited.
 fn run_trials(
   setup: Setup,
   recording: Recording,
   desync: Desync,
   effort: Size,
-  lead_in: Size,
-  watched: [Setup],
+  kept_lead_in: Size,
+  watched: [WatchedMix],
 ) -> Shortened {
   claim search(setup, result.recording).desync == result.desync
   claim result.desync.parts(setup, result.recording)
   claim is_same_write(result.desync.lasting, desync.lasting)
   claim result.recording.frames <= recording.frames
-  claim result.recording.end_of_idling(0) >= lead_in and result.obstacle is none
+  claim result.recording.end_of_idling(0) >= kept_lead_in and result.obstacle is none
 
   // If the machines part within the lead-in, nothing after it is needed.
-  var rest = recording.slice(lead_in, max(desync.frame + 1, lead_in)), is_finished = true
-  if desync.frame >= lead_in {
-    var trials = Trials {
-      best: rest,
-      goal: desync,
-      watched: watched.map(mix => (mix, Opening(mix, lead_in))),
-      effort_left: effort,
-      opening: Opening(setup, lead_in),
-    }
-
+  var best = recording.slice(0, max(desync.frame + 1, kept_lead_in)), is_finished = true
+  if desync.frame >= kept_lead_in {
+    opening = Opening(setup, kept_lead_in)
+    var trials = Trials { best, goal: desync, watched, effort_left: effort, opening }
     trials.try_everything(setup) catch _ { is_finished = false }
-    rest = trials.best
+    best = trials.best
   }
 
-  best = rest.after_idling(lead_in)
-  if best.end_of_idling(0) < lead_in { panic("the shortened recording has lost its lead-in") }
+  if best.end_of_idling(0) < kept_lead_in { panic("the shortened recording has lost its lead-in") }
 
   // The answer is played again from power-on, since the trials only skim.
   found = search(setup, best).desync else panic("the shortened recording agrees")
@@ -172,17 +169,20 @@ fn is_same_write(one: Split, other: Split) -> Bool {
     and one.instructions == other.instructions
 }
 
-// `best` is what follows the lead-in, and ends with its differing frame.
+// `best` begins with the kept lead-in, and ends with its differing frame.
 type Trials {
   best: Recording,
   goal: Desync,
-  watched: List<(Setup, Opening)>,
+  watched: List<WatchedMix>,
   effort_left: Int,
   opening: Opening,
 }
-  claim @opening.lead_in + @best.frames <= @goal.frame + 1
+  claim @best.frames <= @goal.frame + 1
 
 type OutOfEffort {}
+
+// How many of the best recording's frames follow the kept lead-in.
+fn Trials.editable_frames(self) -> Size { @best.frames - @opening.kept_lead_in }
 
 // Ends when no single frame can be cut out or released, or fails if the effort runs out first.
 fn Trials.try_everything(edit self, setup: Setup) {
@@ -191,10 +191,10 @@ fn Trials.try_everything(edit self, setup: Setup) {
   @try_excerpts(setup, original)
   loop {
     before = copy @best
-    var width = @best.frames
+    var width = @editable_frames()
     while width > 0 {
       @try_stretches(setup, width)
-      width = min(width, @best.frames) / 2
+      width = min(width, @editable_frames()) / 2
     }
 
     if @best == before { return }
@@ -203,27 +203,32 @@ fn Trials.try_everything(edit self, setup: Setup) {
 
 // Often only the last moments matter, and they're the cheapest to try.
 fn Trials.try_endings(edit self, setup: Setup) {
+  start = @opening.kept_lead_in
   var kept = 1
-  while kept < @best.frames {
-    if @attempt(setup, @best.slice(@best.frames - kept, @best.frames)) { return }
+  while kept < @editable_frames() {
+    ending = @best.spliced(start, @best.frames - kept, Run { frames: 0, buttons: 0 })
+    if @attempt(setup, ending, start) { return }
     kept *= 2
   }
 }
 
-// A late desync is often a coincidence, which any cut spoils. But other play, from the start, may
-// meet it sooner. So this tries excerpts that start at 1/2, 1/4, 3/4, 1/8 and so on of the
-// original, for up to half of the effort, or until more have failed than there are frames left to
-// save.
+// A late desync is often a coincidence, which any cut spoils. But other play, straight after the
+// lead-in, may meet it sooner. So this tries excerpts that start at 1/2, 1/4, 3/4, 1/8 and so on of
+// the original's editable frames, for up to half of the effort, or until more have failed than
+// there are frames left to save.
 fn Trials.try_excerpts(edit self, setup: Setup, original: Recording) {
-  @opening.move_to(setup, @best, 0)
+  // An excerpt may replace all but the lead-in, so the opening mustn't have more than that.
+  kept_lead_in = @opening.kept_lead_in
+  @opening.move_to(setup, @best, kept_lead_in)
+
   reserve = @effort_left / 2
-  var stride = original.frames / 2, failures = 0
+  var stride = (original.frames - kept_lead_in) / 2, failures = 0
   while stride > 0 {
-    var cursor = Cursor(), next = stride
+    var cursor = Cursor(), next = kept_lead_in + stride
     while next < original.frames {
       var starts = List<Cursor>()
       while next < original.frames
-          and starts.size < max(batch_frames / @best.frames, batch_trials) {
+          and starts.size < max(batch_frames / @editable_frames(), batch_trials) {
         original.skip(edit cursor, next)
         starts.push(cursor)
         next += 2 * stride
@@ -231,20 +236,19 @@ fn Trials.try_excerpts(edit self, setup: Setup, original: Recording) {
 
       // Excerpts are played side by side, and then judged in order. If one succeeds, the others
       // have been played for longer than they now need be, and what they met too late is ignored.
-      longest = @best.frames - 1
+      longest = @editable_frames() - 1
       partings = parallel.map(starts, start => {
-        find_parting(setup, original, start, min(start.frame + longest, original.frames), @opening)
+        end = min(start.frame + longest, original.frames)
+        find_parting_in_excerpt(setup, @opening, original, start, end)
       })
 
       for at, start in starts {
-        if @effort_left <= reserve or failures >= @best.frames { return }
-        frames = min(@best.frames - 1, original.frames - start.frame)
-        if @judge(setup, frames, partings[at]) is some(kept)
-            and @adopt(original.slice(start.frame, start.frame + kept)) {
-          failures = 0
-        } else {
-          failures += 1
-        }
+        if @effort_left <= reserve or failures >= @editable_frames() { return }
+        frames = min(@best.frames - 1, kept_lead_in + original.frames - start.frame)
+        failures += 1
+        needed = @judge(setup, frames, partings[at]) else continue
+        excerpt = original.slice(start.frame, start.frame + needed - kept_lead_in)
+        if @adopt(excerpt.after_idling(kept_lead_in)) { failures = 0 }
       }
     }
 
@@ -254,7 +258,7 @@ fn Trials.try_excerpts(edit self, setup: Setup, original: Recording) {
 
 // Tries cutting out each stretch of this many frames, or else releasing its buttons.
 fn Trials.try_stretches(edit self, setup: Setup, width: Size) {
-  var start = 0, last_failure: Recording? = none
+  var start = @opening.kept_lead_in, last_failure: Recording? = none
   while start < @best.frames {
     end = min(start + width, @best.frames)
     idle_end = @best.end_of_idling(start)
@@ -278,12 +282,12 @@ fn Trials.try_stretches(edit self, setup: Setup, width: Size) {
 
 // The candidate's first `unchanged` frames are the best recording's, so they needn't be played
 // again.
-fn Trials.attempt(edit self, setup: Setup, candidate: Recording, unchanged: Size = 0) -> Bool {
+fn Trials.attempt(edit self, setup: Setup, candidate: Recording, unchanged: Size) -> Bool {
   proved require candidate.frames <= @best.frames
 
   if @effort_left <= 0 { fail OutOfEffort {} }
   @opening.move_to(setup, @best, unchanged)
-  parting = find_parting(setup, candidate, Cursor(), candidate.frames, @opening)
+  parting = find_parting(setup, @opening, candidate)
   frames = @judge(setup, candidate.frames, parting) else return false
   @adopt(candidate.slice(0, frames))
 }
@@ -292,10 +296,8 @@ fn Trials.attempt(edit self, setup: Setup, candidate: Recording, unchanged: Size
 fn Trials.adopt(edit self, take candidate: Recording) -> Bool {
   proved require candidate.frames <= @best.frames
 
-  for (mix, opening) in @watched {
-    if find_parting(mix, candidate, Cursor(), candidate.frames, opening) is not none {
-      return false
-    }
+  if @watched.any(mix => find_parting(mix.setup, mix.opening, candidate) is not none) {
+    return false
   }
 
   @best = candidate
@@ -308,11 +310,11 @@ fn Trials.judge(edit self, setup: Setup, frames: Size, parting: Parting?) -> Siz
   claim if result is some(kept) { kept <= frames }
 
   if parting is some(found) and found.frame < frames {
-    @effort_left -= start_cost + found.frame + 1 + stepping_cost
+    @effort_left -= start_cost + (found.frame + 1 - @opening.kept_lead_in) + stepping_cost
     lasting = found.lasting_split(setup)
     return if is_same_write(lasting, @goal.lasting) { found.frame + 1 } else { none }
   }
 
-  @effort_left -= start_cost + frames
+  @effort_left -= start_cost + (frames - @opening.kept_lead_in)
   none
 }

@@ -1,5 +1,5 @@
 // Finds out only what the shortener needs to know of a recording: whether the machines part, in
-// which frame, and by which write.
+// which frame, and by which write. Frames count from power-on.
 import ./pair { Pair }
 import ./recording { Buttons, Cursor, Recording }
 import ./search { search }
@@ -10,26 +10,25 @@ pub type Parting { pub readonly frame: Size, clue: Clue }
 
 type Clue = lasting(Split) | checkpoint(Pair, Buttons)
 
-// Some frames that recordings begin with, and in which the machines don't part. They're played
-// after a lead-in of idle frames, which isn't in those recordings, and isn't counted in their
-// frames.
-pub type Opening { pub readonly lead_in: Size, led_in: Pair, played: Pair }
+// Frames that trials begin with, and in which the machines don't part, so that they needn't be
+// played again. It always has the kept lead-in. In an edited game it has no more than that, and
+// its pairs are unused, since the interpreter plays each trial from power-on.
+pub type Opening { pub readonly kept_lead_in: Size, after_lead_in: Pair, played: Pair }
 
 // A new one has just the lead-in.
-pub fn Opening.new(setup: Setup, lead_in: Size) -> Opening {
+pub fn Opening.new(setup: Setup, kept_lead_in: Size) -> Opening {
   var pair = Pair {}
   if setup.is_translated {
-    play_opening(edit pair, setup, Recording().after_idling(lead_in), lead_in)
+    play_opening(edit pair, setup, Recording().after_idling(kept_lead_in), kept_lead_in)
   }
 
-  pair.frames = 0
-  Opening { lead_in, led_in: pair, played: pair }
+  Opening { kept_lead_in, after_lead_in: pair, played: pair }
 }
 
 // Becomes the recording's frames up to `end`. The two have to begin alike, as far as both go.
 pub fn Opening.move_to(edit self, setup: Setup, recording: Recording, end: Size) {
   if not setup.is_translated or end == @played.frames { return }
-  if end < @played.frames { @played = @led_in }
+  if end < @played.frames { @played = @after_lead_in }
   play_opening(edit @played, setup, recording, end)
 }
 
@@ -39,24 +38,45 @@ fn play_opening(edit pair: Pair, setup: Setup, recording: Recording, end: Size) 
   if pair.play(setup, recording, edit cursor, end) is not none { panic("the opening has a desync") }
 }
 
-// Plays the frames from `start` up to `end` after the lead-in. They have to begin with the opening.
-pub fn find_parting(
+// Plays a recording that begins with the opening.
+pub fn find_parting(setup: Setup, opening: Opening, recording: Recording) -> Parting? {
+  if not setup.is_translated { return search_for_parting(setup, recording) }
+
+  var cursor = Cursor()
+  recording.skip(edit cursor, opening.played.frames)
+  skim_to_parting(setup, opening.played, recording, cursor, recording.frames)
+}
+
+// Plays the opening's lead-in, and then the recording's frames from `start` up to `end`.
+pub fn find_parting_in_excerpt(
   setup: Setup,
+  opening: Opening,
   recording: Recording,
   start: Cursor,
   end: Size,
-  opening: Opening,
 ) -> Parting? {
-  if not setup.is_translated {
-    desync =
-      try search(setup, recording.slice(start.frame, end).after_idling(opening.lead_in)).desync
-    return Parting { frame: desync.frame - opening.lead_in, clue: :lasting(desync.lasting) }
+  if setup.is_translated {
+    return skim_to_parting(setup, opening.after_lead_in, recording, start, end)
   }
 
-  var pair = opening.played, cursor = start
-  recording.skip(edit cursor, start.frame + pair.frames)
+  search_for_parting(setup, recording.slice(start.frame, end).after_idling(opening.kept_lead_in))
+}
+
+fn skim_to_parting(
+  setup: Setup,
+  from: Pair,
+  recording: Recording,
+  start: Cursor,
+  end: Size,
+) -> Parting? {
+  var pair = from, cursor = start
   buttons = try pair.play(setup, recording, edit cursor, end)
   Parting { frame: pair.frames, clue: :checkpoint(pair, buttons) }
+}
+
+fn search_for_parting(setup: Setup, recording: Recording) -> Parting? {
+  desync = try search(setup, recording).desync
+  Parting { frame: desync.frame, clue: :lasting(desync.lasting) }
 }
 
 pub fn Parting.lasting_split(self, setup: Setup) -> Split {
