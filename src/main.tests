@@ -3,20 +3,34 @@ import server/scenarios {
   CommandResult, check_concurrent, main_host, read_file, run_command, write_file,
 }
 
-fn with_tool(scene: fn()) {
+const quiet_play = "120 -\n"
+const shake_play = "# Shakes the sky while a chime sounds.\n20 -\n3 left\n3 right\n24 -\n90 b+a\n"
+const long_play = "15 left\n30 -\n10 left\n852 -\n60 -\n"
+
+const standard = ""
+const late_pad = "pad_line = 9\n"
+const late_sound = "sound_delay_lines = 3\n"
+const quick_fade = "sound_fade_lines = 63\n"
+const three_settings = "timer_reload_cycles = 32\n" + quick_fade + late_sound
+
+// Runs a scene on a disk that has play.rec, a.timing and b.timing.
+fn with_input(recording: Str, timing_a: Str, timing_b: Str, scene: fn()) {
   files: List<(Str, [u8])> = [
-    ("shake.rec", "# Shakes the sky while a chime sounds.\n20 -\n3 left\n3 right\n24 -\n90 b+a\n"),
-    ("quiet.rec", "120 -\n"),
-    ("standard", ""),
-    ("late-sound", "sound_delay_lines = 3\n"),
-    ("late-pad", "pad_line = 9\n"),
+    ("play.rec", recording),
+    ("a.timing", timing_a),
+    ("b.timing", timing_b),
   ]
   scenarios.run(main, autostart: false, files: files, scene)
 }
 
+// Runs the command on those three files.
+fn desync(options: Str = "") -> CommandResult {
+  run_command("play.rec a.timing b.timing {options}")
+}
+
 test "machines that differ only in cosmetic memory agree" with scenarios {
-  with_tool(() => {
-    expect run_command("quiet.rec standard late-sound") == CommandResult {
+  with_input(quiet_play, standard, late_sound, () => {
+    expect desync() == CommandResult {
       stdout: """
         # The machines agree after every frame: 120 frames, 0:00:02 of play.
         #
@@ -28,8 +42,8 @@ test "machines that differ only in cosmetic memory agree" with scenarios {
 }
 
 test "reports a device's write" with scenarios {
-  with_tool(() => {
-    result = run_command("shake.rec standard late-pad")
+  with_input(shake_play, standard, late_pad, () => {
+    result = desync()
     expect result.exit_code == 1
     expect result.stdout.starts_with("""
       # The machines disagree in frame 20, 0:00:00 into play.
@@ -49,35 +63,34 @@ test "reports a device's write" with scenarios {
 const shake_report: Str = embed "../test/shake.out"
 
 test "reports a difference that heals, and then the one that lasts" with scenarios {
-  with_tool(() => {
-    expect run_command("shake.rec standard late-sound")
-      == CommandResult { exit_code: 1, stdout: shake_report }
+  with_input(shake_play, standard, late_sound, () => {
+    expect desync() == CommandResult { exit_code: 1, stdout: shake_report }
   })
 }
 
 test "the output is a recording, which parts the machines again" with scenarios {
-  with_tool(() => {
-    write_file("short.rec", run_command("shake.rec standard late-pad").stdout)
-    again = run_command("short.rec standard late-pad --effort 0")
+  with_input(shake_play, standard, late_pad, () => {
+    write_file("short.rec", desync().stdout)
+    again = run_command("short.rec a.timing b.timing --effort 0")
     expect again.exit_code == 1 and again.stdout.starts_with("# The machines disagree in frame 1,")
     expect again.stdout.ends_with("# A larger --effort may shorten it further.\n1 -\n1 left\n")
   })
 }
 
 test "--cosmetic leaves more bytes out" with scenarios {
-  with_tool(() => {
-    report = run_command("shake.rec standard late-sound --cosmetic processor").stdout
+  with_input(shake_play, standard, late_sound, () => {
+    report = desync("--cosmetic processor").stdout
     expect report.contains("byte    0x1003 star_x+1") and report.contains("`store star_x+1`")
-    expect run_command("shake.rec standard late-pad --cosmetic 0-0xfff --cosmetic ram").exit_code
-      == 0
+
+    write_file("b.timing", late_pad)
+    expect desync("--cosmetic 0-0xfff --cosmetic ram").exit_code == 0
   })
 }
 
 test "each difference has its own part and writer, and each machine its instruction"
     with scenarios {
-  with_tool(() => {
-    write_file("slow", "multiply_cycles = 5\nsound_fade_lines = 10\n")
-    expect run_command("quiet.rec standard slow --cosmetic processor").stdout.starts_with("""
+  with_input(quiet_play, standard, "multiply_cycles = 5\nsound_fade_lines = 10\n", () => {
+    expect desync("--cosmetic processor").stdout.starts_with("""
       # The machines disagree in frame 46, 0:00:00 into play.
       #
       # First difference: cycle 39, on line 1
@@ -104,17 +117,17 @@ fn trouble(message: Str) -> CommandResult {
 }
 
 test "says what's wrong with its input" with scenarios {
-  with_tool(() => {
+  with_input(quiet_play, standard, standard, () => {
     write_file("bad", "\n1 up")
-    expect run_command("bad standard standard")
+    expect run_command("bad a.timing b.timing")
       == trouble("bad:2: there's no button `up`, only left, right, a and b")
-    expect run_command("quiet.rec standard bad") == trouble("bad:2: expected NAME = NUMBER")
+    expect run_command("play.rec a.timing bad") == trouble("bad:2: expected NAME = NUMBER")
     write_file("binary", concat(["1 up\n# ", [0xff]]))
-    expect run_command("binary standard standard") == trouble("binary: it isn't UTF-8 text")
-    expect run_command("quiet.rec x standard") == trouble("x: no such file or folder")
-    expect run_command("quiet.rec standard standard --cosmetic sky")
+    expect run_command("binary a.timing b.timing") == trouble("binary: it isn't UTF-8 text")
+    expect run_command("play.rec x b.timing") == trouble("x: no such file or folder")
+    expect desync("--cosmetic sky")
       == trouble("--cosmetic: `sky` isn't a part, a name, an address or FIRST-LAST")
-    expect run_command("quiet.rec standard").exit_code == 2
+    expect run_command("play.rec a.timing").exit_code == 2
   })
 }
 
@@ -122,125 +135,107 @@ test "refuses a recording that has no frames, and saves nothing" with scenarios 
   recording =
     each("", "# The machines agree after every frame: 220 frames, 0:00:03 of play.\n\n0 left\n")
   options = each("", "--causes", "--save new/out")
-  with_input(recording, "", "pad_line = 9\n", () => {
-    before = main_host().edit_disk(disk => (disk.files, disk.folders))
-    expect run_command("play.rec a.timing b.timing {options}")
-      == trouble("play.rec: the recording has no frames")
-    expect main_host().edit_disk(disk => (disk.files, disk.folders)) == before
+  with_input(recording, standard, late_pad, () => {
+    before = disk_snapshot()
+    expect desync("{options}") == trouble("play.rec: the recording has no frames")
+    expect disk_snapshot() == before
   })
 }
 
 test "a comment doesn't swallow lines that end with CR alone" with scenarios {
-  with_tool(() => {
+  with_input(shake_play, standard, late_pad, () => {
     problem = "a line has to end with LF or CR LF, and not CR alone"
     write_file("cr.rec", "# From an old editor.\r20 -\r3 left\r")
-    expect run_command("cr.rec standard late-pad") == trouble("cr.rec:1: {problem}")
+    expect run_command("cr.rec a.timing b.timing") == trouble("cr.rec:1: {problem}")
     write_file("cr.timing", "# The pad is late.\rpad_line = 9\r")
-    expect run_command("shake.rec standard cr.timing") == trouble("cr.timing:1: {problem}")
+    expect run_command("play.rec a.timing cr.timing") == trouble("cr.timing:1: {problem}")
   })
 }
 
-fn with_input(recording: Str, timing_a: Str, timing_b: Str, scene: fn()) {
-  files: List<(Str, [u8])> = [
-    ("play.rec", recording),
-    ("a.timing", timing_a),
-    ("b.timing", timing_b),
-  ]
-  scenarios.run(main, autostart: false, files: files, scene)
-}
-
-const long_play = "15 left\n30 -\n10 left\n852 -\n60 -\n"
-
 test "--causes lists each cause that isn't cosmetic, earliest first" with scenarios {
-  with_input(
-    long_play,
-    "",
-    "timer_reload_cycles = 32\nsound_fade_lines = 63\nsound_delay_lines = 3\n",
-    () => {
-      expect run_command("play.rec a.timing b.timing --causes") == CommandResult {
-        exit_code: 1,
-        stdout: """
-          # The machines disagree in frame 469, 0:00:07 into play.
-          #
-          # First difference: cycle 0, on line 0
-          #   part    sound
-          #   byte    0x0301 sound_volume
-          #   before  0x0f in both, and every other compared byte matches
-          #   after   0x0f in A, 0x0e in B
-          #   writer  the sound hardware
-          #
-          # When the frame ends:
-          #   0x0301 sound_volume       0x0e in A, 0x0d in B
-          #   0x0303 sound_fade         0x3e in A, 0x00 in B
-          #
-          # Checked 470 frames. A checksum tree took in 5.4 of 65,536 bytes a frame, on average.
-          #
-          # Settings that differ: timer_reload_cycles, sound_fade_lines, sound_delay_lines
-          # Cause 1: sound_fade_lines (64 in A, 63 in B)
-          #   when    frame 469, cycle 0
-          #   byte    0x0301 sound_volume
-          #   writer  the sound hardware
-          # Cause 2: timer_reload_cycles (4 in A, 32 in B)
-          #   when    frame 906, cycle 56
-          #   byte    0x0000 cpu_a
-          #   writer  `load timer_count` at game.asm:111, in new_star
-          # Harmless on this recording: sound_delay_lines
-          # Put back in B to agree: timer_reload_cycles, sound_fade_lines
-          #
-          # Shortened from 967 frames to 48.
-          # The same write parts the machines in frame 47, cycle 0.
-          48 -
+  with_input(long_play, standard, three_settings, () => {
+    expect desync("--causes") == CommandResult {
+      exit_code: 1,
+      stdout: """
+        # The machines disagree in frame 469, 0:00:07 into play.
+        #
+        # First difference: cycle 0, on line 0
+        #   part    sound
+        #   byte    0x0301 sound_volume
+        #   before  0x0f in both, and every other compared byte matches
+        #   after   0x0f in A, 0x0e in B
+        #   writer  the sound hardware
+        #
+        # When the frame ends:
+        #   0x0301 sound_volume       0x0e in A, 0x0d in B
+        #   0x0303 sound_fade         0x3e in A, 0x00 in B
+        #
+        # Checked 470 frames. A checksum tree took in 5.4 of 65,536 bytes a frame, on average.
+        #
+        # Settings that differ: timer_reload_cycles, sound_fade_lines, sound_delay_lines
+        # Cause 1: sound_fade_lines (64 in A, 63 in B)
+        #   when    frame 469, cycle 0
+        #   byte    0x0301 sound_volume
+        #   writer  the sound hardware
+        # Cause 2: timer_reload_cycles (4 in A, 32 in B)
+        #   when    frame 906, cycle 56
+        #   byte    0x0000 cpu_a
+        #   writer  `load timer_count` at game.asm:111, in new_star
+        # Harmless on this recording: sound_delay_lines
+        # Put back in B to agree: timer_reload_cycles, sound_fade_lines
+        #
+        # Shortened from 967 frames to 48.
+        # The same write parts the machines in frame 47, cycle 0.
+        48 -
 
-          """,
-      }
+        """,
+    }
 
-      expect run_command("play.rec a.timing b.timing --causes --cosmetic sound --effort 0")
-        == CommandResult {
-          exit_code: 1,
-          stdout: """
-            # The machines disagree in frame 906, 0:00:15 into play.
-            #
-            # First difference: cycle 56, on line 1
-            #   part    processor
-            #   byte    0x0000 cpu_a
-            #   before  0x0f in both, and every other compared byte matches
-            #   after   0x05 in A, 0x00 in B
-            #   writer  `load timer_count` at game.asm:111, in new_star
-            #
-            # When the frame ends:
-            #   0x0411 sprite_x+1         0x36 in A, 0x39 in B
-            #   0x0415 sprite_y+1         0x06 in A, 0x01 in B
-            #   0x1003 star_x+1           0x36 in A, 0x39 in B
-            #   0x1007 star_y+1           0x06 in A, 0x01 in B
-            #   0x100e seed               0xb6 in A, 0xb9 in B
-            #
-            # Checked 907 frames. A checksum tree took in 5.2 of 65,536 bytes a frame, on average.
-            #
-            # Settings that differ: timer_reload_cycles, sound_fade_lines, sound_delay_lines
-            # Cause 1: timer_reload_cycles (4 in A, 32 in B)
-            #   when    frame 906, cycle 56
-            #   byte    0x0000 cpu_a
-            #   writer  `load timer_count` at game.asm:111, in new_star
-            # Harmless on this recording: sound_fade_lines, sound_delay_lines
-            # Put back in B to agree: timer_reload_cycles
-            #
-            # Shortened from 967 frames to 907.
-            # The same write parts the machines in frame 906, cycle 56.
-            # A larger --effort may shorten it further.
-            15 left
-            30 -
-            10 left
-            852 -
+    expect desync("--causes --cosmetic sound --effort 0") == CommandResult {
+      exit_code: 1,
+      stdout: """
+        # The machines disagree in frame 906, 0:00:15 into play.
+        #
+        # First difference: cycle 56, on line 1
+        #   part    processor
+        #   byte    0x0000 cpu_a
+        #   before  0x0f in both, and every other compared byte matches
+        #   after   0x05 in A, 0x00 in B
+        #   writer  `load timer_count` at game.asm:111, in new_star
+        #
+        # When the frame ends:
+        #   0x0411 sprite_x+1         0x36 in A, 0x39 in B
+        #   0x0415 sprite_y+1         0x06 in A, 0x01 in B
+        #   0x1003 star_x+1           0x36 in A, 0x39 in B
+        #   0x1007 star_y+1           0x06 in A, 0x01 in B
+        #   0x100e seed               0xb6 in A, 0xb9 in B
+        #
+        # Checked 907 frames. A checksum tree took in 5.2 of 65,536 bytes a frame, on average.
+        #
+        # Settings that differ: timer_reload_cycles, sound_fade_lines, sound_delay_lines
+        # Cause 1: timer_reload_cycles (4 in A, 32 in B)
+        #   when    frame 906, cycle 56
+        #   byte    0x0000 cpu_a
+        #   writer  `load timer_count` at game.asm:111, in new_star
+        # Harmless on this recording: sound_fade_lines, sound_delay_lines
+        # Put back in B to agree: timer_reload_cycles
+        #
+        # Shortened from 967 frames to 907.
+        # The same write parts the machines in frame 906, cycle 56.
+        # A larger --effort may shorten it further.
+        15 left
+        30 -
+        10 left
+        852 -
 
-            """,
-        }
-    },
-  )
+        """,
+    }
+  })
 }
 
 test "--causes clears a harmless write that the report blames" with scenarios {
   with_input("46 -\n1 left\n", "pad_line = 1\n", "pad_line = 63\nsound_fade_lines = 10\n", () => {
-    expect run_command("play.rec a.timing b.timing --causes") == CommandResult {
+    expect desync("--causes") == CommandResult {
       exit_code: 1,
       stdout: """
         # The machines disagree in frame 46, 0:00:00 into play.
@@ -277,8 +272,8 @@ test "--causes clears a harmless write that the report blames" with scenarios {
 }
 
 test "two settings may be a cause only together" with scenarios {
-  with_input(long_play, "", "multiply_cycles = 3\ntimer_reload_cycles = 24\n", () => {
-    expect run_command("play.rec a.timing b.timing --causes --effort 0") == CommandResult {
+  with_input(long_play, standard, "multiply_cycles = 3\ntimer_reload_cycles = 24\n", () => {
+    expect desync("--causes --effort 0") == CommandResult {
       exit_code: 1,
       stdout: """
         # The machines disagree in frame 906, 0:00:15 into play.
@@ -321,9 +316,9 @@ test "two settings may be a cause only together" with scenarios {
 }
 
 test "--causes prints its section even if the timings are the same" with scenarios {
-  with_tool(() => {
-    expect run_command("quiet.rec late-pad late-pad --causes") == CommandResult {
-      stdout: run_command("quiet.rec late-pad late-pad").stdout + """
+  with_input(quiet_play, late_pad, late_pad, () => {
+    expect desync("--causes") == CommandResult {
+      stdout: desync().stdout + """
         #
         # Settings that differ: none
         # Harmless on this recording: none
@@ -335,7 +330,7 @@ test "--causes prints its section even if the timings are the same" with scenari
 }
 
 test "a cause gives the difference that lasts, and not one that heals" with scenarios {
-  with_tool(() => {
+  with_input(shake_play, standard, late_sound, () => {
     section = """
       #
       # Settings that differ: sound_delay_lines
@@ -347,7 +342,7 @@ test "a cause gives the difference that lasts, and not one that heals" with scen
       # Put back in B to agree: sound_delay_lines
 
       """
-    expect run_command("shake.rec standard late-sound --causes") == CommandResult {
+    expect desync("--causes") == CommandResult {
       exit_code: 1,
       stdout: shake_report.replace("#\n# Shortened", section + "#\n# Shortened"),
     }
@@ -360,7 +355,7 @@ test "--save writes files that repeat a cause and make the repair" with scenario
     "multiply_cycles = 3\ntimer_reload_cycles = 24\n",
     "timer_reload_cycles = 25\nsound_fade_lines = 63\n",
     () => {
-      expect run_command("play.rec a.timing b.timing --save out --effort 0") == CommandResult {
+      expect desync("--save out --effort 0") == CommandResult {
         exit_code: 1,
         stdout: """
           # The machines disagree in frame 469, 0:00:07 into play.
@@ -451,22 +446,23 @@ test "--save writes files that repeat a cause and make the repair" with scenario
           """,
       }
 
-      expect run_command("play.rec a.timing b.timing --save out")
-        == trouble("out: it already exists")
+      expect desync("--save out") == trouble("out: it already exists")
     },
   )
 }
 
-fn files_on_disk() -> Map<Text, List<u8>> { main_host().edit_disk(disk => disk.files) }
+data DiskSnapshot { files: Map<Text, List<u8>>, folders: Map<Text, Bool> }
+
+fn disk_snapshot() -> DiskSnapshot {
+  main_host().edit_disk(disk => DiskSnapshot { files: disk.files, folders: disk.folders })
+}
 
 fn names_in(folder: Str) -> List<Text> {
-  files_on_disk()
+  disk_snapshot().files
     .keys()
     .filter_map(path => path.strip_prefix(folder).map(name => "{name}"))
     .sorted()
 }
-
-const three_settings = "timer_reload_cycles = 32\nsound_fade_lines = 63\nsound_delay_lines = 3\n"
 
 fn timing_text(reload: Int, fade: Int, delay: Int) -> Text {
   """
@@ -482,9 +478,8 @@ fn timing_text(reload: Int, fade: Int, delay: Int) -> Text {
 }
 
 test "--save writes each mix and the repair in full, and nothing else" with scenarios {
-  with_input(long_play, "", three_settings, () => {
-    expect run_command("play.rec a.timing b.timing --save bugs/new/out")
-      == run_command("play.rec a.timing b.timing --causes")
+  with_input(long_play, standard, three_settings, () => {
+    expect desync("--save bugs/new/out") == desync("--causes")
     expect names_in("bugs/new/out/")
       == ["cause-1.rec", "cause-1.timing", "cause-2.rec", "cause-2.timing", "repaired.timing"]
     expect read_file("bugs/new/out/cause-1.timing") == timing_text(4, 63, 0)
@@ -502,8 +497,8 @@ test "a saved recording is what the command prints for its mix" with scenarios {
     "--lead-in 60",
     "--effort 0 --lead-in 100",
   )
-  with_input(long_play, "", three_settings, () => {
-    expect run_command("play.rec a.timing b.timing --causes --save out {options}").exit_code == 1
+  with_input(long_play, standard, three_settings, () => {
+    expect desync("--causes --save out {options}").exit_code == 1
     for cause in ["out/cause-1", "out/cause-2"] {
       expect read_file("{cause}.rec")
         == run_command("play.rec a.timing {cause}.timing {options}").stdout
@@ -512,30 +507,28 @@ test "a saved recording is what the command prints for its mix" with scenarios {
 }
 
 test "the repaired timing is saved even if there's nothing to repair" with scenarios {
-  with_tool(() => {
-    expect run_command("quiet.rec standard late-sound --save out").exit_code == 0
+  with_input(quiet_play, standard, late_sound, () => {
+    expect desync("--save out").exit_code == 0
     expect names_in("out/") == ["repaired.timing"]
     expect read_file("out/repaired.timing") == timing_text(4, 64, 3)
   })
 }
 
 test "--save refuses a file or a folder that's there, and changes nothing" with scenarios {
-  with_tool(() => {
+  with_input(shake_play, standard, late_pad, () => {
     write_file("mine/repaired.timing", "pad_line = 1\n")
-    before = files_on_disk()
-    for place in ["mine", "mine/", "mine/repaired.timing", "shake.rec", "."] {
-      expect run_command("shake.rec standard late-pad --save {place}")
-        == trouble("{place}: it already exists")
+    before = disk_snapshot()
+    for place in ["mine", "mine/", "mine/repaired.timing", "play.rec", "."] {
+      expect desync("--save {place}") == trouble("{place}: it already exists")
     }
 
-    expect files_on_disk() == before
+    expect disk_snapshot() == before
   })
 }
 
 test "--save says that a folder before `..` is missing" with scenarios {
-  with_input("1 -\n1 right\n", "", "pad_line = 9\n", () => {
-    expect run_command("play.rec a.timing b.timing --save new/../x")
-      == trouble("new/../x: no such file or folder")
+  with_input("1 -\n1 right\n", standard, late_pad, () => {
+    expect desync("--save new/../x") == trouble("new/../x: no such file or folder")
   })
 }
 
@@ -552,63 +545,64 @@ test "--save follows any path as the system does" with scenarios {
   }
 
   path = "old/old/old/{names.join("/")}"
-  with_input("1 -\n1 right\n", "", "pad_line = 9\n", () => {
+  with_input("1 -\n1 right\n", standard, late_pad, () => {
     write_file("old/old/old/file", "")
-    before = main_host().edit_disk(disk => (disk.files, disk.folders))
-    result = run_command("play.rec a.timing b.timing --save {path}")
+    before = disk_snapshot()
+    result = desync("--save {path}")
     if is_missing and not is_lost {
-      expect result == run_command("play.rec a.timing b.timing --causes")
+      expect result == desync("--causes")
       saved = "old/".repeat(depth) + names.filter(name => not name.starts_with(".")).join("/")
       expect names_in("{saved}/") == ["cause-1.rec", "cause-1.timing", "repaired.timing"]
     } else {
       problem = if is_lost { "no such file or folder" } else { "it already exists" }
       shown = path.replace("/./", "/").replace("/./", "/")  // As in every message about a path.
       expect result == trouble("{shown}: {problem}")
-      expect main_host().edit_disk(disk => (disk.files, disk.folders)) == before
+      expect disk_snapshot() == before
     }
   })
 }
 
 test "bad input creates nothing" with scenarios {
-  with_tool(() => {
+  with_input(shake_play, standard, late_pad, () => {
     write_file("bad", "1 up")
-    folders = main_host().edit_disk(disk => disk.folders)
+    before = disk_snapshot()
     for input in [
-      "bad standard late-pad",
-      "shake.rec bad late-pad",
-      "shake.rec standard missing",
-      "shake.rec standard late-pad --cosmetic sky",
-      "shake.rec standard late-pad --effort x",
-      "shake.rec standard late-pad --lead-in x",
+      "bad a.timing b.timing",
+      "play.rec bad b.timing",
+      "play.rec a.timing missing",
+      "play.rec a.timing b.timing --cosmetic sky",
+      "play.rec a.timing b.timing --effort x",
+      "play.rec a.timing b.timing --lead-in x",
     ] {
       expect run_command("{input} --save new/out").exit_code == 2
     }
 
-    expect main_host().edit_disk(disk => disk.folders) == folders and names_in("new/").is_empty()
+    expect disk_snapshot() == before
   })
 }
 
 test "names a file that can't be written" with scenarios {
   name = each("out/repaired.timing", "out/cause-1.timing", "out/cause-1.rec")
-  with_tool(() => {
+  with_input(shake_play, standard, late_pad, () => {
     main_host().edit_disk(disk => { disk.denied = [name] })
-    expect run_command("shake.rec standard late-pad --save out")
-      == trouble("{name}: access is denied")
+    expect desync("--save out") == trouble("{name}: access is denied")
   })
 }
 
 test "of two runs that save to one folder at once, only one does" with scenarios {
-  with_tool(() => {
+  with_input(shake_play, standard, late_pad, () => {
+    write_file("quiet.rec", quiet_play)
+    write_file("late-sound.timing", late_sound)
     check_concurrent(
-      "shake.rec standard late-pad --save new/out",
-      "quiet.rec standard late-sound --save new/out",
+      "play.rec a.timing b.timing --save new/out",
+      "quiet.rec a.timing late-sound.timing --save new/out",
     )
   })
 }
 
 test "--lead-in joins an idle first line, and its frames are counted" with scenarios {
-  with_input("1500 -\n20 right\n40 -\n", "", "pad_line = 9\n", () => {
-    expect run_command("play.rec a.timing b.timing --lead-in 1200") == CommandResult {
+  with_input("1500 -\n20 right\n40 -\n", standard, late_pad, () => {
+    expect desync("--lead-in 1200") == CommandResult {
       exit_code: 1,
       stdout: """
         # The machines disagree in frame 1,500, 0:00:25 into play.
@@ -638,42 +632,41 @@ test "--lead-in joins an idle first line, and its frames are counted" with scena
 }
 
 test "--lead-in goes before a first press, and needs no effort" with scenarios {
-  with_input("3 a\n1 left\n200 -\n", "", "pad_line = 9\n", () => {
-    expect run_command("play.rec a.timing b.timing --effort 0 --cosmetic speed --lead-in 10")
-      == CommandResult {
-        exit_code: 1,
-        stdout: """
-          # The machines disagree in frame 3, 0:00:00 into play.
-          #
-          # First difference: cycle 0, on line 0
-          #   part    pad
-          #   byte    0x0100 buttons
-          #   before  0x04 in both, and every other compared byte matches
-          #   after   0x01 in A, 0x04 in B
-          #   writer  the pad hardware
-          #
-          # When the frame ends:
-          #   0x0000 cpu_a              0x1b in A, 0x1c in B
-          #   0x0410 sprite_x+0         0x1b in A, 0x1c in B
-          #   0x1000 paddle_x           0x1b in A, 0x1c in B
-          #
-          # Checked 4 frames. A checksum tree took in 12.4 of 65,536 bytes a frame, on average.
-          #
-          # Shortened from 204 frames to 14.
-          # The same write parts the machines in frame 13, cycle 0.
-          # A larger --effort may shorten it further.
-          10 -
-          3 a
-          1 left
+  with_input("3 a\n1 left\n200 -\n", standard, late_pad, () => {
+    expect desync("--effort 0 --cosmetic speed --lead-in 10") == CommandResult {
+      exit_code: 1,
+      stdout: """
+        # The machines disagree in frame 3, 0:00:00 into play.
+        #
+        # First difference: cycle 0, on line 0
+        #   part    pad
+        #   byte    0x0100 buttons
+        #   before  0x04 in both, and every other compared byte matches
+        #   after   0x01 in A, 0x04 in B
+        #   writer  the pad hardware
+        #
+        # When the frame ends:
+        #   0x0000 cpu_a              0x1b in A, 0x1c in B
+        #   0x0410 sprite_x+0         0x1b in A, 0x1c in B
+        #   0x1000 paddle_x           0x1b in A, 0x1c in B
+        #
+        # Checked 4 frames. A checksum tree took in 12.4 of 65,536 bytes a frame, on average.
+        #
+        # Shortened from 204 frames to 14.
+        # The same write parts the machines in frame 13, cycle 0.
+        # A larger --effort may shorten it further.
+        10 -
+        3 a
+        1 left
 
-          """,
-      }
+        """,
+    }
   })
 }
 
 test "--lead-in leaves a recording that has enough idle frames" with scenarios {
-  with_input("20 right+a\n200 -\n", "", "sound_fade_lines = 63\n", () => {
-    expect run_command("play.rec a.timing b.timing --lead-in 3") == CommandResult {
+  with_input("20 right+a\n200 -\n", standard, quick_fade, () => {
+    expect desync("--lead-in 3") == CommandResult {
       exit_code: 1,
       stdout: """
         # The machines disagree in frame 13, 0:00:00 into play.
@@ -703,8 +696,8 @@ test "--lead-in leaves a recording that has enough idle frames" with scenarios {
 }
 
 test "--lead-in does nothing if the machines agree" with scenarios {
-  with_input("20 right+a\n200 -\n", "", "sound_delay_lines = 3\n", () => {
-    expect run_command("play.rec a.timing b.timing --lead-in 60") == CommandResult {
+  with_input("20 right+a\n200 -\n", standard, late_sound, () => {
+    expect desync("--lead-in 60") == CommandResult {
       stdout: """
         # The machines agree after every frame: 220 frames, 0:00:03 of play.
         #
@@ -716,8 +709,8 @@ test "--lead-in does nothing if the machines agree" with scenarios {
 }
 
 test "--save gives each cause's recording the lead-in" with scenarios {
-  with_input("20 right+a\n200 -\n", "", "sound_fade_lines = 63\nsound_delay_lines = 3\n", () => {
-    expect run_command("play.rec a.timing b.timing --lead-in 6 --save out") == CommandResult {
+  with_input("20 right+a\n200 -\n", standard, quick_fade + late_sound, () => {
+    expect desync("--lead-in 6 --save out") == CommandResult {
       exit_code: 1,
       stdout: """
         # The machines disagree in frame 13, 0:00:00 into play.
@@ -784,7 +777,7 @@ test "--save gives each cause's recording the lead-in" with scenarios {
 
 test "a cause's cycle is written as the report's is" with scenarios {
   with_input("10 -\n", "timer_rest_lines = 40\n", "timer_rest_lines = 62\n", () => {
-    expect run_command("play.rec a.timing b.timing --lead-in 0 --causes") == CommandResult {
+    expect desync("--lead-in 0 --causes") == CommandResult {
       exit_code: 1,
       stdout: """
         # The machines disagree in frame 0, 0:00:00 into play.
@@ -820,10 +813,10 @@ test "a cause's cycle is written as the report's is" with scenarios {
 
 test "a bad --lead-in is refused as a bad --effort is" with scenarios {
   value = each("soon", "-1", "1.5", "1,200", "9".repeat(17), "9".repeat(20))
-  with_input("3 -\n1 left\n", "", "pad_line = 9\n", () => {
-    refusal = run_command("play.rec a.timing b.timing --effort {value}").stderr
+  with_input("3 -\n1 left\n", standard, late_pad, () => {
+    refusal = desync("--effort {value}").stderr
     expect refusal.contains("--effort")
-    expect run_command("play.rec a.timing b.timing --lead-in {value}")
+    expect desync("--lead-in {value}")
       == CommandResult { exit_code: 2, stderr: refusal.replace("--effort", "--lead-in") }
   })
 }
@@ -833,9 +826,9 @@ test "says why a lead-in is left out, and changes nothing else" with scenarios {
     ("3 -\n1 left\n", 4, "the recording would be longer than the original"),
     ("3 -\n200 left\n", 120, "another write would part the machines first"),
   )
-  with_input(recording, "", "pad_line = 9\nsound_fade_lines = 63\n", () => {
-    without = run_command("play.rec a.timing b.timing").stdout
-    expect run_command("play.rec a.timing b.timing --lead-in {lead_in}") == CommandResult {
+  with_input(recording, standard, late_pad + quick_fade, () => {
+    without = desync().stdout
+    expect desync("--lead-in {lead_in}") == CommandResult {
       exit_code: 1,
       stdout: without.replace("\n1 -\n", "\n# No lead-in was added, since {reason}.\n1 -\n"),
     }
@@ -843,8 +836,8 @@ test "says why a lead-in is left out, and changes nothing else" with scenarios {
 }
 
 test "the output still parts the machines if they'd agree with the lead-in" with scenarios {
-  with_input("20 right+a\n200 -\n", "", "sound_fade_lines = 63\n", () => {
-    output = run_command("play.rec a.timing b.timing --lead-in 20").stdout
+  with_input("20 right+a\n200 -\n", standard, quick_fade, () => {
+    output = desync("--lead-in 20").stdout
     expect output.ends_with("""
       # Shortened from 220 frames to 14.
       # The same write parts the machines in frame 13, cycle 0.
@@ -859,10 +852,8 @@ test "the output still parts the machines if they'd agree with the lead-in" with
   })
 }
 
-const late_pad_and_sound = "pad_line = 9\nsound_delay_lines = 3\n"
-
 test "shortening doesn't let a harmless setting part the machines" with scenarios {
-  with_input("48 -\n1 b\n2 -\n", "", late_pad_and_sound, () => {
+  with_input("48 -\n1 b\n2 -\n", standard, late_pad + late_sound, () => {
     output = """
       # The machines disagree in frame 48, 0:00:00 into play.
       #
@@ -885,8 +876,7 @@ test "shortening doesn't let a harmless setting part the machines" with scenario
       1 b
 
       """
-    expect run_command("play.rec a.timing b.timing")
-      == CommandResult { exit_code: 1, stdout: output }
+    expect desync() == CommandResult { exit_code: 1, stdout: output }
 
     section = """
       #
@@ -899,7 +889,7 @@ test "shortening doesn't let a harmless setting part the machines" with scenario
       # Put back in B to agree: pad_line
 
       """
-    expect run_command("play.rec a.timing b.timing --save out") == CommandResult {
+    expect desync("--save out") == CommandResult {
       exit_code: 1,
       stdout: output.replace("#\n# Shortened", section + "#\n# Shortened"),
     }
@@ -907,8 +897,8 @@ test "shortening doesn't let a harmless setting part the machines" with scenario
 }
 
 test "a lead-in is left out if a harmless setting would part the machines" with scenarios {
-  with_input("1 b\n47 -\n1 b\n10 -\n", "", late_pad_and_sound, () => {
-    expect run_command("play.rec a.timing b.timing --effort 0 --lead-in 3") == CommandResult {
+  with_input("1 b\n47 -\n1 b\n10 -\n", standard, late_pad + late_sound, () => {
+    expect desync("--effort 0 --lead-in 3") == CommandResult {
       exit_code: 1,
       stdout: """
         # The machines disagree in frame 48, 0:00:00 into play.
@@ -940,8 +930,8 @@ test "a lead-in is left out if a harmless setting would part the machines" with 
 }
 
 test "--lead-in keeps the idle frames that my recording begins with" with scenarios {
-  with_input("50 -\n1 b\n2 -\n", "", "pad_line = 9\n", () => {
-    expect run_command("play.rec a.timing b.timing --lead-in 50") == CommandResult {
+  with_input("50 -\n1 b\n2 -\n", standard, late_pad, () => {
+    expect desync("--lead-in 50") == CommandResult {
       exit_code: 1,
       stdout: """
         # The machines disagree in frame 51, 0:00:00 into play.
@@ -971,8 +961,8 @@ test "--lead-in keeps the idle frames that my recording begins with" with scenar
 }
 
 test "a lead-in that I didn't have still never makes the recording longer" with scenarios {
-  with_input("1 -\n1 right\n", "", "pad_line = 9\n", () => {
-    expect run_command("play.rec a.timing b.timing --lead-in 120") == CommandResult {
+  with_input("1 -\n1 right\n", standard, late_pad, () => {
+    expect desync("--lead-in 120") == CommandResult {
       exit_code: 1,
       stdout: """
         # The machines disagree in frame 1, 0:00:00 into play.
