@@ -532,32 +532,46 @@ test "--save says that a folder before `..` is missing" with scenarios {
   })
 }
 
-// `old/old/old` is there, and no folder that's named `new` is.
-test "--save follows any path as the system does" with scenarios {
-  set_time_limit(120s)
-  var names = List<Str>(), depth = 3, is_missing = false, is_lost = false
-  for _ in 0..each(1..4) { names.push(each("new", "..", ".")) }
-  if each(false, true) { names.extend(["x", "y"]) }
+// Where the system ends up if it follows a path.
+type Destination = existing_folder | new_folder(Text) | nowhere
+
+// Follows names from `old/old/old`, on a disk where just the folders named `old` are there.
+fn destination_of(names: [Str]) -> Destination {
+  var folders: List<Str> = ["old", "old", "old"]
   for name in names {
-    if name == ".." and is_missing { is_lost = true }
-    if name == ".." { depth -= 1 }
-    if name != ".." and name != "." { is_missing = true }
+    match name {
+      "." => {}
+      ".." => if folders.pop() != "old" { return :nowhere }
+      else => folders.push(name)
+    }
   }
 
+  if folders.all(name => name == "old") { :existing_folder } else { :new_folder(folders.join("/")) }
+}
+
+fn expect_refusal_to_save(path: Str, problem: Str) {
+  before = disk_snapshot()
+  shown = path.replace("/./", "/").replace("/./", "/")  // As in every message about a path.
+  expect desync("--save {path}") == trouble("{shown}: {problem}")
+  expect disk_snapshot() == before
+}
+
+test "--save follows any path as the system does" with scenarios {
+  set_time_limit(120s)
+  var names = List<Str>()
+  for _ in 0..each(1..4) { names.push(each("new", "..", ".")) }
+  if each(false, true) { names.extend(["x", "y"]) }
   path = "old/old/old/{names.join("/")}"
+
   with_input("1 -\n1 right\n", standard, late_pad, () => {
     write_file("old/old/old/file", "")
-    before = disk_snapshot()
-    result = desync("--save {path}")
-    if is_missing and not is_lost {
-      expect result == desync("--causes")
-      saved = "old/".repeat(depth) + names.filter(name => not name.starts_with(".")).join("/")
-      expect names_in("{saved}/") == ["cause-1.rec", "cause-1.timing", "repaired.timing"]
-    } else {
-      problem = if is_lost { "no such file or folder" } else { "it already exists" }
-      shown = path.replace("/./", "/").replace("/./", "/")  // As in every message about a path.
-      expect result == trouble("{shown}: {problem}")
-      expect disk_snapshot() == before
+    match destination_of(names) {
+      :existing_folder => expect_refusal_to_save(path, "it already exists")
+      :nowhere => expect_refusal_to_save(path, "no such file or folder")
+      :new_folder(folder) => {
+        expect desync("--save {path}") == desync("--causes")
+        expect names_in("{folder}/") == ["cause-1.rec", "cause-1.timing", "repaired.timing"]
+      }
     }
   })
 }
