@@ -28,6 +28,24 @@ fn desync(options: Str = "") -> CommandResult {
   run_command("play.rec a.timing b.timing {options}")
 }
 
+const reports = embed "../test/reports/"
+
+// The whole result of a run in which the machines disagree. A test gives the sections that it's
+// about, and all the rest of the output is in test/reports/NAME.out.
+fn disagreement(name: Str, causes: Str = "", shortening: Str = "") -> CommandResult {
+  file = reports.first_where(file => file.0 == "{name}.out") else panic("no such report")
+  rest = file.1.utf8() else panic("the report isn't text")
+  at = rest.find_bytes("#\n# Shortened") else rest.size
+  CommandResult {
+    exit_code: 1,
+    stdout: "{rest[..at]}{as_section(causes)}{rest[at..]}{as_section(shortening)}",
+  }
+}
+
+fn as_section(lines: Str) -> Text {
+  if lines.is_empty() { "" } else { "#\n{lines}\n" }
+}
+
 test "machines that differ only in cosmetic memory agree" with scenarios {
   with_input(quiet_play, standard, late_sound, () => {
     expect desync() == CommandResult {
@@ -60,12 +78,8 @@ test "reports a device's write" with scenarios {
   })
 }
 
-const shake_report: Str = embed "../test/shake.out"
-
 test "reports a difference that heals, and then the one that lasts" with scenarios {
-  with_input(shake_play, standard, late_sound, () => {
-    expect desync() == CommandResult { exit_code: 1, stdout: shake_report }
-  })
+  with_input(shake_play, standard, late_sound, () => { expect desync() == disagreement("shake") })
 }
 
 test "the output is a recording, which parts the machines again" with scenarios {
@@ -154,64 +168,22 @@ test "a comment doesn't swallow lines that end with CR alone" with scenarios {
 
 test "--causes lists each cause that isn't cosmetic, earliest first" with scenarios {
   with_input(long_play, standard, three_settings, () => {
-    expect desync("--causes") == CommandResult {
-      exit_code: 1,
-      stdout: """
-        # The machines disagree in frame 469, 0:00:07 into play.
-        #
-        # First difference: cycle 0, on line 0
-        #   part    sound
-        #   byte    0x0301 sound_volume
-        #   before  0x0f in both, and every other compared byte matches
-        #   after   0x0f in A, 0x0e in B
-        #   writer  the sound hardware
-        #
-        # When the frame ends:
-        #   0x0301 sound_volume       0x0e in A, 0x0d in B
-        #   0x0303 sound_fade         0x3e in A, 0x00 in B
-        #
-        # Checked 470 frames. A checksum tree took in 5.4 of 65,536 bytes a frame, on average.
-        #
-        # Settings that differ: timer_reload_cycles, sound_fade_lines, sound_delay_lines
-        # Cause 1: sound_fade_lines (64 in A, 63 in B)
-        #   when    frame 469, cycle 0
-        #   byte    0x0301 sound_volume
-        #   writer  the sound hardware
-        # Cause 2: timer_reload_cycles (4 in A, 32 in B)
-        #   when    frame 906, cycle 56
-        #   byte    0x0000 cpu_a
-        #   writer  `load timer_count` at game.asm:111, in new_star
-        # Harmless on this recording: sound_delay_lines
-        # Put back in B to agree: timer_reload_cycles, sound_fade_lines
-        #
-        # Shortened from 967 frames to 48.
-        # The same write parts the machines in frame 47, cycle 0.
-        48 -
+    expect desync("--causes") == disagreement("chime-fades", causes: """
+      # Settings that differ: timer_reload_cycles, sound_fade_lines, sound_delay_lines
+      # Cause 1: sound_fade_lines (64 in A, 63 in B)
+      #   when    frame 469, cycle 0
+      #   byte    0x0301 sound_volume
+      #   writer  the sound hardware
+      # Cause 2: timer_reload_cycles (4 in A, 32 in B)
+      #   when    frame 906, cycle 56
+      #   byte    0x0000 cpu_a
+      #   writer  `load timer_count` at game.asm:111, in new_star
+      # Harmless on this recording: sound_delay_lines
+      # Put back in B to agree: timer_reload_cycles, sound_fade_lines
+      """)
 
-        """,
-    }
-
-    expect desync("--causes --cosmetic sound --effort 0") == CommandResult {
-      exit_code: 1,
-      stdout: """
-        # The machines disagree in frame 906, 0:00:15 into play.
-        #
-        # First difference: cycle 56, on line 1
-        #   part    processor
-        #   byte    0x0000 cpu_a
-        #   before  0x0f in both, and every other compared byte matches
-        #   after   0x05 in A, 0x00 in B
-        #   writer  `load timer_count` at game.asm:111, in new_star
-        #
-        # When the frame ends:
-        #   0x0411 sprite_x+1         0x36 in A, 0x39 in B
-        #   0x0415 sprite_y+1         0x06 in A, 0x01 in B
-        #   0x1003 star_x+1           0x36 in A, 0x39 in B
-        #   0x1007 star_y+1           0x06 in A, 0x01 in B
-        #   0x100e seed               0xb6 in A, 0xb9 in B
-        #
-        # Checked 907 frames. A checksum tree took in 5.2 of 65,536 bytes a frame, on average.
-        #
+    expect desync("--causes --cosmetic sound --effort 0")
+      == disagreement("timer-reloads", causes: """
         # Settings that differ: timer_reload_cycles, sound_fade_lines, sound_delay_lines
         # Cause 1: timer_reload_cycles (4 in A, 32 in B)
         #   when    frame 906, cycle 56
@@ -219,99 +191,35 @@ test "--causes lists each cause that isn't cosmetic, earliest first" with scenar
         #   writer  `load timer_count` at game.asm:111, in new_star
         # Harmless on this recording: sound_fade_lines, sound_delay_lines
         # Put back in B to agree: timer_reload_cycles
-        #
-        # Shortened from 967 frames to 907.
-        # The same write parts the machines in frame 906, cycle 56.
-        # A larger --effort may shorten it further.
-        15 left
-        30 -
-        10 left
-        852 -
-
-        """,
-    }
+        """)
   })
 }
 
 test "--causes clears a harmless write that the report blames" with scenarios {
   with_input("46 -\n1 left\n", "pad_line = 1\n", "pad_line = 63\nsound_fade_lines = 10\n", () => {
-    expect desync("--causes") == CommandResult {
-      exit_code: 1,
-      stdout: """
-        # The machines disagree in frame 46, 0:00:00 into play.
-        #
-        # First difference: cycle 32, on line 1
-        #   part    pad
-        #   byte    0x0100 buttons
-        #   before  0x00 in both, and every other compared byte matches
-        #   after   0x01 in A, 0x00 in B
-        #   writer  the pad hardware
-        #
-        # When the frame ends:
-        #   0x0301 sound_volume       0x0f in A, 0x09 in B
-        #   0x0303 sound_fade         0x3e in A, 0x02 in B
-        #
-        # Checked 47 frames. A checksum tree took in 6.0 of 65,536 bytes a frame, on average.
-        #
-        # Settings that differ: pad_line, sound_fade_lines
-        # Cause 1: sound_fade_lines (64 in A, 10 in B)
-        #   when    frame 46, cycle 352
-        #   byte    0x0301 sound_volume
-        #   writer  the sound hardware
-        # Harmless on this recording: pad_line
-        # Put back in B to agree: sound_fade_lines
-        #
-        # Shortened from 47 frames to 47.
-        # The same write parts the machines in frame 46, cycle 32.
-        46 -
-        1 left
-
-        """,
-    }
+    expect desync("--causes") == disagreement("harmless-pad", causes: """
+      # Settings that differ: pad_line, sound_fade_lines
+      # Cause 1: sound_fade_lines (64 in A, 10 in B)
+      #   when    frame 46, cycle 352
+      #   byte    0x0301 sound_volume
+      #   writer  the sound hardware
+      # Harmless on this recording: pad_line
+      # Put back in B to agree: sound_fade_lines
+      """)
   })
 }
 
 test "two settings may be a cause only together" with scenarios {
   with_input(long_play, standard, "multiply_cycles = 3\ntimer_reload_cycles = 24\n", () => {
-    expect desync("--causes --effort 0") == CommandResult {
-      exit_code: 1,
-      stdout: """
-        # The machines disagree in frame 906, 0:00:15 into play.
-        #
-        # First difference: cycle 44, on line 1
-        #   part    processor
-        #   byte    0x0004 cpu_stall
-        #   before  0x00 in both, and every other compared byte matches
-        #   after   0x03 in A, 0x02 in B
-        #   writer  `mul #5` at game.asm:99, in caught
-        #
-        # When the frame ends:
-        #   0x0411 sprite_x+1         0x36 in A, 0x39 in B
-        #   0x0415 sprite_y+1         0x06 in A, 0x01 in B
-        #   0x1003 star_x+1           0x36 in A, 0x39 in B
-        #   0x1007 star_y+1           0x06 in A, 0x01 in B
-        #   0x100e seed               0xb6 in A, 0xb9 in B
-        #
-        # Checked 907 frames. A checksum tree took in 5.3 of 65,536 bytes a frame, on average.
-        #
-        # Settings that differ: multiply_cycles, timer_reload_cycles
-        # Cause 1: multiply_cycles (4 in A, 3 in B), timer_reload_cycles (4 in A, 24 in B)
-        #   when    frame 906, cycle 44
-        #   byte    0x0004 cpu_stall
-        #   writer  `mul #5` at game.asm:99, in caught
-        # Harmless on this recording: none
-        # Put back in B to agree: multiply_cycles
-        #
-        # Shortened from 967 frames to 907.
-        # The same write parts the machines in frame 906, cycle 44.
-        # A larger --effort may shorten it further.
-        15 left
-        30 -
-        10 left
-        852 -
-
-        """,
-    }
+    expect desync("--causes --effort 0") == disagreement("two-settings", causes: """
+      # Settings that differ: multiply_cycles, timer_reload_cycles
+      # Cause 1: multiply_cycles (4 in A, 3 in B), timer_reload_cycles (4 in A, 24 in B)
+      #   when    frame 906, cycle 44
+      #   byte    0x0004 cpu_stall
+      #   writer  `mul #5` at game.asm:99, in caught
+      # Harmless on this recording: none
+      # Put back in B to agree: multiply_cycles
+      """)
   })
 }
 
@@ -331,8 +239,7 @@ test "--causes prints its section even if the timings are the same" with scenari
 
 test "a cause gives the difference that lasts, and not one that heals" with scenarios {
   with_input(shake_play, standard, late_sound, () => {
-    section = """
-      #
+    expect desync("--causes") == disagreement("shake", causes: """
       # Settings that differ: sound_delay_lines
       # Cause 1: sound_delay_lines (0 in A, 3 in B)
       #   when    frame 51, cycle 18
@@ -340,12 +247,7 @@ test "a cause gives the difference that lasts, and not one that heals" with scen
       #   writer  `load samples+8` at game.asm:74, in shake
       # Harmless on this recording: none
       # Put back in B to agree: sound_delay_lines
-
-      """
-    expect desync("--causes") == CommandResult {
-      exit_code: 1,
-      stdout: shake_report.replace("#\n# Shortened", section + "#\n# Shortened"),
-    }
+      """)
   })
 }
 
@@ -355,79 +257,30 @@ test "--save writes files that repeat a cause and make the repair" with scenario
     "multiply_cycles = 3\ntimer_reload_cycles = 24\n",
     "timer_reload_cycles = 25\nsound_fade_lines = 63\n",
     () => {
-      expect desync("--save out --effort 0") == CommandResult {
-        exit_code: 1,
-        stdout: """
-          # The machines disagree in frame 469, 0:00:07 into play.
-          #
-          # First difference: cycle 0, on line 0
-          #   part    sound
-          #   byte    0x0301 sound_volume
-          #   before  0x0f in both, and every other compared byte matches
-          #   after   0x0f in A, 0x0e in B
-          #   writer  the sound hardware
-          #
-          # When the frame ends:
-          #   0x0301 sound_volume       0x0e in A, 0x0d in B
-          #   0x0303 sound_fade         0x3e in A, 0x00 in B
-          #
-          # Checked 470 frames. A checksum tree took in 5.4 of 65,536 bytes a frame, on average.
-          #
-          # Settings that differ: multiply_cycles, timer_reload_cycles, sound_fade_lines
-          # Cause 1: sound_fade_lines (64 in A, 63 in B)
-          #   when    frame 469, cycle 0
-          #   byte    0x0301 sound_volume
-          #   writer  the sound hardware
-          # Cause 2: multiply_cycles (3 in A, 4 in B)
-          #   when    frame 906, cycle 44
-          #   byte    0x0004 cpu_stall
-          #   writer  `mul #5` at game.asm:99, in caught
-          # Harmless on this recording: timer_reload_cycles
-          # Put back in B to agree: sound_fade_lines
-          #
-          # Shortened from 967 frames to 470.
-          # The same write parts the machines in frame 469, cycle 0.
+      expect desync("--save out --effort 0") == disagreement("chime-fades-no-effort", causes: """
+        # Settings that differ: multiply_cycles, timer_reload_cycles, sound_fade_lines
+        # Cause 1: sound_fade_lines (64 in A, 63 in B)
+        #   when    frame 469, cycle 0
+        #   byte    0x0301 sound_volume
+        #   writer  the sound hardware
+        # Cause 2: multiply_cycles (3 in A, 4 in B)
+        #   when    frame 906, cycle 44
+        #   byte    0x0004 cpu_stall
+        #   writer  `mul #5` at game.asm:99, in caught
+        # Harmless on this recording: timer_reload_cycles
+        # Put back in B to agree: sound_fade_lines
+        """)
+
+      expect run_command("out/cause-2.rec a.timing out/cause-2.timing --effort 0")
+        == disagreement("saved-cause", shortening: """
+          # Shortened from 907 frames to 907.
+          # The same write parts the machines in frame 906, cycle 44.
           # A larger --effort may shorten it further.
           15 left
           30 -
           10 left
-          415 -
-
-          """,
-      }
-
-      expect run_command("out/cause-2.rec a.timing out/cause-2.timing --effort 0")
-        == CommandResult {
-          exit_code: 1,
-          stdout: """
-            # The machines disagree in frame 906, 0:00:15 into play.
-            #
-            # First difference: cycle 44, on line 1
-            #   part    processor
-            #   byte    0x0004 cpu_stall
-            #   before  0x00 in both, and every other compared byte matches
-            #   after   0x02 in A, 0x03 in B
-            #   writer  `mul #5` at game.asm:99, in caught
-            #
-            # When the frame ends:
-            #   0x0411 sprite_x+1         0x39 in A, 0x36 in B
-            #   0x0415 sprite_y+1         0x01 in A, 0x06 in B
-            #   0x1003 star_x+1           0x39 in A, 0x36 in B
-            #   0x1007 star_y+1           0x01 in A, 0x06 in B
-            #   0x100e seed               0xb9 in A, 0xb6 in B
-            #
-            # Checked 907 frames. A checksum tree took in 5.3 of 65,536 bytes a frame, on average.
-            #
-            # Shortened from 907 frames to 907.
-            # The same write parts the machines in frame 906, cycle 44.
-            # A larger --effort may shorten it further.
-            15 left
-            30 -
-            10 left
-            852 -
-
-            """,
-        }
+          852 -
+          """)
 
       expect run_command("play.rec a.timing out/repaired.timing --causes") == CommandResult {
         stdout: """
@@ -616,96 +469,38 @@ test "of two runs that save to one folder at once, only one does" with scenarios
 
 test "--lead-in joins an idle first line, and its frames are counted" with scenarios {
   with_input("1500 -\n20 right\n40 -\n", standard, late_pad, () => {
-    expect desync("--lead-in 1200") == CommandResult {
-      exit_code: 1,
-      stdout: """
-        # The machines disagree in frame 1,500, 0:00:25 into play.
-        #
-        # First difference: cycle 0, on line 0
-        #   part    pad
-        #   byte    0x0100 buttons
-        #   before  0x00 in both, and every other compared byte matches
-        #   after   0x02 in A, 0x00 in B
-        #   writer  the pad hardware
-        #
-        # When the frame ends:
-        #   0x0000 cpu_a              0x1d in A, 0x1c in B
-        #   0x0410 sprite_x+0         0x1d in A, 0x1c in B
-        #   0x1000 paddle_x           0x1d in A, 0x1c in B
-        #
-        # Checked 1,501 frames. A checksum tree took in 5.3 of 65,536 bytes a frame, on average.
-        #
-        # Shortened from 1,560 frames to 1,201.
-        # The same write parts the machines in frame 1,200, cycle 0.
-        1200 -
-        1 right
-
-        """,
-    }
+    expect desync("--lead-in 1200") == disagreement("late-press", shortening: """
+      # Shortened from 1,560 frames to 1,201.
+      # The same write parts the machines in frame 1,200, cycle 0.
+      1200 -
+      1 right
+      """)
   })
 }
 
 test "--lead-in goes before a first press, and needs no effort" with scenarios {
   with_input("3 a\n1 left\n200 -\n", standard, late_pad, () => {
-    expect desync("--effort 0 --cosmetic speed --lead-in 10") == CommandResult {
-      exit_code: 1,
-      stdout: """
-        # The machines disagree in frame 3, 0:00:00 into play.
-        #
-        # First difference: cycle 0, on line 0
-        #   part    pad
-        #   byte    0x0100 buttons
-        #   before  0x04 in both, and every other compared byte matches
-        #   after   0x01 in A, 0x04 in B
-        #   writer  the pad hardware
-        #
-        # When the frame ends:
-        #   0x0000 cpu_a              0x1b in A, 0x1c in B
-        #   0x0410 sprite_x+0         0x1b in A, 0x1c in B
-        #   0x1000 paddle_x           0x1b in A, 0x1c in B
-        #
-        # Checked 4 frames. A checksum tree took in 12.4 of 65,536 bytes a frame, on average.
-        #
+    expect desync("--effort 0 --cosmetic speed --lead-in 10")
+      == disagreement("early-press", shortening: """
         # Shortened from 204 frames to 14.
         # The same write parts the machines in frame 13, cycle 0.
         # A larger --effort may shorten it further.
         10 -
         3 a
         1 left
-
-        """,
-    }
+        """)
   })
 }
 
 test "--lead-in leaves a recording that has enough idle frames" with scenarios {
   with_input("20 right+a\n200 -\n", standard, quick_fade, () => {
-    expect desync("--lead-in 3") == CommandResult {
-      exit_code: 1,
-      stdout: """
-        # The machines disagree in frame 13, 0:00:00 into play.
-        #
-        # First difference: cycle 0, on line 0
-        #   part    sound
-        #   byte    0x0301 sound_volume
-        #   before  0x0f in both, and every other compared byte matches
-        #   after   0x0f in A, 0x0e in B
-        #   writer  the sound hardware
-        #
-        # When the frame ends:
-        #   0x0301 sound_volume       0x0e in A, 0x0d in B
-        #   0x0303 sound_fade         0x3e in A, 0x00 in B
-        #
-        # Checked 14 frames. A checksum tree took in 11.0 of 65,536 bytes a frame, on average.
-        #
-        # Shortened from 220 frames to 14.
-        # The same write parts the machines in frame 13, cycle 0.
-        4 -
-        8 right+a
-        2 -
-
-        """,
-    }
+    expect desync("--lead-in 3") == disagreement("dash", shortening: """
+      # Shortened from 220 frames to 14.
+      # The same write parts the machines in frame 13, cycle 0.
+      4 -
+      8 right+a
+      2 -
+      """)
   })
 }
 
@@ -724,104 +519,50 @@ test "--lead-in does nothing if the machines agree" with scenarios {
 
 test "--save gives each cause's recording the lead-in" with scenarios {
   with_input("20 right+a\n200 -\n", standard, quick_fade + late_sound, () => {
-    expect desync("--lead-in 6 --save out") == CommandResult {
-      exit_code: 1,
-      stdout: """
-        # The machines disagree in frame 13, 0:00:00 into play.
-        #
-        # First difference: cycle 0, on line 0
-        #   part    sound
-        #   byte    0x0301 sound_volume
-        #   before  0x0f in both, and every other compared byte matches
-        #   after   0x0f in A, 0x0e in B
-        #   writer  the sound hardware
-        #
-        # When the frame ends:
-        #   0x0301 sound_volume       0x0e in A, 0x0d in B
-        #   0x0303 sound_fade         0x3e in A, 0x00 in B
-        #
-        # Checked 14 frames. A checksum tree took in 11.0 of 65,536 bytes a frame, on average.
-        #
-        # Settings that differ: sound_fade_lines, sound_delay_lines
-        # Cause 1: sound_fade_lines (64 in A, 63 in B)
-        #   when    frame 13, cycle 0
-        #   byte    0x0301 sound_volume
-        #   writer  the sound hardware
-        # Harmless on this recording: sound_delay_lines
-        # Put back in B to agree: sound_fade_lines
-        #
-        # Shortened from 220 frames to 16.
-        # The same write parts the machines in frame 15, cycle 0.
-        6 -
-        8 right+a
-        2 -
+    expect desync("--lead-in 6 --save out")
+      == disagreement(
+        "dash",
+        causes: """
+          # Settings that differ: sound_fade_lines, sound_delay_lines
+          # Cause 1: sound_fade_lines (64 in A, 63 in B)
+          #   when    frame 13, cycle 0
+          #   byte    0x0301 sound_volume
+          #   writer  the sound hardware
+          # Harmless on this recording: sound_delay_lines
+          # Put back in B to agree: sound_fade_lines
+          """,
+        shortening: """
+          # Shortened from 220 frames to 16.
+          # The same write parts the machines in frame 15, cycle 0.
+          6 -
+          8 right+a
+          2 -
+          """,
+      )
 
-        """,
-    }
-
-    expect run_command("out/cause-1.rec a.timing out/cause-1.timing --effort 0") == CommandResult {
-      exit_code: 1,
-      stdout: """
-        # The machines disagree in frame 15, 0:00:00 into play.
-        #
-        # First difference: cycle 0, on line 0
-        #   part    sound
-        #   byte    0x0301 sound_volume
-        #   before  0x0f in both, and every other compared byte matches
-        #   after   0x0f in A, 0x0e in B
-        #   writer  the sound hardware
-        #
-        # When the frame ends:
-        #   0x0301 sound_volume       0x0e in A, 0x0d in B
-        #   0x0303 sound_fade         0x3e in A, 0x00 in B
-        #
-        # Checked 16 frames. A checksum tree took in 9.6 of 65,536 bytes a frame, on average.
-        #
+    expect run_command("out/cause-1.rec a.timing out/cause-1.timing --effort 0")
+      == disagreement("dash-after-lead-in", shortening: """
         # Shortened from 16 frames to 16.
         # The same write parts the machines in frame 15, cycle 0.
         # A larger --effort may shorten it further.
         6 -
         8 right+a
         2 -
-
-        """,
-    }
+        """)
   })
 }
 
 test "a cause's cycle is written as the report's is" with scenarios {
   with_input("10 -\n", "timer_rest_lines = 40\n", "timer_rest_lines = 62\n", () => {
-    expect desync("--lead-in 0 --causes") == CommandResult {
-      exit_code: 1,
-      stdout: """
-        # The machines disagree in frame 0, 0:00:00 into play.
-        #
-        # First difference: cycle 1280, on line 40
-        #   part    timer
-        #   byte    0x0200 timer_count
-        #   before  0x00 in both, and every other compared byte matches
-        #   after   0x01 in A, 0x00 in B
-        #   writer  the timer hardware
-        #
-        # When the frame ends:
-        #   0x0200 timer_count        0x18 in A, 0x02 in B
-        #
-        # Checked 1 frame. A checksum tree took in 20.0 of 65,536 bytes a frame, on average.
-        #
-        # Settings that differ: timer_rest_lines
-        # Cause 1: timer_rest_lines (40 in A, 62 in B)
-        #   when    frame 0, cycle 1280
-        #   byte    0x0200 timer_count
-        #   writer  the timer hardware
-        # Harmless on this recording: none
-        # Put back in B to agree: timer_rest_lines
-        #
-        # Shortened from 10 frames to 1.
-        # The same write parts the machines in frame 0, cycle 1280.
-        1 -
-
-        """,
-    }
+    expect desync("--lead-in 0 --causes") == disagreement("timer-rests", causes: """
+      # Settings that differ: timer_rest_lines
+      # Cause 1: timer_rest_lines (40 in A, 62 in B)
+      #   when    frame 0, cycle 1280
+      #   byte    0x0200 timer_count
+      #   writer  the timer hardware
+      # Harmless on this recording: none
+      # Put back in B to agree: timer_rest_lines
+      """)
   })
 }
 
@@ -868,32 +609,15 @@ test "the output still parts the machines if they'd agree with the lead-in" with
 
 test "shortening doesn't let a harmless setting part the machines" with scenarios {
   with_input("48 -\n1 b\n2 -\n", standard, late_pad + late_sound, () => {
-    output = """
-      # The machines disagree in frame 48, 0:00:00 into play.
-      #
-      # First difference: cycle 0, on line 0
-      #   part    pad
-      #   byte    0x0100 buttons
-      #   before  0x00 in both, and every other compared byte matches
-      #   after   0x08 in A, 0x00 in B
-      #   writer  the pad hardware
-      #
-      # When the frame ends:
-      #   0x0411 sprite_x+1         0x00 in A, 0x32 in B
-      #   0x1003 star_x+1           0x00 in A, 0x32 in B
-      #
-      # Checked 49 frames. A checksum tree took in 6.0 of 65,536 bytes a frame, on average.
-      #
+    shortening = """
       # Shortened from 51 frames to 49.
       # The same write parts the machines in frame 48, cycle 0.
       48 -
       1 b
-
       """
-    expect desync() == CommandResult { exit_code: 1, stdout: output }
+    expect desync() == disagreement("one-shake", shortening: shortening)
 
-    section = """
-      #
+    causes = """
       # Settings that differ: pad_line, sound_delay_lines
       # Cause 1: pad_line (0 in A, 9 in B)
       #   when    frame 48, cycle 0
@@ -901,107 +625,45 @@ test "shortening doesn't let a harmless setting part the machines" with scenario
       #   writer  the pad hardware
       # Harmless on this recording: sound_delay_lines
       # Put back in B to agree: pad_line
-
       """
-    expect desync("--save out") == CommandResult {
-      exit_code: 1,
-      stdout: output.replace("#\n# Shortened", section + "#\n# Shortened"),
-    }
+    expect desync("--save out") == disagreement("one-shake", causes, shortening)
   })
 }
 
 test "a lead-in is left out if a harmless setting would part the machines" with scenarios {
   with_input("1 b\n47 -\n1 b\n10 -\n", standard, late_pad + late_sound, () => {
-    expect desync("--effort 0 --lead-in 3") == CommandResult {
-      exit_code: 1,
-      stdout: """
-        # The machines disagree in frame 48, 0:00:00 into play.
-        #
-        # First difference: cycle 0, on line 0
-        #   part    pad
-        #   byte    0x0100 buttons
-        #   before  0x00 in both, and every other compared byte matches
-        #   after   0x08 in A, 0x00 in B
-        #   writer  the pad hardware
-        #
-        # When the frame ends:
-        #   0x0411 sprite_x+1         0x00 in A, 0x32 in B
-        #   0x1003 star_x+1           0x00 in A, 0x32 in B
-        #
-        # Checked 49 frames. A checksum tree took in 6.1 of 65,536 bytes a frame, on average.
-        #
-        # Shortened from 59 frames to 49.
-        # The same write parts the machines in frame 48, cycle 0.
-        # A larger --effort may shorten it further.
-        # No lead-in was added, since other settings would part the machines.
-        1 b
-        47 -
-        1 b
-
-        """,
-    }
+    expect desync("--effort 0 --lead-in 3") == disagreement("two-shakes", shortening: """
+      # Shortened from 59 frames to 49.
+      # The same write parts the machines in frame 48, cycle 0.
+      # A larger --effort may shorten it further.
+      # No lead-in was added, since other settings would part the machines.
+      1 b
+      47 -
+      1 b
+      """)
   })
 }
 
 test "--lead-in keeps the idle frames that my recording begins with" with scenarios {
   with_input("50 -\n1 b\n2 -\n", standard, late_pad, () => {
-    expect desync("--lead-in 50") == CommandResult {
-      exit_code: 1,
-      stdout: """
-        # The machines disagree in frame 51, 0:00:00 into play.
-        #
-        # First difference: cycle 0, on line 0
-        #   part    pad
-        #   byte    0x0100 buttons
-        #   before  0x08 in both, and every other compared byte matches
-        #   after   0x00 in A, 0x08 in B
-        #   writer  the pad hardware
-        #
-        # When the frame ends:
-        #   0x0411 sprite_x+1         0x32 in A, 0x3d in B
-        #   0x1003 star_x+1           0x32 in A, 0x3d in B
-        #
-        # Checked 52 frames. A checksum tree took in 6.2 of 65,536 bytes a frame, on average.
-        #
-        # Shortened from 53 frames to 52.
-        # The same write parts the machines in frame 51, cycle 0.
-        50 -
-        1 b
-        1 -
-
-        """,
-    }
+    expect desync("--lead-in 50") == disagreement("shake-ends", shortening: """
+      # Shortened from 53 frames to 52.
+      # The same write parts the machines in frame 51, cycle 0.
+      50 -
+      1 b
+      1 -
+      """)
   })
 }
 
 test "a lead-in that I didn't have still never makes the recording longer" with scenarios {
   with_input("1 -\n1 right\n", standard, late_pad, () => {
-    expect desync("--lead-in 120") == CommandResult {
-      exit_code: 1,
-      stdout: """
-        # The machines disagree in frame 1, 0:00:00 into play.
-        #
-        # First difference: cycle 0, on line 0
-        #   part    pad
-        #   byte    0x0100 buttons
-        #   before  0x00 in both, and every other compared byte matches
-        #   after   0x02 in A, 0x00 in B
-        #   writer  the pad hardware
-        #
-        # When the frame ends:
-        #   0x0000 cpu_a              0x1d in A, 0x1c in B
-        #   0x0410 sprite_x+0         0x1d in A, 0x1c in B
-        #   0x1000 paddle_x           0x1d in A, 0x1c in B
-        #
-        # Checked 2 frames. A checksum tree took in 18.8 of 65,536 bytes a frame, on average.
-        #
-        # Shortened from 2 frames to 2.
-        # The same write parts the machines in frame 1, cycle 0.
-        # No lead-in was added, since the recording would be longer than the original.
-        1 -
-        1 right
-
-        """,
-    }
+    expect desync("--lead-in 120") == disagreement("one-press", shortening: """
+      # Shortened from 2 frames to 2.
+      # The same write parts the machines in frame 1, cycle 0.
+      # No lead-in was added, since the recording would be longer than the original.
+      1 -
+      1 right
+      """)
   })
 }
