@@ -37,6 +37,14 @@ test "a comment doesn't swallow lines that end with CR alone" with scenarios {
     expect run_command("cr.rec a.timing b.timing") == trouble("cr.rec:1: {problem}")
     write_file("cr.timing", "# The pad is late.\rpad_line = 9\r")
     expect run_command("play.rec a.timing cr.timing") == trouble("cr.timing:1: {problem}")
+    write_file("play.rec", "5 -\n# An old editor.\r3 left\n")
+    expect desync() == trouble("play.rec:2: {problem}")
+  })
+}
+
+test "refuses a setting that's given twice, even with the same value" with scenarios {
+  with_input("5 -\n", standard, "pad_line = 9\n\npad_line = 9\n", () => {
+    expect desync() == trouble("b.timing:3: pad_line is set twice")
   })
 }
 

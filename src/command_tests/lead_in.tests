@@ -38,6 +38,16 @@ test "--lead-in keeps the idle frames that my recording begins with" with scenar
   })
 }
 
+test "if the machines part within a lead-in that's kept, nothing follows it" with scenarios {
+  with_input("200 -\n", standard, quick_fade, () => {
+    expect desync("--lead-in 120") == disagreement("idle-chime", shortening: """
+      # Shortened from 200 frames to 120.
+      # The same write parts the machines in frame 47, cycle 0.
+      120 -
+      """)
+  })
+}
+
 test "--lead-in leaves a recording that has enough idle frames" with scenarios {
   with_input("20 right+a\n200 -\n", standard, quick_fade, () => {
     expect desync("--lead-in 3") == disagreement("dash", shortening: """
@@ -90,19 +100,30 @@ test "a lead-in that I didn't have still never makes the recording longer" with 
   })
 }
 
+test "a lead-in is left out if another write would part the machines first" with scenarios {
+  with_input("3 -\n200 left\n", standard, late_pad + quick_fade, () => {
+    expect desync("--lead-in 120") == disagreement("held-press", shortening: """
+      # Shortened from 203 frames to 2.
+      # The same write parts the machines in frame 1, cycle 0.
+      # No lead-in was added, since another write would part the machines first.
+      1 -
+      1 left
+      """)
+  })
+}
+
 test "the output still parts the machines if they'd agree with the lead-in" with scenarios {
   with_input("20 right+a\n200 -\n", standard, quick_fade, () => {
-    output = desync("--lead-in 20").stdout
-    expect output.ends_with("""
+    result = desync("--lead-in 20")
+    expect result == disagreement("dash", shortening: """
       # Shortened from 220 frames to 14.
       # The same write parts the machines in frame 13, cycle 0.
       # No lead-in was added, since the machines would agree.
       4 -
       8 right+a
       2 -
-
       """)
-    write_file("short.rec", output)
+    write_file("short.rec", result.stdout)
     expect run_command("short.rec a.timing b.timing").exit_code == 1
   })
 }

@@ -37,7 +37,8 @@ test "reports a device's write" with scenarios {
 }
 
 test "reports a difference that heals, and then the one that lasts" with scenarios {
-  with_input(shake_play, standard, late_sound, () => { expect desync() == disagreement("shake") })
+  (recording, name) = each((shake_play, "shake"), ("50 -\n9 b\n", "held-shake"))
+  with_input(recording, standard, late_sound, () => { expect desync() == disagreement(name) })
 }
 
 test "--cosmetic leaves more bytes out" with scenarios {
@@ -47,6 +48,21 @@ test "--cosmetic leaves more bytes out" with scenarios {
 
     write_file("b.timing", late_pad)
     expect desync("--cosmetic 0-0xfff --cosmetic ram").exit_code == 0
+  })
+}
+
+test "reads files as other editors write them, and cosmetic bytes by their addresses"
+    with scenarios {
+  recording = "\u{feff}# From the console.\r\n40 -\r\n0 b\r\n 5\ta+left # a dash\r\n\r\n75 -"
+  with_input(recording, standard, "# A port.\r\n sound_fade_lines=63 # early\r\n", () => {
+    expect desync("--cosmetic 0x300-0x303 --cosmetic 4106") == CommandResult {
+      stdout: """
+        # The machines agree after every frame: 120 frames, 0:00:02 of play.
+        #
+        # Checked 120 frames. A checksum tree took in 4.6 of 65,536 bytes a frame, on average.
+
+        """,
+    }
   })
 }
 
@@ -72,6 +88,9 @@ test "each difference has its own part and writer, and each machine its instruct
       #   writer  the sound hardware
       #
       """)
+
+    write_file("play.rec", "60 -\n")
+    expect desync("--cosmetic processor --effort 0") == disagreement("score-heals")
   })
 }
 
