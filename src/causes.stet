@@ -8,7 +8,7 @@ part proofs/causes
 import parallel
 import ./recording { Recording }
 import ./search { Desync, machines_agree, machines_part, search }
-import ./stepping { Setup }
+import ./setup { Setup }
 import ./timing { Setting, Settings }
 
 pub data Diagnosis {

@@ -9,12 +9,12 @@ import cpu/simd512
 import ./layout { Address }
 import ./pair { Pair }
 import ./recording { Buttons, Cursor, Recording }
+import ./setup { Setup }
 import ./state {
   Cell, Course, State, are_in_step, block_frames, faded_is_glided, fades_to_its_word,
   gliding_is_playing, played, plays_a_frame, playing_glides, silence_lasts, timer_counts_on,
   timer_model,
 }
-import ./stepping { Setup }
 import ./timing { Timing, lines_per_frame }
 import ./word_tree { History, WordTree, calm_sum, checksum, lanes, sums_what_it_covers }
 

@@ -8,8 +8,8 @@ import ./machine { Machine }
 import ./memory { Memory }
 import ./recording { Recording }
 import ./rules { after_frames }
+import ./setup { Setup }
 import ./state { State, one_frame_restores_the_rest, played }
-import ./stepping { Setup }
 import ./timing { cycles_per_frame }
 
 // The memories are as they were after the last frame that raised no alarm.

@@ -11,7 +11,7 @@ import ./lines { BadLine }
 import ./recording { Parser, Recording }
 import ./report
 import ./saving
-import ./stepping { Setup }
+import ./setup { Setup }
 import ./timing { Timing }
 
 // No file that the user had is ever changed. The program only adds folders and new files, and only

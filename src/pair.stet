@@ -2,8 +2,9 @@
 // and skipping the frames in which they can't part.
 import ./memory { Memory }
 import ./recording { Buttons, Cursor, Recording }
+import ./setup { Setup }
 import ./state { Course, State, are_in_step, played, reachable_size, skim }
-import ./stepping { Setup, Split, first_and_lasting }
+import ./stepping { Split, first_and_lasting }
 import ./timing { Timing }
 
 // Two machines that match after some frames of play. A new one is at power-on.

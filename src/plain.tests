@@ -6,7 +6,7 @@ import ./layout { Span }
 import ./machine { Writer }
 import ./program { Program }
 import ./recording { Recording, Run }
-import ./stepping { Setup }
+import ./setup { Setup }
 import ./timing { Setting, Timing }
 
 pub data PlainMachine { program: Program, timing: Timing, bytes: List<u8> }

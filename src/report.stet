@@ -5,8 +5,9 @@ import ./layout { Address, memory_size, part_at }
 import ./program { Program }
 import ./recording { Recording, frames_per_second }
 import ./search { Desync, Outcome, search }
+import ./setup { Setup }
 import ./shorten { Obstacle, Shortened, shorten }
-import ./stepping { Setup, Split }
+import ./stepping { Split }
 import ./timing { Settings, cycles_per_line }
 
 // Searches a recording and shortens it, and writes all that the command prints. `causes` goes

@@ -2,7 +2,7 @@ import ./causes { diagnose }
 import ./game { game }
 import ./recording { Recording }
 import ./search { search }
-import ./stepping { Setup }
+import ./setup { Setup }
 import ./timing { Timing }
 
 test play_time {

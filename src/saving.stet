@@ -3,7 +3,7 @@ import io
 import ./causes { Diagnosis }
 import ./recording { Recording }
 import ./report
-import ./stepping { Setup }
+import ./setup { Setup }
 
 pub fn check_is_free(folder: Path) {
   if io.exists(folder) { fail io.error(folder, :exists) }

@@ -10,8 +10,9 @@ import ./machine { Machine }
 import ./memory { Memory }
 import ./recording { Buttons, Cursor, Recording }
 import ./rules { after_cycles, after_frames }
+import ./setup { Setup }
 import ./state { masks_compare_bytes, states_stand_for_memories, translating_is_running }
-import ./stepping { Frame, Setup, Split, first_and_lasting }
+import ./stepping { Frame, Split, first_and_lasting }
 import ./timing { cycles_per_frame }
 
 pub data Desync {

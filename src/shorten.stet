@@ -3,7 +3,8 @@
 import parallel
 import ./recording { Cursor, Recording, Run }
 import ./search { Desync, machines_agree, machines_part, search }
-import ./stepping { Setup, Split }
+import ./setup { Setup }
+import ./stepping { Split }
 import ./timing { Settings }
 import ./trial { Opening, Parting, find_parting, find_parting_in_excerpt }
 

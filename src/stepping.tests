@@ -1,4 +1,6 @@
+import ./layout { Span }
 import ./program { assemble }
+import ./timing { Timing }
 
 // Steps the first frame of a program, with standard timing in A.
 fn splits_of(source: Str, timing: Str, buttons: Buttons = 0) -> List<Split> {

@@ -3,7 +3,8 @@
 import ./pair { Pair }
 import ./recording { Buttons, Cursor, Recording }
 import ./search { search }
-import ./stepping { Setup, Split }
+import ./setup { Setup }
+import ./stepping { Split }
 
 // The first frame that the machines end differently.
 pub type Parting { pub readonly frame: Size, clue: Clue }
