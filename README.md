@@ -107,7 +107,7 @@ included, is 64 KB of memory, which src/layout.stet maps. The screen, the sound'
 game's `meter` are cosmetic.
 
 The game is translated by hand, along with the devices, to run on just the 45 bytes that it depends
-on (src/state.stet and its parts). That leaves out the screen, the meter and most of the samples,
+on (src/translation). That leaves out the screen, the meter and most of the samples,
 which are cosmetic and never read. An interpreter runs the real instructions, a cycle at a time.
 
 - **Checking.** Each machine has a checksum tree, which takes in the words that change, and the two
@@ -121,7 +121,7 @@ which are cosmetic and never read. An interpreter runs the real instructions, a 
 - **If you edit the game,** the interpreter does all of the work, with a tree over all 64 KB.
   If the roots are the same, it also compares the bytes that the frame changed. It's hundreds of
   times slower, so a test fails until the translation follows the edit. The proofs in
-  src/proofs/game have to follow it too.
+  src/translation/proofs/game have to follow it too.
 
 ## How sure it is
 The proofs speak of two machines that run every cycle from power-on, by the rules in src/rules.stet.

@@ -1,5 +1,5 @@
-// The built-in game, which is assembled when this program is built. It's run by hand-made
-// translations, in state.stet and its parts, which have to follow any edit for it to stay fast.
+// The built-in game, which is assembled when this program is built. It's run by the hand-made
+// translation in translation/, which has to follow any edit for it to stay fast.
 import ./program { Program, assemble }
 
 const source: Str = embed "game.asm"

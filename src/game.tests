@@ -1,6 +1,6 @@
 import random
-import ./machine { Machine }
-import ./memory { Memory }
+import ./interpreter/machine { Machine }
+import ./interpreter/memory { Memory }
 import ./plain { PlainMachine, random_play, random_timing }
 import ./timing { Timing, cycles_per_frame }
 

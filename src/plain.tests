@@ -2,8 +2,8 @@
 // time, keeps nothing outside its bytes, and has its addresses written out.
 import random
 import ./game { game }
+import ./interpreter/machine { Writer }
 import ./layout { Span }
-import ./machine { Writer }
 import ./program { Program }
 import ./recording { Recording, Run }
 import ./setup { Setup }

@@ -1,13 +1,13 @@
 // Puts a search's outcome into words. Every line is a comment in a recording's format, so that a
 // report with a recording below it can be given to the command again.
 import ./causes { Cause, Diagnosis }
+import ./interpreter/stepping { Split }
 import ./layout { Address, memory_size, part_at }
 import ./program { Program }
 import ./recording { Recording, frames_per_second }
 import ./search { Desync, Outcome, search }
 import ./setup { Setup }
 import ./shorten { Obstacle, Shortened, shorten }
-import ./stepping { Split }
 import ./timing { Settings, cycles_per_line }
 
 // Searches a recording and shortens it, and writes all that the command prints. `causes` goes

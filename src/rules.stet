@@ -2,8 +2,8 @@
 // and the claims about which cycle is first are in its terms.
 part proofs/rules
 
+import ./interpreter/machine { Machine, Writer }
 import ./layout { Part, Register, memory_size }
-import ./machine { Machine, Writer }
 import ./program { Instruction }
 import ./recording { Buttons, Recording }
 import ./timing { Timing, blank_lines, cycles_per_frame, cycles_per_line, lines_per_frame }

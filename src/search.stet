@@ -1,19 +1,21 @@
 // Plays a recording on two machines, and finds the first frame that they end differently.
 part proofs/search
 
-import ./checking { Alarm, Checked, check, sums_agree }
-import ./checkpoint { whole_memories }
-import ./checksums { Tree, cosmetic_bytes_raise_no_alarm }
 import ./cosmetic { Cosmetic }
+import ./interpreter/checksums { Tree, cosmetic_bytes_raise_no_alarm }
+import ./interpreter/machine { Machine }
+import ./interpreter/memory { Memory }
+import ./interpreter/stepping { Frame, Split, first_and_lasting }
 import ./layout { Address, memory_size }
-import ./machine { Machine }
-import ./memory { Memory }
 import ./recording { Buttons, Cursor, Recording }
 import ./rules { after_cycles, after_frames }
 import ./setup { Setup }
-import ./state { masks_compare_bytes, states_stand_for_memories, translating_is_running }
-import ./stepping { Frame, Split, first_and_lasting }
 import ./timing { cycles_per_frame }
+import ./translation/checking { Alarm, Checked, check, sums_agree }
+import ./translation/checkpoint { whole_memories }
+import ./translation/state {
+  masks_compare_bytes, states_stand_for_memories, translating_is_running,
+}
 
 pub data Desync {
   frame: Size,

@@ -3,14 +3,14 @@ import sim
 import tasks
 import ./game { game }
 import ./layout { Span }
-import ./pair { Pair }
 import ./plain {
   PlainDesync, PlainSplit, close_timings, plain_search, random_marks, random_play, random_program,
   random_session, random_setup, random_timing,
 }
 import ./program { Program, assemble }
-import ./state { Cell }
 import ./timing { Timing }
+import ./translation/pair { Pair }
+import ./translation/state { Cell }
 
 fn plain_split(split: Split) -> PlainSplit {
   found = split.difference

@@ -1,11 +1,11 @@
 // What both engines compare: one program at two timings, leaving out the cosmetic memory.
 import ./cosmetic { Cosmetic }
 import ./game { game }
+import ./interpreter/machine { Machine }
 import ./layout { Address, Span, memory_size }
-import ./machine { Machine }
 import ./program { Program }
-import ./state { State, hides_the_rest, is_translated }
 import ./timing { Settings, Timing }
+import ./translation/state { State, hides_the_rest, is_translated }
 
 // The two machines to compare.
 pub type Setup {

@@ -1,10 +1,10 @@
 // Shortens a recording by trial and error, keeping each edit after which the same write still parts
 // the machines, and the settings that were harmless still are. Frames count from power-on.
 import parallel
+import ./interpreter/stepping { Split }
 import ./recording { Cursor, Recording, Run }
 import ./search { Desync, machines_agree, machines_part, search }
 import ./setup { Setup }
-import ./stepping { Split }
 import ./timing { Settings }
 import ./trial { Opening, Parting, find_parting, find_parting_in_excerpt }
 

@@ -1,6 +1,6 @@
 import random
 import ./game { game }
-import ./machine { Writer }
+import ./interpreter/machine { Writer }
 import ./plain {
   close_timings, plain_search, random_play, random_session, random_setup, random_timing,
 }

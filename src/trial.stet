@@ -1,10 +1,10 @@
 // Finds out only what the shortener needs to know of a recording: whether the machines part, in
 // which frame, and by which write. Frames count from power-on.
-import ./pair { Pair }
+import ./interpreter/stepping { Split }
 import ./recording { Buttons, Cursor, Recording }
 import ./search { search }
 import ./setup { Setup }
-import ./stepping { Split }
+import ./translation/pair { Pair }
 
 // The first frame that the machines end differently.
 pub type Parting { pub readonly frame: Size, clue: Clue }
