@@ -2,12 +2,14 @@ import random
 import sim
 import tasks
 import ./game { game }
+import ./interpreter/replay { Replay }
 import ./layout { Span }
 import ./plain {
   PlainDesync, PlainSplit, close_timings, plain_search, random_marks, random_play, random_program,
   random_session, random_setup, random_timing,
 }
 import ./program { Program, assemble }
+import ./recording { Cursor }
 import ./timing { Timing }
 import ./translation/pair { Pair }
 import ./translation/state { Cell }
@@ -172,12 +174,7 @@ test "a frame whose different bytes have the same checksum is found, even if the
   setup = against_standard("pad_line = 9", program: colliding_program())
 
   // The late pad hides the button from B for one frame.
-  var a = Replica(), b = Replica()
-  for buttons in [u8(0), 4] {
-    a.run_frame(setup.a, setup.cosmetic, buttons)
-    b.run_frame(setup.b, setup.cosmetic, buttons)
-  }
-
+  Replay { a, b, frames: _, alarm: _ } = replay(setup, Recording.parse("1 -\n1 a"))
   expect a.tree.root == b.tree.root and a.memory.bytes != b.memory.bytes
 
   recording = Recording.parse(each("1 -\n1 a", "1 -\n2 a"))
