@@ -6,17 +6,19 @@ import ../recording { Buttons, Cursor, Recording }
 import ../rules { after_cycles, after_frames }
 import ../setup { Setup }
 import ../timing { cycles_per_frame }
-import ./checksums { Tree, cosmetic_bytes_raise_no_alarm }
+import ./checksum_tree { InterpreterTree, cosmetic_bytes_raise_no_alarm }
 import ./machine { Machine }
 import ./memory { Memory }
 
 // One machine's state in the interpreter. Between frames, its checkpoint is the start of the frame
 // that has just run.
-pub data Replica { memory: Memory, tree: Tree }
+pub data InterpreterReplica { memory: Memory, tree: InterpreterTree }
 
-fn Replica.new() -> Replica { Replica { memory: Memory(), tree: Tree() } }
+fn InterpreterReplica.new() -> InterpreterReplica {
+  InterpreterReplica { memory: Memory(), tree: InterpreterTree() }
+}
 
-fn Replica.run_frame(edit self, machine: Machine, cosmetic: Cosmetic, buttons: Buttons) {
+fn InterpreterReplica.run_frame(edit self, machine: Machine, cosmetic: Cosmetic, buttons: Buttons) {
   claim @memory.checkpoint == (old @memory).bytes
   claim @memory.bytes == after_cycles(machine, (old @memory).bytes, buttons, cycles_per_frame)
   claim if (old self).is_summed(cosmetic) { @is_summed(cosmetic) }
@@ -26,18 +28,18 @@ fn Replica.run_frame(edit self, machine: Machine, cosmetic: Cosmetic, buttons: B
   @tree.catch_up(@memory, cosmetic)
 }
 
-spec fn Replica.is_summed(self, cosmetic: Cosmetic) -> Bool {
+spec fn InterpreterReplica.is_summed(self, cosmetic: Cosmetic) -> Bool {
   @tree.covers(@memory.bytes, cosmetic)
 }
 
-spec fn Replica.matches(self, other: Replica, cosmetic: Cosmetic) -> Bool {
+spec fn InterpreterReplica.matches(self, other: InterpreterReplica, cosmetic: Cosmetic) -> Bool {
   cosmetic.match_below(@memory.bytes, other.memory.bytes, memory_size)
 }
 
 // Two machines that have played from power-on, until an alarm or the end of the recording.
 pub data Replay {
-  a: Replica,
-  b: Replica,
+  a: InterpreterReplica,
+  b: InterpreterReplica,
   frames: Size,
   // The buttons of the frame that raised the alarm, if one did.
   alarm: Buttons?,
@@ -60,8 +62,8 @@ pub spec fn Replay.is_played(self, setup: Setup, recording: Recording) -> Bool {
 }
 
 spec fn have_played(
-  a: Replica,
-  b: Replica,
+  a: InterpreterReplica,
+  b: InterpreterReplica,
   setup: Setup,
   recording: Recording,
   frames: Int,
@@ -84,7 +86,7 @@ pub fn replay(setup: Setup, recording: Recording) -> Replay {
   claim if result.alarm is not none { not result.a.matches(result.b, setup.cosmetic) }
   claim bytes_agree_until(setup, recording, result.frames_agreed())
 
-  var a = Replica(), b = Replica(), frames: Size = 0, cursor = Cursor()
+  var a = InterpreterReplica(), b = InterpreterReplica(), frames: Size = 0, cursor = Cursor()
   while cursor.frame < recording.frames {
     invariant cursor.frame == frames and recording.has_cursor(cursor)
 
@@ -106,7 +108,7 @@ pub fn replay(setup: Setup, recording: Recording) -> Replay {
 }
 
 // Whether the frame that has just run parted two machines that matched before it.
-fn differ(a: Replica, b: Replica, cosmetic: Cosmetic) -> Bool {
+fn differ(a: InterpreterReplica, b: InterpreterReplica, cosmetic: Cosmetic) -> Bool {
   proved require a.is_summed(cosmetic) and b.is_summed(cosmetic)
   proved require cosmetic.match_below(a.memory.checkpoint, b.memory.checkpoint, memory_size)
   claim result == not a.matches(b, cosmetic)

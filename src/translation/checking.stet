@@ -10,13 +10,13 @@ import ../layout { Address }
 import ../recording { Buttons, Cursor, Recording }
 import ../setup { Setup }
 import ../timing { Timing, lines_per_frame }
+import ./checksum_tree { History, TranslationTree, calm_sum, checksum, lanes, sums_what_it_covers }
 import ./pair { Pair }
 import ./state {
   Cell, Course, State, are_in_step, block_frames, faded_is_glided, fades_to_its_word,
   gliding_is_playing, played, plays_a_frame, playing_glides, silence_lasts, timer_counts_on,
   timer_model,
 }
-import ./word_tree { History, WordTree, calm_sum, checksum, lanes, sums_what_it_covers }
 
 // Two machines that have played until an alarm or the end of the recording.
 pub data Checked {
@@ -169,10 +169,15 @@ fn Scout.next_leg(edit self, setup: Setup, recording: Recording, frames: Size) -
 }
 
 // One machine, and its place in the recording.
-type Replica { state: State, tree: WordTree, cursor: Cursor, previous: State? = none }
+type TranslationReplica {
+  state: State,
+  tree: TranslationTree,
+  cursor: Cursor,
+  previous: State? = none,
+}
 
 // The machine has played the recording up to its cursor, and its tree sums the bytes that it has.
-spec fn Replica.is_played(self, timing: Timing, recording: Recording) -> Bool {
+spec fn TranslationReplica.is_played(self, timing: Timing, recording: Recording) -> Bool {
   @cursor.frame <= recording.frames
     and recording.has_cursor(@cursor)
     and @state == played(timing, recording, @cursor.frame)
@@ -192,8 +197,18 @@ fn check_leg(setup: Setup, recording: Recording, leg: Leg) -> Checked {
 
   spec is_sound = setup.is_translated and leg.from.is_at(leg.start, setup, recording)
   Leg { from, start, end } = leg
-  var a = Replica { state: from.a, tree: WordTree(from.a, setup.compared), cursor: start }
-  var b = Replica { state: from.b, tree: WordTree(from.b, setup.compared), cursor: start }
+  var a = TranslationReplica {
+    state: from.a,
+    tree: TranslationTree(from.a, setup.compared),
+    cursor: start,
+  }
+
+  var b = TranslationReplica {
+    state: from.b,
+    tree: TranslationTree(from.b, setup.compared),
+    cursor: start,
+  }
+
   var course = Course(), in_a = History(), in_b = History()
   while a.cursor.frame < end {
     invariant if is_sound {
@@ -237,7 +252,7 @@ fn check_leg(setup: Setup, recording: Recording, leg: Leg) -> Checked {
   checked_so_far(a, b)
 }
 
-fn checked_so_far(a: Replica, b: Replica) -> Checked {
+fn checked_so_far(a: TranslationReplica, b: TranslationReplica) -> Checked {
   Checked {
     pair: Pair { a: a.state, b: b.state, frames: a.cursor.frame },
     previous: previous_pair(a, b),
@@ -247,12 +262,12 @@ fn checked_so_far(a: Replica, b: Replica) -> Checked {
   }
 }
 
-fn previous_pair(a: Replica, b: Replica) -> Pair? {
+fn previous_pair(a: TranslationReplica, b: TranslationReplica) -> Pair? {
   Pair { a: try a.previous, b: try b.previous, frames: a.cursor.frame - 1 }
 }
 
 // Plays the next block before `end`, and leaves the tree's root after each frame in `history`.
-simd fn Replica.play_block(
+simd fn TranslationReplica.play_block(
   edit self,
   timing: Timing,
   recording: Recording,
@@ -376,7 +391,7 @@ inline fn note_paddle_words(edit history: History, state: State, timing: Timing,
 // Notes the stars' word and the calm sum for the quiet frames from `start`.
 inline fn note_quiet_frames(
   edit history: History,
-  edit tree: WordTree,
+  edit tree: TranslationTree,
   state: State,
   timing: Timing,
   start: Int,
@@ -420,7 +435,7 @@ inline fn note_quiet_frames(
 // The sound's is the only calm word that changes in quiet frames. Returns how many it changes in.
 inline fn sum_sound(
   edit history: History,
-  edit tree: WordTree,
+  edit tree: TranslationTree,
   state: State,
   timing: Timing,
   start: Int,

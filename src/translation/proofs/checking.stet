@@ -77,7 +77,13 @@ spec fn has_notes(
   }
 }
 
-proof fn stays_silent(tree: WordTree, state: State, timing: Timing, heard: Int, frames: Int) {
+proof fn stays_silent(
+  tree: TranslationTree,
+  state: State,
+  timing: Timing,
+  heard: Int,
+  frames: Int,
+) {
   require tree.covers_calm(state.faded(timing, heard))
   require heard == frames or state.note(timing).lines <= heard * lines_per_frame
   claim every frame in heard..frames {
@@ -189,8 +195,8 @@ proof fn notes_add_up(
 
 // Both machines have played from the frame `start` to the same frame, with no alarm.
 spec fn agree_so_far(
-  a: Replica,
-  b: Replica,
+  a: TranslationReplica,
+  b: TranslationReplica,
   setup: Setup,
   recording: Recording,
   start: Int,

@@ -8,9 +8,9 @@ type Frame = List<(Spot, u8)>
 
 fn marks() -> Cosmetic { Cosmetic([Span { first: 5000, last: 5000 }]) }
 
-fn tree_after(frames: [Frame], edit memory: Memory) -> Tree {
+fn tree_after(frames: [Frame], edit memory: Memory) -> InterpreterTree {
   cosmetic = marks()
-  var tree = Tree()
+  var tree = InterpreterTree()
   for frame in frames {
     for (spot, value) in frame { memory.write(spots[spot], value) }
     tree.catch_up(memory, cosmetic)

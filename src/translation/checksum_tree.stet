@@ -1,4 +1,4 @@
-// A checksum tree over a State's bytes that aren't cosmetic.
+// The translation's checksum tree, over a State's bytes that aren't cosmetic.
 //
 // Each leaf is a hash of one word, and each node above is the sum of those below it. Two words
 // never have the same hash, so one differing word always shows. Several can cancel out, which the
@@ -7,7 +7,7 @@
 // The root has two branches. The *calm* one takes in a word when it changes, which is seldom. The
 // *busy* one is over the first two words, which have the timer and the clock and so change in every
 // frame. Their values are noted in a History, and taken in a block of frames at a time, by vectors.
-part proofs/word_tree
+part proofs/checksum_tree
 
 import ../layout { Address }
 import ./state { BlockFrame, Cell, State, Word, block_frames, most_quiet_frames, word_count }
@@ -16,7 +16,7 @@ const busy_words = 2
 
 type CalmWord = Int where busy_words <= it < word_count
 
-pub type WordTree {
+pub type TranslationTree {
   // All ones in each byte that isn't cosmetic.
   pub readonly compared: State,
   // The bytes that the sums are of. Cosmetic ones stay 0.
@@ -64,13 +64,13 @@ pub proof fn one_differing_word_shows(ours: State, theirs: State, word: Word) {
 }
 
 // The calm branch sums this state's bytes, apart from the cosmetic ones.
-pub spec fn WordTree.covers_calm(self, state: State) -> Bool {
+pub spec fn TranslationTree.covers_calm(self, state: State) -> Bool {
   every word in busy_words..word_count {
     @summed.words[word] == state.words[word] & @compared.words[word]
   }
 }
 
-pub proof fn sums_what_it_covers(tree: WordTree, state: State) {
+pub proof fn sums_what_it_covers(tree: TranslationTree, state: State) {
   require tree.covers_calm(state)
   claim calm_sum(tree.summed) == calm_sum(state.masked(tree.compared))
 
@@ -79,10 +79,10 @@ pub proof fn sums_what_it_covers(tree: WordTree, state: State) {
   }
 }
 
-pub fn WordTree.new(state: State, compared: State) -> WordTree {
+pub fn TranslationTree.new(state: State, compared: State) -> TranslationTree {
   claim result.compared == compared and result.summed == state.masked(compared)
 
-  var tree = WordTree { compared }
+  var tree = TranslationTree { compared }
   tree.set_busy(state.words[0], state.words[1])
   tree.catch_up_calm(state)
   tree.updates = 0
@@ -102,7 +102,7 @@ const keys: [u64; word_count] = [
 inline fn hash(word: Word, bytes: u64) -> u64 { (bytes *% keys[word]).swap_bytes() *% keys[word] }
 
 // Takes in the calm words that have changed.
-pub inline fn WordTree.catch_up_calm(edit self, state: State) {
+pub inline fn TranslationTree.catch_up_calm(edit self, state: State) {
   claim @compared == old @compared and @covers_calm(state)
   claim every word in 0..busy_words { @summed.words[word] == (old @summed).words[word] }
 
@@ -112,7 +112,7 @@ pub inline fn WordTree.catch_up_calm(edit self, state: State) {
   @catch_up(5, state)
 }
 
-inline fn WordTree.catch_up(edit self, word: CalmWord, state: State) {
+inline fn TranslationTree.catch_up(edit self, word: CalmWord, state: State) {
   claim @compared == old @compared
   claim every other in 0..word_count {
     @summed.words[other]
@@ -128,7 +128,7 @@ inline fn WordTree.catch_up(edit self, word: CalmWord, state: State) {
   }
 }
 
-pub inline fn WordTree.set_calm(edit self, word: CalmWord, value: u64) {
+pub inline fn TranslationTree.set_calm(edit self, word: CalmWord, value: u64) {
   claim @compared == old @compared
   claim every other in 0..word_count {
     @summed.words[other]
@@ -144,7 +144,7 @@ pub inline fn WordTree.set_calm(edit self, word: CalmWord, value: u64) {
   @leaves[word] = leaf
 }
 
-inline fn WordTree.set_busy(edit self, first: u64, second: u64) {
+inline fn TranslationTree.set_busy(edit self, first: u64, second: u64) {
   claim @compared == old @compared
   claim @summed.words[0] == first & @compared.words[0]
     and @summed.words[1] == second & @compared.words[1]
@@ -193,7 +193,7 @@ pub spec fn History.has_noted(self, frame: Int, state: State, compared: State) -
     and @roots[frame] == calm_sum(state.masked(compared))
 }
 
-pub inline fn History.note(edit self, frame: Int, state: State, tree: WordTree) {
+pub inline fn History.note(edit self, frame: Int, state: State, tree: TranslationTree) {
   claim if frame < block_frames and tree.covers_calm(state) {
     @has_noted(frame, state, tree.compared)
   }
@@ -222,7 +222,7 @@ pub inline fn History.note_busy(edit self, word: Int, frame: Int, value: u64) {
   @busy[word].store_le64(8 * (lanes + frame), value)
 }
 
-pub inline fn History.note_calm(edit self, frame: Int, tree: WordTree) {
+pub inline fn History.note_calm(edit self, frame: Int, tree: TranslationTree) {
   claim every at in 0..block_frames {
     @roots[at] == if at == frame { calm_sum(tree.summed) } else { (old @roots)[at] }
   }
@@ -241,7 +241,7 @@ inline fn History.busy_word(self, word: Int, frame: Int) -> u64 {
 }
 
 // Takes in the busy words of each frame that was noted, and finishes its root.
-pub inline fn WordTree.catch_up_busy(edit self, edit history: History, frames: BlockFrame) {
+pub inline fn TranslationTree.catch_up_busy(edit self, edit history: History, frames: BlockFrame) {
   spec noted = old history
   claim @compared == old @compared
   claim every frame in 0..frames { history.roots[frame] == noted.root(frame, @compared) }
@@ -332,7 +332,7 @@ pub fn History.first_differing_root(self, other: History, frames: BlockFrame) ->
 }
 
 // Lists each byte that differs, with both of its values, going down only where the sums do.
-pub fn WordTree.differences(self, other: WordTree) -> List<(Address, u8, u8)> {
+pub fn TranslationTree.differences(self, other: TranslationTree) -> List<(Address, u8, u8)> {
   var differing = State {}
   for word in 0..word_count {
     branch_differs = if word < busy_words { @busy != other.busy } else { @calm != other.calm }

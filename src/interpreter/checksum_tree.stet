@@ -1,4 +1,4 @@
-// A checksum tree over the bytes that aren't cosmetic.
+// The interpreter's checksum tree, over all of a Memory's bytes that aren't cosmetic.
 //
 // Each node is the sum of byte * key(address) over the addresses below it. So when a byte changes,
 // the same amount is added to each of the four nodes above it, and no other byte is read. Keys have
@@ -12,7 +12,7 @@ const fan_out = 16
 
 type Key = Int where 1 <= it <= 1 << 39
 
-pub type Tree {
+pub type InterpreterTree {
   // The bytes that the sums are of. Cosmetic ones stay 0.
   pub readonly summed: List<u8>,
   leaves: List<Int>,  // 16 bytes each
@@ -43,10 +43,10 @@ fn key(address: Address) -> Key {
 }
 
 // The tree of a memory that's all zeros.
-pub fn Tree.new() -> Tree {
+pub fn InterpreterTree.new() -> InterpreterTree {
   summed = List.filled(memory_size, u8(0))
   proof zeros_sum_to_zero(summed, memory_size)
-  Tree {
+  InterpreterTree {
     summed,
     leaves: List.filled(4096, 0),
     pages: List.filled(256, 0),
@@ -57,14 +57,14 @@ pub fn Tree.new() -> Tree {
 }
 
 // The tree sums these bytes, apart from the cosmetic ones.
-pub spec fn Tree.covers(self, bytes: [u8], cosmetic: Cosmetic) -> Bool {
+pub spec fn InterpreterTree.covers(self, bytes: [u8], cosmetic: Cosmetic) -> Bool {
   bytes.size == memory_size and every at in 0..memory_size {
     @summed[at] == if cosmetic.has(Address(at)) { 0 } else { bytes[at] }
   }
 }
 
 // Takes in what has changed since the memory's checkpoint. Call it before each save.
-pub fn Tree.catch_up(edit self, memory: Memory, cosmetic: Cosmetic) {
+pub fn InterpreterTree.catch_up(edit self, memory: Memory, cosmetic: Cosmetic) {
   claim if (old self).covers(memory.checkpoint, cosmetic) { @covers(memory.bytes, cosmetic) }
 
   // It doesn't look for changes, so one that the memory hasn't listed isn't taken in.
@@ -85,7 +85,7 @@ pub fn Tree.catch_up(edit self, memory: Memory, cosmetic: Cosmetic) {
   }
 }
 
-inline fn Tree.set(edit self, address: Address, value: u8) {
+inline fn InterpreterTree.set(edit self, address: Address, value: u8) {
   claim every at in 0..memory_size {
     @summed[at] == if at == address { value } else { (old @summed)[at] }
   }
@@ -103,7 +103,7 @@ inline fn Tree.set(edit self, address: Address, value: u8) {
 }
 
 // Lists the addresses at which two trees' bytes differ, going down only where their sums do.
-pub fn Tree.differences(self, other: Tree) -> List<Address> {
+pub fn InterpreterTree.differences(self, other: InterpreterTree) -> List<Address> {
   var nodes: List<Int> = [0]
   nodes = differing_children(nodes, @banks, other.banks)
   nodes = differing_children(nodes, @pages, other.pages)
@@ -124,8 +124,8 @@ fn differing_children<T: Equal>(parents: [Int], ours: [T], theirs: [T]) -> List<
 
 // Memories that differ only in cosmetic bytes have the same root.
 pub proof fn cosmetic_bytes_raise_no_alarm(
-  ours: Tree,
-  theirs: Tree,
+  ours: InterpreterTree,
+  theirs: InterpreterTree,
   a: [u8],
   b: [u8],
   cosmetic: Cosmetic,

@@ -7,8 +7,8 @@ fn all_but_the_seed() -> State {
 }
 
 // Takes in blocks of three frames.
-fn tree_after(frames: [Frame], edit state: State) -> WordTree {
-  var tree = WordTree(state, all_but_the_seed()), history = History()
+fn tree_after(frames: [Frame], edit state: State) -> TranslationTree {
+  var tree = TranslationTree(state, all_but_the_seed()), history = History()
   for block in frames.chunks(3) {
     var roots = List<u64>()
     for at, frame in block {
@@ -83,7 +83,7 @@ test "no two changes to the last bytes of words cancel out" {
 }
 
 test "a whole block in which every busy byte changes is counted" {
-  var tree = WordTree(State {}, all_but_the_seed()), history = History()
+  var tree = TranslationTree(State {}, all_but_the_seed()), history = History()
   for frame in 0..block_frames { history.note(frame, State.of(_ => u8(1 + frame % 2)), tree) }
 
   tree.catch_up_busy(edit history, block_frames)

@@ -1,5 +1,5 @@
 // Lemmas that show that a word's hash loses none of its bits.
-part of word_tree
+part of checksum_tree
 
 // What undoes multiplying by each key.
 const inverses: [u64; word_count] = [
