@@ -83,6 +83,6 @@ fn search_for_parting(setup: Setup, recording: Recording) -> Parting? {
 pub fn Parting.lasting_split(self, setup: Setup) -> Split {
   match @clue {
     :lasting(split) => split
-    :checkpoint(pair, buttons) => pair.step(setup, buttons).1
+    :checkpoint(pair, buttons) => pair.lasting_split(setup, buttons)
   }
 }

@@ -63,12 +63,13 @@ fn after_frame(take state: State, timing: Timing, buttons: Buttons) -> State {
   state
 }
 
-// Steps the frame that parts these machines, and returns its first split and the one that lasts.
+// Steps the frame that parts these machines, and returns the split that lasts to its end.
 // Only the interpreter can stop between cycles, so it takes over here. This is for the shortener's
 // trials, and leaves out the bytes that a State does. A report is stepped from a whole checkpoint.
-pub fn Pair.step(self, setup: Setup, buttons: Buttons) -> (Split, Split) {
+pub fn Pair.lasting_split(self, setup: Setup, buttons: Buttons) -> Split {
   var a = Memory(reachable_size), b = Memory(reachable_size)
   @a.copy_to(edit a)
   @b.copy_to(edit b)
-  first_and_lasting(setup, edit a, edit b, buttons)
+  (_, lasting) = first_and_lasting(setup, edit a, edit b, buttons)
+  lasting
 }
