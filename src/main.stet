@@ -12,6 +12,7 @@ import ./recording { Parser, Recording }
 import ./report
 import ./saving
 import ./setup { Setup }
+import ./shorten { ShortenOptions }
 import ./timing { Timing }
 
 // No file that the user had is ever changed. The program only adds folders and new files, and only
@@ -46,7 +47,7 @@ claim before cli.read<Options>(_, _, _, _, prints_help) { not prints_help }
 claim before cli.report(stop) { stop.reason is not :help }
 
 // No verdict is printed or saved for a recording that has no frames, since it would be a pass.
-claim before report.investigate(_, played, _, _, _, _) { played.frames > 0 }
+claim before report.investigate(_, played, _, _, _) { played.frames > 0 }
 claim before find_causes(_, played, _) { played.frames > 0 }
 
 // Plays a recording on two copies of a toy machine, and finds the first cycle at which they differ.
@@ -70,6 +71,10 @@ Options is cli.Cli {
   lead_in as "--lead-in FRAMES",
   causes as "--causes",
   save as "--save FOLDER"
+}
+
+fn Options.for_shortening(self) -> ShortenOptions {
+  ShortenOptions { effort: @effort, lead_in: @lead_in }
 }
 
 // Something that stops a run, in words for the user.
@@ -121,14 +126,8 @@ fn run(options: Options) -> u8 {
     ""
   }
 
-  disagree = report.investigate(
-    setup,
-    recording,
-    options.effort,
-    options.lead_in,
-    causes,
-    text => print(text),
-  )
+  disagree =
+    report.investigate(setup, recording, options.for_shortening(), causes, text => print(text))
   if disagree { 1 } else { 0 }
 }
 
@@ -138,7 +137,7 @@ fn find_causes(setup: Setup, recording: Recording, options: Options) -> Text {
   if options.save is some(folder) { saving.create_folder(folder.path()) }
   diagnosis = diagnose(setup, recording)
   if options.save is some(folder) {
-    saving.save(folder.path(), setup, recording, diagnosis, options.effort, options.lead_in)
+    saving.save(folder.path(), setup, recording, diagnosis, options.for_shortening())
   }
 
   report.describe_causes(setup, diagnosis)

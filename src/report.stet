@@ -7,7 +7,7 @@ import ./program { Program }
 import ./recording { Recording, frames_per_second }
 import ./search { Desync, Outcome, search }
 import ./setup { Setup }
-import ./shorten { Obstacle, Shortened, shorten }
+import ./shorten { Obstacle, ShortenOptions, Shortened, shorten }
 import ./timing { Settings, cycles_per_line }
 
 // Searches a recording and shortens it, and writes all that the command prints. `causes` goes
@@ -15,8 +15,7 @@ import ./timing { Settings, cycles_per_line }
 pub fn investigate<E>(
   setup: Setup,
   recording: Recording,
-  effort: Size,
-  lead_in: Size,
+  options: ShortenOptions,
   causes: Str,
   write: fn(Str) fails E,
 ) -> Bool {
@@ -25,7 +24,7 @@ pub fn investigate<E>(
   desync = outcome.desync else return false
 
   // Shortening takes longer, so the finding has been written first.
-  write(describe_shortened(recording, shorten(setup, recording, desync, effort, lead_in)))
+  write(describe_shortened(recording, shorten(setup, recording, desync, options)))
   true
 }
 

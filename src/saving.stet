@@ -4,6 +4,7 @@ import ./causes { Diagnosis }
 import ./recording { Recording }
 import ./report
 import ./setup { Setup }
+import ./shorten { ShortenOptions }
 
 pub fn check_is_free(folder: Path) {
   if io.exists(folder) { fail io.error(folder, :exists) }
@@ -20,8 +21,7 @@ pub fn save(
   setup: Setup,
   recording: Recording,
   diagnosis: Diagnosis,
-  effort: Size,
-  lead_in: Size,
+  options: ShortenOptions,
 ) {
   // Every run saves this file. So if two have created the folder at once, one of them stops here,
   // before their files can be mixed up.
@@ -31,7 +31,7 @@ pub fn save(
   for at, cause in diagnosis.causes {
     mix = setup.mixed(cause.settings)
     var output = ""
-    _ = report.investigate(mix, recording, effort, lead_in, "", text => output.add(text))
+    _ = report.investigate(mix, recording, options, "", text => output.add(text))
     io.save_new("{folder}/cause-{at + 1}.timing", mix.b.timing.to_text())
     io.save_new("{folder}/cause-{at + 1}.rec", output)
   }

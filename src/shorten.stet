@@ -18,6 +18,14 @@ const stepping_cost = 400
 const batch_frames = 100_000
 const batch_trials = 4
 
+// What the user asked for.
+pub data ShortenOptions {
+  // A round of trials stops once it has replayed this many frames.
+  effort: Size,
+  // The answer begins with at least this many idle frames, unless it has an obstacle.
+  lead_in: Size = 0,
+}
+
 pub data Shortened {
   recording: Recording,
   desync: Desync,
@@ -30,15 +38,12 @@ pub data Shortened {
 // What would be wrong with a shortened recording, if idle frames were added at its start.
 pub type Obstacle = longer_than_original | machines_agree | another_write | other_settings
 
-// `desync` is what a search of `recording` found. A round of trials stops once it has replayed
-// `effort` frames. The answer begins with at least `lead_in` idle frames, unless it has an
-// obstacle.
+// `desync` is what a search of `recording` found.
 pub fn shorten(
   setup: Setup,
   recording: Recording,
   desync: Desync,
-  effort: Size,
-  lead_in: Size = 0,
+  options: ShortenOptions,
 ) -> Shortened {
   claim search(setup, result.recording).desync == result.desync
   claim result.recording.frames <= recording.frames
@@ -54,20 +59,20 @@ pub fn shorten(
   claim keeps_mixes_agreeing(setup, recording, result.recording)
 
   // A lead-in that the original has is never lost.
-  claim if recording.end_of_idling(0) >= lead_in {
-    result.recording.end_of_idling(0) >= lead_in and result.obstacle is none
+  claim if recording.end_of_idling(0) >= options.lead_in {
+    result.recording.end_of_idling(0) >= options.lead_in and result.obstacle is none
   }
 
   // A lead-in that the recording lacks is added at the end, if it can be.
-  kept_lead_in = if recording.end_of_idling(0) >= lead_in { lead_in } else { 0 }
+  kept_lead_in = if recording.end_of_idling(0) >= options.lead_in { options.lead_in } else { 0 }
 
   // Playing every mix in every trial would be slow, and an edit seldom spoils one. So a mix is only
   // watched once an answer has spoiled it, and then the trials begin again.
   var watched = List<WatchedMix>()
   loop {
-    var shortened = run_trials(setup, recording, desync, effort, kept_lead_in, watched)
+    var shortened = run_trials(setup, recording, desync, options.effort, kept_lead_in, watched)
     mix = spoiled_mix(setup, recording, shortened.recording) else {
-      shortened.add_lead_in(setup, lead_in, recording) catch e { shortened.obstacle = e }
+      shortened.add_lead_in(setup, options.lead_in, recording) catch e { shortened.obstacle = e }
       return shortened
     }
 

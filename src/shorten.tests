@@ -49,7 +49,7 @@ fn shortened(text: Str, effort: Size = 1_000_000, lead_in: Size = 0) -> (Text, B
   setup = Setup(assemble(two_bugs), Timing.parse("video_lock_cycles = 0"), Timing.parse(""))
   recording = Recording.parse(text)
   desync = search(setup, recording).desync else panic("the machines agree")
-  result = shorten(setup, recording, desync, effort, lead_in)
+  result = shorten(setup, recording, desync, ShortenOptions { effort, lead_in })
   (result.recording.to_text(), result.is_finished)
 }
 
@@ -84,7 +84,7 @@ test "the printed recording makes plain machines disagree in its last frame" (
   setup = Setup(game, timings.0, timings.1)
   recording = random_play(edit rng, 80)
   desync = search(setup, recording).desync else return
-  result = shorten(setup, recording, desync, effort)
+  result = shorten(setup, recording, desync, ShortenOptions { effort })
 
   printed = Recording.parse(result.recording.to_text())
   expect printed.frames <= desync.frame + 1
@@ -202,7 +202,7 @@ test "it gives the plain shortener's answer, and runs out of effort at the same 
   setup = random_setup(edit rng)
   recording = random_session(edit rng, 1500)
   goal = search(setup, recording).desync else return
-  result = shorten(setup, recording, goal, 3 * effort)
+  result = shorten(setup, recording, goal, ShortenOptions { effort: 3 * effort })
   expect (result.recording, result.is_finished) == plain_shorten(setup, recording, goal, 3 * effort)
 }
 
@@ -211,7 +211,7 @@ fn led_in(text: Str, timing_b: Str, lead_in: Size) -> (Text, Size, Obstacle?) {
   setup = Setup(game, Timing.parse(""), Timing.parse(timing_b))
   recording = Recording.parse(text)
   desync = search(setup, recording).desync else panic("the machines agree")
-  result = shorten(setup, recording, desync, 1_000_000, lead_in)
+  result = shorten(setup, recording, desync, ShortenOptions { effort: 1_000_000, lead_in })
   (result.recording.to_text(), result.desync.frame, result.obstacle)
 }
 
@@ -259,8 +259,8 @@ test "a lead-in is added just when plain machines still part at the same write, 
   setup = Setup(game, timings.0, timings.1)
   recording = random_play(edit rng, 80)
   desync = search(setup, recording).desync else return
-  without = shorten(setup, recording, desync, effort)
-  result = shorten(setup, recording, desync, effort, lead_in)
+  without = shorten(setup, recording, desync, ShortenOptions { effort })
+  result = shorten(setup, recording, desync, ShortenOptions { effort, lead_in })
 
   // One that the recording has is kept, and not added.
   if 0 < lead_in <= recording.end_of_idling(0) {
@@ -337,7 +337,8 @@ test "every mix that agrees on a recording agrees on the shortened one" (seed: u
     (setup, recording) = random_near_miss(edit rng)
     desync = search(setup, recording).desync else continue
     effort = [0, rng.below(5000), 1_000_000][rng.below(3)]
-    result = shorten(setup, recording, desync, effort, [0, rng.below(50)][rng.below(2)])
+    lead_in = [0, rng.below(50)][rng.below(2)]
+    result = shorten(setup, recording, desync, ShortenOptions { effort, lead_in })
 
     still_agreeing = agreeing_mixes(setup, result.recording)
     expect agreeing_mixes(setup, recording).all(taken => still_agreeing.has(taken))
@@ -352,7 +353,7 @@ test "near misses are shortened as the plain shortener does" (seed: u32) {
     goal = search(setup, recording).desync else continue
     effort = [rng.below(5000), 1_000_000][rng.below(2)]
     lead_in = [0, rng.below(recording.end_of_idling(0) + 1)][rng.below(2)]
-    result = shorten(setup, recording, goal, effort, lead_in)
+    result = shorten(setup, recording, goal, ShortenOptions { effort, lead_in })
     expect (result.recording, result.is_finished)
       == plain_shorten(setup, recording, goal, effort, lead_in)
   }
@@ -363,7 +364,7 @@ test "with enough effort, any frame that's left is needed for the write or for a
   var rng = random.new(seed)
   (setup, recording) = random_near_miss(edit rng)
   goal = search(setup, recording).desync else return
-  best = shorten(setup, recording, goal, 1_000_000).recording
+  best = shorten(setup, recording, goal, ShortenOptions { effort: 1_000_000 }).recording
   watched = agreeing_mixes(setup, recording)
   var plain = PlainTrials { setup, best, goal, watched, effort_left: 1_000_000 }
   for frame in 0..best.frames {
@@ -385,7 +386,8 @@ test "a lead-in that the recording has is never lost" (seed: u32) {
     desync = search(setup, play).desync else continue
     idle = frames_of(play).find_where(held => held != 0) else play.frames
     lead_in = [idle, rng.below(idle + 1)][rng.below(2)]
-    result = shorten(setup, play, desync, [0, 20_000, rng.below(20_000)][rng.below(3)], lead_in)
+    effort = [0, 20_000, rng.below(20_000)][rng.below(3)]
+    result = shorten(setup, play, desync, ShortenOptions { effort, lead_in })
     expect frames_of(result.recording).starts_with(List.filled(lead_in, u8(0)))
     expect result.obstacle is none and result.recording.frames <= max(desync.frame + 1, lead_in)
   }
@@ -399,7 +401,7 @@ test "what follows a kept lead-in is shortened as the plain shortener does" (see
   recording = random_session(edit rng, 1500).after_idling(lead_in)
   goal = search(setup, recording).desync else return
   effort = rng.below(60_000)
-  result = shorten(setup, recording, goal, effort, lead_in)
+  result = shorten(setup, recording, goal, ShortenOptions { effort, lead_in })
   expect (result.recording, result.is_finished)
     == plain_shorten(setup, recording, goal, effort, lead_in)
 }
