@@ -5,11 +5,11 @@
 import cli
 import io
 import system
-import ./causes { diagnose }
+import ./causes { Diagnosis, diagnose }
 import ./game { game }
+import ./investigation { investigate }
 import ./lines { BadLine }
 import ./recording { Parser, Recording }
-import ./report
 import ./saving
 import ./setup { Setup }
 import ./shorten { ShortenOptions }
@@ -47,8 +47,13 @@ claim before cli.read<Options>(_, _, _, _, prints_help) { not prints_help }
 claim before cli.report(stop) { stop.reason is not :help }
 
 // No verdict is printed or saved for a recording that has no frames, since it would be a pass.
-claim before report.investigate(_, played, _, _, _) { played.frames > 0 }
-claim before find_causes(_, played, _) { played.frames > 0 }
+claim before investigate(_, played, _, _, _) { played.frames > 0 }
+claim before diagnose(_, played) { played.frames > 0 }
+claim before saving.save(_, _, played, _, _) { played.frames > 0 }
+
+claim before saving.create_folder(_) {
+  any read_recording(_) returned played { played.frames > 0 }
+}
 
 // Plays a recording on two copies of a toy machine, and finds the first cycle at which they differ.
 data Options {
@@ -77,7 +82,7 @@ fn Options.for_shortening(self) -> ShortenOptions {
   ShortenOptions { effort: @effort, lead_in: @lead_in }
 }
 
-// Something that stops a run, in words for the user.
+// Something that stops a run, in words for the user. An io.Error has words of its own.
 type Trouble { message: Text }
 
 fn Trouble.at(path: Path, mistake: BadLine) -> Trouble {
@@ -87,12 +92,9 @@ fn Trouble.at(path: Path, mistake: BadLine) -> Trouble {
 // The text of a long recording is several times its size in memory, so it's never read whole.
 fn read_recording(path: Path) -> Recording {
   var parser = Parser()
-  io.open(path).read_with(chunk => parser.add(chunk)) catch e {
-    fail Trouble { message: e.unquoted() }
-  }
-
+  io.open(path).read_with(chunk => parser.add(chunk))
   parsed = parser.finish() catch e { fail Trouble.at(path, e) }
-  recording = parsed else fail Trouble { message: io.error(path, :not_utf8).unquoted() }
+  recording = parsed else fail io.error(path, :not_utf8)
   if recording.frames == 0 {
     fail Trouble { message: "{path}: the recording has no frames" }
   }
@@ -101,16 +103,11 @@ fn read_recording(path: Path) -> Recording {
 }
 
 fn read_timing(path: Path) -> Timing {
-  text = io.read_text(path) catch e { fail Trouble { message: e.unquoted() } }
+  text = io.read_text(path)
   Timing.parse(text) catch e { fail Trouble.at(path, e) }
 }
 
-fn run(options: Options) -> u8 {
-  // A folder that exists is refused whatever is wrong with the input.
-  if options.save is some(folder) {
-    saving.check_is_free(folder.path()) catch e { fail Trouble { message: e.unquoted() } }
-  }
-
+fn read_input(options: Options) -> (Setup, Recording) {
   more_cosmetic = options.cosmetic.map(bytes => game.span_of(bytes) else fail Trouble {
     message: "--cosmetic: `{bytes}` isn't a part, a name, an address or FIRST-LAST",
   })
@@ -118,29 +115,38 @@ fn run(options: Options) -> u8 {
   recording = read_recording(options.recording.path())
   timing_a = read_timing(options.timing_a.path())
   timing_b = read_timing(options.timing_b.path())
-
-  setup = Setup(game, timing_a, timing_b, more_cosmetic)
-  causes = if options.causes or options.save is not none {
-    find_causes(setup, recording, options) catch e { fail Trouble { message: e.unquoted() } }
-  } else {
-    ""
-  }
-
-  disagree =
-    report.investigate(setup, recording, options.for_shortening(), causes, text => print(text))
-  if disagree { 1 } else { 0 }
+  (Setup(game, timing_a, timing_b, more_cosmetic), recording)
 }
 
-// Returns the section on causes. Any files are saved before the printing begins, so that they don't
-// depend on anyone reading all of it.
-fn find_causes(setup: Setup, recording: Recording, options: Options) -> Text {
-  if options.save is some(folder) { saving.create_folder(folder.path()) }
-  diagnosis = diagnose(setup, recording)
-  if options.save is some(folder) {
-    saving.save(folder.path(), setup, recording, diagnosis, options.for_shortening())
-  }
+fn run(options: Options) -> u8 {
+  if options.save is some(folder) { return run_and_save(options, folder.path()) }
 
-  report.describe_causes(setup, diagnosis)
+  (setup, recording) = read_input(options)
+  diagnosis = if options.causes { some(diagnose(setup, recording)) } else { none }
+  print_report(setup, recording, options.for_shortening(), diagnosis)
+}
+
+fn run_and_save(options: Options, folder: Path) -> u8 {
+  // A folder that exists is refused whatever is wrong with the input, and bad input creates none.
+  saving.check_is_free(folder)
+  (setup, recording) = read_input(options)
+  saving.create_folder(folder)
+
+  // The files are saved first, so that they don't depend on anyone reading all of the output.
+  diagnosis = diagnose(setup, recording)
+  saving.save(folder, setup, recording, diagnosis, options.for_shortening())
+  print_report(setup, recording, options.for_shortening(), diagnosis)
+}
+
+// Returns the exit code.
+fn print_report(
+  setup: Setup,
+  recording: Recording,
+  options: ShortenOptions,
+  diagnosis: Diagnosis?,
+) -> u8 {
+  disagree = investigate(setup, recording, options, diagnosis, text => print(text))
+  if disagree { 1 } else { 0 }
 }
 
 fn print(text: Str) {
@@ -160,5 +166,12 @@ fn follow_command_line() -> u8 {
 }
 
 fn main() -> u8 {
-  follow_command_line() catch e { io.report(2, "desync: {system.unquoted_line(e.message)}") }
+  follow_command_line() catch e {
+    message = match e {
+      Trouble(trouble) => trouble.message
+      io.Error(error) => error.unquoted()
+    }
+
+    io.report(2, "desync: {system.unquoted_line(message)}")
+  }
 }

@@ -1,34 +1,16 @@
-// Puts a search's outcome into words. Every line is a comment in a recording's format, so that a
-// report with a recording below it can be given to the command again.
+// Puts what was found into words. Every line is a comment in a recording's format, so that a report
+// with a recording below it can be given to the command again.
 import ./causes { Cause, Diagnosis }
 import ./interpreter/stepping { Split }
 import ./layout { Address, memory_size, part_at }
 import ./program { Program }
 import ./recording { Recording, frames_per_second }
-import ./search { Desync, Outcome, search }
+import ./search { Desync, Outcome }
 import ./setup { Setup }
-import ./shorten { Obstacle, ShortenOptions, Shortened, shorten }
+import ./shorten { Obstacle, Shortened }
 import ./timing { Settings, cycles_per_line }
 
-// Searches a recording and shortens it, and writes all that the command prints. `causes` goes
-// between the two parts. Returns whether the machines disagree.
-pub fn investigate<E>(
-  setup: Setup,
-  recording: Recording,
-  options: ShortenOptions,
-  causes: Str,
-  write: fn(Str) fails E,
-) -> Bool {
-  outcome = search(setup, recording)
-  write(describe(setup.a.program, outcome) + causes)
-  desync = outcome.desync else return false
-
-  // Shortening takes longer, so the finding has been written first.
-  write(describe_shortened(recording, shorten(setup, recording, desync, options)))
-  true
-}
-
-fn describe(program: Program, outcome: Outcome) -> Text {
+pub fn describe_outcome(program: Program, outcome: Outcome) -> Text {
   frames = counted(outcome.frames_checked, "frame")
   var text = match outcome.desync {
     some(desync) => describe_desync(program, desync)
@@ -41,7 +23,7 @@ fn describe(program: Program, outcome: Outcome) -> Text {
   as_comments(text)
 }
 
-fn describe_shortened(original: Recording, shortened: Shortened) -> Text {
+pub fn describe_shortened(original: Recording, shortened: Shortened) -> Text {
   desync = shortened.desync
   var text = "\nShortened from {counted(original.frames, "frame")} to {shortened.recording.frames.with_commas()}.\n"
   text.add(

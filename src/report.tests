@@ -23,7 +23,7 @@ test "names each machine's instruction if they aren't the same" {
   // The slow multiply heals within its frame, so it takes the sound to make that frame differ.
   slow = Timing.parse("multiply_cycles = 16\nsound_fade_lines = 10")
   setup = Setup(game, Timing.parse(""), slow, [processor])
-  report = describe(game, search(setup, Recording.parse("60 -")))
+  report = describe_outcome(game, search(setup, Recording.parse("60 -")))
   expect report.contains(
     "writer  in A, `store score` at game.asm:101, in caught; in B, no instruction\n"
   )

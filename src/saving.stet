@@ -1,8 +1,8 @@
 // Writes the files of --save. Each one is new, so none that the user had is ever changed.
 import io
 import ./causes { Diagnosis }
+import ./investigation { investigate }
 import ./recording { Recording }
-import ./report
 import ./setup { Setup }
 import ./shorten { ShortenOptions }
 
@@ -31,7 +31,7 @@ pub fn save(
   for at, cause in diagnosis.causes {
     mix = setup.mixed(cause.settings)
     var output = ""
-    _ = report.investigate(mix, recording, options, "", text => output.add(text))
+    _ = investigate(mix, recording, options, none, text => output.add(text))
     io.save_new("{folder}/cause-{at + 1}.timing", mix.b.timing.to_text())
     io.save_new("{folder}/cause-{at + 1}.rec", output)
   }
