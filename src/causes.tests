@@ -1,6 +1,7 @@
 import random
 import ./game { game }
-import ./plain { plain_search, random_marks, random_play, random_session, random_timing }
+import ./generators { random_busy_recording, random_marks, random_recording_up_to, random_timing }
+import ./plain { plain_search }
 import ./timing { Setting, Timing }
 
 // A diagnosis as plain lists. Each cause has its differing frame.
@@ -62,7 +63,7 @@ test "it gives the answer of searching each mix by itself" (seed: u32) {
   var rng = random.new(seed)
   (a, b) = (random_timing(edit rng), random_timing(edit rng))
   marks = random_marks(edit rng)
-  recording = random_session(edit rng, 1500)
+  recording = random_recording_up_to(edit rng, 1500)
   expected = plain_answer(plain_differences(a, b), taken => {
     search(Setup(game, a, plain_mix(a, b, taken), marks), recording).desync
       .map(found => Int(found.frame))

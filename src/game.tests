@@ -1,7 +1,8 @@
 import random
+import ./generators { random_busy_recording, random_timing }
 import ./interpreter/machine { Machine }
 import ./interpreter/memory { Memory }
-import ./plain { PlainMachine, random_play, random_timing }
+import ./plain { PlainMachine }
 import ./timing { Timing, cycles_per_frame }
 
 fn variable(memory: Memory, name: Str) -> u8 {
@@ -36,7 +37,7 @@ test "the game runs as it does on the plain machine" (seed: u32) {
   timing = random_timing(edit rng)
   machine = Machine { program: game, timing }
   var memory = Memory(), model = PlainMachine(game, timing)
-  for run in random_play(edit rng, 60).runs() {
+  for run in random_busy_recording(edit rng, 60).runs() {
     for _ in 0..run.frames {
       machine.run(edit memory, run.buttons, 0, cycles_per_frame)
       model.run_frame(run.buttons)

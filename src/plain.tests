@@ -1,13 +1,10 @@
 // A slow and obvious machine, for the tests to compare the real one with. It takes one cycle at a
 // time, keeps nothing outside its bytes, and has its addresses written out.
-import random
-import ./game { game }
 import ./interpreter/machine { Writer }
 import ./layout { Span }
 import ./program { Program }
-import ./recording { Recording, Run }
-import ./setup { Setup }
-import ./timing { Setting, Timing }
+import ./recording { Recording }
+import ./timing { Timing }
 
 pub data PlainMachine { program: Program, timing: Timing, bytes: List<u8> }
 
@@ -136,100 +133,6 @@ fn PlainMachine.execute(edit self, cycle: Int) {
 fn PlainMachine.put(edit self, target: Int?, number: Int) {
   @bytes[2] = u8(number.floor_mod(256) == 0)
   if target is some(at) { @bytes[at] = u8(number.floor_mod(256)) }
-}
-
-// Any timing at all, with about half of its settings standard.
-pub fn random_timing(edit rng: random.Rng) -> Timing { timing_of(random_settings(edit rng)) }
-
-fn random_settings(edit rng: random.Rng) -> Map<Setting, Int> {
-  var settings = Map<Setting, Int>()
-  for setting in Setting.all {
-    if rng.below(2) == 0 { settings[setting] = rng.between(setting.low, setting.high) }
-  }
-
-  settings
-}
-
-fn timing_of(settings: Map<Setting, Int>) -> Timing {
-  text = settings.map((setting, value) => "{setting.name} = {value}\n").join("")
-  Timing.parse(text) catch e { panic("{e.problem}") }
-}
-
-// Two timings that are a setting or two apart, so that the machines often agree for a long while.
-pub fn close_timings(edit rng: random.Rng) -> (Timing, Timing) {
-  ours = random_settings(edit rng)
-  var theirs = copy ours
-  for _ in 0..1 + rng.below(2) {
-    setting = Setting.all[rng.below(Setting.all.size)]
-    theirs[setting] = rng.between(setting.low, setting.high)
-  }
-
-  (timing_of(ours), timing_of(theirs))
-}
-
-// More cosmetic memory, in which the machines may drift apart unseen.
-pub fn random_marks(edit rng: random.Rng) -> List<Span> {
-  names = "processor pad timer sound video ram seed paddle_x star_x clock".words().list()
-  odds = [2, 8, 1000][rng.below(3)]
-  var marks = names.filter(_ => rng.below(odds) == 0).filter_map(name => game.span_of(name))
-
-  // A few bytes, which may be only some of a register's or a variable's.
-  for _ in 0..rng.below(3) {
-    first = [0, 0x200, 0x300, 0x410, 0x1000, 0x1008][rng.below(6)] + rng.below(7)
-    marks.push(Span { first: u16(first), last: u16(first + rng.below(3)) })
-  }
-
-  marks
-}
-
-// The game at close timings, with more cosmetic memory.
-pub fn random_setup(edit rng: random.Rng) -> Setup {
-  (a, b) = close_timings(edit rng)
-  Setup(game, a, b, random_marks(edit rng))
-}
-
-// Up to this many frames, in short runs or long ones, with or without B.
-pub fn random_session(edit rng: random.Rng, most_frames: Size) -> Recording {
-  frames = rng.below(most_frames + 1)
-  longest = [3, 31, 31, 700][rng.below(4)]
-  choices = [8, 16][rng.below(2)]
-  var recording = Recording()
-  while recording.frames < frames {
-    held = min(1 + rng.below(longest), frames - recording.frames)
-    recording.add(Run { frames: held, buttons: u8(rng.below(choices)) })
-  }
-
-  recording
-}
-
-pub fn random_play(edit rng: random.Rng, frames: Size) -> Recording {
-  var recording = Recording()
-  while recording.frames < frames {
-    held = min(1 + rng.below(20), frames - recording.frames)
-    recording.add(Run { frames: held, buttons: u8(rng.below(16)) })
-  }
-
-  recording
-}
-
-// A short loop of any instructions, over a few variables and each kind of register.
-pub fn random_program(edit rng: random.Rng) -> Program {
-  places = "v v+1 v,x glow buttons timer_count timer_reload sound_volume sound_pitch samples+1 video_line sprite_x sprite_y+1 sprite_shape,x sprite_shape+1 screen,x cpu_a,x".words()
-    .list()
-  var source = "var v 2\ncosmetic glow\n"
-  for label in 0..24 {
-    op = program.Op.all[rng.below(program.Op.all.size)]
-    operand = match op.takes {
-      :nothing => ""
-      :label => "at{rng.below(24)}"
-      :value if rng.below(2) == 0 => "#{rng.below(256)}"
-      :value | :place => "{places[rng.below(places.size)]}"
-    }
-
-    source.add("at{label}:\n{op.mnemonic} {operand}\n")
-  }
-
-  program.assemble(source + "jump at0") catch e { panic("{e.problem}") }
 }
 
 // What a search should find.

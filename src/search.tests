@@ -2,12 +2,13 @@ import random
 import sim
 import tasks
 import ./game { game }
+import ./generators {
+  close_timings, random_busy_recording, random_marks, random_program, random_recording_up_to,
+  random_setup, random_timing,
+}
 import ./interpreter/replay { Replay }
 import ./layout { Span }
-import ./plain {
-  PlainDesync, PlainSplit, close_timings, plain_search, random_marks, random_play, random_program,
-  random_session, random_setup, random_timing,
-}
+import ./plain { PlainDesync, PlainSplit, plain_search }
 import ./program { Program, assemble }
 import ./recording { Cursor }
 import ./timing { Timing }
@@ -48,14 +49,14 @@ test "in the game, it finds what comparing every byte does" (seed: u32) {
   set_time_limit(120s)
   var rng = random.new(seed)
   timings = (random_timing(edit rng), random_timing(edit rng))
-  expect_plain_answer(game, timings, random_play(edit rng, 80))
+  expect_plain_answer(game, timings, random_busy_recording(edit rng, 80))
 }
 
 test "and so it does with more memory marked as cosmetic" (seed: u32) {
   set_time_limit(120s)
   var rng = random.new(seed)
   timings = close_timings(edit rng)
-  expect_plain_answer(game, timings, random_play(edit rng, 120), random_marks(edit rng))
+  expect_plain_answer(game, timings, random_busy_recording(edit rng, 120), random_marks(edit rng))
 }
 
 test "in any program, it finds what comparing every byte does" (seed: u32) {
@@ -64,7 +65,7 @@ test "in any program, it finds what comparing every byte does" (seed: u32) {
   program = random_program(edit rng)
   timings = (random_timing(edit rng), random_timing(edit rng))
   marks = if rng.below(2) == 0 { random_marks(edit rng) } else { [] }
-  expect_plain_answer(program, timings, random_play(edit rng, 8), marks)
+  expect_plain_answer(program, timings, random_busy_recording(edit rng, 8), marks)
 }
 
 fn against_standard(timing: Str, more_cosmetic: [Span] = [], program: Program = game) -> Setup {
@@ -260,7 +261,7 @@ test "the bytes that differ at the end are the interpreter's, even if the trees 
 test "the translated game gives the interpreter's outcome" (seed: u32) {
   var rng = random.new(seed)
   setup = random_setup(edit rng)
-  recording = random_session(edit rng, 1500)
+  recording = random_recording_up_to(edit rng, 1500)
   expected = interpreted_search(setup, recording)
   expect search(setup, recording) == expected
   expect check(setup, recording).alarm?.damage == expected.desync?.damage

@@ -1,9 +1,10 @@
 import random
 import ./game { game }
-import ./interpreter/machine { Writer }
-import ./plain {
-  close_timings, plain_search, random_play, random_session, random_setup, random_timing,
+import ./generators {
+  close_timings, random_busy_recording, random_recording_up_to, random_setup, random_timing,
 }
+import ./interpreter/machine { Writer }
+import ./plain { plain_search }
 import ./program { Program, assemble }
 import ./timing { Timing }
 
@@ -82,7 +83,7 @@ test "the printed recording makes plain machines disagree in its last frame" (
   var rng = random.new(seed)
   timings = (random_timing(edit rng), random_timing(edit rng))
   setup = Setup(game, timings.0, timings.1)
-  recording = random_play(edit rng, 80)
+  recording = random_busy_recording(edit rng, 80)
   desync = search(setup, recording).desync else return
   result = shorten(setup, recording, desync, ShortenOptions { effort })
 
@@ -200,7 +201,7 @@ test "it gives the plain shortener's answer, and runs out of effort at the same 
 ) {
   var rng = random.new(seed)
   setup = random_setup(edit rng)
-  recording = random_session(edit rng, 1500)
+  recording = random_recording_up_to(edit rng, 1500)
   goal = search(setup, recording).desync else return
   result = shorten(setup, recording, goal, ShortenOptions { effort: 3 * effort })
   expect (result.recording, result.is_finished) == plain_shorten(setup, recording, goal, 3 * effort)
@@ -257,7 +258,7 @@ test "a lead-in is added just when plain machines still part at the same write, 
   var rng = random.new(seed)
   timings = close_timings(edit rng)
   setup = Setup(game, timings.0, timings.1)
-  recording = random_play(edit rng, 80)
+  recording = random_busy_recording(edit rng, 80)
   desync = search(setup, recording).desync else return
   without = shorten(setup, recording, desync, ShortenOptions { effort })
   result = shorten(setup, recording, desync, ShortenOptions { effort, lead_in })
@@ -382,7 +383,7 @@ test "a lead-in that the recording has is never lost" (seed: u32) {
   var rng = random.new(seed)
   for _ in 0..50 {
     setup = if rng.below(2) == 0 { random_near_miss(edit rng).0 } else { random_setup(edit rng) }
-    play = random_session(edit rng, 500).after_idling(rng.below(70))
+    play = random_recording_up_to(edit rng, 500).after_idling(rng.below(70))
     desync = search(setup, play).desync else continue
     idle = frames_of(play).find_where(held => held != 0) else play.frames
     lead_in = [idle, rng.below(idle + 1)][rng.below(2)]
@@ -398,7 +399,7 @@ test "what follows a kept lead-in is shortened as the plain shortener does" (see
   var rng = random.new(seed)
   setup = random_setup(edit rng)
   lead_in = rng.below(100)
-  recording = random_session(edit rng, 1500).after_idling(lead_in)
+  recording = random_recording_up_to(edit rng, 1500).after_idling(lead_in)
   goal = search(setup, recording).desync else return
   effort = rng.below(60_000)
   result = shorten(setup, recording, goal, ShortenOptions { effort, lead_in })

@@ -1,5 +1,6 @@
 import random
-import ../plain { PlainMachine, random_program, random_timing }
+import ../generators { random_program, random_timing }
+import ../plain { PlainMachine }
 import ../program { assemble }
 import ../timing { cycles_per_frame }
 

@@ -2,13 +2,13 @@ import random
 import sim
 import tasks
 import ../game { game }
-import ../plain { random_session, random_setup }
+import ../generators { random_recording_up_to, random_setup }
 import ./state { rare_state }
 
 test "any pace gives what one leg does" (seed: u32) {
   var rng = random.new(seed)
   setup = random_setup(edit rng)
-  recording = random_session(edit rng, 3000)
+  recording = random_recording_up_to(edit rng, 3000)
   pace = Pace { leg_frames: 20 + rng.below(1200), legs_per_round: 1 + rng.below(4) }
   whole = Leg { from: Pair {}, start: Cursor(), end: recording.frames }
   expect check(setup, recording, pace) == check_leg(setup, recording, whole)
@@ -28,7 +28,7 @@ fn bytes_changed(before: State, after: State, compared: State) -> Int {
 test "from rare states, a leg finds and counts what comparing each frame's bytes does" (seed: u32) {
   var rng = random.new(seed)
   setup = random_setup(edit rng)
-  recording = random_session(edit rng, 300)
+  recording = random_recording_up_to(edit rng, 300)
 
   // A note's place in its fade has to suit both timings.
   var state = rare_state(edit rng, setup.a.timing)

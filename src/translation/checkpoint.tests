@@ -1,5 +1,6 @@
 import random
-import ../plain { PlainMachine, random_session, random_setup }
+import ../generators { random_recording_up_to, random_setup }
+import ../plain { PlainMachine }
 import ../timing { Timing }
 import ./checking { Pace, check }
 
@@ -21,7 +22,7 @@ fn expect_every_byte(setup: Setup, recording: Recording, pace: Pace) {
 test "a checkpoint has all 64 KB of a machine that ran from power-on" (seed: u32) {
   var rng = random.new(seed)
   pace = Pace { leg_frames: 1 + rng.below(60), legs_per_round: 1 + rng.below(3) }
-  expect_every_byte(random_setup(edit rng), random_session(edit rng, 150), pace)
+  expect_every_byte(random_setup(edit rng), random_recording_up_to(edit rng, 150), pace)
 }
 
 // Before frame 51, a chime is in the samples and on the meter.

@@ -1,5 +1,5 @@
 import random
-import ../plain { random_session, random_setup }
+import ../generators { random_recording_up_to, random_setup }
 
 // Runs every frame, one at a time.
 fn Pair.plain_play(edit self, setup: Setup, recording: Recording) -> Buttons? {
@@ -19,7 +19,7 @@ fn Pair.plain_play(edit self, setup: Setup, recording: Recording) -> Buttons? {
 test "skipping ends where running every frame does, wherever it pauses" (seed: u32) {
   var rng = random.new(seed)
   setup = random_setup(edit rng)
-  recording = random_session(edit rng, 6000)
+  recording = random_recording_up_to(edit rng, 6000)
   longest = [3, 100, 6000][rng.below(3)]
   var pair = Pair {}, model = Pair {}, cursor = Cursor()
   while cursor.frame < recording.frames {

@@ -1,8 +1,9 @@
 import random
+import ../generators { close_timings, random_busy_recording, random_recording_up_to, random_timing }
 import ../interpreter/machine { Machine }
 import ../interpreter/memory { Memory }
 import ../layout { Span }
-import ../plain { PlainMachine, close_timings, random_play, random_session, random_timing }
+import ../plain { PlainMachine }
 import ../program { assemble }
 import ../timing { cycles_per_frame }
 
@@ -53,7 +54,7 @@ test "the game runs as it does on the plain machine" (seed: u32) {
   var rng = random.new(seed)
   timing = random_timing(edit rng)
   var state = State {}, model = PlainMachine(game, timing)
-  for run in random_play(edit rng, 60).runs() {
+  for run in random_busy_recording(edit rng, 60).runs() {
     for _ in 0..run.frames {
       state.run_frame(timing, run.buttons)
       model.run_frame(run.buttons)
@@ -106,7 +107,7 @@ fn State.run_frames(edit self, timing: Timing, course: Course, start: Int, end: 
 }
 
 fn random_course(edit rng: random.Rng, state: State, timing: Timing) -> Course {
-  recording = random_session(edit rng, 300)
+  recording = random_recording_up_to(edit rng, 300)
   var course = Course(), cursor = Cursor()
   course.lay_out(state, timing, recording, edit cursor, recording.frames)
   course
