@@ -2,7 +2,7 @@ import random
 import ./generators { random_busy_recording, random_timing }
 import ./interpreter/machine { Machine }
 import ./interpreter/memory { Memory }
-import ./plain { PlainMachine }
+import ./plain { PlainMachine, frames_of }
 import ./timing { Timing, cycles_per_frame }
 
 fn variable(memory: Memory, name: Str) -> u8 {
@@ -37,11 +37,9 @@ test "the game runs as it does on the plain machine" (seed: u32) {
   timing = random_timing(edit rng)
   machine = Machine { program: game, timing }
   var memory = Memory(), model = PlainMachine(game, timing)
-  for run in random_busy_recording(edit rng, 60).runs() {
-    for _ in 0..run.frames {
-      machine.run(edit memory, run.buttons, 0, cycles_per_frame)
-      model.run_frame(run.buttons)
-      expect memory.bytes == model.bytes
-    }
+  for buttons in frames_of(random_busy_recording(edit rng, 60)) {
+    machine.run(edit memory, buttons, 0, cycles_per_frame)
+    model.run_frame(buttons)
+    expect memory.bytes == model.bytes
   }
 }

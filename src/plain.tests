@@ -3,8 +3,13 @@
 import ./interpreter/machine { Writer }
 import ./layout { Span }
 import ./program { Program }
-import ./recording { Recording }
+import ./recording { Buttons, Recording }
 import ./timing { Timing }
+
+// The buttons that are held in each frame.
+pub fn frames_of(recording: Recording) -> List<Buttons> {
+  recording.runs().flat_map(run => List.filled(run.frames, run.buttons))
+}
 
 pub data PlainMachine { program: Program, timing: Timing, bytes: List<u8> }
 
@@ -241,7 +246,7 @@ pub fn plain_search(
     marks,
   }
 
-  for frame, buttons in recording.runs().flat_map(run => List.filled(run.frames, run.buttons)) {
+  for frame, buttons in frames_of(recording) {
     before = copy pair
     pair.a.run_frame(buttons)
     pair.b.run_frame(buttons)

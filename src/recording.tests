@@ -1,4 +1,5 @@
 import random
+import ./plain { frames_of }
 
 fn recording_of(runs: [(u8, Buttons)]) -> Recording {
   var recording = Recording()
@@ -24,10 +25,6 @@ test "what's written reads back the same" (runs: List<(u8, Buttons)>) {
   expect Recording.parse(recording.to_text()) == recording
 }
 
-fn each_frame(recording: Recording) -> List<Buttons> {
-  recording.runs().flat_map(run => List.filled(run.frames, run.buttons))
-}
-
 test "slicing and splicing act as on a list of frames" (
   runs: List<(u8, Buttons)>,
   from: u16,
@@ -35,17 +32,17 @@ test "slicing and splicing act as on a list of frames" (
   insert: (u8, Buttons),
 ) {
   recording = recording_of(runs)
-  frames = each_frame(recording)
+  frames = frames_of(recording)
   start = Int(from) % (frames.size + 1)
   end = min(start + size, frames.size)
-  expect each_frame(recording.slice(start, end)) == frames[start..end]
+  expect frames_of(recording.slice(start, end)) == frames[start..end]
 
   spliced = recording.spliced(start, end, Run { frames: insert.0, buttons: insert.1 })
-  expect each_frame(spliced) == frames[..start] + List.filled(insert.0, insert.1) + frames[end..]
-  expect spliced.frames == each_frame(spliced).size
+  expect frames_of(spliced) == frames[..start] + List.filled(insert.0, insert.1) + frames[end..]
+  expect spliced.frames == frames_of(spliced).size
 
   // Equal recordings have to be kept alike, for the shortener to tell that they're equal.
-  expect spliced == recording_of(each_frame(spliced).map(buttons => (1, buttons)))
+  expect spliced == recording_of(frames_of(spliced).map(buttons => (1, buttons)))
   expect recording.end_of_idling(start)
     == start + (frames[start..].find_where(buttons => buttons != 0) else frames.size - start)
 }

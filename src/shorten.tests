@@ -4,7 +4,7 @@ import ./generators {
   close_timings, random_busy_recording, random_recording_up_to, random_setup, random_timing,
 }
 import ./interpreter/machine { Writer }
-import ./plain { plain_search }
+import ./plain { frames_of, plain_search }
 import ./program { Program, assemble }
 import ./timing { Timing }
 
@@ -241,10 +241,6 @@ test "a lead-in is left out if another write would part the machines first" {
   timing = "pad_line = 9\nsound_fade_lines = 63"
   expect led_in("3 -\n200 left", timing, 30) == ("30 -\n1 left\n", 30, none)
   expect led_in("3 -\n200 left", timing, 120) == ("1 -\n1 left\n", 1, :another_write)
-}
-
-fn frames_of(recording: Recording) -> List<u8> {
-  recording.runs().flat_map(run => List.filled(run.frames, u8(run.buttons)))
 }
 
 type LeadIn = Size where it <= 70

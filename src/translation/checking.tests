@@ -3,6 +3,7 @@ import sim
 import tasks
 import ../game { game }
 import ../generators { random_recording_up_to, random_setup }
+import ../plain { frames_of }
 import ./state { rare_state }
 
 test "any pace gives what one leg does" (seed: u32) {
@@ -35,7 +36,7 @@ test "from rare states, a leg finds and counts what comparing each frame's bytes
   state.set(:sound_fade, 0)
   var pair = Pair { a: state, b: state }, previous: Pair? = none, summed = 0, parts = false
   checked = check_leg(setup, recording, Leg { from: pair, start: Cursor(), end: recording.frames })
-  for buttons in recording.runs().flat_map(run => List.filled(run.frames, run.buttons)) {
+  for buttons in frames_of(recording) {
     var next = Pair { ..pair, frames: pair.frames + 1 }
     next.a.run_frame(setup.a.timing, buttons)
     next.b.run_frame(setup.b.timing, buttons)

@@ -1,17 +1,15 @@
 import random
 import ../generators { random_recording_up_to, random_setup }
-import ../plain { PlainMachine }
+import ../plain { PlainMachine, frames_of }
 import ../timing { Timing }
 import ./checking { Pace, check }
 
 fn expect_every_byte(setup: Setup, recording: Recording, pace: Pace) {
   checked = check(setup, recording, pace)
   var a = PlainMachine(game, setup.a.timing), b = PlainMachine(game, setup.b.timing)
-  for run in recording.slice(0, checked.pair.frames).runs() {
-    for _ in 0..run.frames {
-      a.run_frame(run.buttons)
-      b.run_frame(run.buttons)
-    }
+  for buttons in frames_of(recording.slice(0, checked.pair.frames)) {
+    a.run_frame(buttons)
+    b.run_frame(buttons)
   }
 
   restored = whole_memories(setup, checked)

@@ -1,16 +1,15 @@
 import random
 import ../generators { random_recording_up_to, random_setup }
+import ../plain { frames_of }
 
 // Runs every frame, one at a time.
 fn Pair.plain_play(edit self, setup: Setup, recording: Recording) -> Buttons? {
-  for run in recording.runs() {
-    for _ in 0..run.frames {
-      var next = Pair { ..self, frames: @frames + 1 }
-      next.a.run_frame(setup.a.timing, run.buttons)
-      next.b.run_frame(setup.b.timing, run.buttons)
-      if not next.a.matches(next.b, setup.compared) { return run.buttons }
-      self = next
-    }
+  for buttons in frames_of(recording) {
+    var next = Pair { ..self, frames: @frames + 1 }
+    next.a.run_frame(setup.a.timing, buttons)
+    next.b.run_frame(setup.b.timing, buttons)
+    if not next.a.matches(next.b, setup.compared) { return buttons }
+    self = next
   }
 
   none

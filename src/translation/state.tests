@@ -3,7 +3,7 @@ import ../generators { close_timings, random_busy_recording, random_recording_up
 import ../interpreter/machine { Machine }
 import ../interpreter/memory { Memory }
 import ../layout { Span }
-import ../plain { PlainMachine }
+import ../plain { PlainMachine, frames_of }
 import ../program { assemble }
 import ../timing { cycles_per_frame }
 
@@ -54,12 +54,10 @@ test "the game runs as it does on the plain machine" (seed: u32) {
   var rng = random.new(seed)
   timing = random_timing(edit rng)
   var state = State {}, model = PlainMachine(game, timing)
-  for run in random_busy_recording(edit rng, 60).runs() {
-    for _ in 0..run.frames {
-      state.run_frame(timing, run.buttons)
-      model.run_frame(run.buttons)
-      expect_same(state, model.bytes)
-    }
+  for buttons in frames_of(random_busy_recording(edit rng, 60)) {
+    state.run_frame(timing, buttons)
+    model.run_frame(buttons)
+    expect_same(state, model.bytes)
   }
 }
 
