@@ -46,31 +46,37 @@ const two_bugs = """
     jump frame
   """
 
-fn shortened(text: Str, effort: Size = 1_000_000, lead_in: Size = 0) -> (Text, Bool) {
-  setup = Setup(assemble(two_bugs), Timing.parse("video_lock_cycles = 0"), Timing.parse(""))
+// Shortens a recording on which the machines disagree.
+fn shorten_text(setup: Setup, text: Str, options: ShortenOptions) -> Shortened {
   recording = Recording.parse(text)
   desync = search(setup, recording).desync else panic("the machines agree")
-  result = shorten(setup, recording, desync, ShortenOptions { effort, lead_in })
+  shorten(setup, recording, desync, options)
+}
+
+// The answer for that program, and whether the effort was enough.
+fn with_two_bugs(text: Str, effort: Size = 1_000_000, lead_in: Size = 0) -> (Text, Bool) {
+  setup = Setup(assemble(two_bugs), Timing.parse("video_lock_cycles = 0"), Timing.parse(""))
+  result = shorten_text(setup, text, ShortenOptions { effort, lead_in })
   (result.recording.to_text(), result.is_finished)
 }
 
 test "keeps only the frames that matter, however far apart" {
-  expect shortened("9 right\n1 a\n40 right\n1 a\n30 -\n5 a\n70 left") == ("1 -\n3 a\n", true)
+  expect with_two_bugs("9 right\n1 a\n40 right\n1 a\n30 -\n5 a\n70 left") == ("1 -\n3 a\n", true)
 }
 
 test "doesn't slip to another write that takes fewer frames" {
   // Two frames with B would do. Here B is in the frame that left skips, until a cut takes left
   // away.
-  expect shortened("1 -\n1 left\n1 b\n1 -\n3 a") == ("1 -\n3 a\n", true)
-  expect shortened("1 -\n1 b") == ("1 -\n1 b\n", true)
+  expect with_two_bugs("1 -\n1 left\n1 b\n1 -\n3 a") == ("1 -\n3 a\n", true)
+  expect with_two_bugs("1 -\n1 b") == ("1 -\n1 b\n", true)
 }
 
 test "with no effort, it only drops what follows the differing frame" {
-  expect shortened("9 right\n5 a\n70 left", effort: 0) == ("9 right\n3 a\n", false)
+  expect with_two_bugs("9 right\n5 a\n70 left", effort: 0) == ("9 right\n3 a\n", false)
 }
 
 test "an edited game keeps a lead-in too, and shortens the rest" {
-  expect shortened("9 -\n1 a\n40 right\n1 a\n30 -\n5 a", lead_in: 6) == ("6 -\n3 a\n", true)
+  expect with_two_bugs("9 -\n1 a\n40 right\n1 a\n30 -\n5 a", lead_in: 6) == ("6 -\n3 a\n", true)
 }
 
 type Effort = Size where it <= 20_000
@@ -207,12 +213,11 @@ test "it gives the plain shortener's answer, and runs out of effort at the same 
   expect (result.recording, result.is_finished) == plain_shorten(setup, recording, goal, 3 * effort)
 }
 
-// Shortens a recording of the built-in game, where machine A has the standard timing.
+// The answer for the built-in game, where machine A has the standard timing, with its differing
+// frame and any obstacle to its lead-in.
 fn led_in(text: Str, timing_b: Str, lead_in: Size) -> (Text, Size, Obstacle?) {
   setup = Setup(game, Timing.parse(""), Timing.parse(timing_b))
-  recording = Recording.parse(text)
-  desync = search(setup, recording).desync else panic("the machines agree")
-  result = shorten(setup, recording, desync, ShortenOptions { effort: 1_000_000, lead_in })
+  result = shorten_text(setup, text, ShortenOptions { effort: 1_000_000, lead_in })
   (result.recording.to_text(), result.desync.frame, result.obstacle)
 }
 
