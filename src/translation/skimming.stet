@@ -72,10 +72,19 @@ inline fn Landing.is_catch(self) -> Bool { (@bits >> 11) & 1 != 0 }
 inline fn Landing.missed(self) -> Int { @frame() + ((@bits >> 8) & 7) }
 inline fn Landing.x(self) -> Int { @bits & 63 }
 
-// The game catches a star in the frame after one in which it's drawn over the paddle.
+// A star falls a row every two frames, so it spends this many on the paddle's rows.
+const touching_frames = 2 * (missed_y - touching_y)
+
+// `hits` is from `Course.hits_before`: a byte for each of those frames, whose top bit says whether
+// the star is drawn over the paddle. The game catches it in the frame after the first such one.
 inline fn Landing.of(star: Int, x: Int, missed: Int, hits: u64) -> Landing {
-  first_hit = (hits | 1 << 47).trailing_zeros() / 8
-  Landing(missed - 5 + first_hit, star, hits & 0xffff_ffff_ffff != 0, missed, x)
+  is_catch = hits & ((1 << (8 * touching_frames)) - 1) != 0
+
+  // A star that's missed lands in the same frame as one that's hit at the last moment. So setting
+  // that hit gives the frame of either, without a branch.
+  last_hit: u64 = 1 << (8 * touching_frames - 1)
+  first_hit = (hits | last_hit).trailing_zeros() / 8
+  Landing(missed - touching_frames + first_hit + 1, star, is_catch, missed, x)
 }
 
 inline fn in_order(one: Landing, other: Landing) -> (Landing, Landing) {
@@ -124,6 +133,10 @@ inline fn State.landing(self, star: Int, course: Course, start: BlockFrame) -> L
   Landing.of(star, x, missed, course.hits_before(missed, x) & frames_from(start, missed))
 }
 
+// A frame's first miss reads the timer on line 0 or 1, and so can only find it reloading if the
+// frame began with a count of 254 or more. This leaves a margin, which only costs a second look.
+const highest_safe_count = 250
+
 // Plays the landings before `end`, and returns it, or else the frame of one that it can't play.
 inline fn Sky.play(
   edit self,
@@ -131,30 +144,38 @@ inline fn Sky.play(
   course: Course,
   end: BlockFrame,
 ) -> BlockFrame {
-  // The cycles that this frame's earlier landings have added, in each machine.
+  // How much later this frame's earlier landings have made each machine, than if they had only
+  // fallen.
   var last_frame = -1, delay_a = 0, delay_b = 0
   while @next.frame() < end {
     frame = BlockFrame(@next.frame())
+
+    // The cycle at which `move_star` begins for this star, but for that delay.
     begins = steer(course.paddle_after(frame - 1), course.seen_in(frame)).cycles
       + falling_cycles * @next.turn()
     count = Int(@began.timer_after(timings.0, frame - @start) & 255)
 
     var timer = 0
     if not @next.is_catch() and frame != last_frame {
-      timer = read_timer(count, timings.0, begins + 11)
-      if count > 250 and timer != read_timer(count, timings.1, begins + 11) { return frame }
-      (@streak, delay_a, delay_b) = (0, 12, 12)
+      // This is the usual case. Both machines take the same cycles, and a miss ends the streak, so
+      // they've drawn long before the video begins.
+      read = begins + missing_cycles
+      timer = read_timer(count, timings.0, read)
+      if count > highest_safe_count and timer != read_timer(count, timings.1, read) { return frame }
+      delay = missing_cycles + new_star_cycles - falling_cycles
+      (@streak, delay_a, delay_b) = (0, delay, delay)
     } else {
       if frame != last_frame { (delay_a, delay_b) = (0, 0) }
-      var read_a = begins + delay_a + 11, read_b = begins + delay_b + 11
+
+      // The cycle of `load timer_count` in each machine, which is later for a catch.
+      var read_a = begins + delay_a + missing_cycles, read_b = begins + delay_b + missing_cycles
       if @next.is_catch() {
         // The samples would matter if B were held, or if this were the last frame.
         if course.has_b or frame == end - 1 or not fade_alike(timings) { return frame }
-        carry = Int(@score_catch())
-        read_a += 3 + timings.0.get(:multiply_cycles) + carry
-        read_b += 3 + timings.1.get(:multiply_cycles) + carry
-        if line_of(read_a - 3) != line_of(read_b - 3)
-            or line_of(read_a - 1) != line_of(read_b - 1) {
+        later = scoring_cycles + Int(@score_catch()) + chime_cycles - missing_cycles
+        read_a += later + timings.0.get(:multiply_cycles)
+        read_b += later + timings.1.get(:multiply_cycles)
+        if pitch_line(read_a) != pitch_line(read_b) or volume_line(read_a) != volume_line(read_b) {
           return frame
         }
 
@@ -164,8 +185,12 @@ inline fn Sky.play(
       }
 
       timer = read_timer(count, timings.0, read_a)
-      (delay_a, delay_b) = (read_a + 1 - begins, read_b + 1 - begins)
-      last_store = max(read_a, read_b) + falling_cycles * (2 - @next.turn()) + 35 + 5 * Int(@streak)
+      fallen = begins + falling_cycles
+      (delay_a, delay_b) = (read_a + new_star_cycles - fallen, read_b + new_star_cycles - fallen)
+
+      // The video may lock out a store to a sprite once it has begun.
+      stars_end = max(read_a, read_b) + new_star_cycles + falling_cycles * (2 - @next.turn())
+      last_store = stars_end + bar_cycles + grow_bar_cycles * Int(@streak) + drawing_cycles
       if timer != read_timer(count, timings.1, read_b) or last_store >= first_drawn_cycle {
         return frame
       }
@@ -187,11 +212,16 @@ inline fn Sky.score_catch(edit self) -> Bool {
   carries
 }
 
-// The game starts the note just before it reads the timer.
+// The lines of `store sound_pitch` and `store sound_volume`, which come just before the game reads
+// the timer.
+inline fn pitch_line(timer_cycle: Int) -> Int { line_of(timer_cycle - chime_cycles) }
+inline fn volume_line(timer_cycle: Int) -> Int { line_of(timer_cycle - 1) }
+
+// The sound hardware acts at the start of a line, so it has had that line's turn before each store.
 inline fn Sky.chime(edit self, timing: Timing, frame: Int, timer_cycle: Int) {
-  @fade_until(timing, frame * lines_per_frame + line_of(timer_cycle - 3) + 1)
+  @fade_until(timing, frame * lines_per_frame + pitch_line(timer_cycle) + 1)
   @sound.set(:sound_pitch, Int(@streak) + 20)
-  @fade_until(timing, frame * lines_per_frame + line_of(timer_cycle - 1) + 1)
+  @fade_until(timing, frame * lines_per_frame + volume_line(timer_cycle) + 1)
   @sound.set(:sound_volume, 15)
 }
 

@@ -49,8 +49,33 @@ const timer_reload = 5
 const timer_period = 256 - timer_reload
 const first_drawn_cycle = blank_lines * cycles_per_line
 
-// The cycles that `move_star` takes for a star that only falls.
+// How many cycles some stretches of game.asm take. Each instruction but `mul` takes one. Skimming
+// uses these too, and the proofs in proofs/game fail if one of them is wrong.
+
+// A star that only falls: the eight instructions of `move_star`, and then `dex` and `jnz`.
 const falling_cycles = 10
+
+// A star that's missed, until `new_star`: those same eight, and the three of `missed`.
+const missing_cycles = 11
+
+// A star that's caught, until `store sound_pitch`: two of `move_star`, seven of `caught` and two of
+// `chime`. That leaves out `mul #5`, and `inc score+1`, which runs only if the score carries.
+const scoring_cycles = 11
+
+// The rest of `chime`: `store sound_pitch`, `load #15` and `store sound_volume`.
+const chime_cycles = 3
+
+// The nine instructions of `new_star`, which begins by reading the timer, and `dex` and `jnz`.
+const new_star_cycles = 11
+
+// From the last star until `draw`, with no streak: `load #0`, `ldx`, `jz` and all of `show_bar`.
+const bar_cycles = 5
+
+// One pass of `grow_bar`, which runs for each star in the streak.
+const grow_bar_cycles = 5
+
+// From `draw` until its last store: three passes of six instructions, and `load paddle_x`.
+const drawing_cycles = 19
 
 // Those that were held in the last frame.
 pub inline fn State.buttons(self) -> Buttons { u8(@get(:buttons) & 15) }
@@ -187,7 +212,7 @@ inline fn State.play(edit self, timing: Timing, held: Buttons) {
       and @get(:cpu_carry) == Int(point.carry)
   }
 
-  @draw(timing, progress.cycle + 5 + 5 * @get(:streak))
+  @draw(timing, progress.cycle + bar_cycles + grow_bar_cycles * @get(:streak))
 
   prove if is_sane {
     @game(progress.sound_lines) == world.game.with_hits_of(began.game)
@@ -406,7 +431,7 @@ inline fn State.land_star(edit self, timing: Timing, edit progress: Progress, st
   } else {
     @set(:streak, 0)
     prove @game(0) == Game { ..before.game(0), streak: 0 } and @has_the_sound_of(before)
-    progress.cycle += 11
+    progress.cycle += missing_cycles
   }
 
   spec ready = began.up_to_the_timer(timing, began.game.star(star).hit != 0)
@@ -420,7 +445,7 @@ inline fn State.land_star(edit self, timing: Timing, edit progress: Progress, st
   }
 
   @new_star(star, read_timer(@get(:timer_count), timing, progress.cycle))
-  progress.cycle += 11 - waited - falling_cycles
+  progress.cycle += new_star_cycles - waited - falling_cycles
 }
 
 inline fn State.score_catch(edit self, timing: Timing, edit progress: Progress) {
@@ -438,14 +463,14 @@ inline fn State.score_catch(edit self, timing: Timing, edit progress: Progress) 
   }
 
   carries = @add_to_score()
-  progress.cycle += 11 + timing.get(:multiply_cycles) + Int(carries)
+  progress.cycle += scoring_cycles + timing.get(:multiply_cycles) + Int(carries)
   @catch_sound_up(timing, edit progress, line_of(progress.cycle) + 1)
   spec heard = @game(0)
   @set(:sound_pitch, @get(:streak) + 20)
   prove @game(0)
     == Game { ..heard, sound: Sound { ..heard.sound, pitch: (heard.streak + 20) % 256 } }
 
-  progress.cycle += 2
+  progress.cycle += chime_cycles - 1
   @catch_sound_up(timing, edit progress, line_of(progress.cycle) + 1)
   spec pitched = @game(0)
   @set(:sound_volume, 15)
@@ -522,7 +547,7 @@ inline fn State.draw(edit self, timing: Timing, start: Cycle) {
   @set(:cpu_a, paddle_x)
   @set(:cpu_zero, Int(paddle_x == 0))
 
-  last_store = start + 19
+  last_store = start + drawing_cycles
   if last_store < first_drawn_cycle {
     @set(:stars_shown_x, @get(:stars_x))
     @set(:stars_shown_y, @get(:stars_y))
