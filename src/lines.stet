@@ -10,6 +10,9 @@ pub data Line { number: Int, text: Str }
 // Returns the lines that have something on them before any `comment_mark`.
 pub fn content_lines(text: Str, comment_mark: Str) -> List<Line> {
   var found = List<Line>()
+
+  // An editor may put a byte order mark before one that's already there. This skips one, and
+  // `lines` skips the other.
   for index, line in text.trim_prefix("\u{feff}").lines() {
     if content_of(line, index + 1, comment_mark) is some(content) { found.push(content) }
   }

@@ -43,3 +43,9 @@ test "and so is a timing" (all_styles: List<Style>) {
 
   expect Setting.all.count(setting => timing.get(setting) == 9) == styles.size
 }
+
+test "a timing may begin with two byte order marks, as a recording may, but not with three" {
+  mark = "\u{feff}"
+  expect Timing.parse("{mark.repeat(each(1, 2))}pad_line = 9").get(:pad_line) == 9
+  expect Timing.parse("{mark.repeat(3)}pad_line = 9") fails BadLine { number: 1, .. }
+}

@@ -56,7 +56,8 @@ pub fn Parser.finish(take self) -> Recording? {
 fn Parser.finish_line(edit self) {
   @lines += 1
   if @unfinished_line.utf8() is some(text) {
-    // As in `content_lines`, a file may have been given a byte order mark twice.
+    // An editor may put a byte order mark before one that's already there. So two are skipped, as
+    // they are in a timing.
     whole = if @lines == 1 { text.trim_prefix("\u{feff}").trim_prefix("\u{feff}") } else { text }
     if @first_mistake is none {
       add_content(edit @recording, whole, @lines) catch e { @first_mistake = e }
@@ -98,10 +99,12 @@ fn parse_buttons(names: Str, line: Line) -> Buttons {
 // What `names_of` returns for some buttons, padded with zeros.
 data Spelling { bytes: [u8; 16] = [0; 16], size: u8 = 0, buttons: Buttons = 0 }
 
+const slot_count = 32
+
 const spellings: List<Spelling> = spellings_by_slot()
 
 fn spellings_by_slot() -> List<Spelling> {
-  var slots = List.filled(32, Spelling {})
+  var slots = List.filled(slot_count, Spelling {})
   for buttons in 0..16 {
     names = names_of(u8(buttons))
     edit spelling = slots[slot_of(names.size, names[0], names[names.size - 1])]
@@ -113,7 +116,12 @@ fn spellings_by_slot() -> List<Spelling> {
   slots
 }
 
-inline fn slot_of(size: Int, first: u8, last: u8) -> Int { (size + 4 * Int(first) + last) & 31 }
+// A cheap hash of a spelling's length and its first and last letters. Any formula will do that
+// gives each of the 16 spellings its own slot, as this one happens to. If a new name breaks that,
+// `spellings_by_slot` stops the build. Other text gets some slot too, so the caller compares it.
+inline fn slot_of(size: Int, first: u8, last: u8) -> Int {
+  (size + 4 * Int(first) + last) & (slot_count - 1)
+}
 
 // The most that's looked at for a plain line.
 const window = 40
