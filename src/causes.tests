@@ -1,6 +1,6 @@
 import random
 import ./game { game }
-import ./generators { random_busy_recording, random_marks, random_recording_up_to, random_timing }
+import ./generators { random_marks, random_recording_up_to, random_timing }
 import ./plain { plain_search }
 import ./timing { Setting, Timing }
 

@@ -5,7 +5,7 @@ import ./generators {
 }
 import ./interpreter/machine { Writer }
 import ./plain { frames_of, plain_search }
-import ./program { Program, assemble }
+import ./program { assemble }
 import ./timing { Timing }
 
 // Reads a sprite while the video may have it locked, once A has been held in three frames, or at
