@@ -264,11 +264,8 @@ test "a lead-in is added just when plain machines still part at the same write, 
   without = shorten(setup, recording, desync, ShortenOptions { effort })
   result = shorten(setup, recording, desync, ShortenOptions { effort, lead_in })
 
-  // One that the recording has is kept, and not added.
-  if 0 < lead_in <= recording.end_of_idling(0) {
-    expect plain_search(game, timings, result.recording)?.frame == Int(result.desync.frame)
-    return
-  }
+  // One that the recording has is kept, and not added. The next test is about that.
+  if 0 < lead_in <= recording.end_of_idling(0) { return }
 
   var frames = frames_of(without.recording)
   while frames.size < lead_in or frames[..lead_in].any(held => held != 0) { frames.insert(0, 0) }
@@ -301,6 +298,21 @@ test "a lead-in is added just when plain machines still part at the same write, 
 
   expect result == Shortened { ..without, recording: padded, desync: result.desync }
   expect (result.desync.frame, result.desync.lasting.cycle) == (plain.frame, split.cycle)
+}
+
+test "with a lead-in that's kept, plain machines part in the frame that's given" (
+  seed: u32,
+  effort: Effort,
+  lead_in: LeadIn,
+) {
+  set_time_limit(120s)
+  var rng = random.new(seed)
+  timings = close_timings(edit rng)
+  setup = Setup(game, timings.0, timings.1)
+  recording = random_busy_recording(edit rng, 80).after_idling(lead_in)
+  desync = search(setup, recording).desync else return
+  result = shorten(setup, recording, desync, ShortenOptions { effort, lead_in })
+  expect plain_search(game, timings, result.recording)?.frame == Int(result.desync.frame)
 }
 
 // The mixes that agree with A on a whole recording.
